@@ -1,0 +1,28 @@
+// A paper, with the authors and grants that decide which policies it's under.
+import json { Json }
+import time { Date }
+import ./dates { Timeline }
+import ./names { Name }
+
+pub type Role = faculty | staff | postdoc | graduate_student | undergraduate
+
+// An author can have another role at each of their universities.
+pub data Affiliation { university: Name, role: Role }
+
+pub data Author { name: Name, affiliations: List<Affiliation>, corresponding: Bool = false }
+
+pub type Authors = List<Author>
+  where it.any(author => author.corresponding), "must include a corresponding author"
+
+pub data Grant { funder: Name, number: Name, awarded: Date }
+
+pub data Paper {
+  title: Name,
+  journal: Name,
+  dates: Timeline,
+  authors: Authors,
+  // This has no default, since forgetting it would silently leave out every funder's policy.
+  grants: List<Grant>,
+}
+
+pub Paper is Json
