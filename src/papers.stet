@@ -11,6 +11,10 @@ pub data Affiliation { university: Name, role: Role }
 
 pub data Author { name: Name, affiliations: List<Affiliation>, corresponding: Bool = false }
 
+pub fn Author.is_at(self, university: Name) -> Bool {
+  @affiliations.any(affiliation => affiliation.university == university)
+}
+
 pub type Authors = List<Author>
   where it.any(author => author.corresponding), "must include a corresponding author"
 

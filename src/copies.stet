@@ -1,0 +1,54 @@
+// A copy of the paper that anyone may read: which version it is, where it's kept, and from when.
+import time { Date }
+import ./dates { Event }
+import ./names { Name }
+
+pub table Version | exists_from: Event | title: Str {
+  submitted       | :submission        | "submitted manuscript"
+  accepted        | :acceptance        | "accepted manuscript"
+  published       | :publication       | "published version"
+}
+
+pub type Versions = List<Version> where it.size > 0, "can't be empty"
+
+pub type RepositoryKind = institutional | subject | preprint | general
+
+// Where a copy is kept.
+pub type Host = journal | repository(Archive)
+
+pub data Archive { name: Name, kind: RepositoryKind }
+
+// How a policy or a journal names the hosts that it means.
+pub type Place = journal | any_repository | kind(RepositoryKind) | repository(Name)
+
+pub type Places = List<Place> where it.size > 0, "can't be empty"
+
+pub fn Host.is_among(self, places: [Place]) -> Bool {
+  match self {
+    :journal => places.has(:journal)
+    :repository(archive) => places.has(:any_repository)
+      or places.has(:kind(archive.kind))
+      or places.has(:repository(archive.name))
+  }
+}
+
+// The first day on which something may be done, and its deadline if it has one.
+pub data Window { from: Date, by: Date? }
+
+pub fn Window.only(day: Date) -> Window { Window { from: day, by: day } }
+
+pub data OpenCopy {
+  host: Host,
+  version: Version,
+  license: Name,
+  deposit: Window,  // When the host is given the file.
+  public: Window,   // When the file is opened to readers.
+}
+
+test "a repository is matched by its name or its kind, and the journal only as the journal" {
+  arxiv = Host.repository(Archive { name: "arXiv", kind: :preprint })
+  place = each(Place.any_repository, :kind(:preprint), :repository("arXiv"))
+  expect arxiv.is_among([place]) and not Host.journal.is_among([place])
+  expect not arxiv.is_among([:journal, :kind(:subject), :repository("Zenodo")])
+  expect Host.journal.is_among([:journal])
+}

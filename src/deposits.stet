@@ -1,0 +1,61 @@
+// Works out the deposits that a journal's permissions allow.
+import ./copies { OpenCopy, Window }
+import ./journals { Option, Permission }
+import ./names { Name }
+import ./promises
+import ./repositories { Repository }
+import ./situations { Situation }
+
+// Lists every deposit that the option allows, each on its earliest dates.
+pub fn allowed(situation: Situation, option: Option) -> List<OpenCopy> {
+  claim every deposit in result { promises.is_allowed(situation, option, deposit) }
+  claim every permission in option.permissions {
+    every repository in situation.repositories {
+      every license in permission.licenses {
+        if can_use(situation, permission, repository, license) {
+          result.has(earliest(situation, permission, repository, license))
+        }
+      }
+    }
+  }
+
+  var deposits = List<OpenCopy>()
+  for permission in option.permissions {
+    for repository in situation.repositories {
+      for license in permission.licenses {
+        if can_use(situation, permission, repository, license) {
+          deposits.push(earliest(situation, permission, repository, license))
+        }
+      }
+    }
+  }
+
+  deposits
+}
+
+fn can_use(
+  situation: Situation,
+  permission: Permission,
+  repository: Repository,
+  license: Name,
+) -> Bool {
+  if permission.funder is some(funder) and not situation.funders.has(funder) { return false }
+  repository.host().is_among(permission.places) and repository.takes(permission.version, license)
+}
+
+fn earliest(
+  situation: Situation,
+  permission: Permission,
+  repository: Repository,
+  license: Name,
+) -> OpenCopy {
+  ready = max(situation.today, situation.dates.date_of(permission.version.exists_from))
+  opens = max(ready, permission.embargo_ends.date(situation.dates))
+  OpenCopy {
+    host: repository.host(),
+    version: permission.version,
+    license,
+    deposit: Window.only(if repository.holds_embargoed { ready } else { opens }),
+    public: Window.only(opens),
+  }
+}

@@ -1,0 +1,45 @@
+// What it means for a plan to be right. Only claims use these definitions, and they're kept apart
+// from the code that makes plans so that one slip can't change both.
+import ./copies { OpenCopy, Window }
+import ./journals { Option }
+import ./situations { Situation }
+
+// A single permission has to cover the version, the place, the license and the date together.
+pub spec fn is_permitted(situation: Situation, option: Option, deposit: OpenCopy) -> Bool {
+  any permission in option.permissions {
+    permission.version == deposit.version
+      and deposit.host.is_among(permission.places)
+      and permission.licenses.has(deposit.license)
+      and deposit.public.from >= permission.embargo_ends.date(situation.dates)
+      and if permission.funder is some(funder) { situation.funders.has(funder) }
+  }
+}
+
+// The repository takes this deposit, and wouldn't show it before the day that's planned.
+pub spec fn is_hosted(situation: Situation, deposit: OpenCopy) -> Bool {
+  any repository in situation.repositories {
+    repository.host() == deposit.host
+      and repository.versions.has(deposit.version)
+      and (if repository.licenses is some(licenses) { licenses.has(deposit.license) })
+      and (repository.holds_embargoed or deposit.deposit.from == deposit.public.from)
+  }
+}
+
+spec fn has_a_day(window: Window) -> Bool {
+  if window.by is some(deadline) { window.from <= deadline }
+}
+
+// The authors can keep to these dates.
+pub spec fn is_timely(situation: Situation, deposit: OpenCopy) -> Bool {
+  situation.today <= deposit.deposit.from
+    and situation.dates.date_of(deposit.version.exists_from) <= deposit.deposit.from
+    and deposit.deposit.from <= deposit.public.from
+    and has_a_day(deposit.deposit)
+    and has_a_day(deposit.public)
+}
+
+pub spec fn is_allowed(situation: Situation, option: Option, deposit: OpenCopy) -> Bool {
+  is_permitted(situation, option, deposit)
+    and is_hosted(situation, deposit)
+    and is_timely(situation, deposit)
+}

@@ -1,0 +1,26 @@
+// The repositories that a paper could be deposited in.
+import ./copies { Archive, Host, RepositoryKind, Version, Versions }
+import ./names { Name, Names }
+import ./papers { Paper }
+
+pub data Repository {
+  name: Name,
+  kind: RepositoryKind,
+  versions: Versions,
+  licenses: Names? = none,
+  // If this is given, the repository only takes papers with an author from that university.
+  university: Name? = none,
+  // Whether it can keep a deposit closed until a later day. If not, to deposit is to make public.
+  holds_embargoed: Bool,
+}
+
+pub fn Repository.host(self) -> Host { :repository(Archive { name: @name, kind: @kind }) }
+
+pub fn Repository.takes(self, version: Version, license: Name) -> Bool {
+  @versions.has(version) and names.allows(@licenses, license)
+}
+
+pub fn Repository.is_open_to(self, paper: Paper) -> Bool {
+  university = @university else return true
+  paper.authors.any(author => author.is_at(university))
+}
