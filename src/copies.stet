@@ -37,6 +37,12 @@ pub data Window { from: Date, by: Date? }
 
 pub fn Window.only(day: Date) -> Window { Window { from: day, by: day } }
 
+// Whether every day of the window is in time for the deadline.
+pub fn Window.meets(self, deadline: Date?) -> Bool {
+  limit = deadline else return true
+  @by is some(last) and last <= limit
+}
+
 pub data OpenCopy {
   host: Host,
   version: Version,

@@ -33,6 +33,21 @@ pub fn allowed(situation: Situation, option: Option) -> List<OpenCopy> {
   deposits
 }
 
+// The same deposit as `other`, made and opened no later than `other` can be.
+pub spec fn is_as_early(deposit: OpenCopy, other: OpenCopy) -> Bool {
+  deposit.host == other.host
+    and deposit.version == other.version
+    and deposit.license == other.license
+    and deposit.deposit.meets(other.deposit.from)
+    and deposit.public.meets(other.public.from)
+}
+
+pub proof fn none_is_missed(situation: Situation, option: Option, other: OpenCopy) {
+  require promises.is_allowed(situation, option, other)
+
+  claim any deposit in allowed(situation, option) { is_as_early(deposit, other) }
+}
+
 fn can_use(
   situation: Situation,
   permission: Permission,

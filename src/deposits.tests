@@ -1,10 +1,9 @@
 import ./samples { day, permission, situation, subscription }
 
 fn listed(given: Situation, permissions: [Permission]) -> List<Text> {
-  allowed(given, subscription(permissions)).map(open => {
-    :repository(archive) = open.host else panic("a deposit is in a repository")
-    "{open.version.name} {archive.name} {open.deposit.from} {open.public.from}"
-  })
+  allowed(given, subscription(permissions)).map(
+    open => "{open.version.name} {samples.host_name(open.host)} {open.deposit.from} {open.public.from}"
+  )
 }
 
 fn only_in(repository: Repository) -> Situation {

@@ -1,7 +1,9 @@
 // What it means for a plan to be right. Only claims use these definitions, and they're kept apart
 // from the code that makes plans so that one slip can't change both.
 import ./copies { OpenCopy, Window }
+import ./dates { Timeline, When }
 import ./journals { Option }
+import ./policies { Policy, Route }
 import ./situations { Situation }
 
 // A single permission has to cover the version, the place, the license and the date together.
@@ -42,4 +44,43 @@ pub spec fn is_allowed(situation: Situation, option: Option, deposit: OpenCopy) 
   is_permitted(situation, option, deposit)
     and is_hosted(situation, deposit)
     and is_timely(situation, deposit)
+}
+
+spec fn is_in_time(window: Window, deadline: When?, dates: Timeline) -> Bool {
+  if deadline is some(when) { window.by is some(last) and last <= when.date(dates) }
+}
+
+pub spec fn follows(open: OpenCopy, route: Route, dates: Timeline) -> Bool {
+  open.host.is_among(route.places)
+    and route.versions.has(open.version)
+    and (if route.licenses is some(licenses) { licenses.has(open.license) })
+    and is_in_time(open.deposit, route.deposit_by, dates)
+    and is_in_time(open.public, route.public_by, dates)
+}
+
+pub spec fn serves(open: OpenCopy, policy: Policy, dates: Timeline) -> Bool {
+  any route in policy.routes { follows(open, route, dates) }
+}
+
+pub spec fn satisfies(
+  option: Option,
+  deposits: [OpenCopy],
+  policy: Policy,
+  dates: Timeline,
+) -> Bool {
+  has_open_copy = policy.routes.is_empty()
+    or (option.journal_copy(dates) is some(open) and serves(open, policy, dates))
+    or any deposit in deposits { serves(deposit, policy, dates) }
+
+  has_open_copy
+    and not policy.banned_models.has(option.model)
+    and (if option.open_access is some(access) { not policy.banned_licenses.has(access.license) })
+    and every deposit in deposits { not policy.banned_licenses.has(deposit.license) }
+}
+
+// Publishing by this option and making these deposits satisfies every policy, within the journal's
+// terms.
+pub spec fn is_compliant(situation: Situation, option: Option, deposits: [OpenCopy]) -> Bool {
+  (every deposit in deposits { is_allowed(situation, option, deposit) })
+    and every policy in situation.policies { satisfies(option, deposits, policy, situation.dates) }
 }

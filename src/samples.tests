@@ -1,11 +1,13 @@
 // Values that the tests of several modules start from.
 import time { Date }
-import ./copies { Version }
+import ./copies { Host, OpenCopy, Place, Version }
 import ./dates { Count, Timeline }
-import ./journals { Option, Permission }
+import ./journals { OpenAccess, Option, Permission }
 import ./names { Name }
 import ./papers { Affiliation, Author, Grant, Paper }
+import ./policies { Policy, Route }
 import ./repositories { Repository }
+import ./scopes { Funder }
 import ./situations { Situation }
 
 pub fn day(text: Str) -> Date { Date.parse(text) else panic("a test's dates are valid") }
@@ -61,11 +63,12 @@ pub fn central() -> Repository {
   }
 }
 
-pub fn situation() -> Situation {
+pub fn situation(policies: [Policy] = []) -> Situation {
   Situation {
     dates: timeline(),
     today: day("2027-01-07"),
     funders: ["Trust"],
+    policies,
     repositories: [campus(), central()],
   }
 }
@@ -82,4 +85,31 @@ pub fn permission(version: Version, months: Count, license: Name = "CC-BY") -> P
 
 pub fn subscription(permissions: [Permission]) -> Option {
   Option { name: "Standard", model: :subscription, permissions }
+}
+
+pub fn hybrid(license: Name = "CC-BY") -> Option {
+  Option {
+    name: "Open",
+    model: :hybrid,
+    open_access: OpenAccess { license },
+    permissions: [permission(:published, 0, license)],
+  }
+}
+
+// A route that wants a peer-reviewed version in this place, within so many months of publication.
+pub fn route(place: Place, months: Count) -> Route {
+  Route {
+    name: "main",
+    places: [place],
+    versions: [:accepted, :published],
+    public_by: :months_after(months, :publication),
+  }
+}
+
+pub fn policy(name: Name, routes: [Route]) -> Policy {
+  Policy { name, issuer: :funder(Funder { name: "Trust" }), routes }
+}
+
+pub fn host_name(host: Host) -> Text {
+  if host is :repository(archive) { archive.name } else { "journal" }
 }

@@ -1,0 +1,77 @@
+// Chooses deposits that, with one publishing option, satisfy every policy together.
+import ./copies { OpenCopy }
+import ./dates { Timeline }
+import ./deposits
+import ./journals { Option }
+import ./policies { Policy }
+import ./promises
+import ./situations { Situation }
+
+// Returns none if no choice of deposits would comply.
+pub fn choose_deposits(situation: Situation, option: Option) -> List<OpenCopy>? {
+  claim if result is some(chosen) { promises.is_compliant(situation, option, chosen) }
+  claim (result is not none) == can_comply(situation, option)
+
+  if not can_comply(situation, option) { return none }
+  waiting = situation.policies.filter(policy => policy.needs_deposit(option, situation.dates))
+  cover(waiting, candidates(situation, option), situation.dates)
+}
+
+pub fn can_comply(situation: Situation, option: Option) -> Bool {
+  usable = candidates(situation, option)
+  situation.policies.all(policy => can_satisfy(policy, option, usable, situation.dates))
+}
+
+// If any deposits at all would comply, on any dates, the planner finds some that do.
+pub proof fn no_plan_is_missed(situation: Situation, option: Option, other: [OpenCopy]) {
+  require promises.is_compliant(situation, option, other)
+
+  claim choose_deposits(situation, option) is not none
+
+  spec usable = candidates(situation, option)
+  prove every deposit in other {
+    any early in usable { deposits.is_as_early(early, deposit) }
+  } by {
+    deposits.none_is_missed(situation, option, deposit)
+  }
+
+  prove every policy in situation.policies { can_satisfy(policy, option, usable, situation.dates) }
+  prove can_comply(situation, option)
+}
+
+fn can_satisfy(policy: Policy, option: Option, usable: [OpenCopy], dates: Timeline) -> Bool {
+  if policy.bans(option) { return false }
+  not policy.needs_deposit(option, dates) or usable.any(deposit => policy.accepts(deposit, dates))
+}
+
+// The deposits that the journal allows and that no policy bans.
+fn candidates(situation: Situation, option: Option) -> List<OpenCopy> {
+  deposits.allowed(situation, option).filter(
+    deposit => not situation.policies.any(policy => policy.banned_licenses.has(deposit.license))
+  )
+}
+
+// For each policy that's still unserved, takes the deposit that serves the most others with it.
+// Ties go to the later version, and then to the earlier opening.
+fn cover(waiting: [Policy], usable: [OpenCopy], dates: Timeline) -> List<OpenCopy> {
+  claim every deposit in result { usable.has(deposit) }
+  claim every policy in waiting {
+    any deposit in result { policy.accepts(deposit, dates) }
+  }
+
+  var chosen = List<OpenCopy>()
+  for at, policy in waiting {
+    if chosen.any(deposit => policy.accepts(deposit, dates)) { continue }
+    fitting = usable.filter(deposit => policy.accepts(deposit, dates))
+    best = fitting.max_by(
+      deposit => (
+        waiting[at..].count(other => other.accepts(deposit, dates)),
+        Int(deposit.version),
+        -deposit.public.from.day_number(),
+      )
+    ) else panic("can_comply found a deposit for each policy")
+    chosen.push(best)
+  }
+
+  chosen
+}

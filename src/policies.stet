@@ -1,0 +1,55 @@
+// What a funder or a university asks of a paper.
+import time { Date }
+import ./copies { OpenCopy, Places, Versions, Window }
+import ./dates { Timeline, When }
+import ./journals { Model, Option }
+import ./names { Name, Names }
+import ./scopes { Issuer, PaperDates }
+
+pub data Policy {
+  name: Name,
+  issuer: Issuer,
+  papers: PaperDates = PaperDates {},
+  // Any one route satisfies the policy. With none, it asks for no open copy.
+  routes: List<Route>,
+  // Bans bind the whole plan, including the copies that are made for other policies.
+  banned_licenses: List<Name> = [],
+  banned_models: List<Model> = [],
+}
+
+// Conditions that a single copy has to meet, all at once. One that's left out is always met.
+pub data Route {
+  name: Name,
+  places: Places,
+  versions: Versions,
+  licenses: Names? = none,
+  deposit_by: When? = none,
+  public_by: When? = none,
+}
+
+pub fn Route.deposit_deadline(self, dates: Timeline) -> Date? { (try @deposit_by).date(dates) }
+
+pub fn Route.public_deadline(self, dates: Timeline) -> Date? { (try @public_by).date(dates) }
+
+pub fn Route.accepts(self, open: OpenCopy, dates: Timeline) -> Bool {
+  @versions.has(open.version)
+    and open.host.is_among(@places)
+    and names.allows(@licenses, open.license)
+    and open.deposit.meets(@deposit_deadline(dates))
+    and open.public.meets(@public_deadline(dates))
+}
+
+pub fn Policy.accepts(self, open: OpenCopy, dates: Timeline) -> Bool {
+  @routes.any(route => route.accepts(open, dates))
+}
+
+// Whether the policy wants an open copy that the journal doesn't already provide.
+pub fn Policy.needs_deposit(self, option: Option, dates: Timeline) -> Bool {
+  if option.journal_copy(dates) is some(open) and @accepts(open, dates) { return false }
+  not @routes.is_empty()
+}
+
+pub fn Policy.bans(self, option: Option) -> Bool {
+  @banned_models.has(option.model)
+    or (option.open_access is some(access) and @banned_licenses.has(access.license))
+}
