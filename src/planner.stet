@@ -5,16 +5,20 @@ import ./deposits
 import ./journals { Option }
 import ./policies { Policy }
 import ./promises
+import ./schedule
 import ./situations { Situation }
 
 // Returns none if no choice of deposits would comply.
 pub fn choose_deposits(situation: Situation, option: Option) -> List<OpenCopy>? {
-  claim if result is some(chosen) { promises.is_compliant(situation, option, chosen) }
+  claim if result is some(found) { promises.is_compliant(situation, option, found) }
   claim (result is not none) == can_comply(situation, option)
 
   if not can_comply(situation, option) { return none }
   waiting = situation.policies.filter(policy => policy.needs_deposit(option, situation.dates))
-  cover(waiting, candidates(situation, option), situation.dates)
+  var chosen = cover(waiting, candidates(situation, option), situation.dates)
+  schedule.drop_needless(edit chosen, waiting, situation.dates)
+  schedule.extend_deadlines(edit chosen, waiting, situation.dates)
+  chosen
 }
 
 pub fn can_comply(situation: Situation, option: Option) -> Bool {
@@ -55,9 +59,7 @@ fn candidates(situation: Situation, option: Option) -> List<OpenCopy> {
 // Ties go to the later version, and then to the earlier opening.
 fn cover(waiting: [Policy], usable: [OpenCopy], dates: Timeline) -> List<OpenCopy> {
   claim every deposit in result { usable.has(deposit) }
-  claim every policy in waiting {
-    any deposit in result { policy.accepts(deposit, dates) }
-  }
+  claim schedule.all_served(waiting, result, dates)
 
   var chosen = List<OpenCopy>()
   for at, policy in waiting {

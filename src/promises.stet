@@ -36,6 +36,7 @@ pub spec fn is_timely(situation: Situation, deposit: OpenCopy) -> Bool {
   situation.today <= deposit.deposit.from
     and situation.dates.date_of(deposit.version.exists_from) <= deposit.deposit.from
     and deposit.deposit.from <= deposit.public.from
+    and deposit.deposit.meets(deposit.public.by)
     and has_a_day(deposit.deposit)
     and has_a_day(deposit.public)
 }
