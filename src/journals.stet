@@ -1,9 +1,10 @@
 // A journal's terms: the ways to publish in it, and what each lets the authors deposit.
 import ./copies { OpenCopy, Places, Version, Window }
 import ./dates { Timeline, When }
+import ./fees { Agreement, Money }
 import ./names { Name, Names }
 
-pub data Journal { name: Name, options: Options }
+pub data Journal { name: Name, currency: Name, options: Options }
 
 pub type Options = List<Option> where it.size > 0, "can't be empty"
 
@@ -11,6 +12,8 @@ pub type Options = List<Option> where it.size > 0, "can't be empty"
 pub data Option {
   name: Name,
   model: Model,
+  fee: Money,
+  agreements: List<Agreement> = [],
   open_access: OpenAccess? = none,
   permissions: List<Permission> = [],
 }

@@ -84,13 +84,14 @@ pub fn permission(version: Version, months: Count, license: Name = "CC-BY") -> P
 }
 
 pub fn subscription(permissions: [Permission]) -> Option {
-  Option { name: "Standard", model: :subscription, permissions }
+  Option { name: "Standard", model: :subscription, fee: 0, permissions }
 }
 
 pub fn hybrid(license: Name = "CC-BY") -> Option {
   Option {
     name: "Open",
     model: :hybrid,
+    fee: 3000,
     open_access: OpenAccess { license },
     permissions: [permission(:published, 0, license)],
   }
