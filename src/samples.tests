@@ -1,5 +1,7 @@
 // Values that the tests of several modules start from.
+import json
 import time { Date }
+import ./catalogs { Catalog }
 import ./copies { Host, OpenCopy, Place, Version }
 import ./dates { Count, Timeline }
 import ./journals { OpenAccess, Option, Permission }
@@ -114,3 +116,9 @@ pub fn policy(name: Name, routes: [Route]) -> Policy {
 pub fn host_name(host: Host) -> Text {
   if host is :repository(archive) { archive.name } else { "journal" }
 }
+
+const catalog_file: [u8] = embed "../examples/catalog.json"
+
+pub fn catalog_json() -> Str { catalog_file.utf8() else panic("the example is text") }
+
+pub fn example_catalog() -> Catalog { json.decode_strict<Catalog>(catalog_file) }

@@ -1,0 +1,132 @@
+// What the librarian supplies, and the checks that its names fit together.
+//
+// Every name has to be declared, because a misspelled funder or university would otherwise match
+// no policy, and a plan that ignores its policy would be called compliant.
+import json { Json }
+import ./copies { Place }
+import ./journals { Journal, Option, Permission }
+import ./names { Name, Names }
+import ./papers { Paper }
+import ./policies { Policy }
+import ./repositories { Repository }
+
+pub data Catalog {
+  licenses: List<Name>,
+  funders: List<Name>,
+  universities: List<Name>,
+  repositories: List<Repository>,
+  policies: List<Policy>,
+  journals: List<Journal>,
+}
+
+pub Catalog is Json
+
+pub type Noun = license | funder | university | repository | policy | route | journal | option
+
+// `owner` says where the name was found, as in `policy "Wellcome"`.
+pub type NameError =
+  | unknown(noun: Noun, name: Name, owner: Text)
+  | repeated(noun: Noun, name: Name, owner: Text)
+
+pub NameError is Shown {
+  fn text(self) -> Text {
+    match self {
+      :unknown(noun, name, owner) =>
+        "{owner} names the {noun.name} \"{name}\", which isn't in the catalog"
+      :repeated(noun, name, owner) => "{owner} has more than one {noun.name} named \"{name}\""
+    }
+  }
+}
+
+// Fails if a name in the catalog refers to nothing, or to two things.
+pub fn Catalog.check(self) {
+  check_distinct(:repository, @repositories.map(repository => repository.name), "the catalog")
+  check_distinct(:policy, @policies.map(policy => policy.name), "the catalog")
+  check_distinct(:journal, @journals.map(journal => journal.name), "the catalog")
+
+  for repository in @repositories { @check_repository(repository) }
+  for policy in @policies { @check_policy(policy) }
+  for journal in @journals {
+    owner = "journal \"{journal.name}\""
+    check_distinct(:option, journal.options.map(option => option.name), owner)
+    for option in journal.options { @check_option(option, owner) }
+  }
+}
+
+// Fails if the paper names a funder or a university that the catalog doesn't have.
+pub fn Catalog.check_paper(self, paper: Paper) {
+  for grant in paper.grants {
+    check_known(:funder, grant.funder, @funders, "grant \"{grant.number}\"")
+  }
+
+  for author in paper.authors {
+    for affiliation in author.affiliations {
+      check_known(:university, affiliation.university, @universities, "author \"{author.name}\"")
+    }
+  }
+}
+
+pub fn Catalog.journal_of(self, paper: Paper) -> read Journal {
+  claim if succeeds { @journals.has(result) and result.name == paper.journal }
+
+  @journals.first_where(journal => journal.name == paper.journal)
+    else fail NameError.unknown(:journal, paper.journal, "the paper")
+}
+
+fn Catalog.check_repository(self, repository: Repository) {
+  owner = "repository \"{repository.name}\""
+  if repository.licenses is some(licenses) { @check_licenses(licenses, owner) }
+  if repository.university is some(name) { check_known(:university, name, @universities, owner) }
+}
+
+fn Catalog.check_policy(self, policy: Policy) {
+  owner = "policy \"{policy.name}\""
+  match policy.issuer {
+    :funder(funder) => check_known(:funder, funder.name, @funders, owner)
+    :university(university) => check_known(:university, university.name, @universities, owner)
+  }
+
+  @check_licenses(policy.banned_licenses, owner)
+  check_distinct(:route, policy.routes.map(route => route.name), owner)
+  for route in policy.routes {
+    @check_places(route.places, owner)
+    if route.licenses is some(licenses) { @check_licenses(licenses, owner) }
+  }
+}
+
+fn Catalog.check_option(self, option: Option, owner: Str) {
+  if option.open_access is some(access) { @check_licenses([access.license], owner) }
+  for permission in option.permissions { @check_permission(permission, owner) }
+  for agreement in option.agreements {
+    check_known(:university, agreement.university, @universities, owner)
+  }
+}
+
+fn Catalog.check_permission(self, permission: Permission, owner: Str) {
+  @check_places(permission.places, owner)
+  @check_licenses(permission.licenses, owner)
+  if permission.funder is some(name) { check_known(:funder, name, @funders, owner) }
+}
+
+fn Catalog.check_licenses(self, licenses: [Name], owner: Str) {
+  for license in licenses { check_known(:license, license, @licenses, owner) }
+}
+
+fn Catalog.check_places(self, places: [Place], owner: Str) {
+  for place in places {
+    if place is :repository(name) and not @repositories.any(repository => repository.name == name) {
+      fail NameError.unknown(:repository, name, owner)
+    }
+  }
+}
+
+fn check_known(noun: Noun, name: Name, known: [Name], owner: Str) {
+  if not known.has(name) { fail NameError.unknown(noun, name, owner) }
+}
+
+fn check_distinct(noun: Noun, given: [Name], owner: Str) {
+  var seen = Set<Text>()
+  for name in given {
+    if not seen.add(name) { fail NameError.repeated(noun, name, owner) }
+  }
+}
