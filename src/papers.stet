@@ -23,6 +23,7 @@ pub data Grant { funder: Name, number: Name, awarded: Date }
 pub data Paper {
   title: Name,
   journal: Name,
+  option: Name? = none,  // The journal's publishing option, if the authors have chosen one.
   dates: Timeline,
   authors: Authors,
   // This has no default, since forgetting it would silently leave out every funder's policy.

@@ -4,7 +4,8 @@ import ./copies { OpenCopy, Places, Versions, Window }
 import ./dates { Timeline, When }
 import ./journals { Model, Option }
 import ./names { Name, Names }
-import ./scopes { Issuer, PaperDates }
+import ./papers { Paper }
+import ./scopes { Issuer, PaperDates, Trigger }
 
 pub data Policy {
   name: Name,
@@ -37,6 +38,10 @@ pub fn Route.accepts(self, open: OpenCopy, dates: Timeline) -> Bool {
     and names.allows(@licenses, open.license)
     and open.deposit.meets(@deposit_deadline(dates))
     and open.public.meets(@public_deadline(dates))
+}
+
+pub fn Policy.triggers(self, paper: Paper) -> List<Trigger> {
+  scopes.triggers(paper, @issuer, @papers)
 }
 
 pub fn Policy.accepts(self, open: OpenCopy, dates: Timeline) -> Bool {

@@ -4,7 +4,7 @@ import time { Date }
 import ./catalogs { Catalog }
 import ./copies { Host, OpenCopy, Place, Version }
 import ./dates { Count, Timeline }
-import ./journals { OpenAccess, Option, Permission }
+import ./journals { Journal, OpenAccess, Option, Options, Permission }
 import ./names { Name }
 import ./papers { Affiliation, Author, Grant, Paper }
 import ./policies { Policy, Route }
@@ -122,3 +122,15 @@ const catalog_file: [u8] = embed "../examples/catalog.json"
 pub fn catalog_json() -> Str { catalog_file.utf8() else panic("the example is text") }
 
 pub fn example_catalog() -> Catalog { json.decode_strict<Catalog>(catalog_file) }
+
+// A catalog for `paper()`.
+pub fn catalog(policies: [Policy], options: Options) -> Catalog {
+  Catalog {
+    licenses: ["CC-BY", "CC-BY-NC"],
+    funders: ["Trust", "Council"],
+    universities: ["North", "South", "West"],
+    repositories: [campus(), central()],
+    policies,
+    journals: [Journal { name: "Coasts", currency: "USD", options }],
+  }
+}

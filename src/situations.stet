@@ -1,9 +1,12 @@
 // All that's known of one paper, apart from the journal's terms.
 import time { Date }
+import ./catalogs { Catalog }
 import ./dates { Timeline }
 import ./names { Name }
+import ./papers { Paper }
 import ./policies { Policy }
 import ./repositories { Repository }
+import ./scopes
 
 pub data Situation {
   dates: Timeline,
@@ -11,4 +14,39 @@ pub data Situation {
   funders: List<Name>,
   policies: List<Policy>,          // Only those that apply.
   repositories: List<Repository>,  // Only those that are open to the authors.
+}
+
+pub fn Situation.new(catalog: Catalog, paper: Paper, today: Date) -> Situation {
+  claim result.dates == paper.dates and result.today == today
+  claim every funder in result.funders {
+    any grant in paper.grants { grant.funder == funder }
+  }
+
+  claim every grant in paper.grants { result.funders.has(grant.funder) }
+  claim result.repositories
+    == catalog.repositories.filter(repository => repository.is_open_to(paper))
+
+  // It has every policy that the paper is under, and no other.
+  claim every policy in catalog.policies {
+    if scopes.is_in_scope(paper, policy.issuer, policy.papers) { result.policies.has(policy) }
+  }
+
+  claim every applied in result.policies {
+    any policy in catalog.policies {
+      scopes.is_in_scope(paper, policy.issuer, policy.papers) and applied == policy
+    }
+  }
+
+  var applicable = List<Policy>()
+  for policy in catalog.policies {
+    if not policy.triggers(paper).is_empty() { applicable.push(policy) }
+  }
+
+  Situation {
+    dates: paper.dates,
+    today,
+    funders: paper.grants.map(grant => grant.funder),
+    policies: applicable,
+    repositories: catalog.repositories.filter(repository => repository.is_open_to(paper)),
+  }
 }

@@ -1,0 +1,67 @@
+// A compliant plan, as it's offered to the authors.
+import ./copies { Host, OpenCopy, Version }
+import ./dates { Timeline }
+import ./fees { Cost }
+import ./journals { Option }
+import ./names { Name }
+import ./papers { Paper }
+import ./planner
+import ./policies { Policy }
+import ./promises
+import ./situations { Situation }
+
+pub data Plan {
+  option: Name,
+  cost: Cost,
+  journal_copy: OpenCopy?,
+  deposits: List<OpenCopy>,
+  routes: List<RouteTaken>,
+}
+
+// Which copy satisfies a policy, and by which of its routes.
+pub data RouteTaken { policy: Name, route: Name, host: Host, version: Version }
+
+pub spec fn is_sound(plan: Plan, situation: Situation, option: Option) -> Bool {
+  plan.option == option.name
+    and plan.journal_copy == option.journal_copy(situation.dates)
+    and promises.is_compliant(situation, option, plan.deposits)
+}
+
+// Returns none if there's no way to comply by this option.
+pub fn plan_for(situation: Situation, option: Option, paper: Paper) -> Plan? {
+  claim (result is not none) == planner.can_comply(situation, option)
+  claim if result is some(plan) {
+    is_sound(plan, situation, option)
+      and plan.cost == fees.cost(option.fee, option.agreements, paper)
+  }
+
+  deposits = try planner.choose_deposits(situation, option)
+  journal_copy = option.journal_copy(situation.dates)
+  var open_copies = copy deposits
+  if journal_copy is some(open) { open_copies.insert(0, open) }
+
+  Plan {
+    option: option.name,
+    cost: fees.cost(option.fee, option.agreements, paper),
+    journal_copy,
+    deposits,
+    routes: situation.policies.filter_map(
+      policy => route_taken(policy, open_copies, situation.dates)
+    ),
+  }
+}
+
+// Returns none for a policy that asks for no open copy.
+fn route_taken(policy: Policy, open_copies: [OpenCopy], dates: Timeline) -> RouteTaken? {
+  for route in policy.routes {
+    open = open_copies.first_where(each => route.accepts(each, dates)) else continue
+    return RouteTaken {
+      policy: policy.name,
+      route: route.name,
+      host: open.host,
+      version: open.version,
+    }
+  }
+
+  none
+}
