@@ -9,6 +9,7 @@ import ./names { Name, Names }
 import ./papers { Paper }
 import ./policies { Policy }
 import ./repositories { Repository }
+import ./waivers { Waiver }
 
 pub data Catalog {
   licenses: List<Name>,
@@ -53,7 +54,7 @@ pub fn Catalog.check(self) {
   }
 }
 
-// Fails if the paper names a funder or a university that the catalog doesn't have.
+// Fails if the paper names anything that the catalog doesn't have.
 pub fn Catalog.check_paper(self, paper: Paper) {
   for grant in paper.grants {
     check_known(:funder, grant.funder, @funders, "grant \"{grant.number}\"")
@@ -64,6 +65,11 @@ pub fn Catalog.check_paper(self, paper: Paper) {
       check_known(:university, affiliation.university, @universities, "author \"{author.name}\"")
     }
   }
+
+  journal = @journal_of(paper)
+  options = journal.options.map(option => option.name)
+  if paper.option is some(name) { check_known(:option, name, options, "the paper") }
+  for at, waiver in paper.waivers { @check_waiver(waiver, options, "waiver {at + 1}") }
 }
 
 pub fn Catalog.journal_of(self, paper: Paper) -> read Journal {
@@ -106,6 +112,25 @@ fn Catalog.check_permission(self, permission: Permission, owner: Str) {
   @check_places(permission.places, owner)
   @check_licenses(permission.licenses, owner)
   if permission.funder is some(name) { check_known(:funder, name, @funders, owner) }
+}
+
+fn Catalog.check_waiver(self, waiver: Waiver, options: [Name], owner: Str) {
+  if waiver is :addendum(addendum) {
+    check_known(:option, addendum.option, options, owner)
+    @check_permission(addendum.permission, owner)
+  }
+
+  name = waiver.policy() else return
+  policy = @policies.first_where(each => each.name == name)
+    else fail NameError.unknown(:policy, name, owner)
+  if waiver is :concession(concession) {
+    check_known(:route, concession.route, policy.routes.map(route => route.name), owner)
+    match concession.accepts {
+      :place(place) => @check_places([place], owner)
+      :license(license) => @check_licenses([license], owner)
+      :version(_) | :deposit_by(_) | :public_by(_) => {}
+    }
+  }
 }
 
 fn Catalog.check_licenses(self, licenses: [Name], owner: Str) {

@@ -45,6 +45,7 @@ test "a paper's funders, universities and journal have to be in the catalog" {
   catalog.universities.push("North")
   expect catalog.check_paper(samples.paper()) fails NameError.unknown(:university, "South", _)
   catalog.universities.push("South")
+  expect catalog.check_paper(samples.paper()) fails NameError.unknown(:journal, "Coasts", _)
+  catalog.journals[0].name = "Coasts"
   expect catalog.check_paper(samples.paper()) succeeds
-  expect catalog.journal_of(samples.paper()) fails NameError.unknown(:journal, "Coasts", _)
 }

@@ -1,7 +1,7 @@
 // The library's entry point: finds the ways to publish a paper that satisfy all of its policies.
 import json { Json }
 import time { Date }
-import ./catalogs { Catalog, NameError }
+import ./catalogs { Catalog }
 import ./fees { Cost }
 import ./journals { Journal, Option }
 import ./names { Name }
@@ -10,6 +10,7 @@ import ./planner
 import ./plans { Plan }
 import ./scopes { Trigger }
 import ./situations { Situation }
+import ./waivers
 
 pub data Advice {
   title: Name,
@@ -49,15 +50,8 @@ pub fn find(catalog: Catalog, paper: Paper, today: Date) -> Advice {
 
   catalog.check()
   catalog.check_paper(paper)
-  chosen = catalog.journal_of(paper)
-  match paper.option {
-    some(name) => if not chosen.options.any(option => option.name == name) {
-      fail NameError.unknown(:option, name, "the paper")
-    }
-    none => if paper.dates.published < today { fail OptionNeeded {} }
-  }
-
-  advise(Situation(catalog, paper, today), chosen, paper)
+  if paper.option is none and paper.dates.published < today { fail OptionNeeded {} }
+  advise(Situation(catalog, paper, today), catalog.journal_of(paper), paper)
 }
 
 fn advise(situation: Situation, journal: Journal, paper: Paper) -> Advice {
@@ -65,22 +59,31 @@ fn advise(situation: Situation, journal: Journal, paper: Paper) -> Advice {
   claim every plan in result.plans {
     any option in journal.options {
       is_available(option, paper)
-        and plans.is_sound(plan, situation, option)
+        and plans.is_sound(plan, situation, waivers.amend(option, paper.waivers))
         and plan.cost == fees.cost(option.fee, option.agreements, paper)
     }
   }
 
   // Every option that can comply is offered.
   claim every option in journal.options {
-    if is_available(option, paper) and planner.can_comply(situation, option) {
+    if is_available(option, paper)
+        and planner.can_comply(situation, waivers.amend(option, paper.waivers)) {
       any plan in result.plans { plan.option == option.name }
     }
   }
 
   var offered = List<Plan>(), blocked = List<Blocked>()
-  for option in journal.options {
+  for at, option in journal.options {
+    invariant every done in journal.options[..at] {
+      if is_available(done, paper)
+          and planner.can_comply(situation, waivers.amend(done, paper.waivers)) {
+        any plan in offered { plan.option == done.name }
+      }
+    }
+
     if not is_available(option, paper) { continue }
-    match plans.plan_for(situation, option, paper) {
+    amended = waivers.amend(option, paper.waivers)
+    match plans.plan_for(situation, amended, paper) {
       some(plan) => offered.push(plan)
       none => blocked.push(Blocked {
         option: option.name,
@@ -99,9 +102,16 @@ fn advise(situation: Situation, journal: Journal, paper: Paper) -> Advice {
       issuer: policy.issuer.organization(),
       because_of: policy.triggers(paper),
     }),
-    plans: offered.sorted_by(plan => plan.cost.due),
+    plans: cheapest_first(offered),
     blocked: blocked.sorted_by(option => option.cost.due),
   }
+}
+
+fn cheapest_first(offered: [Plan]) -> List<Plan> {
+  claim every plan in offered { result.has(plan) }
+  claim every plan in result { offered.has(plan) }
+
+  offered.sorted_by(plan => plan.cost.due)
 }
 
 fn is_available(option: Option, paper: Paper) -> Bool {

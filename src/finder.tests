@@ -1,3 +1,4 @@
+import ./catalogs { NameError }
 import ./dates
 import ./policies { Policy }
 import ./samples { catalog, day, hybrid, permission, policy, route, subscription }

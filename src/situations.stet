@@ -7,12 +7,13 @@ import ./papers { Paper }
 import ./policies { Policy }
 import ./repositories { Repository }
 import ./scopes
+import ./waivers
 
 pub data Situation {
   dates: Timeline,
   today: Date,
   funders: List<Name>,
-  policies: List<Policy>,          // Only those that apply.
+  policies: List<Policy>,          // Only those that apply, as eased by any waivers.
   repositories: List<Repository>,  // Only those that are open to the authors.
 }
 
@@ -28,18 +29,23 @@ pub fn Situation.new(catalog: Catalog, paper: Paper, today: Date) -> Situation {
 
   // It has every policy that the paper is under, and no other.
   claim every policy in catalog.policies {
-    if scopes.is_in_scope(paper, policy.issuer, policy.papers) { result.policies.has(policy) }
+    if scopes.is_in_scope(paper, policy.issuer, policy.papers) {
+      result.policies.has(waivers.ease(policy, paper.waivers, paper.dates))
+    }
   }
 
   claim every applied in result.policies {
     any policy in catalog.policies {
-      scopes.is_in_scope(paper, policy.issuer, policy.papers) and applied == policy
+      scopes.is_in_scope(paper, policy.issuer, policy.papers)
+        and applied == waivers.ease(policy, paper.waivers, paper.dates)
     }
   }
 
   var applicable = List<Policy>()
   for policy in catalog.policies {
-    if not policy.triggers(paper).is_empty() { applicable.push(policy) }
+    if not policy.triggers(paper).is_empty() {
+      applicable.push(waivers.ease(policy, paper.waivers, paper.dates))
+    }
   }
 
   Situation {

@@ -1,0 +1,103 @@
+// Waivers, and what each changes once it's granted.
+import ./copies { Place, Version }
+import ./dates { Timeline, When }
+import ./journals { Model, Option, Permission }
+import ./names { Name }
+import ./policies { Policy, Route }
+
+// An addendum comes from the journal, and the others from a policy's issuer.
+pub type Waiver =
+  | concession(Concession)
+  | lifted_ban(PolicyBan)
+  | exemption(Exemption)
+  | addendum(Addendum)
+
+// One route of a policy accepts one more thing, and its other conditions stand.
+pub data Concession { policy: Name, route: Name, accepts: Term }
+
+pub type Term = place(Place) | version(Version) | license(Name) | deposit_by(When) | public_by(When)
+
+pub data PolicyBan { policy: Name, ban: Ban }
+
+pub type Ban = license(Name) | model(Model)
+
+// The policy asks for no open copy of this paper. Its bans stand.
+pub data Exemption { policy: Name }
+
+// The journal gives one more permission.
+pub data Addendum { option: Name, permission: Permission }
+
+// The policy that the waiver eases. An addendum has none.
+pub fn Waiver.policy(self) -> Name? {
+  match self {
+    :concession(concession) => concession.policy
+    :lifted_ban(lifted) => lifted.policy
+    :exemption(exemption) => exemption.policy
+    :addendum(_) => none
+  }
+}
+
+// Returns the policy as it stands once these waivers are granted.
+pub fn ease(policy: Policy, granted: [Waiver], dates: Timeline) -> Policy {
+  claim result.name == policy.name
+    and result.issuer == policy.issuer
+    and result.papers == policy.papers
+
+  // No waiver reaches a policy that it doesn't name.
+  claim if granted.all(waiver => waiver.policy() != policy.name) { result == policy }
+
+  var eased = policy
+  for at, waiver in granted {
+    invariant if granted[..at].all(earlier => earlier.policy() != policy.name) { eased == policy }
+
+    match waiver {
+      :concession(concession)
+        if concession.policy == policy.name => for edit route in eased.routes {
+          if route.name == concession.route { widen(edit route, concession.accepts, dates) }
+        }
+      :lifted_ban(lifted) if lifted.policy == policy.name => match lifted.ban {
+        :license(license) => eased.banned_licenses.retain(banned => banned != license)
+        :model(model) => eased.banned_models.retain(banned => banned != model)
+      }
+      :exemption(exemption) if exemption.policy == policy.name => eased.routes.clear()
+      else => {}
+    }
+  }
+
+  eased
+}
+
+// Returns the option with the permissions that these waivers add to it.
+pub fn amend(option: Option, granted: [Waiver]) -> Option {
+  claim result == Option { ..option, permissions: result.permissions }
+  claim every permission in option.permissions { result.permissions.has(permission) }
+  claim every permission in result.permissions {
+    option.permissions.has(permission)
+      or granted.has(:addendum(Addendum { option: option.name, permission }))
+  }
+
+  var amended = option
+  for waiver in granted {
+    if waiver is :addendum(addendum) and addendum.option == option.name {
+      amended.permissions.push(addendum.permission)
+    }
+  }
+
+  amended
+}
+
+fn widen(edit route: Route, term: Term, dates: Timeline) {
+  match term {
+    :place(place) => route.places.push(place)
+    :version(version) => route.versions.push(version)
+    :license(license) => if edit route.licenses is some(licenses) { licenses.push(license) }
+    :deposit_by(when) => route.deposit_by = postponed(route.deposit_by, when, dates)
+    :public_by(when) => route.public_by = postponed(route.public_by, when, dates)
+  }
+}
+
+// A waiver never brings a deadline forward, or sets one where there was none.
+fn postponed(deadline: When?, until: When, dates: Timeline) -> When? {
+  current = try deadline
+  if until.date(dates) > current.date(dates) { until } else { current }
+}

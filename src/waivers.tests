@@ -1,0 +1,71 @@
+import ./catalogs { NameError }
+import ./dates { Count }
+import ./finder
+import ./papers { Paper }
+import ./samples { day, hybrid, permission, subscription }
+
+// The options that have a plan. The subscription's embargo is 12 months.
+fn offered(policies: [Policy], granted: [Waiver]) -> List<Name> {
+  catalog = samples.catalog(policies, [subscription([permission(:accepted, 12)]), hybrid()])
+  advice = finder.find(catalog, Paper { ..samples.paper(), waivers: granted }, day("2027-01-07"))
+  advice.plans.map(plan => plan.option)
+}
+
+fn six_months(name: Name) -> Policy { samples.policy(name, [samples.route(:any_repository, 6)]) }
+
+fn concede(name: Name, accepts: Term) -> Waiver {
+  :concession(Concession { policy: name, route: "main", accepts })
+}
+
+fn delay(name: Name, months: Count) -> Waiver {
+  concede(name, :public_by(:months_after(months, :publication)))
+}
+
+test "a concession goes as far as it says, and no further" {
+  expect offered([six_months("A")], [delay("A", 12)]) == ["Standard", "Open"]
+  expect offered([six_months("A")], [delay("A", 11)]) == ["Open"]
+  expect offered([six_months("A")], [concede("A", :version(:submitted))]) == ["Open"]
+}
+
+test "a concession only eases its own policy and route" {
+  expect offered([six_months("A"), six_months("B")], [delay("A", 12)]) == ["Open"]
+
+  other = Route { ..samples.route(:any_repository, 6), name: "other" }
+  expect offered([samples.policy("A", [samples.route(:journal, 0), other])], [delay("A", 12)])
+    == ["Open"]
+}
+
+test "a concession never makes a policy stricter" {
+  term = each(Term.public_by(:at(:submission)), :deposit_by(:at(:submission)), :license("CC-BY-NC"))
+  expect offered([six_months("A")], [concede("A", term)]) == ["Open"]
+}
+
+test "an exemption leaves the bans, and lifting one ban leaves the others" {
+  strict = [Policy { ..six_months("A"), banned_models: [:hybrid], banned_licenses: ["CC-BY"] }]
+  model = Waiver.lifted_ban(PolicyBan { policy: "A", ban: :model(:hybrid) })
+  license = Waiver.lifted_ban(PolicyBan { policy: "A", ban: :license("CC-BY") })
+  expect offered(strict, [:exemption(Exemption { policy: "A" })]) == ["Standard"]
+  expect offered(strict, [model]) == [] and offered(strict, [license]) == []
+  expect offered(strict, [model, license]) == ["Open"]
+}
+
+fn addendum(option: Name, version: Version) -> Waiver {
+  :addendum(Addendum { option, permission: permission(version, 6) })
+}
+
+test "an addendum only covers its own option and version" {
+  expect offered([six_months("A")], [addendum("Standard", :accepted)]) == ["Standard", "Open"]
+  expect offered([six_months("A")], [addendum("Standard", :submitted)]) == ["Open"]
+  expect offered([six_months("A")], [addendum("Open", :accepted)]) == ["Open"]
+}
+
+test "a waiver with a misspelled name is refused" {
+  waiver = each(
+    delay("B", 12),
+    concede("A", :license("Typo")),
+    concede("A", :place(:repository("Typo"))),
+    :concession(Concession { policy: "A", route: "Typo", accepts: :version(:submitted) }),
+    addendum("Typo", :accepted),
+  )
+  expect offered([six_months("A")], [waiver]) fails NameError.unknown(_, _, "waiver 1")
+}
