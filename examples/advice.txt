@@ -15,9 +15,14 @@ Plan 1: Open Choice
   Deposit the accepted manuscript in Northfield Commons under CC-BY:
     upload it by 2027-07-09, and no earlier than 2027-04-10
     make it public by 2029-09-01, and no earlier than 2027-09-01
-  Harbor open access is met by the published version in the journal (route "journal").
-  Council public access is met by the published version in Marine Central (route "repository").
-  Northfield faculty policy is met by the accepted manuscript in Northfield Commons (route "repository").
+  Harbor open access (route "journal") is met by the published version in the journal.
+  Council public access (route "repository") is met by the published version in Marine Central.
+  Northfield faculty policy (route "repository") is met by the accepted manuscript in Northfield Commons.
 
 Blocked: Subscription
   Cost: 0.00 USD
+  Harbor open access (route "journal") has no copy to use:
+    it needs the published version to be open in the journal
+  Harbor open access (route "repository") can't use the accepted manuscript in Marine Central:
+    it needs CC-BY, but the copy would be under CC-BY-NC
+    it needs public access by 2027-09-01, but the first possible day is 2028-03-01

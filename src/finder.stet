@@ -2,6 +2,7 @@
 import json { Json }
 import time { Date }
 import ./catalogs { Catalog }
+import ./clashes { Clash }
 import ./fees { Cost }
 import ./journals { Journal, Option }
 import ./names { Name }
@@ -29,7 +30,7 @@ pub Advice is Json
 pub data Applied { policy: Name, issuer: Name, because_of: List<Trigger> }
 
 // A publishing option that has no compliant plan.
-pub data Blocked { option: Name, cost: Cost }
+pub data Blocked { option: Name, cost: Cost, clashes: List<Clash> }
 
 // Once a paper is published, its option is settled, and a plan for any other would be false advice.
 pub data OptionNeeded {}
@@ -85,10 +86,7 @@ fn advise(situation: Situation, journal: Journal, paper: Paper) -> Advice {
     amended = waivers.amend(option, paper.waivers)
     match plans.plan_for(situation, amended, paper) {
       some(plan) => offered.push(plan)
-      none => blocked.push(Blocked {
-        option: option.name,
-        cost: fees.cost(option.fee, option.agreements, paper),
-      })
+      none => blocked.push(blocked_option(situation, amended, paper))
     }
   }
 
@@ -104,6 +102,14 @@ fn advise(situation: Situation, journal: Journal, paper: Paper) -> Advice {
     }),
     plans: cheapest_first(offered),
     blocked: blocked.sorted_by(option => option.cost.due),
+  }
+}
+
+fn blocked_option(situation: Situation, option: Option, paper: Paper) -> Blocked {
+  Blocked {
+    option: option.name,
+    cost: fees.cost(option.fee, option.agreements, paper),
+    clashes: clashes.explain(situation, option),
   }
 }
 

@@ -43,13 +43,17 @@ pub proof fn no_plan_is_missed(situation: Situation, option: Option, other: [Ope
   prove can_comply(situation, option)
 }
 
-fn can_satisfy(policy: Policy, option: Option, usable: [OpenCopy], dates: Timeline) -> Bool {
-  if policy.bans(option) { return false }
+pub fn can_satisfy(policy: Policy, option: Option, usable: [OpenCopy], dates: Timeline) -> Bool {
+  not policy.bans(option) and can_serve(policy, option, usable, dates)
+}
+
+// Whether the policy can have the open copy that it wants.
+pub fn can_serve(policy: Policy, option: Option, usable: [OpenCopy], dates: Timeline) -> Bool {
   not policy.needs_deposit(option, dates) or usable.any(deposit => policy.accepts(deposit, dates))
 }
 
 // The deposits that the journal allows and that no policy bans.
-fn candidates(situation: Situation, option: Option) -> List<OpenCopy> {
+pub fn candidates(situation: Situation, option: Option) -> List<OpenCopy> {
   deposits.allowed(situation, option).filter(
     deposit => not situation.policies.any(policy => policy.banned_licenses.has(deposit.license))
   )

@@ -1,9 +1,11 @@
 // Puts advice into words for the authors.
-import ./copies { Host, OpenCopy, Window }
+import ./clashes { Clash, Fault }
+import ./copies { Host, OpenCopy, Place, Window }
 import ./fees { Cost, Money }
 import ./finder { Advice, Applied, Blocked }
 import ./plans { Plan }
 import ./scopes { Trigger }
+import ./waivers { Ban }
 
 pub fn describe(advice: Advice) -> Text {
   var sections: List<Text> = [
@@ -47,14 +49,66 @@ fn plan_section(number: Int, plan: Plan, currency: Str) -> Text {
 
   for taken in plan.routes {
     served_by = "the {taken.version.title} in {host_text(taken.host)}"
-    lines.push("{taken.policy} is met by {served_by} (route \"{taken.route}\").")
+    lines.push("{route_text(taken.policy, taken.route)} is met by {served_by}.")
   }
 
   section("Plan {number}: {plan.option}", lines)
 }
 
 fn blocked_section(blocked: Blocked, currency: Str) -> Text {
-  section("Blocked: {blocked.option}", [cost_line(blocked.cost, currency)])
+  var lines: List<Text> = [cost_line(blocked.cost, currency)]
+  lines += blocked.clashes.flat_map(clash_lines)
+  section("Blocked: {blocked.option}", lines)
+}
+
+fn clash_lines(clash: Clash) -> List<Text> {
+  match clash {
+    :banned(banned) => ["{banned.policy} bans {ban_text(banned.ban)}, which this option uses."]
+    :no_copy(wanted) => {
+      versions = wanted.versions.map(version => version.title).join(" or ")
+      [
+        "{route_text(wanted.policy, wanted.route)} has no copy to use:",
+        "  it needs the {versions} to be open in {places_text(wanted.places)}",
+      ]
+    }
+    :near_miss(miss) => {
+      closest = "the {miss.closest.version.title} in {host_text(miss.closest.host)}"
+      ["{route_text(miss.policy, miss.route)} can't use {closest}:"]
+        + miss.faults.map(fault => "  {fault_text(fault, miss.closest)}")
+    }
+  }
+}
+
+fn fault_text(fault: Fault, open: OpenCopy) -> Text {
+  match fault {
+    :needs_license(licenses) =>
+      "it needs {licenses.join(" or ")}, but the copy would be under {open.license}"
+    :needs_deposit_by(deadline) =>
+      "it needs a deposit by {deadline}, but the first possible day is {open.deposit.from}"
+    :needs_public_by(deadline) =>
+      "it needs public access by {deadline}, but the first possible day is {open.public.from}"
+    :license_banned_by(policy) => "the copy would be under {open.license}, which {policy} bans"
+  }
+}
+
+fn route_text(policy: Str, route: Str) -> Text { "{policy} (route \"{route}\")" }
+
+fn ban_text(ban: Ban) -> Text {
+  match ban {
+    :license(license) => "the license {license}"
+    :model(model) => "{model.name} publishing"
+  }
+}
+
+fn places_text(places: [Place]) -> Text { places.map(place_text).join(" or ") }
+
+fn place_text(place: Place) -> Text {
+  match place {
+    :journal => "the journal"
+    :any_repository => "any repository"
+    :kind(kind) => "any {kind.name} repository"
+    :repository(name) => name
+  }
 }
 
 fn cost_line(cost: Cost, currency: Str) -> Text {
