@@ -26,3 +26,6 @@ Blocked: Subscription
   Harbor open access (route "repository") can't use the accepted manuscript in Marine Central:
     it needs CC-BY, but the copy would be under CC-BY-NC
     it needs public access by 2027-09-01, but the first possible day is 2028-03-01
+  To unblock it:
+    ask Harbor Trust to accept the license CC-BY-NC for Harbor open access (route "repository")
+    ask Harbor Trust to accept public access on 2028-03-01 for Harbor open access (route "repository")

@@ -23,6 +23,14 @@ pub type Place = journal | any_repository | kind(RepositoryKind) | repository(Na
 
 pub type Places = List<Place> where it.size > 0, "can't be empty"
 
+// The place that means this host and no other.
+pub fn Host.place(self) -> Place {
+  match self {
+    :journal => :journal
+    :repository(archive) => :repository(archive.name)
+  }
+}
+
 pub fn Host.is_among(self, places: [Place]) -> Bool {
   match self {
     :journal => places.has(:journal)

@@ -9,9 +9,10 @@ import ./names { Name }
 import ./papers { Paper }
 import ./planner
 import ./plans { Plan }
+import ./remedies
 import ./scopes { Trigger }
 import ./situations { Situation }
-import ./waivers
+import ./waivers { Waiver }
 
 pub data Advice {
   title: Name,
@@ -29,8 +30,9 @@ pub Advice is Json
 // A policy that the paper is under.
 pub data Applied { policy: Name, issuer: Name, because_of: List<Trigger> }
 
-// A publishing option that has no compliant plan.
-pub data Blocked { option: Name, cost: Cost, clashes: List<Clash> }
+// A publishing option that has no compliant plan. It would have one if all of `waivers` were
+// granted.
+pub data Blocked { option: Name, cost: Cost, clashes: List<Clash>, waivers: List<Waiver> }
 
 // Once a paper is published, its option is settled, and a plan for any other would be false advice.
 pub data OptionNeeded {}
@@ -110,6 +112,7 @@ fn blocked_option(situation: Situation, option: Option, paper: Paper) -> Blocked
     option: option.name,
     cost: fees.cost(option.fee, option.agreements, paper),
     clashes: clashes.explain(situation, option),
+    waivers: remedies.waivers_for(situation, option),
   }
 }
 

@@ -1,11 +1,13 @@
 // Puts advice into words for the authors.
 import ./clashes { Clash, Fault }
 import ./copies { Host, OpenCopy, Place, Window }
+import ./dates { When }
 import ./fees { Cost, Money }
 import ./finder { Advice, Applied, Blocked }
+import ./journals { Permission }
 import ./plans { Plan }
 import ./scopes { Trigger }
-import ./waivers { Ban }
+import ./waivers { Ban, Term, Waiver }
 
 pub fn describe(advice: Advice) -> Text {
   var sections: List<Text> = [
@@ -15,7 +17,7 @@ pub fn describe(advice: Advice) -> Text {
 
   if advice.plans.is_empty() { sections.push("No plan satisfies every policy.") }
   for at, plan in advice.plans { sections.push(plan_section(at + 1, plan, advice.currency)) }
-  for blocked in advice.blocked { sections.push(blocked_section(blocked, advice.currency)) }
+  for blocked in advice.blocked { sections.push(blocked_section(blocked, advice)) }
   sections.join("\n\n")
 }
 
@@ -55,9 +57,14 @@ fn plan_section(number: Int, plan: Plan, currency: Str) -> Text {
   section("Plan {number}: {plan.option}", lines)
 }
 
-fn blocked_section(blocked: Blocked, currency: Str) -> Text {
-  var lines: List<Text> = [cost_line(blocked.cost, currency)]
+fn blocked_section(blocked: Blocked, advice: Advice) -> Text {
+  var lines: List<Text> = [cost_line(blocked.cost, advice.currency)]
   lines += blocked.clashes.flat_map(clash_lines)
+  lines.push("To unblock it:")
+  for waiver in blocked.waivers {
+    lines.push("  ask {grantor_text(waiver, advice)} to {request_text(waiver)}")
+  }
+
   section("Blocked: {blocked.option}", lines)
 }
 
@@ -89,6 +96,42 @@ fn fault_text(fault: Fault, open: OpenCopy) -> Text {
       "it needs public access by {deadline}, but the first possible day is {open.public.from}"
     :license_banned_by(policy) => "the copy would be under {open.license}, which {policy} bans"
   }
+}
+
+fn grantor_text(waiver: Waiver, advice: Advice) -> Text {
+  name = waiver.policy() else return advice.journal
+  applied = advice.policies.first_where(each => each.policy == name)
+    else panic("only a policy that applies is waived")
+  applied.issuer
+}
+
+fn request_text(waiver: Waiver) -> Text {
+  match waiver {
+    :concession(asked) =>
+      "accept {term_text(asked.accepts)} for {route_text(asked.policy, asked.route)}"
+    :lifted_ban(asked) => "lift the ban on {ban_text(asked.ban)} in {asked.policy}"
+    :exemption(asked) => "excuse the paper from the open copy that {asked.policy} needs"
+    :addendum(asked) => "permit {permission_text(asked.permission)}"
+  }
+}
+
+fn term_text(term: Term) -> Text {
+  match term {
+    :place(place) => "a copy in {place_text(place)}"
+    :version(version) => "the {version.title}"
+    :license(license) => "the license {license}"
+    :deposit_by(when) => "a deposit {when_text(when)}"
+    :public_by(when) => "public access {when_text(when)}"
+  }
+}
+
+fn permission_text(permission: Permission) -> Text {
+  deposit = "the {permission.version.title} in {places_text(permission.places)}"
+  "{deposit} under {permission.licenses.join(" or ")}, public {when_text(permission.embargo_ends)}"
+}
+
+fn when_text(when: When) -> Text {
+  if when is :on(date) { "on {date}" } else { "{when}" }
 }
 
 fn route_text(policy: Str, route: Str) -> Text { "{policy} (route \"{route}\")" }

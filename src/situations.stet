@@ -7,7 +7,7 @@ import ./papers { Paper }
 import ./policies { Policy }
 import ./repositories { Repository }
 import ./scopes
-import ./waivers
+import ./waivers { Waiver }
 
 pub data Situation {
   dates: Timeline,
@@ -55,4 +55,9 @@ pub fn Situation.new(catalog: Catalog, paper: Paper, today: Date) -> Situation {
     policies: applicable,
     repositories: catalog.repositories.filter(repository => repository.is_open_to(paper)),
   }
+}
+
+// The situation as it would be if these waivers were granted too.
+pub fn Situation.eased_by(self, granted: [Waiver]) -> Situation {
+  Situation { ..self, policies: @policies.map(policy => waivers.ease(policy, granted, @dates)) }
 }
