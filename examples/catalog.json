@@ -29,6 +29,7 @@
     {
       "name": "Council public access",
       "issuer": {"funder": {"name": "Science Council", "grants_awarded": {"from": "2016-01-01"}}},
+      "grants_waivers": false,
       "routes": [
         {
           "name": "repository", "places": [{"kind": "subject"}], "versions": ["accepted", "published"],

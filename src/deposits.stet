@@ -58,7 +58,8 @@ fn can_use(
   repository.host().is_among(permission.places) and repository.takes(permission.version, license)
 }
 
-fn earliest(
+// The deposit under this permission, on the first days that it can be made and opened.
+pub fn earliest(
   situation: Situation,
   permission: Permission,
   repository: Repository,

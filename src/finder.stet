@@ -28,7 +28,7 @@ pub data Advice {
 pub Advice is Json
 
 // A policy that the paper is under.
-pub data Applied { policy: Name, issuer: Name, because_of: List<Trigger> }
+pub data Applied { policy: Name, issuer: Name, because_of: List<Trigger>, grants_waivers: Bool }
 
 // A publishing option that has no compliant plan. It would have one if all of `waivers` were
 // granted.
@@ -101,6 +101,7 @@ fn advise(situation: Situation, journal: Journal, paper: Paper) -> Advice {
       policy: policy.name,
       issuer: policy.issuer.organization(),
       because_of: policy.triggers(paper),
+      grants_waivers: policy.grants_waivers,
     }),
     plans: cheapest_first(offered),
     blocked: blocked.sorted_by(option => option.cost.due),

@@ -29,7 +29,8 @@ test "a policy that doesn't apply blocks nothing" {
   }
 
   advice = advice_on(catalog([policy("A", []), other], [subscription([])]))
-  expect advice.policies == [Applied { policy: "A", issuer: "Trust", because_of: [:grant("T-1")] }]
+  expect advice.policies
+    == [Applied { policy: "A", issuer: "Trust", because_of: [:grant("T-1")], grants_waivers: true }]
   expect advice.plans.size == 1
 }
 

@@ -16,6 +16,8 @@ pub data Policy {
   // Bans bind the whole plan, including the copies that are made for other policies.
   banned_licenses: List<Name> = [],
   banned_models: List<Model> = [],
+  // If this is false, the issuer is only asked for a waiver as a last resort.
+  grants_waivers: Bool = true,
 }
 
 // Conditions that a single copy has to meet, all at once. One that's left out is always met.

@@ -1,11 +1,12 @@
 // Finds the waivers that would give a blocked option a compliant plan.
+import ./addenda
 import ./clashes
 import ./copies { OpenCopy, Place }
 import ./journals { Option }
 import ./planner
 import ./policies { Policy, Route }
 import ./situations { Situation }
-import ./waivers { Concession, Exemption, PolicyBan, Term, Waiver }
+import ./waivers { Addendum, Concession, Exemption, PolicyBan, Term, Waiver }
 
 // Whether the option would have a compliant plan if these waivers were granted.
 pub fn resolves(situation: Situation, option: Option, asked: [Waiver]) -> Bool {
@@ -43,13 +44,25 @@ fn next_remedy(situation: Situation, option: Option) -> List<Waiver> {
     return clashes.broken_bans(policy, option).map(ban => Waiver.lifted_ban(ban))
   }
 
-  // The first of several equal choices wins, so the copies that open soonest go first.
+  choices = ways_to_serve(policy, situation, option)
+  choices.min_by(choice => weight(choice, situation.policies))
+    else panic("an exemption is always a choice")
+}
+
+// Lists sets of waivers, any one of which would give the policy its open copy or excuse it. The
+// first of several equal choices wins, so the copies that open soonest go first.
+fn ways_to_serve(policy: Policy, situation: Situation, option: Option) -> List<List<Waiver>> {
   possible = clashes.possible_copies(situation, option).sorted_by(open => open.public.from)
-  var choices = policy.routes.flat_map(
-    route => possible.map(open => waivers_to_use(open, policy, route, situation))
-  )
-  choices.push([:exemption(Exemption { policy: policy.name })])
-  choices.min_by(choice => weight(choice)) else never
+  var choices: List<List<Waiver>> = [[:exemption(Exemption { policy: policy.name })]]
+  for route in policy.routes {
+    for open in possible { choices.push(waivers_to_use(open, policy, route, situation)) }
+    for proposal in addenda.proposals(situation, option, route) {
+      addendum = Waiver.addendum(Addendum { option: option.name, permission: proposal.permission })
+      choices.push(waivers_to_use(proposal.deposit, policy, route, situation) + [addendum])
+    }
+  }
+
+  choices
 }
 
 // What the issuers would have to waive for this copy to satisfy this route.
@@ -86,7 +99,7 @@ fn concession(policy: Policy, route: Route, accepts: Term) -> Waiver {
 }
 
 // How much a waiver is to ask, from the least to the most.
-type Burden = other_terms | other_copy | lifted_ban | no_copy
+type Burden = other_terms | other_copy | lifted_ban | no_copy | new_contract
 
 fn burden(waiver: Waiver) -> Burden {
   match waiver {
@@ -96,13 +109,18 @@ fn burden(waiver: Waiver) -> Burden {
       :other_terms
     }
     :lifted_ban(_) => :lifted_ban
-    :exemption(_) | :addendum(_) => :no_copy
+    :exemption(_) => :no_copy
+    :addendum(_) => :new_contract
   }
 }
 
-// A choice is judged by its heaviest waiver, and then by how many it has.
-fn weight(choice: [Waiver]) -> (Int, Int) {
+// A choice is judged first by whether it needs an issuer that doesn't grant waivers, then by its
+// heaviest waiver, and then by how many it has.
+fn weight(choice: [Waiver], policies: [Policy]) -> (Bool, Int, Int) {
+  is_unlikely = choice
+    .filter_map(waiver => waiver.policy())
+    .any(name => policies.any(policy => not policy.grants_waivers and policy.name == name))
   heaviest =
     choice.map(waiver => Int(burden(waiver))).max() else panic("a blocked policy needs a waiver")
-  (heaviest, choice.size)
+  (is_unlikely, heaviest, choice.size)
 }

@@ -1,3 +1,4 @@
+import ./journals { Permission }
 import ./names { Name }
 import ./samples { day, hybrid, permission, policy, route, situation, subscription }
 
@@ -46,4 +47,34 @@ test "a ban is lifted by the policy that has it" {
   both = situation([policy("A", [route(:any_repository, 0)]), bans_cc_by("B")])
   expect waivers_for(both, each(hybrid(), subscription([permission(:accepted, 0)])))
     == [:lifted_ban(PolicyBan { policy: "B", ban: :license("CC-BY") })]
+}
+
+fn firm(name: Name, wanted: Route) -> Policy {
+  Policy { ..policy(name, [wanted]), grants_waivers: false }
+}
+
+fn central_addendum(given: Permission) -> Waiver {
+  :addendum(Addendum {
+    option: "Standard",
+    permission: Permission { ..given, places: [:repository("Central")] },
+  })
+}
+
+test "if the issuer grants no waivers, the journal is asked for as little as will do" {
+  strict = situation([firm("A", route(:kind(:subject), 6))])
+  expect waivers_for(strict, subscription([permission(:accepted, 12, "CC-BY-NC")]))
+    == [central_addendum(permission(:accepted, 6, "CC-BY-NC"))]
+}
+
+test "a waiver that an addendum makes needless isn't asked for" {
+  both = situation([policy("A", [route(:any_repository, 6)]), firm("B", route(:kind(:subject), 0))])
+  expect waivers_for(both, subscription([permission(:accepted, 12)]))
+    == [central_addendum(permission(:accepted, 0))]
+}
+
+test "an issuer that grants no waivers is still asked if nobody else can help" {
+  expect waivers_for(
+    situation([firm("A", route(:journal, 0))]),
+    subscription([permission(:accepted, 0)]),
+  ) == [accept("A", :place(:repository("Campus")))]
 }

@@ -102,7 +102,8 @@ fn grantor_text(waiver: Waiver, advice: Advice) -> Text {
   name = waiver.policy() else return advice.journal
   applied = advice.policies.first_where(each => each.policy == name)
     else panic("only a policy that applies is waived")
-  applied.issuer
+  if applied.grants_waivers { return applied.issuer }
+  "{applied.issuer}, which doesn't normally grant waivers,"
 }
 
 fn request_text(waiver: Waiver) -> Text {

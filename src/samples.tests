@@ -70,6 +70,7 @@ pub fn situation(policies: [Policy] = []) -> Situation {
     dates: timeline(),
     today: day("2027-01-07"),
     funders: ["Trust"],
+    licenses: ["CC-BY", "CC-BY-NC"],
     policies,
     repositories: [campus(), central()],
   }

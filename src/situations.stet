@@ -13,6 +13,7 @@ pub data Situation {
   dates: Timeline,
   today: Date,
   funders: List<Name>,
+  licenses: List<Name>,
   policies: List<Policy>,          // Only those that apply, as eased by any waivers.
   repositories: List<Repository>,  // Only those that are open to the authors.
 }
@@ -52,6 +53,7 @@ pub fn Situation.new(catalog: Catalog, paper: Paper, today: Date) -> Situation {
     dates: paper.dates,
     today,
     funders: paper.grants.map(grant => grant.funder),
+    licenses: catalog.licenses,
     policies: applicable,
     repositories: catalog.repositories.filter(repository => repository.is_open_to(paper)),
   }

@@ -1,0 +1,60 @@
+// The extra permissions that a journal could be asked for, so that a route can be followed.
+import ./copies { OpenCopy, Version }
+import ./dates { Timeline, When }
+import ./deposits
+import ./journals { Option, Permission }
+import ./names { Name }
+import ./policies { Route }
+import ./repositories { Repository }
+import ./situations { Situation }
+
+// A permission for one version, repository and license, with the deposit that it would allow.
+pub data Proposal { permission: Permission, deposit: OpenCopy }
+
+// Those that a journal is likelier to give come first: earlier versions, and licenses that it
+// already uses.
+pub fn proposals(situation: Situation, option: Option, route: Route) -> List<Proposal> {
+  var licenses = List<Name>()
+  for license in option.permissions.flat_map(given => given.licenses) + situation.licenses {
+    licenses.push_unique(license)
+  }
+
+  var found = List<Proposal>()
+  for version in Version.all.filter(each => route.versions.has(each)) {
+    for repository in situation.repositories {
+      if not repository.host().is_among(route.places) { continue }
+      embargo_ends = longest_embargo(option, route, repository, situation.dates)
+      for license in licenses {
+        if not repository.takes(version, license) { continue }
+        permission = Permission {
+          version,
+          places: [:repository(repository.name)],
+          licenses: [license],
+          embargo_ends,
+        }
+
+        found.push(Proposal {
+          permission,
+          deposit: deposits.earliest(situation, permission, repository, license),
+        })
+      }
+    }
+  }
+
+  found
+}
+
+// The longest embargo that the route can bear. If it can bear any, the journal keeps its own
+// longest.
+fn longest_embargo(option: Option, route: Route, repository: Repository, dates: Timeline) -> When {
+  var deadlines = List<When>()
+  if route.public_by is some(deadline) { deadlines.push(deadline) }
+  if route.deposit_by is some(deadline) and not repository.holds_embargoed {
+    deadlines.push(deadline)
+  }
+
+  if deadlines.min_by(when => when.date(dates)) is some(first) { return first }
+
+  embargoes = option.permissions.map(permission => permission.embargo_ends)
+  embargoes.max_by(when => when.date(dates)) else :at(:publication)
+}
