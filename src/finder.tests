@@ -1,5 +1,8 @@
 import ./catalogs { NameError }
+import ./copies { OpenCopy, Window }
 import ./dates
+import ./generated { Question }
+import ./model { Act }
 import ./policies { Policy }
 import ./samples { catalog, day, hybrid, permission, policy, route, subscription }
 import ./scopes { Funder }
@@ -53,4 +56,66 @@ test "a published paper is only planned for by the option that it took" {
     Paper { ..samples.paper(), option: "Gold" },
     late,
   ) fails NameError.unknown(:option, "Gold", _)
+}
+
+fn answer(question: Question) -> Advice { find(question.catalog, question.paper, question.today) }
+
+fn first_month(window: Window) -> Int { window.from.month }
+
+fn last_month(window: Window) -> Int { window.by?.month else model.last_month }
+
+// Carries out a deposit, in the month that `pick` takes from each of its windows.
+fn act_on(question: Question, deposit: OpenCopy, pick: fn(Window) -> Int) -> Act {
+  name = samples.host_name(deposit.host)
+  repository = question.catalog.repositories.first_where(each => each.name == name)
+    else panic("it's in the catalog")
+  uploaded = pick(deposit.deposit)
+  opened = if repository.holds_embargoed { pick(deposit.public) } else { uploaded }
+  Act { repository, version: deposit.version, license: deposit.license, uploaded, opened }
+}
+
+fn compare_with_model(question: Question) {
+  advice = answer(question)
+  expect advice.policies.map(applied => applied.policy)
+    == model.applicable(question).map(each => each.name)
+  expect advice.plans.map(plan => plan.cost.due).is_sorted()
+
+  for option in question.catalog.journals[0].options {
+    if question.paper.option is some(chosen) and chosen != option.name { continue }
+    offered = advice.plans.filter(plan => plan.option == option.name)
+    expect offered.size + advice.blocked.count(blocked => blocked.option == option.name) == 1
+    expect (offered.size == 1) == model.is_possible(question, option)
+
+    for plan in offered {
+      early = plan.deposits.map(deposit => act_on(question, deposit, first_month))
+      late = plan.deposits.map(deposit => act_on(question, deposit, last_month))
+      expect model.complies(question, option, early) and model.complies(question, option, late)
+      expect plan.routes.size
+        == model.applicable(question).count(each => not each.routes.is_empty())
+
+      // No deposit could be left out, and no deadline for an upload could be later.
+      for at, deposit in plan.deposits {
+        expect not model.complies(question, option, early[..at] + early[at + 1..])
+        var overdue = copy late
+        overdue[at].uploaded += 1
+        overdue[at].opened = max(overdue[at].opened, overdue[at].uploaded)
+        expect model.complies(question, option, overdue) == (deposit.deposit.by is none)
+      }
+    }
+  }
+}
+
+test "the plans agree with a model that tries every deposit on every date" (seed: u64) {
+  for offset in 0..10 { compare_with_model(generated.question(seed +% u64(offset))) }
+}
+
+test "generated questions reach plans with several deposits, and each kind of waiver" {
+  answers = List.filled_by(300, seed => answer(generated.question(u64(seed))))
+  expect answers.count(advice => advice.plans.any(plan => plan.deposits.size >= 2)) >= 10
+
+  asked = answers.flat_map(advice => advice.blocked).flat_map(blocked => blocked.waivers)
+  expect asked.any(waiver => waiver is :concession(_))
+    and asked.any(waiver => waiver is :lifted_ban(_))
+  expect asked.any(waiver => waiver is :exemption(_))
+    and asked.any(waiver => waiver is :addendum(_))
 }

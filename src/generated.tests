@@ -1,0 +1,128 @@
+// Makes small random catalogs and papers, whose names often overlap. Every date is the first of a
+// month in 2027, so a model can try them all.
+import random { Rng }
+import time { Date }
+import ./catalogs { Catalog }
+import ./copies { Place, RepositoryKind, Version }
+import ./dates { Event, Timeline, When }
+import ./journals { Model, OpenAccess, Option, Permission }
+import ./names { Name }
+import ./papers { Paper, Role }
+import ./policies { Policy, Route }
+import ./repositories { Repository }
+import ./samples
+import ./scopes { Funder, Issuer, University }
+
+pub data Question { catalog: Catalog, paper: Paper, today: Date }
+
+const licenses: List<Name> = ["CC-BY", "CC-BY-NC"]
+const funders: List<Name> = ["Trust", "Council"]
+const universities: List<Name> = ["North", "South", "West"]
+const repository_names: List<Name> = ["R1", "R2", "R3"]
+
+const places: List<Place> = [
+  :any_repository,
+  :kind(:institutional),
+  :kind(:subject),
+  :repository("R1"),
+  :repository("R2"),
+]
+
+pub fn question(seed: u64) -> Question {
+  var rng = random.new(seed)
+  policies = List.filled_by(rng.between(1, 10), at => policy(edit rng, "P{at}"))
+  options = List.filled_by(2, at => option(edit rng, "O{at}"))
+  repositories = repository_names.map(name => repository(edit rng, name))
+
+  accepted = rng.between(1, 3)
+  dates = Timeline {
+    submitted: first_of(1),
+    accepted: first_of(accepted),
+    published: first_of(accepted + rng.below(3)),
+  }
+
+  today = first_of(rng.between(1, 4))
+  Question {
+    catalog: Catalog { ..samples.catalog(policies, options), repositories },
+    paper: Paper {
+      ..samples.paper(),
+      dates,
+      option: if today > dates.published { "O0" } else { none },
+    },
+    today,
+  }
+}
+
+fn first_of(month: Int) -> Date { Date.of(2027, month, 1) else panic("that's a month") }
+
+fn one_of<T: Copy>(edit rng: Rng, items: [T]) -> T { items[rng.below(items.size)] }
+
+fn some_of<T: Copy>(edit rng: Rng, items: [T]) -> List<T> { rng.sample(items, rng.between(1, 2)) }
+
+fn when(edit rng: Rng) -> When { :months_after(rng.below(4), one_of(edit rng, Event.all)) }
+
+fn repository(edit rng: Rng, name: Name) -> Repository {
+  Repository {
+    name,
+    kind: one_of(edit rng, [RepositoryKind.institutional, :subject]),
+    versions: if rng.chance(0.3) { some_of(edit rng, Version.all) } else { copy Version.all[..] },
+    licenses: if rng.chance(0.2) { some_of(edit rng, licenses) } else { none },
+    university: if rng.chance(0.3) { one_of(edit rng, universities) } else { none },
+    holds_embargoed: rng.chance(0.7),
+  }
+}
+
+fn issuer(edit rng: Rng) -> Issuer {
+  if rng.chance(0.6) { return :funder(Funder { name: one_of(edit rng, funders) }) }
+  :university(University {
+    name: one_of(edit rng, universities),
+    roles: if rng.chance(0.3) { some_of(edit rng, Role.all) } else { none },
+    corresponding_only: rng.chance(0.3),
+  })
+}
+
+fn policy(edit rng: Rng, name: Name) -> Policy {
+  Policy {
+    name,
+    issuer: issuer(edit rng),
+    routes: List.filled_by(rng.below(4), at => route(edit rng, "W{at}")),
+    banned_licenses: if rng.chance(0.1) { some_of(edit rng, licenses) } else { [] },
+    banned_models: if rng.chance(0.1) { some_of(edit rng, Model.all) } else { [] },
+    grants_waivers: rng.chance(0.5),
+  }
+}
+
+fn route(edit rng: Rng, name: Name) -> Route {
+  Route {
+    name,
+    places: some_of(edit rng, places + [Place.journal]),
+    versions: some_of(edit rng, Version.all),
+    licenses: if rng.chance(0.5) { some_of(edit rng, licenses) } else { none },
+    deposit_by: if rng.chance(0.4) { when(edit rng) } else { none },
+    public_by: if rng.chance(0.6) { when(edit rng) } else { none },
+  }
+}
+
+fn option(edit rng: Rng, name: Name) -> Option {
+  Option {
+    name,
+    model: one_of(edit rng, Model.all),
+    fee: if rng.chance(0.5) { 3000 } else { 0 },
+    open_access: if rng.chance(0.4) {
+      OpenAccess { license: one_of(edit rng, licenses), from: when(edit rng) }
+    } else {
+      none
+    },
+    permissions: List.filled_by(one_of(edit rng, [0, 2, 5, 10, 20]), _ => permission(edit rng)),
+  }
+}
+
+fn permission(edit rng: Rng) -> Permission {
+  Permission {
+    version: one_of(edit rng, Version.all),
+    places: some_of(edit rng, places),
+    licenses: some_of(edit rng, licenses),
+    embargo_ends: when(edit rng),
+    funder: if rng.chance(0.2) { one_of(edit rng, funders) } else { none },
+  }
+}

@@ -1,0 +1,121 @@
+// A slow, plain model of compliance for generated questions. It counts in months of 2027, and calls
+// none of the library's functions.
+import ./copies { Place, Version }
+import ./dates { When }
+import ./generated { Question }
+import ./journals { Option }
+import ./names { Name }
+import ./policies { Policy }
+import ./repositories { Repository }
+
+// No embargo or deadline in a generated question is as late as this.
+pub const last_month = 9
+
+// A copy that's uploaded in one month and opened in another. With no repository, it's the
+// journal's.
+pub data Act {
+  repository: Repository?,
+  version: Version,
+  license: Name,
+  uploaded: Int,
+  opened: Int,
+}
+
+pub fn applicable(question: Question) -> List<Policy> {
+  question.catalog.policies.filter(policy => match policy.issuer {
+    :funder(funder) => question.paper.grants.any(grant => grant.funder == funder.name)
+    :university(university) => question.paper.authors
+      .filter(author => author.corresponding or not university.corresponding_only)
+      .flat_map(author => author.affiliations)
+      .filter(post => post.university == university.name)
+      .any(post => university.roles?.has(post.role) else true)
+  })
+}
+
+pub fn complies(question: Question, option: Option, acts: [Act]) -> Bool {
+  var open = copy acts
+  if option.open_access is some(access) {
+    uploaded = question.paper.dates.published.month
+    opened = max(Int(uploaded), month(question, access.from))
+    open.push(Act {
+      repository: none,
+      version: :published,
+      license: access.license,
+      uploaded,
+      opened,
+    })
+  }
+
+  acts.all(act => is_legal(question, option, act))
+    and applicable(question).all(
+      policy => not policy.banned_models.has(option.model)
+        and not open.any(act => policy.banned_licenses.has(act.license))
+        and (policy.routes.is_empty() or open.any(act => pleases(question, policy, act)))
+    )
+}
+
+// An extra deposit can only hurt by its license, so this makes every legal one that nobody bans.
+pub fn is_possible(question: Question, option: Option) -> Bool {
+  banned = applicable(question).flat_map(policy => policy.banned_licenses)
+  var acts = List<Act>()
+  for repository in question.catalog.repositories {
+    for version in Version.all {
+      for license in question.catalog.licenses.filter(name => not banned.has(name)) {
+        for uploaded in 1..=last_month {
+          for opened in uploaded..=last_month {
+            acts.push(Act { repository, version, license, uploaded, opened })
+          }
+        }
+      }
+    }
+  }
+
+  complies(question, option, acts.filter(act => is_legal(question, option, act)))
+}
+
+fn is_legal(question: Question, option: Option, act: Act) -> Bool {
+  repository = act.repository else return false
+  paper = question.paper
+  written = [paper.dates.submitted, paper.dates.accepted, paper.dates.published][Int(act.version)]
+  posts = paper.authors.flat_map(author => author.affiliations)
+
+  max(question.today, written).month <= act.uploaded <= act.opened
+    and (repository.holds_embargoed or act.uploaded == act.opened)
+    and repository.versions.has(act.version)
+    and (repository.licenses?.has(act.license) else true)
+    and (repository.university is none
+      or posts.any(post => post.university == repository.university))
+    and option.permissions.any(
+      permission => permission.version == act.version
+        and permission.licenses.has(act.license)
+        and permission.places.any(place => is_in(place, act))
+        and month(question, permission.embargo_ends) <= act.opened
+        and (permission.funder is none
+          or paper.grants.any(grant => grant.funder == permission.funder))
+    )
+}
+
+fn pleases(question: Question, policy: Policy, act: Act) -> Bool {
+  policy.routes.any(
+    route => route.places.any(place => is_in(place, act))
+      and route.versions.has(act.version)
+      and (route.licenses?.has(act.license) else true)
+      and not (route.deposit_by is some(upload_by) and act.uploaded > month(question, upload_by))
+      and not (route.public_by is some(open_by) and act.opened > month(question, open_by))
+  )
+}
+
+fn is_in(place: Place, act: Act) -> Bool {
+  match place {
+    :journal => act.repository is none
+    :any_repository => act.repository is not none
+    :kind(kind) => act.repository?.kind == kind
+    :repository(name) => act.repository?.name == name
+  }
+}
+
+fn month(question: Question, when: When) -> Int {
+  :months_after(count, event) = when else panic("generated questions count in months")
+  given = question.paper.dates
+  [given.submitted, given.accepted, given.published][Int(event)].month + count
+}
