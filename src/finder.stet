@@ -75,6 +75,13 @@ fn advise(situation: Situation, journal: Journal, paper: Paper) -> Advice {
     }
   }
 
+  // An option is only called blocked if it is, and then its waivers would unblock it.
+  claim every refused in result.blocked {
+    any option in journal.options {
+      is_explained(refused, situation, waivers.amend(option, paper.waivers))
+    }
+  }
+
   var offered = List<Plan>(), blocked = List<Blocked>()
   for at, option in journal.options {
     invariant every done in journal.options[..at] {
@@ -108,7 +115,17 @@ fn advise(situation: Situation, journal: Journal, paper: Paper) -> Advice {
   }
 }
 
+spec fn is_explained(blocked: Blocked, situation: Situation, option: Option) -> Bool {
+  blocked.option == option.name
+    and not planner.can_comply(situation, option)
+    and not blocked.clashes.is_empty()
+    and remedies.resolves(situation, option, blocked.waivers)
+}
+
 fn blocked_option(situation: Situation, option: Option, paper: Paper) -> Blocked {
+  proved require not planner.can_comply(situation, option)
+  claim is_explained(result, situation, option)
+
   Blocked {
     option: option.name,
     cost: fees.cost(option.fee, option.agreements, paper),

@@ -119,3 +119,31 @@ test "generated questions reach plans with several deposits, and each kind of wa
   expect asked.any(waiver => waiver is :exemption(_))
     and asked.any(waiver => waiver is :addendum(_))
 }
+
+fn has_plan_with(question: Question, option: Name, granted: [Waiver]) -> Bool {
+  // The waivers go through JSON, as they do when they're copied from the advice to the paper.
+  copied = json.decode_strict<List<Waiver>>(json.encode(copy granted))
+  paper = Paper { ..question.paper, waivers: question.paper.waivers + copied }
+  answer(Question { ..question, paper }).plans.any(plan => plan.option == option)
+}
+
+fn try_waivers(question: Question) {
+  for blocked in answer(question).blocked {
+    asked = blocked.waivers
+    expect has_plan_with(question, blocked.option, asked)
+    for at in 0..asked.size {
+      expect not has_plan_with(question, blocked.option, asked[..at] + asked[at + 1..])
+    }
+
+    expect not blocked.clashes.any(clash => clash is :near_miss(miss) and miss.faults.is_empty())
+  }
+}
+
+test "the waivers unblock their option once they're on the paper, and each is needed" (seed: u64) {
+  var question = generated.question(seed)
+  try_waivers(question)
+
+  // The same holds for a paper that has been granted some already.
+  question.paper.waivers = answer(question).blocked.map(blocked => blocked.waivers[0])
+  try_waivers(question)
+}

@@ -1,4 +1,5 @@
 // Waivers, and what each changes once it's granted.
+import json { Json }
 import ./copies { Place, Version }
 import ./dates { Timeline, When }
 import ./journals { Model, Option, Permission }
@@ -11,6 +12,8 @@ pub type Waiver =
   | lifted_ban(PolicyBan)
   | exemption(Exemption)
   | addendum(Addendum)
+
+pub Waiver is Json
 
 // One route of a policy accepts one more thing, and its other conditions stand.
 pub data Concession { policy: Name, route: Name, accepts: Term }
