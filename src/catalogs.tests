@@ -49,3 +49,8 @@ test "a paper's funders, universities and journal have to be in the catalog" {
   catalog.journals[0].name = "Coasts"
   expect catalog.check_paper(samples.paper()) succeeds
 }
+
+test "an open option has to give its license" {
+  unlicensed = samples.catalog_json().replace(`"open_access": {"license": "CC-BY"},`, "")
+  expect json.decode<Catalog>(unlicensed) fails json.Error { path: "journals[0].options[0]", .. }
+}

@@ -104,11 +104,12 @@ fn route(edit rng: Rng, name: Name) -> Route {
 }
 
 fn option(edit rng: Rng, name: Name) -> Option {
+  model = one_of(edit rng, [Model.subscription, :subscription, :subscription, :hybrid, :open])
   Option {
     name,
-    model: one_of(edit rng, Model.all),
+    model,
     fee: if rng.chance(0.5) { 3000 } else { 0 },
-    open_access: if rng.chance(0.4) {
+    open_access: if model != :subscription or rng.chance(0.2) {
       OpenAccess { license: one_of(edit rng, licenses), from: when(edit rng) }
     } else {
       none

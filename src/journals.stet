@@ -14,9 +14,12 @@ pub data Option {
   model: Model,
   fee: Money,
   agreements: List<Agreement> = [],
+  // If an open option could leave this out, its license would escape the policies' bans.
   open_access: OpenAccess? = none,
   permissions: List<Permission> = [],
 }
+  where model == :subscription or open_access is not none,
+    "needs open_access, as it's hybrid or open"
 
 // `hybrid` is open access for one article, in a journal that otherwise needs a subscription.
 pub type Model = subscription | hybrid | open
