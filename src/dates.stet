@@ -29,6 +29,12 @@ pub type When = at(Event) | days_after(Count, Event) | months_after(Count, Event
 // If a count of months lands in a month that's too short, the date is that month's last day.
 pub fn When.date(self, timeline: Timeline) -> Date {
   claim never panics
+  claim match self {
+    :at(event) => result == timeline.date_of(event)
+    :days_after(days, event) => result.day_number() == timeline.date_of(event).day_number() + days
+    :months_after(months, event) => is_months_after(result, months, timeline.date_of(event))
+    :on(date) => result == date
+  }
 
   match self {
     :at(event) => timeline.date_of(event)
@@ -37,6 +43,11 @@ pub fn When.date(self, timeline: Timeline) -> Date {
       timeline.date_of(event).plus_months(months) else panic("out of range")
     :on(date) => date
   }
+}
+
+spec fn is_months_after(end: Date, months: Int, start: Date) -> Bool {
+  end.year * 12 + end.month == start.year * 12 + start.month + months
+    and end.day == min(start.day, time.days_in_month(end.year, end.month))
 }
 
 pub When is Shown {

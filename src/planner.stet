@@ -1,5 +1,6 @@
 // Chooses deposits that, with one publishing option, satisfy every policy together.
-import ./copies { OpenCopy }
+import time { Date }
+import ./copies { OpenCopy, Version }
 import ./dates { Timeline }
 import ./deposits
 import ./journals { Option }
@@ -41,6 +42,37 @@ pub proof fn no_plan_is_missed(situation: Situation, option: Option, other: [Ope
 
   prove every policy in situation.policies { can_satisfy(policy, option, usable, situation.dates) }
   prove can_comply(situation, option)
+}
+
+// A version is never deposited on the strength of permissions for other versions.
+pub proof fn no_permission_is_borrowed(situation: Situation, option: Option, version: Version) {
+  require every permission in option.permissions { permission.version != version }
+
+  claim if choose_deposits(situation, option) is some(chosen) {
+    every deposit in chosen { deposit.version != version }
+  }
+}
+
+// On a day when a version is still under all of its embargoes, no deposit of it is opened, and none
+// has been given to a repository that can't keep it closed.
+pub proof fn nothing_leaks(situation: Situation, option: Option, version: Version, day: Date) {
+  require every permission in option.permissions {
+    if permission.version == version { day < permission.embargo_ends.date(situation.dates) }
+  }
+
+  claim if choose_deposits(situation, option) is some(chosen) {
+    every deposit in chosen {
+      if deposit.version == version { is_hidden(deposit, day, situation) }
+    }
+  }
+}
+
+spec fn is_hidden(deposit: OpenCopy, day: Date, situation: Situation) -> Bool {
+  can_be_closed = any repository in situation.repositories {
+    repository.host() == deposit.host and repository.holds_embargoed
+  }
+
+  day < deposit.public.from and (can_be_closed or day < deposit.deposit.from)
 }
 
 pub fn can_satisfy(policy: Policy, option: Option, usable: [OpenCopy], dates: Timeline) -> Bool {
