@@ -2,8 +2,11 @@
 
 ## Open questions
 SPEC.md is a short brief, so these were decided without the owner.
-- Who gives "the waiver": a policy's issuer, or the journal? Either may.
-- Should every compliant combination be listed? They multiply with each repository, so there's one plan for each of the journal's publishing options.
+- Who gives "the waiver": a policy's issuer, or the journal? Either may. The issuer is asked first, unless the catalog says that it grants no waivers.
+- Should every compliant combination be listed? They multiply with each repository, so there's one plan for each of the journal's publishing options. None of its deposits can be spared, but another plan might have fewer.
+- Should deposits that were already made count? A paper can't list them, so a deadline that has passed is reported as missed. To see an earlier plan again, give its date as `--today`.
+- May one version be deposited under two licenses, if two policies need that and the journal permits both? It may, even in one repository.
+- If a journal gives two permissions for the same deposit, does the longer embargo bind? No: each permission stands by itself, as a funder's exception does.
 
 ## Rules that must always hold
 1. A plan that I'm offered satisfies every coauthor's funder and university, all at once.
@@ -13,3 +16,14 @@ SPEC.md is a short brief, so these were decided without the owner.
 5. I'm never told that a publishing option is blocked when there's a way to comply.
 6. If I get the waivers that I'm told to ask for, I have a compliant plan.
 7. I'm never quoted more than the journal's fee, or a discount that I'm not entitled to.
+
+## Other rules that a user would notice
+- A deposit may open on the day that its embargo ends, and a deadline includes its own day.
+- Months are calendar months. Six months after August 31 is the last day of February.
+- To keep dates inside the calendar, a count of days or months is at most 9,999, and a paper is published by the year 9000.
+- A policy that needs two separate copies is entered as two policies.
+- A ban on a license binds every copy in a plan, including the journal's and those made for other policies. An exemption doesn't lift it.
+- An agreement needs a corresponding author at its university, and has to be running on the day of acceptance. Only the best one is used, and its share is rounded down to a cent.
+- Blocked options are explained even when another option has a plan.
+- Waivers are preferred in this order: another license or date, another version or place, lifting a ban, an exemption, an addendum from the journal, and last anything from an issuer that grants none.
+- An issuer is asked for the earliest date that would do. If the paper's dates move, or that day passes, the waiver needs a later one.

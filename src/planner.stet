@@ -40,8 +40,34 @@ pub proof fn no_plan_is_missed(situation: Situation, option: Option, other: [Ope
     deposits.none_is_missed(situation, option, deposit)
   }
 
-  prove every policy in situation.policies { can_satisfy(policy, option, usable, situation.dates) }
+  // Without this lemma, the proof needs a long search.
+  prove every policy in situation.policies {
+    can_satisfy(policy, option, usable, situation.dates)
+  } by {
+    earlier_deposits_serve(policy, option, usable, other, situation.dates)
+  }
+
   prove can_comply(situation, option)
+}
+
+// A policy only sets deadlines, so it's never harmed by a deposit that's made earlier.
+proof fn earlier_deposits_serve(
+  policy: Policy,
+  option: Option,
+  usable: [OpenCopy],
+  other: [OpenCopy],
+  dates: Timeline,
+) {
+  require promises.satisfies(option, other, policy, dates)
+  require every deposit in other {
+    promises.has_a_day(deposit.deposit) and promises.has_a_day(deposit.public)
+  }
+
+  require every deposit in other {
+    any early in usable { deposits.is_as_early(early, deposit) }
+  }
+
+  claim can_satisfy(policy, option, usable, dates)
 }
 
 // A version is never deposited on the strength of permissions for other versions.

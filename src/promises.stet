@@ -27,7 +27,7 @@ pub spec fn is_hosted(situation: Situation, deposit: OpenCopy) -> Bool {
   }
 }
 
-spec fn has_a_day(window: Window) -> Bool {
+pub spec fn has_a_day(window: Window) -> Bool {
   if window.by is some(deadline) { window.from <= deadline }
 }
 

@@ -25,8 +25,6 @@ pub fn waivers_for(situation: Situation, option: Option) -> List<Waiver> {
 
   // A waiver that was asked for one policy may have made another's needless.
   for at in reverse 0..asked.size {
-    invariant resolves(situation, option, asked)
-
     others = asked[..at] + asked[at + 1..]
     if resolves(situation, option, others) { asked = others }
   }

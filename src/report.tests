@@ -54,3 +54,19 @@ test "a window may be a single day, or have no end" {
     `A (route "main") is met by the accepted manuscript in Central.`,
   ]
 }
+
+test "each kind of request is put into words" {
+  anywhere = policy("A", [route(:any_repository, 0)])
+  expect details(anywhere, subscription([])).last()
+    == "ask Trust to excuse the paper from the open copy that A needs"
+  expect details(anywhere, subscription([permission(:submitted, 0)])).last()
+    == `ask Trust to accept the submitted manuscript for A (route "main")`
+  expect details(policy("A", [route(:journal, 0)]), subscription([permission(:accepted, 0)])).last()
+    == `ask Trust to accept a copy in Campus for A (route "main")`
+}
+
+test "a paper that's under no policy is told so" {
+  advice = finder.find(samples.catalog([], [subscription([])]), samples.paper(), day("2027-01-07"))
+  expect describe(advice)
+    .ends_with("No policy in the catalog applies.\n\nPlan 1: Standard\n  Cost: 0.00 USD")
+}

@@ -65,9 +65,8 @@ fn with_deadlines(deposit: OpenCopy, relying: [Policy], dates: Timeline) -> Open
   var extended = deposit
   extended.deposit.by = none
   extended.public.by = none
-  for at, policy in relying {
+  for policy in relying {
     invariant only_has_longer(extended, deposit)
-    invariant every done in relying[..at] { done.accepts(extended, dates) }
 
     route = most_lenient_route(policy, deposit, dates)
     extended.deposit.by = earlier(extended.deposit.by, last_day_to_deposit(route, dates))

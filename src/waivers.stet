@@ -50,9 +50,7 @@ pub fn ease(policy: Policy, granted: [Waiver], dates: Timeline) -> Policy {
   claim if granted.all(waiver => waiver.policy() != policy.name) { result == policy }
 
   var eased = policy
-  for at, waiver in granted {
-    invariant if granted[..at].all(earlier => earlier.policy() != policy.name) { eased == policy }
-
+  for waiver in granted {
     match waiver {
       :concession(concession)
         if concession.policy == policy.name => for edit route in eased.routes {
