@@ -46,8 +46,6 @@ pub proof fn no_plan_is_missed(situation: Situation, option: Option, other: [Ope
   } by {
     earlier_deposits_serve(policy, option, usable, other, situation.dates)
   }
-
-  prove can_comply(situation, option)
 }
 
 // A policy only sets deadlines, so it's never harmed by a deposit that's made earlier.
