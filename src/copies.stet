@@ -16,7 +16,11 @@ pub type RepositoryKind = institutional | subject | preprint | general
 // Where a copy is kept.
 pub type Host = journal | repository(Archive)
 
-pub data Archive { name: Name, kind: RepositoryKind }
+pub data Archive { name: Name, kind: RepositoryKind, holds_embargoed: Bool }
+
+pub fn Host.opens_on_upload(self) -> Bool {
+  self is :repository(archive) and not archive.holds_embargoed
+}
 
 // How a policy or a journal names the hosts that it means.
 pub type Place = journal | any_repository | kind(RepositoryKind) | repository(Name)
@@ -60,7 +64,7 @@ pub data OpenCopy {
 }
 
 test "a repository is matched by its name or its kind, and the journal only as the journal" {
-  arxiv = Host.repository(Archive { name: "arXiv", kind: :preprint })
+  arxiv = Host.repository(Archive { name: "arXiv", kind: :preprint, holds_embargoed: false })
   place = each(Place.any_repository, :kind(:preprint), :repository("arXiv"))
   expect arxiv.is_among([place]) and not Host.journal.is_among([place])
   expect not arxiv.is_among([:journal, :kind(:subject), :repository("Zenodo")])

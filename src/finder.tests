@@ -109,6 +109,10 @@ test "the plans agree with a model that tries every deposit on every date" (seed
   for offset in 0..10 { compare_with_model(generated.question(seed +% u64(offset))) }
 }
 
+test "a deposit that opens on upload spares another deposit a deadline" {
+  compare_with_model(generated.question(46_225))
+}
+
 test "generated questions reach plans with several deposits, and each kind of waiver" {
   answers = List.filled_by(300, seed => answer(generated.question(u64(seed))))
   expect answers.count(advice => advice.plans.any(plan => plan.deposits.size >= 2)) >= 10

@@ -23,7 +23,7 @@ pub spec fn is_hosted(situation: Situation, deposit: OpenCopy) -> Bool {
     repository.host() == deposit.host
       and repository.versions.has(deposit.version)
       and (if repository.licenses is some(licenses) { licenses.has(deposit.license) })
-      and (repository.holds_embargoed or deposit.deposit.from == deposit.public.from)
+      and (repository.holds_embargoed or deposit.deposit == deposit.public)
   }
 }
 

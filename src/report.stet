@@ -46,7 +46,11 @@ fn plan_section(number: Int, plan: Plan, currency: Str) -> Text {
       "Deposit the {deposit.version.title} in {host_text(deposit.host)} under {deposit.license}:"
     )
     lines.push("  upload it {window_text(deposit.deposit)}")
-    lines.push("  make it public {window_text(deposit.public)}")
+    if deposit.host.opens_on_upload() {
+      lines.push("  it becomes public as soon as it's uploaded")
+    } else {
+      lines.push("  make it public {window_text(deposit.public)}")
+    }
   }
 
   for taken in plan.routes {

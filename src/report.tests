@@ -70,3 +70,12 @@ test "a paper that's under no policy is told so" {
   expect describe(advice)
     .ends_with("No policy in the catalog applies.\n\nPlan 1: Standard\n  Cost: 0.00 USD")
 }
+
+test "the authors are warned when uploading is what makes a copy public" {
+  prompt = Route { ..route(:kind(:subject), 24), deposit_by: :months_after(12, :publication) }
+  var catalog = samples.catalog([policy("A", [prompt])], [subscription([permission(:accepted, 6)])])
+  catalog.repositories[1].holds_embargoed = false
+  expect describe(finder.find(catalog, samples.paper(), day("2027-01-07"))).contains(
+    "by 2028-08-31, and no earlier than 2028-02-29\n    it becomes public as soon as it's uploaded"
+  )
+}

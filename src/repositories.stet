@@ -14,7 +14,9 @@ pub data Repository {
   holds_embargoed: Bool,
 }
 
-pub fn Repository.host(self) -> Host { :repository(Archive { name: @name, kind: @kind }) }
+pub fn Repository.host(self) -> Host {
+  :repository(Archive { name: @name, kind: @kind, holds_embargoed: @holds_embargoed })
+}
 
 pub fn Repository.takes(self, version: Version, license: Name) -> Bool {
   @versions.has(version) and names.allows(@licenses, license)

@@ -24,7 +24,7 @@ pub fn drop_needless(edit deposits: List<OpenCopy>, policies: [Policy], dates: T
 // Gives each deposit the latest deadlines that the policies which rely on it allow.
 pub fn extend_deadlines(edit deposits: List<OpenCopy>, policies: [Policy], dates: Timeline) {
   proved require all_served(policies, deposits, dates)
-  proved require every deposit in deposits { deposit.deposit.meets(deposit.public.by) }
+  proved require every deposit in deposits { windows_agree(deposit) }
   claim all_served(policies, deposits, dates)
   claim deposits.size == old deposits.size
   claim every at, deposit in deposits { only_has_longer(deposit, (old deposits)[at]) }
@@ -43,7 +43,12 @@ pub spec fn only_has_longer(deposit: OpenCopy, original: OpenCopy) -> Bool {
     and deposit.public.from == original.public.from
     and original.deposit.meets(deposit.deposit.by)
     and original.public.meets(deposit.public.by)
-    and deposit.deposit.meets(deposit.public.by)
+    and windows_agree(deposit)
+}
+
+spec fn windows_agree(deposit: OpenCopy) -> Bool {
+  deposit.deposit.meets(deposit.public.by)
+    and if deposit.host.opens_on_upload() { deposit.deposit == deposit.public }
 }
 
 // The policies that are served by the deposit at this position, and by no other.
@@ -58,7 +63,7 @@ fn relying_on(at: Size, deposits: [OpenCopy], policies: [Policy], dates: Timelin
 }
 
 fn with_deadlines(deposit: OpenCopy, relying: [Policy], dates: Timeline) -> OpenCopy {
-  proved require deposit.deposit.meets(deposit.public.by)
+  proved require windows_agree(deposit)
   claim only_has_longer(result, deposit)
   claim every policy in relying { policy.accepts(result, dates) }
 
@@ -71,6 +76,7 @@ fn with_deadlines(deposit: OpenCopy, relying: [Policy], dates: Timeline) -> Open
     route = most_lenient_route(policy, deposit, dates)
     extended.deposit.by = earlier(extended.deposit.by, last_day_to_deposit(route, dates))
     extended.public.by = earlier(extended.public.by, route.public_deadline(dates))
+    if deposit.host.opens_on_upload() { extended.public.by = extended.deposit.by }
     prove route.accepts(extended, dates)
   }
 
