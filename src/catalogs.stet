@@ -115,22 +115,31 @@ fn Catalog.check_permission(self, permission: Permission, owner: Str) {
 }
 
 fn Catalog.check_waiver(self, waiver: Waiver, options: [Name], owner: Str) {
-  if waiver is :addendum(addendum) {
-    check_known(:option, addendum.option, options, owner)
-    @check_permission(addendum.permission, owner)
-  }
-
-  name = waiver.policy() else return
-  policy = @policies.first_where(each => each.name == name)
-    else fail NameError.unknown(:policy, name, owner)
-  if waiver is :concession(concession) {
-    check_known(:route, concession.route, policy.routes.map(route => route.name), owner)
-    match concession.accepts {
-      :place(place) => @check_places([place], owner)
-      :license(license) => @check_licenses([license], owner)
-      :version(_) | :deposit_by(_) | :public_by(_) => {}
+  match waiver {
+    :concession(concession) => {
+      policy = @policy_named(concession.policy, owner)
+      check_known(:route, concession.route, policy.routes.map(route => route.name), owner)
+      match concession.accepts {
+        :place(place) => @check_places([place], owner)
+        :license(license) => @check_licenses([license], owner)
+        :version(_) | :deposit_by(_) | :public_by(_) => {}
+      }
+    }
+    :lifted_ban(lifted) => {
+      _ = @policy_named(lifted.policy, owner)
+      if lifted.ban is :license(license) { @check_licenses([license], owner) }
+    }
+    :exemption(exemption) => _ = @policy_named(exemption.policy, owner)
+    :addendum(addendum) => {
+      check_known(:option, addendum.option, options, owner)
+      @check_permission(addendum.permission, owner)
     }
   }
+}
+
+fn Catalog.policy_named(self, name: Name, owner: Str) -> read Policy {
+  @policies.first_where(policy => policy.name == name)
+    else fail NameError.unknown(:policy, name, owner)
 }
 
 fn Catalog.check_licenses(self, licenses: [Name], owner: Str) {

@@ -59,13 +59,23 @@ test "an addendum only covers its own option and version" {
   expect offered([six_months("A")], [addendum("Open", :accepted)]) == ["Open"]
 }
 
+fn permit(given: Permission) -> Waiver {
+  :addendum(Addendum { option: "Standard", permission: given })
+}
+
 test "a waiver with a misspelled name is refused" {
   waiver = each(
     delay("B", 12),
     concede("A", :license("Typo")),
     concede("A", :place(:repository("Typo"))),
     :concession(Concession { policy: "A", route: "Typo", accepts: :version(:submitted) }),
+    :lifted_ban(PolicyBan { policy: "Typo", ban: :model(:hybrid) }),
+    :lifted_ban(PolicyBan { policy: "A", ban: :license("Typo") }),
+    :exemption(Exemption { policy: "Typo" }),
     addendum("Typo", :accepted),
+    permit(permission(:accepted, 6, "Typo")),
+    permit(Permission { ..permission(:accepted, 6), places: [:repository("Typo")] }),
+    permit(Permission { ..permission(:accepted, 6), funder: "Typo" }),
   )
   expect offered([six_months("A")], [waiver]) fails NameError.unknown(_, _, "waiver 1")
 }
