@@ -1,12 +1,18 @@
 // A copy of the paper that anyone may read: which version it is, where it's kept, and from when.
 import time { Date }
-import ./dates { Event }
+import ./dates { Event, Timeline }
 import ./names { Name }
 
 pub table Version | exists_from: Event | title: Str {
   submitted       | :submission        | "submitted manuscript"
   accepted        | :acceptance        | "accepted manuscript"
   published       | :publication       | "published version"
+}
+
+claim every dates: Timeline {
+  dates.date_of(Version.submitted.exists_from) == dates.submitted
+    and dates.date_of(Version.accepted.exists_from) == dates.accepted
+    and dates.date_of(Version.published.exists_from) == dates.published
 }
 
 pub type Versions = List<Version> where it.size > 0, "can't be empty"
@@ -27,6 +33,15 @@ pub type Place = journal | any_repository | kind(RepositoryKind) | repository(Na
 
 pub type Places = List<Place> where it.size > 0, "can't be empty"
 
+pub spec fn means(place: Place, host: Host) -> Bool {
+  match place {
+    :journal => host is :journal
+    :any_repository => host is :repository(_)
+    :kind(kind) => host is :repository(archive) and archive.kind == kind
+    :repository(name) => host is :repository(archive) and archive.name == name
+  }
+}
+
 // The place that means this host and no other.
 pub fn Host.place(self) -> Place {
   match self {
@@ -36,6 +51,8 @@ pub fn Host.place(self) -> Place {
 }
 
 pub fn Host.is_among(self, places: [Place]) -> Bool {
+  claim result == any place in places { means(place, self) }
+
   match self {
     :journal => places.has(:journal)
     :repository(archive) => places.has(:any_repository)
@@ -51,6 +68,8 @@ pub fn Window.only(day: Date) -> Window { Window { from: day, by: day } }
 
 // Whether every day of the window is in time for the deadline.
 pub fn Window.meets(self, deadline: Date?) -> Bool {
+  claim result == not (deadline is some(due) and (@by is none or (@by is some(end) and end > due)))
+
   limit = deadline else return true
   @by is some(last) and last <= limit
 }

@@ -16,6 +16,10 @@ pub data Timeline { submitted: Date, accepted: Date, published: Date }
 pub Timeline is Json
 
 pub fn Timeline.date_of(self, event: Event) -> Date {
+  claim if event == :submission { result == @submitted }
+  claim if event == :acceptance { result == @accepted }
+  claim if event == :publication { result == @published }
+
   match event {
     :submission => @submitted
     :acceptance => @accepted

@@ -34,6 +34,7 @@ pub spec fn is_entitled(paper: Paper, agreement: Agreement) -> Bool {
 // Applies the one agreement that covers the most. Agreements are never added together.
 pub fn cost(fee: Money, agreements: [Agreement], paper: Paper) -> Cost {
   claim result.fee == fee and result.due + result.covered == fee and 0 <= result.due <= fee
+  claim (result.agreement is none) == (result.covered == 0)
   claim if result.covered > 0 {
     any agreement in agreements {
       is_entitled(paper, agreement)
@@ -67,6 +68,9 @@ fn Agreement.covers(self, paper: Paper) -> Bool {
 fn Agreement.share_of(self, fee: Money) -> Money {
   claim result <= fee and result.units * 10_000 <= fee.units * @percent.units
   claim if @up_to is some(cap) { result <= cap }
+
+  // One cent more would be over the cap or the percentage.
+  claim result == @up_to or (result.units + 1) * 10_000 > fee.units * @percent.units
 
   share = fee.mul_div(@percent.units, 10_000, :down) else never
   if @up_to is some(cap) { min(share, cap) } else { share }

@@ -142,5 +142,8 @@ fn cheapest_first(offered: [Plan]) -> List<Plan> {
 }
 
 fn is_available(option: Option, paper: Paper) -> Bool {
+  // Only the choice of another option rules one out.
+  claim result == not (paper.option is some(chosen) and chosen != option.name)
+
   paper.option is none or paper.option == option.name
 }

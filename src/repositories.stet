@@ -15,6 +15,11 @@ pub data Repository {
 }
 
 pub fn Repository.host(self) -> Host {
+  claim result is :repository(archive)
+    and archive.name == @name
+    and archive.kind == @kind
+    and archive.holds_embargoed == @holds_embargoed
+
   :repository(Archive { name: @name, kind: @kind, holds_embargoed: @holds_embargoed })
 }
 
@@ -23,6 +28,12 @@ pub fn Repository.takes(self, version: Version, license: Name) -> Bool {
 }
 
 pub fn Repository.is_open_to(self, paper: Paper) -> Bool {
+  // Any coauthor will do, by any of their affiliations.
+  claim result
+    == (@university is none or any author in paper.authors {
+      any affiliation in author.affiliations { affiliation.university == @university }
+    })
+
   university = @university else return true
   paper.authors.any(author => author.is_at(university))
 }
