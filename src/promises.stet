@@ -47,7 +47,7 @@ pub spec fn is_allowed(situation: Situation, option: Option, deposit: OpenCopy) 
     and is_timely(situation, deposit)
 }
 
-spec fn is_in_time(window: Window, deadline: When?, dates: Timeline) -> Bool {
+pub spec fn is_in_time(window: Window, deadline: When?, dates: Timeline) -> Bool {
   if deadline is some(when) { window.by is some(last) and last <= when.date(dates) }
 }
 

@@ -2,6 +2,7 @@
 import json { Json }
 import ./copies { Place, Version }
 import ./dates { Timeline, When }
+import ./easing { Feature }
 import ./journals { Model, Option, Permission }
 import ./names { Name }
 import ./policies { Policy, Route }
@@ -45,17 +46,22 @@ pub fn ease(policy: Policy, granted: [Waiver], dates: Timeline) -> Policy {
   claim result.name == policy.name
     and result.issuer == policy.issuer
     and result.papers == policy.papers
+    and result.grants_waivers == policy.grants_waivers
+
+  // Each waiver does all that it says, and no more.
+  claim easing.is_eased(result, policy, granted, dates)
 
   // No waiver reaches a policy that it doesn't name.
   claim if granted.all(waiver => waiver.policy() != policy.name) { result == policy }
 
   var eased = policy
-  for waiver in granted {
+  for at, waiver in granted {
+    invariant easing.has_eased_routes(eased, policy, granted[..at], dates)
+    invariant easing.has_eased_bans(eased, policy, granted[..at])
+
     match waiver {
-      :concession(concession)
-        if concession.policy == policy.name => for edit route in eased.routes {
-          if route.name == concession.route { widen(edit route, concession.accepts, dates) }
-        }
+      :concession(concession) if concession.policy == policy.name =>
+        widen_named(edit eased.routes, concession, dates)
       :lifted_ban(lifted) if lifted.policy == policy.name => match lifted.ban {
         :license(license) => eased.banned_licenses.retain(banned => banned != license)
         :model(model) => eased.banned_models.retain(banned => banned != model)
@@ -77,6 +83,12 @@ pub fn amend(option: Option, granted: [Waiver]) -> Option {
       or granted.has(:addendum(Addendum { option: option.name, permission }))
   }
 
+  claim every waiver in granted {
+    if waiver is :addendum(given) and given.option == option.name {
+      result.permissions.has(given.permission)
+    }
+  }
+
   var amended = option
   for waiver in granted {
     if waiver is :addendum(addendum) and addendum.option == option.name {
@@ -87,7 +99,31 @@ pub fn amend(option: Option, granted: [Waiver]) -> Option {
   amended
 }
 
+fn widen_named(edit routes: List<Route>, concession: Concession, dates: Timeline) {
+  claim routes.size == old routes.size
+  claim every at, route in old routes {
+    if route.name == concession.route {
+      also_accepts(routes[at], route, concession.accepts, dates)
+    } else {
+      routes[at] == route
+    }
+  }
+
+  for edit route in routes {
+    if route.name == concession.route { widen(edit route, concession.accepts, dates) }
+  }
+}
+
+spec fn also_accepts(widened: Route, route: Route, term: Term, dates: Timeline) -> Bool {
+  widened.name == route.name and every feature: Feature {
+    easing.tolerates(widened, feature, dates)
+      == (easing.tolerates(route, feature, dates) or easing.covers(term, feature, dates))
+  }
+}
+
 fn widen(edit route: Route, term: Term, dates: Timeline) {
+  claim also_accepts(route, old route, term, dates)
+
   match term {
     :place(place) => route.places.push(place)
     :version(version) => route.versions.push(version)
