@@ -9,6 +9,7 @@ import ./names { Name, Names }
 import ./papers { Paper }
 import ./policies { Policy }
 import ./repositories { Repository }
+import ./validity
 import ./waivers { Waiver }
 
 pub data Catalog {
@@ -41,6 +42,8 @@ pub NameError is Shown {
 
 // Fails if a name in the catalog refers to nothing, or to two things.
 pub fn Catalog.check(self) {
+  claim succeeds == validity.is_valid_catalog(self)
+
   check_distinct(:repository, @repositories.map(repository => repository.name), "the catalog")
   check_distinct(:policy, @policies.map(policy => policy.name), "the catalog")
   check_distinct(:journal, @journals.map(journal => journal.name), "the catalog")
@@ -56,6 +59,8 @@ pub fn Catalog.check(self) {
 
 // Fails if the paper names anything that the catalog doesn't have.
 pub fn Catalog.check_paper(self, paper: Paper) {
+  claim succeeds == validity.is_valid_paper(paper, self)
+
   for grant in paper.grants {
     check_known(:funder, grant.funder, @funders, "grant \"{grant.number}\"")
   }
@@ -80,12 +85,16 @@ pub fn Catalog.journal_of(self, paper: Paper) -> read Journal {
 }
 
 fn Catalog.check_repository(self, repository: Repository) {
+  claim succeeds == validity.is_valid_repository(repository, self)
+
   owner = "repository \"{repository.name}\""
   if repository.licenses is some(licenses) { @check_licenses(licenses, owner) }
   if repository.university is some(name) { check_known(:university, name, @universities, owner) }
 }
 
 fn Catalog.check_policy(self, policy: Policy) {
+  claim succeeds == validity.is_valid_policy(policy, self)
+
   owner = "policy \"{policy.name}\""
   match policy.issuer {
     :funder(funder) => check_known(:funder, funder.name, @funders, owner)
@@ -101,6 +110,8 @@ fn Catalog.check_policy(self, policy: Policy) {
 }
 
 fn Catalog.check_option(self, option: Option, owner: Str) {
+  claim succeeds == validity.is_valid_option(option, self)
+
   if option.open_access is some(access) { @check_licenses([access.license], owner) }
   for permission in option.permissions { @check_permission(permission, owner) }
   for agreement in option.agreements {
@@ -109,12 +120,16 @@ fn Catalog.check_option(self, option: Option, owner: Str) {
 }
 
 fn Catalog.check_permission(self, permission: Permission, owner: Str) {
+  claim succeeds == validity.is_valid_permission(permission, self)
+
   @check_places(permission.places, owner)
   @check_licenses(permission.licenses, owner)
   if permission.funder is some(name) { check_known(:funder, name, @funders, owner) }
 }
 
 fn Catalog.check_waiver(self, waiver: Waiver, options: [Name], owner: Str) {
+  claim succeeds == validity.is_valid_waiver(waiver, options, self)
+
   match waiver {
     :concession(concession) => {
       policy = @policy_named(concession.policy, owner)
@@ -143,10 +158,14 @@ fn Catalog.policy_named(self, name: Name, owner: Str) -> read Policy {
 }
 
 fn Catalog.check_licenses(self, licenses: [Name], owner: Str) {
+  claim succeeds == validity.are_valid_licenses(licenses, self)
+
   for license in licenses { check_known(:license, license, @licenses, owner) }
 }
 
 fn Catalog.check_places(self, places: [Place], owner: Str) {
+  claim succeeds == every place in places { validity.is_valid_place(place, self) }
+
   for place in places {
     if place is :repository(name) and not @repositories.any(repository => repository.name == name) {
       fail NameError.unknown(:repository, name, owner)
@@ -159,6 +178,8 @@ fn check_known(noun: Noun, name: Name, known: [Name], owner: Str) {
 }
 
 fn check_distinct(noun: Noun, given: [Name], owner: Str) {
+  claim succeeds == validity.are_distinct(given)
+
   var seen = Set<Text>()
   for name in given {
     if not seen.add(name) { fail NameError.repeated(noun, name, owner) }

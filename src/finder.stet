@@ -12,6 +12,7 @@ import ./plans { Plan }
 import ./remedies
 import ./scopes { Trigger }
 import ./situations { Situation }
+import ./validity
 import ./waivers { Waiver }
 
 pub data Advice {
@@ -44,6 +45,7 @@ pub OptionNeeded is Shown {
 }
 
 pub fn find(catalog: Catalog, paper: Paper, today: Date) -> Advice {
+  claim succeeds == is_answerable(catalog, paper, today)
   claim if succeeds {
     any journal in catalog.journals {
       journal.name == paper.journal
@@ -55,6 +57,12 @@ pub fn find(catalog: Catalog, paper: Paper, today: Date) -> Advice {
   catalog.check_paper(paper)
   if paper.option is none and paper.dates.published < today { fail OptionNeeded {} }
   advise(Situation(catalog, paper, today), catalog.journal_of(paper), paper)
+}
+
+pub spec fn is_answerable(catalog: Catalog, paper: Paper, today: Date) -> Bool {
+  validity.is_valid_catalog(catalog)
+    and validity.is_valid_paper(paper, catalog)
+    and (today <= paper.dates.published or paper.option is not none)
 }
 
 fn advise(situation: Situation, journal: Journal, paper: Paper) -> Advice {
