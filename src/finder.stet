@@ -53,10 +53,24 @@ pub fn find(catalog: Catalog, paper: Paper, today: Date) -> Advice {
     }
   }
 
+  // Each available option is listed once, either as a plan or as blocked, and the others aren't.
+  claim if succeeds {
+    every option in catalog.journal_of(paper).options {
+      times_listed(option.name, result.plans, result.blocked) == Int(is_available(option, paper))
+    }
+  }
+
   catalog.check()
   catalog.check_paper(paper)
   if paper.option is none and paper.dates.published < today { fail OptionNeeded {} }
-  advise(Situation(catalog, paper, today), catalog.journal_of(paper), paper)
+  chosen = catalog.journal_of(paper)
+  prove every at, option in chosen.options {
+    times_available(option.name, chosen.options, paper) == Int(is_available(option, paper))
+  } by {
+    is_available_once(chosen.options, at, paper)
+  }
+
+  advise(Situation(catalog, paper, today), chosen, paper)
 }
 
 pub spec fn is_answerable(catalog: Catalog, paper: Paper, today: Date) -> Bool {
@@ -67,13 +81,7 @@ pub spec fn is_answerable(catalog: Catalog, paper: Paper, today: Date) -> Bool {
 
 fn advise(situation: Situation, journal: Journal, paper: Paper) -> Advice {
   // Every plan that's offered complies, and is priced by its own option.
-  claim every plan in result.plans {
-    any option in journal.options {
-      is_available(option, paper)
-        and plans.is_sound(plan, situation, waivers.amend(option, paper.waivers))
-        and plan.cost == fees.cost(option.fee, option.agreements, paper)
-    }
-  }
+  claim every plan in result.plans { is_rightly_offered(plan, situation, journal, paper) }
 
   // Every option that can comply is offered.
   claim every option in journal.options {
@@ -83,20 +91,35 @@ fn advise(situation: Situation, journal: Journal, paper: Paper) -> Advice {
     }
   }
 
-  // An option is only called blocked if it is, and then its waivers would unblock it.
-  claim every refused in result.blocked {
-    any option in journal.options {
-      is_explained(refused, situation, waivers.amend(option, paper.waivers))
-    }
+  // An option is only called blocked if it is. Then its waivers would unblock it, and it's priced
+  // just as a plan would be.
+  claim every refused in result.blocked { is_rightly_blocked(refused, situation, journal, paper) }
+
+  // No available option is left out or listed twice, and nothing else is listed.
+  claim every name: Name {
+    times_listed(name, result.plans, result.blocked)
+      == times_available(name, journal.options, paper)
   }
+
+  claim result.plans.map(plan => plan.cost.due).is_sorted()
+  claim result.blocked.map(refused => refused.cost.due).is_sorted()
+  claim result.journal == journal.name and result.currency == journal.currency
+  claim result.policies.map(applied => applied.policy)
+    == situation.policies.map(policy => policy.name)
 
   var offered = List<Plan>(), blocked = List<Blocked>()
   for at, option in journal.options {
+    invariant every plan in offered { is_rightly_offered(plan, situation, journal, paper) }
+    invariant every refused in blocked { is_rightly_blocked(refused, situation, journal, paper) }
     invariant every done in journal.options[..at] {
       if is_available(done, paper)
           and planner.can_comply(situation, waivers.amend(done, paper.waivers)) {
         any plan in offered { plan.option == done.name }
       }
+    }
+
+    invariant every name: Name {
+      times_listed(name, offered, blocked) == times_available(name, journal.options[..at], paper)
     }
 
     if not is_available(option, paper) { continue }
@@ -123,6 +146,49 @@ fn advise(situation: Situation, journal: Journal, paper: Paper) -> Advice {
   }
 }
 
+spec fn times_listed(name: Name, offered: [Plan], blocked: [Blocked]) -> Int {
+  offered.count(plan => plan.option == name) + blocked.count(refused => refused.option == name)
+}
+
+spec fn times_available(name: Name, options: [Option], paper: Paper) -> Int {
+  options.count(option => option.name == name and is_available(option, paper))
+}
+
+proof fn is_available_once(options: [Option], at: Size, paper: Paper) {
+  require at < options.size, validity.are_distinct(options.map(option => option.name))
+
+  claim times_available(options[at].name, options, paper) == Int(is_available(options[at], paper))
+
+  prove times_available(options[at].name, options[..at], paper) == 0
+  prove times_available(options[at].name, options[at + 1..], paper) == 0
+}
+
+spec fn is_rightly_offered(
+  plan: Plan,
+  situation: Situation,
+  journal: Journal,
+  paper: Paper,
+) -> Bool {
+  any option in journal.options {
+    is_available(option, paper)
+      and plans.is_sound(plan, situation, waivers.amend(option, paper.waivers))
+      and plan.cost == fees.cost(option.fee, option.agreements, paper)
+  }
+}
+
+spec fn is_rightly_blocked(
+  blocked: Blocked,
+  situation: Situation,
+  journal: Journal,
+  paper: Paper,
+) -> Bool {
+  any option in journal.options {
+    is_available(option, paper)
+      and is_explained(blocked, situation, waivers.amend(option, paper.waivers))
+      and blocked.cost == fees.cost(option.fee, option.agreements, paper)
+  }
+}
+
 spec fn is_explained(blocked: Blocked, situation: Situation, option: Option) -> Bool {
   blocked.option == option.name
     and not planner.can_comply(situation, option)
@@ -133,6 +199,7 @@ spec fn is_explained(blocked: Blocked, situation: Situation, option: Option) -> 
 fn blocked_option(situation: Situation, option: Option, paper: Paper) -> Blocked {
   proved require not planner.can_comply(situation, option)
   claim is_explained(result, situation, option)
+  claim result.cost == fees.cost(option.fee, option.agreements, paper)
 
   Blocked {
     option: option.name,
@@ -143,6 +210,7 @@ fn blocked_option(situation: Situation, option: Option, paper: Paper) -> Blocked
 }
 
 fn cheapest_first(offered: [Plan]) -> List<Plan> {
+  claim is_permutation(result, offered)
   claim every plan in offered { result.has(plan) }
   claim every plan in result { offered.has(plan) }
 
