@@ -25,6 +25,31 @@ pub spec fn is_sound(plan: Plan, situation: Situation, option: Option) -> Bool {
   plan.option == option.name
     and plan.journal_copy == option.journal_copy(situation.dates)
     and promises.is_compliant(situation, option, plan.deposits)
+    and names_its_routes(plan, situation)
+}
+
+// The plan names a route for each policy that asks for a copy, and each that it names is followed.
+spec fn names_its_routes(plan: Plan, situation: Situation) -> Bool {
+  open_copies = if plan.journal_copy is some(open) { [open] + plan.deposits } else { plan.deposits }
+  asking = situation.policies.filter(policy => not policy.routes.is_empty())
+  plan.routes.size == asking.size and every at, policy in asking {
+    is_followed(plan.routes[at], policy, open_copies, situation.dates)
+  }
+}
+
+spec fn is_followed(
+  taken: RouteTaken,
+  policy: Policy,
+  open_copies: [OpenCopy],
+  dates: Timeline,
+) -> Bool {
+  taken.policy == policy.name and any route in policy.routes {
+    route.name == taken.route and any open in open_copies {
+      open.host == taken.host
+        and open.version == taken.version
+        and promises.follows(open, route, dates)
+    }
+  }
 }
 
 // Returns none if there's no way to comply by this option.
@@ -53,6 +78,9 @@ pub fn plan_for(situation: Situation, option: Option, paper: Paper) -> Plan? {
 
 // Returns none for a policy that asks for no open copy.
 fn route_taken(policy: Policy, open_copies: [OpenCopy], dates: Timeline) -> RouteTaken? {
+  claim (result is not none) == any open in open_copies { promises.serves(open, policy, dates) }
+  claim if result is some(taken) { is_followed(taken, policy, open_copies, dates) }
+
   for route in policy.routes {
     open = open_copies.first_where(each => route.accepts(each, dates)) else continue
     return RouteTaken {
