@@ -5,10 +5,12 @@ import ./dates { Timeline }
 import ./deposits
 import ./journals { Option }
 import ./names { Name, Names }
+import ./obstacles
 import ./planner
 import ./policies { Policy, Route }
+import ./promises
 import ./situations { Situation }
-import ./waivers { PolicyBan }
+import ./waivers { Ban, PolicyBan }
 
 pub type Clash = banned(PolicyBan) | no_copy(NoCopy) | near_miss(NearMiss)
 
@@ -24,10 +26,23 @@ pub type Fault =
   | needs_public_by(Date)
   | license_banned_by(Name)
 
+// Each clash is true of one of these policies, and none of theirs is left out.
+pub spec fn are_right(
+  found: [Clash],
+  policies: [Policy],
+  situation: Situation,
+  option: Option,
+) -> Bool {
+  (every clash in found {
+    any policy in policies { obstacles.is_true_of(clash, policy, situation, option) }
+  }) and every policy in policies { obstacles.are_complete_for(found, policy, situation, option) }
+}
+
 // Lists each ban that the option breaks, and what stops each route of each policy that no copy can
 // serve.
 pub fn explain(situation: Situation, option: Option) -> List<Clash> {
   claim result.is_empty() == planner.can_comply(situation, option)
+  claim are_right(result, situation.policies, situation, option)
 
   possible = possible_copies(situation, option)
   usable = planner.candidates(situation, option)
@@ -37,6 +52,9 @@ pub fn explain(situation: Situation, option: Option) -> List<Clash> {
       done => planner.can_satisfy(done, option, usable, situation.dates)
     )
 
+    invariant are_right(found, situation.policies[..at], situation, option)
+
+    proof planner.candidates_decide(policy, usable, situation, option)
     found += broken_bans(policy, option).map(ban => Clash.banned(ban))
     if not planner.can_serve(policy, option, usable, situation.dates) {
       found += policy.routes.map(route => route_clash(situation, policy, route, possible))
@@ -48,14 +66,33 @@ pub fn explain(situation: Situation, option: Option) -> List<Clash> {
 
 // Every open copy that the journal's terms allow, whatever the policies say.
 pub fn possible_copies(situation: Situation, option: Option) -> List<OpenCopy> {
+  claim are_all_possible(result, situation, option)
+
   var possible = deposits.allowed(situation, option)
   if option.journal_copy(situation.dates) is some(open) { possible.insert(0, open) }
   possible
 }
 
+pub spec fn are_all_possible(possible: [OpenCopy], situation: Situation, option: Option) -> Bool {
+  (every open in possible {
+    promises.is_possible(situation, option, open)
+      and copies.has_fixed_days(open)
+      and deposits.is_prompt(open, situation)
+  })
+    and every other: OpenCopy {
+      if promises.is_possible(situation, option, other) {
+        any early in possible { deposits.is_as_early(early, other) }
+      }
+    }
+}
+
 // The bans that publishing by this option breaks, before anything is deposited.
 pub fn broken_bans(policy: Policy, option: Option) -> List<PolicyBan> {
   claim result.is_empty() == not policy.bans(option)
+  claim every named in result { named.policy == policy.name }
+  claim every ban: Ban {
+    result.has(PolicyBan { policy: policy.name, ban }) == obstacles.is_broken(ban, policy, option)
+  }
 
   var broken = List<PolicyBan>()
   if policy.banned_models.has(option.model) {
@@ -70,28 +107,68 @@ pub fn broken_bans(policy: Policy, option: Option) -> List<PolicyBan> {
 }
 
 fn route_clash(situation: Situation, policy: Policy, route: Route, possible: [OpenCopy]) -> Clash {
-  misses = possible
-    .filter(open => route.versions.has(open.version) and open.host.is_among(route.places))
-    .map(open => NearMiss {
-      policy: policy.name,
-      route: route.name,
-      closest: open,
-      faults: faults(open, route, situation.policies, situation.dates),
-    })
+  proved require policy.routes.has(route)
+  claim every option: Option {
+    if are_all_possible(possible, situation, option)
+        and not promises.can_be_served(policy, situation, option) {
+      obstacles.stops(result, policy, route, situation, option)
+    }
+  }
 
-  match misses.min_by(miss => (miss.faults.size, miss.closest.public.from)) {
-    some(nearest) => :near_miss(nearest)
-    none => :no_copy(NoCopy {
-      policy: policy.name,
-      route: route.name,
-      places: route.places,
-      versions: route.versions,
-    })
+  closest = closest_copy(situation, route, possible) else return :no_copy(NoCopy {
+    policy: policy.name,
+    route: route.name,
+    places: route.places,
+    versions: route.versions,
+  })
+
+  :near_miss(NearMiss {
+    policy: policy.name,
+    route: route.name,
+    closest,
+    faults: faults(closest, route, situation.policies, situation.dates),
+  })
+}
+
+// Of the copies with the right version and place, the earliest of those with the fewest faults.
+fn closest_copy(situation: Situation, route: Route, possible: [OpenCopy]) -> OpenCopy? {
+  claim (result is not none) == any open in possible { obstacles.is_wanted(open, route) }
+  claim if result is some(closest) {
+    possible.has(closest) and obstacles.is_wanted(closest, route)
+  }
+
+  claim if result is some(closest) { is_soonest(closest, possible) }
+  claim every option: Option {
+    if result is some(closest) and are_all_possible(possible, situation, option) {
+      obstacles.has_first_possible_days(closest, situation, option)
+    }
+  }
+
+  possible
+    .filter(open => route.versions.has(open.version) and open.host.is_among(route.places))
+    .min_by(
+      open => (faults(open, route, situation.policies, situation.dates).size, open.public.from)
+    )
+}
+
+spec fn is_soonest(closest: OpenCopy, possible: [OpenCopy]) -> Bool {
+  every other in possible {
+    if copies.has_fixed_days(closest) and deposits.is_as_early(other, closest) {
+      closest.public.from <= other.public.from
+    }
   }
 }
 
 // What keeps a copy from being used for a route, apart from its version and place.
 pub fn faults(open: OpenCopy, route: Route, policies: [Policy], dates: Timeline) -> List<Fault> {
+  claim if copies.has_fixed_days(open) {
+    every fault: Fault {
+      result.has(fault) == obstacles.has_fault(open, fault, route, policies, dates)
+    }
+  }
+
+  claim result.size == fault_count(open, route, policies, dates)
+
   var found = List<Fault>()
   if route.licenses is some(licenses) and not licenses.has(open.license) {
     found.push(:needs_license(licenses))
@@ -110,4 +187,11 @@ pub fn faults(open: OpenCopy, route: Route, policies: [Policy], dates: Timeline)
   }
 
   found
+}
+
+spec fn fault_count(open: OpenCopy, route: Route, policies: [Policy], dates: Timeline) -> Int {
+  Int(not names.allows(route.licenses, open.license))
+    + Int(not promises.is_in_time(open.deposit, route.deposit_by, dates))
+    + Int(not promises.is_in_time(open.public, route.public_by, dates))
+    + policies.count(policy => policy.banned_licenses.has(open.license))
 }

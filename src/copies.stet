@@ -82,6 +82,11 @@ pub data OpenCopy {
   public: Window,   // When the file is opened to readers.
 }
 
+// Each of its windows is a single day, as it is until a plan gives it deadlines.
+pub spec fn has_fixed_days(open: OpenCopy) -> Bool {
+  open.deposit.by == open.deposit.from and open.public.by == open.public.from
+}
+
 test "a repository is matched by its name or its kind, and the journal only as the journal" {
   arxiv = Host.repository(Archive { name: "arXiv", kind: :preprint, holds_embargoed: false })
   place = each(Place.any_repository, :kind(:preprint), :repository("arXiv"))

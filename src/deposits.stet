@@ -8,7 +8,7 @@ import ./situations { Situation }
 
 // Lists every deposit that the option allows, each on its earliest dates.
 pub fn allowed(situation: Situation, option: Option) -> List<OpenCopy> {
-  claim every deposit in result { promises.is_allowed(situation, option, deposit) }
+  claim every deposit in result { is_listable(deposit, situation, option) }
   claim every permission in option.permissions {
     every repository in situation.repositories {
       every license in permission.licenses {
@@ -19,11 +19,19 @@ pub fn allowed(situation: Situation, option: Option) -> List<OpenCopy> {
     }
   }
 
+  // So any other deposit that's allowed is one of these, on the same or later days.
+  claim every other: OpenCopy {
+    if promises.is_allowed(situation, option, other) {
+      any deposit in result { is_as_early(deposit, other) }
+    }
+  }
+
   var deposits = List<OpenCopy>()
   for permission in option.permissions {
     for repository in situation.repositories {
       for license in permission.licenses {
         if can_use(situation, permission, repository, license) {
+          prove is_listable(earliest(situation, permission, repository, license), situation, option)
           deposits.push(earliest(situation, permission, repository, license))
         }
       }
@@ -33,6 +41,19 @@ pub fn allowed(situation: Situation, option: Option) -> List<OpenCopy> {
   deposits
 }
 
+spec fn is_listable(deposit: OpenCopy, situation: Situation, option: Option) -> Bool {
+  promises.is_allowed(situation, option, deposit)
+    and copies.has_fixed_days(deposit)
+    and is_prompt(deposit, situation)
+}
+
+// A repository that can keep the file closed is given it as soon as it exists.
+pub spec fn is_prompt(open: OpenCopy, situation: Situation) -> Bool {
+  if open.host is :repository(archive) and archive.holds_embargoed {
+    open.deposit.from == max(situation.today, situation.dates.date_of(open.version.exists_from))
+  }
+}
+
 // The same deposit as `other`, made and opened no later than `other` can be.
 pub spec fn is_as_early(deposit: OpenCopy, other: OpenCopy) -> Bool {
   deposit.host == other.host
@@ -40,12 +61,6 @@ pub spec fn is_as_early(deposit: OpenCopy, other: OpenCopy) -> Bool {
     and deposit.license == other.license
     and deposit.deposit.meets(other.deposit.from)
     and deposit.public.meets(other.public.from)
-}
-
-pub proof fn none_is_missed(situation: Situation, option: Option, other: OpenCopy) {
-  require promises.is_allowed(situation, option, other)
-
-  claim any deposit in allowed(situation, option) { is_as_early(deposit, other) }
 }
 
 fn can_use(

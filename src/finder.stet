@@ -193,6 +193,7 @@ spec fn is_explained(blocked: Blocked, situation: Situation, option: Option) -> 
   blocked.option == option.name
     and not planner.can_comply(situation, option)
     and not blocked.clashes.is_empty()
+    and clashes.are_right(blocked.clashes, situation.policies, situation, option)
     and remedies.resolves(situation, option, blocked.waivers)
 }
 

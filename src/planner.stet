@@ -36,8 +36,6 @@ pub proof fn no_plan_is_missed(situation: Situation, option: Option, other: [Ope
   spec usable = candidates(situation, option)
   prove every deposit in other {
     any early in usable { deposits.is_as_early(early, deposit) }
-  } by {
-    deposits.none_is_missed(situation, option, deposit)
   }
 
   // Without this lemma, the proof needs a long search.
@@ -110,9 +108,33 @@ pub fn can_serve(policy: Policy, option: Option, usable: [OpenCopy], dates: Time
 
 // The deposits that the journal allows and that no policy bans.
 pub fn candidates(situation: Situation, option: Option) -> List<OpenCopy> {
+  claim stand_for_all(result, situation, option)
+
   deposits.allowed(situation, option).filter(
     deposit => not situation.policies.any(policy => policy.banned_licenses.has(deposit.license))
   )
+}
+
+// These deposits are usable, and any other that's usable is one of them on the same or later days.
+pub spec fn stand_for_all(usable: [OpenCopy], situation: Situation, option: Option) -> Bool {
+  (every deposit in usable { promises.is_usable(situation, option, deposit) })
+    and every other: OpenCopy {
+      if promises.is_usable(situation, option, other) {
+        any early in usable { deposits.is_as_early(early, other) }
+      }
+    }
+}
+
+pub proof fn candidates_decide(
+  policy: Policy,
+  usable: [OpenCopy],
+  situation: Situation,
+  option: Option,
+) {
+  require stand_for_all(usable, situation, option)
+
+  claim can_serve(policy, option, usable, situation.dates)
+    == promises.can_be_served(policy, situation, option)
 }
 
 // For each policy that's still unserved, takes the deposit that serves the most others with it.

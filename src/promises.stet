@@ -85,3 +85,24 @@ pub spec fn is_compliant(situation: Situation, option: Option, deposits: [OpenCo
   (every deposit in deposits { is_allowed(situation, option, deposit) })
     and every policy in situation.policies { satisfies(option, deposits, policy, situation.dates) }
 }
+
+// The copy is the journal's own, or a deposit that the journal allows.
+pub spec fn is_possible(situation: Situation, option: Option, open: OpenCopy) -> Bool {
+  option.journal_copy(situation.dates) == open or is_allowed(situation, option, open)
+}
+
+// The journal allows this deposit, and no policy bans it.
+pub spec fn is_usable(situation: Situation, option: Option, deposit: OpenCopy) -> Bool {
+  is_allowed(situation, option, deposit)
+    and every policy in situation.policies { not policy.banned_licenses.has(deposit.license) }
+}
+
+// The policy wants no open copy, or there's some way to give it one.
+pub spec fn can_be_served(policy: Policy, situation: Situation, option: Option) -> Bool {
+  policy.routes.is_empty()
+    or (option.journal_copy(situation.dates) is some(open)
+      and serves(open, policy, situation.dates))
+    or any deposit: OpenCopy {
+      is_usable(situation, option, deposit) and serves(deposit, policy, situation.dates)
+    }
+}

@@ -1,0 +1,115 @@
+// What it means for a clash to be true. Only claims use these definitions, and they're kept apart
+// from the code that finds clashes so that one slip can't change both.
+import ./clashes { Clash, Fault, NearMiss, NoCopy }
+import ./copies { OpenCopy }
+import ./dates { Timeline }
+import ./journals { Option }
+import ./policies { Policy, Route }
+import ./promises
+import ./situations { Situation }
+import ./waivers { Ban, PolicyBan }
+
+// A route is only blamed if its policy can't be served by any route at all.
+pub spec fn is_true_of(clash: Clash, policy: Policy, situation: Situation, option: Option) -> Bool {
+  if clash is :banned(banned) {
+    return banned.policy == policy.name and is_broken(banned.ban, policy, option)
+  }
+
+  not promises.can_be_served(policy, situation, option)
+    and any route in policy.routes { stops(clash, policy, route, situation, option) }
+}
+
+// The clashes name each of the policy's bans that's broken. If it can't be served, they also say
+// what stops each of its routes.
+pub spec fn are_complete_for(
+  found: [Clash],
+  policy: Policy,
+  situation: Situation,
+  option: Option,
+) -> Bool {
+  names_each_ban = every ban: Ban {
+    if is_broken(ban, policy, option) { found.has(:banned(PolicyBan { policy: policy.name, ban })) }
+  }
+
+  names_each_ban
+    and (promises.can_be_served(policy, situation, option) or every route in policy.routes {
+      any clash in found { stops(clash, policy, route, situation, option) }
+    })
+}
+
+pub spec fn is_broken(ban: Ban, policy: Policy, option: Option) -> Bool {
+  match ban {
+    :model(model) => policy.banned_models.has(model) and option.model == model
+    :license(license) =>
+      policy.banned_licenses.has(license) and option.open_access?.license == license
+  }
+}
+
+pub spec fn stops(
+  clash: Clash,
+  policy: Policy,
+  route: Route,
+  situation: Situation,
+  option: Option,
+) -> Bool {
+  match clash {
+    :banned(_) => false
+    :no_copy(wanted) => wanted == NoCopy {
+      policy: policy.name,
+      route: route.name,
+      places: route.places,
+      versions: route.versions,
+    }
+      and not any open: OpenCopy {
+        promises.is_possible(situation, option, open) and is_wanted(open, route)
+      }
+    :near_miss(miss) => miss.policy == policy.name and is_near_miss(miss, route, situation, option)
+  }
+}
+
+spec fn is_near_miss(miss: NearMiss, route: Route, situation: Situation, option: Option) -> Bool {
+  miss.route == route.name
+    and promises.is_possible(situation, option, miss.closest)
+    and is_wanted(miss.closest, route)
+    and has_first_possible_days(miss.closest, situation, option)
+    and not miss.faults.is_empty()
+    and every fault: Fault {
+      miss.faults.has(fault)
+        == has_fault(miss.closest, fault, route, situation.policies, situation.dates)
+    }
+}
+
+// The same version couldn't be in the same host under the same license any sooner.
+pub spec fn has_first_possible_days(open: OpenCopy, situation: Situation, option: Option) -> Bool {
+  every other: OpenCopy {
+    if promises.is_possible(situation, option, other)
+        and other.host == open.host
+        and other.version == open.version
+        and other.license == open.license {
+      open.deposit.from <= other.deposit.from and open.public.from <= other.public.from
+    }
+  }
+}
+
+pub spec fn is_wanted(open: OpenCopy, route: Route) -> Bool {
+  route.versions.has(open.version) and open.host.is_among(route.places)
+}
+
+pub spec fn has_fault(
+  open: OpenCopy,
+  fault: Fault,
+  route: Route,
+  policies: [Policy],
+  dates: Timeline,
+) -> Bool {
+  match fault {
+    :needs_license(licenses) => route.licenses == licenses and not licenses.has(open.license)
+    :needs_deposit_by(day) =>
+      route.deposit_by is some(when) and when.date(dates) == day and day < open.deposit.from
+    :needs_public_by(day) =>
+      route.public_by is some(when) and when.date(dates) == day and day < open.public.from
+    :license_banned_by(name) => any policy in policies {
+      policy.name == name and policy.banned_licenses.has(open.license)
+    }
+  }
+}
