@@ -1,12 +1,13 @@
 // Says exactly what waivers do to a policy. Only claims use these definitions, and they're kept
 // apart from the code that applies waivers so that one slip can't change both.
-import ./copies { Host, Version, Window }
+import ./copies { Host, OpenCopy, Version, Window }
 import ./dates { Timeline }
-import ./journals { Model }
+import ./journals { Model, Option, Permission }
 import ./names { Name }
 import ./policies { Policy, Route }
 import ./promises
-import ./waivers { Ban, Exemption, PolicyBan, Term, Waiver }
+import ./situations { Situation }
+import ./waivers { Addendum, Ban, Exemption, PolicyBan, Term, Waiver }
 
 // One of the five things about a copy that a route has a condition on.
 pub type Feature = host(Host) | version(Version) | license(Name) | upload(Window) | opening(Window)
@@ -19,6 +20,16 @@ pub spec fn tolerates(route: Route, feature: Feature, dates: Timeline) -> Bool {
     :upload(window) => promises.is_in_time(window, route.deposit_by, dates)
     :opening(window) => promises.is_in_time(window, route.public_by, dates)
   }
+}
+
+// A route has no conditions but these five.
+pub proof fn features_decide(open: OpenCopy, route: Route, dates: Timeline) {
+  claim promises.follows(open, route, dates)
+    == (tolerates(route, :host(open.host), dates)
+      and tolerates(route, :version(open.version), dates)
+      and tolerates(route, :license(open.license), dates)
+      and tolerates(route, :upload(open.deposit), dates)
+      and tolerates(route, :opening(open.public), dates))
 }
 
 // A term only covers a feature of its own kind.
@@ -100,4 +111,22 @@ pub spec fn is_eased(eased: Policy, policy: Policy, granted: [Waiver], dates: Ti
   eased.name == policy.name
     and has_eased_routes(eased, policy, granted, dates)
     and has_eased_bans(eased, policy, granted)
+}
+
+pub spec fn has_eased_policies(eased: Situation, situation: Situation, granted: [Waiver]) -> Bool {
+  eased == Situation { ..situation, policies: eased.policies }
+    and eased.policies.size == situation.policies.size
+    and every at, policy in situation.policies {
+      is_eased(eased.policies[at], policy, granted, situation.dates)
+    }
+}
+
+// The option gains the permissions of its own addenda, and nothing else about it changes.
+pub spec fn is_amended(amended: Option, option: Option, granted: [Waiver]) -> Bool {
+  amended == Option { ..option, permissions: amended.permissions }
+    and every permission: Permission {
+      amended.permissions.has(permission)
+        == (option.permissions.has(permission)
+          or granted.has(:addendum(Addendum { option: option.name, permission })))
+    }
 }

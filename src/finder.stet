@@ -1,11 +1,16 @@
 // The library's entry point: finds the ways to publish a paper that satisfy all of its policies.
+part granting
+
 import json { Json }
 import time { Date }
 import ./catalogs { Catalog }
 import ./clashes { Clash }
+import ./easing
 import ./fees { Cost }
 import ./journals { Journal, Option }
+import ./leniency
 import ./names { Name }
+import ./obstacles
 import ./papers { Paper }
 import ./planner
 import ./plans { Plan }
@@ -47,10 +52,7 @@ pub OptionNeeded is Shown {
 pub fn find(catalog: Catalog, paper: Paper, today: Date) -> Advice {
   claim succeeds == is_answerable(catalog, paper, today)
   claim if succeeds {
-    any journal in catalog.journals {
-      journal.name == paper.journal
-        and result == advise(Situation(catalog, paper, today), journal, paper)
-    }
+    result == advise(Situation(catalog, paper, today), catalog.journal_of(paper), paper)
   }
 
   // Each available option is listed once, either as a plan or as blocked, and the others aren't.
@@ -85,9 +87,8 @@ fn advise(situation: Situation, journal: Journal, paper: Paper) -> Advice {
 
   // Every option that can comply is offered.
   claim every option in journal.options {
-    if is_available(option, paper)
-        and planner.can_comply(situation, waivers.amend(option, paper.waivers)) {
-      any plan in result.plans { plan.option == option.name }
+    if is_available(option, paper) {
+      has_plan(result.plans, option.name) or is_obstructed(option, situation, paper)
     }
   }
 
@@ -112,9 +113,8 @@ fn advise(situation: Situation, journal: Journal, paper: Paper) -> Advice {
     invariant every plan in offered { is_rightly_offered(plan, situation, journal, paper) }
     invariant every refused in blocked { is_rightly_blocked(refused, situation, journal, paper) }
     invariant every done in journal.options[..at] {
-      if is_available(done, paper)
-          and planner.can_comply(situation, waivers.amend(done, paper.waivers)) {
-        any plan in offered { plan.option == done.name }
+      if is_available(done, paper) {
+        has_plan(offered, done.name) or is_obstructed(done, situation, paper)
       }
     }
 
@@ -143,6 +143,16 @@ fn advise(situation: Situation, journal: Journal, paper: Paper) -> Advice {
     }),
     plans: cheapest_first(offered),
     blocked: blocked.sorted_by(option => option.cost.due),
+  }
+}
+
+spec fn has_plan(offered: [Plan], option: Name) -> Bool {
+  any plan in offered { plan.option == option }
+}
+
+spec fn is_obstructed(option: Option, situation: Situation, paper: Paper) -> Bool {
+  any amended: Option {
+    easing.is_amended(amended, option, paper.waivers) and obstacles.count(situation, amended) > 0
   }
 }
 
@@ -184,17 +194,20 @@ spec fn is_rightly_blocked(
 ) -> Bool {
   any option in journal.options {
     is_available(option, paper)
-      and is_explained(blocked, situation, waivers.amend(option, paper.waivers))
       and blocked.cost == fees.cost(option.fee, option.agreements, paper)
+      and any amended: Option {
+        easing.is_amended(amended, option, paper.waivers)
+          and is_explained(blocked, situation, amended)
+      }
   }
 }
 
 spec fn is_explained(blocked: Blocked, situation: Situation, option: Option) -> Bool {
   blocked.option == option.name
-    and not planner.can_comply(situation, option)
+    and obstacles.count(situation, option) > 0
     and not blocked.clashes.is_empty()
     and clashes.are_right(blocked.clashes, situation.policies, situation, option)
-    and remedies.resolves(situation, option, blocked.waivers)
+    and leniency.would_unblock(blocked.waivers, situation, option)
 }
 
 fn blocked_option(situation: Situation, option: Option, paper: Paper) -> Blocked {

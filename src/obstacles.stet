@@ -9,6 +9,24 @@ import ./promises
 import ./situations { Situation }
 import ./waivers { Ban, PolicyBan }
 
+// An option is blocked just when this isn't zero.
+pub spec fn count(situation: Situation, option: Option) -> Int {
+  claim result >= 0
+  claim (result == 0)
+    == every policy in situation.policies { count_for(policy, situation, option) == 0 }
+
+  range_list(0, situation.policies.size)
+    .sum(at => count_for(situation.policies[at], situation, option))
+}
+
+// A policy can block an option in two ways: by banning it, and by wanting a copy that it can't
+// have.
+pub spec fn count_for(policy: Policy, situation: Situation, option: Option) -> Int {
+  claim result >= 0
+
+  Int(policy.bans(option)) + Int(not promises.can_be_served(policy, situation, option))
+}
+
 // A route is only blamed if its policy can't be served by any route at all.
 pub spec fn is_true_of(clash: Clash, policy: Policy, situation: Situation, option: Option) -> Bool {
   if clash is :banned(banned) {

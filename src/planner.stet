@@ -4,6 +4,7 @@ import ./copies { OpenCopy, Version }
 import ./dates { Timeline }
 import ./deposits
 import ./journals { Option }
+import ./obstacles
 import ./policies { Policy }
 import ./promises
 import ./schedule
@@ -23,7 +24,16 @@ pub fn choose_deposits(situation: Situation, option: Option) -> List<OpenCopy>? 
 }
 
 pub fn can_comply(situation: Situation, option: Option) -> Bool {
+  claim result == (obstacles.count(situation, option) == 0)
+
   usable = candidates(situation, option)
+  prove every policy in situation.policies {
+    can_satisfy(policy, option, usable, situation.dates)
+      == (obstacles.count_for(policy, situation, option) == 0)
+  } by {
+    candidates_decide(policy, usable, situation, option)
+  }
+
   situation.policies.all(policy => can_satisfy(policy, option, usable, situation.dates))
 }
 
@@ -32,38 +42,7 @@ pub proof fn no_plan_is_missed(situation: Situation, option: Option, other: [Ope
   require promises.is_compliant(situation, option, other)
 
   claim choose_deposits(situation, option) is not none
-
-  spec usable = candidates(situation, option)
-  prove every deposit in other {
-    any early in usable { deposits.is_as_early(early, deposit) }
-  }
-
-  // Without this lemma, the proof needs a long search.
-  prove every policy in situation.policies {
-    can_satisfy(policy, option, usable, situation.dates)
-  } by {
-    earlier_deposits_serve(policy, option, usable, other, situation.dates)
-  }
-}
-
-// A policy only sets deadlines, so it's never harmed by a deposit that's made earlier.
-proof fn earlier_deposits_serve(
-  policy: Policy,
-  option: Option,
-  usable: [OpenCopy],
-  other: [OpenCopy],
-  dates: Timeline,
-) {
-  require promises.satisfies(option, other, policy, dates)
-  require every deposit in other {
-    promises.has_a_day(deposit.deposit) and promises.has_a_day(deposit.public)
-  }
-
-  require every deposit in other {
-    any early in usable { deposits.is_as_early(early, deposit) }
-  }
-
-  claim can_satisfy(policy, option, usable, dates)
+  claim obstacles.count(situation, option) == 0
 }
 
 // A version is never deposited on the strength of permissions for other versions.

@@ -3,6 +3,7 @@ import ./addenda
 import ./clashes
 import ./copies { OpenCopy, Place }
 import ./journals { Option }
+import ./leniency
 import ./planner
 import ./policies { Policy, Route }
 import ./situations { Situation }
@@ -10,12 +11,15 @@ import ./waivers { Addendum, Concession, Exemption, PolicyBan, Term, Waiver }
 
 // Whether the option would have a compliant plan if these waivers were granted.
 pub fn resolves(situation: Situation, option: Option, asked: [Waiver]) -> Bool {
+  claim if result { leniency.would_unblock(asked, situation, option) }
+
   planner.can_comply(situation.eased_by(asked), waivers.amend(option, asked))
 }
 
 // Returns waivers that together unblock the option, and none that could be spared.
 pub fn waivers_for(situation: Situation, option: Option) -> List<Waiver> {
   claim resolves(situation, option, result)
+  claim leniency.would_unblock(result, situation, option)
 
   // Each round satisfies one more policy, and no waiver undoes an earlier round.
   var asked = List<Waiver>()

@@ -2,6 +2,7 @@
 import time { Date }
 import ./catalogs { Catalog }
 import ./dates { Timeline }
+import ./easing
 import ./names { Name }
 import ./papers { Paper }
 import ./policies { Policy }
@@ -20,11 +21,8 @@ pub data Situation {
 
 pub fn Situation.new(catalog: Catalog, paper: Paper, today: Date) -> Situation {
   claim result.dates == paper.dates and result.today == today
-  claim every funder in result.funders {
-    any grant in paper.grants { grant.funder == funder }
-  }
-
-  claim every grant in paper.grants { result.funders.has(grant.funder) }
+  claim result.funders == paper.grants.map(grant => grant.funder)
+  claim result.licenses == catalog.licenses
   claim result.repositories
     == catalog.repositories.filter(repository => repository.is_open_to(paper))
 
@@ -41,6 +39,12 @@ pub fn Situation.new(catalog: Catalog, paper: Paper, today: Date) -> Situation {
         and applied == waivers.ease(policy, paper.waivers, paper.dates)
     }
   }
+
+  claim easing.has_eased_policies(
+    result,
+    Situation { ..result, policies: in_scope(catalog.policies, paper) },
+    paper.waivers,
+  )
 
   var applicable = List<Policy>()
   for policy in catalog.policies {
@@ -59,7 +63,13 @@ pub fn Situation.new(catalog: Catalog, paper: Paper, today: Date) -> Situation {
   }
 }
 
+pub spec fn in_scope(policies: [Policy], paper: Paper) -> [Policy] {
+  policies.filter(policy => scopes.is_in_scope(paper, policy.issuer, policy.papers))
+}
+
 // The situation as it would be if these waivers were granted too.
 pub fn Situation.eased_by(self, granted: [Waiver]) -> Situation {
+  claim easing.has_eased_policies(result, self, granted)
+
   Situation { ..self, policies: @policies.map(policy => waivers.ease(policy, granted, @dates)) }
 }

@@ -76,18 +76,7 @@ pub fn ease(policy: Policy, granted: [Waiver], dates: Timeline) -> Policy {
 
 // Returns the option with the permissions that these waivers add to it.
 pub fn amend(option: Option, granted: [Waiver]) -> Option {
-  claim result == Option { ..option, permissions: result.permissions }
-  claim every permission in option.permissions { result.permissions.has(permission) }
-  claim every permission in result.permissions {
-    option.permissions.has(permission)
-      or granted.has(:addendum(Addendum { option: option.name, permission }))
-  }
-
-  claim every waiver in granted {
-    if waiver is :addendum(given) and given.option == option.name {
-      result.permissions.has(given.permission)
-    }
-  }
+  claim easing.is_amended(result, option, granted)
 
   var amended = option
   for waiver in granted {
