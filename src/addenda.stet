@@ -7,18 +7,25 @@ import ./names { Name }
 import ./policies { Route }
 import ./repositories { Repository }
 import ./situations { Situation }
+import ./vocabulary
 
 // A permission for one version, repository and license, with the deposit that it would allow.
 pub data Proposal { permission: Permission, deposit: OpenCopy }
 
+pub spec fn is_sound(proposal: Proposal, situation: Situation, option: Option) -> Bool {
+  copies.has_fixed_days(proposal.deposit)
+    and if vocabulary.has_licenses_of(situation, option) {
+      vocabulary.has_permission(situation, proposal.permission)
+        and vocabulary.has_copy(situation, proposal.deposit)
+    }
+}
+
 // Those that a journal is likelier to give come first: earlier versions, and licenses that it
 // already uses.
 pub fn proposals(situation: Situation, option: Option, route: Route) -> List<Proposal> {
-  var licenses = List<Name>()
-  for license in option.permissions.flat_map(given => given.licenses) + situation.licenses {
-    licenses.push_unique(license)
-  }
+  claim every proposal in result { is_sound(proposal, situation, option) }
 
+  licenses = likeliest_licenses(situation, option)
   var found = List<Proposal>()
   for version in Version.all.filter(each => route.versions.has(each)) {
     for repository in situation.repositories {
@@ -42,6 +49,19 @@ pub fn proposals(situation: Situation, option: Option, route: Route) -> List<Pro
   }
 
   found
+}
+
+fn likeliest_licenses(situation: Situation, option: Option) -> List<Name> {
+  claim if vocabulary.has_licenses_of(situation, option) {
+    every license in result { situation.licenses.has(license) }
+  }
+
+  var licenses = List<Name>()
+  for license in option.permissions.flat_map(given => given.licenses) + situation.licenses {
+    licenses.push_unique(license)
+  }
+
+  licenses
 }
 
 // The longest embargo that the route can bear. If it can bear any, the journal keeps its own

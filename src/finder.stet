@@ -18,6 +18,7 @@ import ./remedies
 import ./scopes { Trigger }
 import ./situations { Situation }
 import ./validity
+import ./vocabulary
 import ./waivers { Waiver }
 
 pub data Advice {
@@ -208,6 +209,7 @@ spec fn is_explained(blocked: Blocked, situation: Situation, option: Option) -> 
     and not blocked.clashes.is_empty()
     and clashes.are_right(blocked.clashes, situation.policies, situation, option)
     and leniency.would_unblock(blocked.waivers, situation, option)
+    and vocabulary.make_up_no_names(blocked.waivers, situation, option)
 }
 
 fn blocked_option(situation: Situation, option: Option, paper: Paper) -> Blocked {

@@ -1,6 +1,70 @@
 // Proves that the advised waivers work once they're copied into the paper.
 part of finder
 
+// A paper is never refused for having waivers that it was advised to get.
+pub proof fn advised_waivers_are_accepted(
+  catalog: Catalog,
+  paper: Paper,
+  today: Date,
+  advice: Advice,
+  revised: Paper,
+) {
+  require find(catalog, paper, today) returns given and given == advice
+  require revised == Paper { ..paper, waivers: revised.waivers }
+  require every waiver in revised.waivers {
+    paper.waivers.has(waiver) or any refused in advice.blocked { refused.waivers.has(waiver) }
+  }
+
+  claim is_answerable(catalog, revised, today)
+
+  spec situation = Situation(catalog, paper, today)
+  spec journal = catalog.journal_of(paper)
+  spec options = journal.options.map(option => option.name)
+  prove catalog.journals.first_where(each => each.name == paper.journal) == journal
+  prove every refused in advice.blocked { is_rightly_blocked(refused, situation, journal, paper) }
+  prove every option in journal.options {
+    every amended: Option {
+      if easing.is_amended(amended, option, paper.waivers) {
+        vocabulary.has_licenses_of(situation, amended)
+      }
+    }
+  } by {
+    prove validity.is_valid_option(option, catalog)
+    prove every permission in amended.permissions {
+      validity.is_valid_permission(permission, catalog)
+    }
+  }
+
+  prove every refused in advice.blocked {
+    every waiver in refused.waivers { validity.is_valid_waiver(waiver, options, catalog) }
+  } by {
+    prove any option in journal.options { vocabulary.has_waiver(situation, option.name, waiver) }
+    situation_names_are_declared(situation, catalog, paper.waivers, options)
+  }
+}
+
+proof fn situation_names_are_declared(
+  situation: Situation,
+  catalog: Catalog,
+  granted: [Waiver],
+  options: [Name],
+) {
+  require validity.are_distinct(catalog.policies.map(policy => policy.name))
+  require situation.licenses == catalog.licenses
+  require every repository in situation.repositories { catalog.repositories.has(repository) }
+  require every eased in situation.policies {
+    any policy in catalog.policies { easing.is_eased(eased, policy, granted, situation.dates) }
+  }
+
+  claim every option in options {
+    every waiver: Waiver {
+      if vocabulary.has_waiver(situation, option, waiver) {
+        validity.is_valid_waiver(waiver, options, catalog)
+      }
+    }
+  }
+}
+
 // Once a blocked option's waivers are added to the paper, that option gets a plan. They may be in
 // any order, and among any others.
 pub proof fn granted_waivers_give_a_plan(

@@ -1,12 +1,14 @@
 // Finds the waivers that would give a blocked option a compliant plan.
-import ./addenda
+import ./addenda { Proposal }
 import ./clashes
 import ./copies { OpenCopy, Place }
 import ./journals { Option }
 import ./leniency
+import ./names { Name }
 import ./planner
 import ./policies { Policy, Route }
 import ./situations { Situation }
+import ./vocabulary
 import ./waivers { Addendum, Concession, Exemption, PolicyBan, Term, Waiver }
 
 // Whether the option would have a compliant plan if these waivers were granted.
@@ -20,11 +22,17 @@ pub fn resolves(situation: Situation, option: Option, asked: [Waiver]) -> Bool {
 pub fn waivers_for(situation: Situation, option: Option) -> List<Waiver> {
   claim resolves(situation, option, result)
   claim leniency.would_unblock(result, situation, option)
+  claim vocabulary.make_up_no_names(result, situation, option)
 
   // Each round satisfies one more policy, and no waiver undoes an earlier round.
   var asked = List<Waiver>()
   while not resolves(situation, option, asked) {
-    asked += next_remedy(situation.eased_by(asked), waivers.amend(option, asked))
+    invariant vocabulary.make_up_no_names(asked, situation, option)
+
+    eased = situation.eased_by(asked)
+    amended = waivers.amend(option, asked)
+    proof vocabulary.easing_adds_none(eased, situation, asked)
+    asked += next_remedy(eased, amended)
   }
 
   // A waiver that was asked for one policy may have made another's needless.
@@ -38,6 +46,8 @@ pub fn waivers_for(situation: Situation, option: Option) -> List<Waiver> {
 
 // Returns the mildest waivers that remove one obstacle from the first policy that has any.
 fn next_remedy(situation: Situation, option: Option) -> List<Waiver> {
+  claim vocabulary.make_up_no_names(result, situation, option)
+
   usable = planner.candidates(situation, option)
   policy = situation.policies.first_where(
     each => not planner.can_satisfy(each, option, usable, situation.dates)
@@ -54,17 +64,39 @@ fn next_remedy(situation: Situation, option: Option) -> List<Waiver> {
 // Lists sets of waivers, any one of which would give the policy its open copy or excuse it. The
 // first of several equal choices wins, so the copies that open soonest go first.
 fn ways_to_serve(policy: Policy, situation: Situation, option: Option) -> List<List<Waiver>> {
+  proved require situation.policies.has(policy)
+  claim every choice in result { vocabulary.make_up_no_names(choice, situation, option) }
+
   possible = clashes.possible_copies(situation, option).sorted_by(open => open.public.from)
+  prove if vocabulary.has_licenses_of(situation, option) {
+    every open in possible { vocabulary.has_copy(situation, open) }
+  }
+
   var choices: List<List<Waiver>> = [[:exemption(Exemption { policy: policy.name })]]
   for route in policy.routes {
     for open in possible { choices.push(waivers_to_use(open, policy, route, situation)) }
     for proposal in addenda.proposals(situation, option, route) {
-      addendum = Waiver.addendum(Addendum { option: option.name, permission: proposal.permission })
-      choices.push(waivers_to_use(proposal.deposit, policy, route, situation) + [addendum])
+      choices.push(waivers_to_adopt(proposal, policy, route, situation, option))
     }
   }
 
   choices
+}
+
+// The proposal's addendum, and what the issuers would have to waive for its deposit.
+fn waivers_to_adopt(
+  proposal: Proposal,
+  policy: Policy,
+  route: Route,
+  situation: Situation,
+  option: Option,
+) -> List<Waiver> {
+  proved require situation.policies.has(policy) and policy.routes.has(route)
+  proved require addenda.is_sound(proposal, situation, option)
+  claim vocabulary.make_up_no_names(result, situation, option)
+
+  addendum = Waiver.addendum(Addendum { option: option.name, permission: proposal.permission })
+  waivers_to_use(proposal.deposit, policy, route, situation) + [addendum]
 }
 
 // What the issuers would have to waive for this copy to satisfy this route.
@@ -74,6 +106,13 @@ fn waivers_to_use(
   route: Route,
   situation: Situation,
 ) -> List<Waiver> {
+  proved require situation.policies.has(policy)
+    and policy.routes.has(route)
+    and copies.has_fixed_days(open)
+  claim if vocabulary.has_copy(situation, open) {
+    every option: Name { vocabulary.has_waivers(situation, option, result) }
+  }
+
   var needed = List<Waiver>()
   if not open.host.is_among(route.places) {
     needed.push(concession(policy, route, :place(open.host.place())))
