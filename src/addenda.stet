@@ -5,6 +5,7 @@ import ./deposits
 import ./journals { Option, Permission }
 import ./names { Name }
 import ./policies { Route }
+import ./promises
 import ./repositories { Repository }
 import ./situations { Situation }
 import ./vocabulary
@@ -13,7 +14,14 @@ import ./vocabulary
 pub data Proposal { permission: Permission, deposit: OpenCopy }
 
 pub spec fn is_sound(proposal: Proposal, situation: Situation, option: Option) -> Bool {
-  copies.has_fixed_days(proposal.deposit)
+  is_enough = every amended: Option {
+    if amended.permissions.has(proposal.permission) {
+      promises.is_allowed(situation, amended, proposal.deposit)
+    }
+  }
+
+  is_enough
+    and copies.has_fixed_days(proposal.deposit)
     and if vocabulary.has_licenses_of(situation, option) {
       vocabulary.has_permission(situation, proposal.permission)
         and vocabulary.has_copy(situation, proposal.deposit)
@@ -40,10 +48,9 @@ pub fn proposals(situation: Situation, option: Option, route: Route) -> List<Pro
           embargo_ends,
         }
 
-        found.push(Proposal {
-          permission,
-          deposit: deposits.earliest(situation, permission, repository, license),
-        })
+        deposit = deposits.earliest(situation, permission, repository, license)
+        prove is_sound(Proposal { permission, deposit }, situation, option)
+        found.push(Proposal { permission, deposit })
       }
     }
   }

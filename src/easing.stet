@@ -12,6 +12,16 @@ import ./waivers { Addendum, Ban, Exemption, PolicyBan, Term, Waiver }
 // One of the five things about a copy that a route has a condition on.
 pub type Feature = host(Host) | version(Version) | license(Name) | upload(Window) | opening(Window)
 
+pub spec fn features_of(open: OpenCopy) -> [Feature] {
+  [
+    :host(open.host),
+    :version(open.version),
+    :license(open.license),
+    :upload(open.deposit),
+    :opening(open.public),
+  ]
+}
+
 pub spec fn tolerates(route: Route, feature: Feature, dates: Timeline) -> Bool {
   match feature {
     :host(host) => host.is_among(route.places)
@@ -25,11 +35,7 @@ pub spec fn tolerates(route: Route, feature: Feature, dates: Timeline) -> Bool {
 // A route has no conditions but these five.
 pub proof fn features_decide(open: OpenCopy, route: Route, dates: Timeline) {
   claim promises.follows(open, route, dates)
-    == (tolerates(route, :host(open.host), dates)
-      and tolerates(route, :version(open.version), dates)
-      and tolerates(route, :license(open.license), dates)
-      and tolerates(route, :upload(open.deposit), dates)
-      and tolerates(route, :opening(open.public), dates))
+    == every feature in features_of(open) { tolerates(route, feature, dates) }
 }
 
 // A term only covers a feature of its own kind.

@@ -71,17 +71,10 @@ pub proof fn at_once_is_as_good(
 
   claim asks_no_more(at_once, in_turn)
 
+  waivers_add_up(situation, first, second, halfway, in_turn)
   prove every at, policy in situation.policies {
     is_as_lenient(at_once.policies[at], in_turn.policies[at], situation.dates)
   } by {
-    waivers_add_up(
-      policy,
-      first,
-      second,
-      halfway.policies[at],
-      in_turn.policies[at],
-      situation.dates,
-    )
     more_waivers_ask_less(
       policy,
       first + second,
@@ -93,18 +86,17 @@ pub proof fn at_once_is_as_good(
   }
 }
 
-proof fn waivers_add_up(
-  policy: Policy,
+pub proof fn waivers_add_up(
+  situation: Situation,
   first: [Waiver],
   second: [Waiver],
-  halfway: Policy,
-  eased: Policy,
-  dates: Timeline,
+  halfway: Situation,
+  eased: Situation,
 ) {
-  require easing.is_eased(halfway, policy, first, dates),
-    easing.is_eased(eased, halfway, second, dates)
+  require easing.has_eased_policies(halfway, situation, first)
+  require easing.has_eased_policies(eased, halfway, second)
 
-  claim easing.is_eased(eased, policy, first + second, dates)
+  claim easing.has_eased_policies(eased, situation, first + second)
 }
 
 proof fn more_waivers_ask_less(

@@ -1,12 +1,15 @@
 // Finds the waivers that would give a blocked option a compliant plan.
 import ./addenda { Proposal }
-import ./clashes
+import ./clashes { Fault }
 import ./copies { OpenCopy, Place }
+import ./easing
 import ./journals { Option }
 import ./leniency
 import ./names { Name }
+import ./obstacles
 import ./planner
 import ./policies { Policy, Route }
+import ./progress
 import ./situations { Situation }
 import ./vocabulary
 import ./waivers { Addendum, Concession, Exemption, PolicyBan, Term, Waiver }
@@ -20,20 +23,10 @@ pub fn resolves(situation: Situation, option: Option, asked: [Waiver]) -> Bool {
 
 // Returns waivers that together unblock the option, and none that could be spared.
 pub fn waivers_for(situation: Situation, option: Option) -> List<Waiver> {
-  claim resolves(situation, option, result)
   claim leniency.would_unblock(result, situation, option)
   claim vocabulary.make_up_no_names(result, situation, option)
 
-  // Each round satisfies one more policy, and no waiver undoes an earlier round.
-  var asked = List<Waiver>()
-  while not resolves(situation, option, asked) {
-    invariant vocabulary.make_up_no_names(asked, situation, option)
-
-    eased = situation.eased_by(asked)
-    amended = waivers.amend(option, asked)
-    proof vocabulary.easing_adds_none(eased, situation, asked)
-    asked += next_remedy(eased, amended)
-  }
+  var asked = enough_waivers(situation, option)
 
   // A waiver that was asked for one policy may have made another's needless.
   for at in reverse 0..asked.size {
@@ -44,14 +37,43 @@ pub fn waivers_for(situation: Situation, option: Option) -> List<Waiver> {
   asked
 }
 
+// Each round removes at least one obstacle, and no waiver undoes an earlier round.
+fn enough_waivers(situation: Situation, option: Option) -> List<Waiver> {
+  claim terminates
+  claim leniency.would_unblock(result, situation, option)
+  claim vocabulary.make_up_no_names(result, situation, option)
+
+  var asked = List<Waiver>(), eased = copy situation, amended = copy option
+  while not planner.can_comply(eased, amended) {
+    invariant easing.has_eased_policies(eased, situation, asked)
+    invariant easing.is_amended(amended, option, asked)
+    invariant vocabulary.make_up_no_names(asked, situation, option)
+    decreases obstacles.count(eased, amended)
+
+    remedy = next_remedy(eased, amended)
+    looser = eased.eased_by(remedy)
+    wider = waivers.amend(amended, remedy)
+    proof vocabulary.easing_adds_none(eased, situation, asked)
+    proof progress.fewer_obstacles_are_left(remedy, eased, amended, looser, wider)
+    proof leniency.waivers_add_up(situation, asked, remedy, eased, looser)
+
+    (eased, amended) = (looser, wider)
+    asked += remedy
+  }
+
+  asked
+}
+
 // Returns the mildest waivers that remove one obstacle from the first policy that has any.
 fn next_remedy(situation: Situation, option: Option) -> List<Waiver> {
+  claim progress.remove_an_obstacle(result, situation, option)
   claim vocabulary.make_up_no_names(result, situation, option)
 
   usable = planner.candidates(situation, option)
   policy = situation.policies.first_where(
     each => not planner.can_satisfy(each, option, usable, situation.dates)
   ) else panic("the option is blocked")
+  proof planner.candidates_decide(policy, usable, situation, option)
   if policy.bans(option) {
     return clashes.broken_bans(policy, option).map(ban => Waiver.lifted_ban(ban))
   }
@@ -65,6 +87,7 @@ fn next_remedy(situation: Situation, option: Option) -> List<Waiver> {
 // first of several equal choices wins, so the copies that open soonest go first.
 fn ways_to_serve(policy: Policy, situation: Situation, option: Option) -> List<List<Waiver>> {
   proved require situation.policies.has(policy)
+  claim every choice in result { progress.would_serve(choice, policy, situation, option) }
   claim every choice in result { vocabulary.make_up_no_names(choice, situation, option) }
 
   possible = clashes.possible_copies(situation, option).sorted_by(open => open.public.from)
@@ -93,6 +116,7 @@ fn waivers_to_adopt(
 ) -> List<Waiver> {
   proved require situation.policies.has(policy) and policy.routes.has(route)
   proved require addenda.is_sound(proposal, situation, option)
+  claim progress.would_serve(result, policy, situation, option)
   claim vocabulary.make_up_no_names(result, situation, option)
 
   addendum = Waiver.addendum(Addendum { option: option.name, permission: proposal.permission })
@@ -109,6 +133,7 @@ fn waivers_to_use(
   proved require situation.policies.has(policy)
     and policy.routes.has(route)
     and copies.has_fixed_days(open)
+  claim progress.clear_the_way(result, open, policy, route, situation)
   claim if vocabulary.has_copy(situation, open) {
     every option: Name { vocabulary.has_waivers(situation, option, result) }
   }
@@ -122,17 +147,35 @@ fn waivers_to_use(
     needed.push(concession(policy, route, :version(open.version)))
   }
 
-  for fault in clashes.faults(open, route, situation.policies, situation.dates) {
-    needed.push(match fault {
-      :needs_license(_) => concession(policy, route, :license(open.license))
-      :needs_deposit_by(_) => concession(policy, route, :deposit_by(:on(open.deposit.from)))
-      :needs_public_by(_) => concession(policy, route, :public_by(:on(open.public.from)))
-      :license_banned_by(name) =>
-        :lifted_ban(PolicyBan { policy: name, ban: :license(open.license) })
-    })
+  faults = clashes.faults(open, route, situation.policies, situation.dates)
+  needed += faults.map(fault => waiver_of(fault, open, policy, route))
+  prove every fault in faults { needed.has(waiver_of(fault, open, policy, route)) }
+  prove if route.licenses is some(licenses) {
+    licenses.has(open.license) or faults.has(:needs_license(licenses))
+  }
+
+  prove if route.deposit_deadline(situation.dates) is some(day) {
+    open.deposit.from <= day or faults.has(:needs_deposit_by(day))
+  }
+
+  prove if route.public_deadline(situation.dates) is some(day) {
+    open.public.from <= day or faults.has(:needs_public_by(day))
+  }
+
+  prove every other in situation.policies {
+    if other.banned_licenses.has(open.license) { faults.has(:license_banned_by(other.name)) }
   }
 
   needed
+}
+
+fn waiver_of(fault: Fault, open: OpenCopy, policy: Policy, route: Route) -> Waiver {
+  match fault {
+    :needs_license(_) => concession(policy, route, :license(open.license))
+    :needs_deposit_by(_) => concession(policy, route, :deposit_by(:on(open.deposit.from)))
+    :needs_public_by(_) => concession(policy, route, :public_by(:on(open.public.from)))
+    :license_banned_by(name) => :lifted_ban(PolicyBan { policy: name, ban: :license(open.license) })
+  }
 }
 
 fn concession(policy: Policy, route: Route, accepts: Term) -> Waiver {

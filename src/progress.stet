@@ -1,0 +1,135 @@
+// Says which waivers remove an obstacle, and proves that they leave fewer. That's why the search
+// for waivers ends.
+import ./copies { OpenCopy }
+import ./easing { Feature }
+import ./journals { Option }
+import ./leniency
+import ./obstacles
+import ./policies { Policy, Route }
+import ./promises
+import ./situations { Situation }
+import ./waivers { Ban, Waiver }
+
+pub spec fn remove_an_obstacle(asked: [Waiver], situation: Situation, option: Option) -> Bool {
+  any policy in situation.policies { would_help(asked, policy, situation, option) }
+}
+
+spec fn would_help(asked: [Waiver], policy: Policy, situation: Situation, option: Option) -> Bool {
+  if policy.bans(option) {
+    every ban: Ban {
+      if obstacles.is_broken(ban, policy, option) { easing.is_lifted(ban, policy.name, asked) }
+    }
+  } else {
+    not promises.can_be_served(policy, situation, option)
+      and would_serve(asked, policy, situation, option)
+  }
+}
+
+// The waivers excuse the policy, or let some copy follow one of its routes.
+pub spec fn would_serve(
+  asked: [Waiver],
+  policy: Policy,
+  situation: Situation,
+  option: Option,
+) -> Bool {
+  easing.is_exempt(policy.name, asked) or any route in policy.routes {
+    any open: OpenCopy {
+      would_be_possible(open, asked, situation, option)
+        and clear_the_way(asked, open, policy, route, situation)
+    }
+  }
+}
+
+pub spec fn would_be_possible(
+  open: OpenCopy,
+  asked: [Waiver],
+  situation: Situation,
+  option: Option,
+) -> Bool {
+  promises.is_possible(situation, option, open) or every amended: Option {
+    if easing.is_amended(amended, option, asked) { promises.is_allowed(situation, amended, open) }
+  }
+}
+
+// With these waivers, the route would take the copy, and no policy would ban it.
+pub spec fn clear_the_way(
+  asked: [Waiver],
+  open: OpenCopy,
+  policy: Policy,
+  route: Route,
+  situation: Situation,
+) -> Bool {
+  is_taken = every feature in easing.features_of(open) {
+    easing.tolerates(route, feature, situation.dates)
+      or easing.is_conceded(feature, policy.name, route.name, asked, situation.dates)
+  }
+
+  is_taken and every other in situation.policies {
+    if other.banned_licenses.has(open.license) {
+      easing.is_lifted(:license(open.license), other.name, asked)
+    }
+  }
+}
+
+pub proof fn fewer_obstacles_are_left(
+  asked: [Waiver],
+  situation: Situation,
+  option: Option,
+  eased: Situation,
+  amended: Option,
+) {
+  require remove_an_obstacle(asked, situation, option)
+  require easing.has_eased_policies(eased, situation, asked),
+    easing.is_amended(amended, option, asked)
+
+  claim obstacles.count(eased, amended) < obstacles.count(situation, option)
+
+  leniency.nothing_is_undone(eased, amended, situation, option)
+  prove every at, policy in situation.policies {
+    if would_serve(asked, policy, situation, option) {
+      promises.can_be_served(eased.policies[at], eased, amended)
+    }
+  } by {
+    is_then_served(asked, at, situation, option, eased, amended)
+  }
+
+  prove every at, policy in situation.policies {
+    if would_help(asked, policy, situation, option) {
+      obstacles.count_for(eased.policies[at], eased, amended)
+        < obstacles.count_for(policy, situation, option)
+    }
+  }
+}
+
+proof fn is_then_served(
+  asked: [Waiver],
+  at: Size,
+  situation: Situation,
+  option: Option,
+  eased: Situation,
+  amended: Option,
+) {
+  require at < situation.policies.size,
+    would_serve(asked, situation.policies[at], situation, option)
+  require easing.has_eased_policies(eased, situation, asked),
+    easing.is_amended(amended, option, asked)
+
+  claim promises.can_be_served(eased.policies[at], eased, amended)
+
+  spec policy = situation.policies[at]
+  prove every open: OpenCopy {
+    if would_be_possible(open, asked, situation, option) {
+      promises.is_possible(eased, amended, open)
+    }
+  }
+
+  prove every position, widened in eased.policies[at].routes {
+    every open: OpenCopy {
+      if clear_the_way(asked, open, policy, policy.routes[position], situation) {
+        promises.follows(open, widened, situation.dates)
+      }
+    }
+  } by {
+    easing.features_decide(open, widened, situation.dates)
+  }
+}
