@@ -52,6 +52,7 @@ pub OptionNeeded is Shown {
 
 pub fn find(catalog: Catalog, paper: Paper, today: Date) -> Advice {
   claim terminates
+  claim never panics
   claim succeeds == is_answerable(catalog, paper, today)
   claim if succeeds {
     result == advise(Situation(catalog, paper, today), catalog.journal_of(paper), paper)

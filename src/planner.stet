@@ -119,6 +119,8 @@ pub proof fn candidates_decide(
 // For each policy that's still unserved, takes the deposit that serves the most others with it.
 // Ties go to the later version, and then to the earlier opening.
 fn cover(waiting: [Policy], usable: [OpenCopy], dates: Timeline) -> List<OpenCopy> {
+  proved require schedule.all_served(waiting, usable, dates)
+  claim never panics
   claim every deposit in result { usable.has(deposit) }
   claim schedule.all_served(waiting, result, dates)
 

@@ -133,3 +133,21 @@ proof fn is_then_served(
     easing.features_decide(open, widened, situation.dates)
   }
 }
+
+pub proof fn needs_a_waiver(asked: [Waiver], policy: Policy, situation: Situation, option: Option) {
+  require would_serve(asked, policy, situation, option)
+  require not promises.can_be_served(policy, situation, option)
+
+  claim not asked.is_empty()
+
+  prove if asked.is_empty() { easing.is_amended(option, option, asked) }
+  prove every route in policy.routes {
+    every open: OpenCopy {
+      if asked.is_empty() and clear_the_way(asked, open, policy, route, situation) {
+        promises.follows(open, route, situation.dates)
+      }
+    }
+  } by {
+    easing.features_decide(open, route, situation.dates)
+  }
+}

@@ -10,6 +10,7 @@ import ./obstacles
 import ./planner
 import ./policies { Policy, Route }
 import ./progress
+import ./promises
 import ./situations { Situation }
 import ./vocabulary
 import ./waivers { Addendum, Concession, Exemption, PolicyBan, Term, Waiver }
@@ -66,19 +67,31 @@ fn enough_waivers(situation: Situation, option: Option) -> List<Waiver> {
 
 // Returns the mildest waivers that remove one obstacle from the first policy that has any.
 fn next_remedy(situation: Situation, option: Option) -> List<Waiver> {
+  proved require obstacles.count(situation, option) > 0
+  claim never panics
   claim progress.remove_an_obstacle(result, situation, option)
   claim vocabulary.make_up_no_names(result, situation, option)
 
   usable = planner.candidates(situation, option)
+  prove every each in situation.policies {
+    planner.can_serve(each, option, usable, situation.dates)
+      == promises.can_be_served(each, situation, option)
+  } by {
+    planner.candidates_decide(each, usable, situation, option)
+  }
+
   policy = situation.policies.first_where(
     each => not planner.can_satisfy(each, option, usable, situation.dates)
   ) else panic("the option is blocked")
-  proof planner.candidates_decide(policy, usable, situation, option)
   if policy.bans(option) {
     return clashes.broken_bans(policy, option).map(ban => Waiver.lifted_ban(ban))
   }
 
   choices = ways_to_serve(policy, situation, option)
+  prove every choice in choices { not choice.is_empty() } by {
+    progress.needs_a_waiver(choice, policy, situation, option)
+  }
+
   choices.min_by(choice => weight(choice, situation.policies))
     else panic("an exemption is always a choice")
 }
@@ -87,6 +100,7 @@ fn next_remedy(situation: Situation, option: Option) -> List<Waiver> {
 // first of several equal choices wins, so the copies that open soonest go first.
 fn ways_to_serve(policy: Policy, situation: Situation, option: Option) -> List<List<Waiver>> {
   proved require situation.policies.has(policy)
+  claim not result.is_empty()
   claim every choice in result { progress.would_serve(choice, policy, situation, option) }
   claim every choice in result { vocabulary.make_up_no_names(choice, situation, option) }
 
@@ -201,6 +215,9 @@ fn burden(waiver: Waiver) -> Burden {
 // A choice is judged first by whether it needs an issuer that doesn't grant waivers, then by its
 // heaviest waiver, and then by how many it has.
 fn weight(choice: [Waiver], policies: [Policy]) -> (Bool, Int, Int) {
+  proved require not choice.is_empty()
+  claim never panics
+
   is_unlikely = choice
     .filter_map(waiver => waiver.policy())
     .any(name => policies.any(policy => not policy.grants_waivers and policy.name == name))

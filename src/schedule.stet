@@ -64,6 +64,7 @@ fn relying_on(at: Size, deposits: [OpenCopy], policies: [Policy], dates: Timelin
 
 fn with_deadlines(deposit: OpenCopy, relying: [Policy], dates: Timeline) -> OpenCopy {
   proved require windows_agree(deposit)
+  proved require every policy in relying { policy.accepts(deposit, dates) }
   claim only_has_longer(result, deposit)
   claim every policy in relying { policy.accepts(result, dates) }
 
@@ -84,6 +85,8 @@ fn with_deadlines(deposit: OpenCopy, relying: [Policy], dates: Timeline) -> Open
 }
 
 fn most_lenient_route(policy: Policy, deposit: OpenCopy, dates: Timeline) -> Route {
+  proved require policy.accepts(deposit, dates)
+  claim never panics
   claim policy.routes.has(result) and result.accepts(deposit, dates)
 
   followed = policy.routes.filter(route => route.accepts(deposit, dates))
