@@ -20,6 +20,12 @@ test "the copy that comes closest is the one that's shown" {
     and miss.closest.public.from == day("2028-08-31")
 }
 
+test "a copy with fewer faults comes closer than one that opens sooner" {
+  strict = policy("A", [Route { ..route(:any_repository, 0), licenses: ["CC-BY"] }])
+  green = subscription([permission(:accepted, 6, "CC-BY-NC"), permission(:accepted, 12)])
+  expect faults_of(explain(situation([strict]), green)) == [:needs_public_by(day("2027-08-31"))]
+}
+
 test "a published version comes too late for a deposit at acceptance" {
   prompt = policy("A", [Route { ..route(:any_repository, 0), deposit_by: :at(:acceptance) }])
   expect faults_of(explain(situation([prompt]), hybrid())) == [:needs_deposit_by(day("2027-04-10"))]

@@ -49,6 +49,25 @@ test "a ban is lifted by the policy that has it" {
     == [:lifted_ban(PolicyBan { policy: "B", ban: :license("CC-BY") })]
 }
 
+test "a later date is preferred to another place" {
+  central = situation([policy("A", [route(:repository("Central"), 0)])])
+  on_campus = Permission { ..permission(:accepted, 0), places: [:repository("Campus")] }
+  expect waivers_for(central, subscription([on_campus, permission(:accepted, 12)]))
+    == [accept("A", :public_by(:on(day("2028-08-31"))))]
+}
+
+test "another version is preferred to lifting a ban" {
+  both = situation([policy("A", [route(:any_repository, 0)]), bans_cc_by("B")])
+  green = subscription([permission(:accepted, 0), permission(:submitted, 0, "CC-BY-NC")])
+  expect waivers_for(both, green) == [accept("A", :version(:submitted))]
+}
+
+test "one waiver is preferred to two of the same weight" {
+  strict = situation([policy("A", [Route { ..route(:any_repository, 0), licenses: ["CC-BY"] }])])
+  green = subscription([permission(:accepted, 6, "CC-BY-NC"), permission(:accepted, 12)])
+  expect waivers_for(strict, green) == [accept("A", :public_by(:on(day("2028-08-31"))))]
+}
+
 fn firm(name: Name, wanted: Route) -> Policy {
   Policy { ..policy(name, [wanted]), grants_waivers: false }
 }
@@ -64,6 +83,20 @@ test "if the issuer grants no waivers, the journal is asked for as little as wil
   strict = situation([firm("A", route(:kind(:subject), 6))])
   expect waivers_for(strict, subscription([permission(:accepted, 12, "CC-BY-NC")]))
     == [central_addendum(permission(:accepted, 6, "CC-BY-NC"))]
+}
+
+test "a deadline to upload only shortens an addendum's embargo where uploading opens the file" {
+  prompt = Route { ..route(:kind(:subject), 6), deposit_by: :months_after(3, :publication) }
+  var strict = situation([firm("A", prompt)])
+  expect waivers_for(strict, subscription([])) == [central_addendum(permission(:accepted, 6))]
+  strict.repositories[1].holds_embargoed = false
+  expect waivers_for(strict, subscription([])) == [central_addendum(permission(:accepted, 3))]
+}
+
+test "if a route has no deadline, an addendum keeps the journal's longest embargo" {
+  patient = situation([firm("A", Route { ..route(:kind(:subject), 0), public_by: none })])
+  preprints = subscription([permission(:submitted, 6), permission(:submitted, 18)])
+  expect waivers_for(patient, preprints) == [central_addendum(permission(:accepted, 18))]
 }
 
 test "a waiver that an addendum makes needless isn't asked for" {
