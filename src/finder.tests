@@ -151,3 +151,8 @@ test "the waivers unblock their option once they're on the paper, and each is ne
   question.paper.waivers = answer(question).blocked.map(blocked => blocked.waivers[0])
   try_waivers(question)
 }
+
+test "advice reads back from its JSON" (seed: u64) {
+  advice = answer(generated.question(seed))
+  expect json.decode_strict<Advice>(json.encode(advice)) == advice
+}

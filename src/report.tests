@@ -1,6 +1,9 @@
-import ./journals { Option }
+import time { Date }
+import ./generated
+import ./journals { OpenAccess, Option }
 import ./policies { Policy, Route }
 import ./samples { day, hybrid, permission, policy, route, subscription }
+import ./scopes { University }
 
 // The lines of the report's last section, below its heading and its cost.
 fn details(given: Policy, option: Option) -> List<Text> {
@@ -78,4 +81,87 @@ test "the authors are warned when uploading is what makes a copy public" {
   expect describe(finder.find(catalog, samples.paper(), day("2027-01-07"))).contains(
     "by 2028-08-31, and no earlier than 2028-02-29\n    it becomes public as soon as it's uploaded"
   )
+}
+
+test "a journal that opens its copy after an embargo is shown with that later day" {
+  delayed = Option {
+    ..subscription([]),
+    open_access: OpenAccess { license: "CC-BY", from: :months_after(12, :publication) },
+  }
+
+  expect details(policy("A", []), delayed)
+    == ["The journal opens the published version under CC-BY on 2028-08-31."]
+}
+
+test "the first days to upload and to open aren't mixed up" {
+  prompt = policy("A", [Route { ..route(:kind(:subject), 0), deposit_by: :at(:submission) }])
+  expect details(prompt, subscription([permission(:accepted, 12)]))[1..3] == [
+    "it needs a deposit by 2027-01-15, but the first possible day is 2027-04-10",
+    "it needs public access by 2027-08-31, but the first possible day is 2028-08-31",
+  ]
+}
+
+test "a ban is blamed on the policy that has it, whose own issuer is asked to lift it" {
+  wanting = policy("A", [route(:kind(:subject), 0)])
+  banning = Policy {
+    ..policy("B", []),
+    issuer: :university(University { name: "South" }),
+    banned_licenses: ["CC-BY"],
+  }
+
+  catalog = samples.catalog([wanting, banning], [subscription([permission(:accepted, 0)])])
+  report = describe(finder.find(catalog, samples.paper(), day("2027-01-07")))
+  expect report.lines().last_items(3) == [
+    "    the copy would be under CC-BY, which B bans",
+    "  To unblock it:",
+    "    ask South to lift the ban on the license CC-BY in B",
+  ]
+}
+
+// Reads a window back from a line such as "upload it by 2027-07-09, and no earlier than
+// 2027-04-10".
+fn window_in(line: Str) -> Window? {
+  days = line.words().filter_map(word => Date.parse(word.trim_suffix(",")))
+  match days {
+    [first] if line.contains(" on {first}, and no earlier") => Window { from: first, by: first }
+    [first] if line.ends_with("no earlier than {first}") => Window { from: first, by: none }
+    [last, first] if line.ends_with("no earlier than {first}") => Window { from: first, by: last }
+    else => none
+  }
+}
+
+fn check_plan_section(text: Str, plan: Plan) {
+  parts = text.split_text("\n  Deposit the ")
+  expect parts.size == 1 + plan.deposits.size
+  for at, deposit in plan.deposits {
+    lines = parts[at + 1].lines()
+    expect lines[0].starts_with(deposit.version.name)
+    expect lines[0].ends_with(" in {samples.host_name(deposit.host)} under {deposit.license}:")
+    expect window_in(lines[1]) == deposit.deposit
+
+    opening = if lines[2].ends_with("as soon as it's uploaded") { lines[1] } else { lines[2] }
+    expect window_in(opening) == deposit.public
+  }
+}
+
+// The proofs end at the advice, so this checks that the authors read what was proved.
+test "the report gives every option, each deposit's own dates, and every waiver" (seed: u64) {
+  question = generated.question(seed)
+  advice = finder.find(question.catalog, question.paper, question.today)
+  report = describe(advice)
+  sections = report.split_text("\n\n")
+
+  offered = sections.filter(text => text.starts_with("Plan "))
+  expect offered.size == advice.plans.size
+  for at, plan in advice.plans {
+    expect offered[at].starts_with("Plan {at + 1}: {plan.option}\n")
+    check_plan_section(offered[at], plan)
+  }
+
+  refused = sections.filter(text => text.starts_with("Blocked: "))
+  expect refused.size == advice.blocked.size
+  for at, blocked in advice.blocked {
+    expect refused[at].starts_with("Blocked: {blocked.option}\n")
+    expect refused[at].count("\n    ask ") == blocked.waivers.size
+  }
 }
