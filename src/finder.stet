@@ -128,7 +128,11 @@ fn advise(situation: Situation, journal: Journal, paper: Paper) -> Advice {
     if not is_available(option, paper) { continue }
     amended = waivers.amend(option, paper.waivers)
     match plans.plan_for(situation, amended, paper) {
-      some(plan) => offered.push(plan)
+      some(plan) => {
+        // Without this step, the proof needs a long search.
+        prove is_rightly_offered(plan, situation, journal, paper)
+        offered.push(plan)
+      }
       none => blocked.push(blocked_option(situation, amended, paper))
     }
   }
@@ -171,9 +175,6 @@ proof fn is_available_once(options: [Option], at: Size, paper: Paper) {
   require at < options.size, validity.are_distinct(options.map(option => option.name))
 
   claim times_available(options[at].name, options, paper) == Int(is_available(options[at], paper))
-
-  prove times_available(options[at].name, options[..at], paper) == 0
-  prove times_available(options[at].name, options[at + 1..], paper) == 0
 }
 
 spec fn is_rightly_offered(

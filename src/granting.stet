@@ -93,7 +93,6 @@ pub proof fn granted_waivers_give_a_plan(
     prove catalog.journal_of(revised) == journal
     prove is_rightly_blocked(refused, situation, journal, paper)
     prove situations.in_scope(catalog.policies, revised) == unwaived.policies
-    prove at_once.repositories == situation.repositories
     prove every in_turn: Situation {
       if easing.has_eased_policies(in_turn, situation, refused.waivers) {
         leniency.asks_no_more(at_once, in_turn)

@@ -126,7 +126,6 @@ proof fn still_serves(looser: Policy, policy: Policy, dates: Timeline) {
     }
   } by {
     easing.features_decide(open, policy.routes[at], dates)
-    easing.features_decide(open, wider, dates)
   }
 }
 

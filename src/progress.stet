@@ -139,15 +139,4 @@ pub proof fn needs_a_waiver(asked: [Waiver], policy: Policy, situation: Situatio
   require not promises.can_be_served(policy, situation, option)
 
   claim not asked.is_empty()
-
-  prove if asked.is_empty() { easing.is_amended(option, option, asked) }
-  prove every route in policy.routes {
-    every open: OpenCopy {
-      if asked.is_empty() and clear_the_way(asked, open, policy, route, situation) {
-        promises.follows(open, route, situation.dates)
-      }
-    }
-  } by {
-    easing.features_decide(open, route, situation.dates)
-  }
 }

@@ -56,8 +56,9 @@ pub fn ease(policy: Policy, granted: [Waiver], dates: Timeline) -> Policy {
 
   var eased = policy
   for at, waiver in granted {
-    invariant easing.has_eased_routes(eased, policy, granted[..at], dates)
+    // Its bans and routes are as the waivers so far leave them.
     invariant easing.has_eased_bans(eased, policy, granted[..at])
+    invariant easing.has_eased_routes(eased, policy, granted[..at], dates)
 
     match waiver {
       :concession(concession) if concession.policy == policy.name =>
