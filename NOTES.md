@@ -7,6 +7,7 @@ SPEC.md is a short brief, so these were decided without the owner.
 - Should deposits that were already made count? A paper can't list them, so a deadline that has passed is reported as missed. To see an earlier plan again, give its date as `--today`.
 - May one version be deposited under two licenses, if two policies need that and the journal permits both? It may, even in one repository.
 - If a journal gives two permissions for the same deposit, does the longer embargo bind? No: each permission stands by itself, as a funder's exception does.
+- Should a waiver leave time for the issuer to answer? It doesn't. A missed deadline needs leave to deposit today, so if that's granted tomorrow, the option is blocked again until the waiver has a later date.
 
 ## Rules that must always hold
 1. A plan that I'm offered satisfies every coauthor's funder and university, all at once.
@@ -23,6 +24,7 @@ SPEC.md is a short brief, so these were decided without the owner.
 - To keep dates inside the calendar, a count of days or months is at most 9,999, and a paper is published by the year 9000.
 - A policy that needs two separate copies is entered as two policies.
 - A ban on a license binds every copy in a plan, including the journal's and those made for other policies. An exemption doesn't lift it.
+- A waiver whose names are all declared is accepted even if it changes nothing, as when it lifts a ban that the policy doesn't have.
 - An agreement needs a corresponding author at its university, and has to be running on the day of acceptance. Only the best one is used, and its share is rounded down to a cent.
 - Blocked options are explained even when another option has a plan.
 - Waivers are preferred in this order: another license or date, another version or place, lifting a ban, an exemption, an addendum from the journal, and last anything from an issuer that grants none.

@@ -71,18 +71,37 @@ A waiver can also be a `lifted_ban`, an `exemption`, or an `addendum` from the j
 
 ## What's proved, and what's only tested
 
-These are proved of any advice that `find` returns. Policies and terms are taken as they stand after the waivers on the paper. [src/promises.stet](src/promises.stet) defines compliance.
-- Every plan satisfies all of the policies that the paper is under, together.
-- Each deposit is covered by a single permission, for its own version, place and license. Its repository takes it, and it isn't scheduled in the past or before that version exists.
-- No deposit is scheduled to open before its embargo ends, or to go before then to a repository that can't keep it closed.
-- If any deposits on any dates would make an available option comply, that option gets a plan.
-- A blocked option has no compliant plan, comes with at least one clash, and would have a plan once its waivers were applied. A waiver changes no policy that it doesn't name.
-- What's due on a plan is between zero and the fee. A discount comes from one agreement that the paper is entitled to, and is within its percentage and its cap.
+These are proved of `find`, for every catalog, paper and day. Policies and terms are taken as they stand after the waivers on the paper. Each link leads to the exact definitions.
 
-These are only tested, by examples and in part against a brute-force model on generated catalogs:
-- The small rules that the proofs share with the code: which hosts a place means, which repositories are open to the authors, which options are available, when the journal's own copy opens, and how waivers are applied to the policies that they name.
-- That `find` finishes, accepts good input and refuses bad names.
-- That no deposit or waiver could be spared, no upload deadline could be later, and the cheapest plan comes first.
-- Which clashes are shown, which route a plan says it takes, and a discount's exact amount.
-- That waivers still work once they're copied into the paper.
-- Reading JSON, the report's wording and the command. A paper with 3,000 authors at 200 universities takes about a second.
+**Plans** ([src/promises.stet](src/promises.stet))
+- Every plan satisfies all of the policies that the paper is under, together. For each that asks for a copy, it names a route and one of its own copies that meets that route.
+- Each deposit is covered by a single permission, for its own version, place and license. Its repository takes it and is open to the authors, and it isn't scheduled in the past or before that version exists.
+- No deposit is scheduled to open before its embargo ends, or to go before then to a repository that can't keep it closed.
+- Each of the journal's options, or only the one that the paper has chosen, is listed exactly once. It gets a plan if any deposits on any dates would make it comply, and otherwise it's blocked.
+
+**Clashes** ([src/obstacles.stet](src/obstacles.stet))
+- A blocked option comes with at least one clash. They name each ban that it breaks, and each route of each policy that no copy can serve, and nothing else.
+- A route is only said to have no copy if the journal and the repositories allow none of its versions in its places.
+- A copy that's shown as a near miss is one that the journal allows, on the first possible days for its version, place and license. It has just the faults that are listed, and at least one.
+
+**Waivers** ([src/easing.stet](src/easing.stet), [src/granting.stet](src/granting.stet))
+- A waiver does all that it says and no more. A concession widens one condition of one route, a lifted ban lifts that ban alone, an exemption leaves the bans, and an addendum adds one permission to one option.
+- If the advised waivers are added to the paper, in any order and for any of its blocked options, the paper is accepted and those options get plans. That's for the same catalog, dates and day. On a later day, a deadline may have passed.
+
+**Costs** ([src/fees.stet](src/fees.stet))
+- What's due, on a plan or a blocked option, is between zero and that option's fee. Both lists have the cheapest first.
+- The discount comes from the one agreement that covers the most, of those that the paper is entitled to. It's that agreement's percentage rounded down to a cent, or its cap if that's less.
+
+**Input** ([src/validity.stet](src/validity.stet))
+- `find` fails just when a name is undeclared or stands for two things, or a published paper doesn't name its option.
+- It finishes, and never panics, unless memory runs out.
+
+The small rules that those definitions share with the code have claims of their own: which hosts a place means, which repositories are open to the authors, which options are available, when the journal's own copy opens, and how dates are counted. The proofs rely on the standard library's calendar and decimals.
+
+The proofs start at the decoded catalog and paper, and stop at the advice that `find` returns. These are only tested, by examples and in part on generated catalogs, where plans are also compared with a brute-force model:
+- That no deposit or waiver could be spared, and no upload deadline could be later.
+- Which waivers are preferred, and which near miss is picked as the closest.
+- The issuer, grants and authors that are shown beside each policy that applies.
+- Reading and writing JSON, which includes refusing unknown fields, and that waivers read back as they were printed.
+- The report's wording, and that it gives every option, deposit date and waiver in the advice.
+- The command and its speed. A paper with 3,000 authors at 200 universities takes under a second.

@@ -1,3 +1,4 @@
+import random
 import ./catalogs { NameError }
 import ./copies { OpenCopy, Window }
 import ./dates
@@ -150,6 +151,14 @@ test "the waivers unblock their option once they're on the paper, and each is ne
   // The same holds for a paper that has been granted some already.
   question.paper.waivers = answer(question).blocked.map(blocked => blocked.waivers[0])
   try_waivers(question)
+}
+
+test "every option has a plan once all of the waivers are granted, in any order" (seed: u64) {
+  var question = generated.question(seed)
+  question.paper.waivers = answer(question).blocked.flat_map(blocked => blocked.waivers)
+  var rng = random.new(seed)
+  rng.shuffle(edit question.paper.waivers)
+  expect answer(question).blocked == []
 }
 
 test "advice reads back from its JSON" (seed: u64) {

@@ -4,8 +4,11 @@ import ./copies { OpenCopy, Places, Versions, Window }
 import ./dates { Timeline, When }
 import ./journals { Model, Option }
 import ./names { Name, Names }
+import ./obstacles
 import ./papers { Paper }
+import ./promises
 import ./scopes { Issuer, PaperDates, Trigger }
+import ./waivers { Ban }
 
 pub data Policy {
   name: Name,
@@ -47,6 +50,8 @@ pub fn Policy.triggers(self, paper: Paper) -> List<Trigger> {
 }
 
 pub fn Policy.accepts(self, open: OpenCopy, dates: Timeline) -> Bool {
+  claim result == promises.serves(open, self, dates)
+
   @routes.any(route => route.accepts(open, dates))
 }
 
@@ -57,6 +62,14 @@ pub fn Policy.needs_deposit(self, option: Option, dates: Timeline) -> Bool {
 }
 
 pub fn Policy.bans(self, option: Option) -> Bool {
+  claim result == any ban: Ban { obstacles.is_broken(ban, self, option) }
+
+  prove @banned_models.has(option.model) == obstacles.is_broken(:model(option.model), self, option)
+  prove if option.open_access is some(terms) {
+    @banned_licenses.has(terms.license)
+      == obstacles.is_broken(:license(terms.license), self, option)
+  }
+
   @banned_models.has(option.model)
     or (option.open_access is some(access) and @banned_licenses.has(access.license))
 }
