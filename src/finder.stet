@@ -128,11 +128,7 @@ fn advise(situation: Situation, journal: Journal, paper: Paper) -> Advice {
     if not is_available(option, paper) { continue }
     amended = waivers.amend(option, paper.waivers)
     match plans.plan_for(situation, amended, paper) {
-      some(plan) => {
-        // Without this step, the proof needs a long search.
-        prove is_rightly_offered(plan, situation, journal, paper)
-        offered.push(plan)
-      }
+      some(plan) => offered.push(plan)
       none => blocked.push(blocked_option(situation, amended, paper))
     }
   }
@@ -185,8 +181,11 @@ spec fn is_rightly_offered(
 ) -> Bool {
   any option in journal.options {
     is_available(option, paper)
-      and plans.is_sound(plan, situation, waivers.amend(option, paper.waivers))
       and plan.cost == fees.cost(option.fee, option.agreements, paper)
+      and any amended: Option {
+        easing.is_amended(amended, option, paper.waivers)
+          and plans.is_sound(plan, situation, amended)
+      }
   }
 }
 

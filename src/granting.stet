@@ -92,6 +92,8 @@ pub proof fn granted_waivers_give_a_plan(
     spec journal = catalog.journal_of(paper)
     prove catalog.journal_of(revised) == journal
     prove is_rightly_blocked(refused, situation, journal, paper)
+
+    // Waivers don't change which policies the paper is under.
     prove situations.in_scope(catalog.policies, revised) == unwaived.policies
     prove every in_turn: Situation {
       if easing.has_eased_policies(in_turn, situation, refused.waivers) {

@@ -22,6 +22,8 @@ pub data Plan {
 pub data RouteTaken { policy: Name, route: Name, host: Host, version: Version }
 
 pub spec fn is_sound(plan: Plan, situation: Situation, option: Option) -> Bool {
+  opaque
+
   plan.option == option.name
     and plan.journal_copy == option.journal_copy(situation.dates)
     and promises.is_compliant(situation, option, plan.deposits)

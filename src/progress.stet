@@ -93,6 +93,11 @@ pub proof fn fewer_obstacles_are_left(
     is_then_served(asked, at, situation, option, eased, amended)
   }
 
+  // The other kind of obstacle is a ban.
+  prove every at, policy in situation.policies {
+    if would_help(asked, policy, situation, option) { not eased.policies[at].bans(amended) }
+  }
+
   prove every at, policy in situation.policies {
     if would_help(asked, policy, situation, option) {
       obstacles.count_for(eased.policies[at], eased, amended)
