@@ -2,12 +2,9 @@
 import cli
 import io
 import json { Json }
+import oa_route { Advice, Catalog, Paper }
 import system
 import time
-import ./catalogs { Catalog }
-import ./finder { Advice }
-import ./papers { Paper }
-import ./report
 
 // Finds the ways to publish a paper that satisfy every coauthor's funder and university.
 data Options {
@@ -36,7 +33,7 @@ fn advice_for(options: Options) -> Advice {
   catalog = load<Catalog>(options.catalog)
   paper = load<Paper>(options.paper)
   today = options.today else time.date(Clock.now())
-  finder.find(catalog, paper, today) catch e { fail BadInput { message: "{e}" } }
+  oa_route.find(catalog, paper, today) catch e { fail BadInput { message: "{e}" } }
 }
 
 fn main() -> u8 {
@@ -45,7 +42,7 @@ fn main() -> u8 {
     return io.report(exit_bad_input, "oa-route: {system.unquoted_line(e.message)}")
   }
 
-  output = if options.as_json { json.pretty(json.encode(advice)) } else { report.describe(advice) }
+  output = if options.as_json { json.pretty(json.encode(advice)) } else { oa_route.describe(advice) }
   io.write_stdout("{output}\n") catch e {
     return io.report(exit_output_lost, "oa-route: output was lost: {e}")
   }

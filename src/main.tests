@@ -32,7 +32,7 @@ test "the example gives the advice that's saved beside it" with scenarios {
 
 test "the JSON is the library's advice, as of the machine's date" with scenarios {
   with_tool(() => {
-    expected = finder.find(
+    expected = oa_route.find(
       samples.example_catalog(),
       json.decode<Paper>(paper_file),
       samples.day("2027-03-01"),
