@@ -28,11 +28,15 @@ That prints [examples/advice.txt](examples/advice.txt), for made-up funders and 
 
 ## The library
 
+Add this folder to your project with `stet add DIR library/oa_route`, and then:
+
+    import library/oa_route { Catalog, Paper }
+
     catalog = json.decode_strict<Catalog>(catalog_json)
     paper = json.decode_strict<Paper>(paper_json)
-    advice = finder.find(catalog, paper, today)
+    advice = oa_route.find(catalog, paper, today)
 
-`find`, in [src/finder.stet](src/finder.stet), reads no file or clock. It fails if a name is unknown or ambiguous, or if a published paper doesn't say which option it took. `report.describe(advice)` puts the answer into words.
+[oa_route.stet](oa_route.stet) lists all that you can use. `find` reads no file or clock. It fails if a name is unknown or ambiguous, or if a published paper doesn't say which option it took. `describe(advice)` puts the answer into words.
 
 ## The input
 

@@ -41,7 +41,7 @@ pub NameError is Shown {
 }
 
 // Fails if a name in the catalog refers to nothing, or to two things.
-pub fn Catalog.check(self) {
+internal fn Catalog.check(self) {
   claim succeeds == validity.is_valid_catalog(self)
 
   check_distinct(:repository, @repositories.map(repository => repository.name), "the catalog")
@@ -58,7 +58,7 @@ pub fn Catalog.check(self) {
 }
 
 // Fails if the paper names anything that the catalog doesn't have.
-pub fn Catalog.check_paper(self, paper: Paper) {
+internal fn Catalog.check_paper(self, paper: Paper) {
   claim succeeds == validity.is_valid_paper(paper, self)
 
   for grant in paper.grants {
@@ -77,7 +77,7 @@ pub fn Catalog.check_paper(self, paper: Paper) {
   for at, waiver in paper.waivers { @check_waiver(waiver, options, "waiver {at + 1}") }
 }
 
-pub fn Catalog.journal_of(self, paper: Paper) -> read Journal {
+internal fn Catalog.journal_of(self, paper: Paper) -> read Journal {
   claim if succeeds { @journals.has(result) and result.name == paper.journal }
 
   @journals.first_where(journal => journal.name == paper.journal)

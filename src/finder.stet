@@ -1,4 +1,4 @@
-// The library's entry point: finds the ways to publish a paper that satisfy all of its policies.
+// Finds the ways to publish a paper that satisfy all of its policies.
 part granting
 
 import json { Json }

@@ -42,7 +42,12 @@ fn main() -> u8 {
     return io.report(exit_bad_input, "oa-route: {system.unquoted_line(e.message)}")
   }
 
-  output = if options.as_json { json.pretty(json.encode(advice)) } else { oa_route.describe(advice) }
+  output = if options.as_json {
+    json.pretty(json.encode(advice))
+  } else {
+    oa_route.describe(advice)
+  }
+
   io.write_stdout("{output}\n") catch e {
     return io.report(exit_output_lost, "oa-route: output was lost: {e}")
   }
