@@ -63,3 +63,10 @@ test "each ban that an option breaks is named" {
     :banned(PolicyBan { policy: "A", ban: :license("CC-BY") }),
   ]
 }
+
+test "a missed deposit is shown with the copy that can be deposited first" {
+  prompt = policy("A", [Route { ..route(:any_repository, 24), deposit_by: :at(:acceptance) }])
+  late = Situation { ..situation([prompt]), today: day("2027-05-01") }
+  green = subscription([permission(:accepted, 12), permission(:published, 0)])
+  expect explain(late, green) is [:near_miss(miss)] and miss.closest.deposit.from == late.today
+}

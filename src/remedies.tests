@@ -111,3 +111,40 @@ test "an issuer that grants no waivers is still asked if nobody else can help" {
     subscription([permission(:accepted, 0)]),
   ) == [accept("A", :place(:repository("Campus")))]
 }
+
+test "an issuer only has to wait for the embargo that an addendum leaves" {
+  both =
+    situation([policy("A", [route(:kind(:subject), 0)]), firm("B", route(:kind(:subject), 12))])
+  expect waivers_for(both, subscription([permission(:accepted, 24)])) == [
+    central_addendum(permission(:accepted, 12)),
+    accept("A", :public_by(:on(day("2028-08-31")))),
+  ]
+}
+
+test "no exemption is asked for if another policy's addendum gives a copy" {
+  both =
+    situation([policy("A", [route(:kind(:subject), 0)]), firm("B", route(:kind(:subject), 12))])
+  expect not waivers_for(both, subscription([])).any(waiver => waiver is :exemption(_))
+}
+
+test "a late deposit is of the version that's ready first, even if another would open sooner" {
+  prompt = policy("A", [Route { ..route(:any_repository, 24), deposit_by: :at(:acceptance) }])
+  late = Situation { ..situation([prompt]), today: day("2027-05-01") }
+  expect waivers_for(late, subscription([permission(:accepted, 12), permission(:published, 0)]))
+    == [accept("A", :deposit_by(:on(late.today)))]
+}
+
+test "the shortest wait is asked for, whichever route it's on" {
+  on_campus = Route { ..route(:repository("Campus"), 0), name: "campus" }
+  either = situation([policy("A", [on_campus, route(:repository("Central"), 0)])])
+  sooner = Permission { ..permission(:accepted, 1), places: [:repository("Central")] }
+  expect waivers_for(either, subscription([permission(:accepted, 24), sooner]))
+    == [accept("A", :public_by(:on(day("2027-09-30"))))]
+}
+
+test "an issuer that grants no waivers is only asked for what the journal can't give" {
+  prompt = firm("A", Route { ..route(:kind(:subject), 6), deposit_by: :at(:acceptance) })
+  late = Situation { ..situation([prompt]), today: day("2027-05-01") }
+  expect waivers_for(late, subscription([permission(:accepted, 12)]))
+    == [central_addendum(permission(:accepted, 6)), accept("A", :deposit_by(:on(late.today)))]
+}
