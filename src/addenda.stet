@@ -29,15 +29,14 @@ pub spec fn is_sound(proposal: Proposal, situation: Situation, option: Option) -
 }
 
 // Those that a journal is likelier to give come first: earlier versions, and licenses that it
-// already uses.
+// already uses. Some are for versions and places that the route's issuer would have to concede.
 pub fn proposals(situation: Situation, option: Option, route: Route) -> List<Proposal> {
   claim every proposal in result { is_sound(proposal, situation, option) }
 
   licenses = likeliest_licenses(situation, option)
   var found = List<Proposal>()
-  for version in Version.all.filter(each => route.versions.has(each)) {
+  for version in Version.all {
     for repository in situation.repositories {
-      if not repository.host().is_among(route.places) { continue }
       embargo_ends = longest_embargo(option, route, repository, situation.dates)
       for license in licenses {
         if not repository.takes(version, license) { continue }

@@ -138,10 +138,3 @@ proof fn is_then_served(
     easing.features_decide(open, widened, situation.dates)
   }
 }
-
-pub proof fn needs_a_waiver(asked: [Waiver], policy: Policy, situation: Situation, option: Option) {
-  require would_serve(asked, policy, situation, option)
-  require not promises.can_be_served(policy, situation, option)
-
-  claim not asked.is_empty()
-}

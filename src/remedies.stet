@@ -1,7 +1,9 @@
 // Finds the waivers that would give a blocked option a compliant plan.
+import time { Date }
 import ./addenda { Proposal }
 import ./clashes { Fault }
 import ./copies { OpenCopy, Place }
+import ./dates { Timeline }
 import ./easing
 import ./journals { Option }
 import ./leniency
@@ -87,12 +89,8 @@ fn next_remedy(situation: Situation, option: Option) -> List<Waiver> {
     return clashes.broken_bans(policy, option).map(ban => Waiver.lifted_ban(ban))
   }
 
-  choices = ways_to_serve(policy, situation, option)
-  prove every choice in choices { not choice.is_empty() } by {
-    progress.needs_a_waiver(choice, policy, situation, option)
-  }
-
-  choices.min_by(choice => weight(choice, situation.policies))
+  firm = Set.of(situation.policies.filter(each => not each.grants_waivers).map(each => each.name))
+  ways_to_serve(policy, situation, option).min_by(choice => weight(choice, firm, situation.dates))
     else panic("an exemption is always a choice")
 }
 
@@ -112,6 +110,9 @@ fn ways_to_serve(policy: Policy, situation: Situation, option: Option) -> List<L
   var choices: List<List<Waiver>> = [[:exemption(Exemption { policy: policy.name })]]
   for route in policy.routes {
     for open in possible { choices.push(waivers_to_use(open, policy, route, situation)) }
+
+    // An addendum is more to ask than an exemption, unless the issuer grants no waivers.
+    if policy.grants_waivers { continue }
     for proposal in addenda.proposals(situation, option, route) {
       choices.push(waivers_to_adopt(proposal, policy, route, situation, option))
     }
@@ -212,16 +213,16 @@ fn burden(waiver: Waiver) -> Burden {
   }
 }
 
-// A choice is judged first by whether it needs an issuer that doesn't grant waivers, then by its
-// heaviest waiver, and then by how many it has.
-fn weight(choice: [Waiver], policies: [Policy]) -> (Bool, Int, Int) {
-  proved require not choice.is_empty()
-  claim never panics
+// Choices are compared by their heaviest waivers, then by their next heaviest, and so on. Anything
+// from an issuer that grants no waivers is heavier than all else. Ties go to the earliest dates.
+fn weight(choice: [Waiver], firm: Set<Name>, dates: Timeline) -> (List<(Bool, Int)>, List<Date>) {
+  var burdens =
+    choice.map(waiver => (waiver.policy() is some(name) and firm.has(name), Int(burden(waiver))))
+  burdens.sort_with((a, b) => a > b)
+  (burdens, choice.filter_map(waiver => date_asked(waiver, dates)))
+}
 
-  is_unlikely = choice
-    .filter_map(waiver => waiver.policy())
-    .any(name => policies.any(policy => not policy.grants_waivers and policy.name == name))
-  heaviest =
-    choice.map(waiver => Int(burden(waiver))).max() else panic("a blocked policy needs a waiver")
-  (is_unlikely, heaviest, choice.size)
+fn date_asked(waiver: Waiver, dates: Timeline) -> Date? {
+  :concession(asked) = waiver else return none
+  if asked.accepts is :deposit_by(when) | :public_by(when) { when.date(dates) } else { none }
 }
