@@ -28,4 +28,5 @@ SPEC.md is a short brief, so these were decided without the owner.
 - An agreement needs a corresponding author at its university, and has to be running on the day of acceptance. Only the best one is used, and its share is rounded down to a cent.
 - Blocked options are explained even when another option has a plan.
 - Waivers are preferred in this order: another license or date, another version or place, lifting a ban, an exemption, an addendum from the journal, and last anything from an issuer that grants none.
-- An issuer is asked for the earliest date that would do. If the paper's dates move, or that day passes, the waiver needs a later one.
+- No waiver is asked for if milder ones could take its place, while the others stand. A wholly different set might still be milder.
+- An issuer is asked for the earliest date that would do, given the other waivers. If the paper's dates move, or that day passes, the waiver needs a later one.

@@ -108,6 +108,10 @@ test "no waiver could give way to milder ones, or to an earlier date" (seed: u64
   try_milder_waivers(generated.question(seed))
 }
 
+test "waivers are reconsidered once a later one frees a license or opens a copy" {
+  try_milder_waivers(generated.question(each(128, 12193496799399267999, 1807628087749915772)))
+}
+
 // How far the copy is from each of the route's conditions, apart from its version and place.
 fn shortfalls(open: OpenCopy, route: Route, situation: Situation) -> List<Int> {
   wrong_license = route.licenses is some(licenses) and not licenses.has(open.license)

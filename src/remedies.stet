@@ -1,9 +1,8 @@
 // Finds the waivers that would give a blocked option a compliant plan.
-import time { Date }
 import ./addenda { Proposal }
+import ./burdens
 import ./clashes { Fault }
 import ./copies { OpenCopy, Place }
-import ./dates { Timeline }
 import ./easing
 import ./journals { Option }
 import ./leniency
@@ -17,36 +16,49 @@ import ./situations { Situation }
 import ./vocabulary
 import ./waivers { Addendum, Concession, Exemption, PolicyBan, Term, Waiver }
 
-// Whether the option would have a compliant plan if these waivers were granted.
-pub fn resolves(situation: Situation, option: Option, asked: [Waiver]) -> Bool {
-  claim if result { leniency.would_unblock(asked, situation, option) }
-
-  planner.can_comply(situation.eased_by(asked), waivers.amend(option, asked))
-}
-
-// Returns waivers that together unblock the option, and none that could be spared.
+// Returns waivers that together unblock the option, and none that could be spared or made milder.
 pub fn waivers_for(situation: Situation, option: Option) -> List<Waiver> {
   claim leniency.would_unblock(result, situation, option)
   claim vocabulary.make_up_no_names(result, situation, option)
 
-  var asked = enough_waivers(situation, option)
+  var asked = enough_waivers([], situation, option)
+  loop {
+    invariant leniency.would_unblock(asked, situation, option)
+    invariant vocabulary.make_up_no_names(asked, situation, option)
+    decreases (burdens.weight(asked, situation).as_number(), burdens.weight(asked, situation).days)
 
-  // A waiver that was asked for one policy may have made another's needless.
-  for at in reverse 0..asked.size {
-    others = asked[..at] + asked[at + 1..]
-    if resolves(situation, option, others) { asked = others }
+    revised = reconsidered(asked, situation, option)
+    if not burdens.is_milder(revised, asked, situation) { return asked }
+    asked = revised
   }
-
-  asked
 }
 
-// Each round removes at least one obstacle, and no waiver undoes an earlier round.
-fn enough_waivers(situation: Situation, option: Option) -> List<Waiver> {
+// An addendum or a lifted ban that was asked for one policy can help another. So this takes each
+// waiver out in turn, to see whether the others leave less to ask for.
+fn reconsidered(asked: [Waiver], situation: Situation, option: Option) -> List<Waiver> {
+  proved require leniency.would_unblock(asked, situation, option)
+  proved require vocabulary.make_up_no_names(asked, situation, option)
+  claim leniency.would_unblock(result, situation, option)
+  claim vocabulary.make_up_no_names(result, situation, option)
+
+  var best = copy asked
+  for waiver in asked {
+    other = enough_waivers(best.filter(each => each != waiver), situation, option)
+    if burdens.is_milder(other, best, situation) { best = other }
+  }
+
+  best
+}
+
+// Adds to `given` until the option is unblocked. Each round removes at least one obstacle, and no
+// waiver undoes an earlier round.
+fn enough_waivers(given: [Waiver], situation: Situation, option: Option) -> List<Waiver> {
+  proved require vocabulary.make_up_no_names(given, situation, option)
   claim terminates
   claim leniency.would_unblock(result, situation, option)
   claim vocabulary.make_up_no_names(result, situation, option)
 
-  var asked = List<Waiver>(), eased = copy situation, amended = copy option
+  var asked = copy given, eased = situation.eased_by(given), amended = waivers.amend(option, given)
   while not planner.can_comply(eased, amended) {
     invariant easing.has_eased_policies(eased, situation, asked)
     invariant easing.is_amended(amended, option, asked)
@@ -89,8 +101,7 @@ fn next_remedy(situation: Situation, option: Option) -> List<Waiver> {
     return clashes.broken_bans(policy, option).map(ban => Waiver.lifted_ban(ban))
   }
 
-  firm = Set.of(situation.policies.filter(each => not each.grants_waivers).map(each => each.name))
-  ways_to_serve(policy, situation, option).min_by(choice => weight(choice, firm, situation.dates))
+  ways_to_serve(policy, situation, option).min_by(choice => burdens.weight(choice, situation))
     else panic("an exemption is always a choice")
 }
 
@@ -195,34 +206,4 @@ fn waiver_of(fault: Fault, open: OpenCopy, policy: Policy, route: Route) -> Waiv
 
 fn concession(policy: Policy, route: Route, accepts: Term) -> Waiver {
   :concession(Concession { policy: policy.name, route: route.name, accepts })
-}
-
-// How much a waiver is to ask, from the least to the most.
-type Burden = other_terms | other_copy | lifted_ban | no_copy | new_contract
-
-fn burden(waiver: Waiver) -> Burden {
-  match waiver {
-    :concession(asked) => if asked.accepts is :place(_) | :version(_) {
-      :other_copy
-    } else {
-      :other_terms
-    }
-    :lifted_ban(_) => :lifted_ban
-    :exemption(_) => :no_copy
-    :addendum(_) => :new_contract
-  }
-}
-
-// Choices are compared by their heaviest waivers, then by their next heaviest, and so on. Anything
-// from an issuer that grants no waivers is heavier than all else. Ties go to the earliest dates.
-fn weight(choice: [Waiver], firm: Set<Name>, dates: Timeline) -> (List<(Bool, Int)>, List<Date>) {
-  var burdens =
-    choice.map(waiver => (waiver.policy() is some(name) and firm.has(name), Int(burden(waiver))))
-  burdens.sort_with((a, b) => a > b)
-  (burdens, choice.filter_map(waiver => date_asked(waiver, dates)))
-}
-
-fn date_asked(waiver: Waiver, dates: Timeline) -> Date? {
-  :concession(asked) = waiver else return none
-  if asked.accepts is :deposit_by(when) | :public_by(when) { when.date(dates) } else { none }
 }

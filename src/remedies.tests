@@ -146,5 +146,5 @@ test "an issuer that grants no waivers is only asked for what the journal can't 
   prompt = firm("A", Route { ..route(:kind(:subject), 6), deposit_by: :at(:acceptance) })
   late = Situation { ..situation([prompt]), today: day("2027-05-01") }
   expect waivers_for(late, subscription([permission(:accepted, 12)]))
-    == [central_addendum(permission(:accepted, 6)), accept("A", :deposit_by(:on(late.today)))]
+    == [accept("A", :deposit_by(:on(late.today))), central_addendum(permission(:accepted, 6))]
 }
