@@ -108,6 +108,7 @@ pub fn broken_bans(policy: Policy, option: Option) -> List<PolicyBan> {
 
 fn route_clash(situation: Situation, policy: Policy, route: Route, possible: [OpenCopy]) -> Clash {
   proved require policy.routes.has(route)
+  proved require every open in possible { copies.has_fixed_days(open) }
   claim every option: Option {
     if are_all_possible(possible, situation, option)
         and not promises.can_be_served(policy, situation, option) {
@@ -130,8 +131,10 @@ fn route_clash(situation: Situation, policy: Policy, route: Route, possible: [Op
   })
 }
 
-// Of the copies with the right version and place, the earliest of those with the fewest faults.
+// Of the copies with the right version and place, the one with the fewest faults. Ties go to the
+// deposit that's least overdue, and then to the earliest opening.
 fn closest_copy(situation: Situation, route: Route, possible: [OpenCopy]) -> OpenCopy? {
+  proved require every open in possible { copies.has_fixed_days(open) }
   claim (result is not none) == any open in possible { obstacles.is_wanted(open, route) }
   claim if result is some(closest) {
     possible.has(closest) and obstacles.is_wanted(closest, route)
@@ -147,8 +150,17 @@ fn closest_copy(situation: Situation, route: Route, possible: [OpenCopy]) -> Ope
   possible
     .filter(open => route.versions.has(open.version) and open.host.is_among(route.places))
     .min_by(
-      open => (faults(open, route, situation.policies, situation.dates).size, open.public.from)
+      open => (
+        faults(open, route, situation.policies, situation.dates).size,
+        days_overdue(open.deposit.from, route.deposit_deadline(situation.dates)),
+        open.public.from,
+      )
     )
+}
+
+fn days_overdue(day: Date, deadline: Date?) -> Int {
+  due = deadline else return 0
+  max(0, day.day_number() - due.day_number())
 }
 
 spec fn is_soonest(closest: OpenCopy, possible: [OpenCopy]) -> Bool {
