@@ -118,6 +118,18 @@ test "a ban is blamed on the policy that has it, whose own issuer is asked to li
   ]
 }
 
+test "two copies that differ only in their licenses are told apart" {
+  free = policy("A", [Route { ..route(:kind(:subject), 0), licenses: ["CC-BY"] }])
+  limited = policy("B", [Route { ..route(:kind(:subject), 0), licenses: ["CC-BY-NC"] }])
+  either = subscription([permission(:accepted, 0), permission(:accepted, 0, "CC-BY-NC")])
+  catalog = samples.catalog([free, limited], [either])
+  report = describe(finder.find(catalog, samples.paper(), day("2027-01-07")))
+  expect report.lines().last_items(2) == [
+    `  A (route "main") is met by the accepted manuscript in Central under CC-BY.`,
+    `  B (route "main") is met by the accepted manuscript in Central under CC-BY-NC.`,
+  ]
+}
+
 // Reads a window back from a line such as "upload it by 2027-07-09, and no earlier than
 // 2027-04-10".
 fn window_in(line: Str) -> Window? {
