@@ -1,5 +1,5 @@
 import time { Date }
-import ./generated
+import ./generated { Question }
 import ./journals { OpenAccess, Option }
 import ./policies { Policy, Route }
 import ./samples { day, hybrid, permission, policy, route, subscription }
@@ -153,6 +153,33 @@ fn check_plan_section(text: Str, plan: Plan) {
 
     opening = if lines[2].ends_with("as soon as it's uploaded") { lines[1] } else { lines[2] }
     expect window_in(opening) == deposit.public
+  }
+}
+
+// The policies take any repository but disagree on the license, so plans often have like deposits.
+fn with_rival_licenses(take question: Question) -> Question {
+  licenses = question.catalog.licenses
+  for at in 0..question.catalog.policies.size {
+    for edit wanted in question.catalog.policies[at].routes {
+      wanted.places = [:any_repository]
+      wanted.licenses = [licenses[at % licenses.size]]
+    }
+  }
+
+  question
+}
+
+test "each deposit that's said to meet a policy is just one of the plan's" (seed: u64) {
+  for offset in 0..20 {
+    question = with_rival_licenses(generated.question(seed +% u64(offset)))
+    report = describe(finder.find(question.catalog, question.paper, question.today))
+    for text in report.split_text("\n\n") {
+      for line in text.lines().filter(each => not each.contains("in the journal")) {
+        named = line.cut_text(" is met by ").1 else continue
+        step = "Deposit {named.trim_suffix(".")}"
+        expect text.count("{step}:") + text.count("{step} ") == 1
+      }
+    }
   }
 }
 
