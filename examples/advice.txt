@@ -15,9 +15,9 @@ Plan 1: Open Choice
   Deposit the accepted manuscript in Northfield Commons under CC-BY:
     upload it by 2027-07-09, and no earlier than 2027-04-10
     make it public by 2029-09-01, and no earlier than 2027-09-01
-  Harbor open access (route "journal") is met by the published version in the journal.
-  Council public access (route "repository") is met by the published version in Marine Central.
-  Northfield faculty policy (route "repository") is met by the accepted manuscript in Northfield Commons.
+  Harbor open access (route "journal") is met by the published version in the journal under CC-BY.
+  Council public access (route "repository") is met by the published version in Marine Central under CC-BY.
+  Northfield faculty policy (route "repository") is met by the accepted manuscript in Northfield Commons under CC-BY.
 
 Blocked: Subscription
   Cost: 0.00 USD

@@ -19,7 +19,7 @@ pub data Plan {
 }
 
 // Which copy satisfies a policy, and by which of its routes.
-pub data RouteTaken { policy: Name, route: Name, host: Host, version: Version }
+pub data RouteTaken { policy: Name, route: Name, host: Host, version: Version, license: Name }
 
 pub spec fn is_sound(plan: Plan, situation: Situation, option: Option) -> Bool {
   opaque
@@ -49,6 +49,7 @@ spec fn is_followed(
     route.name == taken.route and any open in open_copies {
       open.host == taken.host
         and open.version == taken.version
+        and open.license == taken.license
         and promises.follows(open, route, dates)
     }
   }
@@ -90,6 +91,7 @@ fn route_taken(policy: Policy, open_copies: [OpenCopy], dates: Timeline) -> Rout
       route: route.name,
       host: open.host,
       version: open.version,
+      license: open.license,
     }
   }
 

@@ -54,7 +54,7 @@ fn plan_section(number: Int, plan: Plan, currency: Str) -> Text {
   }
 
   for taken in plan.routes {
-    served_by = "the {taken.version.title} in {host_text(taken.host)}"
+    served_by = "the {taken.version.title} in {host_text(taken.host)} under {taken.license}"
     lines.push("{route_text(taken.policy, taken.route)} is met by {served_by}.")
   }
 

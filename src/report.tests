@@ -54,7 +54,7 @@ test "a window may be a single day, or have no end" {
     "Deposit the accepted manuscript in Central under CC-BY:",
     "upload it on 2027-04-10, and no earlier",
     "make it public no earlier than 2028-08-31",
-    `A (route "main") is met by the accepted manuscript in Central.`,
+    `A (route "main") is met by the accepted manuscript in Central under CC-BY.`,
   ]
 }
 
