@@ -130,6 +130,13 @@ test "two copies that differ only in their licenses are told apart" {
   ]
 }
 
+test "advice can be described once a caller has left out its policies" {
+  catalog = samples.catalog([policy("A", [route(:journal, 0)])], [subscription([])])
+  advice = finder.find(catalog, samples.paper(), day("2027-01-07"))
+  expect describe(Advice { ..advice, policies: [] })
+    .ends_with("ask the issuer of A to excuse the paper from the open copy that A needs")
+}
+
 // Reads a window back from a line such as "upload it by 2027-07-09, and no earlier than
 // 2027-04-10".
 fn window_in(line: Str) -> Window? {
