@@ -10,6 +10,8 @@ import ./scopes { Trigger }
 import ./waivers { Ban, Term, Waiver }
 
 pub fn describe(advice: Advice) -> Text {
+  claim never panics
+
   var sections: List<Text> = [
     "{advice.title}\n{advice.journal}, as of {advice.today}",
     policies_section(advice.policies),
