@@ -106,8 +106,8 @@ fn fault_text(fault: Fault, open: OpenCopy) -> Text {
 
 fn grantor_text(waiver: Waiver, advice: Advice) -> Text {
   name = waiver.policy() else return advice.journal
-  applied = advice.policies.first_where(each => each.policy == name)
-    else panic("only a policy that applies is waived")
+  applied =
+    advice.policies.first_where(each => each.policy == name) else return "the issuer of {name}"
   if applied.grants_waivers { return applied.issuer }
   "{applied.issuer}, which doesn't normally grant waivers,"
 }
