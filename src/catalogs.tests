@@ -54,3 +54,10 @@ test "an open option has to give its license" {
   unlicensed = samples.catalog_json().replace(`"open_access": {"license": "CC-BY"},`, "")
   expect json.decode<Catalog>(unlicensed) fails json.Error { path: "journals[0].options[0]", .. }
 }
+
+test "an option or a route that belongs elsewhere isn't said to be missing from the catalog" {
+  expect "{NameError.unknown(:option, "Open", "the paper")}"
+    == `the paper names the option "Open", which isn't in the paper's journal`
+  expect "{NameError.unknown(:route, "journal", "waiver 1")}"
+    == `waiver 1 names the route "journal", which isn't in its policy`
+}

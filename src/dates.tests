@@ -19,6 +19,11 @@ test date_for {
   "2027-02-30"                     => none
 }
 
+test "one day or month is written in the singular" {
+  text = "{each("1 day", "1 month", "0 days", "2 months", "1000 days")} after publication"
+  expect When.read(text).map(when => "{when}") == text
+}
+
 test "a When reads back as it was written" (when: When) { expect When.read("{when}") == when }
 
 test "a period includes its first and last days" {
