@@ -23,7 +23,16 @@ pub data Catalog {
 
 pub Catalog is Json
 
-pub type Noun = license | funder | university | repository | policy | route | journal | option
+pub table Noun | declared_in: Str {
+  license      | "the catalog"
+  funder       | "the catalog"
+  university   | "the catalog"
+  repository   | "the catalog"
+  policy       | "the catalog"
+  route        | "its policy"
+  journal      | "the catalog"
+  option       | "the paper's journal"
+}
 
 // `owner` says where the name was found, as in `policy "Wellcome"`.
 pub type NameError =
@@ -34,7 +43,7 @@ pub NameError is Shown {
   fn text(self) -> Text {
     match self {
       :unknown(noun, name, owner) =>
-        "{owner} names the {noun.name} \"{name}\", which isn't in the catalog"
+        "{owner} names the {noun.name} \"{name}\", which isn't in {noun.declared_in}"
       :repeated(noun, name, owner) => "{owner} has more than one {noun.name} named \"{name}\""
     }
   }

@@ -58,7 +58,9 @@ pub When is Shown {
   fn text(self) -> Text {
     match self {
       :at(event) => "at {event.name}"
+      :days_after(1, event) => "1 day after {event.name}"
       :days_after(days, event) => "{days} days after {event.name}"
+      :months_after(1, event) => "1 month after {event.name}"
       :months_after(months, event) => "{months} months after {event.name}"
       :on(date) => "{date}"
     }
