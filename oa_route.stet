@@ -23,11 +23,17 @@ import ./src/waivers
 // Gives each of the journal's options either a compliant plan, or its clashes and the waivers that
 // would resolve them.
 pub fn find(catalog: Catalog, paper: Paper, today: Date) -> Advice fails NameError | OptionNeeded {
+  claim same as finder.find
+
   finder.find(catalog, paper, today)
 }
 
 // Puts advice into words for the authors.
-pub fn describe(advice: Advice) -> Text { report.describe(advice) }
+pub fn describe(advice: Advice) -> Text {
+  claim never panics
+
+  report.describe(advice)
+}
 
 // What the librarian supplies.
 pub type Catalog = catalogs.Catalog
