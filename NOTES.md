@@ -2,12 +2,14 @@
 
 ## Open questions
 SPEC.md is a short brief, so these were decided without the owner.
+- Should an addendum name its journal? It names only its option, so if it's left on a paper that moves to another journal with an option of that name, the plan uses a permission which that journal never gave. A `journal` field would stop that, and papers that have an addendum would need it added.
+- Should a plan warn that its dates are estimates? It gives calendar days, counted from the paper's expected dates. If publication slips and nobody runs it again, the day to open a deposit may be inside the embargo. It could also print the rule, as in "6 months after publication".
 - Who gives "the waiver": a policy's issuer, or the journal? Either may. The issuer is asked first, unless the catalog says that it grants no waivers.
 - Should every compliant combination be listed? They multiply with each repository, so there's one plan for each of the journal's publishing options. None of its deposits can be spared, but another plan might have fewer.
-- Should deposits that were already made count? A paper can't list them, so a deadline that has passed is reported as missed. To see an earlier plan again, give its date as `--today`.
+- Should deposits that were already made count? A paper can't list them, so a deadline that has passed is reported as missed, even to authors who followed their plan. To see an earlier plan again, give its date as `--today`.
 - May one version be deposited under two licenses, if two policies need that and the journal permits both? It may, even in one repository.
 - If a journal gives two permissions for the same deposit, does the longer embargo bind? No: each permission stands by itself, as a funder's exception does.
-- Should a waiver leave time for the issuer to answer? It doesn't. A missed deadline needs leave to deposit today, so if that's granted tomorrow, the option is blocked again until the waiver has a later date.
+- Should a waiver leave time for the issuer to answer? It doesn't. A missed deadline needs leave to deposit today, so if that's granted tomorrow, the option is blocked again until the waiver has a later date. It could ask for a number of days' grace instead.
 
 ## Rules that must always hold
 1. A plan that I'm offered satisfies every coauthor's funder and university, all at once.
@@ -15,13 +17,14 @@ SPEC.md is a short brief, so these were decided without the owner.
 3. Permission to deposit one version of my manuscript is never used for another.
 4. My deposit is never scheduled to become public before its embargo ends.
 5. I'm never told that a publishing option is blocked when there's a way to comply.
-6. If I get the waivers that I'm told to ask for, I have a compliant plan.
+6. If I get the waivers that I'm told to ask for, I have a compliant plan, as of the day that I was told.
 7. I'm never quoted more than the journal's fee, or a discount that I'm not entitled to.
 
 ## Other rules that a user would notice
 - A deposit may open on the day that its embargo ends, and a deadline includes its own day.
 - Months are calendar months. Six months after August 31 is the last day of February.
 - To keep dates inside the calendar, a count of days or months is at most 9,999, and a paper is published by the year 9000.
+- A paper has to name its option from the day after it's published.
 - A policy that needs two separate copies is entered as two policies.
 - A ban on a license binds every copy in a plan, including the journal's and those made for other policies. An exemption doesn't lift it.
 - A waiver whose names are all declared is accepted even if it changes nothing, as when it lifts a ban that the policy doesn't have.

@@ -24,7 +24,7 @@ That prints [examples/advice.txt](examples/advice.txt), for made-up funders and 
         ask Harbor Trust to accept the license CC-BY-NC for Harbor open access (route "repository")
         ask Harbor Trust to accept public access on 2028-03-01 for Harbor open access (route "repository")
 
-`--json` prints the same advice as JSON. Without `--today`, it plans as of today in UTC. It exits with 0 if there's a plan, 1 if there's none, 2 if the input is wrong, and 3 if the output was lost.
+`--json` prints the same advice as JSON. Without `--today`, it plans as of today in UTC. It exits with 0 if there's a plan, 1 if there's none, 2 if the input is wrong, and 3 if the advice couldn't be written.
 
 ## The library
 
@@ -97,15 +97,16 @@ These are proved of `find`, for every catalog, paper and day. Policies and terms
 - The discount comes from the one agreement that covers the most, of those that the paper is entitled to. It's that agreement's percentage rounded down to a cent, or its cap if that's less.
 
 **Input** ([src/validity.stet](src/validity.stet))
-- `find` fails just when a name is undeclared or stands for two things, or a published paper doesn't name its option.
-- It finishes, and never panics, unless memory runs out.
+- `find` fails just when a name is undeclared or stands for two things, or a published paper doesn't name its option. The names of authors, grants and agreements are only labels, and may repeat.
+- It finishes, and neither it nor `describe` panics, unless memory runs out.
 
 The small rules that those definitions share with the code have claims of their own: which hosts a place means, which repositories are open to the authors, which options are available, when the journal's own copy opens, and how dates are counted. The proofs rely on the standard library's calendar and decimals.
 
 The proofs start at the decoded catalog and paper, and stop at the advice that `find` returns. These are only tested, by examples and in part on generated catalogs, where plans are also compared with a brute-force model:
 - That no deposit or waiver could be spared, and no upload deadline could be later.
-- Which waivers are preferred, and which near miss is picked as the closest.
+- That the copy which a plan names for a policy is the only one with that version, place and license.
+- That no waiver could give way to milder ones or to an earlier date, and which near miss is picked as the closest.
 - The issuer, grants and authors that are shown beside each policy that applies.
 - Reading and writing JSON, which includes refusing unknown fields, and that waivers read back as they were printed.
 - The report's wording, and that it gives every option, deposit date and waiver in the advice.
-- The command and its speed. A paper with 3,000 authors at 200 universities takes under a second.
+- The command and its speed. A paper with 3,000 authors at 50 universities takes under a tenth of a second. If each university has its own repository and needs its own waiver, the time grows with the cube of their number: 200 take up to 3 seconds, and 400 about 20.
