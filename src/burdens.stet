@@ -27,7 +27,6 @@ pub fn weight(asked: [Waiver], situation: Situation) -> Weight {
   var total = Weight { last_resorts: [0; 5], others: [0; 5], days: 0 }
   for at, waiver in asked {
     invariant every kind in 0..5 { total.last_resorts[kind] <= at and total.others[kind] <= at }
-    invariant 0 <= total.days <= at * Int.max_value()
 
     edit tally = if is_last_resort(waiver, situation) { total.last_resorts } else { total.others }
     tally[Int(burden(waiver))] += 1

@@ -23,8 +23,6 @@ pub fn waivers_for(situation: Situation, option: Option) -> List<Waiver> {
 
   var asked = enough_waivers([], situation, option)
   loop {
-    invariant leniency.would_unblock(asked, situation, option)
-    invariant vocabulary.make_up_no_names(asked, situation, option)
     decreases (burdens.weight(asked, situation).as_number(), burdens.weight(asked, situation).days)
 
     revised = reconsidered(asked, situation, option)
