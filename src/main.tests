@@ -73,3 +73,59 @@ test "it exits with 3 when its output is lost" with scenarios {
     expect process.wait_for_exit(1m) == 3
   })
 }
+
+// The example's catalog, where Harbor grants no waivers, and Reef Letters has the same options as
+// Coastal Ecology.
+fn write_firm_catalog() {
+  var catalog = samples.example_catalog() catch e { panic("{e}") }
+  catalog.policies[0].grants_waivers = false
+  catalog.journals.push(oa_route.Journal { ..catalog.journals[0], name: "Reef Letters" })
+  write_file("catalog", json.encode(catalog))
+}
+
+// Runs the example's paper at this journal, with waivers that are given as JSON.
+fn run_at(journal: Str, granted: Str) -> CommandResult {
+  fields = "\"{journal}\", \"waivers\": [{granted}]"
+  write_file("edited", paper_file.replace(`"Coastal Ecology"`, fields))
+  run_command("catalog edited --today 2027-01-07 --json")
+}
+
+fn advice_in(outcome: CommandResult) -> Advice {
+  json.decode_strict<Advice>(outcome.stdout) catch e { panic("{e}") }
+}
+
+fn advised_addendum() -> Text {
+  [waiver] = advice_in(run_at("Coastal Ecology", "")).blocked[0].waivers else panic("one will do")
+  json.encode(waiver)
+}
+
+test "an advised addendum names its journal, and can be copied into the paper" with scenarios {
+  with_tool(() => {
+    write_firm_catalog()
+    addendum = advised_addendum()
+    expect addendum
+      == `{"addendum":{"journal":"Coastal Ecology","option":"Subscription",`
+        + `"permission":{"version":"accepted","places":[{"repository":"Marine Central"}],`
+        + `"licenses":["CC-BY"],"embargo_ends":"at publication"}}}`
+    expect advice_in(run_at("Coastal Ecology", addendum)).plans.map(plan => plan.option)
+      == ["Subscription", "Open Choice"]
+  })
+}
+
+test "an addendum is refused once the paper moves to another journal" with scenarios {
+  with_tool(() => {
+    write_firm_catalog()
+    expect run_at("Reef Letters", advised_addendum()) == refusal(
+      `waiver 1 is an addendum from "Coastal Ecology", but the paper's journal is "Reef Letters"`
+    )
+  })
+}
+
+test "an addendum that names no journal is refused" with scenarios {
+  with_tool(() => {
+    write_firm_catalog()
+    unnamed = advised_addendum().replace(`"journal":"Coastal Ecology",`, "")
+    expect run_at("Coastal Ecology", unnamed)
+      == refusal(`edited: "waivers[0].addendum.journal": is needed`)
+  })
+}
