@@ -7,7 +7,7 @@ import ./names { Name }
 import ./policies { Policy, Route }
 import ./promises
 import ./situations { Situation }
-import ./waivers { Addendum, Ban, Exemption, PolicyBan, Term, Waiver }
+import ./waivers { Ban, Exemption, PolicyBan, Term, Waiver }
 
 // One of the five things about a copy that a route has a condition on.
 pub type Feature = host(Host) | version(Version) | license(Name) | upload(Window) | opening(Window)
@@ -127,12 +127,19 @@ pub spec fn has_eased_policies(eased: Situation, situation: Situation, granted: 
     }
 }
 
+spec fn is_added(permission: Permission, option: Name, granted: [Waiver]) -> Bool {
+  any waiver in granted {
+    waiver is :addendum(addendum)
+      and addendum.option == option
+      and addendum.permission == permission
+  }
+}
+
 // The option gains the permissions of its own addenda, and nothing else about it changes.
 pub spec fn is_amended(amended: Option, option: Option, granted: [Waiver]) -> Bool {
   amended == Option { ..option, permissions: amended.permissions }
     and every permission: Permission {
       amended.permissions.has(permission)
-        == (option.permissions.has(permission)
-          or granted.has(:addendum(Addendum { option: option.name, permission })))
+        == (option.permissions.has(permission) or is_added(permission, option.name, granted))
     }
 }

@@ -7,7 +7,7 @@ import ./catalogs { Catalog }
 import ./clashes { Clash }
 import ./easing
 import ./fees { Cost }
-import ./journals { Journal, Option }
+import ./journals { Journal, Option, Permission }
 import ./leniency
 import ./names { Name }
 import ./obstacles
@@ -82,6 +82,34 @@ pub spec fn is_answerable(catalog: Catalog, paper: Paper, today: Date) -> Bool {
   validity.is_valid_catalog(catalog)
     and validity.is_valid_paper(paper, catalog)
     and (today <= paper.dates.published or paper.option is not none)
+}
+
+// Each deposit in a plan is allowed by a permission that the paper's own journal gave.
+pub proof fn no_other_journal_is_relied_on(
+  catalog: Catalog,
+  paper: Paper,
+  today: Date,
+  plan: Plan,
+) {
+  require find(catalog, paper, today) returns advice and advice.plans.has(plan)
+
+  claim any terms: Option {
+    plans.is_sound(plan, Situation(catalog, paper, today), terms)
+      and every permission in terms.permissions { is_from_own_journal(permission, catalog, paper) }
+  }
+}
+
+spec fn is_from_own_journal(permission: Permission, catalog: Catalog, paper: Paper) -> Bool {
+  is_in_its_terms = any journal in catalog.journals {
+    journal.name == paper.journal
+      and any option in journal.options { option.permissions.has(permission) }
+  }
+
+  is_in_its_terms or any waiver in paper.waivers {
+    waiver is :addendum(addendum)
+      and addendum.journal == paper.journal
+      and addendum.permission == permission
+  }
 }
 
 fn advise(situation: Situation, journal: Journal, paper: Paper) -> Advice {

@@ -42,6 +42,7 @@ fn every_waiver(question: Question, option: Name) -> List<Waiver> {
   bans = licenses.map(license => Ban.license(license)) + Model.all.map(model => Ban.model(model))
 
   var all = Version.all.map(version => Waiver.addendum(Addendum {
+    journal: question.paper.journal,
     option,
     permission: Permission {
       version,

@@ -143,7 +143,12 @@ fn waivers_to_adopt(
   claim progress.would_serve(result, policy, situation, option)
   claim vocabulary.make_up_no_names(result, situation, option)
 
-  addendum = Waiver.addendum(Addendum { option: option.name, permission: proposal.permission })
+  addendum = Waiver.addendum(Addendum {
+    journal: situation.journal,
+    option: option.name,
+    permission: proposal.permission,
+  })
+
   waivers_to_use(proposal.deposit, policy, route, situation) + [addendum]
 }
 

@@ -74,6 +74,7 @@ fn firm(name: Name, wanted: Route) -> Policy {
 
 fn central_addendum(given: Permission) -> Waiver {
   :addendum(Addendum {
+    journal: "Coasts",
     option: "Standard",
     permission: Permission { ..given, places: [:repository("Central")] },
   })

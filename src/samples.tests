@@ -67,6 +67,7 @@ pub fn central() -> Repository {
 
 pub fn situation(policies: [Policy] = []) -> Situation {
   Situation {
+    journal: "Coasts",
     dates: timeline(),
     today: day("2027-01-07"),
     funders: ["Trust"],

@@ -11,6 +11,7 @@ import ./scopes
 import ./waivers { Waiver }
 
 pub data Situation {
+  journal: Name,
   dates: Timeline,
   today: Date,
   funders: List<Name>,
@@ -20,7 +21,7 @@ pub data Situation {
 }
 
 pub fn Situation.new(catalog: Catalog, paper: Paper, today: Date) -> Situation {
-  claim result.dates == paper.dates and result.today == today
+  claim result.journal == paper.journal and result.dates == paper.dates and result.today == today
   claim result.funders == paper.grants.map(grant => grant.funder)
   claim result.licenses == catalog.licenses
   claim result.repositories
@@ -54,6 +55,7 @@ pub fn Situation.new(catalog: Catalog, paper: Paper, today: Date) -> Situation {
   }
 
   Situation {
+    journal: paper.journal,
     dates: paper.dates,
     today,
     funders: paper.grants.map(grant => grant.funder),

@@ -19,8 +19,9 @@ pub spec fn has_waiver(situation: Situation, option: Name, waiver: Waiver) -> Bo
     :lifted_ban(lifted) => has_policy(situation, lifted.policy)
       and if lifted.ban is :license(license) { situation.licenses.has(license) }
     :exemption(exemption) => has_policy(situation, exemption.policy)
-    :addendum(addendum) =>
-      addendum.option == option and has_permission(situation, addendum.permission)
+    :addendum(addendum) => addendum.journal == situation.journal
+      and addendum.option == option
+      and has_permission(situation, addendum.permission)
   }
 }
 

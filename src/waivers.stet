@@ -28,8 +28,8 @@ pub type Ban = license(Name) | model(Model)
 // The policy asks for no open copy of this paper. Its bans stand.
 pub data Exemption { policy: Name }
 
-// The journal gives one more permission.
-pub data Addendum { option: Name, permission: Permission }
+// A journal gives one more permission, for one of its options.
+pub data Addendum { journal: Name, option: Name, permission: Permission }
 
 // The policy that the waiver eases. An addendum has none.
 pub fn Waiver.policy(self) -> Name? {

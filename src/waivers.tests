@@ -50,7 +50,7 @@ test "an exemption leaves the bans, and lifting one ban leaves the others" {
 }
 
 fn addendum(option: Name, version: Version) -> Waiver {
-  :addendum(Addendum { option, permission: permission(version, 6) })
+  :addendum(Addendum { journal: "Coasts", option, permission: permission(version, 6) })
 }
 
 test "an addendum only covers its own option and version" {
@@ -60,7 +60,7 @@ test "an addendum only covers its own option and version" {
 }
 
 fn permit(given: Permission) -> Waiver {
-  :addendum(Addendum { option: "Standard", permission: given })
+  :addendum(Addendum { journal: "Coasts", option: "Standard", permission: given })
 }
 
 test "a waiver with a misspelled name is refused" {
