@@ -2,7 +2,6 @@
 
 ## Open questions
 SPEC.md is a short brief, so these were decided without the owner.
-- Should an addendum name its journal? It names only its option, so if it's left on a paper that moves to another journal with an option of that name, the plan uses a permission which that journal never gave. A `journal` field would stop that, and papers that have an addendum would need it added.
 - Should a plan warn that its dates are estimates? It gives calendar days, counted from the paper's expected dates. If publication slips and nobody runs it again, the day to open a deposit may be inside the embargo. It could also print the rule, as in "6 months after publication".
 - Who gives "the waiver": a policy's issuer, or the journal? Either may. The issuer is asked first, unless the catalog says that it grants no waivers.
 - Should every compliant combination be listed? They multiply with each repository, so there's one plan for each of the journal's publishing options. None of its deposits can be spared, but another plan might have fewer.
@@ -19,6 +18,7 @@ SPEC.md is a short brief, so these were decided without the owner.
 5. I'm never told that a publishing option is blocked when there's a way to comply.
 6. If I get the waivers that I'm told to ask for, I have a compliant plan, as of the day that I was told.
 7. I'm never quoted more than the journal's fee, or a discount that I'm not entitled to.
+8. A permission from one journal is never used for a paper at another.
 
 ## Other rules that a user would notice
 - A deposit may open on the day that its embargo ends, and a deadline includes its own day.

@@ -36,7 +36,7 @@ Add this folder to your project with `stet add DIR library/oa_route`, and then:
     paper = json.decode_strict<Paper>(paper_json)
     advice = oa_route.find(catalog, paper, today)
 
-[oa_route.stet](oa_route.stet) lists all that you can use. `find` reads no file or clock. It fails if a name is unknown or ambiguous, or if a published paper doesn't say which option it took. `describe(advice)` puts the answer into words.
+[oa_route.stet](oa_route.stet) lists all that you can use. `find` reads no file or clock. It fails if a name is unknown or ambiguous, if an addendum is from another journal, or if a published paper doesn't say which option it took. `describe(advice)` puts the answer into words.
 
 ## The input
 
@@ -71,7 +71,7 @@ When waivers are granted, copy them from the `--json` advice into the paper, and
       {"concession": {"policy": "Harbor open access", "route": "repository", "accepts": {"public_by": "2028-03-01"}}}
     ]
 
-A waiver can also be a `lifted_ban`, an `exemption`, or an `addendum` from the journal ([src/waivers.stet](src/waivers.stet)).
+A waiver can also be a `lifted_ban`, an `exemption`, or an `addendum` from the journal ([src/waivers.stet](src/waivers.stet)). An addendum has a `journal`, an `option` and a `permission`, and is refused unless its journal is the paper's. The other kinds are good at any journal.
 
 ## What's proved, and what's only tested
 
@@ -80,6 +80,7 @@ These are proved of `find`, for every catalog, paper and day. Policies and terms
 **Plans** ([src/promises.stet](src/promises.stet))
 - Every plan satisfies all of the policies that the paper is under, together. For each that asks for a copy, it names a route and one of its own copies that meets that route.
 - Each deposit is covered by a single permission, for its own version, place and license. Its repository takes it and is open to the authors, and it isn't scheduled in the past or before that version exists.
+- That permission comes from the paper's own journal, in the catalog or in an addendum that names it.
 - No deposit is scheduled to open before its embargo ends, or to go before then to a repository that can't keep it closed.
 - Each of the journal's options, or only the one that the paper has chosen, is listed exactly once. It gets a plan if any deposits on any dates would make it comply, and otherwise it's blocked.
 
@@ -97,7 +98,7 @@ These are proved of `find`, for every catalog, paper and day. Policies and terms
 - The discount comes from the one agreement that covers the most, of those that the paper is entitled to. It's that agreement's percentage rounded down to a cent, or its cap if that's less.
 
 **Input** ([src/validity.stet](src/validity.stet))
-- `find` fails just when a name is undeclared or stands for two things, or a published paper doesn't name its option. The names of authors, grants and agreements are only labels, and may repeat.
+- `find` fails just when a name is undeclared or stands for two things, an addendum names any journal but the paper's, or a published paper doesn't name its option. The names of authors, grants and agreements are only labels, and may repeat.
 - It finishes, and neither it nor `describe` panics, unless memory runs out.
 
 The small rules that those definitions share with the code have claims of their own: which hosts a place means, which repositories are open to the authors, which options are available, when the journal's own copy opens, and how dates are counted. The proofs rely on the standard library's calendar and decimals.

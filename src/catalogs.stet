@@ -38,6 +38,7 @@ pub table Noun | declared_in: Str {
 pub type NameError =
   | unknown(noun: Noun, name: Name, owner: Text)
   | repeated(noun: Noun, name: Name, owner: Text)
+  | other_journal(name: Name, expected: Name, owner: Text)
 
 pub NameError is Shown {
   fn text(self) -> Text {
@@ -45,6 +46,8 @@ pub NameError is Shown {
       :unknown(noun, name, owner) =>
         "{owner} names the {noun.name} \"{name}\", which isn't in {noun.declared_in}"
       :repeated(noun, name, owner) => "{owner} has more than one {noun.name} named \"{name}\""
+      :other_journal(name, expected, owner) =>
+        "{owner} is an addendum from \"{name}\", but the paper's journal is \"{expected}\""
     }
   }
 }
@@ -66,7 +69,8 @@ internal fn Catalog.check(self) {
   }
 }
 
-// Fails if the paper names anything that the catalog doesn't have.
+// Fails if the paper names anything that the catalog doesn't have, or has another journal's
+// addendum.
 internal fn Catalog.check_paper(self, paper: Paper) {
   claim succeeds == validity.is_valid_paper(paper, self)
 
@@ -83,7 +87,9 @@ internal fn Catalog.check_paper(self, paper: Paper) {
   journal = @journal_of(paper)
   options = journal.options.map(option => option.name)
   if paper.option is some(name) { check_known(:option, name, options, "the paper") }
-  for at, waiver in paper.waivers { @check_waiver(waiver, options, "waiver {at + 1}") }
+  for at, waiver in paper.waivers {
+    @check_waiver(waiver, paper.journal, options, "waiver {at + 1}")
+  }
 }
 
 internal fn Catalog.journal_of(self, paper: Paper) -> read Journal {
@@ -136,8 +142,8 @@ fn Catalog.check_permission(self, permission: Permission, owner: Str) {
   if permission.funder is some(name) { check_known(:funder, name, @funders, owner) }
 }
 
-fn Catalog.check_waiver(self, waiver: Waiver, options: [Name], owner: Str) {
-  claim succeeds == validity.is_valid_waiver(waiver, options, self)
+fn Catalog.check_waiver(self, waiver: Waiver, journal: Name, options: [Name], owner: Str) {
+  claim succeeds == validity.is_valid_waiver(waiver, journal, options, self)
 
   match waiver {
     :concession(concession) => {
@@ -155,6 +161,10 @@ fn Catalog.check_waiver(self, waiver: Waiver, options: [Name], owner: Str) {
     }
     :exemption(exemption) => _ = @policy_named(exemption.policy, owner)
     :addendum(addendum) => {
+      if addendum.journal != journal {
+        fail NameError.other_journal(addendum.journal, journal, owner)
+      }
+
       check_known(:option, addendum.option, options, owner)
       @check_permission(addendum.permission, owner)
     }

@@ -97,6 +97,12 @@ pub proof fn no_other_journal_is_relied_on(
     plans.is_sound(plan, Situation(catalog, paper, today), terms)
       and every permission in terms.permissions { is_from_own_journal(permission, catalog, paper) }
   }
+
+  spec journal = catalog.journal_of(paper)
+  prove is_rightly_offered(plan, Situation(catalog, paper, today), journal, paper)
+  prove every waiver in paper.waivers {
+    if waiver is :addendum(addendum) { addendum.journal == paper.journal }
+  }
 }
 
 spec fn is_from_own_journal(permission: Permission, catalog: Catalog, paper: Paper) -> Bool {

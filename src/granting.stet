@@ -36,7 +36,9 @@ pub proof fn advised_waivers_are_accepted(
   }
 
   prove every refused in advice.blocked {
-    every waiver in refused.waivers { validity.is_valid_waiver(waiver, options, catalog) }
+    every waiver in refused.waivers {
+      validity.is_valid_waiver(waiver, paper.journal, options, catalog)
+    }
   } by {
     prove any option in journal.options { vocabulary.has_waiver(situation, option.name, waiver) }
     situation_names_are_declared(situation, catalog, paper.waivers, options)
@@ -59,7 +61,7 @@ proof fn situation_names_are_declared(
   claim every option in options {
     every waiver: Waiver {
       if vocabulary.has_waiver(situation, option, waiver) {
-        validity.is_valid_waiver(waiver, options, catalog)
+        validity.is_valid_waiver(waiver, situation.journal, options, catalog)
       }
     }
   }

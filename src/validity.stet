@@ -24,7 +24,7 @@ pub spec fn is_valid_paper(paper: Paper, catalog: Catalog) -> Bool {
 
   (every grant in paper.grants { catalog.funders.has(grant.funder) })
     and (if paper.option is some(chosen) { options.has(chosen) })
-    and (every waiver in paper.waivers { is_valid_waiver(waiver, options, catalog) })
+    and (every waiver in paper.waivers { is_valid_waiver(waiver, paper.journal, options, catalog) })
     and every author in paper.authors {
       every affiliation in author.affiliations { catalog.universities.has(affiliation.university) }
     }
@@ -73,16 +73,22 @@ pub spec fn is_valid_permission(permission: Permission, catalog: Catalog) -> Boo
     and if permission.funder is some(name) { catalog.funders.has(name) }
 }
 
-// `options` are the names of the options in the paper's journal.
-pub spec fn is_valid_waiver(waiver: Waiver, options: [Name], catalog: Catalog) -> Bool {
+// `journal` is the paper's journal, and `options` are the names of its options.
+pub spec fn is_valid_waiver(
+  waiver: Waiver,
+  journal: Name,
+  options: [Name],
+  catalog: Catalog,
+) -> Bool {
   match waiver {
     :concession(concession) => has_route(catalog, concession.policy, concession.route)
       and is_valid_term(concession.accepts, catalog)
     :lifted_ban(lifted) => has_policy(catalog, lifted.policy)
       and if lifted.ban is :license(license) { catalog.licenses.has(license) }
     :exemption(exemption) => has_policy(catalog, exemption.policy)
-    :addendum(addendum) =>
-      options.has(addendum.option) and is_valid_permission(addendum.permission, catalog)
+    :addendum(addendum) => addendum.journal == journal
+      and options.has(addendum.option)
+      and is_valid_permission(addendum.permission, catalog)
   }
 }
 

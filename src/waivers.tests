@@ -1,6 +1,7 @@
 import ./catalogs { NameError }
 import ./dates { Count }
 import ./finder
+import ./journals { Journal }
 import ./papers { Paper }
 import ./samples { day, hybrid, permission, subscription }
 
@@ -78,4 +79,36 @@ test "a waiver with a misspelled name is refused" {
     permit(Permission { ..permission(:accepted, 6), funder: "Typo" }),
   )
   expect offered([six_months("A")], [waiver]) fails NameError.unknown(_, _, "waiver 1")
+}
+
+test "another journal's addendum is refused as that, whatever else it names" {
+  foreign = Waiver.addendum(Addendum {
+    journal: "Reefs",
+    option: each("Standard", "Green"),
+    permission: permission(:accepted, 6),
+  })
+
+  expect offered([six_months("A")], [delay("A", 12), foreign]) fails NameError.other_journal(
+    "Reefs",
+    "Coasts",
+    "waiver 2",
+  )
+}
+
+test "an issuer's waivers are good at any journal" {
+  strict = Policy { ..six_months("A"), banned_models: [:subscription] }
+  var catalog =
+    samples.catalog([strict, six_months("B")], [subscription([permission(:accepted, 12)])])
+  catalog.journals.push(Journal { ..catalog.journals[0], name: "Reefs" })
+  paper = Paper {
+    ..samples.paper(),
+    journal: each("Coasts", "Reefs"),
+    waivers: [
+      delay("A", 12),
+      :lifted_ban(PolicyBan { policy: "A", ban: :model(:subscription) }),
+      :exemption(Exemption { policy: "B" }),
+    ],
+  }
+
+  expect finder.find(catalog, paper, day("2027-01-07")).plans.size == 1
 }
