@@ -22,7 +22,7 @@ That prints [examples/advice.txt](examples/advice.txt), for made-up funders and 
         it needs public access by 2027-09-01, but the first possible day is 2028-03-01
       To unblock it:
         ask Harbor Trust to accept the license CC-BY-NC for Harbor open access (route "repository")
-        ask Harbor Trust to accept public access on 2028-03-01 for Harbor open access (route "repository")
+        ask Harbor Trust to accept public access by 2028-03-01 for Harbor open access (route "repository")
 
 `--json` prints the same advice as JSON. Without `--today`, it plans as of today in UTC. It exits with 0 if there's a plan, 1 if there's none, 2 if the input is wrong, and 3 if the advice couldn't be written.
 

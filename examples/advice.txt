@@ -28,4 +28,4 @@ Blocked: Subscription
     it needs public access by 2027-09-01, but the first possible day is 2028-03-01
   To unblock it:
     ask Harbor Trust to accept the license CC-BY-NC for Harbor open access (route "repository")
-    ask Harbor Trust to accept public access on 2028-03-01 for Harbor open access (route "repository")
+    ask Harbor Trust to accept public access by 2028-03-01 for Harbor open access (route "repository")

@@ -127,14 +127,18 @@ fn term_text(term: Term) -> Text {
     :place(place) => "a copy in {place_text(place)}"
     :version(version) => "the {version.title}"
     :license(license) => "the license {license}"
-    :deposit_by(when) => "a deposit {when_text(when)}"
-    :public_by(when) => "public access {when_text(when)}"
+    :deposit_by(when) => "a deposit {deadline_text(when)}"
+    :public_by(when) => "public access {deadline_text(when)}"
   }
 }
 
 fn permission_text(permission: Permission) -> Text {
   deposit = "the {permission.version.title} in {places_text(permission.places)}"
   "{deposit} under {permission.licenses.join(" or ")}, public {when_text(permission.embargo_ends)}"
+}
+
+fn deadline_text(when: When) -> Text {
+  if when is :on(date) { "by {date}" } else { "{when}" }
 }
 
 fn when_text(when: When) -> Text {

@@ -44,7 +44,7 @@ test "a late deposit is shown with both dates" {
       `A (route "main") can't use the published version in Central:`,
       "it needs a deposit by 2027-04-10, but the first possible day is 2027-08-31",
       "To unblock it:",
-      `ask Trust to accept a deposit on 2027-08-31 for A (route "main")`,
+      `ask Trust to accept a deposit by 2027-08-31 for A (route "main")`,
     ]
 }
 
