@@ -125,6 +125,10 @@ pub fn catalog_json() -> Str { catalog_file.utf8() else panic("the example is te
 
 pub fn example_catalog() -> Catalog { json.decode_strict<Catalog>(catalog_file) }
 
+const paper_file: [u8] = embed "../examples/paper.json"
+
+pub fn example_paper() -> Paper { json.decode_strict<Paper>(paper_file) }
+
 // A catalog for `paper()`.
 pub fn catalog(policies: [Policy], options: Options) -> Catalog {
   Catalog {

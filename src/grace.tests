@@ -1,0 +1,65 @@
+import ./finder { Advice }
+import ./names { Name }
+import ./papers { Paper }
+import ./report
+import ./samples { day }
+import ./waivers { Concession, Term, Waiver }
+
+// The advice for the example, once its paper has chosen an option.
+fn advice_on(today: Str, option: Name, granted: [Waiver] = []) -> Advice {
+  paper = Paper { ..samples.example_paper(), option, waivers: granted }
+  finder.find(samples.example_catalog(), paper, day(today))
+}
+
+fn asked_on(today: Str, option: Name, granted: [Waiver] = []) -> List<Waiver> {
+  advice_on(today, option, granted).blocked.flat_map(blocked => blocked.waivers)
+}
+
+fn harbor(accepts: Term) -> Waiver {
+  :concession(Concession { policy: "Harbor open access", route: "repository", accepts })
+}
+
+fn late_deposit(deadline: Str) -> Waiver {
+  :concession(Concession {
+    policy: "Northfield faculty policy",
+    route: "repository",
+    accepts: :deposit_by(:on(day(deadline))),
+  })
+}
+
+test "a missed deadline is moved to 30 days from now, and the clash still gives today" {
+  expect report.describe(advice_on("2027-07-10", "Open Choice")).lines().last_items(3) == [
+    "    it needs a deposit by 2027-07-09, but the first possible day is 2027-07-10",
+    "  To unblock it:",
+    `    ask Northfield University to accept a deposit by 2027-08-09 for Northfield faculty policy (route "repository")`,
+  ]
+}
+
+test "a waiver is good through its own date, and no longer" {
+  granted = asked_on("2027-07-10", "Open Choice")
+  expect advice_on(
+    each("2027-07-10", "2027-07-11", "2027-08-09"),
+    "Open Choice",
+    granted,
+  ).plans.size == 1
+  expect asked_on("2027-08-10", "Open Choice", granted) == [late_deposit("2027-09-09")]
+}
+
+test "each date is the later of the first that would do and the 30th day" {
+  license = harbor(:license("CC-BY-NC"))
+  expect asked_on("2028-01-30", "Subscription")
+    == [license, harbor(:public_by(:on(day("2028-03-01")))), late_deposit("2028-02-29")]
+  expect asked_on("2028-02-01", "Subscription")
+    == [license, harbor(:public_by(:on(day("2028-03-02")))), late_deposit("2028-03-02")]
+}
+
+test "a deadline that can still be met stays as it is" {
+  expect asked_on(each("2027-07-01", "2027-07-09"), "Subscription")
+    == [harbor(:license("CC-BY-NC")), harbor(:public_by(:on(day("2028-03-01"))))]
+}
+
+test "the 30 days stop at the end of the calendar" {
+  today = each("9999-12-01", "9999-12-02", "9999-12-31")
+  expect asked_on(today, "Open Choice").has(late_deposit("9999-12-31"))
+  expect asked_on("9999-11-30", "Open Choice").has(late_deposit("9999-12-30"))
+}
