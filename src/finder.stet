@@ -7,6 +7,7 @@ import ./catalogs { Catalog }
 import ./clashes { Clash }
 import ./easing
 import ./fees { Cost }
+import ./grace
 import ./journals { Journal, Option, Permission }
 import ./leniency
 import ./names { Name }

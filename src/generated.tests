@@ -53,6 +53,15 @@ pub fn question(seed: u64) -> Question {
   }
 }
 
+// A question that's asked on any day up to July, so that deadlines are often just missed or close.
+// The model can't answer these.
+pub fn question_on_any_day(seed: u64) -> Question {
+  var asked = question(seed)
+  asked.today = first_of(1).plus_days(Int(seed % 200)) else panic("that's in 2027")
+  if asked.today > asked.paper.dates.published { asked.paper.option = "O0" }
+  asked
+}
+
 fn first_of(month: Int) -> Date { Date.of(2027, month, 1) else panic("that's a month") }
 
 fn one_of<T: Copy>(edit rng: Rng, items: [T]) -> T { items[rng.below(items.size)] }

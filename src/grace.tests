@@ -1,4 +1,6 @@
 import ./finder { Advice }
+import ./generated { Question }
+import ./model
 import ./names { Name }
 import ./papers { Paper }
 import ./report
@@ -62,4 +64,37 @@ test "the 30 days stop at the end of the calendar" {
   today = each("9999-12-01", "9999-12-02", "9999-12-31")
   expect asked_on(today, "Open Choice").has(late_deposit("9999-12-31"))
   expect asked_on("9999-11-30", "Open Choice").has(late_deposit("9999-12-30"))
+}
+
+// The deadlines that are still to come, and that these waivers don't move.
+fn standing_deadlines(question: Question, asked: [Waiver]) -> List<Date> {
+  var standing = List<Date?>()
+  for policy in model.applicable(question) {
+    for route in policy.routes {
+      var upload = route.deposit_by, opening = route.public_by
+      for waiver in asked {
+        :concession(given) = waiver else continue
+        if given.policy != policy.name or given.route != route.name { continue }
+        if given.accepts is :deposit_by(_) { upload = none }
+        if given.accepts is :public_by(_) { opening = none }
+      }
+
+      standing += [upload?.date(question.paper.dates), opening?.date(question.paper.dates)]
+    }
+  }
+
+  standing.filter_map(deadline => deadline).filter(deadline => deadline >= question.today)
+}
+
+test "the waivers give a plan for 30 days, or until a deadline that they didn't move" (seed: u64) {
+  question = generated.question_on_any_day(seed)
+  for blocked in finder.find(question.catalog, question.paper, question.today).blocked {
+    paper = Paper { ..question.paper, option: blocked.option, waivers: blocked.waivers }
+    standing = standing_deadlines(question, blocked.waivers)
+    for delay in 0..=30 {
+      later = question.today.plus_days(delay) else panic("that's in 2027")
+      if standing.any(deadline => deadline < later) { break }
+      expect finder.find(question.catalog, paper, later).plans.size == 1
+    }
+  }
 }

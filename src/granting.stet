@@ -68,20 +68,25 @@ proof fn situation_names_are_declared(
 }
 
 // Once a blocked option's waivers are added to the paper, that option gets a plan. They may be in
-// any order, and among any others.
+// any order, and among any others. That holds on the day of the advice and for 30 days more, unless
+// a deadline that they don't move has passed.
 pub proof fn granted_waivers_give_a_plan(
   catalog: Catalog,
   paper: Paper,
   today: Date,
   refused: Blocked,
   revised: Paper,
+  later: Date,
 ) {
   require find(catalog, paper, today) returns advice and advice.blocked.has(refused)
-  require revised == Paper { ..paper, waivers: revised.waivers }
+  require revised == Paper { ..paper, option: revised.option, waivers: revised.waivers }
+  require revised.option == paper.option or revised.option == refused.option
   require leniency.includes(revised.waivers, paper.waivers),
     leniency.includes(revised.waivers, refused.waivers)
+  require today <= later, later.day_number() <= today.day_number() + 30
+  require grace.move_all_that_pass(refused.waivers, Situation(catalog, paper, today), later)
 
-  claim if find(catalog, revised, today) returns next { has_plan(next.plans, refused.option) }
+  claim if find(catalog, revised, later) returns next { has_plan(next.plans, refused.option) }
 
   if find(catalog, revised, today) returns _ {
     spec situation = Situation(catalog, paper, today)
