@@ -8,7 +8,6 @@ SPEC.md is a short brief, so these were decided without the owner.
 - Should deposits that were already made count? A paper can't list them, so a deadline that has passed is reported as missed, even to authors who followed their plan. To see an earlier plan again, give its date as `--today`.
 - May one version be deposited under two licenses, if two policies need that and the journal permits both? It may, even in one repository.
 - If a journal gives two permissions for the same deposit, does the longer embargo bind? No: each permission stands by itself, as a funder's exception does.
-- Should a waiver leave time for the issuer to answer? It doesn't. A missed deadline needs leave to deposit today, so if that's granted tomorrow, the option is blocked again until the waiver has a later date. It could ask for a number of days' grace instead.
 
 ## Rules that must always hold
 1. A plan that I'm offered satisfies every coauthor's funder and university, all at once.
@@ -16,7 +15,7 @@ SPEC.md is a short brief, so these were decided without the owner.
 3. Permission to deposit one version of my manuscript is never used for another.
 4. My deposit is never scheduled to become public before its embargo ends.
 5. I'm never told that a publishing option is blocked when there's a way to comply.
-6. If I get the waivers that I'm told to ask for, I have a compliant plan, as of the day that I was told.
+6. If I get the waivers that I'm told to ask for, that option has a compliant plan on the day that I was told. It also has one on each of the next 30 days, unless a deadline that they didn't move has passed in the meantime.
 7. I'm never quoted more than the journal's fee, or a discount that I'm not entitled to.
 8. A permission from one journal is never used for a paper at another.
 
@@ -32,4 +31,6 @@ SPEC.md is a short brief, so these were decided without the owner.
 - Blocked options are explained even when another option has a plan.
 - Waivers are preferred in this order: another license or date, another version or place, lifting a ban, an exemption, an addendum from the journal, and last anything from an issuer that grants none.
 - No waiver is asked for if milder ones could take its place, while the others stand. A wholly different set might still be milder.
-- An issuer is asked for the earliest date that would do, given the other waivers. If the paper's dates move, or that day passes, the waiver needs a later one.
+- An issuer is asked for the later of two dates: the earliest that would do, given the other waivers, and the 30th day after the advice. It stops at 9999-12-31.
+- Those 30 days add no waiver, so a deadline that can still be met stays as it is. They aren't added to an addendum's embargo, or to the first possible days in a clash.
+- A waiver on the paper is good through its own date and no longer. If the paper's dates move, it may need a later one.

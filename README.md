@@ -64,7 +64,7 @@ Start from the files in [examples/](examples). A field marked `?` may be left ou
 - A **deadline or an embargo** is written like `"at publication"`, `"6 months after submission"`, `"90 days after acceptance"` or `"2027-09-30"`.
 - A **period** has the dates `from?` and `until?`, and includes both.
 
-When waivers are granted, copy them from the `--json` advice into the paper, and run it again to get the plan. These unblock the example's subscription:
+A date that you're told to ask an issuer for is at least 30 days off, to leave time for the answer. When waivers are granted, copy them from the `--json` advice into the paper, and run it again to get the plan. These unblock the example's subscription:
 
     "waivers": [
       {"concession": {"policy": "Harbor open access", "route": "repository", "accepts": {"license": "CC-BY-NC"}}},
@@ -91,7 +91,8 @@ These are proved of `find`, for every catalog, paper and day. Policies and terms
 
 **Waivers** ([src/easing.stet](src/easing.stet), [src/granting.stet](src/granting.stet))
 - A waiver does all that it says and no more. A concession widens one condition of one route, a lifted ban lifts that ban alone, an exemption leaves the bans, and an addendum adds one permission to one option.
-- If the advised waivers are added to the paper, in any order and for any of its blocked options, the paper is accepted and those options get plans. That's for the same catalog, dates and day. On a later day, a deadline may have passed.
+- If the advised waivers are added to the paper, in any order and for any of its blocked options, the paper is accepted and those options get plans. That's for the same catalog, dates and day.
+- No date that an issuer is asked for is before the 30th day after the advice, or 9999-12-31 if that's sooner. On each of those 30 days, any advice for the paper with its waivers still has that option's plan, unless a deadline that they didn't move has passed in the meantime. Once the paper is published, it has to name its option to get advice.
 
 **Costs** ([src/fees.stet](src/fees.stet))
 - What's due, on a plan or a blocked option, is between zero and that option's fee. Both lists have the cheapest first.

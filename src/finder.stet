@@ -246,6 +246,7 @@ spec fn is_explained(blocked: Blocked, situation: Situation, option: Option) -> 
     and not blocked.clashes.is_empty()
     and clashes.are_right(blocked.clashes, situation.policies, situation, option)
     and leniency.would_unblock(blocked.waivers, situation, option)
+    and grace.all_last(blocked.waivers, grace.last_day(situation.today), situation.dates)
     and vocabulary.make_up_no_names(blocked.waivers, situation, option)
 }
 

@@ -1,9 +1,62 @@
 // Leaves time for a waiver to arrive, by asking for no date that's less than 30 days off.
 import time { Date }
-import ./dates { When }
+import ./copies { OpenCopy, Window }
+import ./dates { Timeline, When }
+import ./easing { Feature }
+import ./journals { Option }
+import ./leniency
+import ./obstacles
+import ./progress
+import ./promises
+import ./vocabulary
 import ./policies { Policy, Route }
 import ./situations { Situation }
 import ./waivers { Concession, Term, Waiver }
+
+// The 30th day after today, or the calendar's last if that comes first.
+pub fn last_day(today: Date) -> Date {
+  claim every day: Date {
+    (day <= result) == (day.day_number() <= today.day_number() + 30)
+  }
+
+  today.plus_days(30) else Date { year: 9999, month: 12, day: 31 }
+}
+
+// Returns the same waivers, with each deadline that's before `until` put off to that day.
+pub fn extend(asked: [Waiver], until: Date, dates: Timeline) -> List<Waiver> {
+  claim all_last(result, until, dates)
+  claim progress.go_as_far(result, asked, dates)
+  claim every situation: Situation {
+    every option: Option {
+      if vocabulary.make_up_no_names(asked, situation, option) {
+        vocabulary.make_up_no_names(result, situation, option)
+      }
+    }
+  }
+
+  asked.map(waiver => extend_one(waiver, until, dates))
+}
+
+fn extend_one(waiver: Waiver, until: Date, dates: Timeline) -> Waiver {
+  :concession(concession) = waiver else return waiver
+  accepts: Term = match concession.accepts {
+    :deposit_by(when) => :deposit_by(:on(max(when.date(dates), until)))
+    :public_by(when) => :public_by(:on(max(when.date(dates), until)))
+    else => return waiver
+  }
+
+  :concession(Concession { ..concession, accepts })
+}
+
+// None of the waivers runs out before this day.
+pub spec fn all_last(asked: [Waiver], until: Date, dates: Timeline) -> Bool {
+  every waiver in asked {
+    if waiver is :concession(concession)
+        and concession.accepts is :deposit_by(when) | :public_by(when) {
+      until <= when.date(dates)
+    }
+  }
+}
 
 // Each deadline that passes between today and `later` is one that these waivers move.
 pub spec fn move_all_that_pass(asked: [Waiver], situation: Situation, later: Date) -> Bool {
@@ -25,4 +78,96 @@ spec fn passes(deadline: When?, situation: Situation, later: Date) -> Bool {
 
 spec fn concedes(asked: [Waiver], policy: Policy, route: Route, accepts: Term) -> Bool {
   asked.has(:concession(Concession { policy: policy.name, route: route.name, accepts }))
+}
+
+// Waivers that would unblock an option today still would on a later day that they last until.
+pub proof fn still_unblock(asked: [Waiver], situation: Situation, option: Option, later: Date) {
+  require leniency.would_unblock(asked, situation, option)
+  require all_last(asked, later, situation.dates), move_all_that_pass(asked, situation, later)
+
+  claim leniency.would_unblock(asked, Situation { ..situation, today: later }, option)
+
+  prove every eased: Situation {
+    every amended: Option {
+      if easing.has_eased_policies(eased, situation, asked)
+          and obstacles.count(eased, amended) == 0 {
+        obstacles.count(Situation { ..eased, today: later }, amended) == 0
+          and easing.has_eased_policies(
+            Situation { ..eased, today: later },
+            Situation { ..situation, today: later },
+            asked,
+          )
+      }
+    }
+  } by {
+    prove every at, policy in eased.policies {
+      every position, widened in policy.routes { can_wait(widened, situation, later) }
+    } by {
+      widened_route_can_wait(
+        widened,
+        situation.policies[at].routes[position],
+        situation.policies[at],
+        asked,
+        situation,
+        later,
+      )
+    }
+
+    prove every policy in eased.policies {
+      promises.can_be_served(policy, Situation { ..eased, today: later }, amended)
+    } by {
+      is_still_served(policy, eased, amended, later)
+    }
+  }
+}
+
+spec fn can_wait(route: Route, situation: Situation, later: Date) -> Bool {
+  not passes(route.deposit_by, situation, later) and not passes(route.public_by, situation, later)
+}
+
+proof fn widened_route_can_wait(
+  widened: Route,
+  route: Route,
+  policy: Policy,
+  asked: [Waiver],
+  situation: Situation,
+  later: Date,
+) {
+  require situation.policies.has(policy), policy.routes.has(route)
+  require easing.is_widened(widened, route, policy.name, asked, situation.dates)
+  require all_last(asked, later, situation.dates), move_all_that_pass(asked, situation, later)
+
+  claim can_wait(widened, situation, later)
+
+  prove if easing.tolerates(widened, :upload(Window.only(situation.today)), situation.dates) {
+    easing.tolerates(widened, :upload(Window.only(later)), situation.dates)
+  }
+
+  prove if easing.tolerates(widened, :opening(Window.only(situation.today)), situation.dates) {
+    easing.tolerates(widened, :opening(Window.only(later)), situation.dates)
+  }
+}
+
+// A deposit that would serve the policy today can be put off until the later day.
+proof fn is_still_served(policy: Policy, situation: Situation, option: Option, later: Date) {
+  require promises.can_be_served(policy, situation, option)
+  require every route in policy.routes { can_wait(route, situation, later) }
+
+  claim promises.can_be_served(policy, Situation { ..situation, today: later }, option)
+
+  prove every deposit: OpenCopy {
+    if promises.is_usable(situation, option, deposit)
+        and promises.serves(deposit, policy, situation.dates) {
+      promises.is_usable(Situation { ..situation, today: later }, option, put_off(deposit, later))
+        and promises.serves(put_off(deposit, later), policy, situation.dates)
+    }
+  }
+}
+
+spec fn put_off(open: OpenCopy, later: Date) -> OpenCopy {
+  OpenCopy {
+    ..open,
+    deposit: Window.only(max(open.deposit.from, later)),
+    public: Window.only(max(open.public.from, later)),
+  }
 }

@@ -88,9 +88,10 @@ pub proof fn granted_waivers_give_a_plan(
 
   claim if find(catalog, revised, later) returns next { has_plan(next.plans, refused.option) }
 
-  if find(catalog, revised, today) returns _ {
-    spec situation = Situation(catalog, paper, today)
-    spec at_once = Situation(catalog, revised, today)
+  if find(catalog, revised, later) returns _ {
+    spec at_first = Situation(catalog, paper, today)
+    spec situation = Situation { ..at_first, today: later }
+    spec at_once = Situation(catalog, revised, later)
     spec unwaived = Situation {
       ..situation,
       policies: situations.in_scope(catalog.policies, paper),
@@ -98,7 +99,14 @@ pub proof fn granted_waivers_give_a_plan(
 
     spec journal = catalog.journal_of(paper)
     prove catalog.journal_of(revised) == journal
-    prove is_rightly_blocked(refused, situation, journal, paper)
+    prove is_rightly_blocked(refused, at_first, journal, paper)
+    prove every amended: Option {
+      if leniency.would_unblock(refused.waivers, at_first, amended) {
+        leniency.would_unblock(refused.waivers, situation, amended)
+      }
+    } by {
+      grace.still_unblock(refused.waivers, at_first, amended, later)
+    }
 
     // Waivers don't change which policies the paper is under.
     prove situations.in_scope(catalog.policies, revised) == unwaived.policies

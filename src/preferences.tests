@@ -68,12 +68,15 @@ fn every_waiver(question: Question, option: Name) -> List<Waiver> {
   all
 }
 
-// If the waiver gives a date, these give the day before, on each of its policy's routes.
+// If the waiver gives a date that's more than 30 days off, these give the day before, on each of
+// its policy's routes.
 fn one_day_sooner(question: Question, waiver: Waiver) -> List<Waiver> {
   :concession(asked) = waiver else return []
   accepts: Term = match asked.accepts {
-    :deposit_by(when) => :deposit_by(day_before(when, question.paper.dates))
-    :public_by(when) => :public_by(day_before(when, question.paper.dates))
+    :deposit_by(when) if days_off(when, question) > 30 =>
+      :deposit_by(day_before(when, question.paper.dates))
+    :public_by(when) if days_off(when, question) > 30 =>
+      :public_by(day_before(when, question.paper.dates))
     else => return []
   }
 
@@ -82,6 +85,10 @@ fn one_day_sooner(question: Question, waiver: Waiver) -> List<Waiver> {
     route: route.name,
     accepts,
   }))
+}
+
+fn days_off(when: When, question: Question) -> Int {
+  when.date(question.paper.dates).day_number() - question.today.day_number()
 }
 
 fn day_before(when: When, dates: Timeline) -> When {

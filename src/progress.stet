@@ -1,6 +1,7 @@
 // Says which waivers remove an obstacle, and proves that they leave fewer. That's why the search
 // for waivers ends.
 import ./copies { OpenCopy }
+import ./dates { Timeline }
 import ./easing { Feature }
 import ./journals { Option }
 import ./leniency
@@ -67,6 +68,47 @@ pub spec fn clear_the_way(
   is_taken and every other in situation.policies {
     if other.banned_licenses.has(open.license) {
       easing.is_lifted(:license(open.license), other.name, asked)
+    }
+  }
+}
+
+// The lists only differ in their concessions, and `more` concede whatever `fewer` do.
+pub spec fn go_as_far(more: [Waiver], fewer: [Waiver], dates: Timeline) -> Bool {
+  (every waiver in more { waiver is :concession(_) or fewer.has(waiver) })
+    and every waiver in fewer {
+      if waiver is :concession(given) {
+        every feature: Feature {
+          if easing.covers(given.accepts, feature, dates) {
+            easing.is_conceded(feature, given.policy, given.route, more, dates)
+          }
+        }
+      } else {
+        more.has(waiver)
+      }
+    }
+}
+
+pub proof fn also_remove_an_obstacle(
+  more: [Waiver],
+  fewer: [Waiver],
+  situation: Situation,
+  option: Option,
+) {
+  require remove_an_obstacle(fewer, situation, option), go_as_far(more, fewer, situation.dates)
+
+  claim remove_an_obstacle(more, situation, option)
+
+  prove every amended: Option {
+    easing.is_amended(amended, option, more) == easing.is_amended(amended, option, fewer)
+  }
+
+  prove every policy in situation.policies {
+    every route in policy.routes {
+      every open: OpenCopy {
+        if clear_the_way(fewer, open, policy, route, situation) {
+          clear_the_way(more, open, policy, route, situation)
+        }
+      }
     }
   }
 }

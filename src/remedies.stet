@@ -1,9 +1,11 @@
 // Finds the waivers that would give a blocked option a compliant plan.
+import time { Date }
 import ./addenda { Proposal }
 import ./burdens
 import ./clashes { Fault }
 import ./copies { OpenCopy, Place }
 import ./easing
+import ./grace
 import ./journals { Option }
 import ./leniency
 import ./names { Name }
@@ -20,12 +22,23 @@ import ./waivers { Addendum, Concession, Exemption, PolicyBan, Term, Waiver }
 pub fn waivers_for(situation: Situation, option: Option) -> List<Waiver> {
   claim leniency.would_unblock(result, situation, option)
   claim vocabulary.make_up_no_names(result, situation, option)
+  claim grace.all_last(result, grace.last_day(situation.today), situation.dates)
 
-  var asked = enough_waivers([], situation, option)
+  // The search goes by the first possible days, so that the 30 days never get into an addendum.
+  // No copy is older than the submission, so that day puts nothing off.
+  soonest = mildest(situation.dates.submitted, situation, option)
+  enough_waivers(soonest, grace.last_day(situation.today), situation, option)
+}
+
+fn mildest(until: Date, situation: Situation, option: Option) -> List<Waiver> {
+  claim leniency.would_unblock(result, situation, option)
+  claim vocabulary.make_up_no_names(result, situation, option)
+
+  var asked = enough_waivers([], until, situation, option)
   loop {
     decreases (burdens.weight(asked, situation).as_number(), burdens.weight(asked, situation).days)
 
-    revised = reconsidered(asked, situation, option)
+    revised = reconsidered(asked, until, situation, option)
     if not burdens.is_milder(revised, asked, situation) { return asked }
     asked = revised
   }
@@ -33,7 +46,12 @@ pub fn waivers_for(situation: Situation, option: Option) -> List<Waiver> {
 
 // An addendum or a lifted ban that was asked for one policy can help another. So this takes each
 // waiver out in turn, to see whether the others leave less to ask for.
-fn reconsidered(asked: [Waiver], situation: Situation, option: Option) -> List<Waiver> {
+fn reconsidered(
+  asked: [Waiver],
+  until: Date,
+  situation: Situation,
+  option: Option,
+) -> List<Waiver> {
   proved require leniency.would_unblock(asked, situation, option)
   proved require vocabulary.make_up_no_names(asked, situation, option)
   claim leniency.would_unblock(result, situation, option)
@@ -41,7 +59,7 @@ fn reconsidered(asked: [Waiver], situation: Situation, option: Option) -> List<W
 
   var best = copy asked
   for waiver in asked {
-    other = enough_waivers(best.filter(each => each != waiver), situation, option)
+    other = enough_waivers(best.filter(each => each != waiver), until, situation, option)
     if burdens.is_milder(other, best, situation) { best = other }
   }
 
@@ -49,24 +67,34 @@ fn reconsidered(asked: [Waiver], situation: Situation, option: Option) -> List<W
 }
 
 // Adds to `given` until the option is unblocked. Each round removes at least one obstacle, and no
-// waiver undoes an earlier round.
-fn enough_waivers(given: [Waiver], situation: Situation, option: Option) -> List<Waiver> {
+// waiver undoes an earlier round. No date that's asked for is before `until`.
+fn enough_waivers(
+  given: [Waiver],
+  until: Date,
+  situation: Situation,
+  option: Option,
+) -> List<Waiver> {
   proved require vocabulary.make_up_no_names(given, situation, option)
   claim terminates
   claim leniency.would_unblock(result, situation, option)
   claim vocabulary.make_up_no_names(result, situation, option)
+  claim grace.all_last(result, until, situation.dates)
 
-  var asked = copy given, eased = situation.eased_by(given), amended = waivers.amend(option, given)
+  var asked = grace.extend(given, until, situation.dates)
+  var eased = situation.eased_by(asked), amended = waivers.amend(option, asked)
   while not planner.can_comply(eased, amended) {
     invariant easing.has_eased_policies(eased, situation, asked)
     invariant easing.is_amended(amended, option, asked)
     invariant vocabulary.make_up_no_names(asked, situation, option)
+    invariant grace.all_last(asked, until, situation.dates)
     decreases obstacles.count(eased, amended)
 
-    remedy = next_remedy(eased, amended)
+    least = next_remedy(eased, amended)
+    remedy = grace.extend(least, until, situation.dates)
     looser = eased.eased_by(remedy)
     wider = waivers.amend(amended, remedy)
     proof vocabulary.easing_adds_none(eased, situation, asked)
+    proof progress.also_remove_an_obstacle(remedy, least, eased, amended)
     proof progress.fewer_obstacles_are_left(remedy, eased, amended, looser, wider)
     proof leniency.waivers_add_up(situation, asked, remedy, eased, looser)
 

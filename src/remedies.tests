@@ -31,11 +31,11 @@ test "the right version on other terms is preferred to a preprint" {
     == [accept("A", :version(:submitted))]
 }
 
-test "a missed deadline needs leave to deposit today" {
+test "a missed deadline needs leave to deposit within 30 days" {
   prompt = policy("A", [Route { ..route(:any_repository, 0), deposit_by: :at(:acceptance) }])
   late = Situation { ..situation([prompt]), today: day("2027-05-01") }
   expect waivers_for(late, subscription([permission(:accepted, 0)]))
-    == [accept("A", :deposit_by(:on(late.today)))]
+    == [accept("A", :deposit_by(:on(day("2027-05-31"))))]
 }
 
 test "an exemption is asked for when the journal allows no copy" {
@@ -132,7 +132,7 @@ test "a late deposit is of the version that's ready first, even if another would
   prompt = policy("A", [Route { ..route(:any_repository, 24), deposit_by: :at(:acceptance) }])
   late = Situation { ..situation([prompt]), today: day("2027-05-01") }
   expect waivers_for(late, subscription([permission(:accepted, 12), permission(:published, 0)]))
-    == [accept("A", :deposit_by(:on(late.today)))]
+    == [accept("A", :deposit_by(:on(day("2027-05-31"))))]
 }
 
 test "the shortest wait is asked for, whichever route it's on" {
@@ -146,6 +146,8 @@ test "the shortest wait is asked for, whichever route it's on" {
 test "an issuer that grants no waivers is only asked for what the journal can't give" {
   prompt = firm("A", Route { ..route(:kind(:subject), 6), deposit_by: :at(:acceptance) })
   late = Situation { ..situation([prompt]), today: day("2027-05-01") }
-  expect waivers_for(late, subscription([permission(:accepted, 12)]))
-    == [accept("A", :deposit_by(:on(late.today))), central_addendum(permission(:accepted, 6))]
+  expect waivers_for(late, subscription([permission(:accepted, 12)])) == [
+    accept("A", :deposit_by(:on(day("2027-05-31")))),
+    central_addendum(permission(:accepted, 6)),
+  ]
 }
