@@ -120,6 +120,14 @@ test "waivers are reconsidered once a later one frees a license or opens a copy"
   try_milder_waivers(generated.question(each(128, 12193496799399267999, 1807628087749915772)))
 }
 
+test "no waiver could be milder when deadlines are just missed or close" (seed: u64) {
+  try_milder_waivers(generated.question_on_any_day(seed))
+}
+
+test "waivers are reconsidered once the 30 days let a policy take a later copy" {
+  try_milder_waivers(generated.question_on_any_day(each(1038, 1646, 7028, 8156)))
+}
+
 // How far the copy is from each of the route's conditions, apart from its version and place.
 fn shortfalls(open: OpenCopy, route: Route, situation: Situation) -> List<Int> {
   wrong_license = route.licenses is some(licenses) and not licenses.has(open.license)

@@ -24,41 +24,68 @@ pub fn waivers_for(situation: Situation, option: Option) -> List<Waiver> {
   claim vocabulary.make_up_no_names(result, situation, option)
   claim grace.all_last(result, grace.last_day(situation.today), situation.dates)
 
-  // The search goes by the first possible days, so that the 30 days never get into an addendum.
-  // No copy is older than the submission, so that day puts nothing off.
-  soonest = mildest(situation.dates.submitted, situation, option)
-  enough_waivers(soonest, grace.last_day(situation.today), situation, option)
+  // The first search puts no date off, as none is before the submission. Otherwise an addendum
+  // could take its embargo from a deadline that has the 30 days in it.
+  enough = enough_waivers([], situation.dates.submitted, situation, option)
+  soonest = mildest(enough, enough, situation.dates.submitted, situation, option)
+
+  until = grace.last_day(situation.today)
+  asked = enough_waivers(soonest, until, situation, option)
+  moved = asked.filter(waiver => not soonest.has(waiver))
+  doubted = asked.filter(waiver => moved.any(later => might_spare(later, waiver)))
+  mildest(asked, doubted, until, situation, option)
 }
 
-fn mildest(until: Date, situation: Situation, option: Option) -> List<Waiver> {
-  claim leniency.would_unblock(result, situation, option)
-  claim vocabulary.make_up_no_names(result, situation, option)
-
-  var asked = enough_waivers([], until, situation, option)
-  loop {
-    decreases (burdens.weight(asked, situation).as_number(), burdens.weight(asked, situation).days)
-
-    revised = reconsidered(asked, until, situation, option)
-    if not burdens.is_milder(revised, asked, situation) { return asked }
-    asked = revised
-  }
+spec fn will_do(asked: [Waiver], until: Date, situation: Situation, option: Option) -> Bool {
+  leniency.would_unblock(asked, situation, option)
+    and vocabulary.make_up_no_names(asked, situation, option)
+    and grace.all_last(asked, until, situation.dates)
 }
 
-// An addendum or a lifted ban that was asked for one policy can help another. So this takes each
-// waiver out in turn, to see whether the others leave less to ask for.
-fn reconsidered(
-  asked: [Waiver],
+// With a later deadline, a policy may take another copy. That might do without the policy's other
+// concessions, or without an addendum or a lifted ban.
+fn might_spare(later: Waiver, other: Waiver) -> Bool {
+  other != later and (other.policy() == later.policy() or other is :addendum(_) | :lifted_ban(_))
+}
+
+// Reconsiders the doubted waivers, and then all of them for as long as that makes them milder.
+fn mildest(
+  given: [Waiver],
+  doubted: [Waiver],
   until: Date,
   situation: Situation,
   option: Option,
 ) -> List<Waiver> {
-  proved require leniency.would_unblock(asked, situation, option)
-  proved require vocabulary.make_up_no_names(asked, situation, option)
-  claim leniency.would_unblock(result, situation, option)
-  claim vocabulary.make_up_no_names(result, situation, option)
+  proved require will_do(given, until, situation, option)
+  claim will_do(result, until, situation, option)
+
+  var asked = copy given, revised = reconsidered(given, doubted, until, situation, option)
+  while burdens.is_milder(revised, asked, situation) {
+    invariant will_do(asked, until, situation, option)
+      and will_do(revised, until, situation, option)
+    decreases (burdens.weight(asked, situation).as_number(), burdens.weight(asked, situation).days)
+
+    asked = revised
+    revised = reconsidered(asked, asked, until, situation, option)
+  }
+
+  asked
+}
+
+// An addendum or a lifted ban that was asked for one policy can help another. So this takes each
+// doubted waiver out in turn, to see whether the others leave less to ask for.
+fn reconsidered(
+  asked: [Waiver],
+  doubted: [Waiver],
+  until: Date,
+  situation: Situation,
+  option: Option,
+) -> List<Waiver> {
+  proved require will_do(asked, until, situation, option)
+  claim will_do(result, until, situation, option)
 
   var best = copy asked
-  for waiver in asked {
+  for waiver in doubted {
     other = enough_waivers(best.filter(each => each != waiver), until, situation, option)
     if burdens.is_milder(other, best, situation) { best = other }
   }

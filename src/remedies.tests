@@ -1,3 +1,4 @@
+import ./dates { When }
 import ./journals { Permission }
 import ./names { Name }
 import ./samples { day, hybrid, permission, policy, route, situation, subscription }
@@ -149,5 +150,49 @@ test "an issuer that grants no waivers is only asked for what the journal can't 
   expect waivers_for(late, subscription([permission(:accepted, 12)])) == [
     accept("A", :deposit_by(:on(day("2027-05-31")))),
     central_addendum(permission(:accepted, 6)),
+  ]
+}
+
+test "no longer wait is asked for if another copy is ready within the 30 days" {
+  prompt = policy("A", [
+    Route {
+      ..route(:kind(:subject), 0),
+      deposit_by: :at(:acceptance),
+      public_by: :at(:acceptance),
+    },
+  ])
+  late = Situation { ..situation([prompt]), today: day("2027-08-06") }
+  soon = Permission { ..permission(:accepted, 0), embargo_ends: :days_after(15, :publication) }
+
+  // The manuscript could be deposited today and opened on day 40, but the published version is
+  // ready on day 25.
+  until = When.on(day("2027-09-05"))
+  expect waivers_for(late, subscription([soon, permission(:published, 0)]))
+    == [accept("A", :deposit_by(until)), accept("A", :public_by(until))]
+}
+
+test "the 30 days aren't added to an addendum's embargo" {
+  strict = firm("A", Route { ..route(:kind(:subject), 0), licenses: ["CC-BY"] })
+  late = Situation { ..situation([strict]), today: day("2027-10-01") }
+  extension = accept("A", :public_by(:on(day("2027-10-31"))))
+  expect waivers_for(late, subscription([]))
+    == [extension, central_addendum(permission(:accepted, 0))]
+
+  // Here the addendum is only chosen once B's ban is lifted, when A's deadline has already moved.
+  both = Situation {
+    ..late,
+    policies: [strict, Policy { ..bans_cc_by("B"), grants_waivers: false }],
+  }
+
+  open = Option {
+    ..hybrid(),
+    name: "Standard",
+    permissions: [permission(:accepted, 0, "CC-BY-NC")],
+  }
+
+  expect waivers_for(both, open) == [
+    extension,
+    :lifted_ban(PolicyBan { policy: "B", ban: :license("CC-BY") }),
+    central_addendum(Permission { ..permission(:accepted, 0), embargo_ends: :on(late.today) }),
   ]
 }
