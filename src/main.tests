@@ -129,3 +129,22 @@ test "an addendum that names no journal is refused" with scenarios {
       == refusal(`edited: "waivers[0].addendum.journal": is needed`)
   })
 }
+
+const warning = "This assumes publication on 2027-09-01. "
+  + "If any of the paper's dates moves, run it again before you upload or open a copy."
+
+test "until the paper is published, the advice says which day it assumes" with scenarios {
+  with_tool(() => {
+    command = "catalog paper --today {each("2027-01-07", "2027-08-31")}"
+    expect run_command(command).stdout.lines()[2..4] == [warning, ""]
+    expect run_command("{command} --json").stdout.contains(`"expected_publication": "2027-09-01"`)
+  })
+}
+
+test "from the day of publication, nothing is said to be assumed" with scenarios {
+  with_tool(() => {
+    command = "catalog paper --today 2027-09-01"
+    expect run_command(command).stdout.lines()[2..4] == ["", "Policies that apply"]
+    expect not run_command("{command} --json").stdout.contains("expected_publication")
+  })
+}
