@@ -211,3 +211,15 @@ test "the report gives every option, each deposit's own dates, and every waiver"
     expect refused[at].count("\n    ask ") == blocked.waivers.size
   }
 }
+
+test "with or without a plan, a report warns just when publication is still to come" (seed: u64) {
+  question = generated.question_on_any_day(seed)
+  published = question.paper.dates.published
+  third_line =
+    copy describe(finder.find(question.catalog, question.paper, question.today)).lines()[2]
+  if question.today < published {
+    expect third_line.starts_with("This assumes publication on {published}. ")
+  } else {
+    expect third_line == ""
+  }
+}
