@@ -2,7 +2,6 @@
 
 ## Open questions
 SPEC.md is a short brief, so these were decided without the owner.
-- Should a plan warn that its dates are estimates? It gives calendar days, counted from the paper's expected dates. If publication slips and nobody runs it again, the day to open a deposit may be inside the embargo. It could also print the rule, as in "6 months after publication".
 - Who gives "the waiver": a policy's issuer, or the journal? Either may. The issuer is asked first, unless the catalog says that it grants no waivers.
 - Should every compliant combination be listed? They multiply with each repository, so there's one plan for each of the journal's publishing options. None of its deposits can be spared, but another plan might have fewer.
 - Should deposits that were already made count? A paper can't list them, so a deadline that has passed is reported as missed, even to authors who followed their plan. To see an earlier plan again, give its date as `--today`.

@@ -24,6 +24,8 @@ That prints [examples/advice.txt](examples/advice.txt), for made-up funders and 
         ask Harbor Trust to accept the license CC-BY-NC for Harbor open access (route "repository")
         ask Harbor Trust to accept public access by 2028-03-01 for Harbor open access (route "repository")
 
+The days are counted from the paper's dates, so run it again if one of those moves. Until the day of publication, the report's third line says so, and the JSON has that day as `expected_publication`.
+
 `--json` prints the same advice as JSON. Without `--today`, it plans as of today in UTC. It exits with 0 if there's a plan, 1 if there's none, 2 if the input is wrong, and 3 if the advice couldn't be written.
 
 ## The library

@@ -1,5 +1,6 @@
 Kelp recovery after marine heatwaves
 Coastal Ecology, as of 2027-01-07
+This assumes publication on 2027-09-01. If any of the paper's dates moves, run it again before you upload or open a copy.
 
 Policies that apply
   Harbor open access (Harbor Trust), through grant HT-2291

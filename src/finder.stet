@@ -27,6 +27,8 @@ pub data Advice {
   journal: Name,
   currency: Name,
   today: Date,
+  // The publication date that the advice assumes, if that day is still to come.
+  expected_publication: Date? = none,
   policies: List<Applied>,
   // Each publishing option is in one of these lists. Both have the cheapest first.
   plans: List<Plan>,
@@ -63,6 +65,13 @@ pub fn find(catalog: Catalog, paper: Paper, today: Date) -> Advice {
   claim if succeeds {
     every option in catalog.journal_of(paper).options {
       times_listed(option.name, result.plans, result.blocked) == Int(is_available(option, paper))
+    }
+  }
+
+  // The advice gives the paper's publication date as expected until that day, and no other date.
+  claim if succeeds {
+    every day: Date {
+      (result.expected_publication == day) == (day == paper.dates.published and today < day)
     }
   }
 
@@ -173,6 +182,11 @@ fn advise(situation: Situation, journal: Journal, paper: Paper) -> Advice {
     journal: journal.name,
     currency: journal.currency,
     today: situation.today,
+    expected_publication: if situation.today < paper.dates.published {
+      paper.dates.published
+    } else {
+      none
+    },
     policies: situation.policies.map(policy => Applied {
       policy: policy.name,
       issuer: policy.issuer.organization(),

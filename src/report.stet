@@ -12,10 +12,7 @@ import ./waivers { Ban, Term, Waiver }
 pub fn describe(advice: Advice) -> Text {
   claim never panics
 
-  var sections: List<Text> = [
-    "{advice.title}\n{advice.journal}, as of {advice.today}",
-    policies_section(advice.policies),
-  ]
+  var sections: List<Text> = [title_section(advice), policies_section(advice.policies)]
 
   if advice.plans.is_empty() { sections.push("No plan satisfies every policy.") }
   for at, plan in advice.plans { sections.push(plan_section(at + 1, plan, advice.currency)) }
@@ -25,6 +22,13 @@ pub fn describe(advice: Advice) -> Text {
 
 fn section(heading: Str, lines: [Text]) -> Text {
   heading + lines.map(line => "\n  {line}").join("")
+}
+
+fn title_section(advice: Advice) -> Text {
+  title = "{advice.title}\n{advice.journal}, as of {advice.today}"
+  expected = advice.expected_publication else return title
+  "{title}\nThis assumes publication on {expected}. "
+    + "If any of the paper's dates moves, run it again before you upload or open a copy."
 }
 
 fn policies_section(policies: [Applied]) -> Text {
