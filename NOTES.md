@@ -1,12 +1,7 @@
 # Notes
 
 ## Open questions
-SPEC.md is a short brief, so these were decided without the owner.
-- Who gives "the waiver": a policy's issuer, or the journal? Either may. The issuer is asked first, unless the catalog says that it grants no waivers.
-- Should every compliant combination be listed? They multiply with each repository, so there's one plan for each of the journal's publishing options. None of its deposits can be spared, but another plan might have fewer.
-- Should deposits that were already made count? A paper can't list them, so a deadline that has passed is reported as missed, even to authors who followed their plan. To see an earlier plan again, give its date as `--today`.
-- May one version be deposited under two licenses, if two policies need that and the journal permits both? It may, even in one repository.
-- If a journal gives two permissions for the same deposit, does the longer embargo bind? No: each permission stands by itself, as a funder's exception does.
+None.
 
 ## Rules that must always hold
 1. A plan that I'm offered satisfies every coauthor's funder and university, all at once.
@@ -22,12 +17,16 @@ SPEC.md is a short brief, so these were decided without the owner.
 - A deposit may open on the day that its embargo ends, and a deadline includes its own day.
 - Months are calendar months. Six months after August 31 is the last day of February.
 - To keep dates inside the calendar, a count of days or months is at most 9,999, and a paper is published by the year 9000.
-- A paper has to name its option from the day after it's published.
+- A paper has to name its option from the day after it's published, even during the 30 days of rule 6.
+- There's one plan for each of the journal's options that can comply. None of its deposits can be spared, but another plan might have fewer.
+- One version may be deposited under two licenses, even in one repository, if two policies need that and the journal permits both.
+- Each permission stands by itself. If two cover the same deposit, the longer embargo doesn't bind.
 - A policy that needs two separate copies is entered as two policies.
 - A ban on a license binds every copy in a plan, including the journal's and those made for other policies. An exemption doesn't lift it.
 - A waiver whose names are all declared is accepted even if it changes nothing, as when it lifts a ban that the policy doesn't have.
 - An agreement needs a corresponding author at its university, and has to be running on the day of acceptance. Only the best one is used, and its share is rounded down to a cent.
 - Blocked options are explained even when another option has a plan.
+- Either a policy's issuer or the journal may give a waiver. The issuer is asked first, unless the catalog says that it grants none.
 - Waivers are preferred in this order: another license or date, another version or place, lifting a ban, an exemption, an addendum from the journal, and last anything from an issuer that grants none.
 - No waiver is asked for if milder ones could take its place, while the others stand. A wholly different set might still be milder.
 - An issuer is asked for the later of two dates: the earliest that would do, given the other waivers, and the 30th day after the advice. It stops at 9999-12-31.

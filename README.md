@@ -75,6 +75,10 @@ A date that you're told to ask an issuer for is at least 30 days off, to leave t
 
 A waiver can also be a `lifted_ban`, an `exemption`, or an `addendum` from the journal ([src/waivers.stet](src/waivers.stet)). An addendum has a `journal`, an `option` and a `permission`, and is refused unless its journal is the paper's. The other kinds are good at any journal.
 
+## Limits
+
+A paper can't list the deposits that were already made. So a deadline that has passed is reported as missed, even to authors who followed their plan. To see an earlier plan again, give its date as `--today`.
+
 ## What's proved, and what's only tested
 
 These are proved of `find`, for every catalog, paper and day. Policies and terms are taken as they stand after the waivers on the paper. Each link leads to the exact definitions.
@@ -109,8 +113,9 @@ The small rules that those definitions share with the code have claims of their 
 The proofs start at the decoded catalog and paper, and stop at the advice that `find` returns. These are only tested, by examples and in part on generated catalogs, where plans are also compared with a brute-force model:
 - That no deposit or waiver could be spared, and no upload deadline could be later.
 - That the copy which a plan names for a policy is the only one with that version, place and license.
-- That no waiver could give way to milder ones or to an earlier date, and which near miss is picked as the closest.
+- That no waiver could give way to milder ones or to an earlier date that's still 30 days off, and which near miss is picked as the closest.
+- That the 30 days add no waiver, and aren't added to an addendum's embargo.
 - The issuer, grants and authors that are shown beside each policy that applies.
 - Reading and writing JSON, which includes refusing unknown fields, and that waivers read back as they were printed.
-- The report's wording, and that it gives every option, deposit date and waiver in the advice.
+- The report's wording, its warning about expected dates, and that it gives every option, deposit date and waiver in the advice.
 - The command and its speed. A paper with 3,000 authors at 50 universities takes under a tenth of a second. If each university has its own repository and needs its own waiver, the time grows with the cube of their number: 200 take up to 3 seconds, and 400 about 20. If each has missed both of its deadlines, it can take half as long again.
