@@ -20,6 +20,7 @@ pub proof fn advised_waivers_are_accepted(
   spec situation = Situation(catalog, paper, today)
   spec journal = catalog.journal_of(paper)
   spec options = journal.options.map(option => option.name)
+  situation_names_are_declared(situation, catalog, paper.waivers, options)
   prove catalog.journals.first_where(each => each.name == paper.journal) == journal
   prove every refused in advice.blocked { is_rightly_blocked(refused, situation, journal, paper) }
   prove every option in journal.options {
@@ -41,7 +42,6 @@ pub proof fn advised_waivers_are_accepted(
     }
   } by {
     prove any option in journal.options { vocabulary.has_waiver(situation, option.name, waiver) }
-    situation_names_are_declared(situation, catalog, paper.waivers, options)
   }
 }
 
