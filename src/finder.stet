@@ -157,6 +157,7 @@ fn advise(situation: Situation, journal: Journal, paper: Paper) -> Advice {
 
   var offered = List<Plan>(), blocked = List<Blocked>()
   for at, option in journal.options {
+    // Each option so far is in the right list.
     invariant every plan in offered { is_rightly_offered(plan, situation, journal, paper) }
     invariant every refused in blocked { is_rightly_blocked(refused, situation, journal, paper) }
     invariant every done in journal.options[..at] {
