@@ -31,4 +31,5 @@ None.
 - No waiver is asked for if milder ones could take its place, while the others stand. A wholly different set might still be milder.
 - An issuer is asked for the later of two dates: the earliest that would do, given the other waivers, and the 30th day after the advice. It stops at 9999-12-31.
 - Those 30 days add no waiver, so a deadline that can still be met stays as it is. They aren't added to an addendum's embargo, or to the first possible days in a clash.
+- If another copy becomes possible within those 30 days, a waiver that it makes needless is left out, or gives way to milder ones.
 - A waiver on the paper is good through its own date and no longer. If the paper's dates move, it may need a later one.
