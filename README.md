@@ -118,4 +118,4 @@ The proofs start at the decoded catalog and paper, and stop at the advice that `
 - The issuer, grants and authors that are shown beside each policy that applies.
 - Reading and writing JSON, which includes refusing unknown fields, and that waivers read back as they were printed.
 - The report's wording, its warning about expected dates, and that it gives every option, deposit date and waiver in the advice.
-- The command and its speed. A paper with 3,000 authors at 50 universities takes under a tenth of a second. If each university has its own repository and needs its own waiver, the time grows with the cube of their number: 200 take up to 3 seconds, and 400 about 20. If each has missed both of its deadlines, it can take half as long again.
+- The command and its speed. A paper with 3,000 authors at 50 universities takes under a tenth of a second. If each university has its own repository and needs its own waiver, the time grows with the cube of their number: 200 take up to 3 seconds, and 400 about 20. If each has missed a deadline and needs a second waiver too, it takes up to four times as long.
