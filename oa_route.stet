@@ -15,6 +15,7 @@ import ./src/names
 import ./src/papers
 import ./src/plans
 import ./src/policies
+import ./src/records
 import ./src/report
 import ./src/repositories
 import ./src/scopes
@@ -22,7 +23,8 @@ import ./src/waivers
 
 // Gives each of the journal's options either a compliant plan, or its clashes and the waivers that
 // would resolve them.
-pub fn find(catalog: Catalog, paper: Paper, today: Date) -> Advice fails NameError | OptionNeeded {
+pub fn find(catalog: Catalog, paper: Paper, today: Date) -> Advice
+    fails NameError | DepositError | OptionNeeded {
   claim same as finder.find
 
   finder.find(catalog, paper, today)
@@ -58,6 +60,7 @@ pub type Authors = papers.Authors
 pub type Affiliation = papers.Affiliation
 pub type Role = papers.Role
 pub type Grant = papers.Grant
+pub type Deposit = records.Deposit
 
 // What `find` returns, or fails with.
 pub type Advice = finder.Advice
@@ -77,6 +80,8 @@ pub type NearMiss = clashes.NearMiss
 pub type Fault = clashes.Fault
 pub type NameError = catalogs.NameError
 pub type Noun = catalogs.Noun
+pub type DepositError = records.DepositError
+pub type DepositProblem = records.DepositProblem
 pub type OptionNeeded = finder.OptionNeeded
 
 // Waivers, which the advice asks for and a paper lists once they're granted.

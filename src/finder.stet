@@ -15,6 +15,7 @@ import ./obstacles
 import ./papers { Paper }
 import ./planner
 import ./plans { Plan }
+import ./records
 import ./remedies
 import ./scopes { Trigger }
 import ./situations { Situation }
@@ -77,6 +78,7 @@ pub fn find(catalog: Catalog, paper: Paper, today: Date) -> Advice {
 
   catalog.check()
   catalog.check_paper(paper)
+  records.check(paper, catalog, today)
   if paper.option is none and paper.dates.published < today { fail OptionNeeded {} }
   chosen = catalog.journal_of(paper)
   prove every at, option in chosen.options {
@@ -91,6 +93,7 @@ pub fn find(catalog: Catalog, paper: Paper, today: Date) -> Advice {
 pub spec fn is_answerable(catalog: Catalog, paper: Paper, today: Date) -> Bool {
   validity.is_valid_catalog(catalog)
     and validity.is_valid_paper(paper, catalog)
+    and validity.has_valid_deposits(paper, catalog, today)
     and (today <= paper.dates.published or paper.option is not none)
 }
 

@@ -148,3 +148,35 @@ test "from the day of publication, nothing is said to be assumed" with scenarios
     expect not run_command("{command} --json").stdout.contains("expected_publication")
   })
 }
+
+const northfield =
+  `{"repository": "Northfield Commons", "version": "accepted", "license": "CC-BY", `
+    + `"uploaded": "2027-05-01", "public": "2027-09-01"}`
+
+// Runs the example's paper under Open Choice, with deposits that are given as JSON.
+fn run_with_deposits(made: Str, flags: Str) -> CommandResult {
+  fields = "\"option\": \"Open Choice\", \"deposits\": [{made}], \"title\""
+  write_file("edited", paper_file.replace(`"title"`, fields))
+  run_command("catalog edited {flags}")
+}
+
+test "a deposit that can't be true is refused by its number" with scenarios {
+  with_tool(() => {
+    closed_preprint = `{"repository": "SeaPrints", "version": "submitted", "license": "CC-BY", `
+      + `"uploaded": "2026-12-01"}`
+    cases: List<(Text, Text, Int)> = [
+      (northfield, "2027-04-30", 1),
+      (northfield.replace("2027-05-01", "2027-04-09"), "2027-07-10", 1),
+      (northfield.replace("2027-09-01", "2027-04-30"), "2027-07-10", 1),
+      ("{northfield}, {northfield}", "2027-07-10", 2),
+      (northfield.replace("Commons", "Common"), "2027-07-10", 1),
+      (closed_preprint, "2027-07-10", 1),
+    ]
+
+    for (made, today, number) in cases {
+      outcome = run_with_deposits(made, "--today {today}")
+      expect outcome.exit_code == 2 and outcome.stdout == ""
+      expect outcome.stderr.starts_with("oa-route: deposit {number} ")
+    }
+  })
+}

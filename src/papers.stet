@@ -3,6 +3,7 @@ import json { Json }
 import time { Date }
 import ./dates { Timeline }
 import ./names { Name }
+import ./records { Deposit }
 import ./waivers { Waiver }
 
 pub type Role = faculty | staff | postdoc | graduate_student | undergraduate
@@ -29,7 +30,8 @@ pub data Paper {
   authors: Authors,
   // This has no default, since forgetting it would silently leave out every funder's policy.
   grants: List<Grant>,
-  waivers: List<Waiver> = [],  // Those that have been granted.
+  waivers: List<Waiver> = [],    // Those that have been granted.
+  deposits: List<Deposit> = [],  // Those that have been made.
 }
 
 pub Paper is Json

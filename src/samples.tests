@@ -8,6 +8,7 @@ import ./journals { Journal, OpenAccess, Option, Options, Permission }
 import ./names { Name }
 import ./papers { Affiliation, Author, Grant, Paper }
 import ./policies { Policy, Route }
+import ./records { Deposit }
 import ./repositories { Repository }
 import ./scopes { Funder }
 import ./situations { Situation }
@@ -128,6 +129,37 @@ pub fn example_catalog() -> Catalog { json.decode_strict<Catalog>(catalog_file) 
 const paper_file: [u8] = embed "../examples/paper.json"
 
 pub fn example_paper() -> Paper { json.decode_strict<Paper>(paper_file) }
+
+// Three deposits of the example's paper.
+pub fn northfield() -> Deposit {
+  Deposit {
+    repository: "Northfield Commons",
+    version: :accepted,
+    license: "CC-BY",
+    uploaded: day("2027-05-01"),
+    public: day("2027-09-01"),
+  }
+}
+
+pub fn marine() -> Deposit {
+  Deposit {
+    repository: "Marine Central",
+    version: :published,
+    license: "CC-BY",
+    uploaded: day("2027-09-05"),
+    public: day("2027-09-05"),
+  }
+}
+
+pub fn preprint() -> Deposit {
+  Deposit {
+    repository: "SeaPrints",
+    version: :submitted,
+    license: "CC-BY",
+    uploaded: day("2026-12-01"),
+    public: day("2026-12-01"),
+  }
+}
 
 // A catalog for `paper()`.
 pub fn catalog(policies: [Policy], options: Options) -> Catalog {

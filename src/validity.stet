@@ -1,11 +1,14 @@
-// Says which catalogs and papers have names that fit together. Only claims use these definitions,
-// and they're kept apart from the checks in catalogs.stet so that one slip can't change both.
+// Says which catalogs and papers fit together. Only claims use these definitions, and they're kept
+// apart from the checks in catalogs.stet and records.stet so that one slip can't change both.
+import time { Date }
 import ./catalogs { Catalog }
 import ./copies { Place }
+import ./dates { Timeline }
 import ./journals { Journal, Option, Permission }
 import ./names { Name }
 import ./papers { Paper }
 import ./policies { Policy }
+import ./records { Deposit }
 import ./repositories { Repository }
 import ./waivers { Term, Waiver }
 
@@ -28,6 +31,34 @@ pub spec fn is_valid_paper(paper: Paper, catalog: Catalog) -> Bool {
     and every author in paper.authors {
       every affiliation in author.affiliations { catalog.universities.has(affiliation.university) }
     }
+}
+
+pub spec fn has_valid_deposits(paper: Paper, catalog: Catalog, today: Date) -> Bool {
+  every later, deposit in paper.deposits {
+    is_valid_deposit(deposit, catalog, paper.dates, today) and every earlier in 0..later {
+      other = paper.deposits[earlier]
+      other.repository != deposit.repository
+        or other.version != deposit.version
+        or other.license != deposit.license
+    }
+  }
+}
+
+pub spec fn is_valid_deposit(
+  deposit: Deposit,
+  catalog: Catalog,
+  dates: Timeline,
+  today: Date,
+) -> Bool {
+  repository =
+    catalog.repositories.first_where(each => each.name == deposit.repository) else return false
+
+  catalog.licenses.has(deposit.license)
+    and deposit.uploaded <= today
+    and (if deposit.public is some(opens) { deposit.uploaded <= opens })
+    and (if deposit.version == :accepted { dates.accepted <= deposit.uploaded })
+    and (if deposit.version == :published { dates.published <= deposit.uploaded })
+    and (repository.holds_embargoed or deposit.public == deposit.uploaded)
 }
 
 pub spec fn are_distinct(given: [Name]) -> Bool {

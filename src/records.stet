@@ -1,0 +1,76 @@
+// The deposits that the authors have already made, and the checks that they could have been.
+import time { Date }
+import ./catalogs { Catalog, NameError }
+import ./copies { Version }
+import ./dates { Timeline }
+import ./names { Name }
+import ./papers { Paper }
+import ./validity
+
+pub data Deposit {
+  repository: Name,
+  version: Version,
+  license: Name,
+  uploaded: Date,
+  public: Date? = none,  // The day that it opened, or is set to open.
+}
+
+// A paper's deposits are numbered from 1.
+pub data DepositError { number: Int, problem: DepositProblem }
+
+pub table DepositProblem  | wording: Str {
+  repeated                | "has the same repository, version and license as an earlier one"
+  uploaded_after_today    | "is uploaded after the day of the advice"
+  uploaded_after_public   | "is public before it's uploaded"
+  uploaded_before_version | "is uploaded before its version existed"
+  not_public_on_upload    | `is in a repository that can't keep a file closed, so its "public" has to be its "uploaded"`
+}
+
+pub DepositError is Shown {
+  fn text(self) -> Text { "deposit {@number} {@problem.wording}" }
+}
+
+// Fails on the first deposit that can't be true. It doesn't ask what a repository takes, or from
+// whom, since the repository took the file.
+pub fn check(paper: Paper, catalog: Catalog, today: Date) {
+  claim succeeds == validity.has_valid_deposits(paper, catalog, today)
+
+  for at, deposit in paper.deposits {
+    number = at + 1
+    repository = catalog.repositories.first_where(each => each.name == deposit.repository)
+      else fail NameError.unknown(:repository, deposit.repository, "deposit {number}")
+    if not catalog.licenses.has(deposit.license) {
+      fail NameError.unknown(:license, deposit.license, "deposit {number}")
+    }
+
+    if paper.deposits[..at].any(earlier => deposit.repeats(earlier)) {
+      fail DepositError { number, problem: :repeated }
+    }
+
+    if deposit.problem_with_days(repository.holds_embargoed, paper.dates, today) is some(problem) {
+      fail DepositError { number, problem }
+    }
+  }
+}
+
+fn Deposit.repeats(self, other: Deposit) -> Bool {
+  @version == other.version and @repository == other.repository and @license == other.license
+}
+
+fn Deposit.problem_with_days(
+  self,
+  can_be_closed: Bool,
+  dates: Timeline,
+  today: Date,
+) -> DepositProblem? {
+  if @uploaded > today { return :uploaded_after_today }
+  if @public is some(opens) and @uploaded > opens { return :uploaded_after_public }
+
+  // A preprint may be posted before the paper is submitted.
+  if @version != :submitted and @uploaded < dates.date_of(@version.exists_from) {
+    return :uploaded_before_version
+  }
+
+  if not can_be_closed and @public != @uploaded { return :not_public_on_upload }
+  none
+}
