@@ -43,6 +43,6 @@ None.
 - An open copy under a banned license also blocks the option, and serves no policy, until the ban is lifted.
 - A closed copy blocks nothing. Whatever its `public` says, it can be opened on any day from the day of the advice that a permission allows. If none covers it, or its license is banned, it must stay closed and serves no policy.
 - A plan asks for no new deposit for a policy that a recorded one can serve.
-- A closed copy only has a deadline for a policy that no other copy in the plan meets. If several closed copies would do, the one that's set to open first gets it, and then the lowest number.
+- A closed copy only has a deadline for a policy that neither the journal's copy nor another recorded one meets. If several closed copies would do, the one that's set to open first gets it, and then the lowest number.
 - A clash never suggests a second deposit with a recorded one's repository, version and license, as it couldn't be recorded.
 - Every option warns of a closed copy whose `public` is set, if it must stay closed or would open inside its embargo. A plan also warns if `public` is after that copy's deadline. A blocked option's warnings don't count on the waivers that it asks for.

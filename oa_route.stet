@@ -16,6 +16,7 @@ import ./src/papers
 import ./src/plans
 import ./src/policies
 import ./src/records
+import ./src/releases
 import ./src/report
 import ./src/repositories
 import ./src/scopes
@@ -68,6 +69,8 @@ pub type Applied = finder.Applied
 pub type Blocked = finder.Blocked
 pub type Trigger = scopes.Trigger
 pub type Plan = plans.Plan
+pub type Release = releases.Release
+pub type ReleaseState = releases.ReleaseState
 pub type RouteTaken = plans.RouteTaken
 pub type Cost = fees.Cost
 pub type OpenCopy = copies.OpenCopy

@@ -1,12 +1,15 @@
 // Works out the deposits that a journal's permissions allow.
-import ./copies { OpenCopy, Window }
+import time { Date }
+import ./copies { Host, OpenCopy, Window }
 import ./journals { Option, Permission }
 import ./names { Name }
 import ./promises
+import ./records { Record }
 import ./repositories { Repository }
 import ./situations { Situation }
 
-// Lists every deposit that the option allows, each on its earliest dates.
+// Lists every deposit that the option allows, each on its earliest dates. The recorded ones come
+// first, and no new one repeats any of them.
 pub fn allowed(situation: Situation, option: Option) -> List<OpenCopy> {
   claim every deposit in result { is_listable(deposit, situation, option) }
   claim every permission in option.permissions {
@@ -26,13 +29,15 @@ pub fn allowed(situation: Situation, option: Option) -> List<OpenCopy> {
     }
   }
 
-  var deposits = List<OpenCopy>()
+  var deposits = situation.recorded.filter_map(record => counted(record, situation, option))
   for permission in option.permissions {
     for repository in situation.repositories {
       for license in permission.licenses {
         if can_use(situation, permission, repository, license) {
-          prove is_listable(earliest(situation, permission, repository, license), situation, option)
-          deposits.push(earliest(situation, permission, repository, license))
+          deposit = earliest(situation, permission, repository, license)
+          if situation.has_recorded(deposit) { continue }
+          prove is_listable(deposit, situation, option)
+          deposits.push(deposit)
         }
       }
     }
@@ -69,8 +74,13 @@ fn can_use(
   repository: Repository,
   license: Name,
 ) -> Bool {
+  reaches(permission, repository.host(), situation)
+    and repository.takes(permission.version, license)
+}
+
+fn reaches(permission: Permission, host: Host, situation: Situation) -> Bool {
   if permission.funder is some(funder) and not situation.funders.has(funder) { return false }
-  repository.host().is_among(permission.places) and repository.takes(permission.version, license)
+  host.is_among(permission.places)
 }
 
 // The deposit under this permission, on the first days that it can be made and opened.
@@ -89,4 +99,31 @@ pub fn earliest(
     deposit: Window.only(if repository.holds_embargoed { ready } else { opens }),
     public: Window.only(opens),
   }
+}
+
+// The recorded copy, on the first day that it can count as public. It's none if the option doesn't
+// permit it.
+pub fn counted(record: Record, situation: Situation, option: Option) -> OpenCopy? {
+  counted_under(try first_embargo_end(record, situation, option), record, situation)
+}
+
+fn counted_under(embargo_ends: Date, record: Record, situation: Situation) -> OpenCopy? {
+  if record.public is some(opened) and record.is_open(situation.today) {
+    // Until the paper is submitted, a preprint is judged as it will be on that day.
+    if embargo_ends > max(situation.today, situation.dates.submitted) { return none }
+    return record.opened_on(max(opened, embargo_ends))
+  }
+
+  record.opened_on(max(situation.today, embargo_ends))
+}
+
+// It's none if no permission covers the copy's version, place and license.
+fn first_embargo_end(record: Record, situation: Situation, option: Option) -> Date? {
+  covering = option.permissions.filter(
+    permission => permission.version == record.version
+      and permission.licenses.has(record.license)
+      and reaches(permission, :repository(record.archive), situation)
+  )
+
+  covering.map(permission => permission.embargo_ends.date(situation.dates)).min()
 }

@@ -15,7 +15,7 @@ import ./obstacles
 import ./papers { Paper }
 import ./planner
 import ./plans { Plan }
-import ./records
+import ./records { Deposit }
 import ./remedies
 import ./scopes { Trigger }
 import ./situations { Situation }
@@ -31,12 +31,13 @@ pub data Advice {
   // The publication date that the advice assumes, if that day is still to come.
   expected_publication: Date? = none,
   policies: List<Applied>,
+  deposits: List<Deposit> = [],  // The paper's own, which plans and clashes refer to by number.
   // Each publishing option is in one of these lists. Both have the cheapest first.
   plans: List<Plan>,
   blocked: List<Blocked>,
 }
 
-pub Advice is Json
+pub Advice is Json { omits_defaults = true }
 
 // A policy that the paper is under.
 pub data Applied { policy: Name, issuer: Name, because_of: List<Trigger>, grants_waivers: Bool }
@@ -197,6 +198,7 @@ fn advise(situation: Situation, journal: Journal, paper: Paper) -> Advice {
       because_of: policy.triggers(paper),
       grants_waivers: policy.grants_waivers,
     }),
+    deposits: paper.deposits,
     plans: cheapest_first(offered),
     blocked: blocked.sorted_by(option => option.cost.due),
   }

@@ -7,16 +7,19 @@ import ./journals { Option }
 import ./obstacles
 import ./policies { Policy }
 import ./promises
+import ./records { Record }
 import ./schedule
 import ./situations { Situation }
 
-// Returns none if no choice of deposits would comply.
+// Returns the new deposits to make, or none if no choice of them would comply.
 pub fn choose_deposits(situation: Situation, option: Option) -> List<OpenCopy>? {
   claim if result is some(found) { promises.is_compliant(situation, option, found) }
   claim (result is not none) == can_comply(situation, option)
 
   if not can_comply(situation, option) { return none }
-  waiting = situation.policies.filter(policy => policy.needs_deposit(option, situation.dates))
+  made = situation.recorded.filter_map(record => candidate(record, situation, option))
+  waiting =
+    situation.policies.filter(policy => not can_serve(policy, option, made, situation.dates))
   var chosen = cover(waiting, candidates(situation, option), situation.dates)
   schedule.drop_needless(edit chosen, waiting, situation.dates)
   schedule.extend_deadlines(edit chosen, waiting, situation.dates)
@@ -89,9 +92,13 @@ pub fn can_serve(policy: Policy, option: Option, usable: [OpenCopy], dates: Time
 pub fn candidates(situation: Situation, option: Option) -> List<OpenCopy> {
   claim stand_for_all(result, situation, option)
 
-  deposits.allowed(situation, option).filter(
-    deposit => not situation.policies.any(policy => policy.banned_licenses.has(deposit.license))
-  )
+  deposits.allowed(situation, option).filter(deposit => not situation.bans(deposit.license))
+}
+
+// The recorded copy on its first possible day, if the journal allows it and no policy bans it.
+pub fn candidate(record: Record, situation: Situation, option: Option) -> OpenCopy? {
+  if situation.bans(record.license) { return none }
+  deposits.counted(record, situation, option)
 }
 
 // These deposits are usable, and any other that's usable is one of them on the same or later days.

@@ -1,4 +1,5 @@
 // A compliant plan, as it's offered to the authors.
+import json { Json }
 import ./copies { Host, OpenCopy, Version }
 import ./dates { Timeline }
 import ./fees { Cost }
@@ -8,15 +9,19 @@ import ./papers { Paper }
 import ./planner
 import ./policies { Policy }
 import ./promises
+import ./releases { Release }
 import ./situations { Situation }
 
 pub data Plan {
   option: Name,
   cost: Cost,
   journal_copy: OpenCopy?,
-  deposits: List<OpenCopy>,
+  recorded: List<Release> = [],  // One for each of the paper's deposits, in order.
+  deposits: List<OpenCopy>,      // Only the new ones.
   routes: List<RouteTaken>,
 }
+
+pub Plan is Json { omits_defaults = true }
 
 // Which copy satisfies a policy, and by which of its routes.
 pub data RouteTaken { policy: Name, route: Name, host: Host, version: Version, license: Name }
@@ -65,17 +70,22 @@ pub fn plan_for(situation: Situation, option: Option, paper: Paper) -> Plan? {
 
   deposits = try planner.choose_deposits(situation, option)
   journal_copy = option.journal_copy(situation.dates)
-  var open_copies = copy deposits
-  if journal_copy is some(open) { open_copies.insert(0, open) }
+  scheduled = releases.with_deadlines(situation, option)
+  made = scheduled.filter_map(each => each)
+  at_hand = if journal_copy is some(open) { [open] + made } else { copy made }
+  open_copies = at_hand + deposits
 
   Plan {
     option: option.name,
     cost: fees.cost(option.fee, option.agreements, paper),
     journal_copy,
+    recorded: releases.list(scheduled, situation),
     deposits,
-    routes: situation.policies.filter_map(
-      policy => route_taken(policy, open_copies, situation.dates)
-    ),
+    routes: situation.policies.filter_map(policy => {
+      // A new deposit isn't named for a policy that a recorded one serves.
+      is_served = made.any(open => policy.accepts(open, situation.dates))
+      route_taken(policy, if is_served { at_hand } else { open_copies }, situation.dates)
+    }),
   }
 }
 

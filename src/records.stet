@@ -1,7 +1,7 @@
 // The deposits that the authors have already made, and the checks that they could have been.
 import time { Date }
 import ./catalogs { Catalog, NameError }
-import ./copies { Version }
+import ./copies { Archive, OpenCopy, Version, Window }
 import ./dates { Timeline }
 import ./names { Name }
 import ./papers { Paper }
@@ -13,6 +13,56 @@ pub data Deposit {
   license: Name,
   uploaded: Date,
   public: Date? = none,  // The day that it opened, or is set to open.
+}
+
+// A deposit, with its repository as the catalog describes it.
+pub data Record { archive: Archive, version: Version, license: Name, uploaded: Date, public: Date? }
+
+pub type Records = List<Record> where are_distinct(it)
+
+fn are_distinct(recorded: [Record]) -> Bool {
+  every later, record in recorded {
+    every earlier in 0..later {
+      recorded[earlier].version != record.version
+        or recorded[earlier].archive != record.archive
+        or recorded[earlier].license != record.license
+    }
+  }
+}
+
+pub fn of(paper: Paper, catalog: Catalog) -> Records {
+  paper.deposits.map(deposit => {
+    repository = catalog.repositories.first_where(each => each.name == deposit.repository)
+      else panic("check found each deposit's repository")
+    Record {
+      archive: repository.archive(),
+      version: deposit.version,
+      license: deposit.license,
+      uploaded: deposit.uploaded,
+      public: deposit.public,
+    }
+  })
+}
+
+pub fn Record.is_open(self, today: Date) -> Bool { @public is some(opens) and opens <= today }
+
+// Whether the copy is this deposit, on any days.
+pub fn Record.matches(self, open: OpenCopy) -> Bool {
+  open.version == @version
+    and open.host is :repository(archive)
+    and archive == @archive
+    and open.license == @license
+}
+
+// The copy that this deposit gives if it's public from that day.
+pub fn Record.opened_on(self, day: Date) -> OpenCopy {
+  OpenCopy {
+    host: :repository(@archive),
+    version: @version,
+    license: @license,
+    deposit: Window.only(@uploaded),
+    public: Window.only(day),
+  }
 }
 
 // A paper's deposits are numbered from 1.

@@ -2,7 +2,7 @@ import ./finder
 import ./samples { day, marine, northfield, preprint }
 
 fn refusal(made: [Deposit], today: Str = "2027-07-10") -> Text? {
-  paper = Paper { ..samples.example_paper(), option: "Open Choice", deposits: made }
+  paper = samples.open_choice(made)
   _ = finder.find(samples.example_catalog(), paper, day(today)) catch e { return "{e}" }
   none
 }

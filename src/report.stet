@@ -6,6 +6,8 @@ import ./fees { Cost, Money }
 import ./finder { Advice, Applied, Blocked }
 import ./journals { Permission }
 import ./plans { Plan }
+import ./records { Deposit }
+import ./releases { Release }
 import ./scopes { Trigger }
 import ./waivers { Ban, Term, Waiver }
 
@@ -15,7 +17,7 @@ pub fn describe(advice: Advice) -> Text {
   var sections: List<Text> = [title_section(advice), policies_section(advice.policies)]
 
   if advice.plans.is_empty() { sections.push("No plan satisfies every policy.") }
-  for at, plan in advice.plans { sections.push(plan_section(at + 1, plan, advice.currency)) }
+  for at, plan in advice.plans { sections.push(plan_section(at + 1, plan, advice)) }
   for blocked in advice.blocked { sections.push(blocked_section(blocked, advice)) }
   sections.join("\n\n")
 }
@@ -39,14 +41,15 @@ fn policies_section(policies: [Applied]) -> Text {
   section("Policies that apply", lines)
 }
 
-fn plan_section(number: Int, plan: Plan, currency: Str) -> Text {
-  var lines: List<Text> = [cost_line(plan.cost, currency)]
+fn plan_section(number: Int, plan: Plan, advice: Advice) -> Text {
+  var lines: List<Text> = [cost_line(plan.cost, advice.currency)]
   if plan.journal_copy is some(open) {
     lines.push(
       "The journal opens the {open.version.title} under {open.license} on {open.public.from}."
     )
   }
 
+  lines += plan.recorded.flat_map(release => release_lines(release, advice))
   for deposit in plan.deposits {
     lines.push(
       "Deposit the {deposit.version.title} in {host_text(deposit.host)} under {deposit.license}:"
@@ -65,6 +68,36 @@ fn plan_section(number: Int, plan: Plan, currency: Str) -> Text {
   }
 
   section("Plan {number}: {plan.option}", lines)
+}
+
+fn release_lines(release: Release, advice: Advice) -> List<Text> {
+  deposit = numbered(release.number, advice)
+  heading = if deposit is some(made) {
+    "Deposit {release.number}, {deposit_text(made)}, was uploaded on {made.uploaded}:"
+  } else {
+    "Deposit {release.number}:"
+  }
+
+  step = match release.state {
+    :open => if deposit?.public is some(day) { "public since {day}" } else { "public" }
+    :keep_closed => "keep it closed"
+    :to_open => if release.public is some(window) {
+      "make it public {window_text(window)}"
+    } else {
+      "make it public"
+    }
+  }
+
+  [heading, "  {step}"]
+}
+
+// It's only none in advice that a caller has edited.
+fn numbered(number: Int, advice: Advice) -> Deposit? {
+  if 1 <= number <= advice.deposits.size { advice.deposits[number - 1] } else { none }
+}
+
+fn deposit_text(deposit: Deposit) -> Text {
+  "the {deposit.version.title} in {deposit.repository} under {deposit.license}"
 }
 
 fn blocked_section(blocked: Blocked, advice: Advice) -> Text {

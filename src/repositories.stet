@@ -20,7 +20,11 @@ pub fn Repository.host(self) -> Host {
     and archive.kind == @kind
     and archive.holds_embargoed == @holds_embargoed
 
-  :repository(Archive { name: @name, kind: @kind, holds_embargoed: @holds_embargoed })
+  :repository(@archive())
+}
+
+pub fn Repository.archive(self) -> Archive {
+  Archive { name: @name, kind: @kind, holds_embargoed: @holds_embargoed }
 }
 
 pub fn Repository.takes(self, version: Version, license: Name) -> Bool {

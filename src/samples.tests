@@ -130,6 +130,10 @@ const paper_file: [u8] = embed "../examples/paper.json"
 
 pub fn example_paper() -> Paper { json.decode_strict<Paper>(paper_file) }
 
+pub fn open_choice(made: [Deposit]) -> Paper {
+  Paper { ..example_paper(), option: "Open Choice", deposits: made }
+}
+
 // Three deposits of the example's paper.
 pub fn northfield() -> Deposit {
   Deposit {

@@ -101,10 +101,10 @@ fn last_day_to_deposit(route: Route, dates: Timeline) -> Date? {
 }
 
 // In these two functions, none is a deadline that never comes.
-fn earlier(first: Date?, second: Date?) -> Date? {
+pub fn earlier(first: Date?, second: Date?) -> Date? {
   if first is some(a) and second is some(b) { min(a, b) } else { first else second }
 }
 
-fn lateness(deadline: Date?) -> Int {
+pub fn lateness(deadline: Date?) -> Int {
   if deadline is some(date) { date.day_number() } else { Int.max_value() }
 }

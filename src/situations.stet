@@ -1,11 +1,13 @@
 // All that's known of one paper, apart from the journal's terms.
 import time { Date }
 import ./catalogs { Catalog }
+import ./copies { OpenCopy }
 import ./dates { Timeline }
 import ./easing
 import ./names { Name }
 import ./papers { Paper }
 import ./policies { Policy }
+import ./records { Records }
 import ./repositories { Repository }
 import ./scopes
 import ./waivers { Waiver }
@@ -18,6 +20,7 @@ pub data Situation {
   licenses: List<Name>,
   policies: List<Policy>,          // Only those that apply, as eased by any waivers.
   repositories: List<Repository>,  // Only those that are open to the authors.
+  recorded: Records = [],
 }
 
 pub fn Situation.new(catalog: Catalog, paper: Paper, today: Date) -> Situation {
@@ -62,7 +65,16 @@ pub fn Situation.new(catalog: Catalog, paper: Paper, today: Date) -> Situation {
     licenses: catalog.licenses,
     policies: applicable,
     repositories: catalog.repositories.filter(repository => repository.is_open_to(paper)),
+    recorded: records.of(paper, catalog),
   }
+}
+
+pub fn Situation.has_recorded(self, open: OpenCopy) -> Bool {
+  @recorded.any(record => record.matches(open))
+}
+
+pub fn Situation.bans(self, license: Name) -> Bool {
+  @policies.any(policy => policy.banned_licenses.has(license))
 }
 
 pub spec fn in_scope(policies: [Policy], paper: Paper) -> [Policy] {

@@ -1,0 +1,141 @@
+import ./copies { Version }
+import ./finder { Advice }
+import ./papers { Paper }
+import ./plans { Plan }
+import ./policies { Route }
+import ./records { Deposit }
+import ./report
+import ./samples { day, hybrid, marine, northfield, permission, policy, route, subscription }
+
+fn example_advice(today: Str, made: [Deposit]) -> Advice {
+  finder.find(samples.example_catalog(), samples.open_choice(made), day(today))
+}
+
+fn to_open(number: Int, from: Str, by: Str?) -> Release {
+  Release { number, state: :to_open, public: Window { from: day(from), by: by.map(day) } }
+}
+
+test "a deposit that was made in time still counts once its deadline has passed" {
+  expect report.describe(example_advice("2027-07-10", [northfield()])).lines().last_items(11) == [
+    "Plan 1: Open Choice",
+    "  Cost: 850.00 USD (Northfield read and publish covers 2,550.00 of 3,400.00)",
+    "  The journal opens the published version under CC-BY on 2027-09-01.",
+    "  Deposit 1, the accepted manuscript in Northfield Commons under CC-BY, was uploaded on 2027-05-01:",
+    "    make it public by 2029-09-01, and no earlier than 2027-09-01",
+    "  Deposit the published version in Marine Central under CC-BY:",
+    "    upload it by 2028-09-01, and no earlier than 2027-09-01",
+    "    make it public by 2028-09-01, and no earlier than 2027-09-01",
+    `  Harbor open access (route "journal") is met by the published version in the journal under CC-BY.`,
+    `  Council public access (route "repository") is met by the published version in Marine Central under CC-BY.`,
+    `  Northfield faculty policy (route "repository") is met by the accepted manuscript in Northfield Commons under CC-BY.`,
+  ]
+}
+
+test "once every copy is open, nothing is left to do" {
+  advice = example_advice("2030-01-01", [northfield(), marine()])
+  expect advice.plans is [plan]
+    and plan.recorded == [Release { number: 1, state: :open }, Release { number: 2, state: :open }]
+    and plan.deposits == []
+  expect report.describe(advice).lines().last_items(7)[..4] == [
+    "  Deposit 1, the accepted manuscript in Northfield Commons under CC-BY, was uploaded on 2027-05-01:",
+    "    public since 2027-09-01",
+    "  Deposit 2, the published version in Marine Central under CC-BY, was uploaded on 2027-09-05:",
+    "    public since 2027-09-05",
+  ]
+}
+
+test "a closed copy can be opened on the day of its deadline" {
+  advice = example_advice("2029-09-01", [marine(), Deposit { ..northfield(), public: none }])
+  expect advice.plans[0].recorded[1] == to_open(2, "2029-09-01", "2029-09-01")
+  expect report.describe(advice).contains("\n    make it public on 2029-09-01, and no earlier\n")
+}
+
+fn closed(repository: Str, version: Version = :accepted) -> Deposit {
+  Deposit { repository, version, license: "CC-BY", uploaded: day("2027-05-01") }
+}
+
+// Unless it's given another option, the journal allows the accepted manuscript anywhere, from
+// 2028-02-29.
+fn plan_with(
+  made: [Deposit],
+  policies: [Policy],
+  option: Option = subscription([permission(:accepted, 6)]),
+) -> Plan {
+  paper = Paper { ..samples.paper(), deposits: made }
+  advice = finder.find(samples.catalog(policies, [option]), paper, day("2027-06-01"))
+  [plan] = advice.plans else panic("the option has a plan")
+  plan
+}
+
+test "a copy that no permission covers stays closed, and serves no policy" {
+  plan = plan_with(
+    [closed("Campus", :submitted)],
+    [policy("A", [Route { ..route(:any_repository, 12), versions: [:submitted, :accepted] }])],
+  )
+
+  expect plan.recorded == [Release { number: 1, state: :keep_closed }]
+  expect plan.deposits.map(open => open.version) == [:accepted]
+}
+
+test "a copy under a banned license stays closed" {
+  sponsor = Policy { ..policy("B", []), banned_licenses: ["CC-BY"] }
+  either = subscription([permission(:accepted, 6), permission(:accepted, 6, "CC-BY-NC")])
+  plan = plan_with([closed("Campus")], [policy("A", [route(:any_repository, 12)]), sponsor], either)
+  expect plan.recorded == [Release { number: 1, state: :keep_closed }]
+  expect plan.deposits.map(open => open.license) == ["CC-BY-NC"]
+}
+
+test "a copy has no deadline if no policy relies on it" {
+  expect plan_with([closed("Campus")], []).recorded == [to_open(1, "2028-02-29", none)]
+
+  either = policy("A", [route(:any_repository, 12), Route { ..route(:journal, 0), name: "gold" }])
+  open = Option { ..hybrid(), permissions: [permission(:accepted, 6)] }
+  expect plan_with([closed("Campus")], [either], open).recorded == [to_open(1, "2028-02-29", none)]
+}
+
+test "a deadline to upload doesn't shorten the time to open a copy that met it" {
+  prompt = Route {
+    ..route(:any_repository, 24),
+    name: "prompt",
+    deposit_by: :on(day("2027-05-01")),
+  }
+
+  plan = plan_with([closed("Campus")], [policy("A", [route(:any_repository, 12), prompt])])
+  expect plan.recorded == [to_open(1, "2028-02-29", "2029-08-31")]
+}
+
+test "of two closed copies that would do, the one that's set to open first gets the deadline" {
+  anywhere = [policy("A", [route(:any_repository, 12)])]
+  expect plan_with([closed("Campus"), closed("Central")], anywhere).recorded
+    == [to_open(1, "2028-02-29", "2028-08-31"), to_open(2, "2028-02-29", none)]
+
+  timed = Deposit { ..closed("Central"), public: day("2028-03-01") }
+  expect plan_with([closed("Campus"), timed], anywhere).recorded
+    == [to_open(1, "2028-02-29", none), to_open(2, "2028-02-29", "2028-08-31")]
+}
+
+test "a policy stays with its recorded copy, even if a new deposit would serve it too" {
+  campus = Route { ..route(:repository("Campus"), 24), name: "campus" }
+  plan = plan_with(
+    [closed("Campus")],
+    [
+      policy("A", [route(:repository("Central"), 12), campus]),
+      policy("B", [route(:repository("Central"), 9)]),
+    ],
+  )
+
+  expect plan.recorded == [to_open(1, "2028-02-29", "2029-08-31")]
+  expect plan.routes.map(taken => samples.host_name(taken.host)) == ["Campus", "Central"]
+}
+
+test "a copy counts in a repository that wouldn't take it today" {
+  var catalog = samples.catalog(
+    [policy("A", [route(:repository("Campus"), 12)])],
+    [subscription([permission(:accepted, 6)])],
+  )
+
+  catalog.repositories[0].university = "West"
+  catalog.repositories[0].versions = [:published]
+  paper = Paper { ..samples.paper(), deposits: [closed("Campus")] }
+  expect finder.find(catalog, paper, day("2027-06-01")).plans.size == 1
+}
