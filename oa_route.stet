@@ -8,6 +8,7 @@ import ./src/catalogs
 import ./src/clashes
 import ./src/copies
 import ./src/dates
+import ./src/exposures
 import ./src/fees
 import ./src/finder
 import ./src/journals
@@ -81,6 +82,8 @@ pub type Clash = clashes.Clash
 pub type NoCopy = clashes.NoCopy
 pub type NearMiss = clashes.NearMiss
 pub type Fault = clashes.Fault
+pub type Unpermitted = exposures.Unpermitted
+pub type BannedDeposit = exposures.BannedDeposit
 pub type NameError = catalogs.NameError
 pub type Noun = catalogs.Noun
 pub type DepositError = records.DepositError

@@ -3,6 +3,7 @@ import time { Date }
 import ./copies { OpenCopy, Places, Versions }
 import ./dates { Timeline }
 import ./deposits
+import ./exposures { BannedDeposit, Unpermitted }
 import ./journals { Option }
 import ./names { Name, Names }
 import ./obstacles
@@ -12,7 +13,12 @@ import ./promises
 import ./situations { Situation }
 import ./waivers { Ban, PolicyBan }
 
-pub type Clash = banned(PolicyBan) | no_copy(NoCopy) | near_miss(NearMiss)
+pub type Clash =
+  | banned(PolicyBan)
+  | no_copy(NoCopy)
+  | near_miss(NearMiss)
+  | unpermitted(Unpermitted)
+  | banned_deposit(BannedDeposit)
 
 // None of the versions that a route wants can be opened in any of its places.
 pub data NoCopy { policy: Name, route: Name, places: Places, versions: Versions }
@@ -38,9 +44,13 @@ pub spec fn are_right(
   }) and every policy in policies { obstacles.are_complete_for(found, policy, situation, option) }
 }
 
+pub fn explain(situation: Situation, option: Option) -> List<Clash> {
+  exposures.explain(situation, option) + policy_clashes(situation, option)
+}
+
 // Lists each ban that the option breaks, and what stops each route of each policy that no copy can
 // serve.
-pub fn explain(situation: Situation, option: Option) -> List<Clash> {
+fn policy_clashes(situation: Situation, option: Option) -> List<Clash> {
   claim result.is_empty() == planner.can_comply(situation, option)
   claim are_right(result, situation.policies, situation, option)
 

@@ -118,7 +118,7 @@ fn counted_under(embargo_ends: Date, record: Record, situation: Situation) -> Op
 }
 
 // It's none if no permission covers the copy's version, place and license.
-fn first_embargo_end(record: Record, situation: Situation, option: Option) -> Date? {
+pub fn first_embargo_end(record: Record, situation: Situation, option: Option) -> Date? {
   covering = option.permissions.filter(
     permission => permission.version == record.version
       and permission.licenses.has(record.license)

@@ -71,7 +71,7 @@ pub spec fn stops(
   option: Option,
 ) -> Bool {
   match clash {
-    :banned(_) => false
+    :banned(_) | :unpermitted(_) | :banned_deposit(_) => false
     :no_copy(wanted) => wanted == NoCopy {
       policy: policy.name,
       route: route.name,

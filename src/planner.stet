@@ -3,6 +3,7 @@ import time { Date }
 import ./copies { OpenCopy, Version }
 import ./dates { Timeline }
 import ./deposits
+import ./exposures
 import ./journals { Option }
 import ./obstacles
 import ./policies { Policy }
@@ -29,6 +30,7 @@ pub fn choose_deposits(situation: Situation, option: Option) -> List<OpenCopy>? 
 pub fn can_comply(situation: Situation, option: Option) -> Bool {
   claim result == (obstacles.count(situation, option) == 0)
 
+  if situation.recorded.any(record => exposures.blocks(record, situation, option)) { return false }
   usable = candidates(situation, option)
   prove every policy in situation.policies {
     can_satisfy(policy, option, usable, situation.dates)

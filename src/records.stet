@@ -2,7 +2,8 @@
 import time { Date }
 import ./catalogs { Catalog, NameError }
 import ./copies { Archive, OpenCopy, Version, Window }
-import ./dates { Timeline }
+import ./dates { Timeline, When }
+import ./journals { Permission }
 import ./names { Name }
 import ./papers { Paper }
 import ./validity
@@ -62,6 +63,16 @@ pub fn Record.opened_on(self, day: Date) -> OpenCopy {
     license: @license,
     deposit: Window.only(@uploaded),
     public: Window.only(day),
+  }
+}
+
+// A permission for just this copy.
+pub fn Record.permission(self, embargo_ends: When) -> Permission {
+  Permission {
+    version: @version,
+    places: [:repository(@archive.name)],
+    licenses: [@license],
+    embargo_ends,
   }
 }
 

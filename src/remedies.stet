@@ -5,6 +5,7 @@ import ./burdens
 import ./clashes { Fault }
 import ./copies { OpenCopy, Place }
 import ./easing
+import ./exposures
 import ./grace
 import ./journals { Option }
 import ./leniency
@@ -132,12 +133,18 @@ fn enough_waivers(
   asked
 }
 
-// Returns the mildest waivers that remove one obstacle from the first policy that has any.
+// Returns the mildest waivers that remove one obstacle. Open copies go first, since they have only
+// one remedy, and may then serve a policy.
 fn next_remedy(situation: Situation, option: Option) -> List<Waiver> {
   proved require obstacles.count(situation, option) > 0
   claim never panics
   claim progress.remove_an_obstacle(result, situation, option)
   claim vocabulary.make_up_no_names(result, situation, option)
+
+  if situation.recorded.first_where(each => exposures.blocks(each, situation, option))
+      is some(record) {
+    return exposures.waivers_for(record, situation, option)
+  }
 
   usable = planner.candidates(situation, option)
   prove every each in situation.policies {

@@ -2,6 +2,7 @@
 import ./clashes { Clash, Fault }
 import ./copies { Host, OpenCopy, Place, Window }
 import ./dates { When }
+import ./exposures { Unpermitted }
 import ./fees { Cost, Money }
 import ./finder { Advice, Applied, Blocked }
 import ./journals { Permission }
@@ -102,7 +103,7 @@ fn deposit_text(deposit: Deposit) -> Text {
 
 fn blocked_section(blocked: Blocked, advice: Advice) -> Text {
   var lines: List<Text> = [cost_line(blocked.cost, advice.currency)]
-  lines += blocked.clashes.flat_map(clash_lines)
+  lines += blocked.clashes.flat_map(clash => clash_lines(clash, advice))
   lines.push("To unblock it:")
   for waiver in blocked.waivers {
     lines.push("  ask {grantor_text(waiver, advice)} to {request_text(waiver)}")
@@ -111,7 +112,7 @@ fn blocked_section(blocked: Blocked, advice: Advice) -> Text {
   section("Blocked: {blocked.option}", lines)
 }
 
-fn clash_lines(clash: Clash) -> List<Text> {
+fn clash_lines(clash: Clash, advice: Advice) -> List<Text> {
   match clash {
     :banned(banned) => ["{banned.policy} bans {ban_text(banned.ban)}, which this option uses."]
     :no_copy(wanted) => {
@@ -126,7 +127,28 @@ fn clash_lines(clash: Clash) -> List<Text> {
       ["{route_text(miss.policy, miss.route)} can't use {closest}:"]
         + miss.faults.map(fault => "  {fault_text(fault, miss.closest)}")
     }
+    :unpermitted(open) => unpermitted_lines(open, advice)
+    :banned_deposit(open) => [
+      "{open.policy} bans the license {open.license}, and deposit {open.deposit} is already public under it.",
+    ]
   }
+}
+
+fn unpermitted_lines(open: Unpermitted, advice: Advice) -> List<Text> {
+  var lines: List<Text> = [
+    "The journal doesn't permit deposit {open.deposit}, which is already public:",
+  ]
+  if numbered(open.deposit, advice) is some(made) and made.public is some(day) {
+    lines.push("  it's {deposit_text(made)}, public since {day}")
+  }
+
+  if open.embargo_ends is some(day) {
+    lines.push("  its embargo ends on {day}")
+  } else {
+    lines.push("  no permission covers that version, place and license")
+  }
+
+  lines
 }
 
 fn fault_text(fault: Fault, open: OpenCopy) -> Text {

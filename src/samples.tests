@@ -134,6 +134,10 @@ pub fn open_choice(made: [Deposit]) -> Paper {
   Paper { ..example_paper(), option: "Open Choice", deposits: made }
 }
 
+pub fn published_on(date: Str, given: Paper) -> Paper {
+  Paper { ..given, dates: Timeline { ..given.dates, published: day(date) } }
+}
+
 // Three deposits of the example's paper.
 pub fn northfield() -> Deposit {
   Deposit {
