@@ -6,7 +6,7 @@ import ./journals { Option, Permission }
 import ./names { Name }
 import ./policies { Route }
 import ./promises
-import ./repositories { Repository }
+import ./records { Record }
 import ./situations { Situation }
 import ./vocabulary
 
@@ -28,16 +28,18 @@ pub spec fn is_sound(proposal: Proposal, situation: Situation, option: Option) -
     }
 }
 
-// Those that a journal is likelier to give come first: earlier versions, and licenses that it
-// already uses. Some are for versions and places that the route's issuer would have to concede.
+// Those for recorded copies come first, and then those that a journal is likelier to give: earlier
+// versions, and licenses that it already uses. Some are for versions and places that the route's
+// issuer would have to concede.
 pub fn proposals(situation: Situation, option: Option, route: Route) -> List<Proposal> {
   claim every proposal in result { is_sound(proposal, situation, option) }
 
   licenses = likeliest_licenses(situation, option)
-  var found = List<Proposal>()
+  var found =
+    situation.recorded.filter_map(record => proposal_for(record, situation, option, route))
   for version in Version.all {
     for repository in situation.repositories {
-      embargo_ends = longest_embargo(option, route, repository, situation.dates)
+      embargo_ends = longest_embargo(option, route, not repository.holds_embargoed, situation.dates)
       for license in licenses {
         if not repository.takes(version, license) { continue }
         permission = Permission {
@@ -48,6 +50,7 @@ pub fn proposals(situation: Situation, option: Option, route: Route) -> List<Pro
         }
 
         deposit = deposits.earliest(situation, permission, repository, license)
+        if situation.has_recorded(deposit) { continue }
         prove is_sound(Proposal { permission, deposit }, situation, option)
         found.push(Proposal { permission, deposit })
       }
@@ -55,6 +58,19 @@ pub fn proposals(situation: Situation, option: Option, route: Route) -> List<Pro
   }
 
   found
+}
+
+// It's none for an open copy, if the embargo that the route can bear hasn't ended yet.
+fn proposal_for(record: Record, situation: Situation, option: Option, route: Route) -> Proposal? {
+  claim if result is some(proposal) and situation.recorded.has(record) {
+    is_sound(proposal, situation, option)
+  }
+
+  embargo_ends = longest_embargo(option, route, delays_upload: false, dates: situation.dates)
+  Proposal {
+    permission: record.permission(embargo_ends),
+    deposit: try deposits.counted_under(embargo_ends.date(situation.dates), record, situation),
+  }
 }
 
 fn likeliest_licenses(situation: Situation, option: Option) -> List<Name> {
@@ -72,12 +88,10 @@ fn likeliest_licenses(situation: Situation, option: Option) -> List<Name> {
 
 // The longest embargo that the route can bear. If it can bear any, the journal keeps its own
 // longest.
-fn longest_embargo(option: Option, route: Route, repository: Repository, dates: Timeline) -> When {
+fn longest_embargo(option: Option, route: Route, delays_upload: Bool, dates: Timeline) -> When {
   var deadlines = List<When>()
   if route.public_by is some(deadline) { deadlines.push(deadline) }
-  if route.deposit_by is some(deadline) and not repository.holds_embargoed {
-    deadlines.push(deadline)
-  }
+  if route.deposit_by is some(deadline) and delays_upload { deadlines.push(deadline) }
 
   if deadlines.min_by(when => when.date(dates)) is some(first) { return first }
 

@@ -12,7 +12,7 @@ type Tally = [Size; 5]
 pub type Weight {
   last_resorts: Tally,  // From issuers that grant no waivers.
   others: Tally,
-  pub readonly days: i128,  // From submission to each date that's asked for, in total.
+  pub readonly days: i128,  // From the first day to each date that's asked for, in total.
 }
 
 pub Weight is Ordered
@@ -68,7 +68,7 @@ fn is_last_resort(waiver: Waiver, situation: Situation) -> Bool {
 fn days_to_wait(waiver: Waiver, situation: Situation) -> Int {
   :concession(asked) = waiver else return 0
   if asked.accepts is :deposit_by(when) | :public_by(when) {
-    max(0, when.date(situation.dates).day_number() - situation.dates.submitted.day_number())
+    max(0, when.date(situation.dates).day_number() - situation.first_day().day_number())
   } else {
     0
   }

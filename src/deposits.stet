@@ -107,7 +107,7 @@ pub fn counted(record: Record, situation: Situation, option: Option) -> OpenCopy
   counted_under(try first_embargo_end(record, situation, option), record, situation)
 }
 
-fn counted_under(embargo_ends: Date, record: Record, situation: Situation) -> OpenCopy? {
+pub fn counted_under(embargo_ends: Date, record: Record, situation: Situation) -> OpenCopy? {
   if record.public is some(opened) and record.is_open(situation.today) {
     // Until the paper is submitted, a preprint is judged as it will be on that day.
     if embargo_ends > max(situation.today, situation.dates.submitted) { return none }

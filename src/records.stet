@@ -16,6 +16,13 @@ pub data Deposit {
   public: Date? = none,  // The day that it opened, or is set to open.
 }
 
+// Whether the copy is this deposit, on any days.
+pub fn Deposit.matches(self, open: OpenCopy) -> Bool {
+  open.host.place() == :repository(@repository)
+    and open.version == @version
+    and open.license == @license
+}
+
 // A deposit, with its repository as the catalog describes it.
 pub data Record { archive: Archive, version: Version, license: Name, uploaded: Date, public: Date? }
 
@@ -47,7 +54,6 @@ pub fn of(paper: Paper, catalog: Catalog) -> Records {
 
 pub fn Record.is_open(self, today: Date) -> Bool { @public is some(opens) and opens <= today }
 
-// Whether the copy is this deposit, on any days.
 pub fn Record.matches(self, open: OpenCopy) -> Bool {
   open.version == @version
     and open.host is :repository(archive)

@@ -1,6 +1,7 @@
 import ./dates { When }
 import ./journals { Permission }
 import ./names { Name }
+import ./records { Record }
 import ./samples { day, hybrid, permission, policy, route, situation, subscription }
 
 fn accept(name: Name, accepts: Term) -> Waiver {
@@ -195,4 +196,67 @@ test "the 30 days aren't added to an addendum's embargo" {
     :lifted_ban(PolicyBan { policy: "B", ban: :license("CC-BY") }),
     central_addendum(Permission { ..permission(:accepted, 0), embargo_ends: :on(late.today) }),
   ]
+}
+
+fn in_central(uploaded: Str, public: Str? = none) -> Record {
+  Record {
+    archive: samples.central().archive(),
+    version: :accepted,
+    license: "CC-BY",
+    uploaded: day(uploaded),
+    public: public.map(day),
+  }
+}
+
+test "an addendum for a copy that was uploaded in time spares a firm issuer's deadline" {
+  prompt = firm("A", Route { ..route(:any_repository, 6), deposit_by: :at(:acceptance) })
+  late = Situation {
+    ..situation([prompt]),
+    today: day("2027-05-01"),
+    repositories: [samples.campus()],
+    recorded: [in_central("2027-04-10")],
+  }
+
+  expect waivers_for(late, subscription([])) == [central_addendum(permission(:accepted, 6))]
+}
+
+test "an addendum lets a copy that opened too soon count from an earlier day" {
+  late = Situation {
+    ..situation([firm("A", route(:kind(:subject), 6))]),
+    today: day("2029-01-01"),
+    recorded: [in_central("2027-04-10", "2027-09-01")],
+  }
+
+  expect waivers_for(late, subscription([permission(:accepted, 12)]))
+    == [central_addendum(permission(:accepted, 6))]
+}
+
+test "a ban is lifted for a closed copy, if only that copy will do" {
+  prompt = firm("A", Route { ..route(:any_repository, 6), deposit_by: :at(:acceptance) })
+  late = Situation {
+    ..situation([prompt, bans_cc_by("B")]),
+    today: day("2027-05-01"),
+    recorded: [in_central("2027-04-10")],
+  }
+
+  either = subscription([permission(:accepted, 0), permission(:accepted, 0, "CC-BY-NC")])
+  expect waivers_for(late, either)
+    == [:lifted_ban(PolicyBan { policy: "B", ban: :license("CC-BY") })]
+}
+
+test "a date that's asked for a preprint isn't put off until submission" {
+  wanted = Route {
+    ..route(:kind(:subject), 0),
+    versions: [:submitted],
+    deposit_by: :on(day("2026-09-01")),
+  }
+
+  early = Situation {
+    ..situation([policy("A", [wanted])]),
+    today: day("2026-11-01"),
+    recorded: [Record { ..in_central("2026-10-01"), version: :submitted }],
+  }
+
+  expect waivers_for(early, subscription([permission(:submitted, 0)]))
+    == [accept("A", :deposit_by(:on(day("2026-12-01"))))]
 }

@@ -1,5 +1,5 @@
 // Puts advice into words for the authors.
-import ./clashes { Clash, Fault }
+import ./clashes { Clash, Fault, NearMiss }
 import ./copies { Host, OpenCopy, Place, Window }
 import ./dates { When }
 import ./exposures { Unpermitted }
@@ -122,16 +122,23 @@ fn clash_lines(clash: Clash, advice: Advice) -> List<Text> {
         "  it needs the {versions} to be open in {places_text(wanted.places)}",
       ]
     }
-    :near_miss(miss) => {
-      closest = "the {miss.closest.version.title} in {host_text(miss.closest.host)}"
-      ["{route_text(miss.policy, miss.route)} can't use {closest}:"]
-        + miss.faults.map(fault => "  {fault_text(fault, miss.closest)}")
-    }
+    :near_miss(miss) => near_miss_lines(miss, advice)
     :unpermitted(open) => unpermitted_lines(open, advice)
     :banned_deposit(open) => [
       "{open.policy} bans the license {open.license}, and deposit {open.deposit} is already public under it.",
     ]
   }
+}
+
+fn near_miss_lines(miss: NearMiss, advice: Advice) -> List<Text> {
+  open = miss.closest
+  heading = "{route_text(miss.policy, miss.route)} can't use the {open.version.title} in {host_text(open.host)}"
+  at = advice.deposits.find_where(deposit => deposit.matches(open))
+    else return ["{heading}:"] + miss.faults.map(fault => "  {fault_text(fault, open)}")
+
+  is_open = advice.deposits[at].public is some(day) and day <= advice.today
+  ["{heading} (deposit {at + 1}):"]
+    + miss.faults.map(fault => "  {recorded_fault_text(fault, open, is_open)}")
 }
 
 fn unpermitted_lines(open: Unpermitted, advice: Advice) -> List<Text> {
@@ -160,6 +167,19 @@ fn fault_text(fault: Fault, open: OpenCopy) -> Text {
     :needs_public_by(deadline) =>
       "it needs public access by {deadline}, but the first possible day is {open.public.from}"
     :license_banned_by(policy) => "the copy would be under {open.license}, which {policy} bans"
+  }
+}
+
+fn recorded_fault_text(fault: Fault, open: OpenCopy, is_open: Bool) -> Text {
+  match fault {
+    :needs_license(licenses) =>
+      "it needs {licenses.join(" or ")}, but the copy is under {open.license}"
+    :needs_deposit_by(deadline) =>
+      "it needs a deposit by {deadline}, but the copy was uploaded on {open.deposit.from}"
+    :needs_public_by(deadline) if is_open =>
+      "it needs public access by {deadline}, but the copy counts as public from {open.public.from}"
+    :needs_public_by(_) => fault_text(fault, open)
+    :license_banned_by(policy) => "the copy is under {open.license}, which {policy} bans"
   }
 }
 

@@ -1,6 +1,7 @@
 import time { Date }
 import ./generated { Question }
 import ./journals { OpenAccess, Option }
+import ./papers { Paper }
 import ./policies { Policy, Route }
 import ./samples { day, hybrid, permission, policy, route, subscription }
 import ./scopes { University }
@@ -135,6 +136,65 @@ test "advice can be described once a caller has left out its policies" {
   advice = finder.find(catalog, samples.paper(), day("2027-01-07"))
   expect describe(Advice { ..advice, policies: [] })
     .ends_with("ask the issuer of A to excuse the paper from the open copy that A needs")
+}
+
+// The report's last lines, which give one clash with one fault, and one request.
+fn clash_and_request(paper: Paper, today: Str) -> List<Text> {
+  report = describe(finder.find(samples.example_catalog(), paper, day(today)))
+  report.lines().last_items(4).map(line => copy line.trim())
+}
+
+const northfield_route = `Northfield faculty policy (route "repository")`
+
+test "a deposit that was uploaded late is shown with its real day, and counts once that's waived" {
+  var paper = samples.open_choice([Deposit { ..samples.northfield(), uploaded: day("2027-07-20") }])
+  expect clash_and_request(paper, "2027-08-01") == [
+    "{northfield_route} can't use the accepted manuscript in Northfield Commons (deposit 1):",
+    "it needs a deposit by 2027-07-09, but the copy was uploaded on 2027-07-20",
+    "To unblock it:",
+    "ask Northfield University to accept a deposit by 2027-08-31 for {northfield_route}",
+  ]
+
+  paper.waivers =
+    finder.find(samples.example_catalog(), paper, day("2027-08-01")).blocked[0].waivers
+  expect clash_and_request(paper, "2027-10-01")[3]
+    == "{northfield_route} is met by the accepted manuscript in Northfield Commons under CC-BY."
+}
+
+test "a copy that's still closed after its deadline is shown with the day of the advice" {
+  paper = samples.open_choice([samples.marine(), Deposit { ..samples.northfield(), public: none }])
+  expect clash_and_request(paper, "2029-09-02") == [
+    "{northfield_route} can't use the accepted manuscript in Northfield Commons (deposit 2):",
+    "it needs public access by 2029-09-01, but the first possible day is 2029-09-02",
+    "To unblock it:",
+    "ask Northfield University to accept public access by 2029-10-02 for {northfield_route}",
+  ]
+}
+
+test "a copy that opened inside its embargo only counts as public from the embargo's end" {
+  opened = day("2027-05-01")
+  paper = Paper {
+    ..samples.paper(),
+    option: "Standard",
+    deposits: [
+      Deposit {
+        repository: "Central",
+        version: :accepted,
+        license: "CC-BY",
+        uploaded: opened,
+        public: opened,
+      },
+    ],
+  }
+
+  catalog = samples.catalog(
+    [policy("A", [route(:kind(:subject), 0)])],
+    [subscription([permission(:accepted, 12), permission(:accepted, 6)])],
+  )
+
+  expect describe(finder.find(catalog, paper, day("2029-01-01"))).contains(
+    "it needs public access by 2027-08-31, but the copy counts as public from 2028-02-29\n"
+  )
 }
 
 // Reads a window back from a line such as "upload it by 2027-07-09, and no earlier than

@@ -73,6 +73,13 @@ pub fn Situation.has_recorded(self, open: OpenCopy) -> Bool {
   @recorded.any(record => record.matches(open))
 }
 
+// No copy is uploaded or opened before this day. Only a recorded preprint can precede submission.
+pub fn Situation.first_day(self) -> Date {
+  var first = @dates.submitted
+  for record in @recorded { first = min(first, record.uploaded) }
+  first
+}
+
 pub fn Situation.bans(self, license: Name) -> Bool {
   @policies.any(policy => policy.banned_licenses.has(license))
 }
