@@ -66,6 +66,8 @@ pub data Window { from: Date, by: Date? }
 
 pub fn Window.only(day: Date) -> Window { Window { from: day, by: day } }
 
+pub fn Window.includes(self, day: Date) -> Bool { @from <= day and Window.only(day).meets(@by) }
+
 // Whether every day of the window is in time for the deadline.
 pub fn Window.meets(self, deadline: Date?) -> Bool {
   claim result == not (deadline is some(due) and (@by is none or (@by is some(end) and end > due)))

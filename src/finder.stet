@@ -16,6 +16,7 @@ import ./papers { Paper }
 import ./planner
 import ./plans { Plan }
 import ./records { Deposit }
+import ./releases
 import ./remedies
 import ./scopes { Trigger }
 import ./situations { Situation }
@@ -44,7 +45,15 @@ pub data Applied { policy: Name, issuer: Name, because_of: List<Trigger>, grants
 
 // A publishing option that has no compliant plan. It would have one if all of `waivers` were
 // granted.
-pub data Blocked { option: Name, cost: Cost, clashes: List<Clash>, waivers: List<Waiver> }
+pub data Blocked {
+  option: Name,
+  cost: Cost,
+  change_release: List<Int> = [],  // The recorded deposits that are set to open when they mustn't.
+  clashes: List<Clash>,
+  waivers: List<Waiver>,
+}
+
+pub Blocked is Json { omits_defaults = true }
 
 // Once a paper is published, its option is settled, and a plan for any other would be false advice.
 pub data OptionNeeded {}
@@ -278,6 +287,7 @@ fn blocked_option(situation: Situation, option: Option, paper: Paper) -> Blocked
   Blocked {
     option: option.name,
     cost: fees.cost(option.fee, option.agreements, paper),
+    change_release: releases.to_change(releases.without_deadlines(situation, option), situation),
     clashes: clashes.explain(situation, option),
     waivers: remedies.waivers_for(situation, option),
   }

@@ -180,3 +180,33 @@ test "a deposit that can't be true is refused by its number" with scenarios {
     }
   })
 }
+
+// The text of the first plan's field in the JSON, or none if it's left out.
+fn plan_field(outcome: CommandResult, name: Str) -> Text? {
+  advice = json.parse(outcome.stdout) catch e { panic("{e}") }
+  (try advice.at("plans").item(0).get(name)).json()
+}
+
+test "the JSON gives each recorded deposit's state, and the release dates to change"
+    with scenarios {
+  with_tool(() => {
+    uncovered = northfield.replace("CC-BY", "CC-BY-NC")
+    closed = run_with_deposits("{northfield}, {uncovered}", "--today 2027-07-10 --json")
+    expect plan_field(closed, "recorded")
+      == `[{"number":1,"state":"to_open","public":{"from":"2027-09-01","by":"2029-09-01"}},`
+        + `{"number":2,"state":"keep_closed"}]`
+    expect plan_field(closed, "change_release") == "[2]"
+
+    open = run_with_deposits(northfield, "--today 2027-09-01 --json")
+    expect plan_field(open, "recorded") == `[{"number":1,"state":"open"}]`
+    expect plan_field(open, "change_release") is none
+  })
+}
+
+test "without deposits, the JSON has none of their fields" with scenarios {
+  with_tool(() => {
+    printed = run_command("catalog paper --json").stdout
+    expect not printed.contains("recorded") and not printed.contains("change_release")
+    expect printed.count(`"deposits"`) == 1  // The plan's new ones.
+  })
+}

@@ -15,6 +15,7 @@ import ./situations { Situation }
 pub data Plan {
   option: Name,
   cost: Cost,
+  change_release: List<Int> = [],  // The recorded deposits that are set to open on a wrong day.
   journal_copy: OpenCopy?,
   recorded: List<Release> = [],  // One for each of the paper's deposits, in order.
   deposits: List<OpenCopy>,      // Only the new ones.
@@ -78,6 +79,7 @@ pub fn plan_for(situation: Situation, option: Option, paper: Paper) -> Plan? {
   Plan {
     option: option.name,
     cost: fees.cost(option.fee, option.agreements, paper),
+    change_release: releases.to_change(scheduled, situation),
     journal_copy,
     recorded: releases.list(scheduled, situation),
     deposits,

@@ -14,6 +14,14 @@ pub type ReleaseState = open | keep_closed | to_open
 // Only a copy that's to be opened has a window.
 pub data Release { number: Int, state: ReleaseState, public: Window? = none }
 
+// Returns the copy that each recorded deposit gives, if any, with no deadline.
+pub fn without_deadlines(situation: Situation, option: Option) -> List<OpenCopy?> {
+  situation.recorded.map(
+    record => planner.candidate(record, situation, option)
+      .map(open => with_deadline(open, [], situation.dates))
+  )
+}
+
 // Returns the copy that each recorded deposit gives, if any. A closed one has the latest deadline
 // that the policies which rely on it allow.
 pub fn with_deadlines(situation: Situation, option: Option) -> List<OpenCopy?> {
@@ -81,4 +89,20 @@ pub fn list(made: [OpenCopy?], situation: Situation) -> List<Release> {
   }
 
   listed
+}
+
+// The numbers of the closed copies that are set to open on a day that their windows don't have. One
+// that gives no copy has no window, since it must stay closed.
+pub fn to_change(made: [OpenCopy?], situation: Situation) -> List<Int> {
+  require made.size == situation.recorded.size
+
+  var numbers = List<Int>()
+  for at, record in situation.recorded {
+    day = record.public else continue
+    if record.is_open(situation.today) { continue }
+    is_fine = made[at] is some(open) and open.public.includes(day)
+    if not is_fine { numbers.push(at + 1) }
+  }
+
+  numbers
 }

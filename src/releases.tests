@@ -139,3 +139,57 @@ test "a copy counts in a repository that wouldn't take it today" {
   paper = Paper { ..samples.paper(), deposits: [closed("Campus")] }
   expect finder.find(catalog, paper, day("2027-06-01")).plans.size == 1
 }
+
+const warning = "  Change the release date of deposit 1, now 2027-09-01."
+
+// The line that's directly under the only option's cost.
+fn under_cost(advice: Advice) -> Text {
+  lines = report.describe(advice).lines().map(line => copy line)
+  at = lines.find_where(line => line.starts_with("  Cost: ")) else panic("an option has a cost")
+  lines[at + 1]
+}
+
+// The advice on 2027-08-01, once publication has moved to 2027-11-01.
+fn delayed(public: Str?) -> Advice {
+  made = Deposit { ..northfield(), public: public.map(day) }
+  paper = samples.published_on("2027-11-01", samples.open_choice([made]))
+  finder.find(samples.example_catalog(), paper, day("2027-08-01"))
+}
+
+test "a plan warns of a release date that's inside an embargo that has moved" {
+  advice = delayed("2027-09-01")
+  expect advice.plans is [plan]
+    and plan.recorded == [to_open(1, "2027-11-01", "2029-11-01")]
+    and plan.change_release == [1]
+  expect under_cost(advice) == warning
+}
+
+test "a release date may be any day of the copy's window, or not be set" {
+  expect delayed(each("2027-10-31", "2029-11-02")).plans[0].change_release == [1]
+  expect delayed(each(none, "2027-11-01", "2029-11-01")).plans[0].change_release == []
+}
+
+test "a blocked option warns of a copy that must stay closed, and so does its plan" {
+  catalog = samples.example_catalog()
+  without = Paper { ..samples.example_paper(), option: "Subscription" }
+  var paper = Paper { ..without, deposits: [northfield()] }
+  advice = finder.find(catalog, paper, day("2027-06-01"))
+  paper.waivers = advice.blocked[0].waivers
+  expect paper.waivers == finder.find(catalog, without, day("2027-06-01")).blocked[0].waivers
+  expect paper.waivers.size == 2 and advice.blocked[0].change_release == [1]
+  expect under_cost(advice) == warning
+
+  waived = finder.find(catalog, paper, day("2027-06-01"))
+  expect under_cost(waived) == warning
+  expect report.describe(waived).contains("was uploaded on 2027-05-01:\n    keep it closed\n")
+  expect waived.plans[0].deposits.any(
+    open => samples.host_name(open.host) == "Northfield Commons" and open.license == "CC-BY-NC-ND"
+  )
+}
+
+test "a blocked option warns of an embargo, but not of a deadline" {
+  opens = each("2027-08-31", "2027-09-01", "2040-01-01")
+  late = Deposit { ..northfield(), uploaded: day("2027-07-20"), public: day(opens) }
+  expect example_advice("2027-08-01", [late]).blocked[0].change_release.is_empty()
+    == (opens != "2027-08-31")
+}

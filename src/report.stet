@@ -44,6 +44,7 @@ fn policies_section(policies: [Applied]) -> Text {
 
 fn plan_section(number: Int, plan: Plan, advice: Advice) -> Text {
   var lines: List<Text> = [cost_line(plan.cost, advice.currency)]
+  lines += plan.change_release.map(deposit => warning_line(deposit, advice))
   if plan.journal_copy is some(open) {
     lines.push(
       "The journal opens the {open.version.title} under {open.license} on {open.public.from}."
@@ -69,6 +70,11 @@ fn plan_section(number: Int, plan: Plan, advice: Advice) -> Text {
   }
 
   section("Plan {number}: {plan.option}", lines)
+}
+
+fn warning_line(number: Int, advice: Advice) -> Text {
+  warning = "Change the release date of deposit {number}"
+  if numbered(number, advice)?.public is some(day) { "{warning}, now {day}." } else { "{warning}." }
 }
 
 fn release_lines(release: Release, advice: Advice) -> List<Text> {
@@ -103,6 +109,7 @@ fn deposit_text(deposit: Deposit) -> Text {
 
 fn blocked_section(blocked: Blocked, advice: Advice) -> Text {
   var lines: List<Text> = [cost_line(blocked.cost, advice.currency)]
+  lines += blocked.change_release.map(deposit => warning_line(deposit, advice))
   lines += blocked.clashes.flat_map(clash => clash_lines(clash, advice))
   lines.push("To unblock it:")
   for waiver in blocked.waivers {

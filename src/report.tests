@@ -138,6 +138,14 @@ test "advice can be described once a caller has left out its policies" {
     .ends_with("ask the issuer of A to excuse the paper from the open copy that A needs")
 }
 
+test "advice can be described once a caller has left out its deposits" {
+  paper = samples.published_on("2027-11-01", samples.open_choice([samples.northfield()]))
+  advice = finder.find(samples.example_catalog(), paper, day("2027-08-01"))
+  report = describe(Advice { ..advice, deposits: [] })
+  expect report.contains("\n  Change the release date of deposit 1.\n")
+  expect report.contains("\n  Deposit 1:\n    make it public by 2029-11-01, ")
+}
+
 // The report's last lines, which give one clash with one fault, and one request.
 fn clash_and_request(paper: Paper, today: Str) -> List<Text> {
   report = describe(finder.find(samples.example_catalog(), paper, day(today)))
