@@ -5,6 +5,7 @@ import ./dates
 import ./generated { Question }
 import ./model { Act }
 import ./policies { Policy }
+import ./releases { Release, ReleaseState }
 import ./samples { catalog, day, hybrid, permission, policy, route, subscription }
 import ./scopes { Funder }
 
@@ -75,6 +76,50 @@ fn act_on(question: Question, deposit: OpenCopy, pick: fn(Window) -> Int) -> Act
   Act { repository, version: deposit.version, license: deposit.license, uploaded, opened }
 }
 
+// Opens each recorded copy that the plan says to, in the month that `pick` takes from its window.
+fn releases_in(question: Question, recorded: [Release], pick: fn(Window) -> Int) -> List<Act> {
+  recorded.filter_map(
+    release => model.recorded_act(
+      question,
+      question.paper.deposits[release.number - 1],
+      pick(try release.public),
+    )
+  )
+}
+
+fn check_releases(question: Question, option: Option, plan: Plan) {
+  expect plan.recorded.size == question.paper.deposits.size
+  for at, made in question.paper.deposits {
+    release = plan.recorded[at]
+    months = List.filled_by(model.last_month, month => month + 1)
+    first = months.first_where(month => model.can_open(question, option, made, month))
+    expect release.number == at + 1 and release.public?.from.month == first
+    expect (release.state == :open) == model.is_open(question, made)
+    expect (release.state == :to_open) == (first is not none)
+  }
+}
+
+// Whether the journal's copy and the recorded ones would do for the policy, with no new deposit.
+fn needs_nothing_new(question: Question, option: Option, plan: Plan, name: Name) -> Bool {
+  var alone = question
+  alone.catalog.policies.retain(each => each.name == name)
+  model.complies(alone, option, releases_in(question, plan.recorded, first_month))
+}
+
+fn expected_warnings(question: Question, option: Option, recorded: [Release]) -> List<Int> {
+  var numbers = List<Int>()
+  for at, made in question.paper.deposits {
+    opens = made.public else continue
+    is_late = recorded.get(at)?.public?.by is some(deadline) and opens > deadline
+    if opens > question.today
+        and (is_late or not model.can_open(question, option, made, opens.month)) {
+      numbers.push(at + 1)
+    }
+  }
+
+  numbers
+}
+
 fn compare_with_model(question: Question) {
   advice = answer(question)
   expect advice.policies.map(applied => applied.policy)
@@ -87,9 +132,18 @@ fn compare_with_model(question: Question) {
     expect offered.size + advice.blocked.count(blocked => blocked.option == option.name) == 1
     expect (offered.size == 1) == model.is_possible(question, option)
 
+    for blocked in advice.blocked.filter(each => each.option == option.name) {
+      expect blocked.change_release == expected_warnings(question, option, [])
+    }
+
     for plan in offered {
+      check_releases(question, option, plan)
+      expect plan.change_release == expected_warnings(question, option, plan.recorded)
+
       early = plan.deposits.map(deposit => act_on(question, deposit, first_month))
+        + releases_in(question, plan.recorded, first_month)
       late = plan.deposits.map(deposit => act_on(question, deposit, last_month))
+        + releases_in(question, plan.recorded, last_month)
       expect model.complies(question, option, early) and model.complies(question, option, late)
       expect plan.routes.size
         == model.applicable(question).count(each => not each.routes.is_empty())
@@ -102,12 +156,49 @@ fn compare_with_model(question: Question) {
         overdue[at].opened = max(overdue[at].opened, overdue[at].uploaded)
         expect model.complies(question, option, overdue) == (deposit.deposit.by is none)
       }
+
+      // Nor could a recorded copy's deadline, for the policies that need no new deposit.
+      var served = copy question
+      served.catalog.policies.retain(each => needs_nothing_new(question, option, plan, each.name))
+      for at, window in plan.recorded.filter_map(release => release.public) {
+        var overdue = releases_in(question, plan.recorded, last_month)
+        overdue[at].opened += 1
+        expect model.complies(served, option, overdue) == (window.by is none)
+      }
+
+      // Each new deposit is for some policy that no recorded one can serve.
+      var unserved = copy question
+      unserved.catalog.policies.retain(
+        each => not needs_nothing_new(question, option, plan, each.name)
+      )
+      for at in 0..plan.deposits.size {
+        expect not model.complies(unserved, option, early[..at] + early[at + 1..])
+      }
     }
   }
 }
 
 test "the plans agree with a model that tries every deposit on every date" (seed: u64) {
   for offset in 0..10 { compare_with_model(generated.question(seed +% u64(offset))) }
+}
+
+test "the plans agree with the model when some deposits are already made" (seed: u64) {
+  for offset in 0..10 {
+    compare_with_model(generated.question_with_deposits(seed +% u64(offset)))
+  }
+}
+
+test "generated deposits reach each state, deadlines, warnings and both of their own clashes" {
+  answers = List.filled_by(300, seed => answer(generated.question_with_deposits(u64(seed))))
+  offered = answers.flat_map(advice => advice.plans)
+  listed = offered.flat_map(plan => plan.recorded)
+  for state in ReleaseState.all { expect listed.count(release => release.state == state) >= 5 }
+  expect listed.count(release => release.public?.by is not none) >= 3
+  expect offered.count(plan => not plan.change_release.is_empty()) >= 5
+
+  found = answers.flat_map(advice => advice.blocked).flat_map(blocked => blocked.clashes)
+  expect found.any(clash => clash is :unpermitted(_))
+    and found.any(clash => clash is :banned_deposit(_))
 }
 
 test "a deposit that opens on upload spares another deposit a deadline" {
@@ -145,7 +236,7 @@ fn try_waivers(question: Question) {
 }
 
 test "the waivers unblock their option once they're on the paper, and each is needed" (seed: u64) {
-  var question = generated.question(seed)
+  var question = each(generated.question(seed), generated.question_with_deposits(seed))
   try_waivers(question)
 
   // The same holds for a paper that has been granted some already.
@@ -154,7 +245,7 @@ test "the waivers unblock their option once they're on the paper, and each is ne
 }
 
 test "every option has a plan once all of the waivers are granted, in any order" (seed: u64) {
-  var question = generated.question(seed)
+  var question = each(generated.question(seed), generated.question_with_deposits(seed))
   question.paper.waivers = answer(question).blocked.flat_map(blocked => blocked.waivers)
   var rng = random.new(seed)
   rng.shuffle(edit question.paper.waivers)
@@ -162,6 +253,6 @@ test "every option has a plan once all of the waivers are granted, in any order"
 }
 
 test "advice reads back from its JSON" (seed: u64) {
-  advice = answer(generated.question(seed))
+  advice = answer(each(generated.question(seed), generated.question_with_deposits(seed)))
   expect json.decode_strict<Advice>(json.encode(advice)) == advice
 }

@@ -9,6 +9,7 @@ import ./journals { Model, OpenAccess, Option, Permission }
 import ./names { Name }
 import ./papers { Paper, Role }
 import ./policies { Policy, Route }
+import ./records { Deposit }
 import ./repositories { Repository }
 import ./samples
 import ./scopes { Funder, Issuer, University }
@@ -60,6 +61,58 @@ pub fn question_on_any_day(seed: u64) -> Question {
   asked.today = first_of(1).plus_days(Int(seed % 200)) else panic("that's in 2027")
   if asked.today > asked.paper.dates.published { asked.paper.option = "O0" }
   asked
+}
+
+// A question that's asked in any month up to July, about a paper that has made some deposits. They
+// take no account of what the journal allows or the repository takes.
+pub fn question_with_deposits(seed: u64) -> Question {
+  var asked = question(seed), rng = random.new(~seed)
+  asked.today = first_of(rng.between(1, 7))
+  if asked.today > asked.paper.dates.published { asked.paper.option = "O0" }
+  if rng.chance(0.3) {
+    asked.paper.dates = Timeline { ..asked.paper.dates, submitted: asked.paper.dates.accepted }
+  }
+
+  for _ in 0..rng.between(1, 5) {
+    made = deposit(edit rng, asked) else continue
+    is_repeat = asked.paper.deposits.any(
+      other => (other.repository, other.version, other.license)
+        == (made.repository, made.version, made.license)
+    )
+
+    if not is_repeat { asked.paper.deposits.push(made) }
+  }
+
+  asked
+}
+
+// The same, on any day of that month. The model can't answer these.
+pub fn question_with_deposits_on_any_day(seed: u64) -> Question {
+  var asked = question_with_deposits(seed)
+  asked.today = asked.today.with_day(1 + Int(seed % 28))
+  if asked.today > asked.paper.dates.published { asked.paper.option = "O0" }
+  asked
+}
+
+// It's none if the version that's drawn doesn't exist yet.
+fn deposit(edit rng: Rng, asked: Question) -> Deposit? {
+  host = one_of(edit rng, asked.catalog.repositories)
+  version = one_of(edit rng, Version.all)
+  written = if version == :submitted {
+    first_of(1)
+  } else {
+    asked.paper.dates.date_of(version.exists_from)
+  }
+
+  if written > asked.today { return none }
+
+  uploaded = first_of(rng.between(written.month, asked.today.month))
+  var public: Date? = uploaded
+  if host.holds_embargoed {
+    public = if rng.chance(0.3) { none } else { first_of(rng.between(uploaded.month, 9)) }
+  }
+
+  Deposit { repository: host.name, version, license: one_of(edit rng, licenses), uploaded, public }
 }
 
 fn first_of(month: Int) -> Date { Date.of(2027, month, 1) else panic("that's a month") }

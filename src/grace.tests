@@ -86,15 +86,26 @@ fn standing_deadlines(question: Question, asked: [Waiver]) -> List<Date> {
   standing.filter_map(deadline => deadline).filter(deadline => deadline >= question.today)
 }
 
-test "the waivers give a plan for 30 days, or until a deadline that they didn't move" (seed: u64) {
-  question = generated.question_on_any_day(seed)
+fn try_30_days(question: Question) {
   for blocked in finder.find(question.catalog, question.paper, question.today).blocked {
     paper = Paper { ..question.paper, option: blocked.option, waivers: blocked.waivers }
     standing = standing_deadlines(question, blocked.waivers)
+    warned = blocked.change_release.filter_map(number => paper.deposits[number - 1].public)
     for delay in 0..=30 {
       later = question.today.plus_days(delay) else panic("that's in 2027")
       if standing.any(deadline => deadline < later) { break }
+      if warned.any(release => release <= later) { break }
       expect finder.find(question.catalog, paper, later).plans.size == 1
     }
   }
+}
+
+test "the waivers give a plan for 30 days, or until a deadline that they didn't move" (seed: u64) {
+  try_30_days(generated.question_on_any_day(seed))
+}
+
+test "a release date only cuts the 30 days short if the authors were told to change it" (
+  seed: u64,
+) {
+  try_30_days(generated.question_with_deposits_on_any_day(seed))
 }

@@ -6,6 +6,7 @@ import ./generated { Question }
 import ./journals { Option }
 import ./names { Name }
 import ./policies { Policy }
+import ./records { Deposit }
 import ./repositories { Repository }
 
 // No embargo or deadline in a generated question is as late as this.
@@ -46,6 +47,10 @@ pub fn complies(question: Question, option: Option, acts: [Act]) -> Bool {
     })
   }
 
+  for made in question.paper.deposits.filter(each => is_open(question, each)) {
+    open.push(open_act(question, option, made) else return false)
+  }
+
   acts.all(act => is_legal(question, option, act))
     and applicable(question).all(
       policy => not policy.banned_models.has(option.model)
@@ -73,9 +78,51 @@ pub fn is_possible(question: Question, option: Option) -> Bool {
   complies(question, option, acts.filter(act => is_legal(question, option, act)))
 }
 
+pub fn is_open(question: Question, made: Deposit) -> Bool {
+  made.public is some(day) and day <= question.today
+}
+
+pub fn recorded_act(question: Question, made: Deposit, opened: Int) -> Act {
+  Act {
+    repository: question.catalog.repositories.first_where(each => each.name == made.repository),
+    version: made.version,
+    license: made.license,
+    uploaded: made.uploaded.month,
+    opened,
+  }
+}
+
+// What an open copy counts as, or none if the journal doesn't permit it.
+fn open_act(question: Question, option: Option, made: Deposit) -> Act? {
+  for embargo_ends in 1..=max(question.today, question.paper.dates.submitted).month {
+    if is_permitted(question, option, recorded_act(question, made, embargo_ends)) {
+      return recorded_act(question, made, max(embargo_ends, Int(try made.public?.month)))
+    }
+  }
+
+  none
+}
+
+// Whether a closed copy could be opened in that month, as far as the journal and the bans go.
+pub fn can_open(question: Question, option: Option, made: Deposit, opened: Int) -> Bool {
+  is_legal(question, option, recorded_act(question, made, opened))
+    and not applicable(question).any(policy => policy.banned_licenses.has(made.license))
+}
+
+// All that can still be done with a recorded copy is to open it, if it's closed.
 fn is_legal(question: Question, option: Option, act: Act) -> Bool {
   repository = act.repository else return false
   paper = question.paper
+  for made in paper.deposits {
+    if (made.repository, made.version, made.license)
+        == (repository.name, act.version, act.license) {
+      return not is_open(question, made)
+        and act.uploaded == made.uploaded.month
+        and act.opened >= question.today.month
+        and is_permitted(question, option, act)
+    }
+  }
+
   written = [paper.dates.submitted, paper.dates.accepted, paper.dates.published][Int(act.version)]
   posts = paper.authors.flat_map(author => author.affiliations)
 
@@ -85,14 +132,18 @@ fn is_legal(question: Question, option: Option, act: Act) -> Bool {
     and (repository.licenses?.has(act.license) else true)
     and (repository.university is none
       or posts.any(post => post.university == repository.university))
-    and option.permissions.any(
-      permission => permission.version == act.version
-        and permission.licenses.has(act.license)
-        and permission.places.any(place => is_in(place, act))
-        and month(question, permission.embargo_ends) <= act.opened
-        and (permission.funder is none
-          or paper.grants.any(grant => grant.funder == permission.funder))
-    )
+    and is_permitted(question, option, act)
+}
+
+fn is_permitted(question: Question, option: Option, act: Act) -> Bool {
+  option.permissions.any(
+    permission => permission.version == act.version
+      and permission.licenses.has(act.license)
+      and permission.places.any(place => is_in(place, act))
+      and month(question, permission.embargo_ends) <= act.opened
+      and (permission.funder is none
+        or question.paper.grants.any(grant => grant.funder == permission.funder))
+  )
 }
 
 fn pleases(question: Question, policy: Policy, act: Act) -> Bool {
