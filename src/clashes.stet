@@ -33,7 +33,7 @@ pub type Fault =
   | license_banned_by(Name)
 
 // Each clash is true of one of these policies, and none of theirs is left out.
-pub spec fn are_right(
+spec fn are_right_for(
   found: [Clash],
   policies: [Policy],
   situation: Situation,
@@ -44,15 +44,31 @@ pub spec fn are_right(
   }) and every policy in policies { obstacles.are_complete_for(found, policy, situation, option) }
 }
 
+// The clashes are those of the open copies, and then those of the policies.
+pub spec fn are_right(found: [Clash], situation: Situation, option: Option) -> Bool {
+  opaque
+
+  any of_deposits: List<Clash> {
+    any of_policies: List<Clash> {
+      found == of_deposits + of_policies
+        and exposures.are_right(of_deposits, situation.recorded.size, situation, option)
+        and are_right_for(of_policies, situation.policies, situation, option)
+    }
+  }
+}
+
 pub fn explain(situation: Situation, option: Option) -> List<Clash> {
+  claim result.is_empty() == (obstacles.count(situation, option) == 0)
+  claim are_right(result, situation, option)
+
   exposures.explain(situation, option) + policy_clashes(situation, option)
 }
 
 // Lists each ban that the option breaks, and what stops each route of each policy that no copy can
 // serve.
 fn policy_clashes(situation: Situation, option: Option) -> List<Clash> {
-  claim result.is_empty() == planner.can_comply(situation, option)
-  claim are_right(result, situation.policies, situation, option)
+  claim result.is_empty() == (obstacles.count_for_policies(situation, option) == 0)
+  claim are_right_for(result, situation.policies, situation, option)
 
   possible = possible_copies(situation, option)
   usable = planner.candidates(situation, option)
@@ -62,7 +78,7 @@ fn policy_clashes(situation: Situation, option: Option) -> List<Clash> {
       done => planner.can_satisfy(done, option, usable, situation.dates)
     )
 
-    invariant are_right(found, situation.policies[..at], situation, option)
+    invariant are_right_for(found, situation.policies[..at], situation, option)
 
     proof planner.candidates_decide(policy, usable, situation, option)
     found += broken_bans(policy, option).map(ban => Clash.banned(ban))

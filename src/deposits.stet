@@ -15,7 +15,11 @@ pub fn allowed(situation: Situation, option: Option) -> List<OpenCopy> {
   claim every permission in option.permissions {
     every repository in situation.repositories {
       every license in permission.licenses {
-        if can_use(situation, permission, repository, license) {
+        if can_use(situation, permission, repository, license)
+            and not promises.is_recorded(
+              situation,
+              earliest(situation, permission, repository, license),
+            ) {
           result.has(earliest(situation, permission, repository, license))
         }
       }
@@ -43,6 +47,25 @@ pub fn allowed(situation: Situation, option: Option) -> List<OpenCopy> {
     }
   }
 
+  prove every record in situation.recorded {
+    if counted(record, situation, option) is some(open) { deposits.has(open) }
+  }
+
+  prove every record in situation.recorded {
+    every other: OpenCopy {
+      if promises.is_permitted(situation, option, other)
+          and promises.stands_for(other, record, situation, option) {
+        any deposit in deposits { is_as_early(deposit, other) }
+      }
+    }
+  }
+
+  prove every other: OpenCopy {
+    if promises.is_permitted(situation, option, other) and promises.is_new(situation, other) {
+      any deposit in deposits { is_as_early(deposit, other) }
+    }
+  }
+
   deposits
 }
 
@@ -52,9 +75,11 @@ spec fn is_listable(deposit: OpenCopy, situation: Situation, option: Option) -> 
     and is_prompt(deposit, situation)
 }
 
-// A repository that can keep the file closed is given it as soon as it exists.
+// A repository that can keep the file closed is given a new deposit as soon as it exists.
 pub spec fn is_prompt(open: OpenCopy, situation: Situation) -> Bool {
-  if open.host is :repository(archive) and archive.holds_embargoed {
+  if open.host is :repository(archive)
+      and archive.holds_embargoed
+      and not promises.is_recorded(situation, open) {
     open.deposit.from == max(situation.today, situation.dates.date_of(open.version.exists_from))
   }
 }
@@ -104,7 +129,32 @@ pub fn earliest(
 // The recorded copy, on the first day that it can count as public. It's none if the option doesn't
 // permit it.
 pub fn counted(record: Record, situation: Situation, option: Option) -> OpenCopy? {
+  claim is_first_count(result, record, situation, option)
+  claim if promises.is_open(record, situation) {
+    (result is not none) == promises.may_stay_open(record, situation, option)
+  }
+
   counted_under(try first_embargo_end(record, situation, option), record, situation)
+}
+
+// The journal allows `first`, and allows the recorded copy to count no sooner.
+pub spec fn is_first_count(
+  first: OpenCopy?,
+  record: Record,
+  situation: Situation,
+  option: Option,
+) -> Bool {
+  (if first is some(open) {
+    promises.is_permitted(situation, option, open)
+      and promises.stands_for(open, record, situation, option)
+      and copies.has_fixed_days(open)
+  })
+    and every other: OpenCopy {
+      if promises.is_permitted(situation, option, other)
+          and promises.stands_for(other, record, situation, option) {
+        first is some(open) and is_as_early(open, other)
+      }
+    }
 }
 
 pub fn counted_under(embargo_ends: Date, record: Record, situation: Situation) -> OpenCopy? {
@@ -119,6 +169,8 @@ pub fn counted_under(embargo_ends: Date, record: Record, situation: Situation) -
 
 // It's none if no permission covers the copy's version, place and license.
 pub fn first_embargo_end(record: Record, situation: Situation, option: Option) -> Date? {
+  claim promises.is_first_embargo_end(result, record, situation, option)
+
   covering = option.permissions.filter(
     permission => permission.version == record.version
       and permission.licenses.has(record.license)

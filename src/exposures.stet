@@ -5,9 +5,13 @@ import ./clashes { Clash }
 import ./deposits
 import ./journals { Option }
 import ./names { Name }
+import ./obstacles
 import ./planner
+import ./progress
+import ./promises
 import ./records { Record }
 import ./situations { Situation }
+import ./vocabulary
 import ./waivers { Addendum, PolicyBan, Waiver }
 
 // If a permission covers the copy, `embargo_ends` is the first day that one would let it be open.
@@ -16,12 +20,31 @@ pub data Unpermitted { deposit: Int, embargo_ends: Date? }
 pub data BannedDeposit { deposit: Int, policy: Name, license: Name }
 
 pub fn blocks(record: Record, situation: Situation, option: Option) -> Bool {
+  claim result == promises.is_exposed(record, situation, option)
+
   record.is_open(situation.today) and planner.candidate(record, situation, option) is none
 }
 
+// Each clash is true of one of the first so many deposits, and none of theirs is left out.
+pub spec fn are_right(found: [Clash], count: Size, situation: Situation, option: Option) -> Bool {
+  count <= situation.recorded.size
+    and (every clash in found {
+      any at in 0..count {
+        obstacles.is_true_of_deposit(clash, at + 1, situation.recorded[at], situation, option)
+      }
+    })
+    and every at in 0..count {
+      obstacles.are_complete_for_deposit(found, at + 1, situation.recorded[at], situation, option)
+    }
+}
+
 pub fn explain(situation: Situation, option: Option) -> List<Clash> {
+  claim are_right(result, situation.recorded.size, situation, option)
+
   var found = List<Clash>()
   for at, record in situation.recorded {
+    invariant are_right(found, at, situation, option)
+
     if record.is_open(situation.today) { found += clashes_of(at + 1, record, situation, option) }
   }
 
@@ -29,6 +52,13 @@ pub fn explain(situation: Situation, option: Option) -> List<Clash> {
 }
 
 fn clashes_of(number: Int, record: Record, situation: Situation, option: Option) -> List<Clash> {
+  proved require promises.is_open(record, situation)
+  claim every clash in result {
+    obstacles.is_true_of_deposit(clash, number, record, situation, option)
+  }
+
+  claim obstacles.are_complete_for_deposit(result, number, record, situation, option)
+
   var found = banning(record, situation).map(policy => Clash.banned_deposit(BannedDeposit {
     deposit: number,
     policy,
@@ -45,6 +75,10 @@ fn clashes_of(number: Int, record: Record, situation: Situation, option: Option)
 
 // The waivers that let an open copy stay as it is.
 pub fn waivers_for(record: Record, situation: Situation, option: Option) -> List<Waiver> {
+  proved require situation.recorded.has(record) and promises.is_open(record, situation)
+  claim progress.would_excuse(result, record, situation, option)
+  claim vocabulary.make_up_no_names(result, situation, option)
+
   var needed = banning(record, situation)
     .map(policy => Waiver.lifted_ban(PolicyBan { policy, ban: :license(record.license) }))
 
@@ -57,6 +91,12 @@ pub fn waivers_for(record: Record, situation: Situation, option: Option) -> List
 }
 
 fn banning(record: Record, situation: Situation) -> List<Name> {
+  claim every name: Name {
+    result.has(name) == any policy in situation.policies {
+      policy.name == name and policy.banned_licenses.has(record.license)
+    }
+  }
+
   situation.policies
     .filter(policy => policy.banned_licenses.has(record.license))
     .map(policy => policy.name)

@@ -164,6 +164,7 @@ fn advise(situation: Situation, journal: Journal, paper: Paper) -> Advice {
 
   claim result.plans.map(plan => plan.cost.due).is_sorted()
   claim result.blocked.map(refused => refused.cost.due).is_sorted()
+  claim result.deposits == paper.deposits
   claim result.journal == journal.name and result.currency == journal.currency
   claim result.policies.map(applied => applied.policy)
     == situation.policies.map(policy => policy.name)
@@ -273,14 +274,15 @@ spec fn is_explained(blocked: Blocked, situation: Situation, option: Option) -> 
   blocked.option == option.name
     and obstacles.count(situation, option) > 0
     and not blocked.clashes.is_empty()
-    and clashes.are_right(blocked.clashes, situation.policies, situation, option)
+    and clashes.are_right(blocked.clashes, situation, option)
+    and releases.are_the_warnings(blocked.change_release, [], situation, option)
     and leniency.would_unblock(blocked.waivers, situation, option)
     and grace.all_last(blocked.waivers, grace.last_day(situation.today), situation.dates)
     and vocabulary.make_up_no_names(blocked.waivers, situation, option)
 }
 
 fn blocked_option(situation: Situation, option: Option, paper: Paper) -> Blocked {
-  proved require not planner.can_comply(situation, option)
+  proved require obstacles.count(situation, option) > 0
   claim is_explained(result, situation, option)
   claim result.cost == fees.cost(option.fee, option.agreements, paper)
 

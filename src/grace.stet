@@ -80,16 +80,27 @@ spec fn concedes(asked: [Waiver], policy: Policy, route: Route, accepts: Term) -
   asked.has(:concession(Concession { policy: policy.name, route: route.name, accepts }))
 }
 
+// Each closed copy that's set to open by the later day is allowed to.
+pub spec fn may_all_open(situation: Situation, option: Option, later: Date) -> Bool {
+  every record in situation.recorded {
+    if record.public is some(day) and situation.today < day <= later {
+      promises.may_open_on(day, record, situation, option)
+    }
+  }
+}
+
 // Waivers that would unblock an option today still would on a later day that they last until.
 pub proof fn still_unblock(asked: [Waiver], situation: Situation, option: Option, later: Date) {
   require leniency.would_unblock(asked, situation, option)
   require all_last(asked, later, situation.dates), move_all_that_pass(asked, situation, later)
+  require situation.today <= later, may_all_open(situation, option, later)
 
   claim leniency.would_unblock(asked, Situation { ..situation, today: later }, option)
 
   prove every eased: Situation {
     every amended: Option {
       if easing.has_eased_policies(eased, situation, asked)
+          and easing.is_amended(amended, option, asked)
           and obstacles.count(eased, amended) == 0 {
         obstacles.count(Situation { ..eased, today: later }, amended) == 0
           and easing.has_eased_policies(
@@ -113,6 +124,8 @@ pub proof fn still_unblock(asked: [Waiver], situation: Situation, option: Option
       )
     }
 
+    prove may_all_open(eased, amended, later)
+    none_is_exposed(eased, amended, later)
     prove every policy in eased.policies {
       promises.can_be_served(policy, Situation { ..eased, today: later }, amended)
     } by {
@@ -148,26 +161,49 @@ proof fn widened_route_can_wait(
   }
 }
 
+proof fn none_is_exposed(situation: Situation, option: Option, later: Date) {
+  require every record in situation.recorded { not promises.is_exposed(record, situation, option) }
+  require situation.today <= later, may_all_open(situation, option, later)
+
+  claim every record in situation.recorded {
+    not promises.is_exposed(record, Situation { ..situation, today: later }, option)
+  }
+}
+
 // A deposit that would serve the policy today can be put off until the later day.
 proof fn is_still_served(policy: Policy, situation: Situation, option: Option, later: Date) {
   require promises.can_be_served(policy, situation, option)
   require every route in policy.routes { can_wait(route, situation, later) }
+  require situation.today <= later, may_all_open(situation, option, later)
 
   claim promises.can_be_served(policy, Situation { ..situation, today: later }, option)
 
   prove every deposit: OpenCopy {
     if promises.is_usable(situation, option, deposit)
         and promises.serves(deposit, policy, situation.dates) {
-      promises.is_usable(Situation { ..situation, today: later }, option, put_off(deposit, later))
-        and promises.serves(put_off(deposit, later), policy, situation.dates)
+      promises.is_usable(
+        Situation { ..situation, today: later },
+        option,
+        put_off(deposit, situation, later),
+      ) and promises.serves(put_off(deposit, situation, later), policy, situation.dates)
     }
   }
 }
 
-spec fn put_off(open: OpenCopy, later: Date) -> OpenCopy {
+// What has already happened stays as it is.
+spec fn put_off(open: OpenCopy, situation: Situation, later: Date) -> OpenCopy {
+  is_open = any record in situation.recorded {
+    promises.is_record_of(record, open) and promises.is_open(record, situation)
+  }
+
+  if is_open { return open }
   OpenCopy {
     ..open,
-    deposit: Window.only(max(open.deposit.from, later)),
+    deposit: if promises.is_recorded(situation, open) {
+      open.deposit
+    } else {
+      Window.only(max(open.deposit.from, later))
+    },
     public: Window.only(max(open.public.from, later)),
   }
 }

@@ -54,6 +54,10 @@ proof fn situation_names_are_declared(
   require validity.are_distinct(catalog.policies.map(policy => policy.name))
   require situation.licenses == catalog.licenses
   require every repository in situation.repositories { catalog.repositories.has(repository) }
+  require every record in situation.recorded {
+    any repository in catalog.repositories { repository.name == record.archive.name }
+  }
+
   require every eased in situation.policies {
     any policy in catalog.policies { easing.is_eased(eased, policy, granted, situation.dates) }
   }
@@ -69,7 +73,7 @@ proof fn situation_names_are_declared(
 
 // Once a blocked option's waivers are added to the paper, that option gets a plan. They may be in
 // any order, and among any others. That holds on the day of the advice and for 30 days more, unless
-// a deadline that they don't move has passed.
+// a deadline that they don't move has passed, or a release date that it warned of has arrived.
 pub proof fn granted_waivers_give_a_plan(
   catalog: Catalog,
   paper: Paper,
@@ -85,6 +89,9 @@ pub proof fn granted_waivers_give_a_plan(
     leniency.includes(revised.waivers, refused.waivers)
   require today <= later, later.day_number() <= today.day_number() + 30
   require grace.move_all_that_pass(refused.waivers, Situation(catalog, paper, today), later)
+  require every at, deposit in paper.deposits {
+    if refused.change_release.has(at + 1) and deposit.public is some(day) { later < day }
+  }
 
   claim if find(catalog, revised, later) returns next { has_plan(next.plans, refused.option) }
 
@@ -101,7 +108,8 @@ pub proof fn granted_waivers_give_a_plan(
     prove catalog.journal_of(revised) == journal
     prove is_rightly_blocked(refused, at_first, journal, paper)
     prove every amended: Option {
-      if leniency.would_unblock(refused.waivers, at_first, amended) {
+      if leniency.would_unblock(refused.waivers, at_first, amended)
+          and releases.are_the_warnings(refused.change_release, [], at_first, amended) {
         leniency.would_unblock(refused.waivers, situation, amended)
       }
     } by {

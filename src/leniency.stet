@@ -129,7 +129,38 @@ proof fn still_serves(looser: Policy, policy: Policy, dates: Timeline) {
   }
 }
 
-// Asking less and permitting more puts no new obstacle in any policy's way.
+// What the journal allows doesn't depend on the policies, and more permissions only add to it.
+pub proof fn is_still_allowed(
+  situation: Situation,
+  option: Option,
+  other: Situation,
+  wider: Option,
+) {
+  require other == Situation { ..situation, policies: other.policies },
+    permits_no_less(wider, option)
+
+  claim every open: OpenCopy {
+    if promises.is_permitted(situation, option, open) { promises.is_permitted(other, wider, open) }
+  }
+
+  claim every open: OpenCopy {
+    if promises.is_allowed(situation, option, open) { promises.is_allowed(other, wider, open) }
+  }
+
+  prove every open: OpenCopy {
+    if promises.is_permitted(situation, option, open) { promises.is_permitted(other, wider, open) }
+  }
+
+  prove every record in situation.recorded {
+    every open: OpenCopy {
+      if promises.stands_for(open, record, situation, option) {
+        promises.stands_for(open, record, other, wider)
+      }
+    }
+  }
+}
+
+// Asking less and permitting more puts no new obstacle in the way.
 pub proof fn nothing_is_undone(
   looser: Situation,
   wider: Option,
@@ -143,8 +174,16 @@ pub proof fn nothing_is_undone(
       <= obstacles.count_for(policy, situation, option)
   }
 
+  claim every record in situation.recorded {
+    if promises.is_exposed(record, looser, wider) { promises.is_exposed(record, situation, option) }
+  }
+
+  claim obstacles.count_exposed(looser, wider) <= obstacles.count_exposed(situation, option)
+  claim obstacles.count_for_policies(looser, wider)
+    <= obstacles.count_for_policies(situation, option)
   claim obstacles.count(looser, wider) <= obstacles.count(situation, option)
 
+  is_still_allowed(situation, option, looser, wider)
   prove every deposit: OpenCopy {
     if promises.is_usable(situation, option, deposit) { promises.is_usable(looser, wider, deposit) }
   }

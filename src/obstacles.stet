@@ -6,11 +6,30 @@ import ./dates { Timeline }
 import ./journals { Option }
 import ./policies { Policy, Route }
 import ./promises
+import ./records { Record }
 import ./situations { Situation }
 import ./waivers { Ban, PolicyBan }
 
 // An option is blocked just when this isn't zero.
 pub spec fn count(situation: Situation, option: Option) -> Int {
+  claim result >= 0
+  claim (result == 0)
+    == ((every record in situation.recorded { not promises.is_exposed(record, situation, option) })
+      and every policy in situation.policies { count_for(policy, situation, option) == 0 })
+
+  count_exposed(situation, option) + count_for_policies(situation, option)
+}
+
+pub spec fn count_exposed(situation: Situation, option: Option) -> Int {
+  claim result >= 0
+  claim (result == 0)
+    == every record in situation.recorded { not promises.is_exposed(record, situation, option) }
+
+  range_list(0, situation.recorded.size)
+    .sum(at => Int(promises.is_exposed(situation.recorded[at], situation, option)))
+}
+
+pub spec fn count_for_policies(situation: Situation, option: Option) -> Int {
   claim result >= 0
   claim (result == 0)
     == every policy in situation.policies { count_for(policy, situation, option) == 0 }
@@ -53,6 +72,48 @@ pub spec fn are_complete_for(
     and (promises.can_be_served(policy, situation, option) or every route in policy.routes {
       any clash in found { stops(clash, policy, route, situation, option) }
     })
+}
+
+// The clash gives the number of this open copy, and something that's wrong with it.
+pub spec fn is_true_of_deposit(
+  clash: Clash,
+  number: Int,
+  record: Record,
+  situation: Situation,
+  option: Option,
+) -> Bool {
+  promises.is_open(record, situation) and match clash {
+    :unpermitted(open) => open.deposit == number
+      and not promises.may_stay_open(record, situation, option)
+      and promises.is_first_embargo_end(open.embargo_ends, record, situation, option)
+    :banned_deposit(open) => open.deposit == number
+      and open.license == record.license
+      and any policy in situation.policies {
+        policy.name == open.policy and policy.banned_licenses.has(record.license)
+      }
+    :banned(_) | :no_copy(_) | :near_miss(_) => false
+  }
+}
+
+// If the copy is open, the clashes say so if it's not permitted, and name each policy that bans it.
+pub spec fn are_complete_for_deposit(
+  found: [Clash],
+  number: Int,
+  record: Record,
+  situation: Situation,
+  option: Option,
+) -> Bool {
+  if promises.is_open(record, situation) {
+    (promises.may_stay_open(record, situation, option)
+        or any clash in found { clash is :unpermitted(open) and open.deposit == number })
+      and every policy in situation.policies {
+        if policy.banned_licenses.has(record.license) {
+          any clash in found {
+            clash is :banned_deposit(open) and open.deposit == number and open.policy == policy.name
+          }
+        }
+      }
+  }
 }
 
 pub spec fn is_broken(ban: Ban, policy: Policy, option: Option) -> Bool {

@@ -14,17 +14,76 @@ import ./situations { Situation }
 
 // Returns the new deposits to make, or none if no choice of them would comply.
 pub fn choose_deposits(situation: Situation, option: Option) -> List<OpenCopy>? {
-  claim if result is some(found) { promises.is_compliant(situation, option, found) }
-  claim (result is not none) == can_comply(situation, option)
+  claim if result is some(found) { complete_the_records(found, situation, option) }
+  claim (result is not none) == (obstacles.count(situation, option) == 0)
 
   if not can_comply(situation, option) { return none }
   made = situation.recorded.filter_map(record => candidate(record, situation, option))
   waiting =
     situation.policies.filter(policy => not can_serve(policy, option, made, situation.dates))
+  prove every policy in waiting {
+    every open in candidates(situation, option) {
+      if policy.accepts(open, situation.dates) { promises.is_new(situation, open) }
+    }
+  } by {
+    only_new_ones_serve(policy, open, situation, option)
+  }
+
   var chosen = cover(waiting, candidates(situation, option), situation.dates)
   schedule.drop_needless(edit chosen, waiting, situation.dates)
+  spec soonest = chosen
+  prove every deposit in soonest {
+    promises.is_new(situation, deposit) and promises.is_usable(situation, option, deposit)
+  }
+
   schedule.extend_deadlines(edit chosen, waiting, situation.dates)
+  prove every at, deposit in chosen {
+    promises.is_new(situation, deposit) and promises.is_usable(situation, option, deposit)
+  } by {
+    stays_usable(deposit, soonest[at], situation, option)
+  }
+
   chosen
+}
+
+// These deposits are new and usable, and serve each policy that the copies at hand can't.
+pub spec fn complete_the_records(found: [OpenCopy], situation: Situation, option: Option) -> Bool {
+  (every deposit in found {
+    promises.is_new(situation, deposit) and promises.is_usable(situation, option, deposit)
+  })
+    and every policy in situation.policies {
+      promises.satisfies(option, found, policy, situation.dates)
+        or has_recorded_copy(policy, situation, option)
+    }
+}
+
+pub spec fn has_recorded_copy(policy: Policy, situation: Situation, option: Option) -> Bool {
+  any record in situation.recorded {
+    candidate(record, situation, option) is some(open)
+      and promises.serves(open, policy, situation.dates)
+  }
+}
+
+proof fn stays_usable(deposit: OpenCopy, soonest: OpenCopy, situation: Situation, option: Option) {
+  require promises.is_new(situation, soonest), promises.is_usable(situation, option, soonest)
+  require schedule.only_has_longer(deposit, soonest)
+
+  claim promises.is_new(situation, deposit) and promises.is_usable(situation, option, deposit)
+}
+
+proof fn only_new_ones_serve(policy: Policy, open: OpenCopy, situation: Situation, option: Option) {
+  require not has_recorded_copy(policy, situation, option)
+  require promises.is_usable(situation, option, open),
+    promises.serves(open, policy, situation.dates)
+
+  claim promises.is_new(situation, open)
+
+  prove every record in situation.recorded {
+    if promises.stands_for(open, record, situation, option) {
+      candidate(record, situation, option) is some(first)
+        and promises.serves(first, policy, situation.dates)
+    }
+  }
 }
 
 pub fn can_comply(situation: Situation, option: Option) -> Bool {
@@ -46,8 +105,12 @@ pub fn can_comply(situation: Situation, option: Option) -> Bool {
 pub proof fn no_plan_is_missed(situation: Situation, option: Option, other: [OpenCopy]) {
   require promises.is_compliant(situation, option, other)
 
-  claim choose_deposits(situation, option) is not none
+  claim if choose_deposits(situation, option) returns chosen { chosen is not none }
   claim obstacles.count(situation, option) == 0
+
+  prove every policy in situation.policies { promises.can_be_served(policy, situation, option) }
+  prove every policy in situation.policies { not policy.bans(option) }
+  prove obstacles.count(situation, option) == 0
 }
 
 // A version is never deposited on the strength of permissions for other versions.
@@ -99,6 +162,16 @@ pub fn candidates(situation: Situation, option: Option) -> List<OpenCopy> {
 
 // The recorded copy on its first possible day, if the journal allows it and no policy bans it.
 pub fn candidate(record: Record, situation: Situation, option: Option) -> OpenCopy? {
+  claim if promises.is_banned(record.license, situation) {
+    result is none
+  } else {
+    deposits.is_first_count(result, record, situation, option)
+  }
+
+  claim if promises.is_open(record, situation) {
+    (result is none) == promises.is_exposed(record, situation, option)
+  }
+
   if situation.bans(record.license) { return none }
   deposits.counted(record, situation, option)
 }
@@ -130,7 +203,10 @@ pub proof fn candidates_decide(
 fn cover(waiting: [Policy], usable: [OpenCopy], dates: Timeline) -> List<OpenCopy> {
   proved require schedule.all_served(waiting, usable, dates)
   claim never panics
-  claim every deposit in result { usable.has(deposit) }
+  claim every deposit in result {
+    usable.has(deposit) and any policy in waiting { policy.accepts(deposit, dates) }
+  }
+
   claim schedule.all_served(waiting, result, dates)
 
   var chosen = List<OpenCopy>()

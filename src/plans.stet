@@ -5,6 +5,7 @@ import ./dates { Timeline }
 import ./fees { Cost }
 import ./journals { Option }
 import ./names { Name }
+import ./obstacles
 import ./papers { Paper }
 import ./planner
 import ./policies { Policy }
@@ -32,17 +33,39 @@ pub spec fn is_sound(plan: Plan, situation: Situation, option: Option) -> Bool {
 
   plan.option == option.name
     and plan.journal_copy == option.journal_copy(situation.dates)
-    and promises.is_compliant(situation, option, plan.deposits)
-    and names_its_routes(plan, situation)
+    and (every deposit in plan.deposits { promises.is_new(situation, deposit) })
+    and releases.are_right(plan.recorded, situation, option)
+    and releases.are_the_warnings(plan.change_release, plan.recorded, situation, option)
+    and any made: List<OpenCopy> { complies_with(made, plan, situation, option) }
+}
+
+// `made` are the recorded copies that the plan counts on.
+pub spec fn complies_with(
+  made: [OpenCopy],
+  plan: Plan,
+  situation: Situation,
+  option: Option,
+) -> Bool {
+  (every open in made { releases.is_listed(open, plan.recorded, situation) })
+    and promises.is_compliant(situation, option, made + plan.deposits)
+    and names_its_routes(plan, made + plan.deposits, situation)
 }
 
 // The plan names a route for each policy that asks for a copy, and each that it names is followed.
-spec fn names_its_routes(plan: Plan, situation: Situation) -> Bool {
-  open_copies = if plan.journal_copy is some(open) { [open] + plan.deposits } else { plan.deposits }
-  asking = situation.policies.filter(policy => not policy.routes.is_empty())
-  plan.routes.size == asking.size and every at, policy in asking {
-    is_followed(plan.routes[at], policy, open_copies, situation.dates)
-  }
+spec fn names_its_routes(plan: Plan, deposits: [OpenCopy], situation: Situation) -> Bool {
+  open_copies = if plan.journal_copy is some(open) { [open] + deposits } else { deposits }
+  are_all_followed(plan.routes, situation.policies, open_copies, situation.dates)
+}
+
+spec fn are_all_followed(
+  routes: [RouteTaken],
+  policies: [Policy],
+  open_copies: [OpenCopy],
+  dates: Timeline,
+) -> Bool {
+  asking = policies.filter(policy => not policy.routes.is_empty())
+  routes.size == asking.size
+    and every at, policy in asking { is_followed(routes[at], policy, open_copies, dates) }
 }
 
 spec fn is_followed(
@@ -63,7 +86,7 @@ spec fn is_followed(
 
 // Returns none if there's no way to comply by this option.
 pub fn plan_for(situation: Situation, option: Option, paper: Paper) -> Plan? {
-  claim (result is not none) == planner.can_comply(situation, option)
+  claim (result is not none) == (obstacles.count(situation, option) == 0)
   claim if result is some(plan) {
     is_sound(plan, situation, option)
       and plan.cost == fees.cost(option.fee, option.agreements, paper)
@@ -73,22 +96,78 @@ pub fn plan_for(situation: Situation, option: Option, paper: Paper) -> Plan? {
   journal_copy = option.journal_copy(situation.dates)
   scheduled = releases.with_deadlines(situation, option)
   made = scheduled.filter_map(each => each)
+  proof copies_comply(scheduled, made, deposits, situation, option)
   at_hand = if journal_copy is some(open) { [open] + made } else { copy made }
-  open_copies = at_hand + deposits
+  routes = routes_taken(situation, made, at_hand, at_hand + deposits)
 
-  Plan {
+  plan = Plan {
     option: option.name,
     cost: fees.cost(option.fee, option.agreements, paper),
     change_release: releases.to_change(scheduled, situation),
     journal_copy,
     recorded: releases.list(scheduled, situation),
     deposits,
-    routes: situation.policies.filter_map(policy => {
-      // A new deposit isn't named for a policy that a recorded one serves.
-      is_served = made.any(open => policy.accepts(open, situation.dates))
-      route_taken(policy, if is_served { at_hand } else { open_copies }, situation.dates)
-    }),
+    routes,
   }
+
+  prove releases.are_right(plan.recorded, situation, option)
+  prove releases.are_the_warnings(plan.change_release, plan.recorded, situation, option)
+  prove every open in made { releases.is_listed(open, plan.recorded, situation) }
+  prove names_its_routes(plan, made + plan.deposits, situation)
+  prove complies_with(made, plan, situation, option)
+  plan
+}
+
+proof fn copies_comply(
+  scheduled: [OpenCopy?],
+  made: [OpenCopy],
+  deposits: [OpenCopy],
+  situation: Situation,
+  option: Option,
+) {
+  require obstacles.count(situation, option) == 0
+  require planner.complete_the_records(deposits, situation, option)
+  require releases.are_their_copies(scheduled, situation, option)
+  require releases.serve_all_they_can(scheduled, situation, option)
+  require every open: OpenCopy { made.has(open) == scheduled.has(open) }
+
+  claim promises.is_compliant(situation, option, made + deposits)
+
+  prove every open in made { promises.is_usable(situation, option, open) }
+  prove every policy in situation.policies { not policy.bans(option) }
+  prove every policy in situation.policies {
+    promises.satisfies(option, made + deposits, policy, situation.dates)
+  }
+}
+
+// `at_hand` are the copies that need no new deposit. A new one isn't named for a policy that one of
+// the recorded copies, `made`, serves.
+fn routes_taken(
+  situation: Situation,
+  made: [OpenCopy],
+  at_hand: [OpenCopy],
+  all: [OpenCopy],
+) -> List<RouteTaken> {
+  proved require every open in made { at_hand.has(open) }
+  proved require every open in at_hand { all.has(open) }
+  proved require every policy in situation.policies {
+    policy.routes.is_empty() or any open in all { promises.serves(open, policy, situation.dates) }
+  }
+
+  claim are_all_followed(result, situation.policies, all, situation.dates)
+
+  var routes = List<RouteTaken>()
+  for at, policy in situation.policies {
+    invariant are_all_followed(routes, situation.policies[..at], all, situation.dates)
+
+    is_served = made.any(open => policy.accepts(open, situation.dates))
+    if route_taken(policy, if is_served { at_hand } else { all }, situation.dates) is some(taken) {
+      prove is_followed(taken, policy, all, situation.dates)
+      routes.push(taken)
+    }
+  }
+
+  routes
 }
 
 // Returns none for a policy that asks for no open copy.

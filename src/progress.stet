@@ -8,11 +8,35 @@ import ./leniency
 import ./obstacles
 import ./policies { Policy, Route }
 import ./promises
+import ./records { Record }
 import ./situations { Situation }
 import ./waivers { Ban, Waiver }
 
 pub spec fn remove_an_obstacle(asked: [Waiver], situation: Situation, option: Option) -> Bool {
-  any policy in situation.policies { would_help(asked, policy, situation, option) }
+  (any policy in situation.policies { would_help(asked, policy, situation, option) })
+    or any record in situation.recorded {
+      promises.is_exposed(record, situation, option)
+        and would_excuse(asked, record, situation, option)
+    }
+}
+
+// With these waivers, the journal would let the copy stay open, and no policy would ban it.
+pub spec fn would_excuse(
+  asked: [Waiver],
+  record: Record,
+  situation: Situation,
+  option: Option,
+) -> Bool {
+  (every amended: Option {
+    if easing.is_amended(amended, option, asked) {
+      promises.may_stay_open(record, situation, amended)
+    }
+  })
+    and every policy in situation.policies {
+      if policy.banned_licenses.has(record.license) {
+        easing.is_lifted(:license(record.license), policy.name, asked)
+      }
+    }
 }
 
 spec fn would_help(asked: [Waiver], policy: Policy, situation: Situation, option: Option) -> Bool {
@@ -135,7 +159,13 @@ pub proof fn fewer_obstacles_are_left(
     is_then_served(asked, at, situation, option, eased, amended)
   }
 
-  // The other kind of obstacle is a ban.
+  prove every record in situation.recorded {
+    if would_excuse(asked, record, situation, option) {
+      not promises.is_exposed(record, eased, amended)
+    }
+  }
+
+  // The last kind of obstacle is a ban.
   prove every at, policy in situation.policies {
     if would_help(asked, policy, situation, option) { not eased.policies[at].bans(amended) }
   }
@@ -164,6 +194,8 @@ proof fn is_then_served(
   claim promises.can_be_served(eased.policies[at], eased, amended)
 
   spec policy = situation.policies[at]
+  leniency.is_still_allowed(situation, option, eased, amended)
+  leniency.is_still_allowed(situation, amended, eased, amended)
   prove every open: OpenCopy {
     if would_be_possible(open, asked, situation, option) {
       promises.is_possible(eased, amended, open)

@@ -1,9 +1,12 @@
 // What it means for a plan to be right. Only claims use these definitions, and they're kept apart
 // from the code that makes plans so that one slip can't change both.
+import time { Date }
 import ./copies { OpenCopy, Window }
 import ./dates { Timeline, When }
 import ./journals { Option }
+import ./names { Name }
 import ./policies { Policy, Route }
+import ./records { Record }
 import ./situations { Situation }
 
 // A single permission has to cover the version, the place, the license and the date together.
@@ -41,10 +44,65 @@ pub spec fn is_timely(situation: Situation, deposit: OpenCopy) -> Bool {
     and has_a_day(deposit.public)
 }
 
+pub spec fn is_record_of(record: Record, open: OpenCopy) -> Bool {
+  open.host == :repository(record.archive)
+    and open.version == record.version
+    and open.license == record.license
+}
+
+pub spec fn is_recorded(situation: Situation, open: OpenCopy) -> Bool {
+  any record in situation.recorded { is_record_of(record, open) }
+}
+
+// The authors can still make this deposit, and it repeats none that they've made.
+pub spec fn is_new(situation: Situation, deposit: OpenCopy) -> Bool {
+  is_hosted(situation, deposit)
+    and is_timely(situation, deposit)
+    and not is_recorded(situation, deposit)
+}
+
+pub spec fn is_open(record: Record, situation: Situation) -> Bool {
+  record.public is some(day) and day <= situation.today
+}
+
+// Some permission's embargo on the copy ends by today, or by submission if that's later.
+pub spec fn may_stay_open(record: Record, situation: Situation, option: Option) -> Bool {
+  is_permitted(situation, option, record.opened_on(max(situation.today, situation.dates.submitted)))
+}
+
+// The copy is this recorded deposit, with its real upload. If that's open, it counts from no sooner
+// than it opened, and only if it may stay open. If it's closed, it opens today at the soonest.
+pub spec fn stands_for(
+  open: OpenCopy,
+  record: Record,
+  situation: Situation,
+  option: Option,
+) -> Bool {
+  is_record_of(record, open)
+    and open.deposit == Window { from: record.uploaded, by: record.uploaded }
+    and has_a_day(open.public)
+    and if record.public is some(day) and day <= situation.today {
+      day <= open.public.from and may_stay_open(record, situation, option)
+    } else {
+      situation.today <= open.public.from
+    }
+}
+
+// Whether it's new or recorded, a deposit needs a permission for the day that it counts from.
 pub spec fn is_allowed(situation: Situation, option: Option, deposit: OpenCopy) -> Bool {
   is_permitted(situation, option, deposit)
-    and is_hosted(situation, deposit)
-    and is_timely(situation, deposit)
+    and (is_new(situation, deposit)
+      or any record in situation.recorded { stands_for(deposit, record, situation, option) })
+}
+
+pub spec fn is_banned(license: Name, situation: Situation) -> Bool {
+  any policy in situation.policies { policy.banned_licenses.has(license) }
+}
+
+// The copy is open, though the journal or a policy doesn't allow it.
+pub spec fn is_exposed(record: Record, situation: Situation, option: Option) -> Bool {
+  is_open(record, situation)
+    and (not may_stay_open(record, situation, option) or is_banned(record.license, situation))
 }
 
 pub spec fn is_in_time(window: Window, deadline: When?, dates: Timeline) -> Bool {
@@ -79,10 +137,11 @@ pub spec fn satisfies(
     and every deposit in deposits { not policy.banned_licenses.has(deposit.license) }
 }
 
-// Publishing by this option and making these deposits satisfies every policy, within the journal's
-// terms.
+// Publishing by this option with these deposits, new or recorded, satisfies every policy within the
+// journal's terms.
 pub spec fn is_compliant(situation: Situation, option: Option, deposits: [OpenCopy]) -> Bool {
   (every deposit in deposits { is_allowed(situation, option, deposit) })
+    and (every record in situation.recorded { not is_exposed(record, situation, option) })
     and every policy in situation.policies { satisfies(option, deposits, policy, situation.dates) }
 }
 
@@ -105,4 +164,23 @@ pub spec fn can_be_served(policy: Policy, situation: Situation, option: Option) 
     or any deposit: OpenCopy {
       is_usable(situation, option, deposit) and serves(deposit, policy, situation.dates)
     }
+}
+
+// The journal permits the copy to be public from that day on, and no sooner. With none, it never
+// does.
+pub spec fn is_first_embargo_end(
+  first: Date?,
+  record: Record,
+  situation: Situation,
+  option: Option,
+) -> Bool {
+  every day: Date {
+    is_permitted(situation, option, record.opened_on(day)) == (first is some(end) and end <= day)
+  }
+}
+
+// The journal permits the recorded copy to open on that day, and no policy bans it.
+pub spec fn may_open_on(day: Date, record: Record, situation: Situation, option: Option) -> Bool {
+  is_permitted(situation, option, record.opened_on(day))
+    and not is_banned(record.license, situation)
 }

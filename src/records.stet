@@ -6,6 +6,7 @@ import ./dates { Timeline, When }
 import ./journals { Permission }
 import ./names { Name }
 import ./papers { Paper }
+import ./promises
 import ./validity
 
 pub data Deposit {
@@ -38,7 +39,24 @@ fn are_distinct(recorded: [Record]) -> Bool {
   }
 }
 
+// Each record is the deposit with the same number, in the catalog's repository of that name.
+pub spec fn are_all_of(recorded: [Record], made: [Deposit], catalog: Catalog) -> Bool {
+  recorded.size == made.size and every at, record in recorded {
+    record.version == made[at].version
+      and record.license == made[at].license
+      and record.uploaded == made[at].uploaded
+      and record.public == made[at].public
+      and catalog.repositories.first_where(each => each.name == made[at].repository)
+        is some(repository)
+      and repository.host() == :repository(record.archive)
+  }
+}
+
 pub fn of(paper: Paper, catalog: Catalog) -> Records {
+  proved require any today: Date { validity.has_valid_deposits(paper, catalog, today) }
+  claim never panics
+  claim are_all_of(result, paper.deposits, catalog)
+
   paper.deposits.map(deposit => {
     repository = catalog.repositories.first_where(each => each.name == deposit.repository)
       else panic("check found each deposit's repository")
@@ -63,6 +81,10 @@ pub fn Record.matches(self, open: OpenCopy) -> Bool {
 
 // The copy that this deposit gives if it's public from that day.
 pub fn Record.opened_on(self, day: Date) -> OpenCopy {
+  claim promises.is_record_of(self, result)
+    and result.deposit == Window { from: @uploaded, by: @uploaded }
+    and result.public == Window { from: day, by: day }
+
   OpenCopy {
     host: :repository(@archive),
     version: @version,

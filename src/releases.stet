@@ -5,6 +5,7 @@ import ./dates { Timeline }
 import ./journals { Option }
 import ./planner
 import ./policies { Policy }
+import ./promises
 import ./records { Record }
 import ./schedule
 import ./situations { Situation }
@@ -14,20 +15,116 @@ pub type ReleaseState = open | keep_closed | to_open
 // Only a copy that's to be opened has a window.
 pub data Release { number: Int, state: ReleaseState, public: Window? = none }
 
+// Each recorded deposit is listed in order, in its real state. A closed one's window starts on the
+// first day that it may open, and it's only kept closed if there's no such day.
+pub spec fn are_right(listed: [Release], situation: Situation, option: Option) -> Bool {
+  listed.size == situation.recorded.size and every at, record in situation.recorded {
+    listed[at].number == at + 1
+      and (listed[at].state == :open) == promises.is_open(record, situation)
+      and (listed[at].state == :to_open) == (listed[at].public is not none)
+      and (promises.is_open(record, situation)
+        or is_first_day(listed[at].public?.from, record, situation, option))
+  }
+}
+
+spec fn is_first_day(first: Date?, record: Record, situation: Situation, option: Option) -> Bool {
+  every day: Date {
+    (situation.today <= day and promises.may_open_on(day, record, situation, option))
+      == (first is some(start) and start <= day)
+  }
+}
+
+// The copy is a recorded one that's open, or that's listed with this window.
+pub spec fn is_listed(open: OpenCopy, listed: [Release], situation: Situation) -> Bool {
+  any at, record in situation.recorded {
+    promises.is_record_of(record, open)
+      and (promises.is_open(record, situation) or listed.get(at)?.public == open.public)
+  }
+}
+
+// These are just the closed copies that are set to open when they may not, or after the deadline
+// that they're listed with.
+pub spec fn are_the_warnings(
+  numbers: [Int],
+  listed: [Release],
+  situation: Situation,
+  option: Option,
+) -> Bool {
+  (every number in numbers { 1 <= number <= situation.recorded.size })
+    and every at, record in situation.recorded {
+      numbers.has(at + 1)
+        == (record.public is some(day)
+          and situation.today < day
+          and (not promises.may_open_on(day, record, situation, option)
+            or (listed.get(at)?.public?.by is some(deadline) and deadline < day)))
+    }
+}
+
+// Each recorded deposit has a copy if it can give a usable one.
+pub spec fn are_their_copies(made: [OpenCopy?], situation: Situation, option: Option) -> Bool {
+  made.size == situation.recorded.size
+    and every at, record in situation.recorded { is_its_copy(made[at], record, situation, option) }
+}
+
+spec fn is_its_copy(made: OpenCopy?, record: Record, situation: Situation, option: Option) -> Bool {
+  (if made is some(open) {
+    promises.stands_for(open, record, situation, option)
+      and promises.is_permitted(situation, option, open)
+      and not promises.is_banned(open.license, situation)
+  })
+    and (promises.is_open(record, situation)
+      or is_first_day(made?.public.from, record, situation, option))
+}
+
+pub spec fn serve_all_they_can(made: [OpenCopy?], situation: Situation, option: Option) -> Bool {
+  every policy in situation.policies {
+    if policy.needs_deposit(option, situation.dates)
+        and planner.has_recorded_copy(policy, situation, option) {
+      any each in made {
+        each is some(open) and promises.serves(open, policy, situation.dates)
+      }
+    }
+  }
+}
+
 // Returns the copy that each recorded deposit gives, if any, with no deadline.
 pub fn without_deadlines(situation: Situation, option: Option) -> List<OpenCopy?> {
-  situation.recorded.map(
-    record => planner.candidate(record, situation, option)
-      .map(open => with_deadline(open, [], situation.dates))
-  )
+  claim are_their_copies(result, situation, option)
+  claim every made in result { made?.public.by is none }
+
+  first_copies(situation, option)
+    .map(made => made.map(open => with_deadline(open, [], situation.dates)))
+}
+
+fn first_copies(situation: Situation, option: Option) -> List<OpenCopy?> {
+  claim are_their_copies(result, situation, option)
+  claim every at, record in situation.recorded {
+    result[at] == planner.candidate(record, situation, option)
+  }
+
+  prove every record in situation.recorded {
+    is_its_copy(planner.candidate(record, situation, option), record, situation, option)
+  }
+
+  situation.recorded.map(record => planner.candidate(record, situation, option))
 }
 
 // Returns the copy that each recorded deposit gives, if any. A closed one has the latest deadline
 // that the policies which rely on it allow.
 pub fn with_deadlines(situation: Situation, option: Option) -> List<OpenCopy?> {
+  claim are_their_copies(result, situation, option)
+  claim serve_all_they_can(result, situation, option)
+
   wanting = situation.policies.filter(policy => policy.needs_deposit(option, situation.dates))
-  var made = situation.recorded.map(record => planner.candidate(record, situation, option))
+  var made = first_copies(situation, option)
   for at in last_to_open_first(situation.recorded) {
+    invariant are_their_copies(made, situation, option)
+    invariant every policy in wanting {
+      if planner.has_recorded_copy(policy, situation, option) {
+        is_served(policy, made, situation.dates)
+      }
+    }
+
     open = made[at] else continue
     if situation.recorded[at].is_open(situation.today) { continue }
     relying = wanting.filter(
@@ -44,10 +141,10 @@ pub fn with_deadlines(situation: Situation, option: Option) -> List<OpenCopy?> {
 
 // If several copies could serve a policy, the last in this order is left with its deadline.
 fn last_to_open_first(recorded: [Record]) -> List<Int> {
-  List
-    .filled_by(recorded.size, at => at)
-    .sorted_by(at => schedule.lateness(recorded[at].public))
-    .reversed()
+  claim every at in result { 0 <= at < recorded.size }
+
+  ranked = List.filled_by(recorded.size, at => (schedule.lateness(recorded[at].public), at))
+  ranked.sorted().reversed().map(((_, at)) => at)
 }
 
 fn is_served(policy: Policy, made: [OpenCopy?], dates: Timeline) -> Bool {
@@ -55,6 +152,13 @@ fn is_served(policy: Policy, made: [OpenCopy?], dates: Timeline) -> Bool {
 }
 
 fn with_deadline(open: OpenCopy, relying: [Policy], dates: Timeline) -> OpenCopy {
+  proved require promises.has_a_day(open.public)
+  proved require every policy in relying { policy.accepts(open, dates) }
+  claim result == OpenCopy { ..open, public: Window { ..open.public, by: result.public.by } }
+  claim promises.has_a_day(result.public)
+  claim if relying.is_empty() { result.public.by is none }
+  claim every policy in relying { policy.accepts(result, dates) }
+
   var extended = open
   extended.public.by = none
   for policy in relying {
@@ -67,6 +171,12 @@ fn with_deadline(open: OpenCopy, relying: [Policy], dates: Timeline) -> OpenCopy
 // The file is already uploaded, so the most lenient route is the one that waits longest for it to
 // open.
 fn last_day(policy: Policy, open: OpenCopy, dates: Timeline) -> Date? {
+  proved require policy.accepts(open, dates)
+  claim never panics
+  claim any route in policy.routes {
+    route.accepts(open, dates) and route.public_deadline(dates) == result
+  }
+
   followed = policy.routes.filter(route => route.accepts(open, dates))
   route = followed.max_by(each => schedule.lateness(each.public_deadline(dates)))
     else panic("a policy that relies on a copy accepts it")
@@ -74,7 +184,15 @@ fn last_day(policy: Policy, open: OpenCopy, dates: Timeline) -> Date? {
 }
 
 pub fn list(made: [OpenCopy?], situation: Situation) -> List<Release> {
-  require made.size == situation.recorded.size
+  proved require made.size == situation.recorded.size
+  claim result.size == made.size
+  claim every at, record in situation.recorded {
+    result[at].number == at + 1
+      and (result[at].state == :open) == promises.is_open(record, situation)
+      and (result[at].state == :to_open) == (result[at].public is not none)
+      and result[at].public
+        == if promises.is_open(record, situation) { none } else { made[at]?.public }
+  }
 
   var listed = List<Release>()
   for at, record in situation.recorded {
@@ -94,7 +212,14 @@ pub fn list(made: [OpenCopy?], situation: Situation) -> List<Release> {
 // The numbers of the closed copies that are set to open on a day that their windows don't have. One
 // that gives no copy has no window, since it must stay closed.
 pub fn to_change(made: [OpenCopy?], situation: Situation) -> List<Int> {
-  require made.size == situation.recorded.size
+  proved require made.size == situation.recorded.size
+  claim every number in result { 1 <= number <= made.size }
+  claim every at, record in situation.recorded {
+    result.has(at + 1)
+      == (record.public is some(day)
+        and situation.today < day
+        and not (made[at] is some(open) and open.public.includes(day)))
+  }
 
   var numbers = List<Int>()
   for at, record in situation.recorded {

@@ -7,9 +7,11 @@ import ./easing
 import ./names { Name }
 import ./papers { Paper }
 import ./policies { Policy }
+import ./promises
 import ./records { Records }
 import ./repositories { Repository }
 import ./scopes
+import ./validity
 import ./waivers { Waiver }
 
 pub data Situation {
@@ -24,9 +26,11 @@ pub data Situation {
 }
 
 pub fn Situation.new(catalog: Catalog, paper: Paper, today: Date) -> Situation {
+  proved require validity.has_valid_deposits(paper, catalog, today)
   claim result.journal == paper.journal and result.dates == paper.dates and result.today == today
   claim result.funders == paper.grants.map(grant => grant.funder)
   claim result.licenses == catalog.licenses
+  claim records.are_all_of(result.recorded, paper.deposits, catalog)
   claim result.repositories
     == catalog.repositories.filter(repository => repository.is_open_to(paper))
 
@@ -70,6 +74,8 @@ pub fn Situation.new(catalog: Catalog, paper: Paper, today: Date) -> Situation {
 }
 
 pub fn Situation.has_recorded(self, open: OpenCopy) -> Bool {
+  claim result == promises.is_recorded(self, open)
+
   @recorded.any(record => record.matches(open))
 }
 
@@ -81,6 +87,8 @@ pub fn Situation.first_day(self) -> Date {
 }
 
 pub fn Situation.bans(self, license: Name) -> Bool {
+  claim result == promises.is_banned(license, self)
+
   @policies.any(policy => policy.banned_licenses.has(license))
 }
 

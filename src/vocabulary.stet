@@ -6,7 +6,8 @@ import ./names { Name }
 import ./situations { Situation }
 import ./waivers { Term, Waiver }
 
-// A waiver may repeat one of the option's licenses, so this supposes that those are declared.
+// A waiver may repeat a license of the option or of a recorded deposit, so this supposes that those
+// are declared.
 pub spec fn make_up_no_names(asked: [Waiver], situation: Situation, option: Option) -> Bool {
   if has_licenses_of(situation, option) { has_waivers(situation, option.name, asked) }
 }
@@ -31,6 +32,7 @@ pub spec fn has_waivers(situation: Situation, option: Name, asked: [Waiver]) -> 
 
 pub spec fn has_licenses_of(situation: Situation, option: Option) -> Bool {
   (if option.open_access is some(access) { situation.licenses.has(access.license) })
+    and (every record in situation.recorded { situation.licenses.has(record.license) })
     and every permission in option.permissions {
       every license in permission.licenses { situation.licenses.has(license) }
     }
@@ -66,7 +68,8 @@ spec fn has_term(situation: Situation, term: Term) -> Bool {
 
 spec fn has_place(situation: Situation, place: Place) -> Bool {
   if place is :repository(name) {
-    any repository in situation.repositories { repository.name == name }
+    (any repository in situation.repositories { repository.name == name })
+      or any record in situation.recorded { record.archive.name == name }
   }
 }
 
