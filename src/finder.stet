@@ -7,6 +7,7 @@ import ./catalogs { Catalog }
 import ./clashes { Clash }
 import ./easing
 import ./fees { Cost }
+import ./following
 import ./grace
 import ./journals { Journal, Option, Permission }
 import ./leniency
@@ -125,6 +126,53 @@ pub proof fn no_other_journal_is_relied_on(
   prove is_rightly_offered(plan, Situation(catalog, paper, today), journal, paper)
   prove every waiver in paper.waivers {
     if waiver is :addendum(addendum) { addendum.journal == paper.journal }
+  }
+}
+
+// If the authors follow a plan and record what they do, that option has a plan on every later day.
+pub proof fn a_followed_plan_lasts(
+  catalog: Catalog,
+  paper: Paper,
+  today: Date,
+  plan: Plan,
+  revised: Paper,
+  later: Date,
+) {
+  require find(catalog, paper, today) returns advice and advice.plans.has(plan)
+  require revised == Paper { ..paper, option: revised.option, deposits: revised.deposits }
+  require revised.option == paper.option or revised.option == plan.option
+  require is_answerable(catalog, revised, later)
+  require following.was_followed(
+    plan,
+    Situation(catalog, paper, today),
+    Situation(catalog, revised, later),
+  )
+
+  claim if find(catalog, revised, later) returns next { has_plan(next.plans, plan.option) }
+
+  if find(catalog, revised, later) returns _ {
+    spec at_first = Situation(catalog, paper, today)
+    spec at_last = Situation(catalog, revised, later)
+    spec journal = catalog.journal_of(paper)
+    prove catalog.journal_of(revised) == journal
+    prove is_rightly_offered(plan, at_first, journal, paper)
+    prove situations.in_scope(catalog.policies, revised)
+      == situations.in_scope(catalog.policies, paper)
+    prove at_last == Situation { ..at_first, today: later, recorded: at_last.recorded }
+    prove every option in journal.options {
+      every amended: Option {
+        every same: Option {
+          if easing.is_amended(amended, option, paper.waivers)
+              and easing.is_amended(same, option, paper.waivers)
+              and plans.is_sound(plan, at_first, amended) {
+            obstacles.count(at_last, same) == 0
+          }
+        }
+      }
+    } by {
+      following.nothing_blocks(plan, at_first, at_last, amended)
+      leniency.nothing_is_undone(at_last, same, at_last, amended)
+    }
   }
 }
 

@@ -48,6 +48,8 @@ pub fn Situation.new(catalog: Catalog, paper: Paper, today: Date) -> Situation {
     }
   }
 
+  claim result.policies == in_scope(catalog.policies, paper)
+    .map(policy => waivers.ease(policy, paper.waivers, paper.dates))
   claim easing.has_eased_policies(
     result,
     Situation { ..result, policies: in_scope(catalog.policies, paper) },

@@ -1,0 +1,210 @@
+// Proves that authors who follow a plan, and record what they do, still have a way to comply.
+import time { Date }
+import ./copies { OpenCopy, Window }
+import ./journals { Option }
+import ./obstacles
+import ./plans { Plan }
+import ./promises
+import ./records { Record }
+import ./releases { Release }
+import ./situations { Situation }
+
+// Between the two days, the authors have done what the plan told them to, and nothing else. Their
+// old deposits keep their numbers.
+pub spec fn was_followed(plan: Plan, earlier: Situation, later: Situation) -> Bool {
+  earlier.today <= later.today
+    and plan.recorded.size == earlier.recorded.size
+    and earlier.recorded.size <= later.recorded.size
+    and (every at, record in later.recorded {
+      if at < earlier.recorded.size {
+        was_released(record, earlier.recorded[at], plan.recorded[at], later.today)
+      } else {
+        any deposit in plan.deposits { promises.is_record_of(record, deposit) }
+      }
+    })
+    and every deposit in plan.deposits { is_under_way(deposit, later) }
+}
+
+spec fn was_released(record: Record, was: Record, release: Release, today: Date) -> Bool {
+  record == Record { ..was, public: record.public } and match release.state {
+    :open => record.public == was.public
+    :keep_closed => not (record.public is some(day) and day <= today)
+    :to_open => release.public is some(window) and keeps_to(record, window, today)
+  }
+}
+
+// It was uploaded on one of its days, or there's still time.
+spec fn is_under_way(deposit: OpenCopy, situation: Situation) -> Bool {
+  (promises.is_recorded(situation, deposit) or has_time_left(deposit.deposit, situation.today))
+    and every record in situation.recorded {
+      if promises.is_record_of(record, deposit) {
+        is_within(record.uploaded, deposit.deposit)
+          and keeps_to(record, deposit.public, situation.today)
+      }
+    }
+}
+
+// It opened on one of the window's days, or there's still time.
+spec fn keeps_to(record: Record, window: Window, today: Date) -> Bool {
+  if record.public is some(day) and day <= today {
+    is_within(day, window)
+  } else {
+    has_time_left(window, today)
+  }
+}
+
+spec fn is_within(day: Date, window: Window) -> Bool {
+  window.from <= day and has_time_left(window, day)
+}
+
+spec fn has_time_left(window: Window, today: Date) -> Bool {
+  if window.by is some(deadline) { today <= deadline }
+}
+
+pub proof fn nothing_blocks(plan: Plan, earlier: Situation, later: Situation, option: Option) {
+  require later == Situation { ..earlier, today: later.today, recorded: later.recorded }
+  require plans.is_sound(plan, earlier, option), was_followed(plan, earlier, later)
+
+  claim obstacles.count(later, option) == 0
+
+  prove every made: List<OpenCopy> {
+    if plans.complies_with(made, plan, earlier, option) { obstacles.count(later, option) == 0 }
+  } by {
+    prove every open in made { promises.is_usable(earlier, option, open) }
+    prove every open in plan.deposits { promises.is_usable(earlier, option, open) }
+    prove every at, record in later.recorded { not promises.is_exposed(record, later, option) } by {
+      is_not_exposed(at, plan, earlier, later, option)
+    }
+
+    prove every open in made { has_stand_in(open, later, option) } by {
+      recorded_copy_lasts(open, plan, earlier, later, option)
+    }
+
+    prove every open in plan.deposits { has_stand_in(open, later, option) } by {
+      new_copy_lasts(open, earlier, later, option)
+    }
+
+    still_complies(made + plan.deposits, earlier, later, option)
+  }
+}
+
+// There's a usable copy that meets whatever deadlines this one did.
+spec fn has_stand_in(open: OpenCopy, situation: Situation, option: Option) -> Bool {
+  any other: OpenCopy { stands_in(other, open, situation, option) }
+}
+
+spec fn stands_in(other: OpenCopy, open: OpenCopy, situation: Situation, option: Option) -> Bool {
+  promises.is_usable(situation, option, other)
+    and other.host == open.host
+    and other.version == open.version
+    and other.license == open.license
+    and other.deposit.meets(open.deposit.by)
+    and other.public.meets(open.public.by)
+}
+
+proof fn still_complies(all: [OpenCopy], earlier: Situation, later: Situation, option: Option) {
+  require later == Situation { ..earlier, today: later.today, recorded: later.recorded }
+  require promises.is_compliant(earlier, option, all)
+  require every open in all { has_stand_in(open, later, option) }
+  require every record in later.recorded { not promises.is_exposed(record, later, option) }
+
+  claim obstacles.count(later, option) == 0
+
+  prove every policy in later.policies { not policy.bans(option) }
+  prove every policy in later.policies { promises.can_be_served(policy, later, option) }
+}
+
+proof fn is_not_exposed(
+  at: Size,
+  plan: Plan,
+  earlier: Situation,
+  later: Situation,
+  option: Option,
+) {
+  require later == Situation { ..earlier, today: later.today, recorded: later.recorded }
+  require at < later.recorded.size, was_followed(plan, earlier, later)
+  require releases.are_right(plan.recorded, earlier, option)
+  require every record in earlier.recorded { not promises.is_exposed(record, earlier, option) }
+  require every open in plan.deposits { promises.is_usable(earlier, option, open) }
+
+  claim not promises.is_exposed(later.recorded[at], later, option)
+
+  spec record = later.recorded[at]
+  if record.public is some(day) and day <= later.today {
+    if at >= earlier.recorded.size {
+      prove promises.may_open_on(day, record, earlier, option)
+    } else if not promises.is_open(earlier.recorded[at], earlier) {
+      prove promises.may_open_on(day, earlier.recorded[at], earlier, option)
+    }
+  }
+}
+
+proof fn recorded_copy_lasts(
+  open: OpenCopy,
+  plan: Plan,
+  earlier: Situation,
+  later: Situation,
+  option: Option,
+) {
+  require later == Situation { ..earlier, today: later.today, recorded: later.recorded }
+  require was_followed(plan, earlier, later), releases.are_right(plan.recorded, earlier, option)
+  require promises.is_usable(earlier, option, open),
+    releases.is_listed(open, plan.recorded, earlier)
+
+  claim has_stand_in(open, later, option)
+
+  prove every at, was in earlier.recorded {
+    if promises.is_record_of(was, open)
+        and (promises.is_open(was, earlier) or plan.recorded[at].public == open.public) {
+      has_stand_in(open, later, option)
+    }
+  } by {
+    prove promises.stands_for(open, was, earlier, option)
+    if promises.is_open(was, earlier) {
+      prove promises.stands_for(open, later.recorded[at], later, option)
+      prove stands_in(open, open, later, option)
+    } else {
+      record_stands_in(later.recorded[at], open, later, option)
+    }
+  }
+}
+
+proof fn new_copy_lasts(open: OpenCopy, earlier: Situation, later: Situation, option: Option) {
+  require later == Situation { ..earlier, today: later.today, recorded: later.recorded }
+  require promises.is_new(earlier, open), promises.is_usable(earlier, option, open)
+  require is_under_way(open, later)
+
+  claim has_stand_in(open, later, option)
+
+  if later.recorded.first_where(each => promises.is_record_of(each, open)) is some(record) {
+    record_stands_in(record, open, later, option)
+  } else {
+    spec put_off = OpenCopy {
+      ..open,
+      deposit: Window.only(max(open.deposit.from, later.today)),
+      public: Window.only(max(open.public.from, later.today)),
+    }
+
+    prove promises.is_new(later, put_off)
+    prove stands_in(put_off, open, later, option)
+  }
+}
+
+proof fn record_stands_in(record: Record, open: OpenCopy, situation: Situation, option: Option) {
+  require situation.recorded.has(record), promises.is_record_of(record, open)
+  require promises.is_permitted(situation, option, open),
+    not promises.is_banned(open.license, situation)
+  require has_time_left(open.deposit, record.uploaded), promises.has_a_day(open.public)
+  require keeps_to(record, open.public, situation.today)
+
+  claim has_stand_in(open, situation, option)
+
+  spec opens = if record.public is some(day) and day <= situation.today {
+    day
+  } else {
+    max(open.public.from, situation.today)
+  }
+
+  prove promises.stands_for(record.opened_on(opens), record, situation, option)
+  prove stands_in(record.opened_on(opens), open, situation, option)
+}
