@@ -1,7 +1,8 @@
 // A compliant plan, as it's offered to the authors.
 import json { Json }
+import time { Date }
 import ./copies { Host, OpenCopy, Version }
-import ./dates { Timeline }
+import ./dates { Timeline, When }
 import ./fees { Cost }
 import ./journals { Option }
 import ./names { Name }
@@ -82,6 +83,65 @@ spec fn is_followed(
         and promises.follows(open, route, dates)
     }
   }
+}
+
+// However early a copy was really opened, it's never said to meet a deadline that comes before all
+// of its version's embargoes end.
+pub proof fn no_leak_is_rewarded(
+  plan: Plan,
+  situation: Situation,
+  option: Option,
+  taken: RouteTaken,
+  deadline: When,
+) {
+  require is_sound(plan, situation, option), plan.routes.has(taken), taken.host != :journal
+  require every policy in situation.policies {
+    every route in policy.routes {
+      if policy.name == taken.policy and route.name == taken.route { route.public_by == deadline }
+    }
+  }
+
+  claim any permission in option.permissions {
+    permission.version == taken.version
+      and permission.embargo_ends.date(situation.dates) <= deadline.date(situation.dates)
+  }
+
+  prove any open: OpenCopy {
+    promises.is_permitted(situation, option, open)
+      and open.version == taken.version
+      and open.public.from <= deadline.date(situation.dates)
+  } by {
+    prove every made: List<OpenCopy> {
+      if complies_with(made, plan, situation, option) {
+        any open in made + plan.deposits {
+          promises.is_allowed(situation, option, open)
+            and open.version == taken.version
+            and promises.is_in_time(open.public, deadline, situation.dates)
+        }
+      }
+    }
+  }
+}
+
+// If a closed copy is set to open while all of its version's embargoes last, the plan warns of it,
+// and doesn't say to open it by then.
+pub proof fn no_leak_is_unwarned(
+  plan: Plan,
+  situation: Situation,
+  option: Option,
+  at: Size,
+  day: Date,
+) {
+  require is_sound(plan, situation, option), at < situation.recorded.size
+  require situation.recorded[at].public == day, situation.today < day
+  require every permission in option.permissions {
+    if permission.version == situation.recorded[at].version {
+      day < permission.embargo_ends.date(situation.dates)
+    }
+  }
+
+  claim plan.change_release.has(at + 1)
+  claim if plan.recorded.get(at)?.public is some(window) { day < window.from }
 }
 
 // Returns none if there's no way to comply by this option.
