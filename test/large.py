@@ -51,12 +51,17 @@ paper = {
     "grants": [],
 }
 
-for name, contents in [("catalog.json", catalog), ("paper.json", paper)]:
-    with open(name, "w") as file:
-        json.dump(contents, file)
 
-command = [os.environ["PROGRAM"], "catalog.json", "paper.json", "--today", "2027-01-07", "--json"]
-advice = json.loads(subprocess.check_output(command, timeout=120))
+def advice_on(today):
+    for name, contents in [("catalog.json", catalog), ("paper.json", paper)]:
+        with open(name, "w") as file:
+            json.dump(contents, file)
+
+    command = [os.environ["PROGRAM"], "catalog.json", "paper.json", "--today", today, "--json"]
+    return json.loads(subprocess.check_output(command, timeout=120))
+
+
+advice = advice_on("2027-01-07")
 
 [plan] = advice["plans"]
 assert plan["option"] == "Short embargo"
@@ -65,3 +70,15 @@ assert len(plan["deposits"]) == len(plan["routes"]) == 200
 [blocked] = advice["blocked"]
 assert blocked["option"] == "Long embargo"
 assert len(blocked["clashes"]) == len(blocked["waivers"]) == 200
+
+# Each university has its copy, which opened on the day that the short embargo ended.
+paper["deposits"] = [
+    {"repository": f"{name} archive", "version": "accepted", "license": "CC-BY",
+     "uploaded": "2027-05-01", "public": "2028-03-01"}
+    for name in universities
+]
+
+paper["option"] = "Short embargo"
+[plan] = advice_on("2028-04-01")["plans"]
+assert plan["deposits"] == []
+assert [release["state"] for release in plan["recorded"]] == ["open"] * 200
