@@ -38,7 +38,7 @@ Add this folder to your project with `stet add DIR library/oa_route`, and then:
     paper = json.decode_strict<Paper>(paper_json)
     advice = oa_route.find(catalog, paper, today)
 
-[oa_route.stet](oa_route.stet) lists all that you can use. `find` reads no file or clock. It fails if a name is unknown or ambiguous, if an addendum is from another journal, or if a published paper doesn't say which option it took. `describe(advice)` puts the answer into words.
+[oa_route.stet](oa_route.stet) lists all that you can use. `find` reads no file or clock. It fails if a name is unknown or ambiguous, if an addendum is from another journal, if a recorded deposit can't be true, or if a published paper doesn't say which option it took. `describe(advice)` puts the answer into words.
 
 ## The input
 
@@ -55,9 +55,10 @@ Start from the files in [examples/](examples). A field marked `?` may be left ou
 | option | `name`, `model`, `fee`, `agreements?`, `permissions?`, and `open_access` with `license` and `from?`, which a subscription may leave out |
 | permission | `version`, `places`, `licenses`, `embargo_ends`, `funder?` (if it's only for that funder's papers) |
 | agreement | `name`, `university`, `percent`, `up_to?`, `accepted?` (a period), `articles_left?` |
-| paper | `title`, `journal`, `option?` (once it's chosen), `dates` (`submitted`, `accepted` and `published`, real or expected), `authors`, `grants`, `waivers?` |
+| paper | `title`, `journal`, `option?` (once it's chosen), `dates` (`submitted`, `accepted` and `published`, real or expected), `authors`, `grants`, `waivers?`, `deposits?` |
 | author | `name`, `affiliations` (each a `university` and a `role`), `corresponding?` (true for at least one) |
 | grant | `funder`, `number`, `awarded` |
+| deposit | `repository`, `version`, `license`, `uploaded`, `public?` (the day that it opened, or is set to open) |
 
 - A **version** is `submitted`, `accepted` or `published`, and a **model** is `subscription`, `hybrid` or `open`.
 - A **kind** is `institutional`, `subject`, `preprint` or `general`.
@@ -75,47 +76,78 @@ A date that you're told to ask an issuer for is at least 30 days off, to leave t
 
 A waiver can also be a `lifted_ban`, an `exemption`, or an `addendum` from the journal ([src/waivers.stet](src/waivers.stet)). An addendum has a `journal`, an `option` and a `permission`, and is refused unless its journal is the paper's. The other kinds are good at any journal.
 
-## Limits
+## Deposits that were already made
 
-A paper can't list the deposits that were already made. So a deadline that has passed is reported as missed, even to authors who followed their plan. To see an earlier plan again, give its date as `--today`.
+Add each deposit to the end of the paper's list once it's uploaded, so that it still counts after its deadline:
+
+    "deposits": [
+      {"repository": "Northfield Commons", "version": "accepted", "license": "CC-BY", "uploaded": "2027-05-01", "public": "2027-09-01"}
+    ]
+
+They're numbered from 1. One is *open* if its `public` is on or before the day of the advice, and otherwise *closed*. A plan lists them all before its new deposits, and says of each that it's public, that it must be kept closed, or when to open it. If the example's publication slips to 2027-11-01, its plan has these lines:
+
+    Change the release date of deposit 1, now 2027-09-01.
+    Deposit 1, the accepted manuscript in Northfield Commons under CC-BY, was uploaded on 2027-05-01:
+      make it public by 2029-11-01, and no earlier than 2027-11-01
+
+An open copy can't be taken back, so it blocks any option that doesn't permit it, and every option if its license is banned. A closed one blocks nothing. [NOTES.md](NOTES.md) has the exact rules.
+
+In JSON, a plan's `recorded` has each one's `number` and `state` (`open`, `keep_closed`, or `to_open` with a `public` window), and its `deposits` are only the new ones. An option's `change_release` lists the numbers that it warns of, and the advice's own `deposits` repeats the paper's. `recorded`, `change_release` and that last list are left out when they're empty.
+
+A deposit is refused, by its number, if:
+- its repository or license is undeclared;
+- it repeats another's repository, version and license;
+- it's uploaded after the day of the advice, or after its `public`;
+- it's an accepted or published version that's uploaded before that existed;
+- its repository can't keep a file closed, and its `public` isn't its `uploaded`.
 
 ## What's proved, and what's only tested
 
 These are proved of `find`, for every catalog, paper and day. Policies and terms are taken as they stand after the waivers on the paper. Each link leads to the exact definitions.
 
 **Plans** ([src/promises.stet](src/promises.stet))
-- Every plan satisfies all of the policies that the paper is under, together. For each that asks for a copy, it names a route and one of its own copies that meets that route.
-- Each deposit is covered by a single permission, for its own version, place and license. Its repository takes it and is open to the authors, and it isn't scheduled in the past or before that version exists.
+- Every plan satisfies all of the policies that the paper is under, together. For each that asks for a copy, it names a route and one of its own copies, new or recorded, that meets that route.
+- Each new deposit is covered by a single permission, for its own version, place and license. Its repository takes it and is open to the authors, and it isn't scheduled in the past or before that version exists. It never repeats a recorded one.
 - That permission comes from the paper's own journal, in the catalog or in an addendum that names it.
-- No deposit is scheduled to open before its embargo ends, or to go before then to a repository that can't keep it closed.
-- Each of the journal's options, or only the one that the paper has chosen, is listed exactly once. It gets a plan if any deposits on any dates would make it comply, and otherwise it's blocked.
+- No new deposit is scheduled to open before its embargo ends, or to go before then to a repository that can't keep it closed.
+- Each of the journal's options, or only the one that the paper has chosen, is listed exactly once. It gets a plan if any new deposits and release dates would make it comply, and otherwise it's blocked.
+
+**Recorded deposits** ([src/promises.stet](src/promises.stet), [src/releases.stet](src/releases.stet), [src/following.stet](src/following.stet))
+- One only counts toward a policy under a single permission for its own version, place and license. It counts with its real upload, and as public no sooner than it opens or that permission's embargo ends.
+- No option has a plan while an open copy is unpermitted or banned.
+- A plan lists each one in order, in its real state. A closed one's window starts on the first day, from today, that the journal and the bans allow, and it's only kept closed if there's no such day.
+- Each option warns of just the closed copies that are set to open on a day that those don't allow, or after the deadline in its plan.
+- If you follow a plan and record what you do, and nothing else changes, any advice on a later day has a plan for that option. That such a record is accepted as input is only tested.
 
 **Clashes** ([src/obstacles.stet](src/obstacles.stet))
-- A blocked option comes with at least one clash. They name each ban that it breaks, and each route of each policy that no copy can serve, and nothing else.
-- A route is only said to have no copy if the journal and the repositories allow none of its versions in its places.
-- A copy that's shown as a near miss is one that the journal allows, on the first possible days for its version, place and license. It has just the faults that are listed, and at least one.
+- A blocked option comes with at least one clash. They name each open copy that it doesn't permit, each ban that it or an open copy breaks, and each route of each policy that no copy can serve, and nothing else.
+- A route is only said to have no copy if the journal and the repositories allow none of its versions in its places, other than by repeating a recorded deposit.
+- A copy that's shown as a near miss is one that the journal allows, on the first possible days for its version, place and license. For a recorded one, those are its real upload and the first day that it can count as public. It has just the faults that are listed, and at least one.
 
 **Waivers** ([src/easing.stet](src/easing.stet), [src/granting.stet](src/granting.stet))
 - A waiver does all that it says and no more. A concession widens one condition of one route, a lifted ban lifts that ban alone, an exemption leaves the bans, and an addendum adds one permission to one option.
 - If the advised waivers are added to the paper, in any order and for any of its blocked options, the paper is accepted and those options get plans. That's for the same catalog, dates and day.
-- No date that an issuer is asked for is before the 30th day after the advice, or 9999-12-31 if that's sooner. On each of those 30 days, any advice for the paper with its waivers still has that option's plan, unless a deadline that they didn't move has passed in the meantime. Once the paper is published, it has to name its option to get advice.
+- No date that an issuer is asked for is before the 30th day after the advice, or 9999-12-31 if that's sooner. On each of those 30 days, any advice for the paper with its waivers still has that option's plan, unless a deadline that they didn't move has passed in the meantime, or a release date that it warned of has arrived. Once the paper is published, it has to name its option to get advice.
 
 **Costs** ([src/fees.stet](src/fees.stet))
 - What's due, on a plan or a blocked option, is between zero and that option's fee. Both lists have the cheapest first.
 - The discount comes from the one agreement that covers the most, of those that the paper is entitled to. It's that agreement's percentage rounded down to a cent, or its cap if that's less.
 
 **Input** ([src/validity.stet](src/validity.stet))
-- `find` fails just when a name is undeclared or stands for two things, an addendum names any journal but the paper's, or a published paper doesn't name its option. The names of authors, grants and agreements are only labels, and may repeat.
+- `find` fails just when a name is undeclared or stands for two things, an addendum names any journal but the paper's, a deposit has one of the faults above, or a published paper doesn't name its option. The names of authors, grants and agreements are only labels, and may repeat.
 - It finishes, and neither it nor `describe` panics, unless memory runs out.
 
 The small rules that those definitions share with the code have claims of their own: which hosts a place means, which repositories are open to the authors, which options are available, when the journal's own copy opens, and how dates are counted. The proofs rely on the standard library's calendar and decimals.
 
 The proofs start at the decoded catalog and paper, and stop at the advice that `find` returns. These are only tested, by examples and in part on generated catalogs, where plans are also compared with a brute-force model:
-- That no deposit or waiver could be spared, and no upload deadline could be later.
+- That no new deposit or waiver could be spared, and no upload deadline could be later.
+- That no new deposit is asked for a policy that a recorded one can serve, and that a closed copy only has a deadline if a policy relies on it.
+- That the addendum for an open copy is for just that copy, and that its embargo ends on the day that the copy opened.
+- Which number and reason a refused deposit is given.
 - That the copy which a plan names for a policy is the only one with that version, place and license.
 - That no waiver could give way to milder ones or to an earlier date that's still 30 days off, and which near miss is picked as the closest.
 - That the 30 days add no waiver, and aren't added to an addendum's embargo.
 - The issuer, grants and authors that are shown beside each policy that applies.
 - Reading and writing JSON, which includes refusing unknown fields, and that waivers read back as they were printed.
 - The report's wording, its warning about expected dates, and that it gives every option, deposit date and waiver in the advice.
-- The command and its speed. A paper with 3,000 authors at 50 universities takes under a tenth of a second. If each university has its own repository and needs its own waiver, the time grows with the cube of their number: 200 take up to 3 seconds, and 400 about 20. If each has missed a deadline and needs a second waiver too, it takes up to four times as long.
+- The command and its speed. A paper with 3,000 authors at 50 universities takes under a tenth of a second. If each university has its own repository and needs its own waiver, the time grows with the cube of their number: 200 take up to 3 seconds, and 400 about 20. If each has missed a deadline and needs a second waiver too, it takes up to four times as long. A recorded deposit at each of them takes about twice as long as none.
