@@ -47,25 +47,6 @@ pub fn allowed(situation: Situation, option: Option) -> List<OpenCopy> {
     }
   }
 
-  prove every record in situation.recorded {
-    if counted(record, situation, option) is some(open) { deposits.has(open) }
-  }
-
-  prove every record in situation.recorded {
-    every other: OpenCopy {
-      if promises.is_permitted(situation, option, other)
-          and promises.stands_for(other, record, situation, option) {
-        any deposit in deposits { is_as_early(deposit, other) }
-      }
-    }
-  }
-
-  prove every other: OpenCopy {
-    if promises.is_permitted(situation, option, other) and promises.is_new(situation, other) {
-      any deposit in deposits { is_as_early(deposit, other) }
-    }
-  }
-
   deposits
 }
 

@@ -43,8 +43,6 @@ pub fn explain(situation: Situation, option: Option) -> List<Clash> {
 
   var found = List<Clash>()
   for at, record in situation.recorded {
-    invariant are_right(found, at, situation, option)
-
     if record.is_open(situation.today) { found += clashes_of(at + 1, record, situation, option) }
   }
 

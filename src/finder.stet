@@ -156,9 +156,6 @@ pub proof fn a_followed_plan_lasts(
     spec journal = catalog.journal_of(paper)
     prove catalog.journal_of(revised) == journal
     prove is_rightly_offered(plan, at_first, journal, paper)
-    prove situations.in_scope(catalog.policies, revised)
-      == situations.in_scope(catalog.policies, paper)
-    prove at_last == Situation { ..at_first, today: later, recorded: at_last.recorded }
     prove every option in journal.options {
       every amended: Option {
         every same: Option {
@@ -219,8 +216,10 @@ fn advise(situation: Situation, journal: Journal, paper: Paper) -> Advice {
 
   var offered = List<Plan>(), blocked = List<Blocked>()
   for at, option in journal.options {
-    // Each option so far is in the right list.
+    // Each plan so far is in the right list.
     invariant every plan in offered { is_rightly_offered(plan, situation, journal, paper) }
+
+    // So is each blocked one.
     invariant every refused in blocked { is_rightly_blocked(refused, situation, journal, paper) }
     invariant every done in journal.options[..at] {
       if is_available(done, paper) {

@@ -70,7 +70,6 @@ pub proof fn nothing_blocks(plan: Plan, earlier: Situation, later: Situation, op
   prove every made: List<OpenCopy> {
     if plans.complies_with(made, plan, earlier, option) { obstacles.count(later, option) == 0 }
   } by {
-    prove every open in made { promises.is_usable(earlier, option, open) }
     prove every open in plan.deposits { promises.is_usable(earlier, option, open) }
     prove every at, record in later.recorded { not promises.is_exposed(record, later, option) } by {
       is_not_exposed(at, plan, earlier, later, option)
@@ -185,6 +184,7 @@ proof fn new_copy_lasts(open: OpenCopy, earlier: Situation, later: Situation, op
       public: Window.only(max(open.public.from, later.today)),
     }
 
+    // A deposit that isn't made yet can still be made today.
     prove promises.is_new(later, put_off)
     prove stands_in(put_off, open, later, option)
   }
@@ -206,5 +206,7 @@ proof fn record_stands_in(record: Record, open: OpenCopy, situation: Situation, 
   }
 
   prove promises.stands_for(record.opened_on(opens), record, situation, option)
+
+  // The stand-in is the recorded copy, on the day that it opened or the first that's left.
   prove stands_in(record.opened_on(opens), open, situation, option)
 }

@@ -31,18 +31,11 @@ pub fn choose_deposits(situation: Situation, option: Option) -> List<OpenCopy>? 
 
   var chosen = cover(waiting, candidates(situation, option), situation.dates)
   schedule.drop_needless(edit chosen, waiting, situation.dates)
-  spec soonest = chosen
-  prove every deposit in soonest {
+  prove every deposit in chosen {
     promises.is_new(situation, deposit) and promises.is_usable(situation, option, deposit)
   }
 
   schedule.extend_deadlines(edit chosen, waiting, situation.dates)
-  prove every at, deposit in chosen {
-    promises.is_new(situation, deposit) and promises.is_usable(situation, option, deposit)
-  } by {
-    stays_usable(deposit, soonest[at], situation, option)
-  }
-
   chosen
 }
 
@@ -62,13 +55,6 @@ pub spec fn has_recorded_copy(policy: Policy, situation: Situation, option: Opti
     candidate(record, situation, option) is some(open)
       and promises.serves(open, policy, situation.dates)
   }
-}
-
-proof fn stays_usable(deposit: OpenCopy, soonest: OpenCopy, situation: Situation, option: Option) {
-  require promises.is_new(situation, soonest), promises.is_usable(situation, option, soonest)
-  require schedule.only_has_longer(deposit, soonest)
-
-  claim promises.is_new(situation, deposit) and promises.is_usable(situation, option, deposit)
 }
 
 proof fn only_new_ones_serve(policy: Policy, open: OpenCopy, situation: Situation, option: Option) {
@@ -109,8 +95,6 @@ pub proof fn no_plan_is_missed(situation: Situation, option: Option, other: [Ope
   claim obstacles.count(situation, option) == 0
 
   prove every policy in situation.policies { promises.can_be_served(policy, situation, option) }
-  prove every policy in situation.policies { not policy.bans(option) }
-  prove obstacles.count(situation, option) == 0
 }
 
 // A version is never deposited on the strength of permissions for other versions.

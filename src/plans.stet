@@ -171,10 +171,7 @@ pub fn plan_for(situation: Situation, option: Option, paper: Paper) -> Plan? {
   }
 
   prove releases.are_right(plan.recorded, situation, option)
-  prove releases.are_the_warnings(plan.change_release, plan.recorded, situation, option)
   prove every open in made { releases.is_listed(open, plan.recorded, situation) }
-  prove names_its_routes(plan, made + plan.deposits, situation)
-  prove complies_with(made, plan, situation, option)
   plan
 }
 
@@ -194,10 +191,6 @@ proof fn copies_comply(
   claim promises.is_compliant(situation, option, made + deposits)
 
   prove every open in made { promises.is_usable(situation, option, open) }
-  prove every policy in situation.policies { not policy.bans(option) }
-  prove every policy in situation.policies {
-    promises.satisfies(option, made + deposits, policy, situation.dates)
-  }
 }
 
 // `at_hand` are the copies that need no new deposit. A new one isn't named for a policy that one of
@@ -222,7 +215,6 @@ fn routes_taken(
 
     is_served = made.any(open => policy.accepts(open, situation.dates))
     if route_taken(policy, if is_served { at_hand } else { all }, situation.dates) is some(taken) {
-      prove is_followed(taken, policy, all, situation.dates)
       routes.push(taken)
     }
   }

@@ -176,6 +176,13 @@ pub proof fn fewer_obstacles_are_left(
         < obstacles.count_for(policy, situation, option)
     }
   }
+
+  // Neither part of the count grows, and one of them shrinks.
+  prove if any policy in situation.policies { would_help(asked, policy, situation, option) } {
+    obstacles.count_for_policies(eased, amended) < obstacles.count_for_policies(situation, option)
+  } else {
+    obstacles.count_exposed(eased, amended) < obstacles.count_exposed(situation, option)
+  }
 }
 
 proof fn is_then_served(

@@ -102,10 +102,6 @@ fn first_copies(situation: Situation, option: Option) -> List<OpenCopy?> {
     result[at] == planner.candidate(record, situation, option)
   }
 
-  prove every record in situation.recorded {
-    is_its_copy(planner.candidate(record, situation, option), record, situation, option)
-  }
-
   situation.recorded.map(record => planner.candidate(record, situation, option))
 }
 

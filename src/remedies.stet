@@ -122,6 +122,13 @@ fn enough_waivers(
     looser = eased.eased_by(remedy)
     wider = waivers.amend(amended, remedy)
     proof vocabulary.easing_adds_none(eased, situation, asked)
+
+    // So the remedy only has names that the first situation does.
+    prove if vocabulary.has_licenses_of(situation, option) {
+      vocabulary.has_licenses_of(eased, amended)
+    }
+
+    prove vocabulary.make_up_no_names(remedy, situation, option)
     proof progress.also_remove_an_obstacle(remedy, least, eased, amended)
     proof progress.fewer_obstacles_are_left(remedy, eased, amended, looser, wider)
     proof leniency.waivers_add_up(situation, asked, remedy, eased, looser)
