@@ -1,7 +1,7 @@
 # Notes
 
 ## Open questions
-None.
+- With `avoid_weekends`, what should a weekend deadline be if the Friday before it is too early? That happens when the embargo ends, the version first exists or the advice is given on that same weekend. Friday would break rule 4 or be impossible, and blocking the option would break rules 5 and 12. For now the plan keeps the real deadline, on its Saturday or Sunday, and doesn't remark on it.
 
 ## Rules that must always hold
 1. A plan that I'm offered satisfies every coauthor's funder and university, all at once.
@@ -14,6 +14,8 @@ None.
 8. A permission from one journal is never used for a paper at another.
 9. A copy that I've already deposited counts toward a policy only as far as the journal allows it.
 10. If I follow a plan and record what I do, and nothing else changes, that option has a plan on every later day, which never asks me to repeat a deposit.
+11. Avoiding weekends never makes a deadline later, or more than two days earlier.
+12. Avoiding weekends never changes which options have a plan, or what I pay.
 
 ## Other rules that a user would notice
 - A deposit may open on the day that its embargo ends, and a deadline includes its own day.
@@ -46,3 +48,8 @@ None.
 - A closed copy only has a deadline for a policy that neither the journal's copy nor another recorded one meets. If several closed copies would do, the one that's set to open first gets it, and then the lowest number.
 - A clash never suggests a second deposit with a recorded one's repository, version and license, as it couldn't be recorded.
 - Every option warns of a closed copy whose `public` is set, if it must stay closed or would open inside its embargo. A plan also warns if `public` is after that copy's deadline. A blocked option's warnings don't count on the waivers that it asks for.
+
+### Avoiding weekends
+- A plan's deadline on a Saturday or a Sunday is brought forward to the Friday before, unless that's before its "no earlier than" day. Then it stays as it is.
+- The deadlines to upload and to open are moved separately, so a copy may be due for upload on Friday and open on Saturday, when its embargo ends.
+- Policies, routes, clashes and waivers go by the real deadlines. Only a plan's warning about a release date goes by the Friday.
