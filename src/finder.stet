@@ -333,10 +333,11 @@ fn blocked_option(situation: Situation, option: Option, paper: Paper) -> Blocked
   claim is_explained(result, situation, option)
   claim result.cost == fees.cost(option.fee, option.agreements, paper)
 
+  listed = releases.list(releases.without_deadlines(situation, option), situation)
   Blocked {
     option: option.name,
     cost: fees.cost(option.fee, option.agreements, paper),
-    change_release: releases.to_change(releases.without_deadlines(situation, option), situation),
+    change_release: releases.to_change(listed, situation),
     clashes: clashes.explain(situation, option),
     waivers: remedies.waivers_for(situation, option),
   }

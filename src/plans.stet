@@ -159,13 +159,14 @@ pub fn plan_for(situation: Situation, option: Option, paper: Paper) -> Plan? {
   proof copies_comply(scheduled, made, deposits, situation, option)
   at_hand = if journal_copy is some(open) { [open] + made } else { copy made }
   routes = routes_taken(situation, made, at_hand, at_hand + deposits)
+  recorded = releases.list(scheduled, situation)
 
   plan = Plan {
     option: option.name,
     cost: fees.cost(option.fee, option.agreements, paper),
-    change_release: releases.to_change(scheduled, situation),
+    change_release: releases.to_change(recorded, situation),
     journal_copy,
-    recorded: releases.list(scheduled, situation),
+    recorded,
     deposits,
     routes,
   }

@@ -206,22 +206,22 @@ pub fn list(made: [OpenCopy?], situation: Situation) -> List<Release> {
 }
 
 // The numbers of the closed copies that are set to open on a day that their windows don't have. One
-// that gives no copy has no window, since it must stay closed.
-pub fn to_change(made: [OpenCopy?], situation: Situation) -> List<Int> {
-  proved require made.size == situation.recorded.size
-  claim every number in result { 1 <= number <= made.size }
+// that must stay closed has no window.
+pub fn to_change(listed: [Release], situation: Situation) -> List<Int> {
+  proved require listed.size == situation.recorded.size
+  claim every number in result { 1 <= number <= listed.size }
   claim every at, record in situation.recorded {
     result.has(at + 1)
       == (record.public is some(day)
         and situation.today < day
-        and not (made[at] is some(open) and open.public.includes(day)))
+        and not (listed[at].public is some(window) and window.includes(day)))
   }
 
   var numbers = List<Int>()
   for at, record in situation.recorded {
     day = record.public else continue
     if record.is_open(situation.today) { continue }
-    is_fine = made[at] is some(open) and open.public.includes(day)
+    is_fine = listed[at].public is some(window) and window.includes(day)
     if not is_fine { numbers.push(at + 1) }
   }
 
