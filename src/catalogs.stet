@@ -19,6 +19,7 @@ pub data Catalog {
   repositories: List<Repository>,
   policies: List<Policy>,
   journals: List<Journal>,
+  avoid_weekends: Bool = false,  // Whether plans bring weekend deadlines forward to Friday.
 }
 
 pub Catalog is Json

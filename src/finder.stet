@@ -24,6 +24,7 @@ import ./situations { Situation }
 import ./validity
 import ./vocabulary
 import ./waivers { Waiver }
+import ./weekends
 
 pub data Advice {
   title: Name,
@@ -98,7 +99,10 @@ pub fn find(catalog: Catalog, paper: Paper, today: Date) -> Advice {
     is_available_once(chosen.options, at, paper)
   }
 
-  advise(Situation(catalog, paper, today), chosen, paper)
+  situation = Situation(catalog, paper, today)
+  advice = advise(situation, chosen, paper)
+  if not catalog.avoid_weekends { return advice }
+  Advice { ..advice, plans: advice.plans.map(plan => weekends.avoid(plan, situation)) }
 }
 
 pub spec fn is_answerable(catalog: Catalog, paper: Paper, today: Date) -> Bool {

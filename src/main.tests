@@ -210,3 +210,29 @@ test "without deposits, the JSON has none of their fields" with scenarios {
     expect printed.count(`"deposits"`) == 1  // The plan's new ones.
   })
 }
+
+// Runs the example's paper under Open Choice, with `avoid_weekends` given as JSON or left out.
+fn run_with_setting(setting: Str?, flags: Str) -> CommandResult {
+  field = if setting is some(value) { "\"avoid_weekends\": {value}, " } else { "" }
+  write_file("catalog", samples.catalog_json().replace(`"funders"`, "{field}\"funders\""))
+  run_with_deposits("", "--today 2027-01-07 {flags}")
+}
+
+test "the report and the JSON only avoid weekends if the catalog says to" with scenarios {
+  with_tool(() => {
+    flags = each("", "--json")
+    plain = run_with_setting(none, flags)
+    expect plain.exit_code == 0 and plain.stdout.count("2029-09-01") == 1
+    expect run_with_setting("false", flags) == plain
+    expect run_with_setting("true", flags)
+      == CommandResult { stdout: plain.stdout.replace("2029-09-01", "2029-08-31") }
+  })
+}
+
+test "avoid_weekends is refused unless it's true or false" with scenarios {
+  with_tool(() => {
+    expect run_with_setting(each(`"yes"`, `"true"`, "1", "[]"), "")
+      == refusal(`catalog: "avoid_weekends": must be true or false`)
+    expect run_with_setting("null", "") == refusal(`catalog: "avoid_weekends": is null`)
+  })
+}
