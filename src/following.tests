@@ -84,3 +84,7 @@ test "authors who follow their plan always have one, and never repeat a deposit"
   keep_following(generated.question_on_any_day(seed), seed)
   keep_following(generated.question_with_deposits_on_any_day(seed), seed)
 }
+
+test "so do authors whose plans avoid weekends" (seed: u64) {
+  keep_following(generated.question_avoiding_weekends(seed), seed)
+}

@@ -94,6 +94,27 @@ pub fn question_with_deposits_on_any_day(seed: u64) -> Question {
   asked
 }
 
+// A question with or without deposits, whose catalog avoids weekends. All of its dates are moved to
+// one day of their months, so that deadlines fall on every day of the week.
+pub fn question_avoiding_weekends(seed: u64) -> Question {
+  var asked = if seed % 3 == 0 { question(seed) } else { question_with_deposits(seed) }
+  day = 1 + Int(seed % 28)
+  asked.catalog.avoid_weekends = true
+  asked.today = asked.today.with_day(day)
+  asked.paper.dates = Timeline {
+    submitted: asked.paper.dates.submitted.with_day(day),
+    accepted: asked.paper.dates.accepted.with_day(day),
+    published: asked.paper.dates.published.with_day(day),
+  }
+
+  for edit made in asked.paper.deposits {
+    made.uploaded = made.uploaded.with_day(day)
+    made.public = made.public?.with_day(day)
+  }
+
+  asked
+}
+
 // It's none if the version that's drawn doesn't exist yet.
 fn deposit(edit rng: Rng, asked: Question) -> Deposit? {
   host = one_of(edit rng, asked.catalog.repositories)

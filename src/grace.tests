@@ -109,3 +109,7 @@ test "a release date only cuts the 30 days short if the authors were told to cha
 ) {
   try_30_days(generated.question_with_deposits_on_any_day(seed))
 }
+
+test "avoiding weekends doesn't cut the 30 days short" (seed: u64) {
+  try_30_days(generated.question_avoiding_weekends(seed))
+}

@@ -1,6 +1,7 @@
 // A slow, plain model of compliance for generated questions. It counts in months of 2027, and calls
 // none of the library's functions.
-import ./copies { Place, Version }
+import time { Date }
+import ./copies { Place, Version, Window }
 import ./dates { When }
 import ./generated { Question }
 import ./journals { Option }
@@ -169,4 +170,16 @@ fn month(question: Question, when: When) -> Int {
   :months_after(count, event) = when else panic("generated questions count in months")
   given = question.paper.dates
   [given.submitted, given.accepted, given.published][Int(event)].month + count
+}
+
+// The window that a plan gives when it avoids weekends. This part of the model counts in days.
+pub fn off_weekend(real: Window) -> Window {
+  deadline = real.by else return real
+  last_weekday = real.from.through(deadline).last_where(date => not is_weekend(date))
+  Window { from: real.from, by: last_weekday else deadline }
+}
+
+pub fn is_weekend(date: Date) -> Bool {
+  saturday = Date { year: 2027, month: 1, day: 2 }
+  (date.day_number() - saturday.day_number()).floor_mod(7) < 2
 }

@@ -1,6 +1,8 @@
 import ./catalogs { Catalog }
 import ./dates { Timeline }
 import ./finder { Advice }
+import ./generated { Question }
+import ./model
 import ./papers { Paper }
 import ./policies { Route }
 import ./records { Deposit }
@@ -130,4 +132,74 @@ test "a plan keeps its route, even if the Friday would meet an earlier one" {
 test "the calendar's first weekend has no Friday before it" {
   first = window("0000-01-01", each("0000-01-01", "0000-01-02"))
   expect first.from.weekday() == 6 and shorten(first) == first
+}
+
+fn answer(question: Question) -> Advice {
+  finder.find(question.catalog, question.paper, question.today)
+}
+
+fn plain_answer(take question: Question) -> Advice {
+  question.catalog.avoid_weekends = false
+  answer(question)
+}
+
+fn compare_with_model(question: Question) {
+  var expected = plain_answer(question)
+  for edit plan in expected.plans {
+    for edit open in plan.deposits {
+      open.deposit = model.off_weekend(open.deposit)
+      open.public = model.off_weekend(open.public)
+    }
+
+    for edit release in plan.recorded {
+      given = model.off_weekend(release.public else continue)
+      release.public = given
+      opens = question.paper.deposits[release.number - 1].public else continue
+      if given.by is some(deadline) and deadline < opens {
+        plan.change_release.push_unique(release.number)
+      }
+    }
+
+    plan.change_release.sort()
+  }
+
+  expect answer(question) == expected
+}
+
+// Chance seldom sets a closed copy to open on its real deadline, so this does.
+fn at_the_last_minute(take question: Question) -> Question {
+  for release in plain_answer(question).plans.flat_map(plan => plan.recorded) {
+    question.paper.deposits[release.number - 1].public = release.public?.by else continue
+  }
+
+  question
+}
+
+test "the advice only differs in the deadlines and warnings that the model gives" (seed: u64) {
+  for offset in 0..20 {
+    question = generated.question_avoiding_weekends(seed +% u64(offset))
+    compare_with_model(question)
+    compare_with_model(at_the_last_minute(question))
+  }
+}
+
+test "generated questions reach each kind of deadline, a new warning and a weekend that stays" {
+  var uploads = 0, openings = 0, releases = 0, warnings = 0, stays = 0
+  for seed in 0..3000 {
+    question = at_the_last_minute(generated.question_avoiding_weekends(u64(seed)))
+    compare_with_model(question)
+    plain = plain_answer(question)
+    for at, plan in answer(question).plans {
+      real = plain.plans[at]
+      releases += Int(plan.recorded != real.recorded)
+      warnings += Int(plan.change_release != real.change_release)
+      for position, open in plan.deposits {
+        uploads += Int(open.deposit != real.deposits[position].deposit)
+        openings += Int(open.public != real.deposits[position].public)
+        stays += Int(open.public.by is some(deadline) and model.is_weekend(deadline))
+      }
+    }
+  }
+
+  expect min(uploads, openings) >= 20 and min(releases, warnings) >= 3 and stays >= 3
 }
