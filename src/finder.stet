@@ -71,7 +71,30 @@ pub fn find(catalog: Catalog, paper: Paper, today: Date) -> Advice {
   claim never panics
   claim succeeds == is_answerable(catalog, paper, today)
   claim if succeeds {
-    result == advise(Situation(catalog, paper, today), catalog.journal_of(paper), paper)
+    is_given_as(
+      result,
+      advise(Situation(catalog, paper, today), catalog.journal_of(paper), paper),
+      catalog.avoid_weekends,
+    )
+  }
+
+  // Whether or not they avoid weekends, the plans comply, and the cheapest is first.
+  claim if succeeds {
+    every plan in result.plans {
+      is_rightly_offered(plan, Situation(catalog, paper, today), catalog.journal_of(paper), paper)
+    }
+  }
+
+  claim if succeeds { result.plans.map(plan => plan.cost.due).is_sorted() }
+
+  // Every option that can comply is offered.
+  claim if succeeds {
+    every option in catalog.journal_of(paper).options {
+      if is_available(option, paper) {
+        has_plan(result.plans, option.name)
+          or is_obstructed(option, Situation(catalog, paper, today), paper)
+      }
+    }
   }
 
   // Each available option is listed once, either as a plan or as blocked, and the others aren't.
@@ -102,7 +125,15 @@ pub fn find(catalog: Catalog, paper: Paper, today: Date) -> Advice {
   situation = Situation(catalog, paper, today)
   advice = advise(situation, chosen, paper)
   if not catalog.avoid_weekends { return advice }
-  Advice { ..advice, plans: advice.plans.map(plan => weekends.avoid(plan, situation)) }
+  Advice { ..advice, plans: avoid_weekends(advice.plans, situation) }
+}
+
+// `real` is the advice with the policies' own deadlines.
+spec fn is_given_as(given: Advice, real: Advice, avoids_weekends: Bool) -> Bool {
+  if not avoids_weekends { return given == real }
+  given == Advice { ..real, plans: given.plans }
+    and given.plans.size == real.plans.size
+    and every at, plan in real.plans { weekends.is_brought_forward(given.plans[at], plan) }
 }
 
 pub spec fn is_answerable(catalog: Catalog, paper: Paper, today: Date) -> Bool {
@@ -177,6 +208,38 @@ pub proof fn a_followed_plan_lasts(
   }
 }
 
+// Avoiding weekends changes no option's standing or cost, and takes at most two days off a
+// deadline.
+pub proof fn weekends_only_move_deadlines(
+  catalog: Catalog,
+  avoiding: Catalog,
+  paper: Paper,
+  today: Date,
+  real: Advice,
+  given: Advice,
+) {
+  require not catalog.avoid_weekends, avoiding == Catalog { ..catalog, avoid_weekends: true }
+  require find(catalog, paper, today) returns first and first == real
+  require find(avoiding, paper, today) returns second and second == given
+
+  claim is_given_as(given, real, true)
+  claim given.blocked == real.blocked and given.plans.size == real.plans.size
+  claim every at, plan in real.plans {
+    given.plans[at].option == plan.option and given.plans[at].cost == plan.cost
+  }
+
+  claim every at, plan in real.plans { weekends.has_close_deadlines(given.plans[at], plan) }
+
+  prove avoiding.journal_of(paper) == catalog.journal_of(paper)
+  prove Situation(avoiding, paper, today) == Situation(catalog, paper, today)
+}
+
+// Nor does it change which papers get advice.
+pub proof fn weekends_refuse_nothing(catalog: Catalog, paper: Paper, today: Date) {
+  claim is_answerable(Catalog { ..catalog, avoid_weekends: true }, paper, today)
+    == is_answerable(Catalog { ..catalog, avoid_weekends: false }, paper, today)
+}
+
 spec fn is_from_own_journal(permission: Permission, catalog: Catalog, paper: Paper) -> Bool {
   is_in_its_terms = any journal in catalog.journals {
     journal.name == paper.journal
@@ -214,6 +277,8 @@ fn advise(situation: Situation, journal: Journal, paper: Paper) -> Advice {
   claim result.plans.map(plan => plan.cost.due).is_sorted()
   claim result.blocked.map(refused => refused.cost.due).is_sorted()
   claim result.deposits == paper.deposits
+  claim result.expected_publication
+    == if situation.today < paper.dates.published { paper.dates.published } else { none }
   claim result.journal == journal.name and result.currency == journal.currency
   claim result.policies.map(applied => applied.policy)
     == situation.policies.map(policy => policy.name)
@@ -353,6 +418,23 @@ fn cheapest_first(offered: [Plan]) -> List<Plan> {
   claim every plan in result { offered.has(plan) }
 
   offered.sorted_by(plan => plan.cost.due)
+}
+
+fn avoid_weekends(offered: [Plan], situation: Situation) -> List<Plan> {
+  proved require every plan in offered { plan.recorded.size == situation.recorded.size }
+  claim result.size == offered.size
+  claim every at, plan in offered { weekends.is_brought_forward(result[at], plan) }
+  claim every at, plan in offered {
+    every option: Option {
+      if plans.is_sound(plan, situation, option) { plans.is_sound(result[at], situation, option) }
+    }
+  }
+
+  claim every name: Name {
+    result.count(plan => plan.option == name) == offered.count(plan => plan.option == name)
+  }
+
+  offered.map(plan => weekends.avoid(plan, situation))
 }
 
 fn is_available(option: Option, paper: Paper) -> Bool {

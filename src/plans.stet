@@ -85,6 +85,43 @@ spec fn is_followed(
   }
 }
 
+// Each route is still followed if every copy is given deadlines that are no later.
+pub proof fn routes_are_still_named(
+  plan: Plan,
+  deposits: [OpenCopy],
+  hastened: Plan,
+  sooner: [OpenCopy],
+  situation: Situation,
+) {
+  require names_its_routes(plan, deposits, situation)
+  require hastened.routes == plan.routes, hastened.journal_copy == plan.journal_copy
+  require every open in deposits {
+    any other in sooner { is_due_no_later(other, open) }
+  }
+
+  claim names_its_routes(hastened, sooner, situation)
+
+  spec before = if plan.journal_copy is some(open) { [open] + deposits } else { deposits }
+  spec after = if plan.journal_copy is some(open) { [open] + sooner } else { sooner }
+  prove every open in before {
+    any other in after { is_due_no_later(other, open) }
+  }
+
+  prove every taken: RouteTaken {
+    every policy: Policy {
+      if is_followed(taken, policy, before, situation.dates) {
+        is_followed(taken, policy, after, situation.dates)
+      }
+    }
+  }
+}
+
+spec fn is_due_no_later(other: OpenCopy, open: OpenCopy) -> Bool {
+  other == OpenCopy { ..open, deposit: other.deposit, public: other.public }
+    and other.deposit.meets(open.deposit.by)
+    and other.public.meets(open.public.by)
+}
+
 // However early a copy was really opened, it's never said to meet a deadline that comes before all
 // of its version's embargoes end.
 pub proof fn no_leak_is_rewarded(
