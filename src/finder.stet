@@ -162,6 +162,15 @@ pub proof fn no_other_journal_is_relied_on(
   prove every waiver in paper.waivers {
     if waiver is :addendum(addendum) { addendum.journal == paper.journal }
   }
+
+  // An option's terms are its own permissions and those addenda.
+  prove every option in journal.options {
+    every terms: Option {
+      if easing.is_amended(terms, option, paper.waivers) {
+        every permission in terms.permissions { is_from_own_journal(permission, catalog, paper) }
+      }
+    }
+  }
 }
 
 // If the authors follow a plan and record what they do, that option has a plan on every later day.

@@ -103,10 +103,6 @@ pub proof fn routes_are_still_named(
 
   spec before = if plan.journal_copy is some(open) { [open] + deposits } else { deposits }
   spec after = if plan.journal_copy is some(open) { [open] + sooner } else { sooner }
-  prove every open in before {
-    any other in after { is_due_no_later(other, open) }
-  }
-
   prove every taken: RouteTaken {
     every policy: Policy {
       if is_followed(taken, policy, before, situation.dates) {
