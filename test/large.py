@@ -82,3 +82,14 @@ paper["option"] = "Short embargo"
 [plan] = advice_on("2028-04-01")["plans"]
 assert plan["deposits"] == []
 assert [release["state"] for release in plan["recorded"]] == ["open"] * 200
+
+# The deadlines are on Saturday 2028-03-04. Half of the copies are set to open then, and the other
+# half are still to be made.
+catalog["avoid_weekends"] = True
+paper["dates"]["published"] = "2027-09-04"
+catalog["journals"][-1]["options"][0] = option("Short embargo", 900, 3)
+paper["deposits"] = [{**deposit, "public": "2028-03-04"} for deposit in paper["deposits"][:100]]
+
+[plan] = advice_on("2027-06-01")["plans"]
+assert plan["change_release"] == list(range(1, 101))
+assert [step["public"]["by"] for step in plan["recorded"] + plan["deposits"]] == ["2028-03-03"] * 200
