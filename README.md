@@ -46,7 +46,7 @@ Start from the files in [examples/](examples). A field marked `?` may be left ou
 
 | Record | Fields |
 |-|-|
-| catalog | `licenses`, `funders` and `universities`, which list names; `repositories`, `policies`, `journals` |
+| catalog | `licenses`, `funders` and `universities`, which list names; `repositories`, `policies`, `journals`, `avoid_weekends?` (false by default) |
 | repository | `name`, `kind`, `versions`, `licenses?`, `university?` (if only its authors may use it), `holds_embargoed` (whether it can keep a file closed) |
 | policy | `name`, `issuer`, `papers?` (periods for `submitted?`, `accepted?` and `published?`), `routes`, `banned_licenses?`, `banned_models?`, `grants_waivers?` (true by default) |
 | issuer | `{"funder": …}` with `name`, `grants_awarded?` (a period); or `{"university": …}` with `name`, `roles?`, `corresponding_only?` |
@@ -101,6 +101,18 @@ A deposit is refused, by its number, if:
 - it's an accepted or published version that's uploaded before that existed;
 - its repository can't keep a file closed, and its `public` isn't its `uploaded`.
 
+## Avoiding weekends
+
+If the catalog has `"avoid_weekends": true`, a plan's deadline on a Saturday or a Sunday is brought forward to the Friday before. That goes for uploading a new deposit, for making it public, and for making a recorded closed copy public. In the example, Saturday 2029-09-01 becomes:
+
+    make it public by 2029-08-31, and no earlier than 2027-09-01
+
+A plan warns of a release date that's after the deadline that it gives. Public holidays don't count.
+
+A deadline stays on its weekend if the Friday is before its "no earlier than" day, as when the embargo ends on that Saturday, or you ask once the Friday has passed.
+
+The policies are no stricter, so a copy that was uploaded or opened on the weekend, by the real deadline, is still in time. The rest of the advice is the same, including the dates in a blocked option's clashes and waivers.
+
 ## What's proved, and what's only tested
 
 These are proved of `find`, for every catalog, paper and day. Policies and terms are taken as they stand after the waivers on the paper. Each link leads to the exact definitions.
@@ -118,6 +130,11 @@ These are proved of `find`, for every catalog, paper and day. Policies and terms
 - A plan lists each one in order, in its real state. A closed one's window starts on the first day, from today, that the journal and the bans allow, and it's only kept closed if there's no such day.
 - Each option warns of just the closed copies that are set to open on a day that those don't allow, or after the deadline in its plan.
 - If you follow a plan and record what you do, and nothing else changes, any advice on a later day has a plan for that option. That such a record is accepted as input is only tested.
+
+**Weekends** ([src/weekends.stet](src/weekends.stet))
+- With `avoid_weekends`, each of a deposit's deadlines in a plan moves from a weekend to the Friday before, unless its window starts after that Friday. No other deadline moves, so none is later, or more than two days earlier.
+- Only those deadlines and the plans' warnings differ from the advice without it. The same options have plans, in the same order and with the same costs, deposits, routes and first days, and the blocked options are the same.
+- All else that's listed here is proved both with the setting and without it.
 
 **Clashes** ([src/obstacles.stet](src/obstacles.stet))
 - A blocked option comes with at least one clash. They name each open copy that it doesn't permit, each ban that it or an open copy breaks, and each route of each policy that no copy can serve, and nothing else.
@@ -140,7 +157,7 @@ These are proved of `find`, for every catalog, paper and day. Policies and terms
 The small rules that those definitions share with the code have claims of their own: which hosts a place means, which repositories are open to the authors, which options are available, when the journal's own copy opens, and how dates are counted. The proofs rely on the standard library's calendar and decimals.
 
 The proofs start at the decoded catalog and paper, and stop at the advice that `find` returns. These are only tested, by examples and in part on generated catalogs, where plans are also compared with a brute-force model:
-- That no new deposit or waiver could be spared, and no upload deadline could be later.
+- That no new deposit or waiver could be spared, and no upload deadline could be later, unless it's to avoid a weekend.
 - That no new deposit is asked for a policy that a recorded one can serve, and that a closed copy only has a deadline if a policy relies on it.
 - That the addendum for an open copy is for just that copy, and that its embargo ends on the day that the copy opened.
 - Which number and reason a refused deposit is given.
