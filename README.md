@@ -118,21 +118,21 @@ The policies are no stricter, so a copy that was uploaded or opened on the weeke
 These are proved of `find`, for every catalog, paper and day. Policies and terms are taken as they stand after the waivers on the paper. Each link leads to the exact definitions.
 
 **Plans** ([src/promises.stet](src/promises.stet))
-- Every plan satisfies all of the policies that the paper is under, together. For each that asks for a copy, it names a route and one of its own copies, new or recorded, that meets that route.
+- Every plan satisfies all of the policies that the paper is under, together, if you keep to its dates. For each policy that asks for a copy, it names a route and the copy that meets it: the journal's, a new deposit or a recorded one.
 - Each new deposit is covered by a single permission, for its own version, place and license. Its repository takes it and is open to the authors, and it isn't scheduled in the past or before that version exists. It never repeats a recorded one.
 - That permission comes from the paper's own journal, in the catalog or in an addendum that names it.
-- No new deposit is scheduled to open before its embargo ends, or to go before then to a repository that can't keep it closed.
-- Each of the journal's options, or only the one that the paper has chosen, is listed exactly once. It gets a plan if any new deposits and release dates would make it comply, and otherwise it's blocked.
+- No new deposit is scheduled to open before its embargo ends, or to go before then to a repository that can't keep it closed. If several permissions cover a deposit, only the shortest embargo counts.
+- Each of the journal's options, or only the one that the paper has chosen, is listed exactly once. It gets a plan if any new deposits and release dates would make it comply, and otherwise it's blocked. That leaves out posting a preprint before submission: no plan suggests it, even where it's the only way to comply.
 
 **Recorded deposits** ([src/promises.stet](src/promises.stet), [src/releases.stet](src/releases.stet), [src/following.stet](src/following.stet))
-- One only counts toward a policy under a single permission for its own version, place and license. It counts with its real upload, and as public no sooner than it opens or that permission's embargo ends.
-- No option has a plan while an open copy is unpermitted or banned.
-- A plan lists each one in order, in its real state. A closed one's window starts on the first day, from today, that the journal and the bans allow, and it's only kept closed if there's no such day.
-- Each option warns of just the closed copies that are set to open on a day that those don't allow, or after the deadline in its plan.
+- A recorded deposit only counts toward a policy if a single permission covers its version, place and license. It counts as uploaded on its real day, and as public only once it's open and its embargo has ended.
+- No option has a plan while an open copy is unpermitted or banned. That's judged on the day of the advice, or of submission if that's later. So a copy that opened too early stops blocking once its embargo ends, and a plan doesn't mean that no embargo was broken.
+- A plan lists each recorded deposit in order, and rightly says whether it's open. For a closed one, it gives the first day, from today, that the journal and the bans let it open. It only says to keep it closed if there's no such day.
+- Each option warns of just the closed copies that are set to open on a day that the journal or a ban doesn't allow, or after the deadline in its plan. A blocked option warns of no deadline.
 - If you follow a plan and record what you do, and nothing else changes, any advice on a later day has a plan for that option. That such a record is accepted as input is only tested.
 
 **Weekends** ([src/weekends.stet](src/weekends.stet))
-- With `avoid_weekends`, each of a deposit's deadlines in a plan moves from a weekend to the Friday before, unless its window starts after that Friday. No other deadline moves, so none is later, or more than two days earlier.
+- With `avoid_weekends`, each of a deposit's deadlines in a plan moves from a weekend to the Friday before, unless its "no earlier than" day is after that Friday. No other deadline moves, so none is later, or more than two days earlier.
 - Only those deadlines and the plans' warnings differ from the advice without it. The same options have plans, in the same order and with the same costs, deposits, routes and first days, and the blocked options are the same.
 - All else that's listed here is proved both with the setting and without it.
 
@@ -144,7 +144,8 @@ These are proved of `find`, for every catalog, paper and day. Policies and terms
 **Waivers** ([src/easing.stet](src/easing.stet), [src/granting.stet](src/granting.stet))
 - A waiver does all that it says and no more. A concession widens one condition of one route, a lifted ban lifts that ban alone, an exemption leaves the bans, and an addendum adds one permission to one option.
 - If the advised waivers are added to the paper, in any order and for any of its blocked options, the paper is accepted and those options get plans. That's for the same catalog, dates and day.
-- No date that an issuer is asked for is before the 30th day after the advice, or 9999-12-31 if that's sooner. On each of those 30 days, any advice for the paper with its waivers still has that option's plan, unless a deadline that they didn't move has passed in the meantime, or a release date that it warned of has arrived. Once the paper is published, it has to name its option to get advice.
+- No date that an issuer is asked for is before the 30th day after the advice, or 9999-12-31 if that's sooner.
+- With its waivers, the option still has a plan on each of those 30 days. That ends early if a deadline that the waivers didn't move passes, even one that the advice doesn't show, or if a release date that you were told to change arrives. Once the paper is published, it has to name its option to get advice.
 
 **Costs** ([src/fees.stet](src/fees.stet))
 - What's due, on a plan or a blocked option, is between zero and that option's fee. Both lists have the cheapest first.
@@ -157,7 +158,7 @@ These are proved of `find`, for every catalog, paper and day. Policies and terms
 The small rules that those definitions share with the code have claims of their own: which hosts a place means, which repositories are open to the authors, which options are available, when the journal's own copy opens, and how dates are counted. The proofs rely on the standard library's calendar and decimals.
 
 The proofs start at the decoded catalog and paper, and stop at the advice that `find` returns. These are only tested, by examples and in part on generated catalogs, where plans are also compared with a brute-force model:
-- That no new deposit or waiver could be spared, and no upload deadline could be later, unless it's to avoid a weekend.
+- That no new deposit or waiver could be spared, and no upload deadline could be later, unless it's to avoid a weekend. A deadline to make a copy public is safe, but may be earlier than it has to be.
 - That no new deposit is asked for a policy that a recorded one can serve, and that a closed copy only has a deadline if a policy relies on it.
 - That the addendum for an open copy is for just that copy, and that its embargo ends on the day that the copy opened.
 - Which number and reason a refused deposit is given.
@@ -167,4 +168,4 @@ The proofs start at the decoded catalog and paper, and stop at the advice that `
 - The issuer, grants and authors that are shown beside each policy that applies.
 - Reading and writing JSON, which includes refusing unknown fields, and that waivers read back as they were printed.
 - The report's wording, its warning about expected dates, and that it gives every option, deposit date and waiver in the advice.
-- The command and its speed. A paper with 3,000 authors at 50 universities takes under a tenth of a second. If each university has its own repository and needs its own waiver, the time grows with the cube of their number: 200 take up to 3 seconds, and 400 about 20. If each has missed a deadline and needs a second waiver too, it takes up to four times as long. A recorded deposit at each of them takes about twice as long as none.
+- The command and its speed. A paper with 3,000 authors at 50 universities takes under a tenth of a second. If each university has its own repository and needs its own waiver, the time grows with the cube of their number: 200 take up to 3 seconds, and 400 about 20. If each has missed a deadline and needs a second waiver too, it takes up to four times as long. A recorded deposit at each of them takes about twice as long as none. If each also bans a license and grants no waivers, it's far slower: 200 take about 15 seconds, and 400 about 4 minutes.
