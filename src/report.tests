@@ -291,3 +291,23 @@ test "with or without a plan, a report warns just when publication is still to c
     expect third_line == ""
   }
 }
+
+test "a blocked option shows an upload that's due today, in the plan that its waivers lead to" {
+  advice = finder.find(samples.example_catalog(), samples.by_subscription(), day("2027-07-09"))
+  expect advice.plans == []
+  expect describe(advice).lines().last_items(13) == [
+    "  To unblock it:",
+    `    ask Harbor Trust to accept the license CC-BY-NC for Harbor open access (route "repository")`,
+    `    ask Harbor Trust to accept public access by 2028-03-01 for Harbor open access (route "repository")`,
+    "  Only if all of those are granted:",
+    "    Deposit the accepted manuscript in Marine Central under CC-BY-NC:",
+    "      upload it by 2028-03-01, and no earlier than 2027-07-09",
+    "      make it public on 2028-03-01, and no earlier",
+    "    Deposit the accepted manuscript in Northfield Commons under CC-BY-NC-ND:",
+    "      upload it on 2027-07-09, and no earlier",
+    "      make it public by 2029-09-01, and no earlier than 2029-03-01",
+    `    Harbor open access (route "repository") is met by the accepted manuscript in Marine Central under CC-BY-NC.`,
+    `    Council public access (route "repository") is met by the accepted manuscript in Marine Central under CC-BY-NC.`,
+    "    {northfield_route} is met by the accepted manuscript in Northfield Commons under CC-BY-NC-ND.",
+  ]
+}

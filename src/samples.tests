@@ -134,6 +134,10 @@ pub fn open_choice(made: [Deposit]) -> Paper {
   Paper { ..example_paper(), option: "Open Choice", deposits: made }
 }
 
+pub fn by_subscription(made: [Deposit] = []) -> Paper {
+  Paper { ..example_paper(), option: "Subscription", deposits: made }
+}
+
 pub fn published_on(date: Str, given: Paper) -> Paper {
   Paper { ..given, dates: Timeline { ..given.dates, published: day(date) } }
 }
