@@ -311,3 +311,40 @@ test "a blocked option shows an upload that's due today, in the plan that its wa
     "    {northfield_route} is met by the accepted manuscript in Northfield Commons under CC-BY-NC-ND.",
   ]
 }
+
+// The report's section whose heading ends with this option.
+fn section_on(option: Str, question: Question) -> Text {
+  report = describe(finder.find(question.catalog, question.paper, question.today))
+  report.split_text("\n\n").first_where(text => text.lines()[0].ends_with(": {option}"))
+    else panic("each option has a section")
+}
+
+fn compare_with_granted(question: Question) {
+  for blocked in finder.find(question.catalog, question.paper, question.today).blocked {
+    var granted = copy question
+    granted.paper.waivers += blocked.waivers
+    plan = section_on(blocked.option, granted)
+    expect plan.starts_with("Plan ")
+
+    steps = plan.lines()[2..].map(line => "\n  {line}").join("")
+    expect section_on(blocked.option, question)
+      .ends_with("\n  Only if all of those are granted:{steps}")
+  }
+}
+
+test "a blocked option ends with all that the authors are told once its waivers are granted" (
+  seed: u64,
+) {
+  var question = each(
+    generated.question_on_any_day(seed),
+    generated.question_with_deposits_on_any_day(seed),
+    generated.question_avoiding_weekends(seed),
+  )
+
+  compare_with_granted(question)
+
+  // The same holds for a paper that has been granted some already.
+  question.paper.waivers = finder.find(question.catalog, question.paper, question.today).blocked
+    .map(blocked => blocked.waivers[0])
+  compare_with_granted(question)
+}
