@@ -16,6 +16,7 @@
 10. If I follow a plan and record what I do, and nothing else changes, that option has a plan on every later day, which never asks me to repeat a deposit.
 11. Avoiding weekends never makes a deadline later, or more than two days earlier.
 12. Avoiding weekends never changes which options have a plan, or what I pay.
+13. The plan that a blocked option shows is the one that I get, on that day, once its waivers are granted.
 
 ## Other rules that a user would notice
 - A deposit may open on the day that its embargo ends, and a deadline includes its own day.
@@ -30,6 +31,7 @@
 - A waiver whose names are all declared is accepted even if it changes nothing, as when it lifts a ban that the policy doesn't have.
 - An agreement needs a corresponding author at its university, and has to be running on the day of acceptance. Only the best one is used, and its share is rounded down to a cent.
 - Blocked options are explained even when another option has a plan.
+- If a blocked option's waivers would leave nothing to do or to list, no line follows "Only if all of those are granted:".
 - Either a policy's issuer or the journal may give a waiver. The issuer is asked first, unless the catalog says that it grants none.
 - Waivers are preferred in this order: another license or date, another version or place, lifting a ban, an exemption, an addendum from the journal, and last anything from an issuer that grants none.
 - No waiver is asked for if milder ones could take its place, while the others stand. A wholly different set might still be milder.

@@ -30,3 +30,13 @@ Blocked: Subscription
   To unblock it:
     ask Harbor Trust to accept the license CC-BY-NC for Harbor open access (route "repository")
     ask Harbor Trust to accept public access by 2028-03-01 for Harbor open access (route "repository")
+  Only if all of those are granted:
+    Deposit the accepted manuscript in Marine Central under CC-BY-NC:
+      upload it by 2028-03-01, and no earlier than 2027-04-10
+      make it public on 2028-03-01, and no earlier
+    Deposit the accepted manuscript in Northfield Commons under CC-BY-NC-ND:
+      upload it by 2027-07-09, and no earlier than 2027-04-10
+      make it public by 2029-09-01, and no earlier than 2029-03-01
+    Harbor open access (route "repository") is met by the accepted manuscript in Marine Central under CC-BY-NC.
+    Council public access (route "repository") is met by the accepted manuscript in Marine Central under CC-BY-NC.
+    Northfield faculty policy (route "repository") is met by the accepted manuscript in Northfield Commons under CC-BY-NC-ND.

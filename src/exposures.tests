@@ -2,6 +2,7 @@ import ./finder { Advice }
 import ./journals { Permission }
 import ./papers { Grant, Paper }
 import ./records { Deposit }
+import ./releases { Release }
 import ./report
 import ./samples { day, northfield, preprint }
 
@@ -34,7 +35,7 @@ test "a copy that opened inside its embargo blocks the option, until the journal
   expect blocked.waivers == [open_choice_addendum(northfield(), "2027-09-01")]
   expect advice_on("2027-09-01", Paper { ..delayed(), waivers: blocked.waivers }).plans.size == 1
 
-  expect report.describe(advice).lines().last_items(7) == [
+  expect samples.lines_through_waivers(report.describe(advice)).last_items(7) == [
     "  The journal doesn't permit deposit 1, which is already public:",
     "    it's the accepted manuscript in Northfield Commons under CC-BY, public since 2027-09-01",
     "    its embargo ends on 2027-11-01",
@@ -56,7 +57,9 @@ fn with_preprint() -> Paper { Paper { ..samples.example_paper(), deposits: [prep
 test "a preprint from before submission only blocks the options that don't permit it" {
   advice = advice_on("2027-01-07", with_preprint())
   [subscription, open_choice] = advice.blocked else panic("both are blocked")
-  expect [subscription] == advice_on("2027-01-07", samples.example_paper()).blocked
+  var expected = advice_on("2027-01-07", samples.example_paper()).blocked
+  expected[0].if_granted.recorded = [Release { number: 1, state: :open }]
+  expect [subscription] == expected
   expect open_choice.clashes == [:unpermitted(Unpermitted { deposit: 1, embargo_ends: none })]
   expect open_choice.waivers == [open_choice_addendum(preprint(), "2026-12-01")]
   expect report.describe(advice)
@@ -72,7 +75,7 @@ test "an open copy under a banned license blocks the option, until the ban is li
   advice = advice_on("2027-01-07", paper)
   lifted = Waiver.lifted_ban(PolicyBan { policy: "Tidewater contract", ban: :license("CC-BY") })
   expect advice.blocked[0].waivers == [lifted]
-  expect report.describe(advice).lines().last_items(3)[0]
+  expect samples.lines_through_waivers(report.describe(advice)).last_items(3)[0]
     == "  Tidewater contract bans the license CC-BY, and deposit 1 is already public under it."
 
   paper.waivers.push(lifted)

@@ -53,6 +53,7 @@ pub data Blocked {
   change_release: List<Int> = [],  // The recorded deposits that are set to open when they mustn't.
   clashes: List<Clash>,
   waivers: List<Waiver>,
+  if_granted: Plan,  // Today's plan, if just these waivers were added after the paper's own.
 }
 
 pub Blocked is Json { omits_defaults = true }
@@ -125,7 +126,14 @@ pub fn find(catalog: Catalog, paper: Paper, today: Date) -> Advice {
   situation = Situation(catalog, paper, today)
   advice = advise(situation, chosen, paper)
   if not catalog.avoid_weekends { return advice }
-  Advice { ..advice, plans: avoid_weekends(advice.plans, situation) }
+  Advice {
+    ..advice,
+    plans: avoid_weekends(advice.plans, situation),
+    blocked: advice.blocked.map(refused => Blocked {
+      ..refused,
+      if_granted: weekends.avoid(refused.if_granted, situation),
+    }),
+  }
 }
 
 // `real` is the advice with the policies' own deadlines.
@@ -412,12 +420,15 @@ fn blocked_option(situation: Situation, option: Option, paper: Paper) -> Blocked
   claim result.cost == fees.cost(option.fee, option.agreements, paper)
 
   listed = releases.list(releases.without_deadlines(situation, option), situation)
+  asked = remedies.waivers_for(situation, option)
   Blocked {
     option: option.name,
     cost: fees.cost(option.fee, option.agreements, paper),
     change_release: releases.to_change(listed, situation),
     clashes: clashes.explain(situation, option),
-    waivers: remedies.waivers_for(situation, option),
+    waivers: asked,
+    if_granted: plans.plan_for(situation.eased_by(asked), waivers.amend(option, asked), paper)
+      else panic("the waivers unblock the option"),
   }
 }
 

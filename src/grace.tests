@@ -30,7 +30,8 @@ fn late_deposit(deadline: Str) -> Waiver {
 }
 
 test "a missed deadline is moved to 30 days from now, and the clash still gives today" {
-  expect report.describe(advice_on("2027-07-10", "Open Choice")).lines().last_items(3) == [
+  text = report.describe(advice_on("2027-07-10", "Open Choice"))
+  expect samples.lines_through_waivers(text).last_items(3) == [
     "    it needs a deposit by 2027-07-09, but the first possible day is 2027-07-10",
     "  To unblock it:",
     `    ask Northfield University to accept a deposit by 2027-08-09 for Northfield faculty policy (route "repository")`,

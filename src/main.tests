@@ -207,7 +207,25 @@ test "without deposits, the JSON has none of their fields" with scenarios {
   with_tool(() => {
     printed = run_command("catalog paper --json").stdout
     expect not printed.contains("recorded") and not printed.contains("change_release")
-    expect printed.count(`"deposits"`) == 1  // The plan's new ones.
+    expect printed.count(`"deposits"`) == 2  // The new ones, of the plan and of `if_granted`.
+  })
+}
+
+test "the JSON gives `if_granted` as a plan, though it isn't one of the plans" with scenarios {
+  with_tool(() => {
+    var paper = samples.by_subscription() catch e { panic("{e}") }
+    command = "catalog edited --today 2027-07-09 --json"
+    write_file("edited", json.encode(paper))
+    blocked = run_command(command)
+    expect blocked.exit_code == 1 and advice_in(blocked).plans == []
+
+    paper.waivers = advice_in(blocked).blocked[0].waivers
+    write_file("edited", json.encode(paper))
+    before = json.parse(blocked.stdout) catch e { panic("{e}") }
+    granted = run_command(command)
+    after = json.parse(granted.stdout) catch e { panic("{e}") }
+    expect granted.exit_code == 0
+    expect before.at("blocked").item(0).at("if_granted").json() == after.at("plans").item(0).json()
   })
 }
 

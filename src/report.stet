@@ -43,8 +43,12 @@ fn policies_section(policies: [Applied]) -> Text {
 }
 
 fn plan_section(number: Int, plan: Plan, advice: Advice) -> Text {
-  var lines: List<Text> = [cost_line(plan.cost, advice.currency)]
-  lines += plan.change_release.map(deposit => warning_line(deposit, advice))
+  lines = [cost_line(plan.cost, advice.currency)] + plan_lines(plan, advice)
+  section("Plan {number}: {plan.option}", lines)
+}
+
+fn plan_lines(plan: Plan, advice: Advice) -> List<Text> {
+  var lines = plan.change_release.map(deposit => warning_line(deposit, advice))
   if plan.journal_copy is some(open) {
     lines.push(
       "The journal opens the {open.version.title} under {open.license} on {open.public.from}."
@@ -69,7 +73,7 @@ fn plan_section(number: Int, plan: Plan, advice: Advice) -> Text {
     lines.push("{route_text(taken.policy, taken.route)} is met by {served_by}.")
   }
 
-  section("Plan {number}: {plan.option}", lines)
+  lines
 }
 
 fn warning_line(number: Int, advice: Advice) -> Text {
@@ -116,6 +120,8 @@ fn blocked_section(blocked: Blocked, advice: Advice) -> Text {
     lines.push("  ask {grantor_text(waiver, advice)} to {request_text(waiver)}")
   }
 
+  lines.push("Only if all of those are granted:")
+  lines += plan_lines(blocked.if_granted, advice).map(line => "  {line}")
   section("Blocked: {blocked.option}", lines)
 }
 

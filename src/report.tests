@@ -6,12 +6,12 @@ import ./policies { Policy, Route }
 import ./samples { day, hybrid, permission, policy, route, subscription }
 import ./scopes { University }
 
-// The lines of the report's last section, below its heading and its cost.
+// The lines of the report's last section, below its heading and its cost, as far as its waivers.
 fn details(given: Policy, option: Option) -> List<Text> {
   advice = finder.find(samples.catalog([given], [option]), samples.paper(), day("2027-01-07"))
   report = describe(advice)
   sections = report.split_text("\n\n")
-  sections[sections.size - 1].lines()[2..].map(line => copy line.trim())
+  samples.lines_through_waivers(sections[sections.size - 1])[2..].map(line => copy line.trim())
 }
 
 test "an addendum is asked of the journal" {
@@ -112,7 +112,7 @@ test "a ban is blamed on the policy that has it, whose own issuer is asked to li
 
   catalog = samples.catalog([wanting, banning], [subscription([permission(:accepted, 0)])])
   report = describe(finder.find(catalog, samples.paper(), day("2027-01-07")))
-  expect report.lines().last_items(3) == [
+  expect samples.lines_through_waivers(report).last_items(3) == [
     "    the copy would be under CC-BY, which B bans",
     "  To unblock it:",
     "    ask South to lift the ban on the license CC-BY in B",
@@ -134,8 +134,8 @@ test "two copies that differ only in their licenses are told apart" {
 test "advice can be described once a caller has left out its policies" {
   catalog = samples.catalog([policy("A", [route(:journal, 0)])], [subscription([])])
   advice = finder.find(catalog, samples.paper(), day("2027-01-07"))
-  expect describe(Advice { ..advice, policies: [] })
-    .ends_with("ask the issuer of A to excuse the paper from the open copy that A needs")
+  expect samples.lines_through_waivers(describe(Advice { ..advice, policies: [] })).last()
+    == "    ask the issuer of A to excuse the paper from the open copy that A needs"
 }
 
 test "advice can be described once a caller has left out its deposits" {
@@ -146,10 +146,10 @@ test "advice can be described once a caller has left out its deposits" {
   expect report.contains("\n  Deposit 1:\n    make it public by 2029-11-01, ")
 }
 
-// The report's last lines, which give one clash with one fault, and one request.
+// The lines that give one clash with one fault, and one request.
 fn clash_and_request(paper: Paper, today: Str) -> List<Text> {
   report = describe(finder.find(samples.example_catalog(), paper, day(today)))
-  report.lines().last_items(4).map(line => copy line.trim())
+  samples.lines_through_waivers(report).last_items(4).map(line => copy line.trim())
 }
 
 const northfield_route = `Northfield faculty policy (route "repository")`

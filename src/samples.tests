@@ -120,6 +120,11 @@ pub fn host_name(host: Host) -> Text {
   if host is :repository(archive) { archive.name } else { "journal" }
 }
 
+// A report's lines, as far as the end of its first blocked option's waivers.
+pub fn lines_through_waivers(report: Str) -> List<Text> {
+  report.cut_text("\n  Only if all of those are granted:").0.lines().map(line => copy line)
+}
+
 const catalog_file: [u8] = embed "../examples/catalog.json"
 
 pub fn catalog_json() -> Str { catalog_file.utf8() else panic("the example is text") }

@@ -86,6 +86,18 @@ test "a waiver is asked for a Saturday, and its plan gives the Friday" {
     == window("2027-07-15", "2027-08-13")
 }
 
+test "the plan that a blocked option shows avoids weekends, and its clashes and waivers don't" {
+  paper = Paper { ..accepted_on("2027-04-12"), option: "Subscription" }
+  given = advice_on("2027-01-07", paper).blocked[0]
+  real = finder.find(samples.example_catalog(), paper, day("2027-01-07")).blocked[0]
+  expect given.clashes == real.clashes and given.waivers == real.waivers
+
+  open = given.if_granted.deposits[1]
+  expect samples.host_name(open.host) == "Northfield Commons"
+  expect open.deposit.by == day("2027-07-09") and open.public.by == day("2029-08-31")
+  expect real.if_granted.deposits[1].deposit.by == day("2027-07-11")
+}
+
 test "once the Friday has passed, the plan gives the real deadline" {
   (today, due) =
     each(("2027-07-09", "2027-07-09"), ("2027-07-10", "2027-07-11"), ("2027-07-11", "2027-07-11"))
@@ -143,26 +155,28 @@ fn plain_answer(take question: Question) -> Advice {
   answer(question)
 }
 
-fn compare_with_model(question: Question) {
-  var expected = plain_answer(question)
-  for edit plan in expected.plans {
-    for edit open in plan.deposits {
-      open.deposit = model.off_weekend(open.deposit)
-      open.public = model.off_weekend(open.public)
-    }
-
-    for edit release in plan.recorded {
-      given = model.off_weekend(release.public else continue)
-      release.public = given
-      opens = question.paper.deposits[release.number - 1].public else continue
-      if given.by is some(deadline) and deadline < opens {
-        plan.change_release.push_unique(release.number)
-      }
-    }
-
-    plan.change_release.sort()
+fn bring_forward(edit plan: Plan, paper: Paper) {
+  for edit open in plan.deposits {
+    open.deposit = model.off_weekend(open.deposit)
+    open.public = model.off_weekend(open.public)
   }
 
+  for edit release in plan.recorded {
+    given = model.off_weekend(release.public else continue)
+    release.public = given
+    opens = paper.deposits[release.number - 1].public else continue
+    if given.by is some(deadline) and deadline < opens {
+      plan.change_release.push_unique(release.number)
+    }
+  }
+
+  plan.change_release.sort()
+}
+
+fn compare_with_model(question: Question) {
+  var expected = plain_answer(question)
+  for edit plan in expected.plans { bring_forward(edit plan, question.paper) }
+  for edit blocked in expected.blocked { bring_forward(edit blocked.if_granted, question.paper) }
   expect answer(question) == expected
 }
 
