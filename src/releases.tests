@@ -193,3 +193,23 @@ test "a blocked option warns of an embargo, but not of a deadline" {
   expect example_advice("2027-08-01", [late]).blocked[0].change_release.is_empty()
     == (opens != "2027-08-31")
 }
+
+test "a release date that the waivers would make right is only to be changed without them" {
+  var catalog = samples.example_catalog()
+  catalog.policies.retain(each => each.name != "Northfield faculty policy")
+  catalog.policies[0].grants_waivers = false
+  paper = samples.by_subscription([Deposit { ..northfield(), repository: "Marine Central" }])
+  advice = finder.find(catalog, paper, day("2027-06-01"))
+
+  [blocked] = advice.blocked else panic("the option is blocked")
+  expect blocked.change_release == [1]
+  expect blocked.if_granted.recorded == [to_open(1, "2027-09-01", "2027-09-01")]
+  expect blocked.if_granted.change_release == [] and blocked.if_granted.deposits == []
+  expect samples.lines_through_waivers(report.describe(advice)).last_items(2) == [
+    "  To unblock it:",
+    "    ask Coastal Ecology to permit the accepted manuscript in Marine Central under CC-BY, public at publication",
+  ]
+
+  expect under_cost(advice)
+    == "  Change the release date of deposit 1, now 2027-09-01, unless the waivers below are granted first."
+}
