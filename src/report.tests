@@ -348,3 +348,37 @@ test "a blocked option ends with all that the authors are told once its waivers 
     .map(blocked => blocked.waivers[0])
   compare_with_granted(question)
 }
+
+// How the option's own warning of this deposit ends, after the date. It's none if there isn't one.
+fn warning_end(number: Int, option: Str, question: Question) -> Text? {
+  opens = try question.paper.deposits[number - 1].public
+  text = section_on(option, question)
+  rest = try text.cut_text("\n  Change the release date of deposit {number}, now {opens}").1
+  rest.cut('\n').0
+}
+
+test "a blocked option says outright to change a release date just if its waivers wouldn't help" {
+  var outright = 0, conditional = 0
+  for seed in 0..1000 {
+    var question = generated.question_avoiding_weekends(u64(seed))
+    question.catalog.avoid_weekends = seed < 500
+    for blocked in finder.find(question.catalog, question.paper, question.today).blocked {
+      var granted = copy question
+      granted.paper.waivers += blocked.waivers
+      for number in 1..=question.paper.deposits.size {
+        ending = warning_end(number, blocked.option, question)
+        if not blocked.change_release.has(number) {
+          expect ending is none
+        } else if warning_end(number, blocked.option, granted) is some(once_granted) {
+          expect ending == "." and once_granted == "."
+          outright += 1
+        } else {
+          expect ending == ", unless the waivers below are granted first."
+          conditional += 1
+        }
+      }
+    }
+  }
+
+  expect min(outright, conditional) >= 10
+}
