@@ -49,7 +49,7 @@
 - A plan asks for no new deposit for a policy that a recorded one can serve.
 - A closed copy only has a deadline for a policy that neither the journal's copy nor another recorded one meets. If several closed copies would do, the one that's set to open first gets it, and then the lowest number.
 - A clash never suggests a second deposit with a recorded one's repository, version and license, as it couldn't be recorded.
-- Every option warns of a closed copy whose `public` is set, if it must stay closed or would open inside its embargo. A plan also warns if `public` is after that copy's deadline. A blocked option's warnings don't count on the waivers that it asks for.
+- Every option warns of a closed copy whose `public` is set, if it must stay closed or would open inside its embargo. A plan also warns if `public` is after that copy's deadline. Which copies a blocked option warns of doesn't depend on the waivers that it asks for.
 
 ### Avoiding weekends
 - A plan's deadline on a Saturday or a Sunday is brought forward to the Friday before, unless that's before its "no earlier than" day. Then it stays as it is.

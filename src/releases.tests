@@ -178,6 +178,9 @@ test "a blocked option warns of a copy that must stay closed, and so does its pl
   expect paper.waivers == finder.find(catalog, without, day("2027-06-01")).blocked[0].waivers
   expect paper.waivers.size == 2 and advice.blocked[0].change_release == [1]
   expect under_cost(advice) == warning
+  expect advice.blocked[0].if_granted.change_release == [1]
+  expect report.describe(advice).contains("Only if all of those are granted:\n  {warning}\n")
+  expect report.describe(advice).contains("was uploaded on 2027-05-01:\n      keep it closed\n")
 
   waived = finder.find(catalog, paper, day("2027-06-01"))
   expect under_cost(waived) == warning

@@ -48,7 +48,7 @@ fn plan_section(number: Int, plan: Plan, advice: Advice) -> Text {
 }
 
 fn plan_lines(plan: Plan, advice: Advice) -> List<Text> {
-  var lines = plan.change_release.map(deposit => warning_line(deposit, advice))
+  var lines = plan.change_release.map(number => "{warning_text(number, advice)}.")
   if plan.journal_copy is some(open) {
     lines.push(
       "The journal opens the {open.version.title} under {open.license} on {open.public.from}."
@@ -76,9 +76,9 @@ fn plan_lines(plan: Plan, advice: Advice) -> List<Text> {
   lines
 }
 
-fn warning_line(number: Int, advice: Advice) -> Text {
+fn warning_text(number: Int, advice: Advice) -> Text {
   warning = "Change the release date of deposit {number}"
-  if numbered(number, advice)?.public is some(day) { "{warning}, now {day}." } else { "{warning}." }
+  if numbered(number, advice)?.public is some(day) { "{warning}, now {day}" } else { warning }
 }
 
 fn release_lines(release: Release, advice: Advice) -> List<Text> {
@@ -113,7 +113,7 @@ fn deposit_text(deposit: Deposit) -> Text {
 
 fn blocked_section(blocked: Blocked, advice: Advice) -> Text {
   var lines: List<Text> = [cost_line(blocked.cost, advice.currency)]
-  lines += blocked.change_release.map(deposit => warning_line(deposit, advice))
+  lines += blocked.change_release.map(number => blocked_warning_line(number, blocked, advice))
   lines += blocked.clashes.flat_map(clash => clash_lines(clash, advice))
   lines.push("To unblock it:")
   for waiver in blocked.waivers {
@@ -123,6 +123,12 @@ fn blocked_section(blocked: Blocked, advice: Advice) -> Text {
   lines.push("Only if all of those are granted:")
   lines += plan_lines(blocked.if_granted, advice).map(line => "  {line}")
   section("Blocked: {blocked.option}", lines)
+}
+
+fn blocked_warning_line(number: Int, blocked: Blocked, advice: Advice) -> Text {
+  warning = warning_text(number, advice)
+  if blocked.if_granted.change_release.has(number) { return "{warning}." }
+  "{warning}, unless the waivers below are granted first."
 }
 
 fn clash_lines(clash: Clash, advice: Advice) -> List<Text> {
