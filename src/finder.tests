@@ -4,8 +4,9 @@ import ./copies { OpenCopy, Window }
 import ./dates
 import ./generated { Question }
 import ./model { Act }
-import ./policies { Policy }
+import ./policies { Policy, Route }
 import ./releases { Release, ReleaseState }
+import ./report
 import ./samples { catalog, day, hybrid, permission, policy, route, subscription }
 import ./scopes { Funder }
 
@@ -255,4 +256,50 @@ test "every option has a plan once all of the waivers are granted, in any order"
 test "advice reads back from its JSON" (seed: u64) {
   advice = answer(each(generated.question(seed), generated.question_with_deposits(seed)))
   expect json.decode_strict<Advice>(json.encode(advice)) == advice
+}
+
+// The example, where Harbor wants a preprint by 2027-01-10, five days before submission.
+fn wanting_preprint(embargo_ends: dates.When) -> Catalog {
+  var given = samples.example_catalog()
+  given.journals[0].options[1].permissions[0].embargo_ends = embargo_ends
+  given.policies[0].routes = [
+    Route {
+      name: "preprint",
+      places: [:kind(:preprint)],
+      versions: [:submitted],
+      deposit_by: :on(day("2027-01-10")),
+    },
+  ]
+
+  given
+}
+
+fn report_on(today: Str, given: Catalog) -> Text {
+  report.describe(find(given, samples.by_subscription(), day(today)))
+}
+
+test "a preprint that the journal already allows can be posted before submission" {
+  given = wanting_preprint(:on(day("2020-01-01")))
+  expect find(given, samples.by_subscription(), day("2027-01-07")).blocked == []
+  expect report_on("2027-01-07", given).contains(
+    "\n  Deposit the submitted manuscript in SeaPrints under CC-BY:"
+      + "\n    upload it by 2027-01-10, and no earlier than 2027-01-07"
+      + "\n    it becomes public as soon as it's uploaded\n"
+  )
+  expect report_on("2027-01-07", given).contains(
+    `Harbor open access (route "preprint") is met by the submitted manuscript in SeaPrints under CC-BY.`
+  )
+  expect report_on("2027-01-11", given)
+    .contains("it needs a deposit by 2027-01-10, but the first possible day is 2027-01-11\n")
+}
+
+test "a preprint that's under embargo is only uploaded early where it can be kept closed" {
+  var given = wanting_preprint(:at(:submission))
+  expect report_on("2027-01-07", given)
+    .contains("it needs a deposit by 2027-01-10, but the first possible day is 2027-01-15\n")
+
+  given.repositories[2].holds_embargoed = true
+  expect find(given, samples.by_subscription(), day("2027-01-07")).plans is [plan]
+    and plan.deposits[0].deposit == Window { from: day("2027-01-07"), by: day("2027-01-10") }
+    and plan.deposits[0].public == Window { from: day("2027-01-15"), by: none }
 }
