@@ -189,6 +189,12 @@ test "the plans agree with the model when some deposits are already made" (seed:
   }
 }
 
+test "the plans agree with the model before the paper is submitted" (seed: u64) {
+  for offset in 0..10 {
+    compare_with_model(generated.question_before_submission(seed +% u64(offset)))
+  }
+}
+
 test "generated deposits reach each state, deadlines, warnings and both of their own clashes" {
   answers = List.filled_by(300, seed => answer(generated.question_with_deposits(u64(seed))))
   offered = answers.flat_map(advice => advice.plans)

@@ -88,3 +88,7 @@ test "authors who follow their plan always have one, and never repeat a deposit"
 test "so do authors whose plans avoid weekends" (seed: u64) {
   keep_following(generated.question_avoiding_weekends(seed), seed)
 }
+
+test "so do authors who start before they submit" (seed: u64) {
+  keep_following(generated.question_before_submission(seed), seed)
+}

@@ -115,6 +115,35 @@ pub fn question_avoiding_weekends(seed: u64) -> Question {
   asked
 }
 
+// A question that's asked before submission, whose embargoes and deadlines are often before it too.
+pub fn question_before_submission(seed: u64) -> Question {
+  var asked = question(seed), rng = random.new(~seed)
+  asked.today = first_of(rng.between(1, 3))
+  asked.paper.option = none
+  asked.paper.dates = Timeline {
+    submitted: first_of(4),
+    accepted: first_of(rng.between(4, 5)),
+    published: first_of(5),
+  }
+
+  for edit offered in asked.catalog.journals[0].options {
+    for edit given in offered.permissions {
+      if rng.chance(0.5) { given.embargo_ends = by_submission(edit rng) }
+    }
+  }
+
+  for edit asking in asked.catalog.policies {
+    for edit wanted in asking.routes {
+      if rng.chance(0.3) { wanted.deposit_by = by_submission(edit rng) }
+      if rng.chance(0.2) { wanted.public_by = by_submission(edit rng) }
+    }
+  }
+
+  asked
+}
+
+fn by_submission(edit rng: Rng) -> When { :on(first_of(rng.between(1, 4))) }
+
 // It's none if the version that's drawn doesn't exist yet.
 fn deposit(edit rng: Rng, asked: Question) -> Deposit? {
   host = one_of(edit rng, asked.catalog.repositories)

@@ -124,7 +124,7 @@ fn is_legal(question: Question, option: Option, act: Act) -> Bool {
     }
   }
 
-  written = [paper.dates.submitted, paper.dates.accepted, paper.dates.published][Int(act.version)]
+  written = [question.today, paper.dates.accepted, paper.dates.published][Int(act.version)]
   posts = paper.authors.flat_map(author => author.affiliations)
 
   max(question.today, written).month <= act.uploaded <= act.opened
@@ -167,6 +167,7 @@ fn is_in(place: Place, act: Act) -> Bool {
 }
 
 fn month(question: Question, when: When) -> Int {
+  if when is :on(date) { return date.month }
   :months_after(count, event) = when else panic("generated questions count in months")
   given = question.paper.dates
   [given.submitted, given.accepted, given.published][Int(event)].month + count

@@ -128,6 +128,10 @@ test "no waiver could be milder when some deposits are already made" (seed: u64)
   try_milder_waivers(generated.question_with_deposits_on_any_day(seed))
 }
 
+test "no waiver could be milder before the paper is submitted" (seed: u64) {
+  try_milder_waivers(generated.question_before_submission(seed))
+}
+
 test "waivers are reconsidered once the 30 days let a policy take a later copy" {
   try_milder_waivers(generated.question_on_any_day(each(1038, 1646, 7028, 8156)))
 }

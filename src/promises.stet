@@ -1,7 +1,7 @@
 // What it means for a plan to be right. Only claims use these definitions, and they're kept apart
 // from the code that makes plans so that one slip can't change both.
 import time { Date }
-import ./copies { OpenCopy, Window }
+import ./copies { OpenCopy, Version, Window }
 import ./dates { Timeline, When }
 import ./journals { Option }
 import ./names { Name }
@@ -34,10 +34,19 @@ pub spec fn has_a_day(window: Window) -> Bool {
   if window.by is some(deadline) { window.from <= deadline }
 }
 
+// The authors have the submitted manuscript before they submit it.
+pub spec fn exists_on(day: Date, version: Version, dates: Timeline) -> Bool {
+  match version {
+    :submitted => true
+    :accepted => dates.accepted <= day
+    :published => dates.published <= day
+  }
+}
+
 // The authors can keep to these dates.
 pub spec fn is_timely(situation: Situation, deposit: OpenCopy) -> Bool {
   situation.today <= deposit.deposit.from
-    and situation.dates.date_of(deposit.version.exists_from) <= deposit.deposit.from
+    and exists_on(deposit.deposit.from, deposit.version, situation.dates)
     and deposit.deposit.from <= deposit.public.from
     and deposit.deposit.meets(deposit.public.by)
     and has_a_day(deposit.deposit)
