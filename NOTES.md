@@ -17,6 +17,7 @@
 11. Avoiding weekends never makes a deadline later, or more than two days earlier.
 12. Avoiding weekends never changes which options have a plan, or what I pay.
 13. The plan that a blocked option shows is the one that I get, on that day, once its waivers are granted.
+14. I'm never told that an option is blocked when a preprint that the journal allows before submission would make it comply.
 
 ## Other rules that a user would notice
 - A deposit may open on the day that its embargo ends, and a deadline includes its own day.

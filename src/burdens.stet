@@ -12,7 +12,7 @@ type Tally = [Size; 5]
 pub type Weight {
   last_resorts: Tally,  // From issuers that grant no waivers.
   others: Tally,
-  pub readonly days: i128,  // From the first day to each date that's asked for, in total.
+  pub readonly days: i128,  // From the first day to each waiver's date, in total.
 }
 
 pub Weight is Ordered
@@ -65,11 +65,14 @@ fn is_last_resort(waiver: Waiver, situation: Situation) -> Bool {
   situation.policies.any(policy => not policy.grants_waivers and policy.name == name)
 }
 
+// A waiver with no date weighs as much as one for the day that the paper is first sent out. So the
+// choice between a license and a date doesn't depend on the day of the advice.
 fn days_to_wait(waiver: Waiver, situation: Situation) -> Int {
-  :concession(asked) = waiver else return 0
-  if asked.accepts is :deposit_by(when) | :public_by(when) {
-    max(0, when.date(situation.dates).day_number() - situation.first_day().day_number())
+  day = if waiver is :concession(asked) and asked.accepts is :deposit_by(when) | :public_by(when) {
+    when.date(situation.dates)
   } else {
-    0
+    situation.first_sent()
   }
+
+  max(0, day.day_number() - situation.first_day().day_number())
 }

@@ -3,16 +3,23 @@ import time { Date }
 import ./dates { Event, Timeline }
 import ./names { Name }
 
-pub table Version | exists_from: Event | title: Str {
-  submitted       | :submission        | "submitted manuscript"
-  accepted        | :acceptance        | "accepted manuscript"
-  published       | :publication       | "published version"
+// The submitted manuscript has no first day, since a preprint may be posted before submission.
+pub table Version | exists_from: Event? | title: Str {
+  submitted       | none                | "submitted manuscript"
+  accepted        | :acceptance         | "accepted manuscript"
+  published       | :publication        | "published version"
 }
 
-claim every dates: Timeline {
-  dates.date_of(Version.submitted.exists_from) == dates.submitted
-    and dates.date_of(Version.accepted.exists_from) == dates.accepted
-    and dates.date_of(Version.published.exists_from) == dates.published
+// The first day, from `start` on, that the authors have this version to upload.
+internal fn Version.first_upload(self, start: Date, dates: Timeline) -> Date {
+  claim result == match self {
+    :submitted => start
+    :accepted => max(start, dates.accepted)
+    :published => max(start, dates.published)
+  }
+
+  event = @exists_from else return start
+  max(start, dates.date_of(event))
 }
 
 pub type Versions = List<Version> where it.size > 0, "can't be empty"

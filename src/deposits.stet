@@ -61,7 +61,7 @@ pub spec fn is_prompt(open: OpenCopy, situation: Situation) -> Bool {
   if open.host is :repository(archive)
       and archive.holds_embargoed
       and not promises.is_recorded(situation, open) {
-    open.deposit.from == max(situation.today, situation.dates.date_of(open.version.exists_from))
+    open.deposit.from == open.version.first_upload(situation.today, situation.dates)
   }
 }
 
@@ -96,7 +96,7 @@ pub fn earliest(
   repository: Repository,
   license: Name,
 ) -> OpenCopy {
-  ready = max(situation.today, situation.dates.date_of(permission.version.exists_from))
+  ready = permission.version.first_upload(situation.today, situation.dates)
   opens = max(ready, permission.embargo_ends.date(situation.dates))
   OpenCopy {
     host: repository.host(),

@@ -12,7 +12,7 @@ fn only_in(repository: Repository) -> Situation {
 
 test "each version keeps its own embargo, and only goes where it's taken" {
   expect listed(situation(), [permission(:submitted, 0), permission(:accepted, 12)]) == [
-    "submitted Campus 2027-01-15 2027-08-31",
+    "submitted Campus 2027-01-07 2027-08-31",
     "accepted Campus 2027-04-10 2028-08-31",
     "accepted Central 2027-04-10 2028-08-31",
   ]

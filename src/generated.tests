@@ -148,12 +148,7 @@ fn by_submission(edit rng: Rng) -> When { :on(first_of(rng.between(1, 4))) }
 fn deposit(edit rng: Rng, asked: Question) -> Deposit? {
   host = one_of(edit rng, asked.catalog.repositories)
   version = one_of(edit rng, Version.all)
-  written = if version == :submitted {
-    first_of(1)
-  } else {
-    asked.paper.dates.date_of(version.exists_from)
-  }
-
+  written = version.first_upload(first_of(1), asked.paper.dates)
   if written > asked.today { return none }
 
   uploaded = first_of(rng.between(written.month, asked.today.month))

@@ -154,12 +154,7 @@ fn Deposit.problem_with_days(
 ) -> DepositProblem? {
   if @uploaded > today { return :uploaded_after_today }
   if @public is some(opens) and @uploaded > opens { return :uploaded_after_public }
-
-  // A preprint may be posted before the paper is submitted.
-  if @version != :submitted and @uploaded < dates.date_of(@version.exists_from) {
-    return :uploaded_before_version
-  }
-
+  if @uploaded < @version.first_upload(@uploaded, dates) { return :uploaded_before_version }
   if not can_be_closed and @public != @uploaded { return :not_public_on_upload }
   none
 }

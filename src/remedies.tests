@@ -260,3 +260,30 @@ test "a date that's asked for a preprint isn't put off until submission" {
   expect waivers_for(early, subscription([permission(:submitted, 0)]))
     == [accept("A", :deposit_by(:on(day("2026-12-01"))))]
 }
+
+test "a new preprint's waiver is for the first day that would do, even before submission" {
+  wanted = Route {
+    ..route(:repository("Central"), 0),
+    versions: [:submitted],
+    public_by: :on(day("2026-09-01")),
+  }
+
+  on_campus = Route { ..wanted, name: "campus", places: [:repository("Campus")] }
+  var early = Situation {
+    ..situation([policy("A", [on_campus, wanted])]),
+    today: day("2026-10-01"),
+  }
+
+  early.repositories[1].versions = [:submitted]
+
+  (embargo_ends, asked) = each(("2020-01-01", "2026-10-31"), ("2026-11-15", "2026-11-15"))
+  anywhere = Permission { ..permission(:submitted, 0), embargo_ends: :on(day("2026-12-15")) }
+  sooner = Permission {
+    ..anywhere,
+    places: [:repository("Central")],
+    embargo_ends: :on(day(embargo_ends)),
+  }
+
+  expect waivers_for(early, subscription([anywhere, sooner]))
+    == [accept("A", :public_by(:on(day(asked))))]
+}

@@ -81,8 +81,11 @@ pub fn Situation.has_recorded(self, open: OpenCopy) -> Bool {
   @recorded.any(record => record.matches(open))
 }
 
-// No copy is uploaded or opened before this day. Only a recorded preprint can precede submission.
-pub fn Situation.first_day(self) -> Date {
+// No copy is uploaded or opened before this day.
+pub fn Situation.first_day(self) -> Date { min(@today, @first_sent()) }
+
+// The day of submission, or of the first recorded upload if that's earlier.
+pub fn Situation.first_sent(self) -> Date {
   var first = @dates.submitted
   for record in @recorded { first = min(first, record.uploaded) }
   first
