@@ -1,13 +1,12 @@
 #!/usr/bin/env python3
 # Times the built program on large collaborations whose policies all block the journal's one option.
 # Each has 3,000 authors, and each university wants a copy in its own repository.
+import itertools
 import json
 import os
 import resource
+import signal
 import subprocess
-
-# This is the processor's time, so that a busy machine doesn't fail the test.
-seconds_allowed = 10
 
 licenses = ["CC0", "CC-BY", "CC-BY-SA", "CC-BY-ND", "CC-BY-NC", "CC-BY-NC-SA", "CC-BY-NC-ND"]
 
@@ -30,6 +29,8 @@ def question(size, traits):
     def policy(name):
         route = {"name": "own", "places": [{"repository": f"{name} archive"}],
                  "versions": reviewed, "public_by": "6 months after publication"}
+        if "missed deadline" in traits:
+            route["deposit_by"] = "at acceptance"
         return {
             "name": f"{name} policy", "issuer": {"university": {"name": name}}, "routes": [route],
             "banned_licenses": ["CC-BY-NC-ND"] if "banned license" in traits else [],
@@ -61,21 +62,28 @@ def question(size, traits):
         ],
         "grants": [],
     }
+    if "recorded deposits" in traits:
+        paper["deposits"] = [
+            {"repository": f"{name} archive", "version": "accepted", "license": "CC-BY-NC-ND",
+             "uploaded": "2027-05-01"}
+            for name in universities
+        ]
     return catalog, paper
 
 
-def limit_time():
-    resource.setrlimit(resource.RLIMIT_CPU, (seconds_allowed, seconds_allowed))
+# This counts the processor's time, so that a busy machine doesn't fail the test.
+def limit_time(seconds):
+    resource.setrlimit(resource.RLIMIT_CPU, (seconds, seconds))
 
 
-def blocked_option(size, traits):
+def blocked_option(size, traits, seconds):
     for name, contents in zip(["catalog.json", "paper.json"], question(size, traits)):
         with open(name, "w") as file:
             json.dump(contents, file)
 
     command = [os.environ["PROGRAM"], "catalog.json", "paper.json", "--today", "2027-06-01", "--json"]
-    run = subprocess.run(command, stdout=subprocess.PIPE, preexec_fn=limit_time)
-    assert run.returncode >= 0, f"{size} universities with {traits} took over {seconds_allowed} s"
+    run = subprocess.run(command, stdout=subprocess.PIPE, preexec_fn=lambda: limit_time(seconds))
+    assert run.returncode != -signal.SIGKILL, f"{size} universities with {traits} took over {seconds} s"
     assert run.returncode == 1
 
     [blocked] = json.loads(run.stdout)["blocked"]
@@ -83,7 +91,7 @@ def blocked_option(size, traits):
     return blocked
 
 
-blocked = blocked_option(200, ["banned license", "hybrid", "preprints"])
+blocked = blocked_option(200, ["banned license", "hybrid", "preprints"], seconds=10)
 assert len(blocked["clashes"]) == 600
 assert blocked["waivers"] == [
     waiver
@@ -98,7 +106,7 @@ assert blocked["waivers"] == [
     for number in [199, *range(199)]
 ]
 
-blocked = blocked_option(400, ["banned license", "no waivers"])
+blocked = blocked_option(400, ["banned license", "no waivers"], seconds=10)
 assert len(blocked["clashes"]) == 400
 assert blocked["waivers"] == [
     {"addendum": {"journal": "Journal", "option": "Only", "permission": {
@@ -106,3 +114,10 @@ assert blocked["waivers"] == [
         "licenses": ["CC0"], "embargo_ends": "6 months after publication"}}}
     for number in range(400)
 ]
+
+# Troubles that are quick alone can multiply each other's work, so every mix of them is timed.
+all_traits = ["banned license", "hybrid", "preprints", "no waivers", "missed deadline",
+              "recorded deposits"]
+for count in range(len(all_traits) + 1):
+    for traits in itertools.combinations(all_traits, count):
+        blocked_option(100, traits, seconds=4)
