@@ -1,4 +1,7 @@
 // Decides which of two sets of waivers is less to ask for.
+import time { Date }
+import ./dates { Timeline }
+import ./names { Name }
 import ./situations { Situation }
 import ./waivers { Waiver }
 
@@ -17,20 +20,42 @@ pub type Weight {
 
 pub Weight is Ordered
 
-pub fn is_milder(asked: [Waiver], other: [Waiver], situation: Situation) -> Bool {
-  weight(asked, situation) < weight(other, situation)
+// What weights depend on, worked out once so that no waiver needs a search of the situation.
+pub type Scale {
+  firm: Set<Name>,  // The policies whose issuers grant no waivers.
+  dates: Timeline,
+  first_day: Date,
+  first_sent: Date,
 }
 
-pub fn weight(asked: [Waiver], situation: Situation) -> Weight {
+pub fn Scale.new(situation: Situation) -> Scale {
+  var firm = Set<Name>()
+  for policy in situation.policies {
+    if not policy.grants_waivers { _ = firm.add(policy.name) }
+  }
+
+  Scale {
+    firm,
+    dates: situation.dates,
+    first_day: situation.first_day(),
+    first_sent: situation.first_sent(),
+  }
+}
+
+pub fn Scale.is_milder(self, asked: [Waiver], other: [Waiver]) -> Bool {
+  @weight(asked) < @weight(other)
+}
+
+pub fn Scale.weight(self, asked: [Waiver]) -> Weight {
   claim result.days >= 0
 
   var total = Weight { last_resorts: [0; 5], others: [0; 5], days: 0 }
   for at, waiver in asked {
     invariant every kind in 0..5 { total.last_resorts[kind] <= at and total.others[kind] <= at }
 
-    edit tally = if is_last_resort(waiver, situation) { total.last_resorts } else { total.others }
+    edit tally = if @is_last_resort(waiver) { total.last_resorts } else { total.others }
     tally[Int(burden(waiver))] += 1
-    total.days += days_to_wait(waiver, situation)
+    total.days += @days_to_wait(waiver)
   }
 
   total
@@ -60,19 +85,18 @@ fn burden(waiver: Waiver) -> Burden {
   }
 }
 
-fn is_last_resort(waiver: Waiver, situation: Situation) -> Bool {
-  name = waiver.policy() else return false
-  situation.policies.any(policy => not policy.grants_waivers and policy.name == name)
+pub fn Scale.is_last_resort(self, waiver: Waiver) -> Bool {
+  waiver.policy() is some(name) and @firm.has(name)
 }
 
 // A waiver with no date weighs as much as one for the day that the paper is first sent out. So the
 // choice between a license and a date doesn't depend on the day of the advice.
-fn days_to_wait(waiver: Waiver, situation: Situation) -> Int {
+fn Scale.days_to_wait(self, waiver: Waiver) -> Int {
   day = if waiver is :concession(asked) and asked.accepts is :deposit_by(when) | :public_by(when) {
-    when.date(situation.dates)
+    when.date(@dates)
   } else {
-    situation.first_sent()
+    @first_sent
   }
 
-  max(0, day.day_number() - situation.first_day().day_number())
+  max(0, day.day_number() - @first_day.day_number())
 }

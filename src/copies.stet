@@ -62,9 +62,12 @@ pub fn Host.is_among(self, places: [Place]) -> Bool {
 
   match self {
     :journal => places.has(:journal)
-    :repository(archive) => places.has(:any_repository)
-      or places.has(:kind(archive.kind))
-      or places.has(:repository(archive.name))
+    :repository(archive) => places.any(place => match place {
+      :journal => false
+      :any_repository => true
+      :kind(kind) => kind == archive.kind
+      :repository(name) => name == archive.name
+    })
   }
 }
 

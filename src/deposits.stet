@@ -34,10 +34,12 @@ pub fn allowed(situation: Situation, option: Option) -> List<OpenCopy> {
   }
 
   var deposits = situation.recorded.filter_map(record => counted(record, situation, option))
+  hosts = situation.repositories.map(repository => repository.host())
   for permission in option.permissions {
-    for repository in situation.repositories {
+    for at, repository in situation.repositories {
+      if not reaches(permission, hosts[at], situation) { continue }
       for license in permission.licenses {
-        if can_use(situation, permission, repository, license) {
+        if repository.takes(permission.version, license) {
           deposit = earliest(situation, permission, repository, license)
           if situation.has_recorded(deposit) { continue }
           prove is_listable(deposit, situation, option)
@@ -74,7 +76,7 @@ pub spec fn is_as_early(deposit: OpenCopy, other: OpenCopy) -> Bool {
     and deposit.public.meets(other.public.from)
 }
 
-fn can_use(
+spec fn can_use(
   situation: Situation,
   permission: Permission,
   repository: Repository,

@@ -141,7 +141,8 @@ pub fn can_serve(policy: Policy, option: Option, usable: [OpenCopy], dates: Time
 pub fn candidates(situation: Situation, option: Option) -> List<OpenCopy> {
   claim stand_for_all(result, situation, option)
 
-  deposits.allowed(situation, option).filter(deposit => not situation.bans(deposit.license))
+  banned = Set.of(situation.policies.flat_map(policy => policy.banned_licenses))
+  deposits.allowed(situation, option).filter(deposit => not banned.has(deposit.license))
 }
 
 // The recorded copy on its first possible day, if the journal allows it and no policy bans it.

@@ -1,9 +1,10 @@
 // Finds the waivers that would give a blocked option a compliant plan.
 import time { Date }
 import ./addenda { Proposal }
-import ./burdens
-import ./clashes { Fault }
+import ./burdens { Scale, Weight }
+import ./clashes
 import ./copies { OpenCopy, Place }
+import ./dates { Timeline }
 import ./easing
 import ./exposures
 import ./grace
@@ -60,11 +61,12 @@ fn mildest(
   proved require will_do(given, until, situation, option)
   claim will_do(result, until, situation, option)
 
+  scale = Scale(situation)
   var asked = copy given, revised = reconsidered(given, doubted, until, situation, option)
-  while burdens.is_milder(revised, asked, situation) {
+  while scale.is_milder(revised, asked) {
     invariant will_do(asked, until, situation, option)
       and will_do(revised, until, situation, option)
-    decreases (burdens.weight(asked, situation).as_number(), burdens.weight(asked, situation).days)
+    decreases (scale.weight(asked).as_number(), scale.weight(asked).days)
 
     asked = revised
     revised = reconsidered(asked, asked, until, situation, option)
@@ -85,13 +87,37 @@ fn reconsidered(
   proved require will_do(asked, until, situation, option)
   claim will_do(result, until, situation, option)
 
+  scale = Scale(situation)
   var best = copy asked
   for waiver in doubted {
-    other = enough_waivers(best.filter(each => each != waiver), until, situation, option)
-    if burdens.is_milder(other, best, situation) { best = other }
+    rest = best.filter(each => each != waiver)
+    if waiver is :lifted_ban(_) and must_stay_lifted(waiver, rest, scale, situation, option) {
+      continue
+    }
+
+    other = enough_waivers(rest, until, situation, option)
+    if scale.is_milder(other, best) { best = other }
   }
 
   best
+}
+
+// Whether nothing milder could take a lifted ban's place. The search would only learn that once it
+// had found each policy another copy. This excuses every policy whose concessions are milder,
+// which does at least as much as they could.
+fn must_stay_lifted(
+  lifted: Waiver,
+  rest: [Waiver],
+  scale: Scale,
+  situation: Situation,
+  option: Option,
+) -> Bool {
+  var eased = situation.eased_by(rest)
+  for edit policy in eased.policies {
+    if policy.grants_waivers or scale.is_last_resort(lifted) { policy.routes.clear() }
+  }
+
+  not planner.can_comply(eased, waivers.amend(option, rest))
 }
 
 // Adds to `given` until the option is unblocked. Each round removes at least one obstacle, and no
@@ -168,13 +194,19 @@ fn next_remedy(situation: Situation, option: Option) -> List<Waiver> {
     return clashes.broken_bans(policy, option).map(ban => Waiver.lifted_ban(ban))
   }
 
-  ways_to_serve(policy, situation, option).min_by(choice => burdens.weight(choice, situation))
+  scale = Scale(situation)
+  ways_to_serve(policy, scale, situation, option).min_by(choice => scale.weight(choice))
     else panic("an exemption is always a choice")
 }
 
 // Lists sets of waivers, any one of which would give the policy its open copy or excuse it. The
 // first of several equal choices wins, so the copies that open soonest go first.
-fn ways_to_serve(policy: Policy, situation: Situation, option: Option) -> List<List<Waiver>> {
+fn ways_to_serve(
+  policy: Policy,
+  scale: Scale,
+  situation: Situation,
+  option: Option,
+) -> List<List<Waiver>> {
   proved require situation.policies.has(policy)
   claim not result.is_empty()
   claim every choice in result { progress.would_serve(choice, policy, situation, option) }
@@ -187,16 +219,42 @@ fn ways_to_serve(policy: Policy, situation: Situation, option: Option) -> List<L
 
   var choices: List<List<Waiver>> = [[:exemption(Exemption { policy: policy.name })]]
   for route in policy.routes {
-    for open in possible { choices.push(waivers_to_use(open, policy, route, situation)) }
+    for at in shortlist(possible, policy, route, scale, situation.dates) {
+      choices.push(waivers_to_use(possible[at], policy, route, situation))
+    }
 
     // An addendum is more to ask than an exemption, unless the issuer grants no waivers.
     if policy.grants_waivers { continue }
-    for proposal in addenda.proposals(situation, option, route) {
-      choices.push(waivers_to_adopt(proposal, policy, route, situation, option))
+    proposals = addenda.proposals(situation, option, route)
+    proposed = proposals.map(proposal => proposal.deposit)
+    for at in shortlist(proposed, policy, route, scale, situation.dates) {
+      choices.push(waivers_to_adopt(proposals[at], policy, route, situation, option))
     }
   }
 
   choices
+}
+
+// Returns the position of the first copy with the mildest concessions under each license, in order.
+// No other can be the best choice, as copies under one license need the same bans lifted. Every
+// policy may have such a ban, so listing them for each copy would be slow.
+fn shortlist(
+  offered: [OpenCopy],
+  policy: Policy,
+  route: Route,
+  scale: Scale,
+  dates: Timeline,
+) -> List<Int> {
+  claim every at in result { 0 <= at < offered.size }
+
+  var best = Map<Name, (Weight, Int)>()
+  for at, open in offered {
+    weight = scale.weight(concessions(open, policy, route, dates))
+    if best.get(open.license) is some((least, _)) and least <= weight { continue }
+    best[open.license] = (weight, at)
+  }
+
+  best.values().map(((_, at)) => at).sorted()
 }
 
 // The proposal's addendum, and what the issuers would have to waive for its deposit.
@@ -236,6 +294,14 @@ fn waivers_to_use(
     every option: Name { vocabulary.has_waivers(situation, option, result) }
   }
 
+  lifted = situation.policies
+    .filter(other => other.banned_licenses.has(open.license))
+    .map(other => Waiver.lifted_ban(PolicyBan { policy: other.name, ban: :license(open.license) }))
+  concessions(open, policy, route, situation.dates) + lifted
+}
+
+// What the route's own issuer would have to accept of this copy.
+fn concessions(open: OpenCopy, policy: Policy, route: Route, dates: Timeline) -> List<Waiver> {
   var needed = List<Waiver>()
   if not open.host.is_among(route.places) {
     needed.push(concession(policy, route, :place(open.host.place())))
@@ -245,35 +311,19 @@ fn waivers_to_use(
     needed.push(concession(policy, route, :version(open.version)))
   }
 
-  faults = clashes.faults(open, route, situation.policies, situation.dates)
-  needed += faults.map(fault => waiver_of(fault, open, policy, route))
-  prove every fault in faults { needed.has(waiver_of(fault, open, policy, route)) }
-  prove if route.licenses is some(licenses) {
-    licenses.has(open.license) or faults.has(:needs_license(licenses))
+  if not names.allows(route.licenses, open.license) {
+    needed.push(concession(policy, route, :license(open.license)))
   }
 
-  prove if route.deposit_deadline(situation.dates) is some(day) {
-    open.deposit.from <= day or faults.has(:needs_deposit_by(day))
+  if not open.deposit.meets(route.deposit_deadline(dates)) {
+    needed.push(concession(policy, route, :deposit_by(:on(open.deposit.from))))
   }
 
-  prove if route.public_deadline(situation.dates) is some(day) {
-    open.public.from <= day or faults.has(:needs_public_by(day))
-  }
-
-  prove every other in situation.policies {
-    if other.banned_licenses.has(open.license) { faults.has(:license_banned_by(other.name)) }
+  if not open.public.meets(route.public_deadline(dates)) {
+    needed.push(concession(policy, route, :public_by(:on(open.public.from))))
   }
 
   needed
-}
-
-fn waiver_of(fault: Fault, open: OpenCopy, policy: Policy, route: Route) -> Waiver {
-  match fault {
-    :needs_license(_) => concession(policy, route, :license(open.license))
-    :needs_deposit_by(_) => concession(policy, route, :deposit_by(:on(open.deposit.from)))
-    :needs_public_by(_) => concession(policy, route, :public_by(:on(open.public.from)))
-    :license_banned_by(name) => :lifted_ban(PolicyBan { policy: name, ban: :license(open.license) })
-  }
 }
 
 fn concession(policy: Policy, route: Route, accepts: Term) -> Waiver {
