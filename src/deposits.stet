@@ -12,19 +12,7 @@ import ./situations { Situation }
 // first, and no new one repeats any of them.
 pub fn allowed(situation: Situation, option: Option) -> List<OpenCopy> {
   claim every deposit in result { is_listable(deposit, situation, option) }
-  claim every permission in option.permissions {
-    every repository in situation.repositories {
-      every license in permission.licenses {
-        if can_use(situation, permission, repository, license)
-            and not promises.is_recorded(
-              situation,
-              earliest(situation, permission, repository, license),
-            ) {
-          result.has(earliest(situation, permission, repository, license))
-        }
-      }
-    }
-  }
+  claim every permission in option.permissions { has_all_under(result, permission, situation) }
 
   // So any other deposit that's allowed is one of these, on the same or later days.
   claim every other: OpenCopy {
@@ -35,21 +23,57 @@ pub fn allowed(situation: Situation, option: Option) -> List<OpenCopy> {
 
   var deposits = situation.recorded.filter_map(record => counted(record, situation, option))
   hosts = situation.repositories.map(repository => repository.host())
-  for permission in option.permissions {
-    for at, repository in situation.repositories {
-      if not reaches(permission, hosts[at], situation) { continue }
-      for license in permission.licenses {
-        if repository.takes(permission.version, license) {
-          deposit = earliest(situation, permission, repository, license)
-          if situation.has_recorded(deposit) { continue }
-          prove is_listable(deposit, situation, option)
-          deposits.push(deposit)
-        }
+  for at, permission in option.permissions {
+    invariant every deposit in deposits { is_listable(deposit, situation, option) }
+    invariant every done in option.permissions[..at] { has_all_under(deposits, done, situation) }
+
+    deposits += new_under(permission, hosts, situation)
+  }
+
+  deposits
+}
+
+// The new deposits that one permission allows. `hosts` are the repositories', which are slow to
+// make again for each of hundreds of addenda.
+fn new_under(permission: Permission, hosts: [Host], situation: Situation) -> List<OpenCopy> {
+  proved require hosts == situation.repositories.map(repository => repository.host())
+  claim has_all_under(result, permission, situation)
+  claim every deposit in result {
+    any repository in situation.repositories {
+      any license in permission.licenses {
+        can_use(situation, permission, repository, license)
+          and deposit == earliest(situation, permission, repository, license)
+          and not promises.is_recorded(situation, deposit)
+      }
+    }
+  }
+
+  var deposits = List<OpenCopy>()
+  for at, repository in situation.repositories {
+    if not reaches(permission, hosts[at], situation) { continue }
+    for license in permission.licenses {
+      if repository.takes(permission.version, license) {
+        deposit = earliest(situation, permission, repository, license)
+        if not situation.has_recorded(deposit) { deposits.push(deposit) }
       }
     }
   }
 
   deposits
+}
+
+spec fn has_all_under(listed: [OpenCopy], permission: Permission, situation: Situation) -> Bool {
+  every repository in situation.repositories {
+    every license in permission.licenses {
+      if can_use(situation, permission, repository, license)
+          and not promises.is_recorded(
+            situation,
+            earliest(situation, permission, repository, license),
+          ) {
+        listed.has(earliest(situation, permission, repository, license))
+      }
+    }
+  }
 }
 
 spec fn is_listable(deposit: OpenCopy, situation: Situation, option: Option) -> Bool {

@@ -5,6 +5,7 @@ import json { Json }
 import time { Date }
 import ./catalogs { Catalog }
 import ./clashes { Clash }
+import ./dates { Timeline }
 import ./easing
 import ./fees { Cost }
 import ./following
@@ -16,6 +17,7 @@ import ./obstacles
 import ./papers { Paper }
 import ./planner
 import ./plans { Plan }
+import ./policies { Policy }
 import ./records { Deposit }
 import ./releases
 import ./remedies
@@ -75,6 +77,7 @@ pub fn find(catalog: Catalog, paper: Paper, today: Date) -> Advice {
     is_given_as(
       result,
       advise(Situation(catalog, paper, today), catalog.journal_of(paper), paper),
+      Situation(catalog, paper, today),
       catalog.avoid_weekends,
     )
   }
@@ -87,6 +90,18 @@ pub fn find(catalog: Catalog, paper: Paper, today: Date) -> Advice {
   }
 
   claim if succeeds { result.plans.map(plan => plan.cost.due).is_sorted() }
+
+  // Each blocked option is explained, and the plan that it shows would comply given its waivers.
+  claim if succeeds {
+    every refused in result.blocked {
+      is_rightly_blocked(
+        refused,
+        Situation(catalog, paper, today),
+        catalog.journal_of(paper),
+        paper,
+      )
+    }
+  }
 
   // Every option that can comply is offered.
   claim if succeeds {
@@ -126,22 +141,39 @@ pub fn find(catalog: Catalog, paper: Paper, today: Date) -> Advice {
   situation = Situation(catalog, paper, today)
   advice = advise(situation, chosen, paper)
   if not catalog.avoid_weekends { return advice }
+  prove every refused in advice.blocked {
+    refused.if_granted.recorded.size == situation.recorded.size
+  }
+
   Advice {
     ..advice,
     plans: avoid_weekends(advice.plans, situation),
-    blocked: advice.blocked.map(refused => Blocked {
-      ..refused,
-      if_granted: weekends.avoid(refused.if_granted, situation),
-    }),
+    blocked: advice.blocked.map(refused => avoid_weekends_if_granted(refused, situation)),
   }
 }
 
 // `real` is the advice with the policies' own deadlines.
-spec fn is_given_as(given: Advice, real: Advice, avoids_weekends: Bool) -> Bool {
+spec fn is_given_as(
+  given: Advice,
+  real: Advice,
+  situation: Situation,
+  avoids_weekends: Bool,
+) -> Bool {
   if not avoids_weekends { return given == real }
-  given == Advice { ..real, plans: given.plans }
+  given == Advice { ..real, plans: given.plans, blocked: given.blocked }
     and given.plans.size == real.plans.size
-    and every at, plan in real.plans { weekends.is_brought_forward(given.plans[at], plan) }
+    and (every at, plan in real.plans { is_off_weekends(given.plans[at], plan, situation) })
+    and given.blocked.size == real.blocked.size
+    and every at, refused in real.blocked {
+      given.blocked[at] == Blocked { ..refused, if_granted: given.blocked[at].if_granted }
+        and is_off_weekends(given.blocked[at].if_granted, refused.if_granted, situation)
+    }
+}
+
+spec fn is_off_weekends(given: Plan, real: Plan, situation: Situation) -> Bool {
+  real.recorded.size == situation.recorded.size
+    and given == weekends.avoid(real, situation)
+    and weekends.is_brought_forward(given, real)
 }
 
 pub spec fn is_answerable(catalog: Catalog, paper: Paper, today: Date) -> Bool {
@@ -239,13 +271,18 @@ pub proof fn weekends_only_move_deadlines(
   require find(catalog, paper, today) returns first and first == real
   require find(avoiding, paper, today) returns second and second == given
 
-  claim is_given_as(given, real, true)
-  claim given.blocked == real.blocked and given.plans.size == real.plans.size
+  claim is_given_as(given, real, Situation(catalog, paper, today), true)
+  claim given.blocked.size == real.blocked.size and given.plans.size == real.plans.size
   claim every at, plan in real.plans {
     given.plans[at].option == plan.option and given.plans[at].cost == plan.cost
   }
 
   claim every at, plan in real.plans { weekends.has_close_deadlines(given.plans[at], plan) }
+  claim every at, refused in real.blocked {
+    given.blocked[at] == Blocked { ..refused, if_granted: given.blocked[at].if_granted }
+      and given.blocked[at].if_granted.cost == refused.if_granted.cost
+      and weekends.has_close_deadlines(given.blocked[at].if_granted, refused.if_granted)
+  }
 
   prove avoiding.journal_of(paper) == catalog.journal_of(paper)
   prove Situation(avoiding, paper, today) == Situation(catalog, paper, today)
@@ -285,6 +322,10 @@ fn advise(situation: Situation, journal: Journal, paper: Paper) -> Advice {
   // just as a plan would be.
   claim every refused in result.blocked { is_rightly_blocked(refused, situation, journal, paper) }
 
+  // Plans are made in one way, whether they're offered or only shown.
+  claim every plan in result.plans { is_planned(plan, situation, journal, paper) }
+  claim every refused in result.blocked { is_foreseen(refused, situation, journal, paper) }
+
   // No available option is left out or listed twice, and nothing else is listed.
   claim every name: Name {
     times_listed(name, result.plans, result.blocked)
@@ -307,6 +348,8 @@ fn advise(situation: Situation, journal: Journal, paper: Paper) -> Advice {
 
     // So is each blocked one.
     invariant every refused in blocked { is_rightly_blocked(refused, situation, journal, paper) }
+    invariant every plan in offered { is_planned(plan, situation, journal, paper) }
+    invariant every refused in blocked { is_foreseen(refused, situation, journal, paper) }
     invariant every done in journal.options[..at] {
       if is_available(done, paper) {
         has_plan(offered, done.name) or is_obstructed(done, situation, paper)
@@ -412,12 +455,27 @@ spec fn is_explained(blocked: Blocked, situation: Situation, option: Option) -> 
     and leniency.would_unblock(blocked.waivers, situation, option)
     and grace.all_last(blocked.waivers, grace.last_day(situation.today), situation.dates)
     and vocabulary.make_up_no_names(blocked.waivers, situation, option)
+    and blocked.if_granted.cost == blocked.cost
+    and blocked.if_granted.recorded.size == situation.recorded.size
+    and would_be_sound(blocked.if_granted, blocked.waivers, situation, option)
+}
+
+// The plan complies with the policies and the journal's terms, as these waivers would leave them.
+spec fn would_be_sound(plan: Plan, asked: [Waiver], situation: Situation, option: Option) -> Bool {
+  any eased: Situation {
+    any amended: Option {
+      easing.has_eased_policies(eased, situation, asked)
+        and easing.is_amended(amended, option, asked)
+        and plans.is_sound(plan, eased, amended)
+    }
+  }
 }
 
 fn blocked_option(situation: Situation, option: Option, paper: Paper) -> Blocked {
   proved require obstacles.count(situation, option) > 0
   claim is_explained(result, situation, option)
   claim result.cost == fees.cost(option.fee, option.agreements, paper)
+  claim is_planned_with(result.if_granted, result.waivers, situation, option, paper)
 
   listed = releases.list(releases.without_deadlines(situation, option), situation)
   asked = remedies.waivers_for(situation, option)
@@ -427,9 +485,27 @@ fn blocked_option(situation: Situation, option: Option, paper: Paper) -> Blocked
     change_release: releases.to_change(listed, situation),
     clashes: clashes.explain(situation, option),
     waivers: asked,
-    if_granted: plans.plan_for(situation.eased_by(asked), waivers.amend(option, asked), paper)
-      else panic("the waivers unblock the option"),
+    if_granted: plan_with(asked, situation, option, paper) else panic("the waivers unblock it"),
   }
+}
+
+fn plan_with(asked: [Waiver], situation: Situation, option: Option, paper: Paper) -> Plan? {
+  claim if leniency.would_unblock(asked, situation, option) { result is not none }
+  claim if result is some(plan) { is_planned_with(plan, asked, situation, option, paper) }
+  claim if result is some(plan) {
+    would_be_sound(plan, asked, situation, option)
+      and plan.cost == fees.cost(option.fee, option.agreements, paper)
+  }
+
+  eased = situation.eased_by(asked)
+  amended = waivers.amend(option, asked)
+  prove if leniency.would_unblock(asked, situation, option) {
+    obstacles.count(eased, amended) == 0
+  } by {
+    leniency.do_unblock(asked, situation, option, eased, amended)
+  }
+
+  plans.plan_for(eased, amended, paper)
 }
 
 fn cheapest_first(offered: [Plan]) -> List<Plan> {
@@ -443,7 +519,7 @@ fn cheapest_first(offered: [Plan]) -> List<Plan> {
 fn avoid_weekends(offered: [Plan], situation: Situation) -> List<Plan> {
   proved require every plan in offered { plan.recorded.size == situation.recorded.size }
   claim result.size == offered.size
-  claim every at, plan in offered { weekends.is_brought_forward(result[at], plan) }
+  claim every at, plan in offered { is_off_weekends(result[at], plan, situation) }
   claim every at, plan in offered {
     every option: Option {
       if plans.is_sound(plan, situation, option) { plans.is_sound(result[at], situation, option) }
@@ -455,6 +531,17 @@ fn avoid_weekends(offered: [Plan], situation: Situation) -> List<Plan> {
   }
 
   offered.map(plan => weekends.avoid(plan, situation))
+}
+
+fn avoid_weekends_if_granted(refused: Blocked, situation: Situation) -> Blocked {
+  proved require refused.if_granted.recorded.size == situation.recorded.size
+  claim result == Blocked { ..refused, if_granted: result.if_granted }
+  claim is_off_weekends(result.if_granted, refused.if_granted, situation)
+  claim every option: Option {
+    if is_explained(refused, situation, option) { is_explained(result, situation, option) }
+  }
+
+  Blocked { ..refused, if_granted: weekends.avoid(refused.if_granted, situation) }
 }
 
 fn is_available(option: Option, paper: Paper) -> Bool {

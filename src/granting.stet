@@ -143,3 +143,176 @@ pub proof fn granted_waivers_give_a_plan(
     }
   }
 }
+
+// The plan that a blocked option shows is the very one that it gets on the same day, once just its
+// waivers are added after the paper's own.
+pub proof fn the_shown_plan_is_given(
+  catalog: Catalog,
+  paper: Paper,
+  today: Date,
+  refused: Blocked,
+  revised: Paper,
+) {
+  require find(catalog, paper, today) returns advice and advice.blocked.has(refused)
+  require revised == Paper { ..paper, waivers: revised.waivers }
+  require revised.waivers == paper.waivers + refused.waivers
+
+  claim if find(catalog, revised, today) returns next { next.plans.has(refused.if_granted) }
+
+  if find(catalog, revised, today) returns next {
+    spec before = Situation(catalog, paper, today)
+    spec after = Situation(catalog, revised, today)
+    spec journal = catalog.journal_of(paper)
+    prove catalog.journal_of(revised) == journal
+    prove after == Situation { ..before, policies: after.policies }
+    granted_waivers_give_a_plan(catalog, paper, today, refused, revised, today)
+    prove has_plan(next.plans, refused.option)
+    prove validity.are_distinct(journal.options.map(option => option.name))
+    prove situations.in_scope(catalog.policies, revised)
+      == situations.in_scope(catalog.policies, paper)
+    prove every shown in advise(before, journal, paper).blocked {
+      every plan in advise(after, journal, revised).plans {
+        if shown.waivers == refused.waivers and plan.option == shown.option {
+          plan == shown.if_granted
+        }
+      }
+    } by {
+      is_the_same_plan(
+        plan,
+        shown,
+        situations.in_scope(catalog.policies, paper),
+        before,
+        after,
+        journal,
+        paper,
+        revised,
+      )
+    }
+  }
+}
+
+// These three say which calls a plan came from, so that two pieces of advice can be compared.
+spec fn is_planned(plan: Plan, situation: Situation, journal: Journal, paper: Paper) -> Bool {
+  any option in journal.options {
+    option.name == plan.option
+      and waivers.amend(option, paper.waivers) returns _
+      and plans.plan_for(situation, waivers.amend(option, paper.waivers), paper) == plan
+  }
+}
+
+spec fn is_foreseen(
+  refused: Blocked,
+  situation: Situation,
+  journal: Journal,
+  paper: Paper,
+) -> Bool {
+  any option in journal.options {
+    option.name == refused.option
+      and waivers.amend(option, paper.waivers) returns _
+      and is_planned_with(
+        refused.if_granted,
+        refused.waivers,
+        situation,
+        waivers.amend(option, paper.waivers),
+        paper,
+      )
+  }
+}
+
+spec fn is_planned_with(
+  plan: Plan,
+  asked: [Waiver],
+  situation: Situation,
+  option: Option,
+  paper: Paper,
+) -> Bool {
+  situation.eased_by(asked) returns _
+    and waivers.amend(option, asked) returns _
+    and plans.plan_for(situation.eased_by(asked), waivers.amend(option, asked), paper) == plan
+}
+
+proof fn is_the_same_plan(
+  plan: Plan,
+  shown: Blocked,
+  unwaived: [Policy],
+  before: Situation,
+  after: Situation,
+  journal: Journal,
+  paper: Paper,
+  revised: Paper,
+) {
+  require is_foreseen(shown, before, journal, paper), is_planned(plan, after, journal, revised)
+  require plan.option == shown.option,
+    validity.are_distinct(journal.options.map(option => option.name))
+  require revised == Paper { ..paper, waivers: revised.waivers }
+  require revised.waivers == paper.waivers + shown.waivers
+  require after == Situation { ..before, policies: after.policies }
+  require situations.are_eased_from(before.policies, unwaived, paper.waivers, before.dates)
+  require situations.are_eased_from(after.policies, unwaived, revised.waivers, before.dates)
+
+  claim plan == shown.if_granted
+
+  prove every at, policy in unwaived {
+    before.eased_by(shown.waivers).policies[at] == after.policies[at]
+  } by {
+    ease_in_turn(policy, paper.waivers, shown.waivers, revised.waivers, before.dates)
+  }
+
+  prove before.eased_by(shown.waivers) == after
+  prove every option in journal.options {
+    if waivers.amend(option, paper.waivers) returns halfway
+        and waivers.amend(halfway, shown.waivers) returns in_turn
+        and waivers.amend(option, revised.waivers) returns at_once {
+      in_turn == at_once
+    }
+  } by {
+    amend_in_turn(option, paper.waivers, shown.waivers, revised.waivers)
+  }
+}
+
+// Granting two lists of waivers in turn gives the very same policy as granting them at once.
+proof fn ease_in_turn(
+  policy: Policy,
+  first: List<Waiver>,
+  second: List<Waiver>,
+  all: List<Waiver>,
+  dates: Timeline,
+) {
+  require all == first + second
+
+  claim waivers.ease(waivers.ease(policy, first, dates), second, dates)
+    == waivers.ease(policy, all, dates)
+
+  spec halfway = waivers.ease(policy, first, dates)
+  prove every count in 0..first.size + 1 {
+    waivers.ease.given(policy, all, dates).after(count).eased
+      == waivers.ease.given(policy, first, dates).after(count).eased
+  }
+
+  prove every count in 0..second.size + 1 {
+    waivers.ease.given(policy, all, dates).after(first.size + count).eased
+      == waivers.ease.given(halfway, second, dates).after(count).eased
+  }
+}
+
+proof fn amend_in_turn(
+  option: Option,
+  first: List<Waiver>,
+  second: List<Waiver>,
+  all: List<Waiver>,
+) {
+  require all == first + second
+
+  claim waivers.amend(waivers.amend(option, first), second) == waivers.amend(option, all)
+
+  spec halfway = waivers.amend(option, first)
+  prove every count in 0..first.size + 1 {
+    waivers.amend.given(option, all).after(count).amended
+      == waivers.amend.given(option, first).after(count).amended
+  }
+
+  prove every count in 0..second.size + 1 {
+    waivers.amend.given(option, all).after(first.size + count).amended
+      == waivers.amend.given(halfway, second).after(count).amended
+  }
+}

@@ -226,3 +226,24 @@ pub proof fn stays_unblocked(
     nothing_is_undone(looser, wider, eased, amended)
   }
 }
+
+// Waivers that would unblock an option do so once they're applied.
+pub proof fn do_unblock(
+  asked: [Waiver],
+  situation: Situation,
+  option: Option,
+  eased: Situation,
+  amended: Option,
+) {
+  require would_unblock(asked, situation, option)
+  require easing.has_eased_policies(eased, situation, asked),
+    easing.is_amended(amended, option, asked)
+
+  claim obstacles.count(eased, amended) == 0
+
+  prove every other: Situation {
+    if easing.has_eased_policies(other, situation, asked) { asks_no_more(eased, other) }
+  }
+
+  stays_unblocked(asked, situation, option, eased, amended)
+}

@@ -1,6 +1,6 @@
 // Chooses deposits that, with one publishing option, satisfy every policy together.
 import time { Date }
-import ./copies { OpenCopy, Version }
+import ./copies { OpenCopy, Version, Window }
 import ./dates { Timeline }
 import ./deposits
 import ./exposures
@@ -95,6 +95,29 @@ pub proof fn no_plan_is_missed(situation: Situation, option: Option, other: [Ope
   claim obstacles.count(situation, option) == 0
 
   prove every policy in situation.policies { promises.can_be_served(policy, situation, option) }
+}
+
+// However long it is until submission, nothing blocks an option if a preprint that's posted today
+// would complete the other deposits, and the journal and a repository would have it.
+pub proof fn no_preprint_is_overlooked(
+  situation: Situation,
+  option: Option,
+  preprint: OpenCopy,
+  others: [OpenCopy],
+) {
+  require preprint.version == :submitted, not promises.is_recorded(situation, preprint)
+  require preprint.deposit == Window.only(situation.today), preprint.public == preprint.deposit
+  require promises.is_permitted(situation, option, preprint),
+    promises.is_hosted(situation, preprint)
+  require every deposit in others { promises.is_allowed(situation, option, deposit) }
+  require every record in situation.recorded { not promises.is_exposed(record, situation, option) }
+  require every policy in situation.policies {
+    promises.satisfies(option, others + [preprint], policy, situation.dates)
+  }
+
+  claim obstacles.count(situation, option) == 0
+
+  no_plan_is_missed(situation, option, others + [preprint])
 }
 
 // A version is never deposited on the strength of permissions for other versions.

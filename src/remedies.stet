@@ -249,6 +249,8 @@ fn shortlist(
 
   var best = Map<Name, (Weight, Int)>()
   for at, open in offered {
+    invariant every _, kept in best { 0 <= kept.1 < offered.size }
+
     weight = scale.weight(concessions(open, policy, route, dates))
     if best.get(open.license) is some((least, _)) and least <= weight { continue }
     best[open.license] = (weight, at)

@@ -50,6 +50,12 @@ pub fn Situation.new(catalog: Catalog, paper: Paper, today: Date) -> Situation {
 
   claim result.policies == in_scope(catalog.policies, paper)
     .map(policy => waivers.ease(policy, paper.waivers, paper.dates))
+  claim are_eased_from(
+    result.policies,
+    in_scope(catalog.policies, paper),
+    paper.waivers,
+    paper.dates,
+  )
   claim easing.has_eased_policies(
     result,
     Situation { ..result, policies: in_scope(catalog.policies, paper) },
@@ -104,6 +110,20 @@ pub spec fn in_scope(policies: [Policy], paper: Paper) -> [Policy] {
 // The situation as it would be if these waivers were granted too.
 pub fn Situation.eased_by(self, granted: [Waiver]) -> Situation {
   claim easing.has_eased_policies(result, self, granted)
+  claim are_eased_from(result.policies, @policies, granted, @dates)
 
   Situation { ..self, policies: @policies.map(policy => waivers.ease(policy, granted, @dates)) }
+}
+
+// Each policy is just what `ease` returns for the one in the same position.
+pub spec fn are_eased_from(
+  eased: [Policy],
+  policies: [Policy],
+  granted: [Waiver],
+  dates: Timeline,
+) -> Bool {
+  eased.size == policies.size and every at, policy in policies {
+    waivers.ease(policy, granted, dates) returns _
+      and eased[at] == waivers.ease(policy, granted, dates)
+  }
 }

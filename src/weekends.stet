@@ -78,8 +78,16 @@ spec fn is_a_little_sooner(day: Date, deadline: Date) -> Bool {
 pub fn avoid(plan: Plan, situation: Situation) -> Plan {
   proved require plan.recorded.size == situation.recorded.size
   claim is_brought_forward(result, plan)
-  claim every option: Option {
-    if plans.is_sound(plan, situation, option) { plans.is_sound(result, situation, option) }
+
+  // A plan stays sound, even if it was made for policies that waivers have eased.
+  claim every eased: Situation {
+    every option: Option {
+      if eased.today == situation.today
+          and eased.recorded == situation.recorded
+          and plans.is_sound(plan, eased, option) {
+        plans.is_sound(result, eased, option)
+      }
+    }
   }
 
   recorded =
@@ -91,14 +99,16 @@ pub fn avoid(plan: Plan, situation: Situation) -> Plan {
     deposits: plan.deposits.map(shorten_both),
   }
 
-  prove every option: Option {
-    every made: List<OpenCopy> {
-      if plans.complies_with(made, plan, situation, option) {
-        any shorter: List<OpenCopy> { plans.complies_with(shorter, given, situation, option) }
+  prove every eased: Situation {
+    every option: Option {
+      every made: List<OpenCopy> {
+        if plans.complies_with(made, plan, eased, option) {
+          any shorter: List<OpenCopy> { plans.complies_with(shorter, given, eased, option) }
+        }
       }
     }
   } by {
-    still_complies(made, made.map(shorten_both), plan, given, situation, option)
+    still_complies(made, made.map(shorten_both), plan, given, eased, option)
   }
 
   given
