@@ -238,7 +238,6 @@ pub proof fn a_followed_plan_lasts(
     spec at_first = Situation(catalog, paper, today)
     spec at_last = Situation(catalog, revised, later)
     spec journal = catalog.journal_of(paper)
-    prove catalog.journal_of(revised) == journal
     prove is_rightly_offered(plan, at_first, journal, paper)
     prove every option in journal.options {
       every amended: Option {
@@ -286,6 +285,7 @@ pub proof fn weekends_only_move_deadlines(
 
   prove avoiding.journal_of(paper) == catalog.journal_of(paper)
   prove Situation(avoiding, paper, today) == Situation(catalog, paper, today)
+  prove every at, plan in real.plans { weekends.is_brought_forward(given.plans[at], plan) }
 }
 
 // Nor does it change which papers get advice.
@@ -345,11 +345,10 @@ fn advise(situation: Situation, journal: Journal, paper: Paper) -> Advice {
   for at, option in journal.options {
     // Each plan so far is in the right list.
     invariant every plan in offered { is_rightly_offered(plan, situation, journal, paper) }
+    invariant every plan in offered { is_planned(plan, situation, journal, paper) }
 
     // So is each blocked one.
     invariant every refused in blocked { is_rightly_blocked(refused, situation, journal, paper) }
-    invariant every plan in offered { is_planned(plan, situation, journal, paper) }
-    invariant every refused in blocked { is_foreseen(refused, situation, journal, paper) }
     invariant every done in journal.options[..at] {
       if is_available(done, paper) {
         has_plan(offered, done.name) or is_obstructed(done, situation, paper)

@@ -186,7 +186,6 @@ proof fn new_copy_lasts(open: OpenCopy, earlier: Situation, later: Situation, op
 
     // A deposit that isn't made yet can still be made today.
     prove promises.is_new(later, put_off)
-    prove stands_in(put_off, open, later, option)
   }
 }
 
@@ -204,8 +203,6 @@ proof fn record_stands_in(record: Record, open: OpenCopy, situation: Situation, 
   } else {
     max(open.public.from, situation.today)
   }
-
-  prove promises.stands_for(record.opened_on(opens), record, situation, option)
 
   // The stand-in is the recorded copy, on the day that it opened or the first that's left.
   prove stands_in(record.opened_on(opens), open, situation, option)

@@ -258,6 +258,7 @@ proof fn is_the_same_plan(
     ease_in_turn(policy, paper.waivers, shown.waivers, revised.waivers, before.dates)
   }
 
+  // So both plans are made for the same policies, and below for the same terms.
   prove before.eased_by(shown.waivers) == after
   prove every option in journal.options {
     if waivers.amend(option, paper.waivers) returns halfway

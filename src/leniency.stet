@@ -146,18 +146,6 @@ pub proof fn is_still_allowed(
   claim every open: OpenCopy {
     if promises.is_allowed(situation, option, open) { promises.is_allowed(other, wider, open) }
   }
-
-  prove every open: OpenCopy {
-    if promises.is_permitted(situation, option, open) { promises.is_permitted(other, wider, open) }
-  }
-
-  prove every record in situation.recorded {
-    every open: OpenCopy {
-      if promises.stands_for(open, record, situation, option) {
-        promises.stands_for(open, record, other, wider)
-      }
-    }
-  }
 }
 
 // Asking less and permitting more puts no new obstacle in the way.

@@ -100,16 +100,6 @@ pub proof fn routes_are_still_named(
   }
 
   claim names_its_routes(hastened, sooner, situation)
-
-  spec before = if plan.journal_copy is some(open) { [open] + deposits } else { deposits }
-  spec after = if plan.journal_copy is some(open) { [open] + sooner } else { sooner }
-  prove every taken: RouteTaken {
-    every policy: Policy {
-      if is_followed(taken, policy, before, situation.dates) {
-        is_followed(taken, policy, after, situation.dates)
-      }
-    }
-  }
 }
 
 spec fn is_due_no_later(other: OpenCopy, open: OpenCopy) -> Bool {

@@ -12,6 +12,8 @@ const friday = 5
 
 // The plans only differ in their deadlines and warnings.
 pub spec fn is_brought_forward(given: Plan, real: Plan) -> Bool {
+  claim if result { has_close_deadlines(given, real) }
+
   given == Plan {
     ..real,
     change_release: given.change_release,
