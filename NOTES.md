@@ -1,7 +1,7 @@
 # Notes
 
 ## Open questions
-- With `avoid_weekends`, what should a weekend deadline be if the Friday before it is too early? That happens when the embargo ends, the version first exists or the advice is given on that same weekend. Friday would break rule 4 or be impossible, and blocking the option would break rules 5 and 12. For now the plan keeps the real deadline, on its Saturday or Sunday, and doesn't remark on it.
+None.
 
 ## Rules that must always hold
 1. A plan that I'm offered satisfies every coauthor's funder and university, all at once.
@@ -28,6 +28,9 @@
 - One version may be deposited under two licenses, even in one repository, if two policies need that and the journal permits both.
 - Each permission stands by itself. If two cover the same deposit, the longer embargo doesn't bind.
 - A policy that needs two separate copies is entered as two policies.
+- A policy whose place is any institutional repository can be met in another coauthor's. One that means its own has to name it.
+- Names are compared exactly, so two that only look alike are different.
+- A plan doesn't say which of the paper's waivers it relies on.
 - A ban on a license binds every copy in a plan, including the journal's and those made for other policies. An exemption doesn't lift it.
 - A waiver whose names are all declared is accepted even if it changes nothing, as when it lifts a ban that the policy doesn't have.
 - An agreement needs a corresponding author at its university, and has to be running on the day of acceptance. Only the best one is used, and its share is rounded down to a cent.
@@ -35,7 +38,8 @@
 - If a blocked option's waivers would leave nothing to do or to list, no line follows "Only if all of those are granted:".
 - Either a policy's issuer or the journal may give a waiver. The issuer is asked first, unless the catalog says that it grants none.
 - Waivers are preferred in this order: another license or date, another version or place, lifting a ban, an exemption, an addendum from the journal, and last anything from an issuer that grants none.
-- No waiver is asked for if milder ones could take its place, while the others stand. A wholly different set might still be milder.
+- No waiver is asked for if milder ones could take its place, while the others stand. A wholly different set might still be milder, and the order of the catalog's lists can decide which is found.
+- A waiver may be for another copy than the one that its clash shows.
 - An issuer is asked for the later of two dates: the earliest that would do, given the other waivers, and the 30th day after the advice. It stops at 9999-12-31.
 - Those 30 days add no waiver, so a deadline that can still be met stays as it is. They aren't added to an addendum's embargo, or to the first possible days in a clash.
 - If another copy becomes possible within those 30 days, a waiver that it makes needless is left out, or gives way to milder ones.
@@ -53,6 +57,6 @@
 - Every option warns of a closed copy whose `public` is set, if it must stay closed or would open inside its embargo. A plan also warns if `public` is after that copy's deadline. Which copies a blocked option warns of doesn't depend on the waivers that it asks for.
 
 ### Avoiding weekends
-- A plan's deadline on a Saturday or a Sunday is brought forward to the Friday before, unless that's before its "no earlier than" day. Then it stays as it is.
+- A plan's deadline on a Saturday or a Sunday is brought forward to the Friday before, unless that's before its "no earlier than" day. Then the real deadline stands, with no remark, even if another deposit would have avoided it.
 - The deadlines to upload and to open are moved separately, so a copy may be due for upload on Friday and open on Saturday, when its embargo ends.
 - Policies, routes, clashes and waivers go by the real deadlines. Only a plan's warning about a release date goes by the Friday.

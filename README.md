@@ -1,6 +1,6 @@
 # Open Access Route Finder
 
-Finds a way to publish a paper that satisfies every coauthor's funder and university. A librarian supplies a *catalog* of policies, journals and repositories, and a *paper* with its authors and grants. For each of the journal's publishing options, you get either a compliant plan with its cost and deadlines, or the conditions that clash and the waivers that would resolve them.
+Finds a way to publish a paper that satisfies every coauthor's funder and university. A librarian supplies a *catalog* of policies, journals and repositories, and a *paper* with its authors and grants. For each of the journal's publishing options, you get either a compliant plan with its cost and deadlines, or the conditions that clash, the waivers that would resolve them and the plan that those would lead to.
 
 ## The command
 
@@ -23,6 +23,14 @@ That prints [examples/advice.txt](examples/advice.txt), for made-up funders and 
       To unblock it:
         ask Harbor Trust to accept the license CC-BY-NC for Harbor open access (route "repository")
         ask Harbor Trust to accept public access by 2028-03-01 for Harbor open access (route "repository")
+      Only if all of those are granted:
+        Deposit the accepted manuscript in Northfield Commons under CC-BY-NC-ND:
+          upload it by 2027-07-09, and no earlier than 2027-04-10
+          make it public by 2029-09-01, and no earlier than 2029-03-01
+
+A blocked option ends with the plan that you'd get on the same day by adding just its waivers, in order, after the paper's own. So you can see the deadlines that keep running while you wait for an answer. In the JSON and the library, it's the option's `if_granted`, in a plan's form. It isn't one of the plans, and doesn't change the exit code.
+
+The submitted manuscript may be uploaded from the day of the advice, even before submission. The other versions wait for acceptance or publication. No copy is opened before its embargo ends, or goes before then to a repository that can't keep it closed. So if a journal allows preprints at any time, give that permission a past date as its `embargo_ends`, and not `"at submission"`.
 
 The days are counted from the paper's dates, so run it again if one of those moves. Until the day of publication, the report's third line says so, and the JSON has that day as `expected_publication`.
 
@@ -90,6 +98,8 @@ They're numbered from 1. One is *open* if its `public` is on or before the day o
     Deposit 1, the accepted manuscript in Northfield Commons under CC-BY, was uploaded on 2027-05-01:
       make it public by 2029-11-01, and no earlier than 2027-11-01
 
+If a blocked option warns of a release date and its `if_granted` plan doesn't, the warning ends ", unless the waivers below are granted first."
+
 An open copy can't be taken back, so it blocks any option that doesn't permit it, and every option if its license is banned. A closed one blocks nothing. [NOTES.md](NOTES.md) has the exact rules.
 
 In JSON, a plan's `recorded` has each one's `number` and `state` (`open`, `keep_closed`, or `to_open` with a `public` window), and its `deposits` are only the new ones. An option's `change_release` lists the numbers that it warns of, and the advice's own `deposits` repeats the paper's. `recorded`, `change_release` and that last list are left out when they're empty.
@@ -111,7 +121,7 @@ A plan warns of a release date that's after the deadline that it gives. Public h
 
 A deadline stays on its weekend if the Friday is before its "no earlier than" day, as when the embargo ends on that Saturday, or you ask once the Friday has passed.
 
-The policies are no stricter, so a copy that was uploaded or opened on the weekend, by the real deadline, is still in time. The rest of the advice is the same, including the dates in a blocked option's clashes and waivers.
+The policies are no stricter, so a copy that was uploaded or opened on the weekend, by the real deadline, is still in time. A blocked option's `if_granted` avoids weekends as any plan does. The rest of the advice is the same, including the dates in a blocked option's clashes and waivers.
 
 ## What's proved, and what's only tested
 
@@ -119,10 +129,10 @@ These are proved of `find`, for every catalog, paper and day. Policies and terms
 
 **Plans** ([src/promises.stet](src/promises.stet))
 - Every plan satisfies all of the policies that the paper is under, together, if you keep to its dates. For each policy that asks for a copy, it names a route and the copy that meets it: the journal's, a new deposit or a recorded one.
-- Each new deposit is covered by a single permission, for its own version, place and license. Its repository takes it and is open to the authors, and it isn't scheduled in the past or before that version exists. It never repeats a recorded one.
+- Each new deposit is covered by a single permission, for its own version, place and license. Its repository takes it and is open to the authors, and it isn't scheduled in the past or before acceptance or publication if it's that version. It never repeats a recorded one.
 - That permission comes from the paper's own journal, in the catalog or in an addendum that names it.
 - No new deposit is scheduled to open before its embargo ends, or to go before then to a repository that can't keep it closed. If several permissions cover a deposit, only the shortest embargo counts.
-- Each of the journal's options, or only the one that the paper has chosen, is listed exactly once. It gets a plan if any new deposits and release dates would make it comply, and otherwise it's blocked. That leaves out posting a preprint before submission: no plan suggests it, even where it's the only way to comply.
+- Each of the journal's options, or only the one that the paper has chosen, is listed exactly once. It gets a plan if any new deposits and release dates would make it comply, and otherwise it's blocked. That includes posting a preprint before submission.
 
 **Recorded deposits** ([src/promises.stet](src/promises.stet), [src/releases.stet](src/releases.stet), [src/following.stet](src/following.stet))
 - A recorded deposit only counts toward a policy if a single permission covers its version, place and license. It counts as uploaded on its real day, and as public only once it's open and its embargo has ended.
@@ -133,7 +143,7 @@ These are proved of `find`, for every catalog, paper and day. Policies and terms
 
 **Weekends** ([src/weekends.stet](src/weekends.stet))
 - With `avoid_weekends`, each of a deposit's deadlines in a plan moves from a weekend to the Friday before, unless its "no earlier than" day is after that Friday. No other deadline moves, so none is later, or more than two days earlier.
-- Only those deadlines and the plans' warnings differ from the advice without it. The same options have plans, in the same order and with the same costs, deposits, routes and first days, and the blocked options are the same.
+- The same goes for each `if_granted`. Only those deadlines and those plans' warnings differ from the advice without it. The same options have plans, in the same order and with the same costs, deposits, routes and first days, and the blocked options have the same clashes, waivers and `change_release`.
 - All else that's listed here is proved both with the setting and without it.
 
 **Clashes** ([src/obstacles.stet](src/obstacles.stet))
@@ -144,6 +154,7 @@ These are proved of `find`, for every catalog, paper and day. Policies and terms
 **Waivers** ([src/easing.stet](src/easing.stet), [src/granting.stet](src/granting.stet))
 - A waiver does all that it says and no more. A concession widens one condition of one route, a lifted ban lifts that ban alone, an exemption leaves the bans, and an addendum adds one permission to one option.
 - If the advised waivers are added to the paper, in any order and for any of its blocked options, the paper is accepted and those options get plans. That's for the same catalog, dates and day.
+- A blocked option's `if_granted` is the very plan that `find` gives on the same day, once just that option's waivers are added after the paper's own. So with those waivers, all that's proved of plans holds of it.
 - No date that an issuer is asked for is before the 30th day after the advice, or 9999-12-31 if that's sooner.
 - With its waivers, the option still has a plan on each of those 30 days. That ends early if a deadline that the waivers didn't move passes, even one that the advice doesn't show, or if a release date that you were told to change arrives. Once the paper is published, it has to name its option to get advice.
 
@@ -160,12 +171,25 @@ The small rules that those definitions share with the code have claims of their 
 The proofs start at the decoded catalog and paper, and stop at the advice that `find` returns. These are only tested, by examples and in part on generated catalogs, where plans are also compared with a brute-force model:
 - That no new deposit or waiver could be spared, and no upload deadline could be later, unless it's to avoid a weekend. A deadline to make a copy public is safe, but may be earlier than it has to be.
 - That no new deposit is asked for a policy that a recorded one can serve, and that a closed copy only has a deadline if a policy relies on it.
-- That the addendum for an open copy is for just that copy, and that its embargo ends on the day that the copy opened.
+- That the addendum for an open copy which the journal doesn't permit is for just that copy, and that its embargo ends on the day that the copy opened.
 - Which number and reason a refused deposit is given.
 - That the copy which a plan names for a policy is the only one with that version, place and license.
 - That no waiver could give way to milder ones or to an earlier date that's still 30 days off, and which near miss is picked as the closest.
 - That the 30 days add no waiver, and aren't added to an addendum's embargo.
 - The issuer, grants and authors that are shown beside each policy that applies.
 - Reading and writing JSON, which includes refusing unknown fields, and that waivers read back as they were printed.
-- The report's wording, its warning about expected dates, and that it gives every option, deposit date and waiver in the advice.
-- The command and its speed. A paper with 3,000 authors at 50 universities takes under a tenth of a second. If each university has its own repository and needs its own waiver, the time grows with the cube of their number: 200 take up to 3 seconds, and 400 about 20. If each has missed a deadline and needs a second waiver too, it takes up to four times as long. A recorded deposit at each of them takes about twice as long as none. If each also bans a license and grants no waivers, it's far slower: 200 take about 15 seconds, and 400 about 4 minutes.
+- The report's wording, its warning about expected dates, which warnings say "unless", and that it gives every option, deposit date, waiver and `if_granted` in the advice.
+- The command and its speed.
+
+## Speed
+
+A paper with 3,000 authors at 50 universities takes about a tenth of a second. If each university has its own repository and needs its own waiver, the time grows with up to the cube of their number. These are seconds for one blocked option, on the papers that [test/strict.py](test/strict.py) makes:
+
+| Each university | 200 of them | 400 of them |
+|-|-:|-:|
+| needs one waiver | 0.2 | 0.7 |
+| also has a recorded deposit | 0.2 | 1 |
+| also has missed a deadline | 0.4 | 2 |
+| bans the journal's license, and grants no waivers | 0.5 | 2 |
+| bans that license and hybrid publishing, where the journal permits preprints | 1 | 7 |
+| all of those together | 5 | 37 |

@@ -1,5 +1,7 @@
 # Reviews
 
+The three bugs below have been fixed, and the owner has settled the questions. A blocked option now shows its running deadlines, and says when its waivers would save a release date. Each of the other behaviors stays.
+
 ## 2027-01-07, at 161c0ff
 
 Two bugs, both on unusual input. No plan that I tried told anyone to break a policy, a permission or an embargo.
