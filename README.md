@@ -100,7 +100,7 @@ They're numbered from 1. One is *open* if its `public` is on or before the day o
 
 If a blocked option warns of a release date and its `if_granted` plan doesn't, the warning ends ", unless the waivers below are granted first."
 
-An open copy can't be taken back, so it blocks any option that doesn't permit it, and every option if its license is banned. A closed one blocks nothing. [NOTES.md](NOTES.md) has the exact rules.
+An open copy can't be taken back, so it blocks any option that doesn't permit it, and every option if its license is banned. A closed one blocks nothing. [NOTES.md](NOTES.md) has the finer rules.
 
 In JSON, a plan's `recorded` has each one's `number` and `state` (`open`, `keep_closed`, or `to_open` with a `public` window), and its `deposits` are only the new ones. An option's `change_release` lists the numbers that it warns of, and the advice's own `deposits` repeats the paper's. `recorded`, `change_release` and that last list are left out when they're empty.
 
@@ -122,6 +122,13 @@ A plan warns of a release date that's after the deadline that it gives. Public h
 A deadline stays on its weekend if the Friday is before its "no earlier than" day, as when the embargo ends on that Saturday, or you ask once the Friday has passed.
 
 The policies are no stricter, so a copy that was uploaded or opened on the weekend, by the real deadline, is still in time. A blocked option's `if_granted` avoids weekends as any plan does. The rest of the advice is the same, including the dates in a blocked option's clashes and waivers.
+
+## Limits
+
+- The paper's dates are taken as real from the day of publication, so they must be updated if the journal is late. Otherwise a plan may say to open a copy that's still under embargo.
+- The place `{"kind": "institutional"}` can be met in any coauthor's repository. A policy that means its own university's repository has to name it.
+- Names match exactly, including characters that can't be seen. Two names that only look alike, such as one with a no-break space, are different.
+- A plan doesn't say which granted waivers it relies on.
 
 ## What's proved, and what's only tested
 
