@@ -1,14 +1,9 @@
-import ./finder { Advice }
 import ./journals { Permission }
 import ./papers { Grant, Paper }
 import ./records { Deposit }
 import ./releases { Release }
 import ./report
-import ./samples { day, northfield, preprint }
-
-fn advice_on(today: Str, paper: Paper) -> Advice {
-  finder.find(samples.example_catalog(), paper, day(today))
-}
+import ./samples { advice_on, day, northfield, preprint }
 
 fn open_choice_addendum(made: Deposit, embargo_ends: Str) -> Waiver {
   :addendum(Addendum {

@@ -2,15 +2,15 @@ import random
 import ./catalogs { NameError }
 import ./copies { OpenCopy, Window }
 import ./dates
-import ./generated { Question }
+import ./generated { Question, answer }
 import ./model { Act }
 import ./policies { Policy, Route }
 import ./releases { Release, ReleaseState }
 import ./report
-import ./samples { catalog, day, hybrid, permission, policy, route, subscription }
+import ./samples {
+  advice_on, advice_under, catalog, day, hybrid, permission, policy, route, subscription,
+}
 import ./scopes { Funder }
-
-fn advice_on(given: Catalog) -> Advice { find(given, samples.paper(), day("2027-01-07")) }
 
 fn both_options(months: dates.Count) -> Catalog {
   catalog(
@@ -20,10 +20,10 @@ fn both_options(months: dates.Count) -> Catalog {
 }
 
 test "each option is offered or blocked, with the cheapest plan first" {
-  lenient = advice_on(both_options(12))
+  lenient = advice_under(both_options(12))
   expect lenient.plans.map(plan => plan.option) == ["Standard", "Open"] and lenient.blocked == []
 
-  strict = advice_on(both_options(0))
+  strict = advice_under(both_options(0))
   expect strict.plans.map(plan => plan.option) == ["Open"]
   expect strict.blocked.map(option => option.option) == ["Standard"]
 }
@@ -34,7 +34,7 @@ test "a policy that doesn't apply blocks nothing" {
     issuer: :funder(Funder { name: "Council" }),
   }
 
-  advice = advice_on(catalog([policy("A", []), other], [subscription([])]))
+  advice = advice_under(catalog([policy("A", []), other], [subscription([])]))
   expect advice.policies
     == [Applied { policy: "A", issuer: "Trust", because_of: [:grant("T-1")], grants_waivers: true }]
   expect advice.plans.size == 1
@@ -43,9 +43,9 @@ test "a policy that doesn't apply blocks nothing" {
 test "another university's repository isn't used" {
   var given = catalog([policy("A", [route(:kind(:institutional), 0)])], [hybrid()])
   given.repositories[0].university = "South"
-  expect advice_on(given).plans.size == 1
+  expect advice_under(given).plans.size == 1
   given.repositories[0].university = "West"
-  expect advice_on(given).plans == []
+  expect advice_under(given).plans == []
 }
 
 test "a published paper is only planned for by the option that it took" {
@@ -60,8 +60,6 @@ test "a published paper is only planned for by the option that it took" {
     late,
   ) fails NameError.unknown(:option, "Gold", _)
 }
-
-fn answer(question: Question) -> Advice { find(question.catalog, question.paper, question.today) }
 
 fn first_month(window: Window) -> Int { window.from.month }
 
@@ -281,12 +279,12 @@ fn wanting_preprint(embargo_ends: dates.When) -> Catalog {
 }
 
 fn report_on(today: Str, given: Catalog) -> Text {
-  report.describe(find(given, samples.by_subscription(), day(today)))
+  report.describe(advice_on(today, samples.by_subscription(), given))
 }
 
 test "a preprint that the journal already allows can be posted before submission" {
   given = wanting_preprint(:on(day("2020-01-01")))
-  expect find(given, samples.by_subscription(), day("2027-01-07")).blocked == []
+  expect advice_on("2027-01-07", samples.by_subscription(), given).blocked == []
   expect report_on("2027-01-07", given).contains(
     "\n  Deposit the submitted manuscript in SeaPrints under CC-BY:"
       + "\n    upload it by 2027-01-10, and no earlier than 2027-01-07"
@@ -305,7 +303,7 @@ test "a preprint that's under embargo is only uploaded early where it can be kep
     .contains("it needs a deposit by 2027-01-10, but the first possible day is 2027-01-15\n")
 
   given.repositories[2].holds_embargoed = true
-  expect find(given, samples.by_subscription(), day("2027-01-07")).plans is [plan]
+  expect advice_on("2027-01-07", samples.by_subscription(), given).plans is [plan]
     and plan.deposits[0].deposit == Window { from: day("2027-01-07"), by: day("2027-01-10") }
     and plan.deposits[0].public == Window { from: day("2027-01-15"), by: none }
 }

@@ -2,8 +2,7 @@
 import random { Rng }
 import time { Date }
 import ./copies { Window }
-import ./finder
-import ./generated { Question }
+import ./generated { Question, answer }
 import ./plans { Plan }
 import ./records { Deposit }
 import ./samples
@@ -66,10 +65,9 @@ fn follow(edit rng: Rng, plan: Plan, before: [Deposit], later: Date) -> List<Dep
 fn keep_following(take question: Question, seed: u64) {
   var rng = random.new(seed)
   question.paper.option = "O0"
-  question.paper.waivers = finder.find(question.catalog, question.paper, question.today).blocked
-    .flat_map(blocked => blocked.waivers)
+  question.paper.waivers = answer(question).blocked.flat_map(blocked => blocked.waivers)
   for _ in 0..12 {
-    advice = finder.find(question.catalog, question.paper, question.today)
+    advice = answer(question)
     expect advice.blocked == []
     plan = advice.plans[0]
     expect not plan.deposits.any(step => question.paper.deposits.any(made => made.matches(step)))

@@ -1,10 +1,11 @@
-// Makes small random catalogs and papers, whose names often overlap. Every date is the first of a
-// month in 2027, so a model can try them all.
+// Makes small random catalogs and papers, whose names often overlap. Unless a function says
+// otherwise, its dates are each the first of a month in 2027, so that a model can try them all.
 import random { Rng }
 import time { Date }
 import ./catalogs { Catalog }
 import ./copies { Place, RepositoryKind, Version }
 import ./dates { Event, Timeline, When }
+import ./finder { Advice }
 import ./journals { Model, OpenAccess, Option, Permission }
 import ./names { Name }
 import ./papers { Paper, Role }
@@ -15,6 +16,14 @@ import ./samples
 import ./scopes { Funder, Issuer, University }
 
 pub data Question { catalog: Catalog, paper: Paper, today: Date }
+
+pub fn answer(asked: Question) -> Advice { finder.find(asked.catalog, asked.paper, asked.today) }
+
+// A paper that's published by then has to name its option, so it's given the journal's first.
+fn ask_on(edit asked: Question, today: Date) {
+  asked.today = today
+  if today > asked.paper.dates.published { asked.paper.option = "O0" }
+}
 
 const licenses: List<Name> = ["CC-BY", "CC-BY-NC"]
 const funders: List<Name> = ["Trust", "Council"]
@@ -42,24 +51,21 @@ pub fn question(seed: u64) -> Question {
     published: first_of(accepted + rng.below(3)),
   }
 
-  today = first_of(rng.between(1, 4))
-  Question {
+  var asked = Question {
     catalog: Catalog { ..samples.catalog(policies, options), repositories },
-    paper: Paper {
-      ..samples.paper(),
-      dates,
-      option: if today > dates.published { "O0" } else { none },
-    },
-    today,
+    paper: Paper { ..samples.paper(), dates },
+    today: dates.submitted,
   }
+
+  ask_on(edit asked, first_of(rng.between(1, 4)))
+  asked
 }
 
 // A question that's asked on any day up to July, so that deadlines are often just missed or close.
 // The model can't answer these.
 pub fn question_on_any_day(seed: u64) -> Question {
   var asked = question(seed)
-  asked.today = first_of(1).plus_days(Int(seed % 200)) else panic("that's in 2027")
-  if asked.today > asked.paper.dates.published { asked.paper.option = "O0" }
+  ask_on(edit asked, first_of(1).plus_days(Int(seed % 200)) else panic("that's in 2027"))
   asked
 }
 
@@ -67,8 +73,7 @@ pub fn question_on_any_day(seed: u64) -> Question {
 // take no account of what the journal allows or the repository takes.
 pub fn question_with_deposits(seed: u64) -> Question {
   var asked = question(seed), rng = random.new(~seed)
-  asked.today = first_of(rng.between(1, 7))
-  if asked.today > asked.paper.dates.published { asked.paper.option = "O0" }
+  ask_on(edit asked, first_of(rng.between(1, 7)))
   if rng.chance(0.3) {
     asked.paper.dates = Timeline { ..asked.paper.dates, submitted: asked.paper.dates.accepted }
   }
@@ -89,8 +94,8 @@ pub fn question_with_deposits(seed: u64) -> Question {
 // The same, on any day of that month. The model can't answer these.
 pub fn question_with_deposits_on_any_day(seed: u64) -> Question {
   var asked = question_with_deposits(seed)
-  asked.today = asked.today.with_day(1 + Int(seed % 28))
-  if asked.today > asked.paper.dates.published { asked.paper.option = "O0" }
+  today = asked.today.with_day(1 + Int(seed % 28))
+  ask_on(edit asked, today)
   asked
 }
 

@@ -1,36 +1,29 @@
-import ./finder { Advice }
-import ./generated { Question }
+import ./generated { Question, answer }
 import ./model
 import ./names { Name }
 import ./papers { Paper }
 import ./report
-import ./samples { day }
-import ./waivers { Concession, Term, Waiver }
+import ./samples { advice_on, concede, day }
 
-// The advice for the example, once its paper has chosen an option.
-fn advice_on(today: Str, option: Name, granted: [Waiver] = []) -> Advice {
-  paper = Paper { ..samples.example_paper(), option, waivers: granted }
-  finder.find(samples.example_catalog(), paper, day(today))
+// The example's paper, once it has chosen an option.
+fn choosing(option: Name, granted: [Waiver] = []) -> Paper {
+  Paper { ..samples.example_paper(), option, waivers: granted }
 }
 
 fn asked_on(today: Str, option: Name, granted: [Waiver] = []) -> List<Waiver> {
-  advice_on(today, option, granted).blocked.flat_map(blocked => blocked.waivers)
+  advice_on(today, choosing(option, granted)).blocked.flat_map(blocked => blocked.waivers)
 }
 
-fn harbor(accepts: Term) -> Waiver {
-  :concession(Concession { policy: "Harbor open access", route: "repository", accepts })
+fn late_opening(deadline: Str) -> Waiver {
+  concede("Harbor open access", :public_by(:on(day(deadline))), "repository")
 }
 
 fn late_deposit(deadline: Str) -> Waiver {
-  :concession(Concession {
-    policy: "Northfield faculty policy",
-    route: "repository",
-    accepts: :deposit_by(:on(day(deadline))),
-  })
+  concede("Northfield faculty policy", :deposit_by(:on(day(deadline))), "repository")
 }
 
 test "a missed deadline is moved to 30 days from now, and the clash still gives today" {
-  text = report.describe(advice_on("2027-07-10", "Open Choice"))
+  text = report.describe(advice_on("2027-07-10", choosing("Open Choice")))
   expect samples.lines_through_waivers(text).last_items(3) == [
     "    it needs a deposit by 2027-07-09, but the first possible day is 2027-07-10",
     "  To unblock it:",
@@ -42,23 +35,24 @@ test "a waiver is good through its own date, and no longer" {
   granted = asked_on("2027-07-10", "Open Choice")
   expect advice_on(
     each("2027-07-10", "2027-07-11", "2027-08-09"),
-    "Open Choice",
-    granted,
+    choosing("Open Choice", granted),
   ).plans.size == 1
   expect asked_on("2027-08-10", "Open Choice", granted) == [late_deposit("2027-09-09")]
 }
 
 test "each date is the later of the first that would do and the 30th day" {
-  license = harbor(:license("CC-BY-NC"))
+  license = concede("Harbor open access", :license("CC-BY-NC"), "repository")
   expect asked_on("2028-01-30", "Subscription")
-    == [license, harbor(:public_by(:on(day("2028-03-01")))), late_deposit("2028-02-29")]
+    == [license, late_opening("2028-03-01"), late_deposit("2028-02-29")]
   expect asked_on("2028-02-01", "Subscription")
-    == [license, harbor(:public_by(:on(day("2028-03-02")))), late_deposit("2028-03-02")]
+    == [license, late_opening("2028-03-02"), late_deposit("2028-03-02")]
 }
 
 test "a deadline that can still be met stays as it is" {
-  expect asked_on(each("2027-07-01", "2027-07-09"), "Subscription")
-    == [harbor(:license("CC-BY-NC")), harbor(:public_by(:on(day("2028-03-01"))))]
+  expect asked_on(each("2027-07-01", "2027-07-09"), "Subscription") == [
+    concede("Harbor open access", :license("CC-BY-NC"), "repository"),
+    late_opening("2028-03-01"),
+  ]
 }
 
 test "the 30 days stop at the end of the calendar" {
@@ -88,7 +82,7 @@ fn standing_deadlines(question: Question, asked: [Waiver]) -> List<Date> {
 }
 
 fn try_30_days(question: Question) {
-  for blocked in finder.find(question.catalog, question.paper, question.today).blocked {
+  for blocked in answer(question).blocked {
     paper = Paper { ..question.paper, option: blocked.option, waivers: blocked.waivers }
     standing = standing_deadlines(question, blocked.waivers)
     warned = blocked.change_release.filter_map(number => paper.deposits[number - 1].public)
@@ -96,7 +90,7 @@ fn try_30_days(question: Question) {
       later = question.today.plus_days(delay) else panic("that's in 2027")
       if standing.any(deadline => deadline < later) { break }
       if warned.any(release => release <= later) { break }
-      expect finder.find(question.catalog, paper, later).plans.size == 1
+      expect answer(Question { ..question, paper, today: later }).plans.size == 1
     }
   }
 }

@@ -77,7 +77,7 @@ test "it exits with 3 when its output is lost" with scenarios {
 // The example's catalog, where Harbor grants no waivers, and Reef Letters has the same options as
 // Coastal Ecology.
 fn write_firm_catalog() {
-  var catalog = samples.example_catalog() catch e { panic("{e}") }
+  var catalog = samples.example_catalog()
   catalog.policies[0].grants_waivers = false
   catalog.journals.push(oa_route.Journal { ..catalog.journals[0], name: "Reef Letters" })
   write_file("catalog", json.encode(catalog))
@@ -213,7 +213,7 @@ test "without deposits, the JSON has none of their fields" with scenarios {
 
 test "the JSON gives `if_granted` as a plan, though it isn't one of the plans" with scenarios {
   with_tool(() => {
-    var paper = samples.by_subscription() catch e { panic("{e}") }
+    var paper = samples.by_subscription()
     command = "catalog edited --today 2027-07-09 --json"
     write_file("edited", json.encode(paper))
     blocked = run_command(command)

@@ -3,8 +3,7 @@
 import ./clashes
 import ./copies { OpenCopy, Place, Version }
 import ./dates { Timeline, When }
-import ./finder
-import ./generated { Question }
+import ./generated { Question, answer }
 import ./journals { Model, Permission }
 import ./names { Name }
 import ./papers { Paper }
@@ -97,11 +96,11 @@ fn day_before(when: When, dates: Timeline) -> When {
 
 fn unblock(granted: [Waiver], question: Question, option: Name) -> Bool {
   paper = Paper { ..question.paper, option, waivers: granted }
-  finder.find(question.catalog, paper, question.today).blocked.is_empty()
+  answer(Question { ..question, paper }).blocked.is_empty()
 }
 
 fn try_milder_waivers(question: Question) {
-  for blocked in finder.find(question.catalog, question.paper, question.today).blocked {
+  for blocked in answer(question).blocked {
     all = every_waiver(question, blocked.option)
     for at, waiver in blocked.waivers {
       others = blocked.waivers[..at] + blocked.waivers[at + 1..]

@@ -1,9 +1,8 @@
-import ./finder
-import ./samples { day, marine, northfield, preprint }
+import ./samples { advice_on, day, marine, northfield, preprint }
 
 fn refusal(made: [Deposit], today: Str = "2027-07-10") -> Text? {
   paper = samples.open_choice(made)
-  _ = finder.find(samples.example_catalog(), paper, day(today)) catch e { return "{e}" }
+  _ = advice_on(today, paper) catch e { return "{e}" }
   none
 }
 

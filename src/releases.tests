@@ -5,10 +5,8 @@ import ./plans { Plan }
 import ./policies { Route }
 import ./records { Deposit }
 import ./report
-import ./samples { day, hybrid, marine, northfield, permission, policy, route, subscription }
-
-fn example_advice(today: Str, made: [Deposit]) -> Advice {
-  finder.find(samples.example_catalog(), samples.open_choice(made), day(today))
+import ./samples {
+  advice_on, day, hybrid, marine, northfield, open_choice, permission, policy, route, subscription,
 }
 
 fn to_open(number: Int, from: Str, by: Str?) -> Release {
@@ -16,23 +14,26 @@ fn to_open(number: Int, from: Str, by: Str?) -> Release {
 }
 
 test "a deposit that was made in time still counts once its deadline has passed" {
-  expect report.describe(example_advice("2027-07-10", [northfield()])).lines().last_items(11) == [
-    "Plan 1: Open Choice",
-    "  Cost: 850.00 USD (Northfield read and publish covers 2,550.00 of 3,400.00)",
-    "  The journal opens the published version under CC-BY on 2027-09-01.",
-    "  Deposit 1, the accepted manuscript in Northfield Commons under CC-BY, was uploaded on 2027-05-01:",
-    "    make it public by 2029-09-01, and no earlier than 2027-09-01",
-    "  Deposit the published version in Marine Central under CC-BY:",
-    "    upload it by 2028-09-01, and no earlier than 2027-09-01",
-    "    make it public by 2028-09-01, and no earlier than 2027-09-01",
-    `  Harbor open access (route "journal") is met by the published version in the journal under CC-BY.`,
-    `  Council public access (route "repository") is met by the published version in Marine Central under CC-BY.`,
-    `  Northfield faculty policy (route "repository") is met by the accepted manuscript in Northfield Commons under CC-BY.`,
-  ]
+  expect report.describe(advice_on("2027-07-10", open_choice([northfield()])))
+      .lines()
+      .last_items(11)
+    == [
+      "Plan 1: Open Choice",
+      "  Cost: 850.00 USD (Northfield read and publish covers 2,550.00 of 3,400.00)",
+      "  The journal opens the published version under CC-BY on 2027-09-01.",
+      "  Deposit 1, the accepted manuscript in Northfield Commons under CC-BY, was uploaded on 2027-05-01:",
+      "    make it public by 2029-09-01, and no earlier than 2027-09-01",
+      "  Deposit the published version in Marine Central under CC-BY:",
+      "    upload it by 2028-09-01, and no earlier than 2027-09-01",
+      "    make it public by 2028-09-01, and no earlier than 2027-09-01",
+      `  Harbor open access (route "journal") is met by the published version in the journal under CC-BY.`,
+      `  Council public access (route "repository") is met by the published version in Marine Central under CC-BY.`,
+      `  Northfield faculty policy (route "repository") is met by the accepted manuscript in Northfield Commons under CC-BY.`,
+    ]
 }
 
 test "once every copy is open, nothing is left to do" {
-  advice = example_advice("2030-01-01", [northfield(), marine()])
+  advice = advice_on("2030-01-01", open_choice([northfield(), marine()]))
   expect advice.plans is [plan]
     and plan.recorded == [Release { number: 1, state: :open }, Release { number: 2, state: :open }]
     and plan.deposits == []
@@ -45,7 +46,8 @@ test "once every copy is open, nothing is left to do" {
 }
 
 test "a closed copy can be opened on the day of its deadline" {
-  advice = example_advice("2029-09-01", [marine(), Deposit { ..northfield(), public: none }])
+  advice =
+    advice_on("2029-09-01", open_choice([marine(), Deposit { ..northfield(), public: none }]))
   expect advice.plans[0].recorded[1] == to_open(2, "2029-09-01", "2029-09-01")
   expect report.describe(advice).contains("\n    make it public on 2029-09-01, and no earlier\n")
 }
@@ -62,7 +64,7 @@ fn plan_with(
   option: Option = subscription([permission(:accepted, 6)]),
 ) -> Plan {
   paper = Paper { ..samples.paper(), deposits: made }
-  advice = finder.find(samples.catalog(policies, [option]), paper, day("2027-06-01"))
+  advice = advice_on("2027-06-01", paper, samples.catalog(policies, [option]))
   [plan] = advice.plans else panic("the option has a plan")
   plan
 }
@@ -137,7 +139,7 @@ test "a copy counts in a repository that wouldn't take it today" {
   catalog.repositories[0].university = "West"
   catalog.repositories[0].versions = [:published]
   paper = Paper { ..samples.paper(), deposits: [closed("Campus")] }
-  expect finder.find(catalog, paper, day("2027-06-01")).plans.size == 1
+  expect advice_on("2027-06-01", paper, catalog).plans.size == 1
 }
 
 const warning = "  Change the release date of deposit 1, now 2027-09-01."
@@ -152,8 +154,8 @@ fn under_cost(advice: Advice) -> Text {
 // The advice on 2027-08-01, once publication has moved to 2027-11-01.
 fn delayed(public: Str?) -> Advice {
   made = Deposit { ..northfield(), public: public.map(day) }
-  paper = samples.published_on("2027-11-01", samples.open_choice([made]))
-  finder.find(samples.example_catalog(), paper, day("2027-08-01"))
+  paper = samples.published_on("2027-11-01", open_choice([made]))
+  advice_on("2027-08-01", paper)
 }
 
 test "a plan warns of a release date that's inside an embargo that has moved" {
@@ -170,19 +172,18 @@ test "a release date may be any day of the copy's window, or not be set" {
 }
 
 test "a blocked option warns of a copy that must stay closed, and so does its plan" {
-  catalog = samples.example_catalog()
-  without = Paper { ..samples.example_paper(), option: "Subscription" }
+  without = samples.by_subscription()
   var paper = Paper { ..without, deposits: [northfield()] }
-  advice = finder.find(catalog, paper, day("2027-06-01"))
+  advice = advice_on("2027-06-01", paper)
   paper.waivers = advice.blocked[0].waivers
-  expect paper.waivers == finder.find(catalog, without, day("2027-06-01")).blocked[0].waivers
+  expect paper.waivers == advice_on("2027-06-01", without).blocked[0].waivers
   expect paper.waivers.size == 2 and advice.blocked[0].change_release == [1]
   expect under_cost(advice) == warning
   expect advice.blocked[0].if_granted.change_release == [1]
   expect report.describe(advice).contains("Only if all of those are granted:\n  {warning}\n")
   expect report.describe(advice).contains("was uploaded on 2027-05-01:\n      keep it closed\n")
 
-  waived = finder.find(catalog, paper, day("2027-06-01"))
+  waived = advice_on("2027-06-01", paper)
   expect under_cost(waived) == warning
   expect report.describe(waived).contains("was uploaded on 2027-05-01:\n    keep it closed\n")
   expect waived.plans[0].deposits.any(
@@ -193,7 +194,7 @@ test "a blocked option warns of a copy that must stay closed, and so does its pl
 test "a blocked option warns of an embargo, but not of a deadline" {
   opens = each("2027-08-31", "2027-09-01", "2040-01-01")
   late = Deposit { ..northfield(), uploaded: day("2027-07-20"), public: day(opens) }
-  expect example_advice("2027-08-01", [late]).blocked[0].change_release.is_empty()
+  expect advice_on("2027-08-01", open_choice([late])).blocked[0].change_release.is_empty()
     == (opens != "2027-08-31")
 }
 
@@ -202,7 +203,7 @@ test "a release date that the waivers would make right is only to be changed wit
   catalog.policies.retain(each => each.name != "Northfield faculty policy")
   catalog.policies[0].grants_waivers = false
   paper = samples.by_subscription([Deposit { ..northfield(), repository: "Marine Central" }])
-  advice = finder.find(catalog, paper, day("2027-06-01"))
+  advice = advice_on("2027-06-01", paper, catalog)
 
   [blocked] = advice.blocked else panic("the option is blocked")
   expect blocked.change_release == [1]

@@ -2,11 +2,7 @@ import ./dates { When }
 import ./journals { Permission }
 import ./names { Name }
 import ./records { Record }
-import ./samples { day, hybrid, permission, policy, route, situation, subscription }
-
-fn accept(name: Name, accepts: Term) -> Waiver {
-  :concession(Concession { policy: name, route: "main", accepts })
-}
+import ./samples { concede, day, hybrid, permission, policy, route, situation, subscription }
 
 fn bans_cc_by(name: Name) -> Policy { Policy { ..policy(name, []), banned_licenses: ["CC-BY"] } }
 
@@ -20,7 +16,7 @@ test "each policy is asked to wait for the shortest embargo, and no longer" {
   expect waivers_for(
     situation(policies),
     subscription([permission(:accepted, 24), permission(:accepted, 12)]),
-  ) == [accept("A", until), accept("C", until)]
+  ) == [concede("A", until), concede("C", until)]
 }
 
 test "the right version on other terms is preferred to a preprint" {
@@ -28,16 +24,16 @@ test "the right version on other terms is preferred to a preprint" {
   expect waivers_for(strict, subscription([
     permission(:submitted, 0),
     permission(:accepted, 12, "CC-BY-NC"),
-  ])) == [accept("A", :license("CC-BY-NC")), accept("A", :public_by(:on(day("2028-08-31"))))]
+  ])) == [concede("A", :license("CC-BY-NC")), concede("A", :public_by(:on(day("2028-08-31"))))]
   expect waivers_for(strict, subscription([permission(:submitted, 0)]))
-    == [accept("A", :version(:submitted))]
+    == [concede("A", :version(:submitted))]
 }
 
 test "a missed deadline needs leave to deposit within 30 days" {
   prompt = policy("A", [Route { ..route(:any_repository, 0), deposit_by: :at(:acceptance) }])
   late = Situation { ..situation([prompt]), today: day("2027-05-01") }
   expect waivers_for(late, subscription([permission(:accepted, 0)]))
-    == [accept("A", :deposit_by(:on(day("2027-05-31"))))]
+    == [concede("A", :deposit_by(:on(day("2027-05-31"))))]
 }
 
 test "an exemption is asked for when the journal allows no copy" {
@@ -55,19 +51,19 @@ test "a later date is preferred to another place" {
   central = situation([policy("A", [route(:repository("Central"), 0)])])
   on_campus = Permission { ..permission(:accepted, 0), places: [:repository("Campus")] }
   expect waivers_for(central, subscription([on_campus, permission(:accepted, 12)]))
-    == [accept("A", :public_by(:on(day("2028-08-31"))))]
+    == [concede("A", :public_by(:on(day("2028-08-31"))))]
 }
 
 test "another version is preferred to lifting a ban" {
   both = situation([policy("A", [route(:any_repository, 0)]), bans_cc_by("B")])
   green = subscription([permission(:accepted, 0), permission(:submitted, 0, "CC-BY-NC")])
-  expect waivers_for(both, green) == [accept("A", :version(:submitted))]
+  expect waivers_for(both, green) == [concede("A", :version(:submitted))]
 }
 
 test "one waiver is preferred to two of the same weight" {
   strict = situation([policy("A", [Route { ..route(:any_repository, 0), licenses: ["CC-BY"] }])])
   green = subscription([permission(:accepted, 6, "CC-BY-NC"), permission(:accepted, 12)])
-  expect waivers_for(strict, green) == [accept("A", :public_by(:on(day("2028-08-31"))))]
+  expect waivers_for(strict, green) == [concede("A", :public_by(:on(day("2028-08-31"))))]
 }
 
 fn firm(name: Name, wanted: Route) -> Policy {
@@ -112,7 +108,7 @@ test "an issuer that grants no waivers is still asked if nobody else can help" {
   expect waivers_for(
     situation([firm("A", route(:journal, 0))]),
     subscription([permission(:accepted, 0)]),
-  ) == [accept("A", :place(:repository("Campus")))]
+  ) == [concede("A", :place(:repository("Campus")))]
 }
 
 test "an issuer only has to wait for the embargo that an addendum leaves" {
@@ -120,7 +116,7 @@ test "an issuer only has to wait for the embargo that an addendum leaves" {
     situation([policy("A", [route(:kind(:subject), 0)]), firm("B", route(:kind(:subject), 12))])
   expect waivers_for(both, subscription([permission(:accepted, 24)])) == [
     central_addendum(permission(:accepted, 12)),
-    accept("A", :public_by(:on(day("2028-08-31")))),
+    concede("A", :public_by(:on(day("2028-08-31")))),
   ]
 }
 
@@ -134,7 +130,7 @@ test "a late deposit is of the version that's ready first, even if another would
   prompt = policy("A", [Route { ..route(:any_repository, 24), deposit_by: :at(:acceptance) }])
   late = Situation { ..situation([prompt]), today: day("2027-05-01") }
   expect waivers_for(late, subscription([permission(:accepted, 12), permission(:published, 0)]))
-    == [accept("A", :deposit_by(:on(day("2027-05-31"))))]
+    == [concede("A", :deposit_by(:on(day("2027-05-31"))))]
 }
 
 test "the shortest wait is asked for, whichever route it's on" {
@@ -142,14 +138,14 @@ test "the shortest wait is asked for, whichever route it's on" {
   either = situation([policy("A", [on_campus, route(:repository("Central"), 0)])])
   sooner = Permission { ..permission(:accepted, 1), places: [:repository("Central")] }
   expect waivers_for(either, subscription([permission(:accepted, 24), sooner]))
-    == [accept("A", :public_by(:on(day("2027-09-30"))))]
+    == [concede("A", :public_by(:on(day("2027-09-30"))))]
 }
 
 test "an issuer that grants no waivers is only asked for what the journal can't give" {
   prompt = firm("A", Route { ..route(:kind(:subject), 6), deposit_by: :at(:acceptance) })
   late = Situation { ..situation([prompt]), today: day("2027-05-01") }
   expect waivers_for(late, subscription([permission(:accepted, 12)])) == [
-    accept("A", :deposit_by(:on(day("2027-05-31")))),
+    concede("A", :deposit_by(:on(day("2027-05-31")))),
     central_addendum(permission(:accepted, 6)),
   ]
 }
@@ -169,13 +165,13 @@ test "no longer wait is asked for if another copy is ready within the 30 days" {
   // ready on day 25.
   until = When.on(day("2027-09-05"))
   expect waivers_for(late, subscription([soon, permission(:published, 0)]))
-    == [accept("A", :deposit_by(until)), accept("A", :public_by(until))]
+    == [concede("A", :deposit_by(until)), concede("A", :public_by(until))]
 }
 
 test "the 30 days aren't added to an addendum's embargo" {
   strict = firm("A", Route { ..route(:kind(:subject), 0), licenses: ["CC-BY"] })
   late = Situation { ..situation([strict]), today: day("2027-10-01") }
-  extension = accept("A", :public_by(:on(day("2027-10-31"))))
+  extension = concede("A", :public_by(:on(day("2027-10-31"))))
   expect waivers_for(late, subscription([]))
     == [extension, central_addendum(permission(:accepted, 0))]
 
@@ -258,7 +254,7 @@ test "a date that's asked for a preprint isn't put off until submission" {
   }
 
   expect waivers_for(early, subscription([permission(:submitted, 0)]))
-    == [accept("A", :deposit_by(:on(day("2026-12-01"))))]
+    == [concede("A", :deposit_by(:on(day("2026-12-01"))))]
 }
 
 test "a new preprint's waiver is for the first day that would do, even before submission" {
@@ -285,5 +281,5 @@ test "a new preprint's waiver is for the first day that would do, even before su
   }
 
   expect waivers_for(early, subscription([anywhere, sooner]))
-    == [accept("A", :public_by(:on(day(asked))))]
+    == [concede("A", :public_by(:on(day(asked))))]
 }

@@ -1,14 +1,14 @@
 import time { Date }
-import ./generated { Question }
+import ./generated { Question, answer }
 import ./journals { OpenAccess, Option }
 import ./papers { Paper }
 import ./policies { Policy, Route }
-import ./samples { day, hybrid, permission, policy, route, subscription }
+import ./samples { advice_on, advice_under, day, hybrid, permission, policy, route, subscription }
 import ./scopes { University }
 
 // The lines of the report's last section, below its heading and its cost, as far as its waivers.
 fn details(given: Policy, option: Option) -> List<Text> {
-  advice = finder.find(samples.catalog([given], [option]), samples.paper(), day("2027-01-07"))
+  advice = advice_under(samples.catalog([given], [option]))
   report = describe(advice)
   sections = report.split_text("\n\n")
   samples.lines_through_waivers(sections[sections.size - 1])[2..].map(line => copy line.trim())
@@ -70,7 +70,7 @@ test "each kind of request is put into words" {
 }
 
 test "a paper that's under no policy is told so" {
-  advice = finder.find(samples.catalog([], [subscription([])]), samples.paper(), day("2027-01-07"))
+  advice = advice_under(samples.catalog([], [subscription([])]))
   expect describe(advice)
     .ends_with("No policy in the catalog applies.\n\nPlan 1: Standard\n  Cost: 0.00 USD")
 }
@@ -79,7 +79,7 @@ test "the authors are warned when uploading is what makes a copy public" {
   prompt = Route { ..route(:kind(:subject), 24), deposit_by: :months_after(12, :publication) }
   var catalog = samples.catalog([policy("A", [prompt])], [subscription([permission(:accepted, 6)])])
   catalog.repositories[1].holds_embargoed = false
-  expect describe(finder.find(catalog, samples.paper(), day("2027-01-07"))).contains(
+  expect describe(advice_under(catalog)).contains(
     "by 2028-08-31, and no earlier than 2028-02-29\n    it becomes public as soon as it's uploaded"
   )
 }
@@ -111,7 +111,7 @@ test "a ban is blamed on the policy that has it, whose own issuer is asked to li
   }
 
   catalog = samples.catalog([wanting, banning], [subscription([permission(:accepted, 0)])])
-  report = describe(finder.find(catalog, samples.paper(), day("2027-01-07")))
+  report = describe(advice_under(catalog))
   expect samples.lines_through_waivers(report).last_items(3) == [
     "    the copy would be under CC-BY, which B bans",
     "  To unblock it:",
@@ -124,7 +124,7 @@ test "two copies that differ only in their licenses are told apart" {
   limited = policy("B", [Route { ..route(:kind(:subject), 0), licenses: ["CC-BY-NC"] }])
   either = subscription([permission(:accepted, 0), permission(:accepted, 0, "CC-BY-NC")])
   catalog = samples.catalog([free, limited], [either])
-  report = describe(finder.find(catalog, samples.paper(), day("2027-01-07")))
+  report = describe(advice_under(catalog))
   expect report.lines().last_items(2) == [
     `  A (route "main") is met by the accepted manuscript in Central under CC-BY.`,
     `  B (route "main") is met by the accepted manuscript in Central under CC-BY-NC.`,
@@ -133,14 +133,14 @@ test "two copies that differ only in their licenses are told apart" {
 
 test "advice can be described once a caller has left out its policies" {
   catalog = samples.catalog([policy("A", [route(:journal, 0)])], [subscription([])])
-  advice = finder.find(catalog, samples.paper(), day("2027-01-07"))
+  advice = advice_under(catalog)
   expect samples.lines_through_waivers(describe(Advice { ..advice, policies: [] })).last()
     == "    ask the issuer of A to excuse the paper from the open copy that A needs"
 }
 
 test "advice can be described once a caller has left out its deposits" {
   paper = samples.published_on("2027-11-01", samples.open_choice([samples.northfield()]))
-  advice = finder.find(samples.example_catalog(), paper, day("2027-08-01"))
+  advice = advice_on("2027-08-01", paper)
   report = describe(Advice { ..advice, deposits: [] })
   expect report.contains("\n  Change the release date of deposit 1.\n")
   expect report.contains("\n  Deposit 1:\n    make it public by 2029-11-01, ")
@@ -148,7 +148,7 @@ test "advice can be described once a caller has left out its deposits" {
 
 // The lines that give one clash with one fault, and one request.
 fn clash_and_request(paper: Paper, today: Str) -> List<Text> {
-  report = describe(finder.find(samples.example_catalog(), paper, day(today)))
+  report = describe(advice_on(today, paper))
   samples.lines_through_waivers(report).last_items(4).map(line => copy line.trim())
 }
 
@@ -163,8 +163,7 @@ test "a deposit that was uploaded late is shown with its real day, and counts on
     "ask Northfield University to accept a deposit by 2027-08-31 for {northfield_route}",
   ]
 
-  paper.waivers =
-    finder.find(samples.example_catalog(), paper, day("2027-08-01")).blocked[0].waivers
+  paper.waivers = advice_on("2027-08-01", paper).blocked[0].waivers
   expect clash_and_request(paper, "2027-10-01")[3]
     == "{northfield_route} is met by the accepted manuscript in Northfield Commons under CC-BY."
 }
@@ -200,7 +199,7 @@ test "a copy that opened inside its embargo only counts as public from the embar
     [subscription([permission(:accepted, 12), permission(:accepted, 6)])],
   )
 
-  expect describe(finder.find(catalog, paper, day("2029-01-01"))).contains(
+  expect describe(advice_on("2029-01-01", paper, catalog)).contains(
     "it needs public access by 2027-08-31, but the copy counts as public from 2028-02-29\n"
   )
 }
@@ -247,7 +246,7 @@ fn with_rival_licenses(take question: Question) -> Question {
 test "each deposit that's said to meet a policy is just one of the plan's" (seed: u64) {
   for offset in 0..20 {
     question = with_rival_licenses(generated.question(seed +% u64(offset)))
-    report = describe(finder.find(question.catalog, question.paper, question.today))
+    report = describe(answer(question))
     for text in report.split_text("\n\n") {
       for line in text.lines().filter(each => not each.contains("in the journal")) {
         named = line.cut_text(" is met by ").1 else continue
@@ -261,7 +260,7 @@ test "each deposit that's said to meet a policy is just one of the plan's" (seed
 // The proofs end at the advice, so this checks that the authors read what was proved.
 test "the report gives every option, each deposit's own dates, and every waiver" (seed: u64) {
   question = generated.question(seed)
-  advice = finder.find(question.catalog, question.paper, question.today)
+  advice = answer(question)
   report = describe(advice)
   sections = report.split_text("\n\n")
 
@@ -283,8 +282,7 @@ test "the report gives every option, each deposit's own dates, and every waiver"
 test "with or without a plan, a report warns just when publication is still to come" (seed: u64) {
   question = generated.question_on_any_day(seed)
   published = question.paper.dates.published
-  third_line =
-    copy describe(finder.find(question.catalog, question.paper, question.today)).lines()[2]
+  third_line = copy describe(answer(question)).lines()[2]
   if question.today < published {
     expect third_line.starts_with("This assumes publication on {published}. ")
   } else {
@@ -293,7 +291,7 @@ test "with or without a plan, a report warns just when publication is still to c
 }
 
 test "a blocked option shows an upload that's due today, in the plan that its waivers lead to" {
-  advice = finder.find(samples.example_catalog(), samples.by_subscription(), day("2027-07-09"))
+  advice = advice_on("2027-07-09", samples.by_subscription())
   expect advice.plans == []
   expect describe(advice).lines().last_items(13) == [
     "  To unblock it:",
@@ -314,13 +312,13 @@ test "a blocked option shows an upload that's due today, in the plan that its wa
 
 // The report's section whose heading ends with this option.
 fn section_on(option: Str, question: Question) -> Text {
-  report = describe(finder.find(question.catalog, question.paper, question.today))
+  report = describe(answer(question))
   report.split_text("\n\n").first_where(text => text.lines()[0].ends_with(": {option}"))
     else panic("each option has a section")
 }
 
 fn compare_with_granted(question: Question) {
-  for blocked in finder.find(question.catalog, question.paper, question.today).blocked {
+  for blocked in answer(question).blocked {
     var granted = copy question
     granted.paper.waivers += blocked.waivers
     plan = section_on(blocked.option, granted)
@@ -344,8 +342,7 @@ test "a blocked option ends with all that the authors are told once its waivers 
   compare_with_granted(question)
 
   // The same holds for a paper that has been granted some already.
-  question.paper.waivers = finder.find(question.catalog, question.paper, question.today).blocked
-    .map(blocked => blocked.waivers[0])
+  question.paper.waivers = answer(question).blocked.map(blocked => blocked.waivers[0])
   compare_with_granted(question)
 }
 
@@ -362,7 +359,7 @@ test "a blocked option says outright to change a release date just if its waiver
   for seed in 0..1000 {
     var question = generated.question_avoiding_weekends(u64(seed))
     question.catalog.avoid_weekends = seed < 500
-    for blocked in finder.find(question.catalog, question.paper, question.today).blocked {
+    for blocked in answer(question).blocked {
       var granted = copy question
       granted.paper.waivers += blocked.waivers
       for number in 1..=question.paper.deposits.size {

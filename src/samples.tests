@@ -4,6 +4,7 @@ import time { Date }
 import ./catalogs { Catalog }
 import ./copies { Host, OpenCopy, Place, Version }
 import ./dates { Count, Timeline }
+import ./finder { Advice }
 import ./journals { Journal, OpenAccess, Option, Options, Permission }
 import ./names { Name }
 import ./papers { Affiliation, Author, Grant, Paper }
@@ -12,6 +13,7 @@ import ./records { Deposit }
 import ./repositories { Repository }
 import ./scopes { Funder }
 import ./situations { Situation }
+import ./waivers { Concession, Term, Waiver }
 
 pub fn day(text: Str) -> Date { Date.parse(text) else panic("a test's dates are valid") }
 
@@ -116,6 +118,10 @@ pub fn policy(name: Name, routes: [Route]) -> Policy {
   Policy { name, issuer: :funder(Funder { name: "Trust" }), routes }
 }
 
+pub fn concede(name: Name, accepts: Term, on_route: Name = "main") -> Waiver {
+  :concession(Concession { policy: name, route: on_route, accepts })
+}
+
 pub fn host_name(host: Host) -> Text {
   if host is :repository(archive) { archive.name } else { "journal" }
 }
@@ -129,13 +135,21 @@ const catalog_file: [u8] = embed "../examples/catalog.json"
 
 pub fn catalog_json() -> Str { catalog_file.utf8() else panic("the example is text") }
 
-pub fn example_catalog() -> Catalog { json.decode_strict<Catalog>(catalog_file) }
+pub fn example_catalog() -> Catalog {
+  json.decode_strict<Catalog>(catalog_file) catch e { panic("{e}") }
+}
 
 const paper_file: [u8] = embed "../examples/paper.json"
 
-pub fn example_paper() -> Paper { json.decode_strict<Paper>(paper_file) }
+pub fn example_paper() -> Paper {
+  json.decode_strict<Paper>(paper_file) catch e { panic("{e}") }
+}
 
-pub fn open_choice(made: [Deposit]) -> Paper {
+pub fn advice_on(today: Str, given: Paper, under: Catalog = example_catalog()) -> Advice {
+  finder.find(under, given, day(today))
+}
+
+pub fn open_choice(made: [Deposit] = []) -> Paper {
   Paper { ..example_paper(), option: "Open Choice", deposits: made }
 }
 
@@ -189,3 +203,6 @@ pub fn catalog(policies: [Policy], options: Options) -> Catalog {
     journals: [Journal { name: "Coasts", currency: "USD", options }],
   }
 }
+
+// The advice for `paper()`, eight days before it's submitted.
+pub fn advice_under(given: Catalog) -> Advice { advice_on("2027-01-07", paper(), given) }

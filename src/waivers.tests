@@ -1,22 +1,17 @@
 import ./catalogs { NameError }
 import ./dates { Count }
-import ./finder
 import ./journals { Journal }
 import ./papers { Paper }
-import ./samples { day, hybrid, permission, subscription }
+import ./samples { advice_on, concede, day, hybrid, permission, subscription }
 
 // The options that have a plan. The subscription's embargo is 12 months.
 fn offered(policies: [Policy], granted: [Waiver]) -> List<Name> {
   catalog = samples.catalog(policies, [subscription([permission(:accepted, 12)]), hybrid()])
-  advice = finder.find(catalog, Paper { ..samples.paper(), waivers: granted }, day("2027-01-07"))
+  advice = advice_on("2027-01-07", Paper { ..samples.paper(), waivers: granted }, catalog)
   advice.plans.map(plan => plan.option)
 }
 
 fn six_months(name: Name) -> Policy { samples.policy(name, [samples.route(:any_repository, 6)]) }
-
-fn concede(name: Name, accepts: Term) -> Waiver {
-  :concession(Concession { policy: name, route: "main", accepts })
-}
 
 fn delay(name: Name, months: Count) -> Waiver {
   concede(name, :public_by(:months_after(months, :publication)))
@@ -110,5 +105,5 @@ test "an issuer's waivers are good at any journal" {
     ],
   }
 
-  expect finder.find(catalog, paper, day("2027-01-07")).plans.size == 1
+  expect advice_on("2027-01-07", paper, catalog).plans.size == 1
 }

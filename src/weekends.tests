@@ -1,18 +1,18 @@
 import ./catalogs { Catalog }
 import ./dates { Timeline }
 import ./finder { Advice }
-import ./generated { Question }
+import ./generated { Question, answer }
 import ./model
 import ./papers { Paper }
 import ./policies { Route }
 import ./records { Deposit }
 import ./report
-import ./samples { day, northfield, open_choice, permission, policy, route, subscription }
+import ./samples {
+  advice_on, day, northfield, open_choice, permission, policy, route, subscription,
+}
 
-fn avoiding(catalog: Catalog) -> Catalog { Catalog { ..catalog, avoid_weekends: true } }
-
-fn advice_on(today: Str, paper: Paper) -> Advice {
-  finder.find(avoiding(samples.example_catalog()), paper, day(today))
+fn avoiding(catalog: Catalog = samples.example_catalog()) -> Catalog {
+  Catalog { ..catalog, avoid_weekends: true }
 }
 
 fn window(from: Str, by: Str) -> Window { Window { from: day(from), by: day(by) } }
@@ -28,24 +28,27 @@ fn new_deposit_in(repository: Str, advice: Advice) -> OpenCopy {
 }
 
 test "a Saturday deadline is brought forward, and Fridays and first days stay" {
-  expect report.describe(advice_on("2027-01-07", open_choice([]))).lines().last_items(9)[..6] == [
-    "  Deposit the published version in Marine Central under CC-BY:",
-    "    upload it by 2028-09-01, and no earlier than 2027-09-01",
-    "    make it public by 2028-09-01, and no earlier than 2027-09-01",
-    "  Deposit the accepted manuscript in Northfield Commons under CC-BY:",
-    "    upload it by 2027-07-09, and no earlier than 2027-04-10",
-    "    make it public by 2029-08-31, and no earlier than 2027-09-01",
-  ]
+  expect report.describe(advice_on("2027-01-07", open_choice([]), avoiding()))
+      .lines()
+      .last_items(9)[..6]
+    == [
+      "  Deposit the published version in Marine Central under CC-BY:",
+      "    upload it by 2028-09-01, and no earlier than 2027-09-01",
+      "    make it public by 2028-09-01, and no earlier than 2027-09-01",
+      "  Deposit the accepted manuscript in Northfield Commons under CC-BY:",
+      "    upload it by 2027-07-09, and no earlier than 2027-04-10",
+      "    make it public by 2029-08-31, and no earlier than 2027-09-01",
+    ]
 }
 
 test "a Sunday deadline to upload is brought forward, and a Monday one stays" {
   (accepted, due) = each(("2027-04-12", "2027-07-09"), ("2027-04-13", "2027-07-12"))
-  advice = advice_on("2027-01-07", accepted_on(accepted))
+  advice = advice_on("2027-01-07", accepted_on(accepted), avoiding())
   expect new_deposit_in("Northfield Commons", advice).deposit == window(accepted, due)
 }
 
 test "both of a deposit's deadlines are brought forward" {
-  advice = advice_on("2027-01-07", samples.published_on("2027-09-03", open_choice([])))
+  advice = advice_on("2027-01-07", samples.published_on("2027-09-03", open_choice([])), avoiding())
   marine = new_deposit_in("Marine Central", advice)
   expect marine.deposit == window("2027-09-03", "2028-09-01") and marine.public == marine.deposit
   expect new_deposit_in("Northfield Commons", advice).public.by == day("2029-09-03")
@@ -53,43 +56,47 @@ test "both of a deposit's deadlines are brought forward" {
 
 test "a recorded copy's release date is judged by the Friday" {
   opens = each("2029-09-01", "2029-08-31")
-  plan =
-    advice_on("2027-07-12", open_choice([Deposit { ..northfield(), public: day(opens) }])).plans[0]
+  plan = advice_on(
+    "2027-07-12",
+    open_choice([Deposit { ..northfield(), public: day(opens) }]),
+    avoiding(),
+  ).plans[0]
   expect plan.recorded[0].public == window("2027-09-01", "2029-08-31")
   expect plan.change_release == if opens == "2029-09-01" { [1] } else { [] }
 }
 
 test "a copy that was uploaded on the weekend is in time, and a clash gives the real deadline" {
   made = Deposit { ..northfield(), uploaded: day("2027-07-11") }
-  expect report.describe(advice_on("2027-07-12", accepted_on("2027-04-12", [made]))).ends_with(
-    `Northfield faculty policy (route "repository") is met by the accepted manuscript in Northfield Commons under CC-BY.`
-  )
+  expect report.describe(advice_on("2027-07-12", accepted_on("2027-04-12", [made]), avoiding()))
+    .ends_with(
+      `Northfield faculty policy (route "repository") is met by the accepted manuscript in Northfield Commons under CC-BY.`
+    )
 
-  missed = advice_on("2027-07-12", accepted_on("2027-04-12"))
+  missed = advice_on("2027-07-12", accepted_on("2027-04-12"), avoiding())
   expect missed.plans == [] and report.describe(missed).contains("needs a deposit by 2027-07-11,")
 }
 
 test "a copy that was opened on the weekend is in time" {
   made = Deposit { ..northfield(), public: day("2029-09-01") }
-  expect advice_on("2029-09-03", open_choice([made, samples.marine()])).plans is [plan]
+  expect advice_on("2029-09-03", open_choice([made, samples.marine()]), avoiding()).plans is [plan]
     and plan.change_release == []
 }
 
 test "a waiver is asked for a Saturday, and its plan gives the Friday" {
   var paper = open_choice([])
-  blocked = advice_on("2027-07-15", paper)
+  blocked = advice_on("2027-07-15", paper, avoiding())
   expect report.describe(blocked)
     .contains("ask Northfield University to accept a deposit by 2027-08-14 for ")
 
   paper.waivers = blocked.blocked[0].waivers
-  expect new_deposit_in("Northfield Commons", advice_on("2027-07-15", paper)).deposit
+  expect new_deposit_in("Northfield Commons", advice_on("2027-07-15", paper, avoiding())).deposit
     == window("2027-07-15", "2027-08-13")
 }
 
 test "the plan that a blocked option shows avoids weekends, and its clashes and waivers don't" {
   paper = Paper { ..accepted_on("2027-04-12"), option: "Subscription" }
-  given = advice_on("2027-01-07", paper).blocked[0]
-  real = finder.find(samples.example_catalog(), paper, day("2027-01-07")).blocked[0]
+  given = advice_on("2027-01-07", paper, avoiding()).blocked[0]
+  real = advice_on("2027-01-07", paper).blocked[0]
   expect given.clashes == real.clashes and given.waivers == real.waivers
 
   open = given.if_granted.deposits[1]
@@ -102,7 +109,7 @@ test "once the Friday has passed, the plan gives the real deadline" {
   (today, due) =
     each(("2027-07-09", "2027-07-09"), ("2027-07-10", "2027-07-11"), ("2027-07-11", "2027-07-11"))
 
-  advice = advice_on(today, accepted_on("2027-04-12"))
+  advice = advice_on(today, accepted_on("2027-04-12"), avoiding())
   expect new_deposit_in("Northfield Commons", advice).deposit == window(today, due)
 }
 
@@ -112,7 +119,7 @@ fn plan_with(routes: [Route], holds_embargoed: Bool = true, made: [Deposit] = []
   option.permissions[0].embargo_ends = :on(day("2027-09-04"))
   var catalog = avoiding(samples.catalog([policy("A", routes)], [option]))
   catalog.repositories[1].holds_embargoed = holds_embargoed
-  finder.find(catalog, Paper { ..samples.paper(), deposits: made }, day("2027-06-01")).plans[0]
+  advice_on("2027-06-01", Paper { ..samples.paper(), deposits: made }, catalog).plans[0]
 }
 
 fn due_on(date: Str) -> Route {
@@ -144,10 +151,6 @@ test "a plan keeps its route, even if the Friday would meet an earlier one" {
 test "the calendar's first weekend has no Friday before it" {
   first = window("0000-01-01", each("0000-01-01", "0000-01-02"))
   expect first.from.weekday() == 6 and shorten(first) == first
-}
-
-fn answer(question: Question) -> Advice {
-  finder.find(question.catalog, question.paper, question.today)
 }
 
 fn plain_answer(take question: Question) -> Advice {
