@@ -7,10 +7,11 @@ import ./model { Act }
 import ./policies { Policy, Route }
 import ./releases { Release, ReleaseState }
 import ./report
+import ./repositories { Repository }
 import ./samples {
   advice_on, advice_under, catalog, day, hybrid, permission, policy, route, subscription,
 }
-import ./scopes { Funder }
+import ./scopes { Funder, University }
 
 fn both_options(months: dates.Count) -> Catalog {
   catalog(
@@ -46,6 +47,29 @@ test "another university's repository isn't used" {
   expect advice_under(given).plans.size == 1
   given.repositories[0].university = "West"
   expect advice_under(given).plans == []
+}
+
+test "a policy that takes any institutional repository can be met in a coauthor's" {
+  var given = samples.example_catalog()
+  southgate = "Southgate Institute"
+  given.repositories.push(Repository {
+    ..given.repositories[0],
+    name: "Southgate Archive",
+    university: southgate,
+  })
+
+  given.policies.push(Policy {
+    name: "Southgate policy",
+    issuer: :university(University { name: southgate }),
+    routes: [Route { name: "repository", places: [:kind(:institutional)], versions: [:accepted] }],
+  })
+
+  [plan] = advice_on("2027-01-07", samples.open_choice(), given).plans else panic("it has a plan")
+  expect plan.deposits.size == 2
+  expect plan.deposits == advice_on("2027-01-07", samples.open_choice()).plans[0].deposits
+  expect plan.routes.last() is some(taken)
+    and taken.policy == "Southgate policy"
+    and samples.host_name(taken.host) == "Northfield Commons"
 }
 
 test "a published paper is only planned for by the option that it took" {

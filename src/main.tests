@@ -254,3 +254,44 @@ test "avoid_weekends is refused unless it's true or false" with scenarios {
     expect run_with_setting("null", "") == refusal(`catalog: "avoid_weekends": is null`)
   })
 }
+
+fn run_on(catalog: Catalog, paper: Paper) -> CommandResult {
+  write_file("catalog", json.encode(catalog))
+  write_file("edited", json.encode(paper))
+  run_command("catalog edited --today 2027-01-07")
+}
+
+test "nothing follows the waivers if they would leave nothing to do" with scenarios {
+  with_tool(() => {
+    var catalog = samples.only_policy("Harbor open access")
+    catalog.journals[0].options[1].permissions = []
+    outcome = run_on(catalog, samples.by_subscription())
+    expect outcome.exit_code == 1
+    expect outcome.stdout.lines().last_items(3) == [
+      "  To unblock it:",
+      "    ask Harbor Trust to excuse the paper from the open copy that Harbor open access needs",
+      "  Only if all of those are granted:",
+    ]
+  })
+}
+
+test "an exempted policy is listed as applying, but its plan doesn't mention it" with scenarios {
+  with_tool(() => {
+    var paper = samples.open_choice()
+    paper.waivers = [:exemption(oa_route.Exemption { policy: "Northfield faculty policy" })]
+    outcome = run_on(samples.example_catalog(), paper)
+    expect outcome.exit_code == 0
+    expect outcome.stdout.lines().last_items(10) == [
+      "  Northfield faculty policy (Northfield University), through Ada Okafor",
+      "",
+      "Plan 1: Open Choice",
+      "  Cost: 850.00 USD (Northfield read and publish covers 2,550.00 of 3,400.00)",
+      "  The journal opens the published version under CC-BY on 2027-09-01.",
+      "  Deposit the published version in Marine Central under CC-BY:",
+      "    upload it by 2028-09-01, and no earlier than 2027-09-01",
+      "    make it public by 2028-09-01, and no earlier than 2027-09-01",
+      `  Harbor open access (route "journal") is met by the published version in the journal under CC-BY.`,
+      `  Council public access (route "repository") is met by the published version in Marine Central under CC-BY.`,
+    ]
+  })
+}

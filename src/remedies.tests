@@ -66,6 +66,15 @@ test "one waiver is preferred to two of the same weight" {
   expect waivers_for(strict, green) == [concede("A", :public_by(:on(day("2028-08-31"))))]
 }
 
+test "another license is preferred to a later date, whichever permission comes first" {
+  var given: List<Permission> = [permission(:accepted, 6), permission(:accepted, 0, "CC-BY-NC")]
+  if each(false, true) { given.reverse() }
+  var catalog = samples.only_policy("Harbor open access")
+  catalog.journals[0].options[1].permissions = given
+  expect samples.advice_on("2027-01-07", samples.by_subscription(), catalog).blocked[0].waivers
+    == [concede("Harbor open access", :license("CC-BY-NC"), "repository")]
+}
+
 fn firm(name: Name, wanted: Route) -> Policy {
   Policy { ..policy(name, [wanted]), grants_waivers: false }
 }

@@ -204,6 +204,33 @@ test "a copy that opened inside its embargo only counts as public from the embar
   )
 }
 
+fn closed_manuscript(repository: Str, license: Str) -> Paper {
+  samples.by_subscription([Deposit { ..samples.northfield(), repository, license, public: none }])
+}
+
+test "a closed copy is shown with the license that it has, and the first day that it could open" {
+  paper = closed_manuscript("Marine Central", "CC-BY-NC")
+  report = describe(advice_on("2027-06-01", paper, samples.only_policy("Harbor open access")))
+  expect report.cut_text("\n  To unblock it:").0.lines().last_items(3) == [
+    `  Harbor open access (route "repository") can't use the accepted manuscript in Marine Central (deposit 1):`,
+    "    it needs CC-BY, but the copy is under CC-BY-NC",
+    "    it needs public access by 2027-09-01, but the first possible day is 2028-03-01",
+  ]
+}
+
+test "a closed copy under a banned license is shown as that, and stays closed" {
+  var catalog = samples.only_policy("Northfield faculty policy")
+  catalog.policies[0].banned_licenses = ["CC-BY-NC-ND"]
+  advice = advice_on("2027-06-01", closed_manuscript("Northfield Commons", "CC-BY-NC-ND"), catalog)
+  expect samples.lines_through_waivers(describe(advice)).last_items(3) == [
+    "    the copy is under CC-BY-NC-ND, which Northfield faculty policy bans",
+    "  To unblock it:",
+    "    ask Northfield University to accept a copy in Marine Central for {northfield_route}",
+  ]
+
+  expect advice.blocked[0].if_granted.recorded == [Release { number: 1, state: :keep_closed }]
+}
+
 // Reads a window back from a line such as "upload it by 2027-07-09, and no earlier than
 // 2027-04-10".
 fn window_in(line: Str) -> Window? {

@@ -139,6 +139,13 @@ pub fn example_catalog() -> Catalog {
   json.decode_strict<Catalog>(catalog_file) catch e { panic("{e}") }
 }
 
+// The example's catalog, with none of its policies but this one.
+pub fn only_policy(name: Str) -> Catalog {
+  var example = example_catalog()
+  example.policies.retain(each => each.name == name)
+  example
+}
+
 const paper_file: [u8] = embed "../examples/paper.json"
 
 pub fn example_paper() -> Paper {

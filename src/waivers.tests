@@ -2,6 +2,7 @@ import ./catalogs { NameError }
 import ./dates { Count }
 import ./journals { Journal }
 import ./papers { Paper }
+import ./report
 import ./samples { advice_on, concede, day, hybrid, permission, subscription }
 
 // The options that have a plan. The subscription's embargo is 12 months.
@@ -43,6 +44,13 @@ test "an exemption leaves the bans, and lifting one ban leaves the others" {
   expect offered(strict, [:exemption(Exemption { policy: "A" })]) == ["Standard"]
   expect offered(strict, [model]) == [] and offered(strict, [license]) == []
   expect offered(strict, [model, license]) == ["Open"]
+}
+
+test "lifting a ban that the policy doesn't have changes nothing" {
+  var paper = samples.open_choice()
+  without = report.describe(advice_on("2027-01-07", paper))
+  paper.waivers = [:lifted_ban(PolicyBan { policy: "Harbor open access", ban: :license("CC-BY") })]
+  expect report.describe(advice_on("2027-01-07", paper)) == without
 }
 
 fn addendum(option: Name, version: Version) -> Waiver {
