@@ -190,7 +190,7 @@ The proofs start at the decoded catalog and paper, and stop at the advice that `
 
 ## Speed
 
-A paper with 3,000 authors at 50 universities takes about a tenth of a second. If each university has its own repository and needs its own waiver, the time grows with up to the cube of their number. These are seconds for one blocked option, on the papers that [test/strict.py](test/strict.py) makes:
+A paper with 3,000 authors at 50 universities takes about a tenth of a second. If each university has its own repository and needs its own waiver, the time grows with up to the cube of their number. These are seconds for one blocked option, on the papers that [test/timing.py](test/timing.py) makes:
 
 | Each university | 200 of them | 400 of them |
 |-|-:|-:|

@@ -2,62 +2,30 @@
 # Runs the built program on a paper from a large collaboration: 3,000 authors at 200 universities,
 # each of which wants a copy in its own repository, with 10,000 journals in the catalog.
 import json
-import os
 import subprocess
 
-universities = [f"University {number}" for number in range(200)]
-versions = ["accepted", "published"]
+import collaborations
 
 
 def option(name, fee, months):
     permissions = [
         {"version": version, "places": ["any_repository"], "licenses": ["CC-BY", "CC-BY-NC"],
          "embargo_ends": f"{months} months after publication"}
-        for version in versions
+        for version in collaborations.reviewed
     ]
     return {"name": name, "model": "subscription", "fee": fee, "permissions": permissions}
 
 
-catalog = {
-    "licenses": ["CC-BY", "CC-BY-NC"],
-    "funders": [],
-    "universities": universities,
-    "repositories": [
-        {"name": f"{name} archive", "kind": "institutional", "university": name,
-         "versions": versions, "holds_embargoed": True}
-        for name in universities
-    ],
-    "policies": [
-        {"name": f"{name} policy", "issuer": {"university": {"name": name}},
-         "routes": [{"name": "own", "places": [{"repository": f"{name} archive"}],
-                     "versions": versions, "public_by": "6 months after publication"}]}
-        for name in universities
-    ],
-    "journals": [
-        {"name": f"Journal {number}", "currency": "EUR",
-         "options": [option("Short embargo", 900, 6), option("Long embargo", 0, 12)]}
-        for number in range(10_000)
-    ],
-}
-paper = {
-    "title": "A search for everything",
-    "journal": "Journal 9999",
-    "dates": {"submitted": "2027-01-15", "accepted": "2027-04-10", "published": "2027-09-01"},
-    "authors": [
-        {"name": f"Author {number}", "corresponding": number == 0,
-         "affiliations": [{"university": universities[number % 200], "role": "faculty"}]}
-        for number in range(3000)
-    ],
-    "grants": [],
-}
+journals = [
+    {"name": f"Journal {number}", "currency": "EUR",
+     "options": [option("Short embargo", 900, 6), option("Long embargo", 0, 12)]}
+    for number in range(10_000)
+]
+catalog, paper = collaborations.question(200, ["CC-BY", "CC-BY-NC"], journals)
 
 
 def advice_on(today):
-    for name, contents in [("catalog.json", catalog), ("paper.json", paper)]:
-        with open(name, "w") as file:
-            json.dump(contents, file)
-
-    command = [os.environ["PROGRAM"], "catalog.json", "paper.json", "--today", today, "--json"]
+    command = collaborations.prepare_command(catalog, paper, today)
     return json.loads(subprocess.check_output(command, timeout=120))
 
 
@@ -72,12 +40,7 @@ assert blocked["option"] == "Long embargo"
 assert len(blocked["clashes"]) == len(blocked["waivers"]) == 200
 
 # Each university has its copy, which opened on the day that the short embargo ended.
-paper["deposits"] = [
-    {"repository": f"{name} archive", "version": "accepted", "license": "CC-BY",
-     "uploaded": "2027-05-01", "public": "2028-03-01"}
-    for name in universities
-]
-
+paper["deposits"] = collaborations.deposits(catalog, license="CC-BY", public="2028-03-01")
 paper["option"] = "Short embargo"
 [plan] = advice_on("2028-04-01")["plans"]
 assert plan["deposits"] == []

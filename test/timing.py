@@ -3,18 +3,17 @@
 # Each has 3,000 authors, and each university wants a copy in its own repository.
 import itertools
 import json
-import os
 import resource
 import signal
 import subprocess
+
+import collaborations
 
 licenses = ["CC0", "CC-BY", "CC-BY-SA", "CC-BY-ND", "CC-BY-NC", "CC-BY-NC-SA", "CC-BY-NC-ND"]
 
 
 # The journal's embargo is twice as long as the policies allow, and `traits` add other troubles.
 def question(size, traits):
-    universities = [f"University {number}" for number in range(size)]
-    reviewed = ["accepted", "published"]
     option = {
         "name": "Only", "model": "subscription", "fee": 0,
         "permissions": [{"version": "accepted", "places": ["any_repository"],
@@ -26,48 +25,20 @@ def question(size, traits):
         option["permissions"].append({"version": "submitted", "places": ["any_repository"],
                                       "licenses": licenses, "embargo_ends": "at submission"})
 
-    def policy(name):
-        route = {"name": "own", "places": [{"repository": f"{name} archive"}],
-                 "versions": reviewed, "public_by": "6 months after publication"}
+    journal = {"name": "Journal", "currency": "EUR", "options": [option]}
+    catalog, paper = collaborations.question(size, licenses, [journal])
+    for policy in catalog["policies"]:
+        policy["banned_licenses"] = ["CC-BY-NC-ND"] if "banned license" in traits else []
+        policy["banned_models"] = ["hybrid"] if "hybrid" in traits else []
+        policy["grants_waivers"] = "no waivers" not in traits
         if "missed deadline" in traits:
-            route["deposit_by"] = "at acceptance"
-        return {
-            "name": f"{name} policy", "issuer": {"university": {"name": name}}, "routes": [route],
-            "banned_licenses": ["CC-BY-NC-ND"] if "banned license" in traits else [],
-            "banned_models": ["hybrid"] if "hybrid" in traits else [],
-            "grants_waivers": "no waivers" not in traits,
-        }
+            policy["routes"][0]["deposit_by"] = "at acceptance"
 
-    catalog = {
-        "licenses": licenses,
-        "funders": [],
-        "universities": universities,
-        "repositories": [
-            {"name": f"{name} archive", "kind": "institutional", "university": name,
-             "versions": ["submitted"] + reviewed if "preprints" in traits else reviewed,
-             "holds_embargoed": True}
-            for name in universities
-        ],
-        "policies": [policy(name) for name in universities],
-        "journals": [{"name": "Journal", "currency": "EUR", "options": [option]}],
-    }
-    paper = {
-        "title": "A search for everything",
-        "journal": "Journal",
-        "dates": {"submitted": "2027-01-15", "accepted": "2027-04-10", "published": "2027-09-01"},
-        "authors": [
-            {"name": f"Author {number}", "corresponding": number == 0,
-             "affiliations": [{"university": universities[number % size], "role": "faculty"}]}
-            for number in range(3000)
-        ],
-        "grants": [],
-    }
+    if "preprints" in traits:
+        for repository in catalog["repositories"]:
+            repository["versions"] = ["submitted", *collaborations.reviewed]
     if "recorded deposits" in traits:
-        paper["deposits"] = [
-            {"repository": f"{name} archive", "version": "accepted", "license": "CC-BY-NC-ND",
-             "uploaded": "2027-05-01"}
-            for name in universities
-        ]
+        paper["deposits"] = collaborations.deposits(catalog, license="CC-BY-NC-ND")
     return catalog, paper
 
 
@@ -77,11 +48,7 @@ def limit_time(seconds):
 
 
 def blocked_option(size, traits, seconds):
-    for name, contents in zip(["catalog.json", "paper.json"], question(size, traits)):
-        with open(name, "w") as file:
-            json.dump(contents, file)
-
-    command = [os.environ["PROGRAM"], "catalog.json", "paper.json", "--today", "2027-06-01", "--json"]
+    command = collaborations.prepare_command(*question(size, traits), "2027-06-01")
     run = subprocess.run(command, stdout=subprocess.PIPE, preexec_fn=lambda: limit_time(seconds))
     assert run.returncode != -signal.SIGKILL, f"{size} universities with {traits} took over {seconds} s"
     assert run.returncode == 1
