@@ -4,6 +4,7 @@
 pub module
 
 import time { Date }
+import ./src/answers
 import ./src/catalogs
 import ./src/clashes
 import ./src/copies
@@ -65,9 +66,9 @@ pub type Grant = papers.Grant
 pub type Deposit = records.Deposit
 
 // What `find` returns, or fails with.
-pub type Advice = finder.Advice
-pub type Applied = finder.Applied
-pub type Blocked = finder.Blocked
+pub type Advice = answers.Advice
+pub type Applied = answers.Applied
+pub type Blocked = answers.Blocked
 pub type Trigger = scopes.Trigger
 pub type Plan = plans.Plan
 pub type Release = releases.Release

@@ -1,8 +1,8 @@
 // Finds the ways to publish a paper that satisfy all of its policies.
 part granting
 
-import json { Json }
 import time { Date }
+import ./answers { Advice, Applied, Blocked }
 import ./catalogs { Catalog }
 import ./clashes { Clash }
 import ./dates { Timeline }
@@ -24,41 +24,10 @@ import ./remedies
 import ./scopes { Trigger }
 import ./situations { Situation }
 import ./validity
+import ./verdicts
 import ./vocabulary
 import ./waivers { Waiver }
 import ./weekends
-
-pub data Advice {
-  title: Name,
-  journal: Name,
-  currency: Name,
-  today: Date,
-  // The publication date that the advice assumes, if that day is still to come.
-  expected_publication: Date? = none,
-  policies: List<Applied>,
-  deposits: List<Deposit> = [],  // The paper's own, which plans and clashes refer to by number.
-  // Each publishing option is in one of these lists. Both have the cheapest first.
-  plans: List<Plan>,
-  blocked: List<Blocked>,
-}
-
-pub Advice is Json { omits_defaults = true }
-
-// A policy that the paper is under.
-pub data Applied { policy: Name, issuer: Name, because_of: List<Trigger>, grants_waivers: Bool }
-
-// A publishing option that has no compliant plan. It would have one if all of `waivers` were
-// granted.
-pub data Blocked {
-  option: Name,
-  cost: Cost,
-  change_release: List<Int> = [],  // The recorded deposits that are set to open when they mustn't.
-  clashes: List<Clash>,
-  waivers: List<Waiver>,
-  if_granted: Plan,  // Today's plan, if just these waivers were added after the paper's own.
-}
-
-pub Blocked is Json { omits_defaults = true }
 
 // Once a paper is published, its option is settled, and a plan for any other would be false advice.
 pub data OptionNeeded {}
@@ -72,7 +41,7 @@ pub OptionNeeded is Shown {
 pub fn find(catalog: Catalog, paper: Paper, today: Date) -> Advice {
   claim terminates
   claim never panics
-  claim succeeds == is_answerable(catalog, paper, today)
+  claim succeeds == validity.is_answerable(catalog, paper, today)
   claim if succeeds {
     is_given_as(
       result,
@@ -85,7 +54,12 @@ pub fn find(catalog: Catalog, paper: Paper, today: Date) -> Advice {
   // Whether or not they avoid weekends, the plans comply, and the cheapest is first.
   claim if succeeds {
     every plan in result.plans {
-      is_rightly_offered(plan, Situation(catalog, paper, today), catalog.journal_of(paper), paper)
+      verdicts.is_rightly_offered(
+        plan,
+        Situation(catalog, paper, today),
+        catalog.journal_of(paper),
+        paper,
+      )
     }
   }
 
@@ -94,7 +68,7 @@ pub fn find(catalog: Catalog, paper: Paper, today: Date) -> Advice {
   // Each blocked option is explained, and the plan that it shows would comply given its waivers.
   claim if succeeds {
     every refused in result.blocked {
-      is_rightly_blocked(
+      verdicts.is_rightly_blocked(
         refused,
         Situation(catalog, paper, today),
         catalog.journal_of(paper),
@@ -106,9 +80,9 @@ pub fn find(catalog: Catalog, paper: Paper, today: Date) -> Advice {
   // Every option that can comply is offered.
   claim if succeeds {
     every option in catalog.journal_of(paper).options {
-      if is_available(option, paper) {
-        has_plan(result.plans, option.name)
-          or is_obstructed(option, Situation(catalog, paper, today), paper)
+      if papers.is_available(option, paper) {
+        verdicts.has_plan(result.plans, option.name)
+          or verdicts.is_obstructed(option, Situation(catalog, paper, today), paper)
       }
     }
   }
@@ -116,7 +90,8 @@ pub fn find(catalog: Catalog, paper: Paper, today: Date) -> Advice {
   // Each available option is listed once, either as a plan or as blocked, and the others aren't.
   claim if succeeds {
     every option in catalog.journal_of(paper).options {
-      times_listed(option.name, result.plans, result.blocked) == Int(is_available(option, paper))
+      verdicts.times_listed(option.name, result.plans, result.blocked)
+        == Int(papers.is_available(option, paper))
     }
   }
 
@@ -133,9 +108,10 @@ pub fn find(catalog: Catalog, paper: Paper, today: Date) -> Advice {
   if paper.option is none and paper.dates.published < today { fail OptionNeeded {} }
   chosen = catalog.journal_of(paper)
   prove every at, option in chosen.options {
-    times_available(option.name, chosen.options, paper) == Int(is_available(option, paper))
+    verdicts.times_available(option.name, chosen.options, paper)
+      == Int(papers.is_available(option, paper))
   } by {
-    is_available_once(chosen.options, at, paper)
+    verdicts.is_available_once(chosen.options, at, paper)
   }
 
   situation = Situation(catalog, paper, today)
@@ -176,13 +152,6 @@ spec fn is_off_weekends(given: Plan, real: Plan, situation: Situation) -> Bool {
     and weekends.is_brought_forward(given, real)
 }
 
-pub spec fn is_answerable(catalog: Catalog, paper: Paper, today: Date) -> Bool {
-  validity.is_valid_catalog(catalog)
-    and validity.is_valid_paper(paper, catalog)
-    and validity.has_valid_deposits(paper, catalog, today)
-    and (today <= paper.dates.published or paper.option is not none)
-}
-
 // Each deposit in a plan is allowed by a permission that the paper's own journal gave.
 pub proof fn no_other_journal_is_relied_on(
   catalog: Catalog,
@@ -198,7 +167,7 @@ pub proof fn no_other_journal_is_relied_on(
   }
 
   spec journal = catalog.journal_of(paper)
-  prove is_rightly_offered(plan, Situation(catalog, paper, today), journal, paper)
+  prove verdicts.is_rightly_offered(plan, Situation(catalog, paper, today), journal, paper)
   prove every waiver in paper.waivers {
     if waiver is :addendum(addendum) { addendum.journal == paper.journal }
   }
@@ -225,20 +194,20 @@ pub proof fn a_followed_plan_lasts(
   require find(catalog, paper, today) returns advice and advice.plans.has(plan)
   require revised == Paper { ..paper, option: revised.option, deposits: revised.deposits }
   require revised.option == paper.option or revised.option == plan.option
-  require is_answerable(catalog, revised, later)
+  require validity.is_answerable(catalog, revised, later)
   require following.was_followed(
     plan,
     Situation(catalog, paper, today),
     Situation(catalog, revised, later),
   )
 
-  claim if find(catalog, revised, later) returns next { has_plan(next.plans, plan.option) }
+  claim if find(catalog, revised, later) returns next { verdicts.has_plan(next.plans, plan.option) }
 
   if find(catalog, revised, later) returns _ {
     spec at_first = Situation(catalog, paper, today)
     spec at_last = Situation(catalog, revised, later)
     spec journal = catalog.journal_of(paper)
-    prove is_rightly_offered(plan, at_first, journal, paper)
+    prove verdicts.is_rightly_offered(plan, at_first, journal, paper)
     prove every option in journal.options {
       every amended: Option {
         every same: Option {
@@ -290,8 +259,8 @@ pub proof fn weekends_only_move_deadlines(
 
 // Nor does it change which papers get advice.
 pub proof fn weekends_refuse_nothing(catalog: Catalog, paper: Paper, today: Date) {
-  claim is_answerable(Catalog { ..catalog, avoid_weekends: true }, paper, today)
-    == is_answerable(Catalog { ..catalog, avoid_weekends: false }, paper, today)
+  claim validity.is_answerable(Catalog { ..catalog, avoid_weekends: true }, paper, today)
+    == validity.is_answerable(Catalog { ..catalog, avoid_weekends: false }, paper, today)
 }
 
 spec fn is_from_own_journal(permission: Permission, catalog: Catalog, paper: Paper) -> Bool {
@@ -309,18 +278,21 @@ spec fn is_from_own_journal(permission: Permission, catalog: Catalog, paper: Pap
 
 fn advise(situation: Situation, journal: Journal, paper: Paper) -> Advice {
   // Every plan that's offered complies, and is priced by its own option.
-  claim every plan in result.plans { is_rightly_offered(plan, situation, journal, paper) }
+  claim every plan in result.plans { verdicts.is_rightly_offered(plan, situation, journal, paper) }
 
   // Every option that can comply is offered.
   claim every option in journal.options {
-    if is_available(option, paper) {
-      has_plan(result.plans, option.name) or is_obstructed(option, situation, paper)
+    if papers.is_available(option, paper) {
+      verdicts.has_plan(result.plans, option.name)
+        or verdicts.is_obstructed(option, situation, paper)
     }
   }
 
   // An option is only called blocked if it is. Then its waivers would unblock it, and it's priced
   // just as a plan would be.
-  claim every refused in result.blocked { is_rightly_blocked(refused, situation, journal, paper) }
+  claim every refused in result.blocked {
+    verdicts.is_rightly_blocked(refused, situation, journal, paper)
+  }
 
   // Plans are made in one way, whether they're offered or only shown.
   claim every plan in result.plans { is_planned(plan, situation, journal, paper) }
@@ -328,8 +300,8 @@ fn advise(situation: Situation, journal: Journal, paper: Paper) -> Advice {
 
   // No available option is left out or listed twice, and nothing else is listed.
   claim every name: Name {
-    times_listed(name, result.plans, result.blocked)
-      == times_available(name, journal.options, paper)
+    verdicts.times_listed(name, result.plans, result.blocked)
+      == verdicts.times_available(name, journal.options, paper)
   }
 
   claim result.plans.map(plan => plan.cost.due).is_sorted()
@@ -344,22 +316,26 @@ fn advise(situation: Situation, journal: Journal, paper: Paper) -> Advice {
   var offered = List<Plan>(), blocked = List<Blocked>()
   for at, option in journal.options {
     // Each plan so far is in the right list.
-    invariant every plan in offered { is_rightly_offered(plan, situation, journal, paper) }
+    invariant every plan in offered { verdicts.is_rightly_offered(plan, situation, journal, paper) }
     invariant every plan in offered { is_planned(plan, situation, journal, paper) }
 
     // So is each blocked one.
-    invariant every refused in blocked { is_rightly_blocked(refused, situation, journal, paper) }
+    invariant every refused in blocked {
+      verdicts.is_rightly_blocked(refused, situation, journal, paper)
+    }
+
     invariant every done in journal.options[..at] {
-      if is_available(done, paper) {
-        has_plan(offered, done.name) or is_obstructed(done, situation, paper)
+      if papers.is_available(done, paper) {
+        verdicts.has_plan(offered, done.name) or verdicts.is_obstructed(done, situation, paper)
       }
     }
 
     invariant every name: Name {
-      times_listed(name, offered, blocked) == times_available(name, journal.options[..at], paper)
+      verdicts.times_listed(name, offered, blocked)
+        == verdicts.times_available(name, journal.options[..at], paper)
     }
 
-    if not is_available(option, paper) { continue }
+    if not papers.is_available(option, paper) { continue }
     amended = waivers.amend(option, paper.waivers)
     match plans.plan_for(situation, amended, paper) {
       some(plan) => offered.push(plan)
@@ -389,90 +365,9 @@ fn advise(situation: Situation, journal: Journal, paper: Paper) -> Advice {
   }
 }
 
-spec fn has_plan(offered: [Plan], option: Name) -> Bool {
-  any plan in offered { plan.option == option }
-}
-
-spec fn is_obstructed(option: Option, situation: Situation, paper: Paper) -> Bool {
-  any amended: Option {
-    easing.is_amended(amended, option, paper.waivers) and obstacles.count(situation, amended) > 0
-  }
-}
-
-spec fn times_listed(name: Name, offered: [Plan], blocked: [Blocked]) -> Int {
-  offered.count(plan => plan.option == name) + blocked.count(refused => refused.option == name)
-}
-
-spec fn times_available(name: Name, options: [Option], paper: Paper) -> Int {
-  options.count(option => option.name == name and is_available(option, paper))
-}
-
-proof fn is_available_once(options: [Option], at: Size, paper: Paper) {
-  require at < options.size, validity.are_distinct(options.map(option => option.name))
-
-  claim times_available(options[at].name, options, paper) == Int(is_available(options[at], paper))
-}
-
-spec fn is_rightly_offered(
-  plan: Plan,
-  situation: Situation,
-  journal: Journal,
-  paper: Paper,
-) -> Bool {
-  any option in journal.options {
-    is_available(option, paper)
-      and plan.cost == fees.cost(option.fee, option.agreements, paper)
-      and any amended: Option {
-        easing.is_amended(amended, option, paper.waivers)
-          and plans.is_sound(plan, situation, amended)
-      }
-  }
-}
-
-spec fn is_rightly_blocked(
-  blocked: Blocked,
-  situation: Situation,
-  journal: Journal,
-  paper: Paper,
-) -> Bool {
-  any option in journal.options {
-    is_available(option, paper)
-      and blocked.cost == fees.cost(option.fee, option.agreements, paper)
-      and any amended: Option {
-        easing.is_amended(amended, option, paper.waivers)
-          and is_explained(blocked, situation, amended)
-      }
-  }
-}
-
-spec fn is_explained(blocked: Blocked, situation: Situation, option: Option) -> Bool {
-  blocked.option == option.name
-    and obstacles.count(situation, option) > 0
-    and not blocked.clashes.is_empty()
-    and clashes.are_right(blocked.clashes, situation, option)
-    and releases.are_the_warnings(blocked.change_release, [], situation, option)
-    and leniency.would_unblock(blocked.waivers, situation, option)
-    and grace.all_last(blocked.waivers, grace.last_day(situation.today), situation.dates)
-    and vocabulary.make_up_no_names(blocked.waivers, situation, option)
-    and blocked.if_granted.cost == blocked.cost
-    and blocked.if_granted.recorded.size == situation.recorded.size
-    and would_be_sound(blocked.if_granted, blocked.waivers, situation, option)
-}
-
-// The plan complies with the policies and the journal's terms, as these waivers would leave them.
-spec fn would_be_sound(plan: Plan, asked: [Waiver], situation: Situation, option: Option) -> Bool {
-  any eased: Situation {
-    any amended: Option {
-      easing.has_eased_policies(eased, situation, asked)
-        and easing.is_amended(amended, option, asked)
-        and plans.is_sound(plan, eased, amended)
-    }
-  }
-}
-
 fn blocked_option(situation: Situation, option: Option, paper: Paper) -> Blocked {
   proved require obstacles.count(situation, option) > 0
-  claim is_explained(result, situation, option)
+  claim verdicts.is_explained(result, situation, option)
   claim result.cost == fees.cost(option.fee, option.agreements, paper)
   claim is_planned_with(result.if_granted, result.waivers, situation, option, paper)
 
@@ -492,7 +387,7 @@ fn plan_with(asked: [Waiver], situation: Situation, option: Option, paper: Paper
   claim if leniency.would_unblock(asked, situation, option) { result is not none }
   claim if result is some(plan) { is_planned_with(plan, asked, situation, option, paper) }
   claim if result is some(plan) {
-    would_be_sound(plan, asked, situation, option)
+    verdicts.would_be_sound(plan, asked, situation, option)
       and plan.cost == fees.cost(option.fee, option.agreements, paper)
   }
 
@@ -537,15 +432,10 @@ fn avoid_weekends_if_granted(refused: Blocked, situation: Situation) -> Blocked 
   claim result == Blocked { ..refused, if_granted: result.if_granted }
   claim is_off_weekends(result.if_granted, refused.if_granted, situation)
   claim every option: Option {
-    if is_explained(refused, situation, option) { is_explained(result, situation, option) }
+    if verdicts.is_explained(refused, situation, option) {
+      verdicts.is_explained(result, situation, option)
+    }
   }
 
   Blocked { ..refused, if_granted: weekends.avoid(refused.if_granted, situation) }
-}
-
-fn is_available(option: Option, paper: Paper) -> Bool {
-  // Only the choice of another option rules one out.
-  claim result == not (paper.option is some(chosen) and chosen != option.name)
-
-  paper.option is none or paper.option == option.name
 }

@@ -1,3 +1,4 @@
+import json
 import random
 import ./catalogs { NameError }
 import ./copies { OpenCopy, Window }

@@ -2,10 +2,11 @@
 // otherwise, its dates are each the first of a month in 2027, so that a model can try them all.
 import random { Rng }
 import time { Date }
+import ./answers { Advice }
 import ./catalogs { Catalog }
 import ./copies { Place, RepositoryKind, Version }
 import ./dates { Event, Timeline, When }
-import ./finder { Advice }
+import ./finder
 import ./journals { Model, OpenAccess, Option, Permission }
 import ./names { Name }
 import ./papers { Paper, Role }

@@ -15,14 +15,17 @@ pub proof fn advised_waivers_are_accepted(
     paper.waivers.has(waiver) or any refused in advice.blocked { refused.waivers.has(waiver) }
   }
 
-  claim is_answerable(catalog, revised, today)
+  claim validity.is_answerable(catalog, revised, today)
 
   spec situation = Situation(catalog, paper, today)
   spec journal = catalog.journal_of(paper)
   spec options = journal.options.map(option => option.name)
   situation_names_are_declared(situation, catalog, paper.waivers, options)
   prove catalog.journals.first_where(each => each.name == paper.journal) == journal
-  prove every refused in advice.blocked { is_rightly_blocked(refused, situation, journal, paper) }
+  prove every refused in advice.blocked {
+    verdicts.is_rightly_blocked(refused, situation, journal, paper)
+  }
+
   prove every option in journal.options {
     every amended: Option {
       if easing.is_amended(amended, option, paper.waivers) {
@@ -93,7 +96,9 @@ pub proof fn granted_waivers_give_a_plan(
     if refused.change_release.has(at + 1) and deposit.public is some(day) { later < day }
   }
 
-  claim if find(catalog, revised, later) returns next { has_plan(next.plans, refused.option) }
+  claim if find(catalog, revised, later) returns next {
+    verdicts.has_plan(next.plans, refused.option)
+  }
 
   if find(catalog, revised, later) returns _ {
     spec at_first = Situation(catalog, paper, today)
@@ -106,7 +111,7 @@ pub proof fn granted_waivers_give_a_plan(
 
     spec journal = catalog.journal_of(paper)
     prove catalog.journal_of(revised) == journal
-    prove is_rightly_blocked(refused, at_first, journal, paper)
+    prove verdicts.is_rightly_blocked(refused, at_first, journal, paper)
     prove every amended: Option {
       if leniency.would_unblock(refused.waivers, at_first, amended)
           and releases.are_the_warnings(refused.change_release, [], at_first, amended) {
@@ -166,7 +171,7 @@ pub proof fn the_shown_plan_is_given(
     prove catalog.journal_of(revised) == journal
     prove after == Situation { ..before, policies: after.policies }
     granted_waivers_give_a_plan(catalog, paper, today, refused, revised, today)
-    prove has_plan(next.plans, refused.option)
+    prove verdicts.has_plan(next.plans, refused.option)
     prove validity.are_distinct(journal.options.map(option => option.name))
     prove situations.in_scope(catalog.policies, revised)
       == situations.in_scope(catalog.policies, paper)

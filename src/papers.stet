@@ -2,6 +2,7 @@
 import json { Json }
 import time { Date }
 import ./dates { Timeline }
+import ./journals { Option }
 import ./names { Name }
 import ./records { Deposit }
 import ./waivers { Waiver }
@@ -35,3 +36,10 @@ pub data Paper {
 }
 
 pub Paper is Json
+
+pub fn is_available(option: Option, paper: Paper) -> Bool {
+  // Only the choice of another option rules one out.
+  claim result == not (paper.option is some(chosen) and chosen != option.name)
+
+  paper.option is none or paper.option == option.name
+}

@@ -1,5 +1,5 @@
+import ./answers { Advice }
 import ./copies { Version }
-import ./finder { Advice }
 import ./papers { Paper }
 import ./plans { Plan }
 import ./policies { Route }

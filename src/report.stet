@@ -1,10 +1,10 @@
 // Puts advice into words for the authors.
+import ./answers { Advice, Applied, Blocked }
 import ./clashes { Clash, Fault, NearMiss }
 import ./copies { Host, OpenCopy, Place, Window }
 import ./dates { When }
 import ./exposures { Unpermitted }
 import ./fees { Cost, Money }
-import ./finder { Advice, Applied, Blocked }
 import ./journals { Permission }
 import ./plans { Plan }
 import ./records { Deposit }

@@ -1,10 +1,11 @@
 // Values that the tests of several modules start from.
 import json
 import time { Date }
+import ./answers { Advice }
 import ./catalogs { Catalog }
 import ./copies { Host, OpenCopy, Place, Version }
 import ./dates { Count, Timeline }
-import ./finder { Advice }
+import ./finder
 import ./journals { Journal, OpenAccess, Option, Options, Permission }
 import ./names { Name }
 import ./papers { Affiliation, Author, Grant, Paper }

@@ -12,6 +12,13 @@ import ./records { Deposit }
 import ./repositories { Repository }
 import ./waivers { Term, Waiver }
 
+pub spec fn is_answerable(catalog: Catalog, paper: Paper, today: Date) -> Bool {
+  is_valid_catalog(catalog)
+    and is_valid_paper(paper, catalog)
+    and has_valid_deposits(paper, catalog, today)
+    and (today <= paper.dates.published or paper.option is not none)
+}
+
 pub spec fn is_valid_catalog(catalog: Catalog) -> Bool {
   are_distinct(catalog.repositories.map(repository => repository.name))
     and are_distinct(catalog.policies.map(policy => policy.name))

@@ -1,6 +1,6 @@
+import ./answers { Advice }
 import ./catalogs { Catalog }
 import ./dates { Timeline }
-import ./finder { Advice }
 import ./generated { Question, answer }
 import ./model
 import ./papers { Paper }
