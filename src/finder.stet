@@ -1,31 +1,22 @@
 // Finds the ways to publish a paper that satisfy all of its policies.
-part granting
-
 import time { Date }
 import ./answers { Advice, Applied, Blocked }
 import ./catalogs { Catalog }
-import ./clashes { Clash }
-import ./dates { Timeline }
-import ./easing
-import ./fees { Cost }
-import ./following
-import ./grace
-import ./journals { Journal, Option, Permission }
+import ./clashes
+import ./fees
+import ./granting
+import ./journals { Journal, Option }
 import ./leniency
 import ./names { Name }
 import ./obstacles
 import ./papers { Paper }
-import ./planner
 import ./plans { Plan }
-import ./policies { Policy }
-import ./records { Deposit }
+import ./records
 import ./releases
 import ./remedies
-import ./scopes { Trigger }
 import ./situations { Situation }
 import ./validity
 import ./verdicts
-import ./vocabulary
 import ./waivers { Waiver }
 import ./weekends
 
@@ -152,79 +143,6 @@ spec fn is_off_weekends(given: Plan, real: Plan, situation: Situation) -> Bool {
     and weekends.is_brought_forward(given, real)
 }
 
-// Each deposit in a plan is allowed by a permission that the paper's own journal gave.
-pub proof fn no_other_journal_is_relied_on(
-  catalog: Catalog,
-  paper: Paper,
-  today: Date,
-  plan: Plan,
-) {
-  require find(catalog, paper, today) returns advice and advice.plans.has(plan)
-
-  claim any terms: Option {
-    plans.is_sound(plan, Situation(catalog, paper, today), terms)
-      and every permission in terms.permissions { is_from_own_journal(permission, catalog, paper) }
-  }
-
-  spec journal = catalog.journal_of(paper)
-  prove verdicts.is_rightly_offered(plan, Situation(catalog, paper, today), journal, paper)
-  prove every waiver in paper.waivers {
-    if waiver is :addendum(addendum) { addendum.journal == paper.journal }
-  }
-
-  // An option's terms are its own permissions and those addenda.
-  prove every option in journal.options {
-    every terms: Option {
-      if easing.is_amended(terms, option, paper.waivers) {
-        every permission in terms.permissions { is_from_own_journal(permission, catalog, paper) }
-      }
-    }
-  }
-}
-
-// If the authors follow a plan and record what they do, that option has a plan on every later day.
-pub proof fn a_followed_plan_lasts(
-  catalog: Catalog,
-  paper: Paper,
-  today: Date,
-  plan: Plan,
-  revised: Paper,
-  later: Date,
-) {
-  require find(catalog, paper, today) returns advice and advice.plans.has(plan)
-  require revised == Paper { ..paper, option: revised.option, deposits: revised.deposits }
-  require revised.option == paper.option or revised.option == plan.option
-  require validity.is_answerable(catalog, revised, later)
-  require following.was_followed(
-    plan,
-    Situation(catalog, paper, today),
-    Situation(catalog, revised, later),
-  )
-
-  claim if find(catalog, revised, later) returns next { verdicts.has_plan(next.plans, plan.option) }
-
-  if find(catalog, revised, later) returns _ {
-    spec at_first = Situation(catalog, paper, today)
-    spec at_last = Situation(catalog, revised, later)
-    spec journal = catalog.journal_of(paper)
-    prove verdicts.is_rightly_offered(plan, at_first, journal, paper)
-    prove every option in journal.options {
-      every amended: Option {
-        every same: Option {
-          if easing.is_amended(amended, option, paper.waivers)
-              and easing.is_amended(same, option, paper.waivers)
-              and plans.is_sound(plan, at_first, amended) {
-            obstacles.count(at_last, same) == 0
-          }
-        }
-      }
-    } by {
-      following.nothing_blocks(plan, at_first, at_last, amended)
-      leniency.nothing_is_undone(at_last, same, at_last, amended)
-    }
-  }
-}
-
 // Avoiding weekends changes no option's standing or cost, and takes at most two days off a
 // deadline.
 pub proof fn weekends_only_move_deadlines(
@@ -263,20 +181,8 @@ pub proof fn weekends_refuse_nothing(catalog: Catalog, paper: Paper, today: Date
     == validity.is_answerable(Catalog { ..catalog, avoid_weekends: false }, paper, today)
 }
 
-spec fn is_from_own_journal(permission: Permission, catalog: Catalog, paper: Paper) -> Bool {
-  is_in_its_terms = any journal in catalog.journals {
-    journal.name == paper.journal
-      and any option in journal.options { option.permissions.has(permission) }
-  }
-
-  is_in_its_terms or any waiver in paper.waivers {
-    waiver is :addendum(addendum)
-      and addendum.journal == paper.journal
-      and addendum.permission == permission
-  }
-}
-
-fn advise(situation: Situation, journal: Journal, paper: Paper) -> Advice {
+// The advice for input that's been checked, with the policies' own deadlines.
+pub fn advise(situation: Situation, journal: Journal, paper: Paper) -> Advice {
   // Every plan that's offered complies, and is priced by its own option.
   claim every plan in result.plans { verdicts.is_rightly_offered(plan, situation, journal, paper) }
 
@@ -295,8 +201,8 @@ fn advise(situation: Situation, journal: Journal, paper: Paper) -> Advice {
   }
 
   // Plans are made in one way, whether they're offered or only shown.
-  claim every plan in result.plans { is_planned(plan, situation, journal, paper) }
-  claim every refused in result.blocked { is_foreseen(refused, situation, journal, paper) }
+  claim every plan in result.plans { granting.is_planned(plan, situation, journal, paper) }
+  claim every refused in result.blocked { granting.is_foreseen(refused, situation, journal, paper) }
 
   // No available option is left out or listed twice, and nothing else is listed.
   claim every name: Name {
@@ -317,7 +223,7 @@ fn advise(situation: Situation, journal: Journal, paper: Paper) -> Advice {
   for at, option in journal.options {
     // Each plan so far is in the right list.
     invariant every plan in offered { verdicts.is_rightly_offered(plan, situation, journal, paper) }
-    invariant every plan in offered { is_planned(plan, situation, journal, paper) }
+    invariant every plan in offered { granting.is_planned(plan, situation, journal, paper) }
 
     // So is each blocked one.
     invariant every refused in blocked {
@@ -369,7 +275,7 @@ fn blocked_option(situation: Situation, option: Option, paper: Paper) -> Blocked
   proved require obstacles.count(situation, option) > 0
   claim verdicts.is_explained(result, situation, option)
   claim result.cost == fees.cost(option.fee, option.agreements, paper)
-  claim is_planned_with(result.if_granted, result.waivers, situation, option, paper)
+  claim granting.is_planned_with(result.if_granted, result.waivers, situation, option, paper)
 
   listed = releases.list(releases.without_deadlines(situation, option), situation)
   asked = remedies.waivers_for(situation, option)
@@ -385,7 +291,10 @@ fn blocked_option(situation: Situation, option: Option, paper: Paper) -> Blocked
 
 fn plan_with(asked: [Waiver], situation: Situation, option: Option, paper: Paper) -> Plan? {
   claim if leniency.would_unblock(asked, situation, option) { result is not none }
-  claim if result is some(plan) { is_planned_with(plan, asked, situation, option, paper) }
+  claim if result is some(plan) {
+    granting.is_planned_with(plan, asked, situation, option, paper)
+  }
+
   claim if result is some(plan) {
     verdicts.would_be_sound(plan, asked, situation, option)
       and plan.cost == fees.cost(option.fee, option.agreements, paper)

@@ -1,13 +1,61 @@
 // Proves that authors who follow a plan, and record what they do, still have a way to comply.
 import time { Date }
+import ./catalogs { Catalog }
 import ./copies { OpenCopy, Window }
+import ./easing
+import ./finder
 import ./journals { Option }
+import ./leniency
 import ./obstacles
+import ./papers { Paper }
 import ./plans { Plan }
 import ./promises
 import ./records { Record }
 import ./releases { Release }
 import ./situations { Situation }
+import ./validity
+import ./verdicts
+
+// If the authors follow a plan and record what they do, that option has a plan on every later day.
+pub proof fn a_followed_plan_lasts(
+  catalog: Catalog,
+  paper: Paper,
+  today: Date,
+  plan: Plan,
+  revised: Paper,
+  later: Date,
+) {
+  require finder.find(catalog, paper, today) returns advice and advice.plans.has(plan)
+  require revised == Paper { ..paper, option: revised.option, deposits: revised.deposits }
+  require revised.option == paper.option or revised.option == plan.option
+  require validity.is_answerable(catalog, revised, later)
+  require was_followed(plan, Situation(catalog, paper, today), Situation(catalog, revised, later))
+
+  claim if finder.find(catalog, revised, later) returns next {
+    verdicts.has_plan(next.plans, plan.option)
+  }
+
+  if finder.find(catalog, revised, later) returns _ {
+    spec at_first = Situation(catalog, paper, today)
+    spec at_last = Situation(catalog, revised, later)
+    spec journal = catalog.journal_of(paper)
+    prove verdicts.is_rightly_offered(plan, at_first, journal, paper)
+    prove every option in journal.options {
+      every amended: Option {
+        every same: Option {
+          if easing.is_amended(amended, option, paper.waivers)
+              and easing.is_amended(same, option, paper.waivers)
+              and plans.is_sound(plan, at_first, amended) {
+            obstacles.count(at_last, same) == 0
+          }
+        }
+      }
+    } by {
+      nothing_blocks(plan, at_first, at_last, amended)
+      leniency.nothing_is_undone(at_last, same, at_last, amended)
+    }
+  }
+}
 
 // Between the two days, the authors have done what the plan told them to, and nothing else. Their
 // old deposits keep their numbers.
@@ -61,7 +109,7 @@ spec fn has_time_left(window: Window, today: Date) -> Bool {
   if window.by is some(deadline) { today <= deadline }
 }
 
-pub proof fn nothing_blocks(plan: Plan, earlier: Situation, later: Situation, option: Option) {
+proof fn nothing_blocks(plan: Plan, earlier: Situation, later: Situation, option: Option) {
   require later == Situation { ..earlier, today: later.today, recorded: later.recorded }
   require plans.is_sound(plan, earlier, option), was_followed(plan, earlier, later)
 

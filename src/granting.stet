@@ -1,5 +1,24 @@
 // Proves that the advised waivers work once they're copied into the paper.
-part of finder
+import time { Date }
+import ./answers { Advice, Blocked }
+import ./catalogs { Catalog }
+import ./dates { Timeline }
+import ./easing
+import ./finder
+import ./grace
+import ./journals { Journal, Option }
+import ./leniency
+import ./names { Name }
+import ./obstacles
+import ./papers { Paper }
+import ./plans { Plan }
+import ./policies { Policy }
+import ./releases
+import ./situations { Situation }
+import ./validity
+import ./verdicts
+import ./vocabulary
+import ./waivers { Waiver }
 
 // A paper is never refused for having waivers that it was advised to get.
 pub proof fn advised_waivers_are_accepted(
@@ -9,7 +28,7 @@ pub proof fn advised_waivers_are_accepted(
   advice: Advice,
   revised: Paper,
 ) {
-  require find(catalog, paper, today) returns given and given == advice
+  require finder.find(catalog, paper, today) returns given and given == advice
   require revised == Paper { ..paper, waivers: revised.waivers }
   require every waiver in revised.waivers {
     paper.waivers.has(waiver) or any refused in advice.blocked { refused.waivers.has(waiver) }
@@ -85,7 +104,7 @@ pub proof fn granted_waivers_give_a_plan(
   revised: Paper,
   later: Date,
 ) {
-  require find(catalog, paper, today) returns advice and advice.blocked.has(refused)
+  require finder.find(catalog, paper, today) returns advice and advice.blocked.has(refused)
   require revised == Paper { ..paper, option: revised.option, waivers: revised.waivers }
   require revised.option == paper.option or revised.option == refused.option
   require leniency.includes(revised.waivers, paper.waivers),
@@ -96,11 +115,11 @@ pub proof fn granted_waivers_give_a_plan(
     if refused.change_release.has(at + 1) and deposit.public is some(day) { later < day }
   }
 
-  claim if find(catalog, revised, later) returns next {
+  claim if finder.find(catalog, revised, later) returns next {
     verdicts.has_plan(next.plans, refused.option)
   }
 
-  if find(catalog, revised, later) returns _ {
+  if finder.find(catalog, revised, later) returns _ {
     spec at_first = Situation(catalog, paper, today)
     spec situation = Situation { ..at_first, today: later }
     spec at_once = Situation(catalog, revised, later)
@@ -158,13 +177,13 @@ pub proof fn the_shown_plan_is_given(
   refused: Blocked,
   revised: Paper,
 ) {
-  require find(catalog, paper, today) returns advice and advice.blocked.has(refused)
+  require finder.find(catalog, paper, today) returns advice and advice.blocked.has(refused)
   require revised == Paper { ..paper, waivers: revised.waivers }
   require revised.waivers == paper.waivers + refused.waivers
 
-  claim if find(catalog, revised, today) returns next { next.plans.has(refused.if_granted) }
+  claim if finder.find(catalog, revised, today) returns next { next.plans.has(refused.if_granted) }
 
-  if find(catalog, revised, today) returns next {
+  if finder.find(catalog, revised, today) returns next {
     spec before = Situation(catalog, paper, today)
     spec after = Situation(catalog, revised, today)
     spec journal = catalog.journal_of(paper)
@@ -175,8 +194,8 @@ pub proof fn the_shown_plan_is_given(
     prove validity.are_distinct(journal.options.map(option => option.name))
     prove situations.in_scope(catalog.policies, revised)
       == situations.in_scope(catalog.policies, paper)
-    prove every shown in advise(before, journal, paper).blocked {
-      every plan in advise(after, journal, revised).plans {
+    prove every shown in finder.advise(before, journal, paper).blocked {
+      every plan in finder.advise(after, journal, revised).plans {
         if shown.waivers == refused.waivers and plan.option == shown.option {
           plan == shown.if_granted
         }
@@ -197,7 +216,7 @@ pub proof fn the_shown_plan_is_given(
 }
 
 // These three say which calls a plan came from, so that two pieces of advice can be compared.
-spec fn is_planned(plan: Plan, situation: Situation, journal: Journal, paper: Paper) -> Bool {
+pub spec fn is_planned(plan: Plan, situation: Situation, journal: Journal, paper: Paper) -> Bool {
   any option in journal.options {
     option.name == plan.option
       and waivers.amend(option, paper.waivers) returns _
@@ -205,7 +224,7 @@ spec fn is_planned(plan: Plan, situation: Situation, journal: Journal, paper: Pa
   }
 }
 
-spec fn is_foreseen(
+pub spec fn is_foreseen(
   refused: Blocked,
   situation: Situation,
   journal: Journal,
@@ -224,7 +243,7 @@ spec fn is_foreseen(
   }
 }
 
-spec fn is_planned_with(
+pub spec fn is_planned_with(
   plan: Plan,
   asked: [Waiver],
   situation: Situation,
