@@ -89,7 +89,7 @@ pub type NameError = catalogs.NameError
 pub type Noun = catalogs.Noun
 pub type DepositError = records.DepositError
 pub type DepositProblem = records.DepositProblem
-pub type OptionNeeded = finder.OptionNeeded
+pub type OptionNeeded = answers.OptionNeeded
 
 // Waivers, which the advice asks for and a paper lists once they're granted.
 pub type Waiver = waivers.Waiver

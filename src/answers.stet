@@ -1,4 +1,4 @@
-// What `find` returns: a plan for each publishing option, or the reasons that it has none.
+// What `find` answers: a plan for each publishing option, or the reasons that it has none.
 import json { Json }
 import time { Date }
 import ./clashes { Clash }
@@ -40,3 +40,12 @@ pub data Blocked {
 }
 
 pub Blocked is Json { omits_defaults = true }
+
+// Once a paper is published, its option is settled, and a plan for any other would be false advice.
+pub data OptionNeeded {}
+
+pub OptionNeeded is Shown {
+  fn text(self) -> Text {
+    `the paper is already published, so it has to name its "option"`
+  }
+}

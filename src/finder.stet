@@ -1,6 +1,6 @@
 // Finds the ways to publish a paper that satisfy all of its policies.
 import time { Date }
-import ./answers { Advice, Applied, Blocked }
+import ./answers { Advice, Applied, Blocked, OptionNeeded }
 import ./catalogs { Catalog }
 import ./clashes
 import ./fees
@@ -20,26 +20,20 @@ import ./verdicts
 import ./waivers { Waiver }
 import ./weekends
 
-// Once a paper is published, its option is settled, and a plan for any other would be false advice.
-pub data OptionNeeded {}
-
-pub OptionNeeded is Shown {
-  fn text(self) -> Text {
-    `the paper is already published, so it has to name its "option"`
-  }
-}
-
+// Checks the input, gives each option a plan or the reasons that it has none, and then moves
+// weekend deadlines if the catalog says to.
 pub fn find(catalog: Catalog, paper: Paper, today: Date) -> Advice {
   claim terminates
   claim never panics
   claim succeeds == validity.is_answerable(catalog, paper, today)
   claim if succeeds {
-    is_given_as(
-      result,
-      advise(Situation(catalog, paper, today), catalog.journal_of(paper), paper),
-      Situation(catalog, paper, today),
-      catalog.avoid_weekends,
-    )
+    situation = Situation(catalog, paper, today)
+    real = advise(situation, catalog.journal_of(paper), paper)
+    if catalog.avoid_weekends {
+      weekends.is_avoided(result, real, situation)
+    } else {
+      result == real
+    }
   }
 
   // Whether or not they avoid weekends, the plans comply, and the cheapest is first.
@@ -107,78 +101,7 @@ pub fn find(catalog: Catalog, paper: Paper, today: Date) -> Advice {
 
   situation = Situation(catalog, paper, today)
   advice = advise(situation, chosen, paper)
-  if not catalog.avoid_weekends { return advice }
-  prove every refused in advice.blocked {
-    refused.if_granted.recorded.size == situation.recorded.size
-  }
-
-  Advice {
-    ..advice,
-    plans: avoid_weekends(advice.plans, situation),
-    blocked: advice.blocked.map(refused => avoid_weekends_if_granted(refused, situation)),
-  }
-}
-
-// `real` is the advice with the policies' own deadlines.
-spec fn is_given_as(
-  given: Advice,
-  real: Advice,
-  situation: Situation,
-  avoids_weekends: Bool,
-) -> Bool {
-  if not avoids_weekends { return given == real }
-  given == Advice { ..real, plans: given.plans, blocked: given.blocked }
-    and given.plans.size == real.plans.size
-    and (every at, plan in real.plans { is_off_weekends(given.plans[at], plan, situation) })
-    and given.blocked.size == real.blocked.size
-    and every at, refused in real.blocked {
-      given.blocked[at] == Blocked { ..refused, if_granted: given.blocked[at].if_granted }
-        and is_off_weekends(given.blocked[at].if_granted, refused.if_granted, situation)
-    }
-}
-
-spec fn is_off_weekends(given: Plan, real: Plan, situation: Situation) -> Bool {
-  real.recorded.size == situation.recorded.size
-    and given == weekends.avoid(real, situation)
-    and weekends.is_brought_forward(given, real)
-}
-
-// Avoiding weekends changes no option's standing or cost, and takes at most two days off a
-// deadline.
-pub proof fn weekends_only_move_deadlines(
-  catalog: Catalog,
-  avoiding: Catalog,
-  paper: Paper,
-  today: Date,
-  real: Advice,
-  given: Advice,
-) {
-  require not catalog.avoid_weekends, avoiding == Catalog { ..catalog, avoid_weekends: true }
-  require find(catalog, paper, today) returns first and first == real
-  require find(avoiding, paper, today) returns second and second == given
-
-  claim is_given_as(given, real, Situation(catalog, paper, today), true)
-  claim given.blocked.size == real.blocked.size and given.plans.size == real.plans.size
-  claim every at, plan in real.plans {
-    given.plans[at].option == plan.option and given.plans[at].cost == plan.cost
-  }
-
-  claim every at, plan in real.plans { weekends.has_close_deadlines(given.plans[at], plan) }
-  claim every at, refused in real.blocked {
-    given.blocked[at] == Blocked { ..refused, if_granted: given.blocked[at].if_granted }
-      and given.blocked[at].if_granted.cost == refused.if_granted.cost
-      and weekends.has_close_deadlines(given.blocked[at].if_granted, refused.if_granted)
-  }
-
-  prove avoiding.journal_of(paper) == catalog.journal_of(paper)
-  prove Situation(avoiding, paper, today) == Situation(catalog, paper, today)
-  prove every at, plan in real.plans { weekends.is_brought_forward(given.plans[at], plan) }
-}
-
-// Nor does it change which papers get advice.
-pub proof fn weekends_refuse_nothing(catalog: Catalog, paper: Paper, today: Date) {
-  claim validity.is_answerable(Catalog { ..catalog, avoid_weekends: true }, paper, today)
-    == validity.is_answerable(Catalog { ..catalog, avoid_weekends: false }, paper, today)
+  if catalog.avoid_weekends { weekends.avoid(advice, situation) } else { advice }
 }
 
 // The advice for input that's been checked, with the policies' own deadlines.
@@ -317,34 +240,4 @@ fn cheapest_first(offered: [Plan]) -> List<Plan> {
   claim every plan in result { offered.has(plan) }
 
   offered.sorted_by(plan => plan.cost.due)
-}
-
-fn avoid_weekends(offered: [Plan], situation: Situation) -> List<Plan> {
-  proved require every plan in offered { plan.recorded.size == situation.recorded.size }
-  claim result.size == offered.size
-  claim every at, plan in offered { is_off_weekends(result[at], plan, situation) }
-  claim every at, plan in offered {
-    every option: Option {
-      if plans.is_sound(plan, situation, option) { plans.is_sound(result[at], situation, option) }
-    }
-  }
-
-  claim every name: Name {
-    result.count(plan => plan.option == name) == offered.count(plan => plan.option == name)
-  }
-
-  offered.map(plan => weekends.avoid(plan, situation))
-}
-
-fn avoid_weekends_if_granted(refused: Blocked, situation: Situation) -> Blocked {
-  proved require refused.if_granted.recorded.size == situation.recorded.size
-  claim result == Blocked { ..refused, if_granted: result.if_granted }
-  claim is_off_weekends(result.if_granted, refused.if_granted, situation)
-  claim every option: Option {
-    if verdicts.is_explained(refused, situation, option) {
-      verdicts.is_explained(result, situation, option)
-    }
-  }
-
-  Blocked { ..refused, if_granted: weekends.avoid(refused.if_granted, situation) }
 }

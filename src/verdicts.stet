@@ -88,7 +88,6 @@ pub spec fn is_explained(blocked: Blocked, situation: Situation, option: Option)
     and grace.all_last(blocked.waivers, grace.last_day(situation.today), situation.dates)
     and vocabulary.make_up_no_names(blocked.waivers, situation, option)
     and blocked.if_granted.cost == blocked.cost
-    and blocked.if_granted.recorded.size == situation.recorded.size
     and would_be_sound(blocked.if_granted, blocked.waivers, situation, option)
 }
 

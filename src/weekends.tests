@@ -1,4 +1,3 @@
-import ./answers { Advice }
 import ./catalogs { Catalog }
 import ./dates { Timeline }
 import ./generated { Question, answer }
@@ -158,7 +157,7 @@ fn plain_answer(take question: Question) -> Advice {
   answer(question)
 }
 
-fn bring_forward(edit plan: Plan, paper: Paper) {
+fn move_by_model(edit plan: Plan, paper: Paper) {
   for edit open in plan.deposits {
     open.deposit = model.off_weekend(open.deposit)
     open.public = model.off_weekend(open.public)
@@ -178,8 +177,8 @@ fn bring_forward(edit plan: Plan, paper: Paper) {
 
 fn compare_with_model(question: Question) {
   var expected = plain_answer(question)
-  for edit plan in expected.plans { bring_forward(edit plan, question.paper) }
-  for edit blocked in expected.blocked { bring_forward(edit blocked.if_granted, question.paper) }
+  for edit plan in expected.plans { move_by_model(edit plan, question.paper) }
+  for edit blocked in expected.blocked { move_by_model(edit blocked.if_granted, question.paper) }
   expect answer(question) == expected
 }
 
