@@ -68,7 +68,7 @@ fn proposal_for(record: Record, situation: Situation, option: Option, route: Rou
 
   embargo_ends = longest_embargo(option, route, delays_upload: false, dates: situation.dates)
   Proposal {
-    permission: record.permission(embargo_ends),
+    permission: record.deposit.permission(embargo_ends),
     deposit: try deposits.counted_under(embargo_ends.date(situation.dates), record, situation),
   }
 }

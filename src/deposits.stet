@@ -165,7 +165,7 @@ pub spec fn is_first_count(
 }
 
 pub fn counted_under(embargo_ends: Date, record: Record, situation: Situation) -> OpenCopy? {
-  if record.public is some(opened) and record.is_open(situation.today) {
+  if record.deposit.public is some(opened) and record.deposit.is_open(situation.today) {
     // Until the paper is submitted, a preprint is judged as it will be on that day.
     if embargo_ends > max(situation.today, situation.dates.submitted) { return none }
     return record.opened_on(max(opened, embargo_ends))
@@ -179,8 +179,8 @@ pub fn first_embargo_end(record: Record, situation: Situation, option: Option) -
   claim promises.is_first_embargo_end(result, record, situation, option)
 
   covering = option.permissions.filter(
-    permission => permission.version == record.version
-      and permission.licenses.has(record.license)
+    permission => permission.version == record.deposit.version
+      and permission.licenses.has(record.deposit.license)
       and reaches(permission, :repository(record.archive), situation)
   )
 

@@ -22,7 +22,7 @@ pub data BannedDeposit { deposit: Int, policy: Name, license: Name }
 pub fn blocks(record: Record, situation: Situation, option: Option) -> Bool {
   claim result == promises.is_exposed(record, situation, option)
 
-  record.is_open(situation.today) and planner.candidate(record, situation, option) is none
+  record.deposit.is_open(situation.today) and planner.candidate(record, situation, option) is none
 }
 
 // Each clash is true of one of the first so many deposits, and none of theirs is left out.
@@ -43,7 +43,9 @@ pub fn explain(situation: Situation, option: Option) -> List<Clash> {
 
   var found = List<Clash>()
   for at, record in situation.recorded {
-    if record.is_open(situation.today) { found += clashes_of(at + 1, record, situation, option) }
+    if record.deposit.is_open(situation.today) {
+      found += clashes_of(at + 1, record, situation, option)
+    }
   }
 
   found
@@ -60,7 +62,7 @@ fn clashes_of(number: Int, record: Record, situation: Situation, option: Option)
   var found = banning(record, situation).map(policy => Clash.banned_deposit(BannedDeposit {
     deposit: number,
     policy,
-    license: record.license,
+    license: record.deposit.license,
   }))
 
   if deposits.counted(record, situation, option) is none {
@@ -78,10 +80,10 @@ pub fn waivers_for(record: Record, situation: Situation, option: Option) -> List
   claim vocabulary.make_up_no_names(result, situation, option)
 
   var needed = banning(record, situation)
-    .map(policy => Waiver.lifted_ban(PolicyBan { policy, ban: :license(record.license) }))
+    .map(policy => Waiver.lifted_ban(PolicyBan { policy, ban: :license(record.deposit.license) }))
 
-  if record.public is some(opened) and deposits.counted(record, situation, option) is none {
-    permission = record.permission(:on(opened))
+  if record.deposit.public is some(opened) and deposits.counted(record, situation, option) is none {
+    permission = record.deposit.permission(:on(opened))
     needed.push(:addendum(Addendum { journal: situation.journal, option: option.name, permission }))
   }
 
@@ -91,11 +93,11 @@ pub fn waivers_for(record: Record, situation: Situation, option: Option) -> List
 fn banning(record: Record, situation: Situation) -> List<Name> {
   claim every name: Name {
     result.has(name) == any policy in situation.policies {
-      policy.name == name and policy.banned_licenses.has(record.license)
+      policy.name == name and policy.banned_licenses.has(record.deposit.license)
     }
   }
 
   situation.policies
-    .filter(policy => policy.banned_licenses.has(record.license))
+    .filter(policy => policy.banned_licenses.has(record.deposit.license))
     .map(policy => policy.name)
 }

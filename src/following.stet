@@ -10,7 +10,7 @@ import ./obstacles
 import ./papers { Paper }
 import ./plans { Plan }
 import ./promises
-import ./records { Record }
+import ./records { Deposit, Record }
 import ./releases { Release }
 import ./situations { Situation }
 import ./validity
@@ -74,11 +74,13 @@ pub spec fn was_followed(plan: Plan, earlier: Situation, later: Situation) -> Bo
 }
 
 spec fn was_released(record: Record, was: Record, release: Release, today: Date) -> Bool {
-  record == Record { ..was, public: record.public } and match release.state {
-    :open => record.public == was.public
-    :keep_closed => not (record.public is some(day) and day <= today)
-    :to_open => release.public is some(window) and keeps_to(record, window, today)
-  }
+  record.archive == was.archive
+    and record.deposit == Deposit { ..was.deposit, public: record.deposit.public }
+    and match release.state {
+      :open => record.deposit.public == was.deposit.public
+      :keep_closed => not (record.deposit.public is some(day) and day <= today)
+      :to_open => release.public is some(window) and keeps_to(record, window, today)
+    }
 }
 
 // It was uploaded on one of its days, or there's still time.
@@ -86,7 +88,7 @@ spec fn is_under_way(deposit: OpenCopy, situation: Situation) -> Bool {
   (promises.is_recorded(situation, deposit) or has_time_left(deposit.deposit, situation.today))
     and every record in situation.recorded {
       if promises.is_record_of(record, deposit) {
-        is_within(record.uploaded, deposit.deposit)
+        is_within(record.deposit.uploaded, deposit.deposit)
           and keeps_to(record, deposit.public, situation.today)
       }
     }
@@ -94,7 +96,7 @@ spec fn is_under_way(deposit: OpenCopy, situation: Situation) -> Bool {
 
 // It opened on one of the window's days, or there's still time.
 spec fn keeps_to(record: Record, window: Window, today: Date) -> Bool {
-  if record.public is some(day) and day <= today {
+  if record.deposit.public is some(day) and day <= today {
     is_within(day, window)
   } else {
     has_time_left(window, today)
@@ -177,7 +179,7 @@ proof fn is_not_exposed(
   claim not promises.is_exposed(later.recorded[at], later, option)
 
   spec record = later.recorded[at]
-  if record.public is some(day) and day <= later.today {
+  if record.deposit.public is some(day) and day <= later.today {
     if at >= earlier.recorded.size {
       prove promises.may_open_on(day, record, earlier, option)
     } else if not promises.is_open(earlier.recorded[at], earlier) {
@@ -241,12 +243,12 @@ proof fn record_stands_in(record: Record, open: OpenCopy, situation: Situation, 
   require situation.recorded.has(record), promises.is_record_of(record, open)
   require promises.is_permitted(situation, option, open),
     not promises.is_banned(open.license, situation)
-  require has_time_left(open.deposit, record.uploaded), promises.has_a_day(open.public)
+  require has_time_left(open.deposit, record.deposit.uploaded), promises.has_a_day(open.public)
   require keeps_to(record, open.public, situation.today)
 
   claim has_stand_in(open, situation, option)
 
-  spec opens = if record.public is some(day) and day <= situation.today {
+  spec opens = if record.deposit.public is some(day) and day <= situation.today {
     day
   } else {
     max(open.public.from, situation.today)

@@ -83,7 +83,7 @@ spec fn concedes(asked: [Waiver], policy: Policy, route: Route, accepts: Term) -
 // Each closed copy that's set to open by the later day is allowed to.
 pub spec fn may_all_open(situation: Situation, option: Option, later: Date) -> Bool {
   every record in situation.recorded {
-    if record.public is some(day) and situation.today < day <= later {
+    if record.deposit.public is some(day) and situation.today < day <= later {
       promises.may_open_on(day, record, situation, option)
     }
   }

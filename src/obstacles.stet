@@ -87,9 +87,9 @@ pub spec fn is_true_of_deposit(
       and not promises.may_stay_open(record, situation, option)
       and promises.is_first_embargo_end(open.embargo_ends, record, situation, option)
     :banned_deposit(open) => open.deposit == number
-      and open.license == record.license
+      and open.license == record.deposit.license
       and any policy in situation.policies {
-        policy.name == open.policy and policy.banned_licenses.has(record.license)
+        policy.name == open.policy and policy.banned_licenses.has(record.deposit.license)
       }
     :banned(_) | :no_copy(_) | :near_miss(_) => false
   }
@@ -107,7 +107,7 @@ pub spec fn are_complete_for_deposit(
     (promises.may_stay_open(record, situation, option)
         or any clash in found { clash is :unpermitted(open) and open.deposit == number })
       and every policy in situation.policies {
-        if policy.banned_licenses.has(record.license) {
+        if policy.banned_licenses.has(record.deposit.license) {
           any clash in found {
             clash is :banned_deposit(open) and open.deposit == number and open.policy == policy.name
           }

@@ -170,7 +170,7 @@ pub fn candidates(situation: Situation, option: Option) -> List<OpenCopy> {
 
 // The recorded copy on its first possible day, if the journal allows it and no policy bans it.
 pub fn candidate(record: Record, situation: Situation, option: Option) -> OpenCopy? {
-  claim if promises.is_banned(record.license, situation) {
+  claim if promises.is_banned(record.deposit.license, situation) {
     result is none
   } else {
     deposits.is_first_count(result, record, situation, option)
@@ -180,7 +180,7 @@ pub fn candidate(record: Record, situation: Situation, option: Option) -> OpenCo
     (result is none) == promises.is_exposed(record, situation, option)
   }
 
-  if situation.bans(record.license) { return none }
+  if situation.bans(record.deposit.license) { return none }
   deposits.counted(record, situation, option)
 }
 

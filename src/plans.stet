@@ -156,9 +156,9 @@ pub proof fn no_leak_is_unwarned(
   day: Date,
 ) {
   require is_sound(plan, situation, option), at < situation.recorded.size
-  require situation.recorded[at].public == day, situation.today < day
+  require situation.recorded[at].deposit.public == day, situation.today < day
   require every permission in option.permissions {
-    if permission.version == situation.recorded[at].version {
+    if permission.version == situation.recorded[at].deposit.version {
       day < permission.embargo_ends.date(situation.dates)
     }
   }

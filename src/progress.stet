@@ -33,8 +33,8 @@ pub spec fn would_excuse(
     }
   })
     and every policy in situation.policies {
-      if policy.banned_licenses.has(record.license) {
-        easing.is_lifted(:license(record.license), policy.name, asked)
+      if policy.banned_licenses.has(record.deposit.license) {
+        easing.is_lifted(:license(record.deposit.license), policy.name, asked)
       }
     }
 }

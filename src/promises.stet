@@ -55,8 +55,8 @@ pub spec fn is_timely(situation: Situation, deposit: OpenCopy) -> Bool {
 
 pub spec fn is_record_of(record: Record, open: OpenCopy) -> Bool {
   open.host == :repository(record.archive)
-    and open.version == record.version
-    and open.license == record.license
+    and open.version == record.deposit.version
+    and open.license == record.deposit.license
 }
 
 pub spec fn is_recorded(situation: Situation, open: OpenCopy) -> Bool {
@@ -71,7 +71,7 @@ pub spec fn is_new(situation: Situation, deposit: OpenCopy) -> Bool {
 }
 
 pub spec fn is_open(record: Record, situation: Situation) -> Bool {
-  record.public is some(day) and day <= situation.today
+  record.deposit.public is some(day) and day <= situation.today
 }
 
 // Some permission's embargo on the copy ends by today, or by submission if that's later.
@@ -88,9 +88,9 @@ pub spec fn stands_for(
   option: Option,
 ) -> Bool {
   is_record_of(record, open)
-    and open.deposit == Window { from: record.uploaded, by: record.uploaded }
+    and open.deposit == Window { from: record.deposit.uploaded, by: record.deposit.uploaded }
     and has_a_day(open.public)
-    and if record.public is some(day) and day <= situation.today {
+    and if record.deposit.public is some(day) and day <= situation.today {
       day <= open.public.from and may_stay_open(record, situation, option)
     } else {
       situation.today <= open.public.from
@@ -111,7 +111,8 @@ pub spec fn is_banned(license: Name, situation: Situation) -> Bool {
 // The copy is open, though the journal or a policy doesn't allow it.
 pub spec fn is_exposed(record: Record, situation: Situation, option: Option) -> Bool {
   is_open(record, situation)
-    and (not may_stay_open(record, situation, option) or is_banned(record.license, situation))
+    and (not may_stay_open(record, situation, option)
+      or is_banned(record.deposit.license, situation))
 }
 
 pub spec fn is_in_time(window: Window, deadline: When?, dates: Timeline) -> Bool {
@@ -191,5 +192,5 @@ pub spec fn is_first_embargo_end(
 // The journal permits the recorded copy to open on that day, and no policy bans it.
 pub spec fn may_open_on(day: Date, record: Record, situation: Situation, option: Option) -> Bool {
   is_permitted(situation, option, record.opened_on(day))
-    and not is_banned(record.license, situation)
+    and not is_banned(record.deposit.license, situation)
 }

@@ -19,33 +19,33 @@ pub data Deposit {
 
 // Whether the copy is this deposit, on any days.
 pub fn Deposit.matches(self, open: OpenCopy) -> Bool {
-  open.host.place() == :repository(@repository)
-    and open.version == @version
+  open.version == @version
+    and open.host is :repository(archive)
+    and archive.name == @repository
     and open.license == @license
 }
 
-// A deposit, with its repository as the catalog describes it.
-pub data Record { archive: Archive, version: Version, license: Name, uploaded: Date, public: Date? }
+internal fn Deposit.is_open(self, today: Date) -> Bool { @public is some(opens) and opens <= today }
+
+fn Deposit.repeats(self, other: Deposit) -> Bool {
+  @version == other.version and @repository == other.repository and @license == other.license
+}
+
+// A deposit only names its repository, so this keeps the catalog's description beside it.
+pub data Record { deposit: Deposit, archive: Archive } where archive.name == deposit.repository
 
 pub type Records = List<Record> where are_distinct(it)
 
 fn are_distinct(recorded: [Record]) -> Bool {
   every later, record in recorded {
-    every earlier in 0..later {
-      recorded[earlier].version != record.version
-        or recorded[earlier].archive != record.archive
-        or recorded[earlier].license != record.license
-    }
+    every earlier in 0..later { not record.deposit.repeats(recorded[earlier].deposit) }
   }
 }
 
 // Each record is the deposit with the same number, in the catalog's repository of that name.
 pub spec fn are_all_of(recorded: [Record], made: [Deposit], catalog: Catalog) -> Bool {
   recorded.size == made.size and every at, record in recorded {
-    record.version == made[at].version
-      and record.license == made[at].license
-      and record.uploaded == made[at].uploaded
-      and record.public == made[at].public
+    record.deposit == made[at]
       and catalog.repositories.first_where(each => each.name == made[at].repository)
         is some(repository)
       and repository.host() == :repository(record.archive)
@@ -60,45 +60,30 @@ pub fn of(paper: Paper, catalog: Catalog) -> Records {
   paper.deposits.map(deposit => {
     repository = catalog.repositories.first_where(each => each.name == deposit.repository)
       else panic("check found each deposit's repository")
-    Record {
-      archive: repository.archive(),
-      version: deposit.version,
-      license: deposit.license,
-      uploaded: deposit.uploaded,
-      public: deposit.public,
-    }
+    Record { deposit, archive: repository.archive() }
   })
-}
-
-pub fn Record.is_open(self, today: Date) -> Bool { @public is some(opens) and opens <= today }
-
-pub fn Record.matches(self, open: OpenCopy) -> Bool {
-  open.version == @version
-    and open.host is :repository(archive)
-    and archive == @archive
-    and open.license == @license
 }
 
 // The copy that this deposit gives if it's public from that day.
 pub fn Record.opened_on(self, day: Date) -> OpenCopy {
   claim promises.is_record_of(self, result)
-    and result.deposit == Window { from: @uploaded, by: @uploaded }
+    and result.deposit == Window { from: @deposit.uploaded, by: @deposit.uploaded }
     and result.public == Window { from: day, by: day }
 
   OpenCopy {
     host: :repository(@archive),
-    version: @version,
-    license: @license,
-    deposit: Window.only(@uploaded),
+    version: @deposit.version,
+    license: @deposit.license,
+    deposit: Window.only(@deposit.uploaded),
     public: Window.only(day),
   }
 }
 
 // A permission for just this copy.
-pub fn Record.permission(self, embargo_ends: When) -> Permission {
+internal fn Deposit.permission(self, embargo_ends: When) -> Permission {
   Permission {
     version: @version,
-    places: [:repository(@archive.name)],
+    places: [:repository(@repository)],
     licenses: [@license],
     embargo_ends,
   }
@@ -140,10 +125,6 @@ pub fn check(paper: Paper, catalog: Catalog, today: Date) {
       fail DepositError { number, problem }
     }
   }
-}
-
-fn Deposit.repeats(self, other: Deposit) -> Bool {
-  @version == other.version and @repository == other.repository and @license == other.license
 }
 
 fn Deposit.problem_with_days(

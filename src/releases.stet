@@ -53,7 +53,7 @@ pub spec fn are_the_warnings(
   (every number in numbers { 1 <= number <= situation.recorded.size })
     and every at, record in situation.recorded {
       numbers.has(at + 1)
-        == (record.public is some(day)
+        == (record.deposit.public is some(day)
           and situation.today < day
           and (not promises.may_open_on(day, record, situation, option)
             or (listed.get(at)?.public?.by is some(deadline) and deadline < day)))
@@ -122,7 +122,7 @@ pub fn with_deadlines(situation: Situation, option: Option) -> List<OpenCopy?> {
     }
 
     open = made[at] else continue
-    if situation.recorded[at].is_open(situation.today) { continue }
+    if situation.recorded[at].deposit.is_open(situation.today) { continue }
     relying = wanting.filter(
       policy => policy.accepts(open, situation.dates)
         and not is_served(policy, made[..at], situation.dates)
@@ -139,7 +139,7 @@ pub fn with_deadlines(situation: Situation, option: Option) -> List<OpenCopy?> {
 fn last_to_open_first(recorded: [Record]) -> List<Int> {
   claim every at in result { 0 <= at < recorded.size }
 
-  ranked = List.filled_by(recorded.size, at => (schedule.lateness(recorded[at].public), at))
+  ranked = List.filled_by(recorded.size, at => (schedule.lateness(recorded[at].deposit.public), at))
   ranked.sorted().reversed().map(((_, at)) => at)
 }
 
@@ -193,7 +193,7 @@ pub fn list(made: [OpenCopy?], situation: Situation) -> List<Release> {
   var listed = List<Release>()
   for at, record in situation.recorded {
     number = at + 1
-    if record.is_open(situation.today) {
+    if record.deposit.is_open(situation.today) {
       listed.push(Release { number, state: :open })
     } else if made[at] is some(open) {
       listed.push(Release { number, state: :to_open, public: open.public })
@@ -212,15 +212,15 @@ pub fn to_change(listed: [Release], situation: Situation) -> List<Int> {
   claim every number in result { 1 <= number <= listed.size }
   claim every at, record in situation.recorded {
     result.has(at + 1)
-      == (record.public is some(day)
+      == (record.deposit.public is some(day)
         and situation.today < day
         and not (listed[at].public is some(window) and window.includes(day)))
   }
 
   var numbers = List<Int>()
   for at, record in situation.recorded {
-    day = record.public else continue
-    if record.is_open(situation.today) { continue }
+    day = record.deposit.public else continue
+    if record.deposit.is_open(situation.today) { continue }
     is_fine = listed[at].public is some(window) and window.includes(day)
     if not is_fine { numbers.push(at + 1) }
   }

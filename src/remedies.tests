@@ -1,7 +1,8 @@
+import ./copies { Version }
 import ./dates { When }
 import ./journals { Permission }
 import ./names { Name }
-import ./records { Record }
+import ./records { Deposit, Record }
 import ./samples { concede, day, hybrid, permission, policy, route, situation, subscription }
 
 fn bans_cc_by(name: Name) -> Policy { Policy { ..policy(name, []), banned_licenses: ["CC-BY"] } }
@@ -203,13 +204,16 @@ test "the 30 days aren't added to an addendum's embargo" {
   ]
 }
 
-fn in_central(uploaded: Str, public: Str? = none) -> Record {
+fn in_central(uploaded: Str, public: Str? = none, version: Version = :accepted) -> Record {
   Record {
+    deposit: Deposit {
+      repository: "Central",
+      version,
+      license: "CC-BY",
+      uploaded: day(uploaded),
+      public: public.map(day),
+    },
     archive: samples.central().archive(),
-    version: :accepted,
-    license: "CC-BY",
-    uploaded: day(uploaded),
-    public: public.map(day),
   }
 }
 
@@ -259,7 +263,7 @@ test "a date that's asked for a preprint isn't put off until submission" {
   early = Situation {
     ..situation([policy("A", [wanted])]),
     today: day("2026-11-01"),
-    recorded: [Record { ..in_central("2026-10-01"), version: :submitted }],
+    recorded: [in_central("2026-10-01", version: :submitted)],
   }
 
   expect waivers_for(early, subscription([permission(:submitted, 0)]))

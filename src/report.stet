@@ -153,11 +153,10 @@ fn near_miss_lines(miss: NearMiss, advice: Advice) -> List<Text> {
   open = miss.closest
   heading = "{route_text(miss.policy, miss.route)} can't use the {open.version.title} in {host_text(open.host)}"
   at = advice.deposits.find_where(deposit => deposit.matches(open))
-    else return ["{heading}:"] + miss.faults.map(fault => "  {fault_text(fault, open)}")
+    else return ["{heading}:"] + miss.faults.map(fault => "  {fault_text(fault, open, :planned)}")
 
-  is_open = advice.deposits[at].public is some(day) and day <= advice.today
-  ["{heading} (deposit {at + 1}):"]
-    + miss.faults.map(fault => "  {recorded_fault_text(fault, open, is_open)}")
+  state: CopyState = if advice.deposits[at].is_open(advice.today) { :open } else { :closed }
+  ["{heading} (deposit {at + 1}):"] + miss.faults.map(fault => "  {fault_text(fault, open, state)}")
 }
 
 fn unpermitted_lines(open: Unpermitted, advice: Advice) -> List<Text> {
@@ -177,28 +176,22 @@ fn unpermitted_lines(open: Unpermitted, advice: Advice) -> List<Text> {
   lines
 }
 
-fn fault_text(fault: Fault, open: OpenCopy) -> Text {
-  match fault {
-    :needs_license(licenses) =>
-      "it needs {licenses.join(" or ")}, but the copy would be under {open.license}"
-    :needs_deposit_by(deadline) =>
-      "it needs a deposit by {deadline}, but the first possible day is {open.deposit.from}"
-    :needs_public_by(deadline) =>
-      "it needs public access by {deadline}, but the first possible day is {open.public.from}"
-    :license_banned_by(policy) => "the copy would be under {open.license}, which {policy} bans"
-  }
+// A near miss's copy is still to be made, or is a recorded one. Its faults are worded to suit.
+table CopyState | verb: Str  | before_upload: Str          | before_opening: Str {
+  planned       | "would be" | "the first possible day is" | "the first possible day is"
+  closed        | "is"       | "the copy was uploaded on"  | "the first possible day is"
+  open          | "is"       | "the copy was uploaded on"  | "the copy counts as public from"
 }
 
-fn recorded_fault_text(fault: Fault, open: OpenCopy, is_open: Bool) -> Text {
+fn fault_text(fault: Fault, open: OpenCopy, state: CopyState) -> Text {
   match fault {
     :needs_license(licenses) =>
-      "it needs {licenses.join(" or ")}, but the copy is under {open.license}"
+      "it needs {licenses.join(" or ")}, but the copy {state.verb} under {open.license}"
     :needs_deposit_by(deadline) =>
-      "it needs a deposit by {deadline}, but the copy was uploaded on {open.deposit.from}"
-    :needs_public_by(deadline) if is_open =>
-      "it needs public access by {deadline}, but the copy counts as public from {open.public.from}"
-    :needs_public_by(_) => fault_text(fault, open)
-    :license_banned_by(policy) => "the copy is under {open.license}, which {policy} bans"
+      "it needs a deposit by {deadline}, but {state.before_upload} {open.deposit.from}"
+    :needs_public_by(deadline) =>
+      "it needs public access by {deadline}, but {state.before_opening} {open.public.from}"
+    :license_banned_by(policy) => "the copy {state.verb} under {open.license}, which {policy} bans"
   }
 }
 

@@ -84,7 +84,12 @@ pub fn Situation.new(catalog: Catalog, paper: Paper, today: Date) -> Situation {
 pub fn Situation.has_recorded(self, open: OpenCopy) -> Bool {
   claim result == promises.is_recorded(self, open)
 
-  @recorded.any(record => record.matches(open))
+  // No two of a catalog's repositories share a name, but the claim is about any host at all.
+  @recorded.any(
+    record => record.deposit.matches(open)
+      and open.host is :repository(archive)
+      and archive == record.archive
+  )
 }
 
 // No copy is uploaded or opened before this day.
@@ -93,7 +98,7 @@ pub fn Situation.first_day(self) -> Date { min(@today, @first_sent()) }
 // The day of submission, or of the first recorded upload if that's earlier.
 pub fn Situation.first_sent(self) -> Date {
   var first = @dates.submitted
-  for record in @recorded { first = min(first, record.uploaded) }
+  for record in @recorded { first = min(first, record.deposit.uploaded) }
   first
 }
 

@@ -32,7 +32,7 @@ pub spec fn has_waivers(situation: Situation, option: Name, asked: [Waiver]) -> 
 
 pub spec fn has_licenses_of(situation: Situation, option: Option) -> Bool {
   (if option.open_access is some(access) { situation.licenses.has(access.license) })
-    and (every record in situation.recorded { situation.licenses.has(record.license) })
+    and (every record in situation.recorded { situation.licenses.has(record.deposit.license) })
     and every permission in option.permissions {
       every license in permission.licenses { situation.licenses.has(license) }
     }
