@@ -200,7 +200,7 @@ fn blocked_option(situation: Situation, option: Option, paper: Paper) -> Blocked
   claim result.cost == fees.cost(option.fee, option.agreements, paper)
   claim granting.is_planned_with(result.if_granted, result.waivers, situation, option, paper)
 
-  listed = releases.list(releases.without_deadlines(situation, option), situation)
+  listed = releases.list(releases.unscheduled_copies(situation, option), situation)
   asked = remedies.waivers_for(situation, option)
   Blocked {
     option: option.name,

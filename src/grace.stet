@@ -14,7 +14,7 @@ import ./situations { Situation }
 import ./waivers { Concession, Term, Waiver }
 
 // The 30th day after today, or the calendar's last if that comes first.
-pub fn last_day(today: Date) -> Date {
+pub fn thirtieth_day(today: Date) -> Date {
   claim every day: Date {
     (day <= result) == (day.day_number() <= today.day_number() + 30)
   }

@@ -29,14 +29,12 @@ pub fn choose_deposits(situation: Situation, option: Option) -> List<OpenCopy>? 
     only_new_ones_serve(policy, open, situation, option)
   }
 
-  var chosen = cover(waiting, candidates(situation, option), situation.dates)
-  schedule.drop_needless(edit chosen, waiting, situation.dates)
+  chosen = cover(waiting, candidates(situation, option), situation.dates)
   prove every deposit in chosen {
     promises.is_new(situation, deposit) and promises.is_usable(situation, option, deposit)
   }
 
-  schedule.extend_deadlines(edit chosen, waiting, situation.dates)
-  chosen
+  schedule.for_new(chosen, waiting, situation.dates)
 }
 
 // These deposits are new and usable, and serve each policy that the copies at hand can't.

@@ -177,7 +177,7 @@ pub fn plan_for(situation: Situation, option: Option, paper: Paper) -> Plan? {
 
   deposits = try planner.choose_deposits(situation, option)
   journal_copy = option.journal_copy(situation.dates)
-  scheduled = releases.with_deadlines(situation, option)
+  scheduled = releases.scheduled_copies(situation, option)
   made = scheduled.filter_map(each => each)
   proof copies_comply(scheduled, made, deposits, situation, option)
   at_hand = if journal_copy is some(open) { [open] + made } else { copy made }

@@ -1,10 +1,8 @@
 // Says what's left to do with each recorded deposit.
 import time { Date }
 import ./copies { OpenCopy, Window }
-import ./dates { Timeline }
 import ./journals { Option }
 import ./planner
-import ./policies { Policy }
 import ./promises
 import ./records { Record }
 import ./schedule
@@ -87,13 +85,18 @@ pub spec fn serve_all_they_can(made: [OpenCopy?], situation: Situation, option: 
   }
 }
 
-// Returns the copy that each recorded deposit gives, if any, with no deadline.
-pub fn without_deadlines(situation: Situation, option: Option) -> List<OpenCopy?> {
+// Returns the copy that each recorded deposit gives, if any, with no deadline. This is for a
+// blocked option, which has no plan for a policy to rely on.
+pub fn unscheduled_copies(situation: Situation, option: Option) -> List<OpenCopy?> {
   claim are_their_copies(result, situation, option)
   claim every made in result { made?.public.by is none }
 
-  first_copies(situation, option)
-    .map(made => made.map(open => with_deadline(open, [], situation.dates)))
+  var made = first_copies(situation, option)
+  for edit entry in made {
+    if edit entry is some(open) { open.public.by = none }
+  }
+
+  made
 }
 
 fn first_copies(situation: Situation, option: Option) -> List<OpenCopy?> {
@@ -107,7 +110,7 @@ fn first_copies(situation: Situation, option: Option) -> List<OpenCopy?> {
 
 // Returns the copy that each recorded deposit gives, if any. A closed one has the latest deadline
 // that the policies which rely on it allow.
-pub fn with_deadlines(situation: Situation, option: Option) -> List<OpenCopy?> {
+pub fn scheduled_copies(situation: Situation, option: Option) -> List<OpenCopy?> {
   claim are_their_copies(result, situation, option)
   claim serve_all_they_can(result, situation, option)
 
@@ -117,66 +120,24 @@ pub fn with_deadlines(situation: Situation, option: Option) -> List<OpenCopy?> {
     invariant are_their_copies(made, situation, option)
     invariant every policy in wanting {
       if planner.has_recorded_copy(policy, situation, option) {
-        is_served(policy, made, situation.dates)
+        schedule.is_served(policy, made, situation.dates)
       }
     }
 
-    open = made[at] else continue
     if situation.recorded[at].deposit.is_open(situation.today) { continue }
-    relying = wanting.filter(
-      policy => policy.accepts(open, situation.dates)
-        and not is_served(policy, made[..at], situation.dates)
-        and not is_served(policy, made[at + 1..], situation.dates)
-    )
-
-    made[at] = with_deadline(open, relying, situation.dates)
+    schedule.extend_deadlines(edit made, at, :uploaded, wanting, situation.dates)
   }
 
   made
 }
 
-// If several copies could serve a policy, the last in this order is left with its deadline.
+// So if several copies could serve a policy, the one that's set to open first is left with its
+// deadline. New copies have no such day, and are taken in the order that they were chosen.
 fn last_to_open_first(recorded: [Record]) -> List<Int> {
   claim every at in result { 0 <= at < recorded.size }
 
   ranked = List.filled_by(recorded.size, at => (schedule.lateness(recorded[at].deposit.public), at))
   ranked.sorted().reversed().map(((_, at)) => at)
-}
-
-fn is_served(policy: Policy, made: [OpenCopy?], dates: Timeline) -> Bool {
-  made.any(each => each is some(open) and policy.accepts(open, dates))
-}
-
-fn with_deadline(open: OpenCopy, relying: [Policy], dates: Timeline) -> OpenCopy {
-  proved require promises.has_a_day(open.public)
-  proved require every policy in relying { policy.accepts(open, dates) }
-  claim result == OpenCopy { ..open, public: Window { ..open.public, by: result.public.by } }
-  claim promises.has_a_day(result.public)
-  claim if relying.is_empty() { result.public.by is none }
-  claim every policy in relying { policy.accepts(result, dates) }
-
-  var extended = open
-  extended.public.by = none
-  for policy in relying {
-    extended.public.by = schedule.earlier(extended.public.by, last_day(policy, open, dates))
-  }
-
-  extended
-}
-
-// The file is already uploaded, so the most lenient route is the one that waits longest for it to
-// open.
-fn last_day(policy: Policy, open: OpenCopy, dates: Timeline) -> Date? {
-  proved require policy.accepts(open, dates)
-  claim never panics
-  claim any route in policy.routes {
-    route.accepts(open, dates) and route.public_deadline(dates) == result
-  }
-
-  followed = policy.routes.filter(route => route.accepts(open, dates))
-  route = followed.max_by(each => schedule.lateness(each.public_deadline(dates)))
-    else panic("a policy that relies on a copy accepts it")
-  route.public_deadline(dates)
 }
 
 pub fn list(made: [OpenCopy?], situation: Situation) -> List<Release> {

@@ -2,7 +2,7 @@ import ./answers { Advice }
 import ./copies { Version }
 import ./papers { Paper }
 import ./plans { Plan }
-import ./policies { Route }
+import ./policies { Policy, Route }
 import ./records { Deposit }
 import ./report
 import ./samples {

@@ -24,14 +24,14 @@ import ./waivers { Addendum, Concession, Exemption, PolicyBan, Term, Waiver }
 pub fn waivers_for(situation: Situation, option: Option) -> List<Waiver> {
   claim leniency.would_unblock(result, situation, option)
   claim vocabulary.make_up_no_names(result, situation, option)
-  claim grace.all_last(result, grace.last_day(situation.today), situation.dates)
+  claim grace.all_last(result, grace.thirtieth_day(situation.today), situation.dates)
 
   // The first search puts no date off, as none is before the first day. Otherwise an addendum
   // could take its embargo from a deadline that has the 30 days in it.
   enough = enough_waivers([], situation.first_day(), situation, option)
   soonest = mildest(enough, enough, situation.first_day(), situation, option)
 
-  until = grace.last_day(situation.today)
+  until = grace.thirtieth_day(situation.today)
   asked = enough_waivers(soonest, until, situation, option)
   moved = asked.filter(waiver => not soonest.has(waiver))
   doubted = asked.filter(waiver => moved.any(later => might_spare(later, waiver)))

@@ -1,107 +1,172 @@
-// Takes deposits that serve every policy, and makes them as little work for the authors as it can.
+// Takes copies that serve some policies, and makes them as little work for the authors as it can.
+// New copies and recorded ones get their deadlines in the same way, apart from what Stage says.
+//
+// In a list of copies, none is a gap: a new copy that was dropped, or a recorded one that can't be
+// used. It keeps the others in their positions.
 import time { Date }
 import ./copies { OpenCopy, Window }
 import ./dates { Timeline }
 import ./policies { Policy, Route }
 
-pub spec fn all_served(policies: [Policy], deposits: [OpenCopy], dates: Timeline) -> Bool {
+// A copy that's still to be uploaded gets a deadline for that, and another to open. One that's
+// uploaded keeps its real day, and only gets the second.
+pub type Stage = to_upload | uploaded
+
+pub spec fn all_served(policies: [Policy], chosen: [OpenCopy], dates: Timeline) -> Bool {
   every policy in policies {
-    any deposit in deposits { policy.accepts(deposit, dates) }
+    any open in chosen { policy.accepts(open, dates) }
   }
 }
 
-// Drops each deposit whose policies are all served by the others.
-pub fn drop_needless(edit deposits: List<OpenCopy>, policies: [Policy], dates: Timeline) {
-  proved require all_served(policies, deposits, dates)
-  claim all_served(policies, deposits, dates)
-  claim every deposit in deposits { (old deposits).has(deposit) }
+// Returns the new copies that can't be spared, with their deadlines.
+pub fn for_new(chosen: [OpenCopy], policies: [Policy], dates: Timeline) -> List<OpenCopy> {
+  proved require all_served(policies, chosen, dates)
+  proved require every open in chosen { windows_agree(open) }
+  claim all_served(policies, result, dates)
+  claim every open in result {
+    any original in chosen { only_has_longer(open, original, :to_upload) }
+  }
 
-  for at in reverse 0..deposits.size {
-    if relying_on(at, deposits, policies, dates).is_empty() { deposits.remove(at) }
+  var kept: List<OpenCopy?> = chosen.map(open => some(open))
+  drop_needless(edit kept, policies, dates)
+  for at in 0..kept.size { extend_deadlines(edit kept, at, :to_upload, policies, dates) }
+  kept.filter_map(entry => entry)
+}
+
+// Drops each copy whose policies are all served by the others.
+fn drop_needless(edit entries: List<OpenCopy?>, policies: [Policy], dates: Timeline) {
+  claim serve_as_many(entries, old entries, policies, dates)
+  claim entries.size == old entries.size
+  claim every at, entry in entries { entry is none or entry == (old entries)[at] }
+
+  for at in reverse 0..entries.size {
+    if relying_on(at, entries, policies, dates).is_empty() { entries[at] = none }
   }
 }
 
-// Gives each deposit the latest deadlines that the policies which rely on it allow.
-pub fn extend_deadlines(edit deposits: List<OpenCopy>, policies: [Policy], dates: Timeline) {
-  proved require all_served(policies, deposits, dates)
-  proved require every deposit in deposits { windows_agree(deposit) }
-  claim all_served(policies, deposits, dates)
-  claim deposits.size == old deposits.size
-  claim every at, deposit in deposits { only_has_longer(deposit, (old deposits)[at]) }
+// Gives the copy at this position the latest deadlines that the policies which rely on it allow.
+// If several copies could serve a policy, the last of them to be extended is left with its
+// deadline.
+pub fn extend_deadlines(
+  edit entries: List<OpenCopy?>,
+  at: Size,
+  stage: Stage,
+  policies: [Policy],
+  dates: Timeline,
+) {
+  proved require at < entries.size
+  proved require if stage == :to_upload and entries[at] is some(open) { windows_agree(open) }
+  claim serve_as_many(entries, old entries, policies, dates)
+  claim entries.size == old entries.size
+  claim every other, entry in entries { other == at or entry == (old entries)[other] }
+  claim match (old entries)[at] {
+    some(original) => entries[at] is some(open) and only_has_longer(open, original, stage)
+    none => entries[at] is none
+  }
 
-  for at in 0..deposits.size {
-    deposits[at] = with_deadlines(deposits[at], relying_on(at, deposits, policies, dates), dates)
+  open = entries[at] else return
+  entries[at] = with_deadlines(open, stage, relying_on(at, entries, policies, dates), dates)
+}
+
+// Each policy that was served before still is.
+spec fn serve_as_many(
+  entries: [OpenCopy?],
+  before: [OpenCopy?],
+  policies: [Policy],
+  dates: Timeline,
+) -> Bool {
+  every policy in policies {
+    if is_served(policy, before, dates) { is_served(policy, entries, dates) }
   }
 }
 
-// The same deposit as `original`, with the same first days, and deadlines that are no earlier.
-pub spec fn only_has_longer(deposit: OpenCopy, original: OpenCopy) -> Bool {
-  deposit.host == original.host
-    and deposit.version == original.version
-    and deposit.license == original.license
-    and deposit.deposit.from == original.deposit.from
-    and deposit.public.from == original.public.from
-    and original.deposit.meets(deposit.deposit.by)
-    and original.public.meets(deposit.public.by)
-    and windows_agree(deposit)
+// The same copy as `original`, with the same first days, and deadlines that are no earlier.
+pub spec fn only_has_longer(open: OpenCopy, original: OpenCopy, stage: Stage) -> Bool {
+  open.host == original.host
+    and open.version == original.version
+    and open.license == original.license
+    and open.deposit.from == original.deposit.from
+    and open.public.from == original.public.from
+    and original.deposit.meets(open.deposit.by)
+    and original.public.meets(open.public.by)
+    and match stage {
+      :to_upload => windows_agree(open)
+      :uploaded => open.deposit == original.deposit
+    }
 }
 
-spec fn windows_agree(deposit: OpenCopy) -> Bool {
-  deposit.deposit.meets(deposit.public.by)
-    and if deposit.host.opens_on_upload() { deposit.deposit == deposit.public }
+spec fn windows_agree(open: OpenCopy) -> Bool {
+  open.deposit.meets(open.public.by)
+    and if open.host.opens_on_upload() { open.deposit == open.public }
 }
 
-// The policies that are served by the deposit at this position, and by no other.
-fn relying_on(at: Size, deposits: [OpenCopy], policies: [Policy], dates: Timeline) -> List<Policy> {
-  require at < deposits.size
+// The policies that are served by the copy at this position, and by no other.
+fn relying_on(at: Size, entries: [OpenCopy?], policies: [Policy], dates: Timeline) -> List<Policy> {
+  require at < entries.size
 
+  open = entries[at] else return []
   policies.filter(
-    policy => policy.accepts(deposits[at], dates)
-      and not deposits[..at].any(other => policy.accepts(other, dates))
-      and not deposits[at + 1..].any(other => policy.accepts(other, dates))
+    policy => policy.accepts(open, dates)
+      and not is_served(policy, entries[..at], dates)
+      and not is_served(policy, entries[at + 1..], dates)
   )
 }
 
-fn with_deadlines(deposit: OpenCopy, relying: [Policy], dates: Timeline) -> OpenCopy {
-  proved require windows_agree(deposit)
-  proved require every policy in relying { policy.accepts(deposit, dates) }
-  claim only_has_longer(result, deposit)
+pub fn is_served(policy: Policy, entries: [OpenCopy?], dates: Timeline) -> Bool {
+  entries.any(entry => entry is some(open) and policy.accepts(open, dates))
+}
+
+fn with_deadlines(open: OpenCopy, stage: Stage, relying: [Policy], dates: Timeline) -> OpenCopy {
+  proved require if stage == :to_upload { windows_agree(open) }
+  proved require every policy in relying { policy.accepts(open, dates) }
+  claim only_has_longer(result, open, stage)
+  claim if relying.is_empty() { result.public.by is none }
   claim every policy in relying { policy.accepts(result, dates) }
 
-  var extended = deposit
-  extended.deposit.by = none
+  var extended = open
   extended.public.by = none
+  if stage == :to_upload { extended.deposit.by = none }
   for policy in relying {
-    invariant only_has_longer(extended, deposit)
+    invariant only_has_longer(extended, open, stage)
 
-    route = most_lenient_route(policy, deposit, dates)
-    extended.deposit.by = earlier(extended.deposit.by, last_day_to_deposit(route, dates))
+    route = most_lenient_route(policy, open, stage, dates)
     extended.public.by = earlier(extended.public.by, route.public_deadline(dates))
-    if deposit.host.opens_on_upload() { extended.public.by = extended.deposit.by }
+    if stage == :to_upload {
+      extended.deposit.by = earlier(extended.deposit.by, last_day_to_upload(route, stage, dates))
+      if open.host.opens_on_upload() { extended.public.by = extended.deposit.by }
+    }
+
     prove route.accepts(extended, dates)
   }
 
   extended
 }
 
-fn most_lenient_route(policy: Policy, deposit: OpenCopy, dates: Timeline) -> Route {
-  proved require policy.accepts(deposit, dates)
+// Of the routes that the copy follows, the one that waits longest for its upload, if that's still
+// to come, and then for it to open.
+fn most_lenient_route(policy: Policy, open: OpenCopy, stage: Stage, dates: Timeline) -> Route {
+  proved require policy.accepts(open, dates)
   claim never panics
-  claim policy.routes.has(result) and result.accepts(deposit, dates)
+  claim policy.routes.has(result) and result.accepts(open, dates)
 
-  followed = policy.routes.filter(route => route.accepts(deposit, dates))
+  followed = policy.routes.filter(route => route.accepts(open, dates))
   followed.max_by(
-    route => (lateness(last_day_to_deposit(route, dates)), lateness(route.public_deadline(dates)))
-  ) else panic("a policy that relies on a deposit accepts it")
+    route => (
+      lateness(last_day_to_upload(route, stage, dates)),
+      lateness(route.public_deadline(dates)),
+    )
+  ) else panic("a policy that relies on a copy accepts it")
 }
 
-// A file has to be deposited before it can be opened, so both deadlines bind the deposit.
-fn last_day_to_deposit(route: Route, dates: Timeline) -> Date? {
+// A file has to be uploaded before it can be opened, so both deadlines bind an upload that's still
+// to come.
+fn last_day_to_upload(route: Route, stage: Stage, dates: Timeline) -> Date? {
+  if stage == :uploaded { return none }
   earlier(route.deposit_deadline(dates), route.public_deadline(dates))
 }
 
 // In these two functions, none is a deadline that never comes.
-pub fn earlier(first: Date?, second: Date?) -> Date? {
+fn earlier(first: Date?, second: Date?) -> Date? {
   if first is some(a) and second is some(b) { min(a, b) } else { first else second }
 }
 

@@ -43,12 +43,12 @@ test "a deadline can be met on its day, and not after" {
 
 test "a deposit that a later one makes needless is dropped" {
   situation = samples.situation()
-  var both = deposits.allowed(situation, subscription([permission(:accepted, 6)]))
+  both = deposits.allowed(situation, subscription([permission(:accepted, 6)]))
   wanted = [
     policy("A", [route(:any_repository, 12)]),
     policy("B", [route(:repository("Central"), 12)]),
   ]
   expect both.size == 2
-  drop_needless(edit both, wanted, situation.dates)
-  expect both.map(open => samples.host_name(open.host)) == ["Central"]
+  expect for_new(both, wanted, situation.dates).map(open => samples.host_name(open.host))
+    == ["Central"]
 }

@@ -85,7 +85,7 @@ pub spec fn is_explained(blocked: Blocked, situation: Situation, option: Option)
     and clashes.are_right(blocked.clashes, situation, option)
     and releases.are_the_warnings(blocked.change_release, [], situation, option)
     and leniency.would_unblock(blocked.waivers, situation, option)
-    and grace.all_last(blocked.waivers, grace.last_day(situation.today), situation.dates)
+    and grace.all_last(blocked.waivers, grace.thirtieth_day(situation.today), situation.dates)
     and vocabulary.make_up_no_names(blocked.waivers, situation, option)
     and blocked.if_granted.cost == blocked.cost
     and would_be_sound(blocked.if_granted, blocked.waivers, situation, option)
