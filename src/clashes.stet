@@ -1,5 +1,6 @@
 // Explains why a publishing option has no compliant plan.
 import time { Date }
+import ./bans
 import ./copies { OpenCopy, Places, Versions }
 import ./dates { Timeline }
 import ./deposits
@@ -11,7 +12,7 @@ import ./planner
 import ./policies { Policy, Route }
 import ./promises
 import ./situations { Situation }
-import ./waivers { Ban, PolicyBan }
+import ./waivers { PolicyBan }
 
 pub type Clash =
   | banned(PolicyBan)
@@ -81,7 +82,7 @@ fn policy_clashes(situation: Situation, option: Option) -> List<Clash> {
     invariant are_right_for(found, situation.policies[..at], situation, option)
 
     proof planner.candidates_decide(policy, usable, situation, option)
-    found += broken_bans(policy, option).map(ban => Clash.banned(ban))
+    found += bans.broken_by(option, policy).map(ban => Clash.banned(ban))
     if not planner.can_serve(policy, option, usable, situation.dates) {
       found += policy.routes.map(route => route_clash(situation, policy, route, possible))
     }
@@ -110,26 +111,6 @@ pub spec fn are_all_possible(possible: [OpenCopy], situation: Situation, option:
         any early in possible { deposits.is_as_early(early, other) }
       }
     }
-}
-
-// The bans that publishing by this option breaks, before anything is deposited.
-pub fn broken_bans(policy: Policy, option: Option) -> List<PolicyBan> {
-  claim result.is_empty() == not policy.bans(option)
-  claim every named in result { named.policy == policy.name }
-  claim every ban: Ban {
-    result.has(PolicyBan { policy: policy.name, ban }) == obstacles.is_broken(ban, policy, option)
-  }
-
-  var broken = List<PolicyBan>()
-  if policy.banned_models.has(option.model) {
-    broken.push(PolicyBan { policy: policy.name, ban: :model(option.model) })
-  }
-
-  if option.open_access is some(access) and policy.banned_licenses.has(access.license) {
-    broken.push(PolicyBan { policy: policy.name, ban: :license(access.license) })
-  }
-
-  broken
 }
 
 fn route_clash(situation: Situation, policy: Policy, route: Route, possible: [OpenCopy]) -> Clash {
@@ -220,9 +201,7 @@ pub fn faults(open: OpenCopy, route: Route, policies: [Policy], dates: Timeline)
     found.push(:needs_public_by(deadline))
   }
 
-  for policy in policies {
-    if policy.banned_licenses.has(open.license) { found.push(:license_banned_by(policy.name)) }
-  }
+  for policy in take bans.banning(open.license, policies) { found.push(:license_banned_by(policy)) }
 
   found
 }

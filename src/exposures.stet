@@ -1,6 +1,7 @@
 // Recorded copies that are already open, though the journal or a policy doesn't allow it. They
 // can't be taken back, so each blocks the option.
 import time { Date }
+import ./bans
 import ./clashes { Clash }
 import ./deposits
 import ./journals { Option }
@@ -12,7 +13,7 @@ import ./promises
 import ./records { Record }
 import ./situations { Situation }
 import ./vocabulary
-import ./waivers { Addendum, PolicyBan, Waiver }
+import ./waivers { Addendum, Waiver }
 
 // If a permission covers the copy, `embargo_ends` is the first day that one would let it be open.
 pub data Unpermitted { deposit: Int, embargo_ends: Date? }
@@ -59,11 +60,12 @@ fn clashes_of(number: Int, record: Record, situation: Situation, option: Option)
 
   claim obstacles.are_complete_for_deposit(result, number, record, situation, option)
 
-  var found = banning(record, situation).map(policy => Clash.banned_deposit(BannedDeposit {
-    deposit: number,
-    policy,
-    license: record.deposit.license,
-  }))
+  var found = bans.banning(record.deposit.license, situation.policies)
+    .map(policy => Clash.banned_deposit(BannedDeposit {
+      deposit: number,
+      policy,
+      license: record.deposit.license,
+    }))
 
   if deposits.counted(record, situation, option) is none {
     embargo_ends = deposits.first_embargo_end(record, situation, option)
@@ -79,25 +81,11 @@ pub fn waivers_for(record: Record, situation: Situation, option: Option) -> List
   claim progress.would_excuse(result, record, situation, option)
   claim vocabulary.make_up_no_names(result, situation, option)
 
-  var needed = banning(record, situation)
-    .map(policy => Waiver.lifted_ban(PolicyBan { policy, ban: :license(record.deposit.license) }))
-
+  var needed = bans.waivers_to_allow(record.deposit.license, situation.policies)
   if record.deposit.public is some(opened) and deposits.counted(record, situation, option) is none {
     permission = record.deposit.permission(:on(opened))
     needed.push(:addendum(Addendum { journal: situation.journal, option: option.name, permission }))
   }
 
   needed
-}
-
-fn banning(record: Record, situation: Situation) -> List<Name> {
-  claim every name: Name {
-    result.has(name) == any policy in situation.policies {
-      policy.name == name and policy.banned_licenses.has(record.deposit.license)
-    }
-  }
-
-  situation.policies
-    .filter(policy => policy.banned_licenses.has(record.deposit.license))
-    .map(policy => policy.name)
 }

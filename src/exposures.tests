@@ -4,6 +4,7 @@ import ./records { Deposit }
 import ./releases { Release }
 import ./report
 import ./samples { advice_on, day, northfield, preprint }
+import ./waivers { PolicyBan }
 
 fn open_choice_addendum(made: Deposit, embargo_ends: Str) -> Waiver {
   :addendum(Addendum {

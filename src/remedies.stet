@@ -1,9 +1,10 @@
 // Finds the waivers that would give a blocked option a compliant plan.
 import time { Date }
 import ./addenda { Proposal }
+import ./bans
 import ./burdens { Scale, Weight }
 import ./clashes
-import ./copies { OpenCopy, Place }
+import ./copies { OpenCopy }
 import ./dates { Timeline }
 import ./easing
 import ./exposures
@@ -18,7 +19,7 @@ import ./progress
 import ./promises
 import ./situations { Situation }
 import ./vocabulary
-import ./waivers { Addendum, Concession, Exemption, PolicyBan, Term, Waiver }
+import ./waivers { Addendum, Concession, Exemption, Term, Waiver }
 
 // Returns waivers that together unblock the option, and none that could be spared or made milder.
 pub fn waivers_for(situation: Situation, option: Option) -> List<Waiver> {
@@ -191,7 +192,7 @@ fn next_remedy(situation: Situation, option: Option) -> List<Waiver> {
     each => not planner.can_satisfy(each, option, usable, situation.dates)
   ) else panic("the option is blocked")
   if policy.bans(option) {
-    return clashes.broken_bans(policy, option).map(ban => Waiver.lifted_ban(ban))
+    return bans.broken_by(option, policy).map(ban => Waiver.lifted_ban(ban))
   }
 
   scale = Scale(situation)
@@ -296,10 +297,8 @@ fn waivers_to_use(
     every option: Name { vocabulary.has_waivers(situation, option, result) }
   }
 
-  lifted = situation.policies
-    .filter(other => other.banned_licenses.has(open.license))
-    .map(other => Waiver.lifted_ban(PolicyBan { policy: other.name, ban: :license(open.license) }))
-  concessions(open, policy, route, situation.dates) + lifted
+  concessions(open, policy, route, situation.dates)
+    + bans.waivers_to_allow(open.license, situation.policies)
 }
 
 // What the route's own issuer would have to accept of this copy.

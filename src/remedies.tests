@@ -4,6 +4,7 @@ import ./journals { Permission }
 import ./names { Name }
 import ./records { Deposit, Record }
 import ./samples { concede, day, hybrid, permission, policy, route, situation, subscription }
+import ./waivers { PolicyBan }
 
 fn bans_cc_by(name: Name) -> Policy { Policy { ..policy(name, []), banned_licenses: ["CC-BY"] } }
 
