@@ -5,6 +5,8 @@ import ./names { Name }
 import ./situations { Situation }
 import ./waivers { Waiver }
 
+const calendar_start = Date { year: 0, month: 1, day: 1 }
+
 // How much a waiver is to ask, from the most to the least.
 type Burden = new_contract | no_copy | lifted_ban | other_copy | other_terms
 
@@ -15,7 +17,9 @@ type Tally = [Size; 5]
 pub type Weight {
   last_resorts: Tally,  // From issuers that grant no waivers.
   others: Tally,
-  pub readonly days: i128,  // From the first day to each waiver's date, in total.
+  // From the calendar's start to each waiver's date, in total. This only decides between sets with
+  // as many waivers, so the set with the earlier dates is milder.
+  pub readonly days: i128,
 }
 
 pub Weight is Ordered
@@ -24,8 +28,7 @@ pub Weight is Ordered
 pub type Scale {
   firm: Set<Name>,  // The policies whose issuers grant no waivers.
   dates: Timeline,
-  first_day: Date,
-  first_sent: Date,
+  first_sent: Date,  // The day of submission, or of the first recorded upload if that's earlier.
 }
 
 pub fn Scale.new(situation: Situation) -> Scale {
@@ -34,12 +37,9 @@ pub fn Scale.new(situation: Situation) -> Scale {
     if not policy.grants_waivers { _ = firm.add(policy.name) }
   }
 
-  Scale {
-    firm,
-    dates: situation.dates,
-    first_day: situation.first_day(),
-    first_sent: situation.first_sent(),
-  }
+  var first_sent = situation.dates.submitted
+  for record in situation.recorded { first_sent = min(first_sent, record.deposit.uploaded) }
+  Scale { firm, dates: situation.dates, first_sent }
 }
 
 pub fn Scale.is_milder(self, asked: [Waiver], other: [Waiver]) -> Bool {
@@ -55,7 +55,7 @@ pub fn Scale.weight(self, asked: [Waiver]) -> Weight {
 
     edit tally = if @is_last_resort(waiver) { total.last_resorts } else { total.others }
     tally[Int(burden(waiver))] += 1
-    total.days += @days_to_wait(waiver)
+    total.days += @day_of(waiver).day_number() - calendar_start.day_number()
   }
 
   total
@@ -91,12 +91,10 @@ pub fn Scale.is_last_resort(self, waiver: Waiver) -> Bool {
 
 // A waiver with no date weighs as much as one for the day that the paper is first sent out. So the
 // choice between a license and a date doesn't depend on the day of the advice.
-fn Scale.days_to_wait(self, waiver: Waiver) -> Int {
-  day = if waiver is :concession(asked) and asked.accepts is :deposit_by(when) | :public_by(when) {
+fn Scale.day_of(self, waiver: Waiver) -> Date {
+  if waiver is :concession(asked) and asked.accepts is :deposit_by(when) | :public_by(when) {
     when.date(@dates)
   } else {
     @first_sent
   }
-
-  max(0, day.day_number() - @first_day.day_number())
 }

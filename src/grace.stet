@@ -22,9 +22,10 @@ pub fn thirtieth_day(today: Date) -> Date {
   today.plus_days(30) else Date { year: 9999, month: 12, day: 31 }
 }
 
-// Returns the same waivers, with each deadline that's before `until` put off to that day.
-pub fn extend(asked: [Waiver], until: Date, dates: Timeline) -> List<Waiver> {
-  claim all_last(result, until, dates)
+// Returns the same waivers, with each deadline that's before `not_before` put off to that day.
+// With none, nothing is put off.
+pub fn extend(asked: [Waiver], not_before: Date?, dates: Timeline) -> List<Waiver> {
+  claim if not_before is some(until) { all_last(result, until, dates) }
   claim progress.go_as_far(result, asked, dates)
   claim every situation: Situation {
     every option: Option {
@@ -34,6 +35,7 @@ pub fn extend(asked: [Waiver], until: Date, dates: Timeline) -> List<Waiver> {
     }
   }
 
+  until = not_before else return copy asked
   asked.map(waiver => extend_one(waiver, until, dates))
 }
 

@@ -22,27 +22,44 @@ import ./vocabulary
 import ./waivers { Addendum, Concession, Exemption, Term, Waiver }
 
 // Returns waivers that together unblock the option, and none that could be spared or made milder.
+//
+// It takes two searches. The first finds what would do if it were granted today, and the second
+// leaves 30 days for the answers. With those days in it from the start, a search could copy a
+// deadline that it had put off into an addendum's embargo.
 pub fn waivers_for(situation: Situation, option: Option) -> List<Waiver> {
   claim leniency.would_unblock(result, situation, option)
   claim vocabulary.make_up_no_names(result, situation, option)
   claim grace.all_last(result, grace.thirtieth_day(situation.today), situation.dates)
 
-  // The first search puts no date off, as none is before the first day. Otherwise an addendum
-  // could take its embargo from a deadline that has the 30 days in it.
-  enough = enough_waivers([], situation.first_day(), situation, option)
-  soonest = mildest(enough, enough, situation.first_day(), situation, option)
-
-  until = grace.thirtieth_day(situation.today)
-  asked = enough_waivers(soonest, until, situation, option)
-  moved = asked.filter(waiver => not soonest.has(waiver))
-  doubted = asked.filter(waiver => moved.any(later => might_spare(later, waiver)))
-  mildest(asked, doubted, until, situation, option)
+  with_time_to_answer(if_granted_today(situation, option), situation, option)
 }
 
-spec fn will_do(asked: [Waiver], until: Date, situation: Situation, option: Option) -> Bool {
+// The mildest waivers, each with the earliest date that would do.
+fn if_granted_today(situation: Situation, option: Option) -> List<Waiver> {
+  claim will_do(result, none, situation, option)
+
+  enough = enough_waivers([], none, situation, option)
+  mildest(enough, enough, none, situation, option)
+}
+
+// Puts off each date that's less than 30 days away, and drops or softens the waivers that the later
+// dates make needless.
+fn with_time_to_answer(for_today: [Waiver], situation: Situation, option: Option) -> List<Waiver> {
+  proved require vocabulary.make_up_no_names(for_today, situation, option)
+  claim will_do(result, grace.thirtieth_day(situation.today), situation, option)
+
+  not_before = grace.thirtieth_day(situation.today)
+  asked = enough_waivers(for_today, not_before, situation, option)
+  put_off = asked.filter(waiver => not for_today.has(waiver))
+  suspects = asked.filter(waiver => put_off.any(later => might_spare(later, waiver)))
+  mildest(asked, suspects, not_before, situation, option)
+}
+
+// Throughout the search, no date that's asked for is earlier than `not_before`, if there is one.
+spec fn will_do(asked: [Waiver], not_before: Date?, situation: Situation, option: Option) -> Bool {
   leniency.would_unblock(asked, situation, option)
     and vocabulary.make_up_no_names(asked, situation, option)
-    and grace.all_last(asked, until, situation.dates)
+    and if not_before is some(day) { grace.all_last(asked, day, situation.dates) }
 }
 
 // With a later deadline, a policy may take another copy. That might do without the policy's other
@@ -51,61 +68,68 @@ fn might_spare(later: Waiver, other: Waiver) -> Bool {
   other != later and (other.policy() == later.policy() or other is :addendum(_) | :lifted_ban(_))
 }
 
-// Reconsiders the doubted waivers, and then all of them for as long as that makes them milder.
+// Reconsiders the suspects, which are the waivers that might not be needed as they are. Any change
+// can affect the others, so it then reconsiders them all, for as long as that makes them milder.
 fn mildest(
   given: [Waiver],
-  doubted: [Waiver],
-  until: Date,
+  suspects: [Waiver],
+  not_before: Date?,
   situation: Situation,
   option: Option,
 ) -> List<Waiver> {
-  proved require will_do(given, until, situation, option)
-  claim will_do(result, until, situation, option)
+  proved require will_do(given, not_before, situation, option)
+  claim will_do(result, not_before, situation, option)
 
   scale = Scale(situation)
-  var asked = copy given, revised = reconsidered(given, doubted, until, situation, option)
+  var asked = copy given, revised = reconsidered(given, suspects, not_before, situation, option)
   while scale.is_milder(revised, asked) {
-    invariant will_do(asked, until, situation, option)
-      and will_do(revised, until, situation, option)
+    invariant will_do(asked, not_before, situation, option)
+      and will_do(revised, not_before, situation, option)
     decreases (scale.weight(asked).as_number(), scale.weight(asked).days)
 
     asked = revised
-    revised = reconsidered(asked, asked, until, situation, option)
+    revised = reconsidered(asked, asked, not_before, situation, option)
   }
 
   asked
 }
 
 // An addendum or a lifted ban that was asked for one policy can help another. So this takes each
-// doubted waiver out in turn, to see whether the others leave less to ask for.
+// suspect out in turn, to see whether the others leave less to ask for.
 fn reconsidered(
   asked: [Waiver],
-  doubted: [Waiver],
-  until: Date,
+  suspects: [Waiver],
+  not_before: Date?,
   situation: Situation,
   option: Option,
 ) -> List<Waiver> {
-  proved require will_do(asked, until, situation, option)
-  claim will_do(result, until, situation, option)
+  proved require will_do(asked, not_before, situation, option)
+  claim will_do(result, not_before, situation, option)
 
   scale = Scale(situation)
   var best = copy asked
-  for waiver in doubted {
+  for waiver in suspects {
     rest = best.filter(each => each != waiver)
     if waiver is :lifted_ban(_) and must_stay_lifted(waiver, rest, scale, situation, option) {
       continue
     }
 
-    other = enough_waivers(rest, until, situation, option)
+    other = enough_waivers(rest, not_before, situation, option)
     if scale.is_milder(other, best) { best = other }
   }
 
   best
 }
 
-// Whether nothing milder could take a lifted ban's place. The search would only learn that once it
-// had found each policy another copy. This excuses every policy whose concessions are milder,
-// which does at least as much as they could.
+// Whether nothing milder could take a lifted ban's place. This is only a shortcut: the search would
+// reach the same answer, but not until it had found each policy another copy.
+//
+// It tries the best case, on a scratch copy of the policies. Each policy whose concessions would be
+// milder than this waiver loses its routes, so that it wants no open copy at all. No concession
+// could do more, so if the option is still blocked, none of them would unblock it.
+//
+// If the ban's issuer grants no waivers, addenda and other issuers' waivers are milder too. But
+// then every policy loses its routes, so all that can still block the option is this very ban.
 fn must_stay_lifted(
   lifted: Waiver,
   rest: [Waiver],
@@ -113,39 +137,37 @@ fn must_stay_lifted(
   situation: Situation,
   option: Option,
 ) -> Bool {
-  var eased = situation.eased_by(rest)
-  for edit policy in eased.policies {
+  var best_case = situation.eased_by(rest)
+  for edit policy in best_case.policies {
     if policy.grants_waivers or scale.is_last_resort(lifted) { policy.routes.clear() }
   }
 
-  not planner.can_comply(eased, waivers.amend(option, rest))
+  not planner.can_comply(best_case, waivers.amend(option, rest))
 }
 
 // Adds to `given` until the option is unblocked. Each round removes at least one obstacle, and no
-// waiver undoes an earlier round. No date that's asked for is before `until`.
+// waiver undoes an earlier round.
 fn enough_waivers(
   given: [Waiver],
-  until: Date,
+  not_before: Date?,
   situation: Situation,
   option: Option,
 ) -> List<Waiver> {
   proved require vocabulary.make_up_no_names(given, situation, option)
   claim terminates
-  claim leniency.would_unblock(result, situation, option)
-  claim vocabulary.make_up_no_names(result, situation, option)
-  claim grace.all_last(result, until, situation.dates)
+  claim will_do(result, not_before, situation, option)
 
-  var asked = grace.extend(given, until, situation.dates)
+  var asked = grace.extend(given, not_before, situation.dates)
   var eased = situation.eased_by(asked), amended = waivers.amend(option, asked)
   while not planner.can_comply(eased, amended) {
     invariant easing.has_eased_policies(eased, situation, asked)
     invariant easing.is_amended(amended, option, asked)
     invariant vocabulary.make_up_no_names(asked, situation, option)
-    invariant grace.all_last(asked, until, situation.dates)
+    invariant if not_before is some(day) { grace.all_last(asked, day, situation.dates) }
     decreases obstacles.count(eased, amended)
 
     least = next_remedy(eased, amended)
-    remedy = grace.extend(least, until, situation.dates)
+    remedy = grace.extend(least, not_before, situation.dates)
     looser = eased.eased_by(remedy)
     wider = waivers.amend(amended, remedy)
     proof vocabulary.easing_adds_none(eased, situation, asked)

@@ -92,16 +92,6 @@ pub fn Situation.has_recorded(self, open: OpenCopy) -> Bool {
   )
 }
 
-// No copy is uploaded or opened before this day.
-pub fn Situation.first_day(self) -> Date { min(@today, @first_sent()) }
-
-// The day of submission, or of the first recorded upload if that's earlier.
-pub fn Situation.first_sent(self) -> Date {
-  var first = @dates.submitted
-  for record in @recorded { first = min(first, record.deposit.uploaded) }
-  first
-}
-
 pub fn Situation.bans(self, license: Name) -> Bool {
   claim result == promises.is_banned(license, self)
 
