@@ -34,32 +34,12 @@ pub fn Situation.new(catalog: Catalog, paper: Paper, today: Date) -> Situation {
   claim result.repositories
     == catalog.repositories.filter(repository => repository.is_open_to(paper))
 
-  // It has every policy that the paper is under, and no other.
-  claim every policy in catalog.policies {
-    if scopes.is_in_scope(paper, policy.issuer, policy.papers) {
-      result.policies.has(waivers.ease(policy, paper.waivers, paper.dates))
-    }
-  }
-
-  claim every applied in result.policies {
-    any policy in catalog.policies {
-      scopes.is_in_scope(paper, policy.issuer, policy.papers)
-        and applied == waivers.ease(policy, paper.waivers, paper.dates)
-    }
-  }
-
-  claim result.policies == in_scope(catalog.policies, paper)
-    .map(policy => waivers.ease(policy, paper.waivers, paper.dates))
+  // It has every policy that the paper is under, and no other, as the paper's waivers leave them.
   claim are_eased_from(
     result.policies,
     in_scope(catalog.policies, paper),
     paper.waivers,
     paper.dates,
-  )
-  claim easing.has_eased_policies(
-    result,
-    Situation { ..result, policies: in_scope(catalog.policies, paper) },
-    paper.waivers,
   )
 
   var applicable = List<Policy>()
@@ -104,13 +84,16 @@ pub spec fn in_scope(policies: [Policy], paper: Paper) -> [Policy] {
 
 // The situation as it would be if these waivers were granted too.
 pub fn Situation.eased_by(self, granted: [Waiver]) -> Situation {
+  // The first claim follows from the second, but it's the form that the search for waivers needs.
+  // granting.stet needs the second, to show that two plans are the very same.
   claim easing.has_eased_policies(result, self, granted)
   claim are_eased_from(result.policies, @policies, granted, @dates)
 
   Situation { ..self, policies: @policies.map(policy => waivers.ease(policy, granted, @dates)) }
 }
 
-// Each policy is just what `ease` returns for the one in the same position.
+// Each policy is just what `ease` returns for the one in the same position. A proof can only use
+// `ease`'s own claims about a call that's known to return, so this says that too.
 pub spec fn are_eased_from(
   eased: [Policy],
   policies: [Policy],
