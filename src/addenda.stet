@@ -1,30 +1,30 @@
 // The extra permissions that a journal could be asked for, so that a route can be followed.
 import ./copies { OpenCopy, Version }
 import ./dates { Timeline, When }
-import ./deposits
 import ./journals { Option, Permission }
 import ./names { Name }
+import ./permissions
 import ./policies { Route }
 import ./promises
 import ./records { Record }
 import ./situations { Situation }
 import ./vocabulary
 
-// A permission for one version, repository and license, with the deposit that it would allow.
-pub data Proposal { permission: Permission, deposit: OpenCopy }
+// A permission for one version, repository and license, with the copy that it would allow.
+pub data Proposal { permission: Permission, allows: OpenCopy }
 
 pub spec fn is_sound(proposal: Proposal, situation: Situation, option: Option) -> Bool {
   is_enough = every amended: Option {
     if amended.permissions.has(proposal.permission) {
-      promises.is_allowed(situation, amended, proposal.deposit)
+      promises.is_allowed(situation, amended, proposal.allows)
     }
   }
 
   is_enough
-    and copies.has_fixed_days(proposal.deposit)
+    and copies.has_fixed_days(proposal.allows)
     and if vocabulary.has_licenses_of(situation, option) {
       vocabulary.has_permission(situation, proposal.permission)
-        and vocabulary.has_copy(situation, proposal.deposit)
+        and vocabulary.has_copy(situation, proposal.allows)
     }
 }
 
@@ -49,10 +49,10 @@ pub fn proposals(situation: Situation, option: Option, route: Route) -> List<Pro
           embargo_ends,
         }
 
-        deposit = deposits.earliest(situation, permission, repository, license)
-        if situation.has_recorded(deposit) { continue }
-        prove is_sound(Proposal { permission, deposit }, situation, option)
-        found.push(Proposal { permission, deposit })
+        a_copy = permissions.earliest(situation, permission, repository, license)
+        if situation.has_recorded(a_copy) { continue }
+        prove is_sound(Proposal { permission, allows: a_copy }, situation, option)
+        found.push(Proposal { permission, allows: a_copy })
       }
     }
   }
@@ -69,7 +69,7 @@ fn proposal_for(record: Record, situation: Situation, option: Option, route: Rou
   embargo_ends = longest_embargo(option, route, delays_upload: false, dates: situation.dates)
   Proposal {
     permission: record.deposit.permission(embargo_ends),
-    deposit: try deposits.counted_under(embargo_ends.date(situation.dates), record, situation),
+    allows: try permissions.counted_under(embargo_ends.date(situation.dates), record, situation),
   }
 }
 

@@ -3,11 +3,11 @@ import time { Date }
 import ./bans
 import ./copies { OpenCopy, Places, Versions }
 import ./dates { Timeline }
-import ./deposits
 import ./exposures { BannedDeposit, Unpermitted }
 import ./journals { Option }
 import ./names { Name, Names }
 import ./obstacles
+import ./permissions
 import ./planner
 import ./policies { Policy, Route }
 import ./promises
@@ -95,27 +95,27 @@ fn policy_clashes(situation: Situation, option: Option) -> List<Clash> {
 pub fn possible_copies(situation: Situation, option: Option) -> List<OpenCopy> {
   claim are_all_possible(result, situation, option)
 
-  var possible = deposits.allowed(situation, option)
-  if option.journal_copy(situation.dates) is some(open) { possible.insert(0, open) }
+  var possible = permissions.allowed(situation, option)
+  if option.journal_copy(situation.dates) is some(a_copy) { possible.insert(0, a_copy) }
   possible
 }
 
 pub spec fn are_all_possible(possible: [OpenCopy], situation: Situation, option: Option) -> Bool {
-  (every open in possible {
-    promises.is_possible(situation, option, open)
-      and copies.has_fixed_days(open)
-      and deposits.is_prompt(open, situation)
+  (every a_copy in possible {
+    promises.is_possible(situation, option, a_copy)
+      and copies.has_fixed_days(a_copy)
+      and permissions.is_prompt(a_copy, situation)
   })
     and every other: OpenCopy {
       if promises.is_possible(situation, option, other) {
-        any early in possible { deposits.is_as_early(early, other) }
+        any early in possible { permissions.is_as_early(early, other) }
       }
     }
 }
 
 fn route_clash(situation: Situation, policy: Policy, route: Route, possible: [OpenCopy]) -> Clash {
   proved require policy.routes.has(route)
-  proved require every open in possible { copies.has_fixed_days(open) }
+  proved require every a_copy in possible { copies.has_fixed_days(a_copy) }
   claim every option: Option {
     if are_all_possible(possible, situation, option)
         and not promises.can_be_served(policy, situation, option) {
@@ -139,10 +139,10 @@ fn route_clash(situation: Situation, policy: Policy, route: Route, possible: [Op
 }
 
 // Of the copies with the right version and place, the one with the fewest faults. Ties go to the
-// deposit that's least overdue, and then to the earliest opening.
+// upload that's least overdue, and then to the earliest opening.
 fn closest_copy(situation: Situation, route: Route, possible: [OpenCopy]) -> OpenCopy? {
-  proved require every open in possible { copies.has_fixed_days(open) }
-  claim (result is not none) == any open in possible { obstacles.is_wanted(open, route) }
+  proved require every a_copy in possible { copies.has_fixed_days(a_copy) }
+  claim (result is not none) == any a_copy in possible { obstacles.is_wanted(a_copy, route) }
   claim if result is some(closest) {
     possible.has(closest) and obstacles.is_wanted(closest, route)
   }
@@ -155,12 +155,12 @@ fn closest_copy(situation: Situation, route: Route, possible: [OpenCopy]) -> Ope
   }
 
   possible
-    .filter(open => route.versions.has(open.version) and open.host.is_among(route.places))
+    .filter(a_copy => route.versions.has(a_copy.version) and a_copy.host.is_among(route.places))
     .min_by(
-      open => (
-        faults(open, route, situation.policies, situation.dates).size,
-        days_overdue(open.deposit.from, route.deposit_deadline(situation.dates)),
-        open.public.from,
+      a_copy => (
+        faults(a_copy, route, situation.policies, situation.dates).size,
+        days_overdue(a_copy.deposit.from, route.deposit_deadline(situation.dates)),
+        a_copy.public.from,
       )
     )
 }
@@ -172,43 +172,45 @@ fn days_overdue(day: Date, deadline: Date?) -> Int {
 
 spec fn is_soonest(closest: OpenCopy, possible: [OpenCopy]) -> Bool {
   every other in possible {
-    if copies.has_fixed_days(closest) and deposits.is_as_early(other, closest) {
+    if copies.has_fixed_days(closest) and permissions.is_as_early(other, closest) {
       closest.public.from <= other.public.from
     }
   }
 }
 
 // What keeps a copy from being used for a route, apart from its version and place.
-pub fn faults(open: OpenCopy, route: Route, policies: [Policy], dates: Timeline) -> List<Fault> {
-  claim if copies.has_fixed_days(open) {
+pub fn faults(a_copy: OpenCopy, route: Route, policies: [Policy], dates: Timeline) -> List<Fault> {
+  claim if copies.has_fixed_days(a_copy) {
     every fault: Fault {
-      result.has(fault) == obstacles.has_fault(open, fault, route, policies, dates)
+      result.has(fault) == obstacles.has_fault(a_copy, fault, route, policies, dates)
     }
   }
 
-  claim result.size == fault_count(open, route, policies, dates)
+  claim result.size == fault_count(a_copy, route, policies, dates)
 
   var found = List<Fault>()
-  if route.licenses is some(licenses) and not licenses.has(open.license) {
+  if route.licenses is some(licenses) and not licenses.has(a_copy.license) {
     found.push(:needs_license(licenses))
   }
 
-  if route.deposit_deadline(dates) is some(deadline) and not open.deposit.meets(deadline) {
+  if route.deposit_deadline(dates) is some(deadline) and not a_copy.deposit.meets(deadline) {
     found.push(:needs_deposit_by(deadline))
   }
 
-  if route.public_deadline(dates) is some(deadline) and not open.public.meets(deadline) {
+  if route.public_deadline(dates) is some(deadline) and not a_copy.public.meets(deadline) {
     found.push(:needs_public_by(deadline))
   }
 
-  for policy in take bans.banning(open.license, policies) { found.push(:license_banned_by(policy)) }
+  for policy in take bans.banning(a_copy.license, policies) {
+    found.push(:license_banned_by(policy))
+  }
 
   found
 }
 
-spec fn fault_count(open: OpenCopy, route: Route, policies: [Policy], dates: Timeline) -> Int {
-  Int(not names.allows(route.licenses, open.license))
-    + Int(not promises.is_in_time(open.deposit, route.deposit_by, dates))
-    + Int(not promises.is_in_time(open.public, route.public_by, dates))
-    + policies.count(policy => policy.banned_licenses.has(open.license))
+spec fn fault_count(a_copy: OpenCopy, route: Route, policies: [Policy], dates: Timeline) -> Int {
+  Int(not names.allows(route.licenses, a_copy.license))
+    + Int(not promises.is_in_time(a_copy.deposit, route.deposit_by, dates))
+    + Int(not promises.is_in_time(a_copy.public, route.public_by, dates))
+    + policies.count(policy => policy.banned_licenses.has(a_copy.license))
 }

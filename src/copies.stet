@@ -86,17 +86,22 @@ pub fn Window.meets(self, deadline: Date?) -> Bool {
   @by is some(last) and last <= limit
 }
 
+// A copy with the days on which it's uploaded and opened. It may be the journal's own, a new one
+// that a plan asks for, or the one that a recorded Deposit gives, and it may not be open yet.
+//
+// `copy` is a keyword, so a variable that holds one is `a_copy`, or is named for its role. Three of
+// the library's methods call theirs `open`, since callers may pass it by that label.
 pub data OpenCopy {
   host: Host,
   version: Version,
   license: Name,
-  deposit: Window,  // When the host is given the file.
+  deposit: Window,  // When the file is uploaded to the host.
   public: Window,   // When the file is opened to readers.
 }
 
 // Each of its windows is a single day, as it is until a plan gives it deadlines.
-pub spec fn has_fixed_days(open: OpenCopy) -> Bool {
-  open.deposit.by == open.deposit.from and open.public.by == open.public.from
+pub spec fn has_fixed_days(a_copy: OpenCopy) -> Bool {
+  a_copy.deposit.by == a_copy.deposit.from and a_copy.public.by == a_copy.public.from
 }
 
 test "a repository is matched by its name or its kind, and the journal only as the journal" {

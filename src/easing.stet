@@ -12,13 +12,13 @@ import ./waivers { Ban, Exemption, PolicyBan, Term, Waiver }
 // One of the five things about a copy that a route has a condition on.
 pub type Feature = host(Host) | version(Version) | license(Name) | upload(Window) | opening(Window)
 
-pub spec fn features_of(open: OpenCopy) -> [Feature] {
+pub spec fn features_of(a_copy: OpenCopy) -> [Feature] {
   [
-    :host(open.host),
-    :version(open.version),
-    :license(open.license),
-    :upload(open.deposit),
-    :opening(open.public),
+    :host(a_copy.host),
+    :version(a_copy.version),
+    :license(a_copy.license),
+    :upload(a_copy.deposit),
+    :opening(a_copy.public),
   ]
 }
 
@@ -33,9 +33,9 @@ pub spec fn tolerates(route: Route, feature: Feature, dates: Timeline) -> Bool {
 }
 
 // A route has no conditions but these five.
-pub proof fn features_decide(open: OpenCopy, route: Route, dates: Timeline) {
-  claim promises.follows(open, route, dates)
-    == every feature in features_of(open) { tolerates(route, feature, dates) }
+pub proof fn features_decide(a_copy: OpenCopy, route: Route, dates: Timeline) {
+  claim promises.follows(a_copy, route, dates)
+    == every feature in features_of(a_copy) { tolerates(route, feature, dates) }
 }
 
 // A term only covers a feature of its own kind.

@@ -3,10 +3,10 @@
 import time { Date }
 import ./bans
 import ./clashes { Clash }
-import ./deposits
 import ./journals { Option }
 import ./names { Name }
 import ./obstacles
+import ./permissions
 import ./planner
 import ./progress
 import ./promises
@@ -67,8 +67,8 @@ fn clashes_of(number: Int, record: Record, situation: Situation, option: Option)
       license: record.deposit.license,
     }))
 
-  if deposits.counted(record, situation, option) is none {
-    embargo_ends = deposits.first_embargo_end(record, situation, option)
+  if permissions.counted(record, situation, option) is none {
+    embargo_ends = permissions.first_embargo_end(record, situation, option)
     found.insert(0, :unpermitted(Unpermitted { deposit: number, embargo_ends }))
   }
 
@@ -82,7 +82,8 @@ pub fn waivers_for(record: Record, situation: Situation, option: Option) -> List
   claim vocabulary.make_up_no_names(result, situation, option)
 
   var needed = bans.waivers_to_allow(record.deposit.license, situation.policies)
-  if record.deposit.public is some(opened) and deposits.counted(record, situation, option) is none {
+  if record.deposit.public is some(opened)
+      and permissions.counted(record, situation, option) is none {
     permission = record.deposit.permission(:on(opened))
     needed.push(:addendum(Addendum { journal: situation.journal, option: option.name, permission }))
   }

@@ -91,13 +91,13 @@ fn first_month(window: Window) -> Int { window.from.month }
 fn last_month(window: Window) -> Int { window.by?.month else model.last_month }
 
 // Carries out a deposit, in the month that `pick` takes from each of its windows.
-fn act_on(question: Question, deposit: OpenCopy, pick: fn(Window) -> Int) -> Act {
-  name = samples.host_name(deposit.host)
+fn act_on(question: Question, new_copy: OpenCopy, pick: fn(Window) -> Int) -> Act {
+  name = samples.host_name(new_copy.host)
   repository = question.catalog.repositories.first_where(each => each.name == name)
     else panic("it's in the catalog")
-  uploaded = pick(deposit.deposit)
-  opened = if repository.holds_embargoed { pick(deposit.public) } else { uploaded }
-  Act { repository, version: deposit.version, license: deposit.license, uploaded, opened }
+  uploaded = pick(new_copy.deposit)
+  opened = if repository.holds_embargoed { pick(new_copy.public) } else { uploaded }
+  Act { repository, version: new_copy.version, license: new_copy.license, uploaded, opened }
 }
 
 // Opens each recorded copy that the plan says to, in the month that `pick` takes from its window.
@@ -164,21 +164,21 @@ fn compare_with_model(question: Question) {
       check_releases(question, option, plan)
       expect plan.change_release == expected_warnings(question, option, plan.recorded)
 
-      early = plan.deposits.map(deposit => act_on(question, deposit, first_month))
+      early = plan.deposits.map(new_copy => act_on(question, new_copy, first_month))
         + releases_in(question, plan.recorded, first_month)
-      late = plan.deposits.map(deposit => act_on(question, deposit, last_month))
+      late = plan.deposits.map(new_copy => act_on(question, new_copy, last_month))
         + releases_in(question, plan.recorded, last_month)
       expect model.complies(question, option, early) and model.complies(question, option, late)
       expect plan.routes.size
         == model.applicable(question).count(each => not each.routes.is_empty())
 
       // No deposit could be left out, and no deadline for an upload could be later.
-      for at, deposit in plan.deposits {
+      for at, new_copy in plan.deposits {
         expect not model.complies(question, option, early[..at] + early[at + 1..])
         var overdue = copy late
         overdue[at].uploaded += 1
         overdue[at].opened = max(overdue[at].opened, overdue[at].uploaded)
-        expect model.complies(question, option, overdue) == (deposit.deposit.by is none)
+        expect model.complies(question, option, overdue) == (new_copy.deposit.by is none)
       }
 
       // Nor could a recorded copy's deadline, for the policies that need no new deposit.

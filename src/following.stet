@@ -67,10 +67,10 @@ pub spec fn was_followed(plan: Plan, earlier: Situation, later: Situation) -> Bo
       if at < earlier.recorded.size {
         was_released(record, earlier.recorded[at], plan.recorded[at], later.today)
       } else {
-        any deposit in plan.deposits { promises.is_record_of(record, deposit) }
+        any a_copy in plan.deposits { promises.is_record_of(record, a_copy) }
       }
     })
-    and every deposit in plan.deposits { is_under_way(deposit, later) }
+    and every a_copy in plan.deposits { is_under_way(a_copy, later) }
 }
 
 spec fn was_released(record: Record, was: Record, release: Release, today: Date) -> Bool {
@@ -84,12 +84,12 @@ spec fn was_released(record: Record, was: Record, release: Release, today: Date)
 }
 
 // It was uploaded on one of its days, or there's still time.
-spec fn is_under_way(deposit: OpenCopy, situation: Situation) -> Bool {
-  (promises.is_recorded(situation, deposit) or has_time_left(deposit.deposit, situation.today))
+spec fn is_under_way(a_copy: OpenCopy, situation: Situation) -> Bool {
+  (promises.is_recorded(situation, a_copy) or has_time_left(a_copy.deposit, situation.today))
     and every record in situation.recorded {
-      if promises.is_record_of(record, deposit) {
-        is_within(record.deposit.uploaded, deposit.deposit)
-          and keeps_to(record, deposit.public, situation.today)
+      if promises.is_record_of(record, a_copy) {
+        is_within(record.deposit.uploaded, a_copy.deposit)
+          and keeps_to(record, a_copy.public, situation.today)
       }
     }
 }
@@ -120,17 +120,17 @@ proof fn nothing_blocks(plan: Plan, earlier: Situation, later: Situation, option
   prove every made: List<OpenCopy> {
     if plans.complies_with(made, plan, earlier, option) { obstacles.count(later, option) == 0 }
   } by {
-    prove every open in plan.deposits { promises.is_usable(earlier, option, open) }
+    prove every a_copy in plan.deposits { promises.is_usable(earlier, option, a_copy) }
     prove every at, record in later.recorded { not promises.is_exposed(record, later, option) } by {
       is_not_exposed(at, plan, earlier, later, option)
     }
 
-    prove every open in made { has_stand_in(open, later, option) } by {
-      recorded_copy_lasts(open, plan, earlier, later, option)
+    prove every a_copy in made { has_stand_in(a_copy, later, option) } by {
+      recorded_copy_lasts(a_copy, plan, earlier, later, option)
     }
 
-    prove every open in plan.deposits { has_stand_in(open, later, option) } by {
-      new_copy_lasts(open, earlier, later, option)
+    prove every a_copy in plan.deposits { has_stand_in(a_copy, later, option) } by {
+      new_copy_lasts(a_copy, earlier, later, option)
     }
 
     still_complies(made + plan.deposits, earlier, later, option)
@@ -138,23 +138,23 @@ proof fn nothing_blocks(plan: Plan, earlier: Situation, later: Situation, option
 }
 
 // There's a usable copy that meets whatever deadlines this one did.
-spec fn has_stand_in(open: OpenCopy, situation: Situation, option: Option) -> Bool {
-  any other: OpenCopy { stands_in(other, open, situation, option) }
+spec fn has_stand_in(a_copy: OpenCopy, situation: Situation, option: Option) -> Bool {
+  any other: OpenCopy { stands_in(other, a_copy, situation, option) }
 }
 
-spec fn stands_in(other: OpenCopy, open: OpenCopy, situation: Situation, option: Option) -> Bool {
+spec fn stands_in(other: OpenCopy, a_copy: OpenCopy, situation: Situation, option: Option) -> Bool {
   promises.is_usable(situation, option, other)
-    and other.host == open.host
-    and other.version == open.version
-    and other.license == open.license
-    and other.deposit.meets(open.deposit.by)
-    and other.public.meets(open.public.by)
+    and other.host == a_copy.host
+    and other.version == a_copy.version
+    and other.license == a_copy.license
+    and other.deposit.meets(a_copy.deposit.by)
+    and other.public.meets(a_copy.public.by)
 }
 
 proof fn still_complies(all: [OpenCopy], earlier: Situation, later: Situation, option: Option) {
   require later == Situation { ..earlier, today: later.today, recorded: later.recorded }
   require promises.is_compliant(earlier, option, all)
-  require every open in all { has_stand_in(open, later, option) }
+  require every a_copy in all { has_stand_in(a_copy, later, option) }
   require every record in later.recorded { not promises.is_exposed(record, later, option) }
 
   claim obstacles.count(later, option) == 0
@@ -174,7 +174,7 @@ proof fn is_not_exposed(
   require at < later.recorded.size, was_followed(plan, earlier, later)
   require releases.are_right(plan.recorded, earlier, option)
   require every record in earlier.recorded { not promises.is_exposed(record, earlier, option) }
-  require every open in plan.deposits { promises.is_usable(earlier, option, open) }
+  require every a_copy in plan.deposits { promises.is_usable(earlier, option, a_copy) }
 
   claim not promises.is_exposed(later.recorded[at], later, option)
 
@@ -189,7 +189,7 @@ proof fn is_not_exposed(
 }
 
 proof fn recorded_copy_lasts(
-  open: OpenCopy,
+  a_copy: OpenCopy,
   plan: Plan,
   earlier: Situation,
   later: Situation,
@@ -197,63 +197,63 @@ proof fn recorded_copy_lasts(
 ) {
   require later == Situation { ..earlier, today: later.today, recorded: later.recorded }
   require was_followed(plan, earlier, later), releases.are_right(plan.recorded, earlier, option)
-  require promises.is_usable(earlier, option, open),
-    releases.is_listed(open, plan.recorded, earlier)
+  require promises.is_usable(earlier, option, a_copy),
+    releases.is_listed(a_copy, plan.recorded, earlier)
 
-  claim has_stand_in(open, later, option)
+  claim has_stand_in(a_copy, later, option)
 
   prove every at, was in earlier.recorded {
-    if promises.is_record_of(was, open)
-        and (promises.is_open(was, earlier) or plan.recorded[at].public == open.public) {
-      has_stand_in(open, later, option)
+    if promises.is_record_of(was, a_copy)
+        and (promises.is_open(was, earlier) or plan.recorded[at].public == a_copy.public) {
+      has_stand_in(a_copy, later, option)
     }
   } by {
-    prove promises.stands_for(open, was, earlier, option)
+    prove promises.stands_for(a_copy, was, earlier, option)
     if promises.is_open(was, earlier) {
-      prove promises.stands_for(open, later.recorded[at], later, option)
-      prove stands_in(open, open, later, option)
+      prove promises.stands_for(a_copy, later.recorded[at], later, option)
+      prove stands_in(a_copy, a_copy, later, option)
     } else {
-      record_stands_in(later.recorded[at], open, later, option)
+      record_stands_in(later.recorded[at], a_copy, later, option)
     }
   }
 }
 
-proof fn new_copy_lasts(open: OpenCopy, earlier: Situation, later: Situation, option: Option) {
+proof fn new_copy_lasts(a_copy: OpenCopy, earlier: Situation, later: Situation, option: Option) {
   require later == Situation { ..earlier, today: later.today, recorded: later.recorded }
-  require promises.is_new(earlier, open), promises.is_usable(earlier, option, open)
-  require is_under_way(open, later)
+  require promises.is_new(earlier, a_copy), promises.is_usable(earlier, option, a_copy)
+  require is_under_way(a_copy, later)
 
-  claim has_stand_in(open, later, option)
+  claim has_stand_in(a_copy, later, option)
 
-  if later.recorded.first_where(each => promises.is_record_of(each, open)) is some(record) {
-    record_stands_in(record, open, later, option)
+  if later.recorded.first_where(each => promises.is_record_of(each, a_copy)) is some(record) {
+    record_stands_in(record, a_copy, later, option)
   } else {
     spec put_off = OpenCopy {
-      ..open,
-      deposit: Window.only(max(open.deposit.from, later.today)),
-      public: Window.only(max(open.public.from, later.today)),
+      ..a_copy,
+      deposit: Window.only(max(a_copy.deposit.from, later.today)),
+      public: Window.only(max(a_copy.public.from, later.today)),
     }
 
-    // A deposit that isn't made yet can still be made today.
+    // A copy that isn't uploaded yet can still be uploaded today.
     prove promises.is_new(later, put_off)
   }
 }
 
-proof fn record_stands_in(record: Record, open: OpenCopy, situation: Situation, option: Option) {
-  require situation.recorded.has(record), promises.is_record_of(record, open)
-  require promises.is_permitted(situation, option, open),
-    not promises.is_banned(open.license, situation)
-  require has_time_left(open.deposit, record.deposit.uploaded), promises.has_a_day(open.public)
-  require keeps_to(record, open.public, situation.today)
+proof fn record_stands_in(record: Record, a_copy: OpenCopy, situation: Situation, option: Option) {
+  require situation.recorded.has(record), promises.is_record_of(record, a_copy)
+  require promises.is_permitted(situation, option, a_copy),
+    not promises.is_banned(a_copy.license, situation)
+  require has_time_left(a_copy.deposit, record.deposit.uploaded), promises.has_a_day(a_copy.public)
+  require keeps_to(record, a_copy.public, situation.today)
 
-  claim has_stand_in(open, situation, option)
+  claim has_stand_in(a_copy, situation, option)
 
   spec opens = if record.deposit.public is some(day) and day <= situation.today {
     day
   } else {
-    max(open.public.from, situation.today)
+    max(a_copy.public.from, situation.today)
   }
 
   // The stand-in is the recorded copy, on the day that it opened or the first that's left.
-  prove stands_in(record.opened_on(opens), open, situation, option)
+  prove stands_in(record.opened_on(opens), a_copy, situation, option)
 }

@@ -2,15 +2,15 @@
 import time { Date }
 import ./copies { OpenCopy, Window }
 import ./dates { Timeline, When }
-import ./easing { Feature }
+import ./easing
 import ./journals { Option }
 import ./leniency
 import ./obstacles
+import ./policies { Policy, Route }
 import ./progress
 import ./promises
-import ./vocabulary
-import ./policies { Policy, Route }
 import ./situations { Situation }
+import ./vocabulary
 import ./waivers { Concession, Term, Waiver }
 
 // The 30th day after today, or the calendar's last if that comes first.
@@ -172,7 +172,7 @@ proof fn none_is_exposed(situation: Situation, option: Option, later: Date) {
   }
 }
 
-// A deposit that would serve the policy today can be put off until the later day.
+// A copy that would serve the policy today can be put off until the later day.
 proof fn is_still_served(policy: Policy, situation: Situation, option: Option, later: Date) {
   require promises.can_be_served(policy, situation, option)
   require every route in policy.routes { can_wait(route, situation, later) }
@@ -180,32 +180,32 @@ proof fn is_still_served(policy: Policy, situation: Situation, option: Option, l
 
   claim promises.can_be_served(policy, Situation { ..situation, today: later }, option)
 
-  prove every deposit: OpenCopy {
-    if promises.is_usable(situation, option, deposit)
-        and promises.serves(deposit, policy, situation.dates) {
+  prove every a_copy: OpenCopy {
+    if promises.is_usable(situation, option, a_copy)
+        and promises.serves(a_copy, policy, situation.dates) {
       promises.is_usable(
         Situation { ..situation, today: later },
         option,
-        put_off(deposit, situation, later),
-      ) and promises.serves(put_off(deposit, situation, later), policy, situation.dates)
+        put_off(a_copy, situation, later),
+      ) and promises.serves(put_off(a_copy, situation, later), policy, situation.dates)
     }
   }
 }
 
 // What has already happened stays as it is.
-spec fn put_off(open: OpenCopy, situation: Situation, later: Date) -> OpenCopy {
+spec fn put_off(a_copy: OpenCopy, situation: Situation, later: Date) -> OpenCopy {
   is_open = any record in situation.recorded {
-    promises.is_record_of(record, open) and promises.is_open(record, situation)
+    promises.is_record_of(record, a_copy) and promises.is_open(record, situation)
   }
 
-  if is_open { return open }
+  if is_open { return a_copy }
   OpenCopy {
-    ..open,
-    deposit: if promises.is_recorded(situation, open) {
-      open.deposit
+    ..a_copy,
+    deposit: if promises.is_recorded(situation, a_copy) {
+      a_copy.deposit
     } else {
-      Window.only(max(open.deposit.from, later))
+      Window.only(max(a_copy.deposit.from, later))
     },
-    public: Window.only(max(open.public.from, later)),
+    public: Window.only(max(a_copy.public.from, later)),
   }
 }

@@ -40,18 +40,18 @@ pub data Permission {
 // Returns the copy that's free on the journal's own site, if there is one.
 pub fn Option.journal_copy(self, dates: Timeline) -> OpenCopy? {
   claim (result is none) == (@open_access is none)
-  claim if result is some(open) and @open_access is some(terms) {
-    open.host == :journal
-      and open.version == :published
-      and open.license == terms.license
-      and open.deposit == Window { from: dates.published, by: dates.published }
+  claim if result is some(a_copy) and @open_access is some(terms) {
+    a_copy.host == :journal
+      and a_copy.version == :published
+      and a_copy.license == terms.license
+      and a_copy.deposit == Window { from: dates.published, by: dates.published }
   }
 
   // It opens on the first day that the paper is both published and out of the journal's embargo.
-  claim if result is some(open) and @open_access is some(terms) {
+  claim if result is some(a_copy) and @open_access is some(terms) {
     embargo_ends = terms.from.date(dates)
     opens = if embargo_ends < dates.published { dates.published } else { embargo_ends }
-    open.public == Window { from: opens, by: opens }
+    a_copy.public == Window { from: opens, by: opens }
   }
 
   access = try @open_access

@@ -116,16 +116,18 @@ proof fn more_waivers_ask_less(
 proof fn still_serves(looser: Policy, policy: Policy, dates: Timeline) {
   require is_as_lenient(looser, policy, dates)
 
-  claim looser.routes.is_empty() or every open: OpenCopy {
-    if promises.serves(open, policy, dates) { promises.serves(open, looser, dates) }
+  claim looser.routes.is_empty() or every a_copy: OpenCopy {
+    if promises.serves(a_copy, policy, dates) { promises.serves(a_copy, looser, dates) }
   }
 
   prove every at, wider in looser.routes {
-    every open: OpenCopy {
-      if promises.follows(open, policy.routes[at], dates) { promises.follows(open, wider, dates) }
+    every a_copy: OpenCopy {
+      if promises.follows(a_copy, policy.routes[at], dates) {
+        promises.follows(a_copy, wider, dates)
+      }
     }
   } by {
-    easing.features_decide(open, policy.routes[at], dates)
+    easing.features_decide(a_copy, policy.routes[at], dates)
   }
 }
 
@@ -139,12 +141,14 @@ pub proof fn is_still_allowed(
   require other == Situation { ..situation, policies: other.policies },
     permits_no_less(wider, option)
 
-  claim every open: OpenCopy {
-    if promises.is_permitted(situation, option, open) { promises.is_permitted(other, wider, open) }
+  claim every a_copy: OpenCopy {
+    if promises.is_permitted(situation, option, a_copy) {
+      promises.is_permitted(other, wider, a_copy)
+    }
   }
 
-  claim every open: OpenCopy {
-    if promises.is_allowed(situation, option, open) { promises.is_allowed(other, wider, open) }
+  claim every a_copy: OpenCopy {
+    if promises.is_allowed(situation, option, a_copy) { promises.is_allowed(other, wider, a_copy) }
   }
 }
 
@@ -172,8 +176,8 @@ pub proof fn nothing_is_undone(
   claim obstacles.count(looser, wider) <= obstacles.count(situation, option)
 
   is_still_allowed(situation, option, looser, wider)
-  prove every deposit: OpenCopy {
-    if promises.is_usable(situation, option, deposit) { promises.is_usable(looser, wider, deposit) }
+  prove every a_copy: OpenCopy {
+    if promises.is_usable(situation, option, a_copy) { promises.is_usable(looser, wider, a_copy) }
   }
 
   prove every at, policy in situation.policies {

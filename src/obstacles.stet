@@ -83,13 +83,13 @@ pub spec fn is_true_of_deposit(
   option: Option,
 ) -> Bool {
   promises.is_open(record, situation) and match clash {
-    :unpermitted(open) => open.deposit == number
+    :unpermitted(named) => named.deposit == number
       and not promises.may_stay_open(record, situation, option)
-      and promises.is_first_embargo_end(open.embargo_ends, record, situation, option)
-    :banned_deposit(open) => open.deposit == number
-      and open.license == record.deposit.license
+      and promises.is_first_embargo_end(named.embargo_ends, record, situation, option)
+    :banned_deposit(named) => named.deposit == number
+      and named.license == record.deposit.license
       and any policy in situation.policies {
-        policy.name == open.policy and policy.banned_licenses.has(record.deposit.license)
+        policy.name == named.policy and policy.banned_licenses.has(record.deposit.license)
       }
     :banned(_) | :no_copy(_) | :near_miss(_) => false
   }
@@ -105,11 +105,13 @@ pub spec fn are_complete_for_deposit(
 ) -> Bool {
   if promises.is_open(record, situation) {
     (promises.may_stay_open(record, situation, option)
-        or any clash in found { clash is :unpermitted(open) and open.deposit == number })
+        or any clash in found { clash is :unpermitted(named) and named.deposit == number })
       and every policy in situation.policies {
         if policy.banned_licenses.has(record.deposit.license) {
           any clash in found {
-            clash is :banned_deposit(open) and open.deposit == number and open.policy == policy.name
+            clash is :banned_deposit(named)
+              and named.deposit == number
+              and named.policy == policy.name
           }
         }
       }
@@ -139,8 +141,8 @@ pub spec fn stops(
       places: route.places,
       versions: route.versions,
     }
-      and not any open: OpenCopy {
-        promises.is_possible(situation, option, open) and is_wanted(open, route)
+      and not any a_copy: OpenCopy {
+        promises.is_possible(situation, option, a_copy) and is_wanted(a_copy, route)
       }
     :near_miss(miss) => miss.policy == policy.name and is_near_miss(miss, route, situation, option)
   }
@@ -159,36 +161,40 @@ spec fn is_near_miss(miss: NearMiss, route: Route, situation: Situation, option:
 }
 
 // The same version couldn't be in the same host under the same license any sooner.
-pub spec fn has_first_possible_days(open: OpenCopy, situation: Situation, option: Option) -> Bool {
+pub spec fn has_first_possible_days(
+  a_copy: OpenCopy,
+  situation: Situation,
+  option: Option,
+) -> Bool {
   every other: OpenCopy {
     if promises.is_possible(situation, option, other)
-        and other.host == open.host
-        and other.version == open.version
-        and other.license == open.license {
-      open.deposit.from <= other.deposit.from and open.public.from <= other.public.from
+        and other.host == a_copy.host
+        and other.version == a_copy.version
+        and other.license == a_copy.license {
+      a_copy.deposit.from <= other.deposit.from and a_copy.public.from <= other.public.from
     }
   }
 }
 
-pub spec fn is_wanted(open: OpenCopy, route: Route) -> Bool {
-  route.versions.has(open.version) and open.host.is_among(route.places)
+pub spec fn is_wanted(a_copy: OpenCopy, route: Route) -> Bool {
+  route.versions.has(a_copy.version) and a_copy.host.is_among(route.places)
 }
 
 pub spec fn has_fault(
-  open: OpenCopy,
+  a_copy: OpenCopy,
   fault: Fault,
   route: Route,
   policies: [Policy],
   dates: Timeline,
 ) -> Bool {
   match fault {
-    :needs_license(licenses) => route.licenses == licenses and not licenses.has(open.license)
+    :needs_license(licenses) => route.licenses == licenses and not licenses.has(a_copy.license)
     :needs_deposit_by(day) =>
-      route.deposit_by is some(when) and when.date(dates) == day and day < open.deposit.from
+      route.deposit_by is some(when) and when.date(dates) == day and day < a_copy.deposit.from
     :needs_public_by(day) =>
-      route.public_by is some(when) and when.date(dates) == day and day < open.public.from
+      route.public_by is some(when) and when.date(dates) == day and day < a_copy.public.from
     :license_banned_by(name) => any policy in policies {
-      policy.name == name and policy.banned_licenses.has(open.license)
+      policy.name == name and policy.banned_licenses.has(a_copy.license)
     }
   }
 }

@@ -1,19 +1,19 @@
-// Chooses deposits that, with one publishing option, satisfy every policy together.
+// Chooses copies that, with one publishing option, satisfy every policy together.
 import time { Date }
 import ./copies { OpenCopy, Version, Window }
 import ./dates { Timeline }
-import ./deposits
 import ./exposures
 import ./journals { Option }
 import ./obstacles
+import ./permissions
 import ./policies { Policy }
 import ./promises
 import ./records { Record }
 import ./schedule
 import ./situations { Situation }
 
-// Returns the new deposits to make, or none if no choice of them would comply.
-pub fn choose_deposits(situation: Situation, option: Option) -> List<OpenCopy>? {
+// Returns the new copies to deposit, or none if no choice of them would comply.
+pub fn choose_copies(situation: Situation, option: Option) -> List<OpenCopy>? {
   claim if result is some(found) { complete_the_records(found, situation, option) }
   claim (result is not none) == (obstacles.count(situation, option) == 0)
 
@@ -22,25 +22,25 @@ pub fn choose_deposits(situation: Situation, option: Option) -> List<OpenCopy>? 
   waiting =
     situation.policies.filter(policy => not can_serve(policy, option, made, situation.dates))
   prove every policy in waiting {
-    every open in candidates(situation, option) {
-      if policy.accepts(open, situation.dates) { promises.is_new(situation, open) }
+    every a_copy in candidates(situation, option) {
+      if policy.accepts(a_copy, situation.dates) { promises.is_new(situation, a_copy) }
     }
   } by {
-    only_new_ones_serve(policy, open, situation, option)
+    only_new_ones_serve(policy, a_copy, situation, option)
   }
 
   chosen = cover(waiting, candidates(situation, option), situation.dates)
-  prove every deposit in chosen {
-    promises.is_new(situation, deposit) and promises.is_usable(situation, option, deposit)
+  prove every a_copy in chosen {
+    promises.is_new(situation, a_copy) and promises.is_usable(situation, option, a_copy)
   }
 
   schedule.for_new(chosen, waiting, situation.dates)
 }
 
-// These deposits are new and usable, and serve each policy that the copies at hand can't.
+// These copies are new and usable, and serve each policy that the copies at hand can't.
 pub spec fn complete_the_records(found: [OpenCopy], situation: Situation, option: Option) -> Bool {
-  (every deposit in found {
-    promises.is_new(situation, deposit) and promises.is_usable(situation, option, deposit)
+  (every a_copy in found {
+    promises.is_new(situation, a_copy) and promises.is_usable(situation, option, a_copy)
   })
     and every policy in situation.policies {
       promises.satisfies(option, found, policy, situation.dates)
@@ -50,20 +50,25 @@ pub spec fn complete_the_records(found: [OpenCopy], situation: Situation, option
 
 pub spec fn has_recorded_copy(policy: Policy, situation: Situation, option: Option) -> Bool {
   any record in situation.recorded {
-    candidate(record, situation, option) is some(open)
-      and promises.serves(open, policy, situation.dates)
+    candidate(record, situation, option) is some(a_copy)
+      and promises.serves(a_copy, policy, situation.dates)
   }
 }
 
-proof fn only_new_ones_serve(policy: Policy, open: OpenCopy, situation: Situation, option: Option) {
+proof fn only_new_ones_serve(
+  policy: Policy,
+  a_copy: OpenCopy,
+  situation: Situation,
+  option: Option,
+) {
   require not has_recorded_copy(policy, situation, option)
-  require promises.is_usable(situation, option, open),
-    promises.serves(open, policy, situation.dates)
+  require promises.is_usable(situation, option, a_copy),
+    promises.serves(a_copy, policy, situation.dates)
 
-  claim promises.is_new(situation, open)
+  claim promises.is_new(situation, a_copy)
 
   prove every record in situation.recorded {
-    if promises.stands_for(open, record, situation, option) {
+    if promises.stands_for(a_copy, record, situation, option) {
       candidate(record, situation, option) is some(first)
         and promises.serves(first, policy, situation.dates)
     }
@@ -85,18 +90,18 @@ pub fn can_comply(situation: Situation, option: Option) -> Bool {
   situation.policies.all(policy => can_satisfy(policy, option, usable, situation.dates))
 }
 
-// If any deposits at all would comply, on any dates, the planner finds some that do.
+// If any copies at all would comply, on any dates, the planner finds some that do.
 pub proof fn no_plan_is_missed(situation: Situation, option: Option, other: [OpenCopy]) {
   require promises.is_compliant(situation, option, other)
 
-  claim if choose_deposits(situation, option) returns chosen { chosen is not none }
+  claim if choose_copies(situation, option) returns chosen { chosen is not none }
   claim obstacles.count(situation, option) == 0
 
   prove every policy in situation.policies { promises.can_be_served(policy, situation, option) }
 }
 
 // However long it is until submission, nothing blocks an option if a preprint that's posted today
-// would complete the other deposits, and the journal and a repository would have it.
+// would complete the other copies, and the journal and a repository would have it.
 pub proof fn no_preprint_is_overlooked(
   situation: Situation,
   option: Option,
@@ -107,7 +112,7 @@ pub proof fn no_preprint_is_overlooked(
   require preprint.deposit == Window.only(situation.today), preprint.public == preprint.deposit
   require promises.is_permitted(situation, option, preprint),
     promises.is_hosted(situation, preprint)
-  require every deposit in others { promises.is_allowed(situation, option, deposit) }
+  require every a_copy in others { promises.is_allowed(situation, option, a_copy) }
   require every record in situation.recorded { not promises.is_exposed(record, situation, option) }
   require every policy in situation.policies {
     promises.satisfies(option, others + [preprint], policy, situation.dates)
@@ -122,31 +127,31 @@ pub proof fn no_preprint_is_overlooked(
 pub proof fn no_permission_is_borrowed(situation: Situation, option: Option, version: Version) {
   require every permission in option.permissions { permission.version != version }
 
-  claim if choose_deposits(situation, option) is some(chosen) {
-    every deposit in chosen { deposit.version != version }
+  claim if choose_copies(situation, option) is some(chosen) {
+    every a_copy in chosen { a_copy.version != version }
   }
 }
 
-// On a day when a version is still under all of its embargoes, no deposit of it is opened, and none
+// On a day when a version is still under all of its embargoes, no copy of it is opened, and none
 // has been given to a repository that can't keep it closed.
 pub proof fn nothing_leaks(situation: Situation, option: Option, version: Version, day: Date) {
   require every permission in option.permissions {
     if permission.version == version { day < permission.embargo_ends.date(situation.dates) }
   }
 
-  claim if choose_deposits(situation, option) is some(chosen) {
-    every deposit in chosen {
-      if deposit.version == version { is_hidden(deposit, day, situation) }
+  claim if choose_copies(situation, option) is some(chosen) {
+    every a_copy in chosen {
+      if a_copy.version == version { is_hidden(a_copy, day, situation) }
     }
   }
 }
 
-spec fn is_hidden(deposit: OpenCopy, day: Date, situation: Situation) -> Bool {
+spec fn is_hidden(a_copy: OpenCopy, day: Date, situation: Situation) -> Bool {
   can_be_closed = any repository in situation.repositories {
-    repository.host() == deposit.host and repository.holds_embargoed
+    repository.host() == a_copy.host and repository.holds_embargoed
   }
 
-  day < deposit.public.from and (can_be_closed or day < deposit.deposit.from)
+  day < a_copy.public.from and (can_be_closed or day < a_copy.deposit.from)
 }
 
 pub fn can_satisfy(policy: Policy, option: Option, usable: [OpenCopy], dates: Timeline) -> Bool {
@@ -155,15 +160,15 @@ pub fn can_satisfy(policy: Policy, option: Option, usable: [OpenCopy], dates: Ti
 
 // Whether the policy can have the open copy that it wants.
 pub fn can_serve(policy: Policy, option: Option, usable: [OpenCopy], dates: Timeline) -> Bool {
-  not policy.needs_deposit(option, dates) or usable.any(deposit => policy.accepts(deposit, dates))
+  not policy.needs_deposit(option, dates) or usable.any(a_copy => policy.accepts(a_copy, dates))
 }
 
-// The deposits that the journal allows and that no policy bans.
+// The copies that the journal allows and that no policy bans.
 pub fn candidates(situation: Situation, option: Option) -> List<OpenCopy> {
   claim stand_for_all(result, situation, option)
 
   banned = Set.of(situation.policies.flat_map(policy => policy.banned_licenses))
-  deposits.allowed(situation, option).filter(deposit => not banned.has(deposit.license))
+  permissions.allowed(situation, option).filter(a_copy => not banned.has(a_copy.license))
 }
 
 // The recorded copy on its first possible day, if the journal allows it and no policy bans it.
@@ -171,7 +176,7 @@ pub fn candidate(record: Record, situation: Situation, option: Option) -> OpenCo
   claim if promises.is_banned(record.deposit.license, situation) {
     result is none
   } else {
-    deposits.is_first_count(result, record, situation, option)
+    permissions.is_first_count(result, record, situation, option)
   }
 
   claim if promises.is_open(record, situation) {
@@ -179,15 +184,15 @@ pub fn candidate(record: Record, situation: Situation, option: Option) -> OpenCo
   }
 
   if situation.bans(record.deposit.license) { return none }
-  deposits.counted(record, situation, option)
+  permissions.counted(record, situation, option)
 }
 
-// These deposits are usable, and any other that's usable is one of them on the same or later days.
+// These copies are usable, and any other that's usable is one of them on the same or later days.
 pub spec fn stand_for_all(usable: [OpenCopy], situation: Situation, option: Option) -> Bool {
-  (every deposit in usable { promises.is_usable(situation, option, deposit) })
+  (every a_copy in usable { promises.is_usable(situation, option, a_copy) })
     and every other: OpenCopy {
       if promises.is_usable(situation, option, other) {
-        any early in usable { deposits.is_as_early(early, other) }
+        any early in usable { permissions.is_as_early(early, other) }
       }
     }
 }
@@ -204,28 +209,28 @@ pub proof fn candidates_decide(
     == promises.can_be_served(policy, situation, option)
 }
 
-// For each policy that's still unserved, takes the deposit that serves the most others with it.
+// For each policy that's still unserved, takes the copy that serves the most others with it.
 // Ties go to the later version, and then to the earlier opening.
 fn cover(waiting: [Policy], usable: [OpenCopy], dates: Timeline) -> List<OpenCopy> {
   proved require schedule.all_served(waiting, usable, dates)
   claim never panics
-  claim every deposit in result {
-    usable.has(deposit) and any policy in waiting { policy.accepts(deposit, dates) }
+  claim every a_copy in result {
+    usable.has(a_copy) and any policy in waiting { policy.accepts(a_copy, dates) }
   }
 
   claim schedule.all_served(waiting, result, dates)
 
   var chosen = List<OpenCopy>()
   for at, policy in waiting {
-    if chosen.any(deposit => policy.accepts(deposit, dates)) { continue }
-    fitting = usable.filter(deposit => policy.accepts(deposit, dates))
+    if chosen.any(a_copy => policy.accepts(a_copy, dates)) { continue }
+    fitting = usable.filter(a_copy => policy.accepts(a_copy, dates))
     best = fitting.max_by(
-      deposit => (
-        waiting[at..].count(other => other.accepts(deposit, dates)),
-        Int(deposit.version),
-        -deposit.public.from.day_number(),
+      a_copy => (
+        waiting[at..].count(other => other.accepts(a_copy, dates)),
+        Int(a_copy.version),
+        -a_copy.public.from.day_number(),
       )
-    ) else panic("can_comply found a deposit for each policy")
+    ) else panic("can_comply found a copy for each policy")
     chosen.push(best)
   }
 

@@ -2,8 +2,8 @@ import ./policies { Route }
 import ./samples { hybrid, permission, policy, route, subscription }
 
 fn planned(policies: [Policy], option: Option) -> List<Text>? {
-  chosen = try choose_deposits(samples.situation(policies), option)
-  chosen.map(open => "{open.version.name} {samples.host_name(open.host)} {open.license}")
+  chosen = try choose_copies(samples.situation(policies), option)
+  chosen.map(a_copy => "{a_copy.version.name} {samples.host_name(a_copy.host)} {a_copy.license}")
 }
 
 test "nothing is deposited if no policy needs it" {

@@ -34,7 +34,7 @@ pub spec fn is_sound(plan: Plan, situation: Situation, option: Option) -> Bool {
 
   plan.option == option.name
     and plan.journal_copy == option.journal_copy(situation.dates)
-    and (every deposit in plan.deposits { promises.is_new(situation, deposit) })
+    and (every a_copy in plan.deposits { promises.is_new(situation, a_copy) })
     and releases.are_right(plan.recorded, situation, option)
     and releases.are_the_warnings(plan.change_release, plan.recorded, situation, option)
     and any made: List<OpenCopy> { complies_with(made, plan, situation, option) }
@@ -47,40 +47,35 @@ pub spec fn complies_with(
   situation: Situation,
   option: Option,
 ) -> Bool {
-  (every open in made { releases.is_listed(open, plan.recorded, situation) })
+  (every a_copy in made { releases.is_listed(a_copy, plan.recorded, situation) })
     and promises.is_compliant(situation, option, made + plan.deposits)
     and names_its_routes(plan, made + plan.deposits, situation)
 }
 
 // The plan names a route for each policy that asks for a copy, and each that it names is followed.
-spec fn names_its_routes(plan: Plan, deposits: [OpenCopy], situation: Situation) -> Bool {
-  open_copies = if plan.journal_copy is some(open) { [open] + deposits } else { deposits }
-  are_all_followed(plan.routes, situation.policies, open_copies, situation.dates)
+spec fn names_its_routes(plan: Plan, counted: [OpenCopy], situation: Situation) -> Bool {
+  all = if plan.journal_copy is some(own) { [own] + counted } else { counted }
+  are_all_followed(plan.routes, situation.policies, all, situation.dates)
 }
 
 spec fn are_all_followed(
   routes: [RouteTaken],
   policies: [Policy],
-  open_copies: [OpenCopy],
+  all: [OpenCopy],
   dates: Timeline,
 ) -> Bool {
   asking = policies.filter(policy => not policy.routes.is_empty())
   routes.size == asking.size
-    and every at, policy in asking { is_followed(routes[at], policy, open_copies, dates) }
+    and every at, policy in asking { is_followed(routes[at], policy, all, dates) }
 }
 
-spec fn is_followed(
-  taken: RouteTaken,
-  policy: Policy,
-  open_copies: [OpenCopy],
-  dates: Timeline,
-) -> Bool {
+spec fn is_followed(taken: RouteTaken, policy: Policy, all: [OpenCopy], dates: Timeline) -> Bool {
   taken.policy == policy.name and any route in policy.routes {
-    route.name == taken.route and any open in open_copies {
-      open.host == taken.host
-        and open.version == taken.version
-        and open.license == taken.license
-        and promises.follows(open, route, dates)
+    route.name == taken.route and any a_copy in all {
+      a_copy.host == taken.host
+        and a_copy.version == taken.version
+        and a_copy.license == taken.license
+        and promises.follows(a_copy, route, dates)
     }
   }
 }
@@ -88,24 +83,24 @@ spec fn is_followed(
 // Each route is still followed if every copy is given deadlines that are no later.
 pub proof fn routes_are_still_named(
   plan: Plan,
-  deposits: [OpenCopy],
+  counted: [OpenCopy],
   hastened: Plan,
   sooner: [OpenCopy],
   situation: Situation,
 ) {
-  require names_its_routes(plan, deposits, situation)
+  require names_its_routes(plan, counted, situation)
   require hastened.routes == plan.routes, hastened.journal_copy == plan.journal_copy
-  require every open in deposits {
-    any other in sooner { is_due_no_later(other, open) }
+  require every a_copy in counted {
+    any other in sooner { is_due_no_later(other, a_copy) }
   }
 
   claim names_its_routes(hastened, sooner, situation)
 }
 
-spec fn is_due_no_later(other: OpenCopy, open: OpenCopy) -> Bool {
-  other == OpenCopy { ..open, deposit: other.deposit, public: other.public }
-    and other.deposit.meets(open.deposit.by)
-    and other.public.meets(open.public.by)
+spec fn is_due_no_later(other: OpenCopy, a_copy: OpenCopy) -> Bool {
+  other == OpenCopy { ..a_copy, deposit: other.deposit, public: other.public }
+    and other.deposit.meets(a_copy.deposit.by)
+    and other.public.meets(a_copy.public.by)
 }
 
 // However early a copy was really opened, it's never said to meet a deadline that comes before all
@@ -129,17 +124,17 @@ pub proof fn no_leak_is_rewarded(
       and permission.embargo_ends.date(situation.dates) <= deadline.date(situation.dates)
   }
 
-  prove any open: OpenCopy {
-    promises.is_permitted(situation, option, open)
-      and open.version == taken.version
-      and open.public.from <= deadline.date(situation.dates)
+  prove any a_copy: OpenCopy {
+    promises.is_permitted(situation, option, a_copy)
+      and a_copy.version == taken.version
+      and a_copy.public.from <= deadline.date(situation.dates)
   } by {
     prove every made: List<OpenCopy> {
       if complies_with(made, plan, situation, option) {
-        any open in made + plan.deposits {
-          promises.is_allowed(situation, option, open)
-            and open.version == taken.version
-            and promises.is_in_time(open.public, deadline, situation.dates)
+        any a_copy in made + plan.deposits {
+          promises.is_allowed(situation, option, a_copy)
+            and a_copy.version == taken.version
+            and promises.is_in_time(a_copy.public, deadline, situation.dates)
         }
       }
     }
@@ -175,13 +170,13 @@ pub fn plan_for(situation: Situation, option: Option, paper: Paper) -> Plan? {
       and plan.cost == fees.cost(option.fee, option.agreements, paper)
   }
 
-  deposits = try planner.choose_deposits(situation, option)
+  new_copies = try planner.choose_copies(situation, option)
   journal_copy = option.journal_copy(situation.dates)
   scheduled = releases.scheduled_copies(situation, option)
   made = scheduled.filter_map(each => each)
-  proof copies_comply(scheduled, made, deposits, situation, option)
-  at_hand = if journal_copy is some(open) { [open] + made } else { copy made }
-  routes = routes_taken(situation, made, at_hand, at_hand + deposits)
+  proof copies_comply(scheduled, made, new_copies, situation, option)
+  at_hand = if journal_copy is some(own) { [own] + made } else { copy made }
+  routes = routes_taken(situation, made, at_hand, at_hand + new_copies)
   recorded = releases.list(scheduled, situation)
 
   plan = Plan {
@@ -190,31 +185,31 @@ pub fn plan_for(situation: Situation, option: Option, paper: Paper) -> Plan? {
     change_release: releases.to_change(recorded, situation),
     journal_copy,
     recorded,
-    deposits,
+    deposits: new_copies,
     routes,
   }
 
   prove releases.are_right(plan.recorded, situation, option)
-  prove every open in made { releases.is_listed(open, plan.recorded, situation) }
+  prove every a_copy in made { releases.is_listed(a_copy, plan.recorded, situation) }
   plan
 }
 
 proof fn copies_comply(
   scheduled: [OpenCopy?],
   made: [OpenCopy],
-  deposits: [OpenCopy],
+  new_copies: [OpenCopy],
   situation: Situation,
   option: Option,
 ) {
   require obstacles.count(situation, option) == 0
-  require planner.complete_the_records(deposits, situation, option)
+  require planner.complete_the_records(new_copies, situation, option)
   require releases.are_their_copies(scheduled, situation, option)
   require releases.serve_all_they_can(scheduled, situation, option)
-  require every open: OpenCopy { made.has(open) == scheduled.has(open) }
+  require every a_copy: OpenCopy { made.has(a_copy) == scheduled.has(a_copy) }
 
-  claim promises.is_compliant(situation, option, made + deposits)
+  claim promises.is_compliant(situation, option, made + new_copies)
 
-  prove every open in made { promises.is_usable(situation, option, open) }
+  prove every a_copy in made { promises.is_usable(situation, option, a_copy) }
 }
 
 // `at_hand` are the copies that need no new deposit. A new one isn't named for a policy that one of
@@ -225,10 +220,11 @@ fn routes_taken(
   at_hand: [OpenCopy],
   all: [OpenCopy],
 ) -> List<RouteTaken> {
-  proved require every open in made { at_hand.has(open) }
-  proved require every open in at_hand { all.has(open) }
+  proved require every a_copy in made { at_hand.has(a_copy) }
+  proved require every a_copy in at_hand { all.has(a_copy) }
   proved require every policy in situation.policies {
-    policy.routes.is_empty() or any open in all { promises.serves(open, policy, situation.dates) }
+    policy.routes.is_empty()
+      or any a_copy in all { promises.serves(a_copy, policy, situation.dates) }
   }
 
   claim are_all_followed(result, situation.policies, all, situation.dates)
@@ -237,7 +233,7 @@ fn routes_taken(
   for at, policy in situation.policies {
     invariant are_all_followed(routes, situation.policies[..at], all, situation.dates)
 
-    is_served = made.any(open => policy.accepts(open, situation.dates))
+    is_served = made.any(a_copy => policy.accepts(a_copy, situation.dates))
     if route_taken(policy, if is_served { at_hand } else { all }, situation.dates) is some(taken) {
       routes.push(taken)
     }
@@ -247,18 +243,18 @@ fn routes_taken(
 }
 
 // Returns none for a policy that asks for no open copy.
-fn route_taken(policy: Policy, open_copies: [OpenCopy], dates: Timeline) -> RouteTaken? {
-  claim (result is not none) == any open in open_copies { promises.serves(open, policy, dates) }
-  claim if result is some(taken) { is_followed(taken, policy, open_copies, dates) }
+fn route_taken(policy: Policy, offered: [OpenCopy], dates: Timeline) -> RouteTaken? {
+  claim (result is not none) == any a_copy in offered { promises.serves(a_copy, policy, dates) }
+  claim if result is some(taken) { is_followed(taken, policy, offered, dates) }
 
   for route in policy.routes {
-    open = open_copies.first_where(each => route.accepts(each, dates)) else continue
+    a_copy = offered.first_where(each => route.accepts(each, dates)) else continue
     return RouteTaken {
       policy: policy.name,
       route: route.name,
-      host: open.host,
-      version: open.version,
-      license: open.license,
+      host: a_copy.host,
+      version: a_copy.version,
+      license: a_copy.license,
     }
   }
 

@@ -57,7 +57,7 @@ pub fn Policy.accepts(self, open: OpenCopy, dates: Timeline) -> Bool {
 
 // Whether the policy wants an open copy that the journal doesn't already provide.
 pub fn Policy.needs_deposit(self, option: Option, dates: Timeline) -> Bool {
-  if option.journal_copy(dates) is some(open) and @accepts(open, dates) { return false }
+  if option.journal_copy(dates) is some(own) and @accepts(own, dates) { return false }
   not @routes.is_empty()
 }
 

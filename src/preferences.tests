@@ -136,13 +136,13 @@ test "waivers are reconsidered once the 30 days let a policy take a later copy" 
 }
 
 // How far the copy is from each of the route's conditions, apart from its version and place.
-fn shortfalls(open: OpenCopy, route: Route, situation: Situation) -> List<Int> {
-  wrong_license = route.licenses is some(licenses) and not licenses.has(open.license)
-  bans = situation.policies.count(policy => policy.banned_licenses.has(open.license))
+fn shortfalls(a_copy: OpenCopy, route: Route, situation: Situation) -> List<Int> {
+  wrong_license = route.licenses is some(licenses) and not licenses.has(a_copy.license)
+  bans = situation.policies.count(policy => policy.banned_licenses.has(a_copy.license))
   var found: List<Int> = [Int(wrong_license), bans]
   for (first, deadline) in [
-    (open.deposit.from, route.deposit_by),
-    (open.public.from, route.public_by),
+    (a_copy.deposit.from, route.deposit_by),
+    (a_copy.public.from, route.public_by),
   ] {
     due = deadline?.date(situation.dates) else first
     found.push(max(0, first.day_number() - due.day_number()))
@@ -161,9 +161,12 @@ test "no copy comes nearer to a route in every way than the one that's shown" (s
           .first_where(each => each.name == miss.route)
         else panic("it's declared")
       shown = shortfalls(miss.closest, route, situation)
-      for open in clashes.possible_copies(situation, option) {
-        if not (route.versions.has(open.version) and open.host.is_among(route.places)) { continue }
-        other = shortfalls(open, route, situation)
+      for a_copy in clashes.possible_copies(situation, option) {
+        if not (route.versions.has(a_copy.version) and a_copy.host.is_among(route.places)) {
+          continue
+        }
+
+        other = shortfalls(a_copy, route, situation)
         expect other == shown or any at, amount in other { amount > shown[at] }
       }
     }

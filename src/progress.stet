@@ -58,40 +58,40 @@ pub spec fn would_serve(
   option: Option,
 ) -> Bool {
   easing.is_exempt(policy.name, asked) or any route in policy.routes {
-    any open: OpenCopy {
-      would_be_possible(open, asked, situation, option)
-        and clear_the_way(asked, open, policy, route, situation)
+    any a_copy: OpenCopy {
+      would_be_possible(a_copy, asked, situation, option)
+        and clear_the_way(asked, a_copy, policy, route, situation)
     }
   }
 }
 
 pub spec fn would_be_possible(
-  open: OpenCopy,
+  a_copy: OpenCopy,
   asked: [Waiver],
   situation: Situation,
   option: Option,
 ) -> Bool {
-  promises.is_possible(situation, option, open) or every amended: Option {
-    if easing.is_amended(amended, option, asked) { promises.is_allowed(situation, amended, open) }
+  promises.is_possible(situation, option, a_copy) or every amended: Option {
+    if easing.is_amended(amended, option, asked) { promises.is_allowed(situation, amended, a_copy) }
   }
 }
 
 // With these waivers, the route would take the copy, and no policy would ban it.
 pub spec fn clear_the_way(
   asked: [Waiver],
-  open: OpenCopy,
+  a_copy: OpenCopy,
   policy: Policy,
   route: Route,
   situation: Situation,
 ) -> Bool {
-  is_taken = every feature in easing.features_of(open) {
+  is_taken = every feature in easing.features_of(a_copy) {
     easing.tolerates(route, feature, situation.dates)
       or easing.is_conceded(feature, policy.name, route.name, asked, situation.dates)
   }
 
   is_taken and every other in situation.policies {
-    if other.banned_licenses.has(open.license) {
-      easing.is_lifted(:license(open.license), other.name, asked)
+    if other.banned_licenses.has(a_copy.license) {
+      easing.is_lifted(:license(a_copy.license), other.name, asked)
     }
   }
 }
@@ -128,9 +128,9 @@ pub proof fn also_remove_an_obstacle(
 
   prove every policy in situation.policies {
     every route in policy.routes {
-      every open: OpenCopy {
-        if clear_the_way(fewer, open, policy, route, situation) {
-          clear_the_way(more, open, policy, route, situation)
+      every a_copy: OpenCopy {
+        if clear_the_way(fewer, a_copy, policy, route, situation) {
+          clear_the_way(more, a_copy, policy, route, situation)
         }
       }
     }
@@ -203,19 +203,19 @@ proof fn is_then_served(
   spec policy = situation.policies[at]
   leniency.is_still_allowed(situation, option, eased, amended)
   leniency.is_still_allowed(situation, amended, eased, amended)
-  prove every open: OpenCopy {
-    if would_be_possible(open, asked, situation, option) {
-      promises.is_possible(eased, amended, open)
+  prove every a_copy: OpenCopy {
+    if would_be_possible(a_copy, asked, situation, option) {
+      promises.is_possible(eased, amended, a_copy)
     }
   }
 
   prove every position, widened in eased.policies[at].routes {
-    every open: OpenCopy {
-      if clear_the_way(asked, open, policy, policy.routes[position], situation) {
-        promises.follows(open, widened, situation.dates)
+    every a_copy: OpenCopy {
+      if clear_the_way(asked, a_copy, policy, policy.routes[position], situation) {
+        promises.follows(a_copy, widened, situation.dates)
       }
     }
   } by {
-    easing.features_decide(open, widened, situation.dates)
+    easing.features_decide(a_copy, widened, situation.dates)
   }
 }

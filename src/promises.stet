@@ -10,23 +10,23 @@ import ./records { Record }
 import ./situations { Situation }
 
 // A single permission has to cover the version, the place, the license and the date together.
-pub spec fn is_permitted(situation: Situation, option: Option, deposit: OpenCopy) -> Bool {
+pub spec fn is_permitted(situation: Situation, option: Option, a_copy: OpenCopy) -> Bool {
   any permission in option.permissions {
-    permission.version == deposit.version
-      and deposit.host.is_among(permission.places)
-      and permission.licenses.has(deposit.license)
-      and deposit.public.from >= permission.embargo_ends.date(situation.dates)
+    permission.version == a_copy.version
+      and a_copy.host.is_among(permission.places)
+      and permission.licenses.has(a_copy.license)
+      and a_copy.public.from >= permission.embargo_ends.date(situation.dates)
       and if permission.funder is some(funder) { situation.funders.has(funder) }
   }
 }
 
-// The repository takes this deposit, and wouldn't show it before the day that's planned.
-pub spec fn is_hosted(situation: Situation, deposit: OpenCopy) -> Bool {
+// The repository takes this copy, and wouldn't show it before the day that's planned.
+pub spec fn is_hosted(situation: Situation, a_copy: OpenCopy) -> Bool {
   any repository in situation.repositories {
-    repository.host() == deposit.host
-      and repository.versions.has(deposit.version)
-      and (if repository.licenses is some(licenses) { licenses.has(deposit.license) })
-      and (repository.holds_embargoed or deposit.deposit == deposit.public)
+    repository.host() == a_copy.host
+      and repository.versions.has(a_copy.version)
+      and (if repository.licenses is some(licenses) { licenses.has(a_copy.license) })
+      and (repository.holds_embargoed or a_copy.deposit == a_copy.public)
   }
 }
 
@@ -44,30 +44,30 @@ pub spec fn exists_on(day: Date, version: Version, dates: Timeline) -> Bool {
 }
 
 // The authors can keep to these dates.
-pub spec fn is_timely(situation: Situation, deposit: OpenCopy) -> Bool {
-  situation.today <= deposit.deposit.from
-    and exists_on(deposit.deposit.from, deposit.version, situation.dates)
-    and deposit.deposit.from <= deposit.public.from
-    and deposit.deposit.meets(deposit.public.by)
-    and has_a_day(deposit.deposit)
-    and has_a_day(deposit.public)
+pub spec fn is_timely(situation: Situation, a_copy: OpenCopy) -> Bool {
+  situation.today <= a_copy.deposit.from
+    and exists_on(a_copy.deposit.from, a_copy.version, situation.dates)
+    and a_copy.deposit.from <= a_copy.public.from
+    and a_copy.deposit.meets(a_copy.public.by)
+    and has_a_day(a_copy.deposit)
+    and has_a_day(a_copy.public)
 }
 
-pub spec fn is_record_of(record: Record, open: OpenCopy) -> Bool {
-  open.host == :repository(record.archive)
-    and open.version == record.deposit.version
-    and open.license == record.deposit.license
+pub spec fn is_record_of(record: Record, a_copy: OpenCopy) -> Bool {
+  a_copy.host == :repository(record.archive)
+    and a_copy.version == record.deposit.version
+    and a_copy.license == record.deposit.license
 }
 
-pub spec fn is_recorded(situation: Situation, open: OpenCopy) -> Bool {
-  any record in situation.recorded { is_record_of(record, open) }
+pub spec fn is_recorded(situation: Situation, a_copy: OpenCopy) -> Bool {
+  any record in situation.recorded { is_record_of(record, a_copy) }
 }
 
-// The authors can still make this deposit, and it repeats none that they've made.
-pub spec fn is_new(situation: Situation, deposit: OpenCopy) -> Bool {
-  is_hosted(situation, deposit)
-    and is_timely(situation, deposit)
-    and not is_recorded(situation, deposit)
+// The authors can still deposit this copy, and it repeats no deposit that they've made.
+pub spec fn is_new(situation: Situation, a_copy: OpenCopy) -> Bool {
+  is_hosted(situation, a_copy)
+    and is_timely(situation, a_copy)
+    and not is_recorded(situation, a_copy)
 }
 
 pub spec fn is_open(record: Record, situation: Situation) -> Bool {
@@ -82,26 +82,26 @@ pub spec fn may_stay_open(record: Record, situation: Situation, option: Option) 
 // The copy is this recorded deposit, with its real upload. If that's open, it counts from no sooner
 // than it opened, and only if it may stay open. If it's closed, it opens today at the soonest.
 pub spec fn stands_for(
-  open: OpenCopy,
+  a_copy: OpenCopy,
   record: Record,
   situation: Situation,
   option: Option,
 ) -> Bool {
-  is_record_of(record, open)
-    and open.deposit == Window { from: record.deposit.uploaded, by: record.deposit.uploaded }
-    and has_a_day(open.public)
+  is_record_of(record, a_copy)
+    and a_copy.deposit == Window { from: record.deposit.uploaded, by: record.deposit.uploaded }
+    and has_a_day(a_copy.public)
     and if record.deposit.public is some(day) and day <= situation.today {
-      day <= open.public.from and may_stay_open(record, situation, option)
+      day <= a_copy.public.from and may_stay_open(record, situation, option)
     } else {
-      situation.today <= open.public.from
+      situation.today <= a_copy.public.from
     }
 }
 
-// Whether it's new or recorded, a deposit needs a permission for the day that it counts from.
-pub spec fn is_allowed(situation: Situation, option: Option, deposit: OpenCopy) -> Bool {
-  is_permitted(situation, option, deposit)
-    and (is_new(situation, deposit)
-      or any record in situation.recorded { stands_for(deposit, record, situation, option) })
+// Whether it's new or recorded, a copy needs a permission for the day that it counts from.
+pub spec fn is_allowed(situation: Situation, option: Option, a_copy: OpenCopy) -> Bool {
+  is_permitted(situation, option, a_copy)
+    and (is_new(situation, a_copy)
+      or any record in situation.recorded { stands_for(a_copy, record, situation, option) })
 }
 
 pub spec fn is_banned(license: Name, situation: Situation) -> Bool {
@@ -119,60 +119,55 @@ pub spec fn is_in_time(window: Window, deadline: When?, dates: Timeline) -> Bool
   if deadline is some(when) { window.by is some(last) and last <= when.date(dates) }
 }
 
-pub spec fn follows(open: OpenCopy, route: Route, dates: Timeline) -> Bool {
-  open.host.is_among(route.places)
-    and route.versions.has(open.version)
-    and (if route.licenses is some(licenses) { licenses.has(open.license) })
-    and is_in_time(open.deposit, route.deposit_by, dates)
-    and is_in_time(open.public, route.public_by, dates)
+pub spec fn follows(a_copy: OpenCopy, route: Route, dates: Timeline) -> Bool {
+  a_copy.host.is_among(route.places)
+    and route.versions.has(a_copy.version)
+    and (if route.licenses is some(licenses) { licenses.has(a_copy.license) })
+    and is_in_time(a_copy.deposit, route.deposit_by, dates)
+    and is_in_time(a_copy.public, route.public_by, dates)
 }
 
-pub spec fn serves(open: OpenCopy, policy: Policy, dates: Timeline) -> Bool {
-  any route in policy.routes { follows(open, route, dates) }
+pub spec fn serves(a_copy: OpenCopy, policy: Policy, dates: Timeline) -> Bool {
+  any route in policy.routes { follows(a_copy, route, dates) }
 }
 
-pub spec fn satisfies(
-  option: Option,
-  deposits: [OpenCopy],
-  policy: Policy,
-  dates: Timeline,
-) -> Bool {
+pub spec fn satisfies(option: Option, chosen: [OpenCopy], policy: Policy, dates: Timeline) -> Bool {
   has_open_copy = policy.routes.is_empty()
-    or (option.journal_copy(dates) is some(open) and serves(open, policy, dates))
-    or any deposit in deposits { serves(deposit, policy, dates) }
+    or (option.journal_copy(dates) is some(a_copy) and serves(a_copy, policy, dates))
+    or any a_copy in chosen { serves(a_copy, policy, dates) }
 
   has_open_copy
     and not policy.banned_models.has(option.model)
     and (if option.open_access is some(access) { not policy.banned_licenses.has(access.license) })
-    and every deposit in deposits { not policy.banned_licenses.has(deposit.license) }
+    and every a_copy in chosen { not policy.banned_licenses.has(a_copy.license) }
 }
 
-// Publishing by this option with these deposits, new or recorded, satisfies every policy within the
+// Publishing by this option with these copies, new or recorded, satisfies every policy within the
 // journal's terms.
-pub spec fn is_compliant(situation: Situation, option: Option, deposits: [OpenCopy]) -> Bool {
-  (every deposit in deposits { is_allowed(situation, option, deposit) })
+pub spec fn is_compliant(situation: Situation, option: Option, chosen: [OpenCopy]) -> Bool {
+  (every a_copy in chosen { is_allowed(situation, option, a_copy) })
     and (every record in situation.recorded { not is_exposed(record, situation, option) })
-    and every policy in situation.policies { satisfies(option, deposits, policy, situation.dates) }
+    and every policy in situation.policies { satisfies(option, chosen, policy, situation.dates) }
 }
 
-// The copy is the journal's own, or a deposit that the journal allows.
-pub spec fn is_possible(situation: Situation, option: Option, open: OpenCopy) -> Bool {
-  option.journal_copy(situation.dates) == open or is_allowed(situation, option, open)
+// The copy is the journal's own, or one in a repository that the journal allows.
+pub spec fn is_possible(situation: Situation, option: Option, a_copy: OpenCopy) -> Bool {
+  option.journal_copy(situation.dates) == a_copy or is_allowed(situation, option, a_copy)
 }
 
-// The journal allows this deposit, and no policy bans it.
-pub spec fn is_usable(situation: Situation, option: Option, deposit: OpenCopy) -> Bool {
-  is_allowed(situation, option, deposit)
-    and every policy in situation.policies { not policy.banned_licenses.has(deposit.license) }
+// The journal allows this copy, and no policy bans it.
+pub spec fn is_usable(situation: Situation, option: Option, a_copy: OpenCopy) -> Bool {
+  is_allowed(situation, option, a_copy)
+    and every policy in situation.policies { not policy.banned_licenses.has(a_copy.license) }
 }
 
 // The policy wants no open copy, or there's some way to give it one.
 pub spec fn can_be_served(policy: Policy, situation: Situation, option: Option) -> Bool {
   policy.routes.is_empty()
-    or (option.journal_copy(situation.dates) is some(open)
-      and serves(open, policy, situation.dates))
-    or any deposit: OpenCopy {
-      is_usable(situation, option, deposit) and serves(deposit, policy, situation.dates)
+    or (option.journal_copy(situation.dates) is some(a_copy)
+      and serves(a_copy, policy, situation.dates))
+    or any a_copy: OpenCopy {
+      is_usable(situation, option, a_copy) and serves(a_copy, policy, situation.dates)
     }
 }
 

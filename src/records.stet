@@ -9,6 +9,7 @@ import ./papers { Paper }
 import ./promises
 import ./validity
 
+// A deposit as the paper records it. One that's only planned is an OpenCopy.
 pub data Deposit {
   repository: Name,
   version: Version,

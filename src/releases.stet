@@ -33,10 +33,10 @@ spec fn is_first_day(first: Date?, record: Record, situation: Situation, option:
 }
 
 // The copy is a recorded one that's open, or that's listed with this window.
-pub spec fn is_listed(open: OpenCopy, listed: [Release], situation: Situation) -> Bool {
+pub spec fn is_listed(a_copy: OpenCopy, listed: [Release], situation: Situation) -> Bool {
   any at, record in situation.recorded {
-    promises.is_record_of(record, open)
-      and (promises.is_open(record, situation) or listed.get(at)?.public == open.public)
+    promises.is_record_of(record, a_copy)
+      and (promises.is_open(record, situation) or listed.get(at)?.public == a_copy.public)
   }
 }
 
@@ -65,10 +65,10 @@ pub spec fn are_their_copies(made: [OpenCopy?], situation: Situation, option: Op
 }
 
 spec fn is_its_copy(made: OpenCopy?, record: Record, situation: Situation, option: Option) -> Bool {
-  (if made is some(open) {
-    promises.stands_for(open, record, situation, option)
-      and promises.is_permitted(situation, option, open)
-      and not promises.is_banned(open.license, situation)
+  (if made is some(a_copy) {
+    promises.stands_for(a_copy, record, situation, option)
+      and promises.is_permitted(situation, option, a_copy)
+      and not promises.is_banned(a_copy.license, situation)
   })
     and (promises.is_open(record, situation)
       or is_first_day(made?.public.from, record, situation, option))
@@ -79,7 +79,7 @@ pub spec fn serve_all_they_can(made: [OpenCopy?], situation: Situation, option: 
     if policy.needs_deposit(option, situation.dates)
         and planner.has_recorded_copy(policy, situation, option) {
       any each in made {
-        each is some(open) and promises.serves(open, policy, situation.dates)
+        each is some(a_copy) and promises.serves(a_copy, policy, situation.dates)
       }
     }
   }
@@ -93,7 +93,7 @@ pub fn unscheduled_copies(situation: Situation, option: Option) -> List<OpenCopy
 
   var made = first_copies(situation, option)
   for edit entry in made {
-    if edit entry is some(open) { open.public.by = none }
+    if edit entry is some(a_copy) { a_copy.public.by = none }
   }
 
   made
@@ -156,8 +156,8 @@ pub fn list(made: [OpenCopy?], situation: Situation) -> List<Release> {
     number = at + 1
     if record.deposit.is_open(situation.today) {
       listed.push(Release { number, state: :open })
-    } else if made[at] is some(open) {
-      listed.push(Release { number, state: :to_open, public: open.public })
+    } else if made[at] is some(a_copy) {
+      listed.push(Release { number, state: :to_open, public: a_copy.public })
     } else {
       listed.push(Release { number, state: :keep_closed })
     }

@@ -76,7 +76,7 @@ test "a copy that no permission covers stays closed, and serves no policy" {
   )
 
   expect plan.recorded == [Release { number: 1, state: :keep_closed }]
-  expect plan.deposits.map(open => open.version) == [:accepted]
+  expect plan.deposits.map(a_copy => a_copy.version) == [:accepted]
 }
 
 test "a copy under a banned license stays closed" {
@@ -84,15 +84,15 @@ test "a copy under a banned license stays closed" {
   either = subscription([permission(:accepted, 6), permission(:accepted, 6, "CC-BY-NC")])
   plan = plan_with([closed("Campus")], [policy("A", [route(:any_repository, 12)]), sponsor], either)
   expect plan.recorded == [Release { number: 1, state: :keep_closed }]
-  expect plan.deposits.map(open => open.license) == ["CC-BY-NC"]
+  expect plan.deposits.map(a_copy => a_copy.license) == ["CC-BY-NC"]
 }
 
 test "a copy has no deadline if no policy relies on it" {
   expect plan_with([closed("Campus")], []).recorded == [to_open(1, "2028-02-29", none)]
 
   either = policy("A", [route(:any_repository, 12), Route { ..route(:journal, 0), name: "gold" }])
-  open = Option { ..hybrid(), permissions: [permission(:accepted, 6)] }
-  expect plan_with([closed("Campus")], [either], open).recorded == [to_open(1, "2028-02-29", none)]
+  gold = Option { ..hybrid(), permissions: [permission(:accepted, 6)] }
+  expect plan_with([closed("Campus")], [either], gold).recorded == [to_open(1, "2028-02-29", none)]
 }
 
 test "a deadline to upload doesn't shorten the time to open a copy that met it" {
@@ -187,7 +187,8 @@ test "a blocked option warns of a copy that must stay closed, and so does its pl
   expect under_cost(waived) == warning
   expect report.describe(waived).contains("was uploaded on 2027-05-01:\n    keep it closed\n")
   expect waived.plans[0].deposits.any(
-    open => samples.host_name(open.host) == "Northfield Commons" and open.license == "CC-BY-NC-ND"
+    a_copy => samples.host_name(a_copy.host) == "Northfield Commons"
+      and a_copy.license == "CC-BY-NC-ND"
   )
 }
 

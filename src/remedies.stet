@@ -235,9 +235,9 @@ fn ways_to_serve(
   claim every choice in result { progress.would_serve(choice, policy, situation, option) }
   claim every choice in result { vocabulary.make_up_no_names(choice, situation, option) }
 
-  possible = clashes.possible_copies(situation, option).sorted_by(open => open.public.from)
+  possible = clashes.possible_copies(situation, option).sorted_by(a_copy => a_copy.public.from)
   prove if vocabulary.has_licenses_of(situation, option) {
-    every open in possible { vocabulary.has_copy(situation, open) }
+    every a_copy in possible { vocabulary.has_copy(situation, a_copy) }
   }
 
   var choices: List<List<Waiver>> = [[:exemption(Exemption { policy: policy.name })]]
@@ -249,7 +249,7 @@ fn ways_to_serve(
     // An addendum is more to ask than an exemption, unless the issuer grants no waivers.
     if policy.grants_waivers { continue }
     proposals = addenda.proposals(situation, option, route)
-    proposed = proposals.map(proposal => proposal.deposit)
+    proposed = proposals.map(proposal => proposal.allows)
     for at in shortlist(proposed, policy, route, scale, situation.dates) {
       choices.push(waivers_to_adopt(proposals[at], policy, route, situation, option))
     }
@@ -271,18 +271,18 @@ fn shortlist(
   claim every at in result { 0 <= at < offered.size }
 
   var best = Map<Name, (Weight, Int)>()
-  for at, open in offered {
+  for at, a_copy in offered {
     invariant every _, kept in best { 0 <= kept.1 < offered.size }
 
-    weight = scale.weight(concessions(open, policy, route, dates))
-    if best.get(open.license) is some((least, _)) and least <= weight { continue }
-    best[open.license] = (weight, at)
+    weight = scale.weight(concessions(a_copy, policy, route, dates))
+    if best.get(a_copy.license) is some((least, _)) and least <= weight { continue }
+    best[a_copy.license] = (weight, at)
   }
 
   best.values().map(((_, at)) => at).sorted()
 }
 
-// The proposal's addendum, and what the issuers would have to waive for its deposit.
+// The proposal's addendum, and what the issuers would have to waive for its copy.
 fn waivers_to_adopt(
   proposal: Proposal,
   policy: Policy,
@@ -301,49 +301,49 @@ fn waivers_to_adopt(
     permission: proposal.permission,
   })
 
-  waivers_to_use(proposal.deposit, policy, route, situation) + [addendum]
+  waivers_to_use(proposal.allows, policy, route, situation) + [addendum]
 }
 
 // What the issuers would have to waive for this copy to satisfy this route.
 fn waivers_to_use(
-  open: OpenCopy,
+  a_copy: OpenCopy,
   policy: Policy,
   route: Route,
   situation: Situation,
 ) -> List<Waiver> {
   proved require situation.policies.has(policy)
     and policy.routes.has(route)
-    and copies.has_fixed_days(open)
-  claim progress.clear_the_way(result, open, policy, route, situation)
-  claim if vocabulary.has_copy(situation, open) {
+    and copies.has_fixed_days(a_copy)
+  claim progress.clear_the_way(result, a_copy, policy, route, situation)
+  claim if vocabulary.has_copy(situation, a_copy) {
     every option: Name { vocabulary.has_waivers(situation, option, result) }
   }
 
-  concessions(open, policy, route, situation.dates)
-    + bans.waivers_to_allow(open.license, situation.policies)
+  concessions(a_copy, policy, route, situation.dates)
+    + bans.waivers_to_allow(a_copy.license, situation.policies)
 }
 
 // What the route's own issuer would have to accept of this copy.
-fn concessions(open: OpenCopy, policy: Policy, route: Route, dates: Timeline) -> List<Waiver> {
+fn concessions(a_copy: OpenCopy, policy: Policy, route: Route, dates: Timeline) -> List<Waiver> {
   var needed = List<Waiver>()
-  if not open.host.is_among(route.places) {
-    needed.push(concession(policy, route, :place(open.host.place())))
+  if not a_copy.host.is_among(route.places) {
+    needed.push(concession(policy, route, :place(a_copy.host.place())))
   }
 
-  if not route.versions.has(open.version) {
-    needed.push(concession(policy, route, :version(open.version)))
+  if not route.versions.has(a_copy.version) {
+    needed.push(concession(policy, route, :version(a_copy.version)))
   }
 
-  if not names.allows(route.licenses, open.license) {
-    needed.push(concession(policy, route, :license(open.license)))
+  if not names.allows(route.licenses, a_copy.license) {
+    needed.push(concession(policy, route, :license(a_copy.license)))
   }
 
-  if not open.deposit.meets(route.deposit_deadline(dates)) {
-    needed.push(concession(policy, route, :deposit_by(:on(open.deposit.from))))
+  if not a_copy.deposit.meets(route.deposit_deadline(dates)) {
+    needed.push(concession(policy, route, :deposit_by(:on(a_copy.deposit.from))))
   }
 
-  if not open.public.meets(route.public_deadline(dates)) {
-    needed.push(concession(policy, route, :public_by(:on(open.public.from))))
+  if not a_copy.public.meets(route.public_deadline(dates)) {
+    needed.push(concession(policy, route, :public_by(:on(a_copy.public.from))))
   }
 
   needed

@@ -192,13 +192,13 @@ test "the 30 days aren't added to an addendum's embargo" {
     policies: [strict, Policy { ..bans_cc_by("B"), grants_waivers: false }],
   }
 
-  open = Option {
+  gold = Option {
     ..hybrid(),
     name: "Standard",
     permissions: [permission(:accepted, 0, "CC-BY-NC")],
   }
 
-  expect waivers_for(both, open) == [
+  expect waivers_for(both, gold) == [
     extension,
     :lifted_ban(PolicyBan { policy: "B", ban: :license("CC-BY") }),
     central_addendum(Permission { ..permission(:accepted, 0), embargo_ends: :on(late.today) }),

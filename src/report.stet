@@ -49,22 +49,22 @@ fn plan_section(number: Int, plan: Plan, advice: Advice) -> Text {
 
 fn plan_lines(plan: Plan, advice: Advice) -> List<Text> {
   var lines = plan.change_release.map(number => "{warning_text(number, advice)}.")
-  if plan.journal_copy is some(open) {
+  if plan.journal_copy is some(journal_copy) {
     lines.push(
-      "The journal opens the {open.version.title} under {open.license} on {open.public.from}."
+      "The journal opens the {journal_copy.version.title} under {journal_copy.license} on {journal_copy.public.from}."
     )
   }
 
   lines += plan.recorded.flat_map(release => release_lines(release, advice))
-  for deposit in plan.deposits {
+  for new_copy in plan.deposits {
     lines.push(
-      "Deposit the {deposit.version.title} in {host_text(deposit.host)} under {deposit.license}:"
+      "Deposit the {new_copy.version.title} in {host_text(new_copy.host)} under {new_copy.license}:"
     )
-    lines.push("  upload it {window_text(deposit.deposit)}")
-    if deposit.host.opens_on_upload() {
+    lines.push("  upload it {window_text(new_copy.deposit)}")
+    if new_copy.host.opens_on_upload() {
       lines.push("  it becomes public as soon as it's uploaded")
     } else {
-      lines.push("  make it public {window_text(deposit.public)}")
+      lines.push("  make it public {window_text(new_copy.public)}")
     }
   }
 
@@ -142,32 +142,34 @@ fn clash_lines(clash: Clash, advice: Advice) -> List<Text> {
       ]
     }
     :near_miss(miss) => near_miss_lines(miss, advice)
-    :unpermitted(open) => unpermitted_lines(open, advice)
-    :banned_deposit(open) => [
-      "{open.policy} bans the license {open.license}, and deposit {open.deposit} is already public under it.",
+    :unpermitted(unpermitted) => unpermitted_lines(unpermitted, advice)
+    :banned_deposit(banned) => [
+      "{banned.policy} bans the license {banned.license}, and deposit {banned.deposit} is already public under it.",
     ]
   }
 }
 
 fn near_miss_lines(miss: NearMiss, advice: Advice) -> List<Text> {
-  open = miss.closest
-  heading = "{route_text(miss.policy, miss.route)} can't use the {open.version.title} in {host_text(open.host)}"
-  at = advice.deposits.find_where(deposit => deposit.matches(open))
-    else return ["{heading}:"] + miss.faults.map(fault => "  {fault_text(fault, open, :planned)}")
+  closest = miss.closest
+  heading = "{route_text(miss.policy, miss.route)} can't use the {closest.version.title} in {host_text(closest.host)}"
+  at = advice.deposits.find_where(deposit => deposit.matches(closest))
+    else return ["{heading}:"]
+      + miss.faults.map(fault => "  {fault_text(fault, closest, :planned)}")
 
   state: CopyState = if advice.deposits[at].is_open(advice.today) { :open } else { :closed }
-  ["{heading} (deposit {at + 1}):"] + miss.faults.map(fault => "  {fault_text(fault, open, state)}")
+  ["{heading} (deposit {at + 1}):"]
+    + miss.faults.map(fault => "  {fault_text(fault, closest, state)}")
 }
 
-fn unpermitted_lines(open: Unpermitted, advice: Advice) -> List<Text> {
+fn unpermitted_lines(unpermitted: Unpermitted, advice: Advice) -> List<Text> {
   var lines: List<Text> = [
-    "The journal doesn't permit deposit {open.deposit}, which is already public:",
+    "The journal doesn't permit deposit {unpermitted.deposit}, which is already public:",
   ]
-  if numbered(open.deposit, advice) is some(made) and made.public is some(day) {
+  if numbered(unpermitted.deposit, advice) is some(made) and made.public is some(day) {
     lines.push("  it's {deposit_text(made)}, public since {day}")
   }
 
-  if open.embargo_ends is some(day) {
+  if unpermitted.embargo_ends is some(day) {
     lines.push("  its embargo ends on {day}")
   } else {
     lines.push("  no permission covers that version, place and license")
@@ -183,15 +185,16 @@ table CopyState | verb: Str  | before_upload: Str          | before_opening: Str
   open          | "is"       | "the copy was uploaded on"  | "the copy counts as public from"
 }
 
-fn fault_text(fault: Fault, open: OpenCopy, state: CopyState) -> Text {
+fn fault_text(fault: Fault, closest: OpenCopy, state: CopyState) -> Text {
   match fault {
     :needs_license(licenses) =>
-      "it needs {licenses.join(" or ")}, but the copy {state.verb} under {open.license}"
+      "it needs {licenses.join(" or ")}, but the copy {state.verb} under {closest.license}"
     :needs_deposit_by(deadline) =>
-      "it needs a deposit by {deadline}, but {state.before_upload} {open.deposit.from}"
+      "it needs a deposit by {deadline}, but {state.before_upload} {closest.deposit.from}"
     :needs_public_by(deadline) =>
-      "it needs public access by {deadline}, but {state.before_opening} {open.public.from}"
-    :license_banned_by(policy) => "the copy {state.verb} under {open.license}, which {policy} bans"
+      "it needs public access by {deadline}, but {state.before_opening} {closest.public.from}"
+    :license_banned_by(policy) =>
+      "the copy {state.verb} under {closest.license}, which {policy} bans"
   }
 }
 

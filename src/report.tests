@@ -246,14 +246,14 @@ fn window_in(line: Str) -> Window? {
 fn check_plan_section(text: Str, plan: Plan) {
   parts = text.split_text("\n  Deposit the ")
   expect parts.size == 1 + plan.deposits.size
-  for at, deposit in plan.deposits {
+  for at, new_copy in plan.deposits {
     lines = parts[at + 1].lines()
-    expect lines[0].starts_with(deposit.version.name)
-    expect lines[0].ends_with(" in {samples.host_name(deposit.host)} under {deposit.license}:")
-    expect window_in(lines[1]) == deposit.deposit
+    expect lines[0].starts_with(new_copy.version.name)
+    expect lines[0].ends_with(" in {samples.host_name(new_copy.host)} under {new_copy.license}:")
+    expect window_in(lines[1]) == new_copy.deposit
 
     opening = if lines[2].ends_with("as soon as it's uploaded") { lines[1] } else { lines[2] }
-    expect window_in(opening) == deposit.public
+    expect window_in(opening) == new_copy.public
   }
 }
 

@@ -14,20 +14,20 @@ pub type Stage = to_upload | uploaded
 
 pub spec fn all_served(policies: [Policy], chosen: [OpenCopy], dates: Timeline) -> Bool {
   every policy in policies {
-    any open in chosen { policy.accepts(open, dates) }
+    any a_copy in chosen { policy.accepts(a_copy, dates) }
   }
 }
 
 // Returns the new copies that can't be spared, with their deadlines.
 pub fn for_new(chosen: [OpenCopy], policies: [Policy], dates: Timeline) -> List<OpenCopy> {
   proved require all_served(policies, chosen, dates)
-  proved require every open in chosen { windows_agree(open) }
+  proved require every a_copy in chosen { windows_agree(a_copy) }
   claim all_served(policies, result, dates)
-  claim every open in result {
-    any original in chosen { only_has_longer(open, original, :to_upload) }
+  claim every a_copy in result {
+    any original in chosen { only_has_longer(a_copy, original, :to_upload) }
   }
 
-  var kept: List<OpenCopy?> = chosen.map(open => some(open))
+  var kept: List<OpenCopy?> = chosen.map(a_copy => some(a_copy))
   drop_needless(edit kept, policies, dates)
   for at in 0..kept.size { extend_deadlines(edit kept, at, :to_upload, policies, dates) }
   kept.filter_map(entry => entry)
@@ -55,17 +55,17 @@ pub fn extend_deadlines(
   dates: Timeline,
 ) {
   proved require at < entries.size
-  proved require if stage == :to_upload and entries[at] is some(open) { windows_agree(open) }
+  proved require if stage == :to_upload and entries[at] is some(a_copy) { windows_agree(a_copy) }
   claim serve_as_many(entries, old entries, policies, dates)
   claim entries.size == old entries.size
   claim every other, entry in entries { other == at or entry == (old entries)[other] }
   claim match (old entries)[at] {
-    some(original) => entries[at] is some(open) and only_has_longer(open, original, stage)
+    some(original) => entries[at] is some(a_copy) and only_has_longer(a_copy, original, stage)
     none => entries[at] is none
   }
 
-  open = entries[at] else return
-  entries[at] = with_deadlines(open, stage, relying_on(at, entries, policies, dates), dates)
+  a_copy = entries[at] else return
+  entries[at] = with_deadlines(a_copy, stage, relying_on(at, entries, policies, dates), dates)
 }
 
 // Each policy that was served before still is.
@@ -81,59 +81,59 @@ spec fn serve_as_many(
 }
 
 // The same copy as `original`, with the same first days, and deadlines that are no earlier.
-pub spec fn only_has_longer(open: OpenCopy, original: OpenCopy, stage: Stage) -> Bool {
-  open.host == original.host
-    and open.version == original.version
-    and open.license == original.license
-    and open.deposit.from == original.deposit.from
-    and open.public.from == original.public.from
-    and original.deposit.meets(open.deposit.by)
-    and original.public.meets(open.public.by)
+pub spec fn only_has_longer(a_copy: OpenCopy, original: OpenCopy, stage: Stage) -> Bool {
+  a_copy.host == original.host
+    and a_copy.version == original.version
+    and a_copy.license == original.license
+    and a_copy.deposit.from == original.deposit.from
+    and a_copy.public.from == original.public.from
+    and original.deposit.meets(a_copy.deposit.by)
+    and original.public.meets(a_copy.public.by)
     and match stage {
-      :to_upload => windows_agree(open)
-      :uploaded => open.deposit == original.deposit
+      :to_upload => windows_agree(a_copy)
+      :uploaded => a_copy.deposit == original.deposit
     }
 }
 
-spec fn windows_agree(open: OpenCopy) -> Bool {
-  open.deposit.meets(open.public.by)
-    and if open.host.opens_on_upload() { open.deposit == open.public }
+spec fn windows_agree(a_copy: OpenCopy) -> Bool {
+  a_copy.deposit.meets(a_copy.public.by)
+    and if a_copy.host.opens_on_upload() { a_copy.deposit == a_copy.public }
 }
 
 // The policies that are served by the copy at this position, and by no other.
 fn relying_on(at: Size, entries: [OpenCopy?], policies: [Policy], dates: Timeline) -> List<Policy> {
   require at < entries.size
 
-  open = entries[at] else return []
+  a_copy = entries[at] else return []
   policies.filter(
-    policy => policy.accepts(open, dates)
+    policy => policy.accepts(a_copy, dates)
       and not is_served(policy, entries[..at], dates)
       and not is_served(policy, entries[at + 1..], dates)
   )
 }
 
 pub fn is_served(policy: Policy, entries: [OpenCopy?], dates: Timeline) -> Bool {
-  entries.any(entry => entry is some(open) and policy.accepts(open, dates))
+  entries.any(entry => entry is some(a_copy) and policy.accepts(a_copy, dates))
 }
 
-fn with_deadlines(open: OpenCopy, stage: Stage, relying: [Policy], dates: Timeline) -> OpenCopy {
-  proved require if stage == :to_upload { windows_agree(open) }
-  proved require every policy in relying { policy.accepts(open, dates) }
-  claim only_has_longer(result, open, stage)
+fn with_deadlines(a_copy: OpenCopy, stage: Stage, relying: [Policy], dates: Timeline) -> OpenCopy {
+  proved require if stage == :to_upload { windows_agree(a_copy) }
+  proved require every policy in relying { policy.accepts(a_copy, dates) }
+  claim only_has_longer(result, a_copy, stage)
   claim if relying.is_empty() { result.public.by is none }
   claim every policy in relying { policy.accepts(result, dates) }
 
-  var extended = open
+  var extended = a_copy
   extended.public.by = none
   if stage == :to_upload { extended.deposit.by = none }
   for policy in relying {
-    invariant only_has_longer(extended, open, stage)
+    invariant only_has_longer(extended, a_copy, stage)
 
-    route = most_lenient_route(policy, open, stage, dates)
+    route = most_lenient_route(policy, a_copy, stage, dates)
     extended.public.by = earlier(extended.public.by, route.public_deadline(dates))
     if stage == :to_upload {
       extended.deposit.by = earlier(extended.deposit.by, last_day_to_upload(route, stage, dates))
-      if open.host.opens_on_upload() { extended.public.by = extended.deposit.by }
+      if a_copy.host.opens_on_upload() { extended.public.by = extended.deposit.by }
     }
 
     prove route.accepts(extended, dates)
@@ -144,12 +144,12 @@ fn with_deadlines(open: OpenCopy, stage: Stage, relying: [Policy], dates: Timeli
 
 // Of the routes that the copy follows, the one that waits longest for its upload, if that's still
 // to come, and then for it to open.
-fn most_lenient_route(policy: Policy, open: OpenCopy, stage: Stage, dates: Timeline) -> Route {
-  proved require policy.accepts(open, dates)
+fn most_lenient_route(policy: Policy, a_copy: OpenCopy, stage: Stage, dates: Timeline) -> Route {
+  proved require policy.accepts(a_copy, dates)
   claim never panics
-  claim policy.routes.has(result) and result.accepts(open, dates)
+  claim policy.routes.has(result) and result.accepts(a_copy, dates)
 
-  followed = policy.routes.filter(route => route.accepts(open, dates))
+  followed = policy.routes.filter(route => route.accepts(a_copy, dates))
   followed.max_by(
     route => (
       lateness(last_day_to_upload(route, stage, dates)),

@@ -1,4 +1,4 @@
-import ./deposits
+import ./permissions
 import ./planner
 import ./samples { day, permission, policy, route, subscription }
 import ./situations { Situation }
@@ -10,8 +10,10 @@ fn shown(window: Window) -> Text {
 // The journal allows the accepted manuscript anywhere, from 2028-02-29.
 fn scheduled(policies: [Policy], today: Str = "2027-01-07") -> List<Text>? {
   situation = Situation { ..samples.situation(policies), today: day(today) }
-  chosen = try planner.choose_deposits(situation, subscription([permission(:accepted, 6)]))
-  chosen.map(open => "{samples.host_name(open.host)} {shown(open.deposit)} {shown(open.public)}")
+  chosen = try planner.choose_copies(situation, subscription([permission(:accepted, 6)]))
+  chosen.map(
+    a_copy => "{samples.host_name(a_copy.host)} {shown(a_copy.deposit)} {shown(a_copy.public)}"
+  )
 }
 
 fn prompt_deposit() -> Route {
@@ -43,12 +45,12 @@ test "a deadline can be met on its day, and not after" {
 
 test "a deposit that a later one makes needless is dropped" {
   situation = samples.situation()
-  both = deposits.allowed(situation, subscription([permission(:accepted, 6)]))
+  both = permissions.allowed(situation, subscription([permission(:accepted, 6)]))
   wanted = [
     policy("A", [route(:any_repository, 12)]),
     policy("B", [route(:repository("Central"), 12)]),
   ]
   expect both.size == 2
-  expect for_new(both, wanted, situation.dates).map(open => samples.host_name(open.host))
+  expect for_new(both, wanted, situation.dates).map(a_copy => samples.host_name(a_copy.host))
     == ["Central"]
 }

@@ -61,13 +61,13 @@ pub fn Situation.new(catalog: Catalog, paper: Paper, today: Date) -> Situation {
   }
 }
 
-pub fn Situation.has_recorded(self, open: OpenCopy) -> Bool {
-  claim result == promises.is_recorded(self, open)
+pub fn Situation.has_recorded(self, a_copy: OpenCopy) -> Bool {
+  claim result == promises.is_recorded(self, a_copy)
 
   // No two of a catalog's repositories share a name, but the claim is about any host at all.
   @recorded.any(
-    record => record.deposit.matches(open)
-      and open.host is :repository(archive)
+    record => record.deposit.matches(a_copy)
+      and a_copy.host is :repository(archive)
       and archive == record.archive
   )
 }

@@ -38,8 +38,8 @@ pub spec fn has_licenses_of(situation: Situation, option: Option) -> Bool {
     }
 }
 
-pub spec fn has_copy(situation: Situation, open: OpenCopy) -> Bool {
-  has_place(situation, open.host.place()) and situation.licenses.has(open.license)
+pub spec fn has_copy(situation: Situation, a_copy: OpenCopy) -> Bool {
+  has_place(situation, a_copy.host.place()) and situation.licenses.has(a_copy.license)
 }
 
 pub spec fn has_permission(situation: Situation, permission: Permission) -> Bool {

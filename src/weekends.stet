@@ -99,13 +99,13 @@ fn bring_forward(plan: Plan, situation: Situation) -> Plan {
   given
 }
 
-fn shorten_both(open: OpenCopy) -> OpenCopy {
-  claim is_same_copy(result, open)
+fn shorten_both(a_copy: OpenCopy) -> OpenCopy {
+  claim is_same_copy(result, a_copy)
   claim every situation: Situation {
-    if promises.is_timely(situation, open) { promises.is_timely(situation, result) }
+    if promises.is_timely(situation, a_copy) { promises.is_timely(situation, result) }
   }
 
-  OpenCopy { ..open, deposit: shorten(open.deposit), public: shorten(open.public) }
+  OpenCopy { ..a_copy, deposit: shorten(a_copy.deposit), public: shorten(a_copy.public) }
 }
 
 // A window that starts on the weekend of its deadline has no Friday, so it stays as it is.
@@ -166,7 +166,7 @@ spec fn is_brought_forward(given: Plan, real: Plan) -> Bool {
     and given.recorded.size == real.recorded.size
     and (every at, release in real.recorded { is_same_release(given.recorded[at], release) })
     and given.deposits.size == real.deposits.size
-    and every at, open in real.deposits { is_same_copy(given.deposits[at], open) }
+    and every at, a_copy in real.deposits { is_same_copy(given.deposits[at], a_copy) }
 }
 
 spec fn is_same_release(given: Release, real: Release) -> Bool {
@@ -203,9 +203,9 @@ spec fn has_close_deadlines(given: Plan, real: Plan) -> Bool {
       is_close(given.recorded[at].public?.by, release.public?.by)
     })
     and given.deposits.size == real.deposits.size
-    and every at, open in real.deposits {
-      is_close(given.deposits[at].deposit.by, open.deposit.by)
-        and is_close(given.deposits[at].public.by, open.public.by)
+    and every at, a_copy in real.deposits {
+      is_close(given.deposits[at].deposit.by, a_copy.deposit.by)
+        and is_close(given.deposits[at].public.by, a_copy.public.by)
     }
 }
 
@@ -271,8 +271,11 @@ proof fn still_complies(
 
   claim plans.complies_with(shorter, given, situation, option)
 
-  prove every open in shorter { releases.is_listed(open, given.recorded, situation) }
-  prove every open in made + real.deposits { (shorter + given.deposits).has(shorten_both(open)) }
+  prove every a_copy in shorter { releases.is_listed(a_copy, given.recorded, situation) }
+  prove every a_copy in made + real.deposits {
+    (shorter + given.deposits).has(shorten_both(a_copy))
+  }
+
   prove promises.is_compliant(situation, option, shorter + given.deposits)
 
   plans.routes_are_still_named(

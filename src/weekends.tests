@@ -22,7 +22,7 @@ fn accepted_on(date: Str, made: [Deposit] = []) -> Paper {
 }
 
 fn new_deposit_in(repository: Str, advice: Advice) -> OpenCopy {
-  advice.plans[0].deposits.first_where(open => samples.host_name(open.host) == repository)
+  advice.plans[0].deposits.first_where(a_copy => samples.host_name(a_copy.host) == repository)
     else panic("the plan has a deposit there")
 }
 
@@ -98,9 +98,9 @@ test "the plan that a blocked option shows avoids weekends, and its clashes and 
   real = advice_on("2027-01-07", paper).blocked[0]
   expect given.clashes == real.clashes and given.waivers == real.waivers
 
-  open = given.if_granted.deposits[1]
-  expect samples.host_name(open.host) == "Northfield Commons"
-  expect open.deposit.by == day("2027-07-09") and open.public.by == day("2029-08-31")
+  a_copy = given.if_granted.deposits[1]
+  expect samples.host_name(a_copy.host) == "Northfield Commons"
+  expect a_copy.deposit.by == day("2027-07-09") and a_copy.public.by == day("2029-08-31")
   expect real.if_granted.deposits[1].deposit.by == day("2027-07-11")
 }
 
@@ -158,9 +158,9 @@ fn plain_answer(take question: Question) -> Advice {
 }
 
 fn move_by_model(edit plan: Plan, paper: Paper) {
-  for edit open in plan.deposits {
-    open.deposit = model.off_weekend(open.deposit)
-    open.public = model.off_weekend(open.public)
+  for edit a_copy in plan.deposits {
+    a_copy.deposit = model.off_weekend(a_copy.deposit)
+    a_copy.public = model.off_weekend(a_copy.public)
   }
 
   for edit release in plan.recorded {
@@ -209,10 +209,10 @@ test "generated questions reach each kind of deadline, a new warning and a weeke
       real = plain.plans[at]
       releases += Int(plan.recorded != real.recorded)
       warnings += Int(plan.change_release != real.change_release)
-      for position, open in plan.deposits {
-        uploads += Int(open.deposit != real.deposits[position].deposit)
-        openings += Int(open.public != real.deposits[position].public)
-        stays += Int(open.public.by is some(deadline) and model.is_weekend(deadline))
+      for position, a_copy in plan.deposits {
+        uploads += Int(a_copy.deposit != real.deposits[position].deposit)
+        openings += Int(a_copy.public != real.deposits[position].public)
+        stays += Int(a_copy.public.by is some(deadline) and model.is_weekend(deadline))
       }
     }
   }

@@ -1,4 +1,4 @@
-// Works out the deposits that a journal's permissions allow.
+// Works out the copies that a journal's permissions allow.
 import time { Date }
 import ./copies { Host, OpenCopy, Window }
 import ./journals { Option, Permission }
@@ -8,58 +8,58 @@ import ./records { Record }
 import ./repositories { Repository }
 import ./situations { Situation }
 
-// Lists every deposit that the option allows, each on its earliest dates. The recorded ones come
+// Lists every copy that the option allows, each on its earliest dates. The recorded ones come
 // first, and no new one repeats any of them.
 pub fn allowed(situation: Situation, option: Option) -> List<OpenCopy> {
-  claim every deposit in result { is_listable(deposit, situation, option) }
+  claim every a_copy in result { is_listable(a_copy, situation, option) }
   claim every permission in option.permissions { has_all_under(result, permission, situation) }
 
-  // So any other deposit that's allowed is one of these, on the same or later days.
+  // So any other copy that's allowed is one of these, on the same or later days.
   claim every other: OpenCopy {
     if promises.is_allowed(situation, option, other) {
-      any deposit in result { is_as_early(deposit, other) }
+      any a_copy in result { is_as_early(a_copy, other) }
     }
   }
 
-  var deposits = situation.recorded.filter_map(record => counted(record, situation, option))
+  var found = situation.recorded.filter_map(record => counted(record, situation, option))
   hosts = situation.repositories.map(repository => repository.host())
   for at, permission in option.permissions {
-    invariant every deposit in deposits { is_listable(deposit, situation, option) }
-    invariant every done in option.permissions[..at] { has_all_under(deposits, done, situation) }
+    invariant every a_copy in found { is_listable(a_copy, situation, option) }
+    invariant every done in option.permissions[..at] { has_all_under(found, done, situation) }
 
-    deposits += new_under(permission, hosts, situation)
+    found += new_under(permission, hosts, situation)
   }
 
-  deposits
+  found
 }
 
-// The new deposits that one permission allows. `hosts` are the repositories', which are slow to
+// The new copies that one permission allows. `hosts` are the repositories', which are slow to
 // make again for each of hundreds of addenda.
 fn new_under(permission: Permission, hosts: [Host], situation: Situation) -> List<OpenCopy> {
   proved require hosts == situation.repositories.map(repository => repository.host())
   claim has_all_under(result, permission, situation)
-  claim every deposit in result {
+  claim every a_copy in result {
     any repository in situation.repositories {
       any license in permission.licenses {
         can_use(situation, permission, repository, license)
-          and deposit == earliest(situation, permission, repository, license)
-          and not promises.is_recorded(situation, deposit)
+          and a_copy == earliest(situation, permission, repository, license)
+          and not promises.is_recorded(situation, a_copy)
       }
     }
   }
 
-  var deposits = List<OpenCopy>()
+  var found = List<OpenCopy>()
   for at, repository in situation.repositories {
     if not reaches(permission, hosts[at], situation) { continue }
     for license in permission.licenses {
       if repository.takes(permission.version, license) {
-        deposit = earliest(situation, permission, repository, license)
-        if not situation.has_recorded(deposit) { deposits.push(deposit) }
+        a_copy = earliest(situation, permission, repository, license)
+        if not situation.has_recorded(a_copy) { found.push(a_copy) }
       }
     }
   }
 
-  deposits
+  found
 }
 
 spec fn has_all_under(listed: [OpenCopy], permission: Permission, situation: Situation) -> Bool {
@@ -76,28 +76,28 @@ spec fn has_all_under(listed: [OpenCopy], permission: Permission, situation: Sit
   }
 }
 
-spec fn is_listable(deposit: OpenCopy, situation: Situation, option: Option) -> Bool {
-  promises.is_allowed(situation, option, deposit)
-    and copies.has_fixed_days(deposit)
-    and is_prompt(deposit, situation)
+spec fn is_listable(a_copy: OpenCopy, situation: Situation, option: Option) -> Bool {
+  promises.is_allowed(situation, option, a_copy)
+    and copies.has_fixed_days(a_copy)
+    and is_prompt(a_copy, situation)
 }
 
-// A repository that can keep the file closed is given a new deposit as soon as it exists.
-pub spec fn is_prompt(open: OpenCopy, situation: Situation) -> Bool {
-  if open.host is :repository(archive)
+// A repository that can keep the file closed is given a new copy as soon as it exists.
+pub spec fn is_prompt(a_copy: OpenCopy, situation: Situation) -> Bool {
+  if a_copy.host is :repository(archive)
       and archive.holds_embargoed
-      and not promises.is_recorded(situation, open) {
-    open.deposit.from == open.version.first_upload(situation.today, situation.dates)
+      and not promises.is_recorded(situation, a_copy) {
+    a_copy.deposit.from == a_copy.version.first_upload(situation.today, situation.dates)
   }
 }
 
-// The same deposit as `other`, made and opened no later than `other` can be.
-pub spec fn is_as_early(deposit: OpenCopy, other: OpenCopy) -> Bool {
-  deposit.host == other.host
-    and deposit.version == other.version
-    and deposit.license == other.license
-    and deposit.deposit.meets(other.deposit.from)
-    and deposit.public.meets(other.public.from)
+// The same copy as `other`, made and opened no later than `other` can be.
+pub spec fn is_as_early(a_copy: OpenCopy, other: OpenCopy) -> Bool {
+  a_copy.host == other.host
+    and a_copy.version == other.version
+    and a_copy.license == other.license
+    and a_copy.deposit.meets(other.deposit.from)
+    and a_copy.public.meets(other.public.from)
 }
 
 spec fn can_use(
@@ -115,7 +115,7 @@ fn reaches(permission: Permission, host: Host, situation: Situation) -> Bool {
   host.is_among(permission.places)
 }
 
-// The deposit under this permission, on the first days that it can be made and opened.
+// The copy under this permission, on the first days that it can be made and opened.
 pub fn earliest(
   situation: Situation,
   permission: Permission,
@@ -151,15 +151,15 @@ pub spec fn is_first_count(
   situation: Situation,
   option: Option,
 ) -> Bool {
-  (if first is some(open) {
-    promises.is_permitted(situation, option, open)
-      and promises.stands_for(open, record, situation, option)
-      and copies.has_fixed_days(open)
+  (if first is some(a_copy) {
+    promises.is_permitted(situation, option, a_copy)
+      and promises.stands_for(a_copy, record, situation, option)
+      and copies.has_fixed_days(a_copy)
   })
     and every other: OpenCopy {
       if promises.is_permitted(situation, option, other)
           and promises.stands_for(other, record, situation, option) {
-        first is some(open) and is_as_early(open, other)
+        first is some(a_copy) and is_as_early(a_copy, other)
       }
     }
 }

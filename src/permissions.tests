@@ -2,7 +2,7 @@ import ./samples { day, permission, situation, subscription }
 
 fn listed(given: Situation, permissions: [Permission]) -> List<Text> {
   allowed(given, subscription(permissions)).map(
-    open => "{open.version.name} {samples.host_name(open.host)} {open.deposit.from} {open.public.from}"
+    a_copy => "{a_copy.version.name} {samples.host_name(a_copy.host)} {a_copy.deposit.from} {a_copy.public.from}"
   )
 }
 
