@@ -1,4 +1,5 @@
 // Finds the bans that stand in the way of an option or a license, and the waivers that lift them.
+import ./easing
 import ./journals { Option }
 import ./names { Name }
 import ./obstacles
@@ -43,6 +44,12 @@ pub fn banning(license: Name, policies: [Policy]) -> List<Name> {
 
 // The waivers that would leave no policy banning this license.
 pub fn waivers_to_allow(license: Name, policies: [Policy]) -> List<Waiver> {
+  claim every policy in policies {
+    if policy.banned_licenses.has(license) {
+      easing.is_lifted(:license(license), policy.name, result)
+    }
+  }
+
   banning(license, policies)
     .map(policy => Waiver.lifted_ban(PolicyBan { policy, ban: :license(license) }))
 }

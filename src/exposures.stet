@@ -85,6 +85,12 @@ pub fn waivers_for(record: Record, situation: Situation, option: Option) -> List
   if record.deposit.public is some(opened)
       and permissions.counted(record, situation, option) is none {
     permission = record.deposit.permission(:on(opened))
+
+    // That permission is enough by itself.
+    prove every amended: Option {
+      if amended.permissions.has(permission) { promises.may_stay_open(record, situation, amended) }
+    }
+
     needed.push(:addendum(Addendum { journal: situation.journal, option: option.name, permission }))
   }
 

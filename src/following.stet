@@ -39,6 +39,11 @@ pub proof fn a_followed_plan_lasts(
     spec at_first = Situation(catalog, paper, today)
     spec at_last = Situation(catalog, revised, later)
     spec journal = catalog.journal_of(paper)
+
+    // Recording deposits doesn't change which policies the paper is under.
+    prove situations.in_scope(catalog.policies, revised)
+      == situations.in_scope(catalog.policies, paper)
+    prove at_last.policies == at_first.policies
     prove verdicts.is_rightly_offered(plan, at_first, journal, paper)
     prove every option in journal.options {
       every amended: Option {

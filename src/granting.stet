@@ -189,6 +189,10 @@ pub proof fn the_shown_plan_is_given(
     spec journal = catalog.journal_of(paper)
     prove catalog.journal_of(revised) == journal
     prove after == Situation { ..before, policies: after.policies }
+
+    // On the same day, no deadline has passed and no release date has arrived.
+    prove grace.move_all_that_pass(refused.waivers, before, today)
+    prove verdicts.is_rightly_blocked(refused, before, journal, paper)
     granted_waivers_give_a_plan(catalog, paper, today, refused, revised, today)
     prove verdicts.has_plan(next.plans, refused.option)
     prove validity.are_distinct(journal.options.map(option => option.name))
