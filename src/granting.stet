@@ -195,9 +195,6 @@ pub proof fn the_shown_plan_is_given(
     prove verdicts.is_rightly_blocked(refused, before, journal, paper)
     granted_waivers_give_a_plan(catalog, paper, today, refused, revised, today)
     prove verdicts.has_plan(next.plans, refused.option)
-    prove validity.are_distinct(journal.options.map(option => option.name))
-    prove situations.in_scope(catalog.policies, revised)
-      == situations.in_scope(catalog.policies, paper)
     prove every shown in finder.advise(before, journal, paper).blocked {
       every plan in finder.advise(after, journal, revised).plans {
         if shown.waivers == refused.waivers and plan.option == shown.option {

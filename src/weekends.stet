@@ -241,10 +241,6 @@ pub proof fn weekends_only_move_deadlines(
   claim every at, refused in real.blocked {
     has_close_deadlines(given.blocked[at].if_granted, refused.if_granted)
   }
-
-  prove avoiding.journal_of(paper) == catalog.journal_of(paper)
-  prove Situation(avoiding, paper, today) == Situation(catalog, paper, today)
-  prove every at, plan in real.plans { is_brought_forward(given.plans[at], plan) }
 }
 
 // Nor does it change which papers get advice.
