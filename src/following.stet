@@ -116,7 +116,7 @@ spec fn has_time_left(window: Window, today: Date) -> Bool {
   if window.by is some(deadline) { today <= deadline }
 }
 
-proof fn nothing_blocks(plan: Plan, earlier: Situation, later: Situation, option: Option) {
+pub proof fn nothing_blocks(plan: Plan, earlier: Situation, later: Situation, option: Option) {
   require later == Situation { ..earlier, today: later.today, recorded: later.recorded }
   require plans.is_sound(plan, earlier, option), was_followed(plan, earlier, later)
 
